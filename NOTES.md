@@ -1,0 +1,45 @@
+# Notes
+
+## Open questions
+- **Can a part work in one call and fail in the next?** The brief clears any part that a good call used, so a fault that comes and goes is never named. Its bad calls show as unexplained, beside the good calls that cleared their parts.
+- **Who may join?** The brief doesn't say. One false good call would clear a broken part, so nobody joins without an invitation.
+- **Should a round close by itself?** It stays open until a lead closes it. Since yesterday's good calls would go on clearing parts, the board warns of a round that has been open for 12 hours.
+
+## Rules that must always hold
+Who may do what. Each role may also do all that the ones above it may.
+
+| Who | May |
+|-|-|
+| A visitor | Sign in, and see nothing else |
+| An engineer | See every round, call and part. Record calls, retract their own, and add a part |
+| A lead | Open and close rounds. Edit, retire and restore parts. Invite and disable engineers, and see people's email addresses |
+| An admin | Give out roles |
+
+The board:
+1. A part is cleared exactly when a good call of the same round used it.
+2. A part is named as the cause exactly when it's the only uncleared part of a bad call.
+3. A bad call is shown as unexplained exactly when all of its parts are cleared.
+4. The uncleared parts of bad calls are ranked by how many bad calls they were in, most first.
+5. A part is untried exactly when no call of the round used it.
+6. A retracted call counts for nothing.
+
+The record:
+
+7. Only a lead opens or closes a round, and only one round is open at a time.
+8. A closed round never changes. It isn't reopened or removed, no call is added to it or retracted from it, and its parts keep the names that they had.
+9. Nobody records a call in someone else's name.
+10. Only the engineer who recorded a call can retract it. Not even a lead or an admin can.
+11. A call is never edited or erased, and a retraction isn't undone.
+12. A call has at least one part, and each is on the list of parts.
+13. Only a lead changes a part once it's on the list, and no part is ever erased.
+
+## Other rules
+- Each round starts with nothing cleared. Rounds are numbered from 1, and so are the calls in each.
+- A call goes to the round that was on the engineer's screen. If that has closed meanwhile, the call is refused, and never put in the next round.
+- A call may have any number of parts of each kind, since it has two ends and may have no relay. The form warns of a kind that's left out.
+- A retracted call stays in the round's list, struck out.
+- A lead's Close is refused if a call was recorded or retracted since they last saw the board.
+- Suspects that were in as many bad calls share a rank. Among those, a named cause is listed first.
+- Any engineer can add a part, since leaving one out of a call could get another blamed.
+- No two parts have the same name, whatever their kind, case or spacing.
+- A retired part can't be used in a new call, and isn't listed as untried. Calls that used it still count.
