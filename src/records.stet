@@ -16,3 +16,41 @@ pub type PartName = Text
 
 // Something that a call can go through. It's retired instead of removed, since calls refer to it.
 pub data Part { key id: Text, name: PartName, kind: Kind, is_retired: Bool = false }
+
+// ## Rounds
+
+pub type Title = Text
+  where not unicode.trim(it).is_empty() and it.char_count() <= 80,
+    "Enter a title of up to 80 characters."
+
+pub type Note = Text where it.char_count() <= 1_000, "Keep this to 1,000 characters."
+
+// Who did something, and when. It has their name, so that a closed round depends on no other row.
+pub data Signature { name: Text, at: Moment }
+
+// `parts` is the list of parts as it was at the close, which later edits mustn't reach.
+pub data Closing { signature: Signature, conclusion: Note, parts: List<Part> }
+
+pub data Round { number: Int, title: Title, opening: Signature, closing: Closing? = none }
+
+pub fn Round.is_open(self) -> Bool {
+  // The rules and the code both call this, so only this claim would notice a mistake in it.
+  claim result == (@closing is none)
+
+  @closing is none
+}
+
+// ## Calls
+
+pub type Outcome = good | bad
+
+pub type PartIds = List<Text> where not it.is_empty(), "Pick the parts that the call used."
+
+pub data Call {
+  number: Int,
+  outcome: Outcome,
+  parts: PartIds,
+  note: Note,
+  signature: Signature,
+  is_retracted: Bool = false,
+}

@@ -2,9 +2,10 @@
 // synced to a log on disk before the reply is sent.
 import unicode
 import server/members
+import server/private_rows { Private }
 import server/saved_state
 import server/store
-import ./records { Part }
+import ./records { Call, Part, Round }
 import ./roles { Role }
 
 // A form shows the message that follows each `where`.
@@ -15,6 +16,10 @@ pub type State {
   // By user id. Show these to others, and not email addresses.
   pub names: store.Table<Text, UserName> = store.Table(),
   pub parts: store.Table<Text, Part, store.InMemory, PartIndexes> = store.Table(),  // by id
+  pub rounds: store.Table<Int, Round> = store.Table(),  // by number, from 1
+
+  // By the round's number and the call's. A call's owner is the engineer who recorded it.
+  pub calls: store.Table<(Int, Int), Private<Call>> = store.Table(),
 }
 
 pub State is store.Tables
@@ -46,7 +51,7 @@ pub State is saved_state.Stored {
   // This runs after every change, whichever mutation, job or sign-up made it. If a rule is broken,
   // nothing is saved. state.tests breaks each one on purpose.
   fn rules(before: State, after: State, edit tx: saved_state.Tx) {
-    State { names, parts } = after
+    State { names, parts, rounds, calls } = after
     is_lead = tx.role >= Role.lead.rank()
 
     only_own_name = names.all_changes(before.names, (member_id, _, _) => member_id == tx.user_id)
@@ -58,5 +63,57 @@ pub State is saved_state.Stored {
 
     kept_parts_stay = tx.keeps_rule("only a lead changes a part, and none is erased", parts_stay)
     proved require kept_parts_stay
+
+    leads_run_rounds = rounds.all_changes(before.rounds, (_, _, _) => is_lead)
+    kept_leads = tx.keeps_rule("only a lead opens or closes a round", leads_run_rounds)
+    proved require kept_leads
+
+    // No round is erased or reopened, so only the last one can be open.
+    one_at_a_time = rounds.all_changes(before.rounds, (number, old_round, new_round) => {
+      new_round is not none
+        and (old_round is not none or number == 1 or before.is_round_closed(number - 1))
+    })
+
+    kept_one_at_a_time =
+      tx.keeps_rule("a round opens once the last has closed, and isn't erased", one_at_a_time)
+    proved require kept_one_at_a_time
+
+    closed_rounds_stay = rounds.all_old_rows(before.rounds, round => round.is_open())
+      and calls.all_changes(before.calls, ((round, _), _, _) => before.is_round_open(round))
+    kept_closed_rounds = tx.keeps_rule("a closed round never changes", closed_rounds_stay)
+    proved require kept_closed_rounds
+
+    only_own_calls = calls.all_old_rows(before.calls, call => call.owner == tx.user_id)
+      and calls.all_new_values(before.calls, call => call.owner, id => id == tx.user_id)
+    kept_own_calls = tx.keeps_rule("people record and retract only their own calls", only_own_calls)
+    proved require kept_own_calls
+
+    only_retracted = calls.all_changes(before.calls, (_, old_row, new_row) => {
+      was = old_row else return true
+      now = new_row else return false
+      reader = private_rows.read_as(was.owner)
+      was.read(reader) is some(call) and now.read(reader) == Call { ..call, is_retracted: true }
+    })
+
+    kept_calls = tx.keeps_rule("a call can be retracted, but not edited or erased", only_retracted)
+    proved require kept_calls
+
+    parts_are_listed = calls.all_changes(before.calls, (_, old_row, new_row) => {
+      if old_row is not none { return true }
+      added = new_row else return true
+      added.read(private_rows.read_as(added.owner)) is some(call)
+        and call.parts.all(id => parts.has(id))
+    })
+
+    kept_listed = tx.keeps_rule("a call's parts are on the list", parts_are_listed)
+    proved require kept_listed
   }
+}
+
+fn State.is_round_open(self, number: Int) -> Bool {
+  @rounds.get(number) is some(round) and round.is_open()
+}
+
+fn State.is_round_closed(self, number: Int) -> Bool {
+  @rounds.get(number) is some(round) and not round.is_open()
 }
