@@ -1,0 +1,35 @@
+// The terms of SPEC.md, written as plainly as they can be. Only claims use them. They share no code
+// with diagnosis.stet, so that one slip can't change both.
+import ./records { Call }
+
+pub spec fn is_good(call: Call) -> Bool { call.outcome is :good and not call.is_retracted }
+
+pub spec fn is_bad(call: Call) -> Bool { call.outcome is :bad and not call.is_retracted }
+
+pub spec fn is_cleared(calls: [Call], id: Str) -> Bool {
+  any call in calls { is_good(call) and call.parts.has(id) }
+}
+
+pub spec fn is_untried(calls: [Call], id: Str) -> Bool {
+  every call in calls { call.is_retracted or not call.parts.has(id) }
+}
+
+pub spec fn bad_call_count(calls: [Call], id: Str) -> Int {
+  calls.count(call => is_bad(call) and call.parts.has(id))
+}
+
+// Whether `call` is bad, and `id` is its sole uncleared part.
+pub spec fn is_sole_suspect(calls: [Call], call: Call, id: Str) -> Bool {
+  is_bad(call)
+    and call.parts.has(id)
+    and not is_cleared(calls, id)
+    and every other in call.parts { other == id or is_cleared(calls, other) }
+}
+
+pub spec fn is_cause(calls: [Call], id: Str) -> Bool {
+  any call in calls { is_sole_suspect(calls, call, id) }
+}
+
+pub spec fn is_unexplained(calls: [Call], call: Call) -> Bool {
+  is_bad(call) and every id in call.parts { is_cleared(calls, id) }
+}

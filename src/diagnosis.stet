@@ -1,0 +1,114 @@
+// Works out what a round's calls say about its parts. The claims use the brief's own terms, which
+// brief.stet defines apart from this code.
+import ./brief
+import ./records { Call, Outcome, Part }
+
+pub type Standing = cause | suspect | untried | cleared
+
+// What one call shows. The texts are the ids of its uncleared parts.
+pub type Reading = retracted | good | names(Text) | narrows(List<Text>) | unexplained
+
+// What's known of one part. The lists have the numbers of the calls that it was in.
+pub data Finding { part: Part, standing: Standing, good_calls: List<Int>, bad_calls: List<Int> }
+
+// `readings` has an item for each call and `findings` one for each part, in the order given.
+pub data Diagnosis { readings: List<Reading>, findings: List<Finding> }
+
+pub fn diagnose(parts: [Part], calls: [Call]) -> Diagnosis {
+  claim result.readings.size == calls.size and result.findings.size == parts.size
+  claim every i, reading in result.readings { is_right_reading(calls, calls[i], reading) }
+  claim every i, finding in result.findings {
+    finding.part == parts[i] and is_right_finding(calls, finding)
+  }
+
+  cleared = cleared_parts(calls)
+  readings = calls.map(call => read_call(call, cleared))
+  Diagnosis { readings, findings: parts.map(part => examine(part, calls, readings)) }
+}
+
+spec fn is_right_reading(calls: [Call], call: Call, reading: Reading) -> Bool {
+  (reading is :unexplained) == brief.is_unexplained(calls, call) and every id: Text {
+    (reading == :names(id)) == brief.is_sole_suspect(calls, call, id)
+  }
+}
+
+spec fn is_right_finding(calls: [Call], finding: Finding) -> Bool {
+  id = finding.part.id
+  (finding.standing is :cleared) == brief.is_cleared(calls, id)
+    and (finding.standing is :cause) == brief.is_cause(calls, id)
+    and (finding.standing is :untried) == brief.is_untried(calls, id)
+    and finding.bad_calls.size == brief.bad_call_count(calls, id)
+}
+
+fn cleared_parts(calls: [Call]) -> Set<Text> {
+  claim every id: Text { result.has(id) == brief.is_cleared(calls, id) }
+
+  var cleared = Set<Text>()
+  for call in calls {
+    if call.is_retracted or call.outcome is :bad { continue }
+    for id in call.parts { cleared.add(id) }
+  }
+
+  cleared
+}
+
+fn read_call(call: Call, cleared: Set<Text>) -> Reading {
+  if call.is_retracted { return :retracted }
+  if call.outcome is :good { return :good }
+
+  uncleared = call.parts.filter(id => not cleared.has(id))
+  first = uncleared.first() else return :unexplained
+  if uncleared.all(id => id == first) { :names(first) } else { :narrows(uncleared) }
+}
+
+fn examine(part: Part, calls: [Call], readings: [Reading]) -> Finding {
+  good_calls = calls_through(part.id, :good, calls)
+  bad_calls = calls_through(part.id, :bad, calls)
+  is_named = readings.any(reading => reading is :names(id) and id == part.id)
+  standing = standing_from(not good_calls.is_empty(), not bad_calls.is_empty(), is_named)
+  Finding { part, standing, good_calls, bad_calls }
+}
+
+fn calls_through(id: Str, outcome: Outcome, calls: [Call]) -> List<Int> {
+  claim if outcome is :bad { result.size == brief.bad_call_count(calls, id) }
+
+  calls
+    .filter(call => not call.is_retracted and call.outcome == outcome and call.parts.has(id))
+    .map(call => call.number)
+}
+
+table standing_from(in_good_call: Bool, in_bad_call: Bool, is_named: Bool) -> Standing {
+  true  | _     | _     => :cleared
+  false | false | _     => :untried
+  false | true  | true  => :cause
+  false | true  | false => :suspect
+}
+
+pub fn Finding.could_be_at_fault(self) -> Bool { @standing is :cause | :suspect }
+
+// The uncleared parts of bad calls, with the one that could explain the most of them first. A cause
+// goes before the suspects that it ties with.
+pub fn Diagnosis.ranking(self) -> List<Finding> {
+  claim is_permutation(result, @findings.filter(it => it.standing is :cause | :suspect))
+  claim every i in 1..result.size { result[i - 1].bad_calls.size >= result[i].bad_calls.size }
+
+  @findings
+    .filter(finding => finding.could_be_at_fault())
+    .sorted_by(finding => (-finding.bad_calls.size, Int(finding.standing)))
+}
+
+// If calls go bad just when they use a broken part, the board never sends anyone to mend a part
+// that works, and never clears one that's broken.
+pub proof fn blames_only_broken_parts(parts: [Part], calls: [Call], broken: Set<Text>) {
+  require every call in calls {
+    call.is_retracted or (call.outcome is :bad) == (any id in call.parts { broken.has(id) })
+  }
+
+  claim every finding in diagnose(parts, calls).findings {
+    if finding.standing is :cause { broken.has(finding.part.id) }
+  }
+
+  claim every finding in diagnose(parts, calls).findings {
+    if finding.standing is :cleared { not broken.has(finding.part.id) }
+  }
+}

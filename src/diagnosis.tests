@@ -1,0 +1,81 @@
+import ./records { PartIds, PartName, Signature }
+
+// Each part is a letter. A call is written as its parts, after + if it was good and - if it was
+// bad, with a ~ in front if it has been retracted.
+pub fn diagnosis_of(letters: Str, written: [Str]) -> Diagnosis {
+  var calls = List<Call>()
+  for i, text in written { calls.push(parse_call(i + 1, text)) }
+  diagnose(letters.bytes.map(letter => part_named("{Char(letter)}")), calls)
+}
+
+fn part_named(id: Text) -> Part {
+  Part { id, name: PartName.of(copy id) else panic("no name"), kind: :other }
+}
+
+fn parse_call(number: Int, text: Str) -> Call {
+  ids = text.bytes.filter(byte => byte is 'a'..='z').map(letter => "{Char(letter)}")
+  Call {
+    number,
+    outcome: if text.has('+') { :good } else { :bad },
+    parts: PartIds.of(ids) else panic("no parts"),
+    note: "",
+    signature: Signature { name: "Ann", at: Moment.epoch() },
+    is_retracted: text.has('~'),
+  }
+}
+
+fn standings(letters: Str, written: [Str]) -> Text {
+  diagnosis_of(letters, written).findings.map(it => Text(it.standing.name)).join(" ")
+}
+
+fn ranked(letters: Str, written: [Str]) -> Text {
+  diagnosis_of(letters, written).ranking().map(it => "{it.part.id}{it.bad_calls.size}").join(" ")
+}
+
+test "with no calls, every part is untried" {
+  expect standings("ab", []) == "untried untried"
+  expect ranked("ab", []) == ""
+}
+
+test "a good call clears its parts, whether it came before a bad one or after" {
+  expect standings("abcd", ["+ab", "-abc"]) == "cleared cleared cause untried"
+  expect standings("abcd", ["-abc", "+ab"]) == "cleared cleared cause untried"
+}
+
+test "a part that every bad call shares isn't named while each has another suspect" {
+  expect standings("abc", ["-ab", "-ac"]) == "suspect suspect suspect"
+  expect ranked("cba", ["-ab", "-ac"]) == "a2 c1 b1"
+}
+
+test "naming a cause doesn't clear the parts beside it, and there may be two causes" {
+  expect standings("abc", ["-a", "-ab", "-c"]) == "cause suspect cause"
+}
+
+test "a cause ranks below a suspect that's in more bad calls, and above one that ties" {
+  expect ranked("abcd", ["-ab", "-ac", "-d"]) == "a2 d1 b1 c1"
+}
+
+test "a bad call whose parts are all cleared is unexplained, and blames nothing" {
+  expect diagnosis_of("ab", ["+a", "+b", "-ab"]).readings[2] is :unexplained
+  expect ranked("ab", ["+a", "+b", "-ab"]) == ""
+}
+
+test "a part that's at both ends of a call counts once" {
+  expect standings("ab", ["+b", "-aab"]) == "cause cleared"
+  expect ranked("ab", ["+b", "-aab"]) == "a1"
+}
+
+type Letter = a | b | c | d
+data DrawnCall { first: Letter, others: List<Letter>, is_good: Bool, is_retracted: Bool }
+
+fn DrawnCall.written(self) -> Text {
+  marks = "{if @is_retracted { "~" } else { "" }}{if @is_good { "+" } else { "-" }}"
+  "{marks}{@first.name}{@others.map(letter => Text(letter.name)).join("")}"
+}
+
+test "neither the calls' order nor a retracted call changes the answer" (drawn: List<DrawnCall>) {
+  all = drawn.map(call => call.written())
+  kept = drawn.filter(call => not call.is_retracted).map(call => call.written()).reversed()
+  expect standings("abcd", all) == standings("abcd", kept)
+  expect ranked("abcd", all) == ranked("abcd", kept)
+}
