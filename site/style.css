@@ -25,3 +25,8 @@ fieldset[name=code] { display: contents }
 .new-part { display: flex; flex-wrap: wrap; align-items: start; gap: 0.75rem }
 .new-part > div { flex: 1 1 14rem }
 .new-part > button { margin-block-start: 1.65rem }
+
+/* The board */
+.round-header h1 { display: flex; flex-wrap: wrap; align-items: center; gap: 0.25rem 0.75rem; overflow-wrap: anywhere }
+.round-header .badge { letter-spacing: normal }
+.conclusion { white-space: pre-wrap; overflow-wrap: anywhere }

@@ -4,6 +4,7 @@ import server/two_worlds
 import ./account { joined, signed_in }
 import ./main { play }
 import ./people { invited }
+import ./rounds { close_latest }
 
 // The whole team shares one board, so this tests the roles. It finds each export by itself, and
 // fails if a visitor or someone who has left can use one, or if a role can use more than is listed
@@ -46,10 +47,14 @@ fn set_up_users(name: Str) -> Customer {
   expect signed_out.post("/_calls/sign_out", "").status() == 204
   ((lead, _), (leaver, leaver_id)) = (invited("lead-{name}", :lead), invited("left-{name}", :lead))
   admin.send(Server.people.set_disabled(leaver_id, true))
+
+  // The other set-up may have one open.
+  lead.send(Server.rounds.open("Check by {name}"))
+  close_latest(lead)
   Customer {
     people: [engineer],
     staff: [copy admin, copy lead],
-    staff_only: ["/_calls/people/*"],
+    staff_only: ["/_calls/people/*", "/_calls/rounds/*"],
     refused: [
       (signed_out, only_for_the_team),
       (leaver, only_for_the_team),

@@ -4,12 +4,17 @@ import server/backend { Password, Session, User }
 import ../share/joining { anyone_may_join }
 import ./access
 import ./account_mail
+import ./records { Signature }
 import ./roles { Role }
 import ./state { database, State }
 
 pub type UserName = state.UserName
 
 pub fn name_of(db: State, user_id: Str) -> Text { db.names.get(user_id) else "" }
+
+pub fn signature(db: State, user_id: Str, at: Moment) -> Signature {
+  Signature { name: name_of(db, user_id), at }
+}
 
 pub data Profile { name: Text, role: Role, is_lead: Bool }
 

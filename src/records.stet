@@ -33,12 +33,7 @@ pub data Closing { signature: Signature, conclusion: Note, parts: List<Part> }
 
 pub data Round { number: Int, title: Title, opening: Signature, closing: Closing? = none }
 
-pub fn Round.is_open(self) -> Bool {
-  // The rules and the code both call this, so only this claim would notice a mistake in it.
-  claim result == (@closing is none)
-
-  @closing is none
-}
+pub fn Round.is_open(self) -> Bool { @closing is none }
 
 // ## Calls
 

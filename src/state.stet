@@ -78,7 +78,7 @@ pub State is saved_state.Stored {
       tx.keeps_rule("a round opens once the last has closed, and isn't erased", one_at_a_time)
     proved require kept_one_at_a_time
 
-    closed_rounds_stay = rounds.all_old_rows(before.rounds, round => round.is_open())
+    closed_rounds_stay = rounds.all_old_rows(before.rounds, round => round.closing is none)
       and calls.all_changes(before.calls, ((round, _), _, _) => before.is_round_open(round))
     kept_closed_rounds = tx.keeps_rule("a closed round never changes", closed_rounds_stay)
     proved require kept_closed_rounds
@@ -111,9 +111,9 @@ pub State is saved_state.Stored {
 }
 
 fn State.is_round_open(self, number: Int) -> Bool {
-  @rounds.get(number) is some(round) and round.is_open()
+  @rounds.get(number) is some(round) and round.closing is none
 }
 
 fn State.is_round_closed(self, number: Int) -> Bool {
-  @rounds.get(number) is some(round) and not round.is_open()
+  @rounds.get(number) is some(round) and round.closing is not none
 }

@@ -1,11 +1,67 @@
-// The board, which shows one round.
+// The board, which shows one round. The first screen has the latest, and each has its own address.
 import icons { Icon }
+import locale
+import ../../src/account
+import ../../src/board { Board }
 import ./layout { Shell }
+import ./round_dialogs { CloseRoundButton, OpenRoundButton }
 
 view LatestBoard() at "/" in Shell {
-  <div class="empty">
-    <Icon name={icons.radar}/>
-    <h1>"No round has been opened yet"</h1>
-    <p>"Start by " <a href="/parts">"listing the parts"</a> " that your calls go through."</p>
-  </div>
+  live me = await Server.account.me()
+  live latest = await Server.board.latest()
+
+  if @latest is some(board) {
+    <BoardView board={board} is_lead={@me.is_lead} is_latest={true} key={board.number}/>
+  } else {
+    <div class="empty">
+      <Icon name={icons.radar}/>
+      <h1>"No round has been opened yet"</h1>
+      <p>"Start by " <a href="/parts">"listing the parts"</a> " that your calls go through."</p>
+      if @me.is_lead { <OpenRoundButton/> } else { <p>"A lead will then open the first round."</p> }
+    </div>
+  }
+}
+
+view NumberedBoard(number: Int) at "/rounds/{number}" in Shell {
+  live me = await Server.account.me()
+  live board = await Server.board.numbered(number)
+
+  <BoardView board={@board} is_lead={@me.is_lead} is_latest={false}/>
+}
+
+view BoardView(board: Board, is_lead: Bool, is_latest: Bool) {
+  <title>"Round {board.number}: {board.title}"</title>
+  <header class="round-header">
+    <RoundHeading board={board}/>
+    if is_lead and board.closed is none { <CloseRoundButton board={board}/> }
+    if is_lead and board.closed is not none and is_latest { <OpenRoundButton/> }
+  </header>
+  if board.is_overdue {
+    <p class="alert warning">
+      "This round has been open for over 12 hours, so its good calls may be clearing parts that have broken since. A lead should close it and open a new one."
+    </p>
+  }
+  if board.closed is some(closed) and not closed.conclusion.is_blank() {
+    <figure class="closing-note">
+      <figcaption>"{closed.by}'s conclusion"</figcaption>
+      <p class="conclusion">{closed.conclusion}</p>
+    </figure>
+  }
+}
+
+view RoundHeading(board: Board) {
+  <hgroup>
+    <h1>
+      <span>"Round {board.number}: {board.title}"</span>
+      if board.closed is none {
+        <span class="badge primary">"Open"</span>
+      } else {
+        <span class="badge"><Icon name={icons.lock}/>"Closed"</span>
+      }
+    </h1>
+    <p>
+      "Opened by {board.opened_by} on {locale.date_time(board.opened_at)}."
+      if board.closed is some(closed) { " Closed by {closed.by} on {locale.date_time(closed.at)}." }
+    </p>
+  </hgroup>
 }

@@ -1,0 +1,44 @@
+// Opening and closing rounds, which only a lead may do.
+import calls { Seen }
+import server/backend { Staff, Tx, User }
+import ./access
+import ./account
+import ./records { Call, Closing, Note, Round, Title }
+import ./state { State }
+
+// How far a round has got. Neither count ever falls, so equal tallies mean the very same calls.
+pub data Tally { round: Int, recorded: Int, retracted: Int }
+
+pub fn tally(round: Int, round_calls: [Call]) -> Tally {
+  Tally { round, recorded: round_calls.size, retracted: round_calls.count(it => it.is_retracted) }
+}
+
+export mutation open(lead: Staff, edit db: State, edit tx: Tx, title: Title) {
+  latest = access.latest_round(db, User.of_staff(lead))
+  if latest is some(round) and round.is_open() {
+    fail calls.invalid("{round.opening.name} has already opened round {round.number}.")
+  }
+
+  number = db.rounds.size() + 1
+  db.rounds.insert(number, Round { number, title, opening: account.signature(db, lead.id, tx.now) })
+}
+
+// Closing can't be undone, so it's refused unless the lead has seen every call.
+export mutation close(
+  lead: Staff,
+  edit db: State,
+  edit tx: Tx,
+  seen: Seen<Tally>,
+  conclusion: Note,
+) {
+  (user, number) = (User.of_staff(lead), seen.value.round)
+  var round = access.open_round(db, user, number)
+  seen.check_unchanged(
+    tally(number, access.calls_in(db, user, number)),
+    message: "A call has just been recorded or retracted. Check the result, and close again.",
+  )
+
+  signature = account.signature(db, lead.id, tx.now)
+  round.closing = Closing { signature, conclusion, parts: access.parts(db, user) }
+  db.rounds.put(number, round)
+}
