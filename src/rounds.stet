@@ -14,12 +14,15 @@ pub fn tally(round: Int, round_calls: [Call]) -> Tally {
 }
 
 export mutation open(lead: Staff, edit db: State, edit tx: Tx, title: Title) {
-  latest = access.latest_round(db, User.of_staff(lead))
-  if latest is some(round) and round.is_open() {
-    fail calls.invalid("{round.opening.name} has already opened round {round.number}.")
+  last_number = db.rounds.size()
+  if last_number > 0 {
+    last = access.round(db, User.of_staff(lead), last_number)
+    if last.is_open() {
+      fail calls.invalid("{last.opening.name} has already opened round {last_number}.")
+    }
   }
 
-  number = db.rounds.size() + 1
+  number = last_number + 1
   db.rounds.insert(number, Round { number, title, opening: account.signature(db, lead.id, tx.now) })
 }
 

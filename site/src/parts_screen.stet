@@ -41,6 +41,7 @@ view NewPartForm() {
     @last_kind = kind
   }
 
+  // allow(unchecked-edit): the form only adds a part, and suggests its kind.
   <form
     class="card new-part"
     on.submit={

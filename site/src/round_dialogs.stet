@@ -18,6 +18,7 @@ view OpenRoundDialog(on.close) {
   var usual_title = title_for(Clock.now())
 
   <dialog.Dialog aria-label="Open a round" on.close={on.close()}>
+    // allow(unchecked-edit): the form only adds a round, and suggests its title.
     <form
       on.submit={
         await Server.rounds.open(form)
