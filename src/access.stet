@@ -1,6 +1,7 @@
 // Who may see and do what. Queries and mutations get their rows from these functions, and don't
 // test the user themselves. Reading takes a User, so a visitor sees nothing.
 import calls
+import unicode
 import server/backend { User }
 import server/private_rows { Private }
 import ./records { Call, Part, Round }
@@ -9,8 +10,21 @@ import ./state { State }
 
 pub fn is_lead(user: User) -> Bool { user.role >= Role.lead.rank() }
 
-// Every part, including those that are retired, in the order that they were added.
-pub fn parts(db: State, _user: User) -> List<Part> { db.parts.all().values() }
+// ## Parts
+
+// Every part, including those that are retired, by kind and then by name.
+pub fn parts(db: State, _user: User) -> List<Part> {
+  db.parts.all().values().sorted_by(part => (Int(part.kind), unicode.name_key(part.name)))
+}
+
+pub fn part(db: State, _user: User, id: Str) -> Part {
+  db.parts.get(id) else fail calls.not_found("That part isn't on the list.")
+}
+
+// An open round follows the list of parts, and a closed one has its own copy.
+pub fn parts_in(db: State, user: User, of_round: Round) -> List<Part> {
+  if of_round.closing is some(closing) { closing.parts } else { parts(db, user) }
+}
 
 // ## Rounds
 
@@ -40,4 +54,20 @@ pub fn read_call(_user: User, stored: Private<Call>) -> Call {
 // A round's calls, in the order that they were recorded.
 pub fn calls_in(db: State, user: User, round_number: Int) -> List<Call> {
   db.calls.all().under(round_number).map(row => read_call(user, row.value()))
+}
+
+pub fn is_own_call(db: State, user: User, round_number: Int, number: Int) -> Bool {
+  db.calls.get((round_number, number))?.owner == user.id
+}
+
+// The call, for the engineer who recorded it. Rank makes no difference.
+pub fn own_call(db: State, user: User, round_number: Int, number: Int) -> Call {
+  stored = db.calls.get((round_number, number))
+    else fail calls.not_found("Round {round_number} has no call {number}.")
+  call = read_call(user, stored)
+  if stored.owner != user.id {
+    fail calls.forbidden("Only {call.signature.name} can retract call {number}.")
+  }
+
+  call
 }

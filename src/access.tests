@@ -4,7 +4,9 @@ import server/two_worlds
 import ./account { joined, signed_in }
 import ./main { play }
 import ./people { invited }
-import ./rounds { close_latest }
+import ./rounds { close_latest, latest_board }
+import ./parts
+import ./results
 
 // The whole team shares one board, so this tests the roles. It finds each export by itself, and
 // fails if a visitor or someone who has left can use one, or if a role can use more than is listed
@@ -50,6 +52,10 @@ fn set_up_users(name: Str) -> Customer {
 
   // The other set-up may have one open.
   lead.send(Server.rounds.open("Check by {name}"))
+  part = engineer.send(Server.parts.add("Office of {name}", :office))
+  round = latest_board(engineer).number
+  number = engineer.send(Server.results.record(round, [part], :bad, "Seen by {name}"))
+  engineer.send(Server.results.retract(round, number))
   close_latest(lead)
   Customer {
     people: [engineer],

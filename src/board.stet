@@ -1,7 +1,8 @@
 // All that the page shows of one round.
 import server/backend { Now, User }
 import ./access
-import ./records { Round }
+import ./diagnosis { Finding, Reading, Standing }
+import ./records { Call, Kind, Outcome, Round }
 import ./rounds { Tally }
 import ./state { State }
 
@@ -10,6 +11,32 @@ const overdue_after = 12h
 
 pub data Closed { by: Text, at: Moment, conclusion: Text }
 
+// The lists have the numbers of the calls that the part was in.
+pub data BoardPart {
+  key id: Text,
+  name: Text,
+  kind: Kind,
+  standing: Standing,
+  good_calls: List<Int>,
+  bad_calls: List<Int>,
+  is_retired: Bool,
+}
+
+// A part as a call lists it.
+pub data UsedPart { key id: Text, name: Text, kind: Kind, standing: Standing }
+
+pub data BoardCall {
+  key number: Int,
+  outcome: Outcome,
+  parts: List<UsedPart>,
+  reading: Reading,
+  note: Text,
+  by: Text,
+  at: Moment,
+  may_retract: Bool,
+}
+
+// `parts` is by kind and name, and `ranking` has those of them that could be at fault.
 pub data Board {
   number: Int,
   title: Text,
@@ -18,6 +45,9 @@ pub data Board {
   closed: Closed?,
   is_overdue: Bool,
   tally: Tally,
+  parts: List<BoardPart>,
+  ranking: List<BoardPart>,
+  calls: List<BoardCall>,
 }
 
 export query latest(user: User, db: State, now: Now) -> Board? {
@@ -30,6 +60,15 @@ export query numbered(user: User, db: State, now: Now, number: Int) -> Board {
 
 fn board_for(db: State, user: User, round: Round, now: Moment) -> Board {
   calls = access.calls_in(db, user, round.number)
+  diagnosed = diagnosis.diagnose(access.parts_in(db, user, round), calls)
+  var shown_calls = List<BoardCall>()
+  for i, call in calls {
+    may_retract = round.is_open()
+      and not call.is_retracted
+      and access.is_own_call(db, user, round.number, call.number)
+    shown_calls.push(show_call(call, diagnosed.readings[i], diagnosed.findings, may_retract))
+  }
+
   Board {
     number: round.number,
     title: round.title,
@@ -42,5 +81,45 @@ fn board_for(db: State, user: User, round: Round, now: Moment) -> Board {
     }),
     is_overdue: round.is_open() and now - round.opening.at >= overdue_after,
     tally: rounds.tally(round.number, calls),
+    parts: diagnosed.findings.filter(belongs_on_board).map(show_part),
+    ranking: diagnosed.ranking().map(show_part),
+    calls: shown_calls,
+  }
+}
+
+// Nobody needs to try a part that's been retired.
+fn belongs_on_board(finding: Finding) -> Bool {
+  not (finding.part.is_retired and finding.standing is :untried)
+}
+
+fn show_part(finding: Finding) -> BoardPart {
+  Finding { part, standing, good_calls, bad_calls } = finding
+  BoardPart {
+    id: part.id,
+    name: part.name,
+    kind: part.kind,
+    standing,
+    good_calls,
+    bad_calls,
+    is_retired: part.is_retired,
+  }
+}
+
+fn show_call(call: Call, reading: Reading, findings: [Finding], may_retract: Bool) -> BoardCall {
+  used = findings.filter(finding => call.parts.has(finding.part.id))
+  BoardCall {
+    number: call.number,
+    outcome: call.outcome,
+    parts: used.map(it => UsedPart {
+      id: it.part.id,
+      name: it.part.name,
+      kind: it.part.kind,
+      standing: it.standing,
+    }),
+    reading,
+    note: call.note,
+    by: call.signature.name,
+    at: call.signature.at,
+    may_retract,
   }
 }
