@@ -30,3 +30,36 @@ fieldset[name=code] { display: contents }
 .round-header h1 { display: flex; flex-wrap: wrap; align-items: center; gap: 0.25rem 0.75rem; overflow-wrap: anywhere }
 .round-header .badge { letter-spacing: normal }
 .conclusion { white-space: pre-wrap; overflow-wrap: anywhere }
+
+/* Each standing has its colors, and a shape or a weight for those who can't tell colors apart. */
+.is-cause { --ink: var(--destructive-foreground); --fill: var(--destructive-fill); --mark: var(--destructive-fill) }
+.is-suspect { --ink: var(--warning); --fill: var(--warning-soft); --mark: var(--warning-mark) }
+.is-untried { --ink: var(--muted-foreground); --fill: transparent; --mark: var(--input) }
+.is-cleared { --ink: var(--success); --fill: var(--success-soft); --mark: var(--success-mark) }
+.standing, .part-chip { color: var(--ink); background: var(--fill); border: 1px solid transparent }
+:is(.standing, .part-chip).is-untried { border: 1px dashed var(--mark) }
+:is(.standing, .part-chip).is-suspect { border-color: var(--mark) }
+.chips { display: flex; flex-wrap: wrap; gap: 0.3rem }
+.part-chip { display: inline-flex; align-items: center; gap: 0.35em; padding: 0.15em 0.55em; border-radius: 0.4rem; font-size: 0.8125rem; font-weight: 500; overflow-wrap: anywhere }
+.part-chip > svg { flex: none; width: 1em; height: 1em }
+
+/* Recording a call */
+.call-form { gap: 0.8rem }
+.picker { display: grid; gap: 0.3rem }
+.part-option { display: flex; flex: 1; align-items: center; justify-content: space-between; gap: 1rem }
+.forecast { padding: 0.6rem 0.75rem; border-radius: var(--radius); background: var(--secondary); font-size: 0.8125rem }
+.forecast > .warning { display: block; margin-block-end: 0.3rem }
+.outcomes { display: grid; grid-template-columns: 1fr 1fr; gap: 0.5rem }
+.outcomes .field-error { grid-column: 1 / -1 }
+.outcomes label { position: relative; display: flex; align-items: center; justify-content: center; gap: 0.4rem; padding: 0.55rem; border: 1px solid var(--input); border-radius: var(--radius); font-weight: 600; cursor: pointer }
+.outcomes input { position: absolute; inset: 0; width: 100%; height: 100%; margin: 0; opacity: 0; cursor: pointer }
+.outcomes label:has(:focus-visible) { outline: 2px solid var(--ring); outline-offset: 2px }
+.outcomes label:has(:checked) { color: var(--ink); background: var(--fill); border-color: var(--ink); box-shadow: 0 0 0 1px var(--ink) }
+.good { --ink: var(--success); --fill: var(--success-soft) }
+.bad { --ink: var(--destructive); --fill: var(--destructive-soft) }
+
+/* The list of calls */
+.call-badge { display: inline-flex; align-items: center; gap: 0.3em; color: var(--ink); font-weight: 600; white-space: nowrap }
+.call-log .call-number { text-align: start }
+.call-note { margin-block-start: 0.3rem; color: var(--muted-foreground); font-size: 0.8125rem; white-space: pre-wrap; overflow-wrap: anywhere }
+.retracted, .retracted .part-chip { color: var(--muted-foreground); background: none; border-color: transparent; text-decoration: line-through }

@@ -1,4 +1,5 @@
 import calls { Seen }
+import test_tabs { BrowserTab, becomes_true, css }
 import server/scenarios { anonymous }
 import ./account { signed_in }
 import ./main { play }
@@ -96,5 +97,83 @@ test "a call needs a real round and real parts, and lists each part once" {
     place(ann, :bad, "East Oslo Oslo")
     expect latest_board(ann).calls.map(call => call.parts.map(it => it.name).join(" "))
       == ["Oslo East"]
+  })
+}
+
+// ## Through the page
+
+// Picks a part by typing the start of its name.
+pub fn pick(tab: BrowserTab, picker: Str, typed: Str) {
+  tab.type(picker, typed)
+  tab.press("enter")
+}
+
+test "an engineer records a call between two offices, and then retracts it" with test_tabs {
+  play(() => {
+    Team { ann, bo, .. } = team_in_round()
+    (tab, other_tab) = (ann.open_tab("/"), bo.open_tab("/"))
+    for office in ["osl", "lim"] { pick(tab, "Office networks", office) }
+    pick(tab, "Relays", "ea")
+    tab.click("Bad")
+    tab.type("Note (optional)", "No audio")
+    tab.click("Record call")
+    expect tab.is_visible("Recorded call 1 as bad.")
+    expect tab.count(css(".multi-select .chip")) == 0 and tab.value("Note (optional)") == ""
+    expect not tab.is_checked("Bad")
+
+    expect becomes_true(15s, () => other_tab.texts(css(".call-log .call-badge")) == ["#1 bad"])
+    expect other_tab.texts(css(".call-log .part-chip")) == ["Lima", "Oslo", "East"]
+    expect other_tab.is_visible("No audio") and not other_tab.is_visible("Retract call 1")
+
+    tab.click("Retract call 1")
+    tab.click("Retract it")
+    expect tab.texts(css(".shows")) == ["Retracted"] and not tab.is_visible("Retract call 1")
+  })
+}
+
+test "a call with no parts or no outcome is refused, and what was entered stays" with test_tabs {
+  play(() => {
+    ann = team_in_round().ann
+    tab = ann.open_tab("/")
+    pick(tab, "Clients", "web")
+    tab.click("Record call")
+    expect tab.count(css(".field-error")) == 1 and tab.count(css(".multi-select .chip")) == 1
+
+    tab.press_in("Clients", "backspace")
+    tab.click("Good")
+    tab.click("Record call")
+    expect tab.is_visible("Pick the parts that the call used.") and tab.is_checked("Good")
+    expect latest_board(ann).calls.is_empty()
+  })
+}
+
+test "the form says what a call would show, and what it has left out" with test_tabs {
+  play(() => {
+    ann = team_in_round().ann
+    place(ann, :good, "Oslo Web East")
+    (tab, forecast) = (ann.open_tab("/"), css(".forecast"))
+    pick(tab, "Office networks", "Oslo")
+    expect tab.has_text(forecast, "No client or relay is picked.")
+    expect tab.has_text(forecast, "These are all cleared, so a bad call would be unexplained.")
+    pick(tab, "Clients", "Web")
+    pick(tab, "Relays", "West")
+    expect tab.texts(forecast) == ["A good call clears West. A bad one names it as the cause."]
+    pick(tab, "Clients", "Desktop")
+    expect tab.texts(forecast)
+      == ["A good call clears West and Desktop. A bad one can't tell them apart."]
+  })
+}
+
+test "the list says what each call shows, newest first" with test_tabs {
+  play(() => {
+    Team { ann, bo, .. } = team_in_round()
+    place(ann, :good, "Oslo Web East")
+    place(bo, :bad, "Oslo Web West")
+    place(bo, :bad, "Lima Web West")
+    place(ann, :bad, "Oslo Web East")
+    tab = ann.open_tab("/")
+    expect tab.texts(css(".call-log .call-badge")) == ["#4 bad", "#3 bad", "#2 bad", "#1 good"]
+    expect tab.texts(css(".shows"))
+      == ["Unexplained", "Could be Lima or West", "Names West", "Clears its parts"]
   })
 }

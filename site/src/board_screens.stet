@@ -3,6 +3,8 @@ import icons { Icon }
 import locale
 import ../../src/account
 import ../../src/board { Board }
+import ./call_form { CallForm, Pick }
+import ./call_log { CallLog }
 import ./layout { Shell }
 import ./round_dialogs { CloseRoundButton, OpenRoundButton }
 
@@ -30,6 +32,8 @@ view NumberedBoard(number: Int) at "/rounds/{number}" in Shell {
 }
 
 view BoardView(board: Board, is_lead: Bool, is_latest: Bool) {
+  var picked: List<Pick> = []
+
   <title>"Round {board.number}: {board.title}"</title>
   <header class="round-header">
     <RoundHeading board={board}/>
@@ -47,6 +51,8 @@ view BoardView(board: Board, is_lead: Bool, is_latest: Bool) {
       <p class="conclusion">{closed.conclusion}</p>
     </figure>
   }
+  if board.closed is none { <CallForm board={board} picked={edit @picked}/> }
+  <CallLog board={board}/>
 }
 
 view RoundHeading(board: Board) {

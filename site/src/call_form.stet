@@ -1,0 +1,118 @@
+// The form in which an engineer records a test call.
+import calls
+import icons { Icon }
+import locale
+import text_search
+import widgets/combobox { MultiSelect, Option }
+import widgets/toasts
+import ../../src/board { Board, BoardPart }
+import ../../src/records { Kind, Note, Outcome, PartIds }
+import ../../src/results
+import ./part_views { StandingBadge }
+
+// A part that's been picked. It has its own name, so that it stays in the form even if it leaves
+// the board, and a call is never sent without a part that its engineer chose.
+pub data Pick { id: Text, name: Text, kind: Kind }
+
+pub fn Pick.new(part: BoardPart) -> Pick { Pick { id: part.id, name: part.name, kind: part.kind } }
+
+pub view CallForm(board: Board, edit picked: List<Pick>) {
+  live kinds = Kind.all.filter(kind => {
+    board.parts.any(it => it.kind == kind) or @picked.any(it => it.kind == kind)
+  })
+
+  fn record(outcome: Outcome, note: Note) {
+    parts = PartIds.of(@picked.map(pick => pick.id))
+      else fail calls.invalid("Pick the parts that the call used.")
+    number = await Server.results.record(board.number, parts, outcome, note)
+    @picked = []
+    toasts.show("Recorded call {number} as {outcome.name}.", kind: :success)
+  }
+
+  <form
+    class="card call-form"
+    aria-label="Record a call"
+    on.submit={
+      await record(form)
+      form.reset()
+    }
+  >
+    <h2>"Record a call"</h2>
+    for kind in @kinds key kind {
+      <PartPicker kind={kind} parts={board.parts} picked={edit @picked}/>
+    }
+    <small class="muted">"Is a part missing? " <a href="/parts">"Add it to the list"</a> "."</small>
+    if not @picked.is_empty() { <Forecast parts={board.parts} picked={@picked}/> }
+    <fieldset name="outcome" class="outcomes">
+      <legend>"How did it go?"</legend>
+      <label class="good">
+        <input type="radio" name="outcome" value="good" required/><Icon name={icons.check}/>"Good"
+      </label>
+      <label class="bad">
+        <input type="radio" name="outcome" value="bad" required/><Icon name={icons.x}/>"Bad"
+      </label>
+    </fieldset>
+    <label>
+      "Note (optional)"
+      <textarea name="note" rows="1" placeholder="Video froze after 20 seconds"></textarea>
+    </label>
+    <button class="primary" id="record-call">"Record call"</button>
+  </form>
+}
+
+view PartPicker(kind: Kind, parts: [BoardPart], edit picked: List<Pick>) {
+  var search = ""
+  live chosen =
+    @picked.filter(it => it.kind == kind).map(it => Option { value: it.id, label: it.name })
+  live options = parts
+    .filter(it => it.kind == kind and not it.is_retired and text_search.contains(it.name, @search))
+    .map(it => Option { value: it.id, label: it.name })
+
+  <div class="picker">
+    <label for="pick-{kind.name}">{kind.plural}</label>
+    <MultiSelect
+      id="pick-{kind.name}"
+      chosen={@chosen}
+      options={@options}
+      on.search={@search = value}
+      on.change={
+        @picked.retain(pick => pick.kind != kind)
+        for option in value {
+          @picked.push(Pick { id: option.value, name: option.label, kind })
+        }
+      }
+    >
+      view row(option) {
+        <span class="part-option">
+          <span>{option.label}</span>
+          if parts.first_where(it => it.id == option.value) is some(part) {
+            <StandingBadge standing={part.standing}/>
+          }
+        </span>
+      }
+    </MultiSelect>
+  </div>
+}
+
+// Says what the call would show, and warns of a kind of part that it has left out.
+view Forecast(parts: [BoardPart], picked: [Pick]) {
+  live uncleared = picked
+    .filter(pick => not parts.any(it => it.id == pick.id and it.standing is :cleared))
+    .map(pick => pick.name)
+  live left_out = Kind.all
+    .filter(kind => kind is not :other and not picked.any(it => it.kind == kind))
+    .map(kind => kind.label.lower_ascii())
+
+  <p class="forecast" role="status">
+    if not @left_out.is_empty() {
+      <span class="warning">
+        "No {locale.list(@left_out, :disjunction)} is picked. If the call used one, add it, or the wrong part may be blamed. "
+      </span>
+    }
+    match @uncleared[..] {
+      [] => "These are all cleared, so a bad call would be unexplained."
+      [only] => "A good call clears {only}. A bad one names it as the cause."
+      else => "A good call clears {locale.list(@uncleared)}. A bad one can't tell them apart."
+    }
+  </p>
+}
