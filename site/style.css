@@ -30,6 +30,50 @@ fieldset[name=code] { display: contents }
 .round-header h1 { display: flex; flex-wrap: wrap; align-items: center; gap: 0.25rem 0.75rem; overflow-wrap: anywhere }
 .round-header .badge { letter-spacing: normal }
 .conclusion { white-space: pre-wrap; overflow-wrap: anywhere }
+.closing-note { margin-inline: 0; padding-inline-start: 1rem; border-inline-start: 3px solid var(--primary) }
+.closing-note figcaption { color: var(--muted-foreground); font-size: 0.8125rem }
+.summary, .board { display: grid; grid-template-columns: minmax(0, 1fr) 22rem; gap: 1rem }
+.board { align-items: start }
+.board:not(:has(aside)) { grid-template-columns: minmax(0, 1fr) }
+.findings, .board > aside { display: grid; grid-template-columns: minmax(0, 1fr); gap: 1rem }
+.board .card { max-width: none; margin: 0 }
+.board section { display: grid; gap: 0.75rem }
+.board h2 { font-size: 1rem }
+.board hgroup p { font-size: 0.8125rem }
+.board :is(ol, ul:not([role])) { margin: 0; padding: 0; list-style: none }
+
+.verdict { display: flex; align-items: center; gap: 1rem; padding: 1rem 1.25rem; border-radius: var(--radius); background: var(--fill); overflow-wrap: anywhere }
+.verdict > svg { flex: none; width: 2.25rem; height: 2.25rem; color: var(--ink) }
+.verdict h2 { margin: 0; color: var(--ink); font-size: 1.35rem }
+.verdict.quiet { --ink: var(--foreground); --fill: var(--secondary) }
+.verdict.well { --ink: var(--success); --fill: var(--success-soft) }
+.verdict.searching { --ink: var(--warning); --fill: var(--warning-soft) }
+.verdict.found { --ink: var(--destructive); --fill: var(--destructive-soft) }
+.figures { display: flex; align-items: center; justify-content: space-between; gap: 1rem; margin: 0; padding: 0.75rem 1.25rem; border: 1px solid var(--border); border-radius: var(--radius); background: var(--card) }
+.figures dt { color: var(--muted-foreground); font-size: 0.8125rem; font-weight: 400 }
+.figures dd { margin: 0; color: var(--foreground); font-size: 1.5rem; font-weight: 650; font-variant-numeric: tabular-nums }
+.figures small { color: var(--muted-foreground); font-size: 0.875rem; font-weight: 400 }
+
+.suspects li { display: grid; grid-template-columns: 1.5rem minmax(0, 1fr) 11rem; align-items: center; gap: 0.25rem 0.75rem; margin: 0; padding-block: 0.6rem; border-block-start: 1px solid var(--border) }
+.suspects li:last-child { padding-block-end: 0 }
+.suspects h3 { display: flex; flex-wrap: wrap; align-items: center; gap: 0.25rem 0.6rem; font-size: 0.9375rem; overflow-wrap: anywhere }
+.rank { color: var(--muted-foreground); font-size: 1.1rem; font-weight: 600; text-align: center }
+.evidence, .share { color: var(--muted-foreground); font-size: 0.8125rem }
+.bar { height: 0.5rem; margin-block-start: 0.2rem; border-radius: 1rem; background: var(--secondary) }
+.bar > div { height: 100%; border-radius: inherit; background: var(--mark); transition: width 0.3s }
+.unexplained > ul > li { padding-block: 0.6rem; border-block-start: 1px solid var(--border) }
+.unexplained > ul > li:last-child { padding-block-end: 0 }
+.unexplained .alibis { display: flex; flex-wrap: wrap; gap: 0.35rem 1rem; margin-block-start: 0.5rem }
+.alibis li { display: flex; align-items: center; gap: 0.4rem; margin: 0 }
+.alibis small { color: var(--muted-foreground) }
+.coverage .chips + h2 { margin-block-start: 0.5rem }
+
+@media (max-width: 56rem) {
+  .summary, .board { grid-template-columns: minmax(0, 1fr) }
+  .board > aside { order: -1 }
+  .suspects li { grid-template-columns: 1.5rem minmax(0, 1fr) }
+  .suspects .share { grid-column: 2 }
+}
 
 /* Each standing has its colors, and a shape or a weight for those who can't tell colors apart. */
 .is-cause { --ink: var(--destructive-foreground); --fill: var(--destructive-fill); --mark: var(--destructive-fill) }

@@ -5,6 +5,7 @@ import ../../src/account
 import ../../src/board { Board }
 import ./call_form { CallForm, Pick }
 import ./call_log { CallLog }
+import ./findings { Coverage, Figures, Suspects, Unexplained, VerdictBanner }
 import ./layout { Shell }
 import ./round_dialogs { CloseRoundButton, OpenRoundButton }
 
@@ -45,13 +46,23 @@ view BoardView(board: Board, is_lead: Bool, is_latest: Bool) {
       "This round has been open for over 12 hours, so its good calls may be clearing parts that have broken since. A lead should close it and open a new one."
     </p>
   }
+  <div class="summary"><VerdictBanner board={board}/><Figures board={board}/></div>
   if board.closed is some(closed) and not closed.conclusion.is_blank() {
     <figure class="closing-note">
       <figcaption>"{closed.by}'s conclusion"</figcaption>
       <p class="conclusion">{closed.conclusion}</p>
     </figure>
   }
-  if board.closed is none { <CallForm board={board} picked={edit @picked}/> }
+  <div class="board">
+    <div class="findings">
+      <Suspects board={board}/>
+      <Unexplained board={board}/>
+      <Coverage board={board}/>
+    </div>
+    if board.closed is none {
+      <aside><CallForm board={board} picked={edit @picked}/></aside>
+    }
+  </div>
   <CallLog board={board}/>
 }
 

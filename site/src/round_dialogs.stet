@@ -5,6 +5,7 @@ import locale
 import widgets/dialog
 import ../../src/board { Board }
 import ../../src/rounds
+import ./findings { VerdictBanner }
 import ./layout { Field }
 
 pub view OpenRoundButton() {
@@ -63,6 +64,7 @@ view CloseRoundDialog(board: Board, on.close) {
       }
     >
       <h2>"Close round {board.number}?"</h2>
+      <VerdictBanner board={board}/>
       <p class="muted">"Nobody can add or retract a call afterward, and it can't be reopened."</p>
       <label>
         "Conclusion (optional)"

@@ -1,0 +1,130 @@
+// What the board has found: the verdict, the suspects, the unexplained calls and each part.
+import icons { Icon }
+import ../../src/board { Board, BoardCall, BoardPart }
+import ../../src/diagnosis { Standing }
+import ./call_log { CallBadge }
+import ./part_views { PartChip, PartName, StandingBadge }
+import ./verdict { call_numbers, calls_that_were, parts_that_are }
+
+pub view VerdictBanner(board: Board) {
+  live found = verdict.verdict_on(board)
+
+  <div class="verdict {@found.tone.name}" role="status">
+    match @found.tone {
+      :quiet => <Icon name={icons.radar}/>
+      :well => <Icon name={icons.circle_check}/>
+      :searching => <Icon name={icons.search}/>
+      :found => <Icon name={icons.crosshair}/>
+    }
+    <div>
+      <h2>{@found.headline}</h2>
+      <p>{@found.detail}</p>
+    </div>
+  </div>
+}
+
+pub view Figures(board: Board) {
+  <dl class="figures">
+    <div><dt>"Good calls"</dt><dd>"{calls_that_were(board, :good).size}"</dd></div>
+    <div><dt>"Bad calls"</dt><dd>"{calls_that_were(board, :bad).size}"</dd></div>
+    <div>
+      <dt>"Parts cleared"</dt>
+      <dd>"{parts_that_are(board, :cleared).size}" <small>" of {board.parts.size}"</small></dd>
+    </div>
+  </dl>
+}
+
+pub view Suspects(board: Board) {
+  if board.ranking.is_empty() { return }
+  <section class="card suspects">
+    <hgroup>
+      <h2>"What the bad calls share"</h2>
+      <p>"The parts that no good call has cleared, by how many bad calls each could explain."</p>
+    </hgroup>
+    <ol>
+      for part in board.ranking { <SuspectRow board={board} part={part}/> }
+    </ol>
+  </section>
+}
+
+view SuspectRow(board: Board, part: BoardPart) {
+  live count = part.bad_calls.size
+  live rank = 1 + board.ranking.count(other => other.bad_calls.size > @count)
+  live percent = 100 * @count / max(1, calls_that_were(board, :bad).size)
+  live naming = board.calls.filter(call => call.reading == :names(part.id)).map(call => call.number)
+
+  <li class="is-{part.standing.name}">
+    <span class="rank">"{@rank}"</span>
+    <div>
+      <h3>
+        <PartName name={part.name} kind={part.kind}/><StandingBadge standing={part.standing}/>
+      </h3>
+      <p class="evidence">
+        "In {call_numbers(part.bad_calls)}."
+        if not @naming.is_empty() { " The only uncleared part of {call_numbers(@naming)}." }
+      </p>
+    </div>
+    <div class="share">
+      <span>{verdict.share_of_bad_calls(board, @count)}</span>
+      <div class="bar" aria-hidden="true"><div style.width="{@percent}%"></div></div>
+    </div>
+  </li>
+}
+
+pub view Unexplained(board: Board) {
+  live calls = verdict.unexplained_calls(board)
+
+  if @calls.is_empty() { return }
+  <section class="card unexplained">
+    <hgroup>
+      <h2>"Unexplained"</h2>
+      <p>
+        "These calls were bad, though each part is cleared. The fault may come and go, need two parts together, or be in one that wasn't recorded."
+      </p>
+    </hgroup>
+    <ul>
+      for call in @calls { <UnexplainedRow board={board} call={call}/> }
+    </ul>
+  </section>
+}
+
+view UnexplainedRow(board: Board, call: BoardCall) {
+  <li>
+    <p><CallBadge call={call}/> <span class="muted">" by {call.by}"</span></p>
+    if not call.note.is_blank() { <p class="call-note">{call.note}</p> }
+    <ul class="alibis">
+      for part in board.parts if part.bad_calls.has(call.number) {
+        <li>
+          <PartChip name={part.name} kind={part.kind} standing={part.standing}/>
+          <small>" cleared by {call_numbers(part.good_calls)}"</small>
+        </li>
+      }
+    </ul>
+  </li>
+}
+
+pub view Coverage(board: Board) {
+  <section class="card coverage">
+    <h2>
+      if board.closed is none { "Nobody has tried" } else { "Nobody tried" }
+    </h2>
+    if board.parts.is_empty() {
+      <p class="muted">"There are no parts on " <a href="/parts">"the list"</a> "."</p>
+    } else {
+      <PartsThatAre board={board} standing={:untried} if_none="Every part has been in a call."/>
+    }
+    <h2>"Cleared"</h2>
+    <PartsThatAre board={board} standing={:cleared} if_none="No good call has cleared a part."/>
+  </section>
+}
+
+view PartsThatAre(board: Board, standing: Standing, if_none: Str) {
+  live parts = parts_that_are(board, standing)
+
+  <div class="chips">
+    if @parts.is_empty() { <p class="muted">{if_none}</p> }
+    for part in @parts {
+      <PartChip name={part.name} kind={part.kind} standing={standing}/>
+    }
+  </div>
+}

@@ -1,0 +1,95 @@
+// Puts a round's result into words.
+import locale
+import ../../src/board { Board, BoardCall, BoardPart }
+import ../../src/diagnosis { Standing }
+import ../../src/records { Outcome }
+
+pub type Tone = quiet | well | searching | found
+
+pub data Verdict { tone: Tone, headline: Text, detail: Text }
+
+pub fn verdict_on(board: Board) -> Verdict {
+  causes = board.ranking.filter(part => part.standing is :cause)
+  if not causes.is_empty() { return causes_found(board, causes) }
+  if board.ranking.first() is some(top) { return still_searching(board, top) }
+
+  unexplained = unexplained_calls(board).size
+  if unexplained > 0 {
+    return Verdict {
+      tone: :searching,
+      headline: "{unexplained.with_noun("bad call is", "bad calls are")} unexplained",
+      detail: "Every part that was in a bad call has also been in a good one.",
+    }
+  }
+
+  if calls_that_were(board, :good).is_empty() {
+    return Verdict {
+      tone: :quiet,
+      headline: if board.closed is none { "No calls yet" } else { "No calls were counted" },
+      detail: "Nothing is cleared until a good call has used it.",
+    }
+  }
+
+  untried = parts_that_are(board, :untried).size
+  detail = if untried == 0 {
+    "Every part is cleared."
+  } else {
+    "But nobody has tried {untried} of the {board.parts.size} parts."
+  }
+
+  Verdict { tone: :well, headline: "Every call was good", detail }
+}
+
+fn causes_found(board: Board, causes: [BoardPart]) -> Verdict {
+  bad_calls = calls_that_were(board, :bad)
+  covered = bad_calls.count(call => call.parts.any(part => part.standing is :cause))
+  names = locale.list(causes.map(part => part.name))
+  (headline, subject) = if causes.size == 1 {
+    ("{names} is the cause", "It was")
+  } else {
+    ("{names} are the causes", "One or more of them was")
+  }
+
+  rest = bad_calls.size - covered
+  warning = if rest > 0 { " Something else spoiled the other {rest}." } else { "" }
+  detail = "{subject} in {share_of_bad_calls(board, covered)}.{warning}"
+  Verdict { tone: :found, headline, detail }
+}
+
+fn still_searching(board: Board, top: BoardPart) -> Verdict {
+  leaders = board.ranking.filter(part => part.bad_calls.size == top.bad_calls.size)
+  subject = match leaders.size {
+    1 => "{top.name} could"
+    2..=3 => "{locale.list(leaders.map(part => part.name))} could each"
+    else => "{leaders.size} parts could each"
+  }
+
+  Verdict {
+    tone: :searching,
+    headline: if board.closed is none { "No cause is named yet" } else { "No cause was named" },
+    detail: "{subject} explain {share_of_bad_calls(board, top.bad_calls.size)}.",
+  }
+}
+
+pub fn share_of_bad_calls(board: Board, count: Int) -> Text {
+  "{count} of {calls_that_were(board, :bad).size.with_noun("bad call", "bad calls")}"
+}
+
+// As in "calls 2 and 5".
+pub fn call_numbers(numbers: [Int]) -> Text {
+  noun = if numbers.size == 1 { "call" } else { "calls" }
+  "{noun} {locale.list(numbers.map(number => "{number}"))}"
+}
+
+// These leave out the calls that have been retracted.
+pub fn calls_that_were(board: Board, outcome: Outcome) -> List<BoardCall> {
+  board.calls.filter(call => call.outcome == outcome and call.reading is not :retracted)
+}
+
+pub fn unexplained_calls(board: Board) -> List<BoardCall> {
+  board.calls.filter(call => call.reading is :unexplained)
+}
+
+pub fn parts_that_are(board: Board, standing: Standing) -> List<BoardPart> {
+  board.parts.filter(part => part.standing == standing)
+}

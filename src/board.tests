@@ -1,0 +1,119 @@
+// These read the board back from the page. Each answer was worked out by hand from the calls.
+import test_tabs { BrowserTab, becomes_true, css }
+import server/scenarios
+import ./main { play }
+import ./results
+import ./rounds { close_latest }
+import ./team { Team, place, team_in_round }
+
+with scenarios
+
+fn verdict(tab: BrowserTab) -> List<Text> { tab.texts(css(".verdict :is(h2, p)")) }
+
+test "the verdict follows the calls as they come in" with test_tabs {
+  play(() => {
+    Team { lee, ann, bo } = team_in_round()
+    tab = lee.open_tab("/")
+    expect verdict(tab)[0] == "No calls yet"
+    expect tab.count(css(".coverage .is-untried")) == 7 and tab.count(css(".suspects")) == 0
+
+    place(ann, :good, "Oslo Web West")
+    expect_verdict(tab, "Every call was good", "But nobody has tried 4 of the 7 parts.")
+    place(bo, :bad, "Lima Web East")
+    expect_verdict(
+      tab,
+      "No cause is named yet",
+      "Lima and East could each explain 1 of 1 bad call.",
+    )
+    place(ann, :bad, "Oslo Desktop East")
+    expect_verdict(tab, "No cause is named yet", "East could explain 2 of 2 bad calls.")
+    place(bo, :good, "Lima Web West")
+    expect_verdict(tab, "East is the cause", "It was in 2 of 2 bad calls.")
+    place(ann, :bad, "Pune Web West")
+    expect_verdict(
+      tab,
+      "East and Pune are the causes",
+      "One or more of them was in 3 of 3 bad calls.",
+    )
+    place(bo, :good, "Pune Web West")
+    expect_verdict(
+      tab,
+      "East is the cause",
+      "It was in 2 of 3 bad calls. Something else spoiled the other 1.",
+    )
+    place(bo, :good, "Lima Desktop East")
+    expect_verdict(
+      tab,
+      "3 bad calls are unexplained",
+      "Every part that was in a bad call has also been in a good one.",
+    )
+  })
+}
+
+fn expect_verdict(tab: BrowserTab, headline: Text, detail: Text) {
+  _ = becomes_true(15s, () => verdict(tab) == [headline, detail])
+  expect verdict(tab) == [headline, detail]
+}
+
+// Call 6 is retracted. It would have cleared East, and is the only one to use Pune.
+fn place_mixed_calls(team: Team) {
+  place(team.ann, :good, "Oslo Web")
+  place(team.ann, :bad, "Lima Desktop East")
+  place(team.bo, :bad, "Oslo Desktop East")
+  place(team.bo, :bad, "Oslo Web West")
+  place(team.ann, :bad, "Oslo Web", "Echo")
+  place(team.bo, :good, "Pune East")
+  team.bo.send(Server.results.retract(1, 6))
+}
+
+test "the board shows each figure, rank and list, open or closed" with test_tabs {
+  play(() => {
+    team = team_in_round()
+    place_mixed_calls(team)
+    if each(false, true) { close_latest(team.lee) }
+    tab = team.ann.open_tab("/")
+    expect verdict(tab)[0] == "West is the cause"
+    expect tab.texts(css(".figures dd")) == ["1", "4", "2 of 7"]
+
+    expect tab.texts(css(".suspects .part")) == ["Desktop", "East", "West", "Lima"]
+    expect tab.texts(css(".suspects .rank")) == ["1", "1", "3", "3"]
+    expect tab.texts(css(".suspects .standing")) == ["Suspect", "Suspect", "Cause", "Suspect"]
+    expect tab.texts(css(".suspects .share span"))
+      == ["2 of 4 bad calls", "2 of 4 bad calls", "1 of 4 bad calls", "1 of 4 bad calls"]
+    expect tab.texts(css(".evidence"))[1..]
+      == ["In calls 2 and 3.", "In call 4. The only uncleared part of call 4.", "In call 2."]
+    expect tab.attribute(css(".suspects .is-cause .bar div"), "style")?.contains("25%") == true
+
+    expect tab.texts(css(".unexplained .call-badge")) == ["#5 bad"]
+    expect tab.texts(css(".alibis .part-chip")) == ["Oslo", "Web"]
+    expect tab.texts(css(".alibis small")) == ["cleared by call 1", "cleared by call 1"]
+    expect tab.texts(css(".coverage .is-untried")) == ["Pune"]
+    expect tab.texts(css(".coverage .is-cleared")) == ["Oslo", "Web"]
+  })
+}
+
+test "a round in which every part worked says so" with test_tabs {
+  play(() => {
+    ann = team_in_round().ann
+    place(ann, :good, "Oslo Lima Web East")
+    place(ann, :good, "Pune Desktop West")
+    tab = ann.open_tab("/")
+    expect verdict(tab) == ["Every call was good", "Every part is cleared."]
+    expect tab.is_visible("Every part has been in a call.")
+  })
+}
+
+test "a call that comes in while a lead is closing stops them once" with test_tabs {
+  play(() => {
+    Team { lee, ann, .. } = team_in_round()
+    place(ann, :good, "Oslo Web West")
+    tab = lee.open_tab("/")
+    tab.click("Close round")
+    place(ann, :bad, "Oslo Web East")
+    expect becomes_true(15s, () => tab.has_text(css("dialog"), "East is the cause"))
+    tab.click("Close for good")
+    expect tab.is_visible("Open") and tab.has_text(css("dialog"), "has changed since")
+    tab.click("Close for good")
+    expect tab.is_visible("Closed") and not tab.is_visible("Record call")
+  })
+}
