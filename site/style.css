@@ -39,7 +39,8 @@ fieldset[name=code] { display: contents }
 .board .card { max-width: none; margin: 0 }
 .board section { display: grid; gap: 0.75rem }
 .board h2 { font-size: 1rem }
-.board hgroup p { font-size: 0.8125rem }
+.board hgroup p { max-width: none; font-size: 0.8125rem }
+.board section :is(hgroup, h2, h3, p) { margin-block: 0 }
 .board :is(ol, ul:not([role])) { margin: 0; padding: 0; list-style: none }
 
 .verdict { display: flex; align-items: center; gap: 1rem; padding: 1rem 1.25rem; border-radius: var(--radius); background: var(--fill); overflow-wrap: anywhere }
@@ -52,7 +53,7 @@ fieldset[name=code] { display: contents }
 .figures { display: flex; align-items: center; justify-content: space-between; gap: 1rem; margin: 0; padding: 0.75rem 1.25rem; border: 1px solid var(--border); border-radius: var(--radius); background: var(--card) }
 .figures dt { color: var(--muted-foreground); font-size: 0.8125rem; font-weight: 400 }
 .figures dd { margin: 0; color: var(--foreground); font-size: 1.5rem; font-weight: 650; font-variant-numeric: tabular-nums }
-.figures small { color: var(--muted-foreground); font-size: 0.875rem; font-weight: 400 }
+.figures small { display: inline; color: var(--muted-foreground); font-size: 0.875rem; font-weight: 400 }
 
 .suspects li { display: grid; grid-template-columns: 1.5rem minmax(0, 1fr) 11rem; align-items: center; gap: 0.25rem 0.75rem; margin: 0; padding-block: 0.6rem; border-block-start: 1px solid var(--border) }
 .suspects li:last-child { padding-block-end: 0 }
@@ -66,11 +67,12 @@ fieldset[name=code] { display: contents }
 .unexplained .alibis { display: flex; flex-wrap: wrap; gap: 0.35rem 1rem; margin-block-start: 0.5rem }
 .alibis li { display: flex; align-items: center; gap: 0.4rem; margin: 0 }
 .alibis small { color: var(--muted-foreground) }
-.coverage .chips + h2 { margin-block-start: 0.5rem }
+.board .coverage .chips + h2 { margin-block-start: 0.5rem }
 
 @media (max-width: 56rem) {
   .summary, .board { grid-template-columns: minmax(0, 1fr) }
-  .board > aside { order: -1 }
+  .board > aside { display: contents }
+  .call-form { order: -1 }
   .suspects li { grid-template-columns: 1.5rem minmax(0, 1fr) }
   .suspects .share { grid-column: 2 }
 }
@@ -88,7 +90,8 @@ fieldset[name=code] { display: contents }
 .part-chip > svg { flex: none; width: 1em; height: 1em }
 
 /* Recording a call */
-.call-form { gap: 0.8rem }
+.call-form { gap: 0.7rem }
+.call-form > button { justify-self: stretch }
 .picker { display: grid; gap: 0.3rem }
 .part-option { display: flex; flex: 1; align-items: center; justify-content: space-between; gap: 1rem }
 .forecast { padding: 0.6rem 0.75rem; border-radius: var(--radius); background: var(--secondary); font-size: 0.8125rem }
@@ -101,9 +104,15 @@ fieldset[name=code] { display: contents }
 .outcomes label:has(:checked) { color: var(--ink); background: var(--fill); border-color: var(--ink); box-shadow: 0 0 0 1px var(--ink) }
 .good { --ink: var(--success); --fill: var(--success-soft) }
 .bad { --ink: var(--destructive); --fill: var(--destructive-soft) }
+.try-next li { display: flex; align-items: center; justify-content: space-between; gap: 0.75rem; margin: 0; padding-block: 0.5rem; border-block-start: 1px solid var(--border) }
+.try-next li:last-child { padding-block-end: 0 }
+.try-next li p { color: var(--muted-foreground); font-size: 0.8125rem; overflow-wrap: anywhere }
+.try-next strong { color: var(--foreground); font-size: 0.875rem }
+.try-next button { flex: none }
 
 /* The list of calls */
-.call-badge { display: inline-flex; align-items: center; gap: 0.3em; color: var(--ink); font-weight: 600; white-space: nowrap }
+.call-parts { padding-block: 0.3rem }
+.call-badge { display: inline-flex; vertical-align: bottom; align-items: center; gap: 0.3em; color: var(--ink); font-weight: 600; white-space: nowrap }
 .call-log .call-number { text-align: start }
 .call-note { margin-block-start: 0.3rem; color: var(--muted-foreground); font-size: 0.8125rem; white-space: pre-wrap; overflow-wrap: anywhere }
 .retracted, .retracted .part-chip { color: var(--muted-foreground); background: none; border-color: transparent; text-decoration: line-through }

@@ -2,12 +2,15 @@
 import server/backend { Now, User }
 import ./access
 import ./diagnosis { Finding, Reading, Standing }
+import ./next_calls { NextCall }
 import ./records { Call, Kind, Outcome, Round }
 import ./rounds { Tally }
 import ./state { State }
 
 // A round that has been open for this long is no longer about this morning.
 const overdue_after = 12h
+
+const max_suggestions = 3
 
 pub data Closed { by: Text, at: Moment, conclusion: Text }
 
@@ -36,6 +39,8 @@ pub data BoardCall {
   may_retract: Bool,
 }
 
+pub data Suggestion { tested: UsedPart, companions: List<UsedPart> }
+
 // `parts` is by kind and name, and `ranking` has those of them that could be at fault.
 pub data Board {
   number: Int,
@@ -48,6 +53,7 @@ pub data Board {
   parts: List<BoardPart>,
   ranking: List<BoardPart>,
   calls: List<BoardCall>,
+  next_calls: List<Suggestion>,
 }
 
 export query latest(user: User, db: State, now: Now) -> Board? {
@@ -69,6 +75,7 @@ fn board_for(db: State, user: User, round: Round, now: Moment) -> Board {
     shown_calls.push(show_call(call, diagnosed.readings[i], diagnosed.findings, may_retract))
   }
 
+  suggested = next_calls.suggest(diagnosed, if round.is_open() { max_suggestions } else { 0 })
   Board {
     number: round.number,
     title: round.title,
@@ -84,6 +91,7 @@ fn board_for(db: State, user: User, round: Round, now: Moment) -> Board {
     parts: diagnosed.findings.filter(belongs_on_board).map(show_part),
     ranking: diagnosed.ranking().map(show_part),
     calls: shown_calls,
+    next_calls: suggested.map(show_suggestion),
   }
 }
 
@@ -105,17 +113,24 @@ fn show_part(finding: Finding) -> BoardPart {
   }
 }
 
+fn show_used_part(finding: Finding) -> UsedPart {
+  Finding { part, standing, .. } = finding
+  UsedPart { id: part.id, name: part.name, kind: part.kind, standing }
+}
+
+fn show_suggestion(next: NextCall) -> Suggestion {
+  Suggestion {
+    tested: show_used_part(next.tested),
+    companions: next.companions.map(show_used_part),
+  }
+}
+
 fn show_call(call: Call, reading: Reading, findings: [Finding], may_retract: Bool) -> BoardCall {
   used = findings.filter(finding => call.parts.has(finding.part.id))
   BoardCall {
     number: call.number,
     outcome: call.outcome,
-    parts: used.map(it => UsedPart {
-      id: it.part.id,
-      name: it.part.name,
-      kind: it.part.kind,
-      standing: it.standing,
-    }),
+    parts: used.map(show_used_part),
     reading,
     note: call.note,
     by: call.signature.name,

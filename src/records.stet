@@ -3,11 +3,12 @@ import unicode
 
 // ## Parts
 
-pub table Kind | label: Str       | plural: Str {
-  office       | "Office network" | "Office networks"
-  client       | "Client"         | "Clients"
-  relay        | "Relay"          | "Relays"
-  other        | "Other part"     | "Other parts"
+// A call is expected to have a part of each usual kind, though it doesn't have to.
+pub table Kind | label: Str       | plural: Str       | is_usual: Bool {
+  office       | "Office network" | "Office networks" | true
+  client       | "Client"         | "Clients"         | true
+  relay        | "Relay"          | "Relays"          | true
+  other        | "Other part"     | "Other parts"     | false
 }
 
 pub type PartName = Text

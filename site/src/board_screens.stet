@@ -3,7 +3,7 @@ import icons { Icon }
 import locale
 import ../../src/account
 import ../../src/board { Board }
-import ./call_form { CallForm, Pick }
+import ./call_form { CallDesk }
 import ./call_log { CallLog }
 import ./findings { Coverage, Figures, Suspects, Unexplained, VerdictBanner }
 import ./layout { Shell }
@@ -33,8 +33,6 @@ view NumberedBoard(number: Int) at "/rounds/{number}" in Shell {
 }
 
 view BoardView(board: Board, is_lead: Bool, is_latest: Bool) {
-  var picked: List<Pick> = []
-
   <title>"Round {board.number}: {board.title}"</title>
   <header class="round-header">
     <RoundHeading board={board}/>
@@ -59,9 +57,7 @@ view BoardView(board: Board, is_lead: Bool, is_latest: Bool) {
       <Unexplained board={board}/>
       <Coverage board={board}/>
     </div>
-    if board.closed is none {
-      <aside><CallForm board={board} picked={edit @picked}/></aside>
-    }
+    if board.closed is none { <CallDesk board={board}/> }
   </div>
   <CallLog board={board}/>
 }

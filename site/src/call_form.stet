@@ -8,15 +8,31 @@ import widgets/toasts
 import ../../src/board { Board, BoardPart }
 import ../../src/records { Kind, Note, Outcome, PartIds }
 import ../../src/results
+import ./layout { Field }
 import ./part_views { StandingBadge }
+import ./try_next { TryNext }
 
 // A part that's been picked. It has its own name, so that it stays in the form even if it leaves
 // the board, and a call is never sent without a part that its engineer chose.
-pub data Pick { id: Text, name: Text, kind: Kind }
+data Pick { id: Text, name: Text, kind: Kind }
 
-pub fn Pick.new(part: BoardPart) -> Pick { Pick { id: part.id, name: part.name, kind: part.kind } }
+// The form, and the suggested calls that fill it in.
+pub view CallDesk(board: Board) {
+  var picked: List<Pick> = []
 
-pub view CallForm(board: Board, edit picked: List<Pick>) {
+  <aside>
+    <CallForm board={board} picked={edit @picked}/>
+    <TryNext
+      suggestions={board.next_calls}
+      on.choose={
+        @picked = value.map(part => Pick { id: part.id, name: part.name, kind: part.kind })
+        Window.focus("first-outcome")
+      }
+    />
+  </aside>
+}
+
+view CallForm(board: Board, edit picked: List<Pick>) {
   live kinds = Kind.all.filter(kind => {
     board.parts.any(it => it.kind == kind) or @picked.any(it => it.kind == kind)
   })
@@ -29,6 +45,7 @@ pub view CallForm(board: Board, edit picked: List<Pick>) {
     toasts.show("Recorded call {number} as {outcome.name}.", kind: :success)
   }
 
+  // allow(unchecked-edit): the form only adds a call, and shows nothing that's saved.
   <form
     class="card call-form"
     aria-label="Record a call"
@@ -46,17 +63,21 @@ pub view CallForm(board: Board, edit picked: List<Pick>) {
     <fieldset name="outcome" class="outcomes">
       <legend>"How did it go?"</legend>
       <label class="good">
-        <input type="radio" name="outcome" value="good" required/><Icon name={icons.check}/>"Good"
+        <input type="radio" name="outcome" value="good" id="first-outcome" required/>
+        <Icon name={icons.check}/>
+        "Good"
       </label>
       <label class="bad">
         <input type="radio" name="outcome" value="bad" required/><Icon name={icons.x}/>"Bad"
       </label>
     </fieldset>
-    <label>
-      "Note (optional)"
-      <textarea name="note" rows="1" placeholder="Video froze after 20 seconds"></textarea>
-    </label>
-    <button class="primary" id="record-call">"Record call"</button>
+    <Field
+      label="Note (optional)"
+      name="note"
+      placeholder="What did you notice?"
+      autocomplete="off"
+    />
+    <button class="primary">"Record call"</button>
   </form>
 }
 
@@ -72,6 +93,7 @@ view PartPicker(kind: Kind, parts: [BoardPart], edit picked: List<Pick>) {
     <label for="pick-{kind.name}">{kind.plural}</label>
     <MultiSelect
       id="pick-{kind.name}"
+      placeholder={if @chosen.is_empty() { "Choose or type" }}
       chosen={@chosen}
       options={@options}
       on.search={@search = value}
@@ -100,7 +122,7 @@ view Forecast(parts: [BoardPart], picked: [Pick]) {
     .filter(pick => not parts.any(it => it.id == pick.id and it.standing is :cleared))
     .map(pick => pick.name)
   live left_out = Kind.all
-    .filter(kind => kind is not :other and not picked.any(it => it.kind == kind))
+    .filter(kind => kind.is_usual and not picked.any(it => it.kind == kind))
     .map(kind => kind.label.lower_ascii())
 
   <p class="forecast" role="status">

@@ -1,0 +1,39 @@
+import test_tabs { css }
+import server/scenarios
+import ./main { play }
+import ./rounds { close_latest, latest_board }
+import ./team { Team, names_that_are, place, team_in_round }
+
+with scenarios
+
+test "suspects are suggested first, with the cleared parts of their bad calls" with test_tabs {
+  play(() => {
+    Team { lee, ann, .. } = team_in_round()
+    place(ann, :good, "Lima Web West")
+    place(ann, :good, "Lima Oslo Web West")
+    place(ann, :bad, "Oslo Desktop East")
+    place(ann, :bad, "Oslo Pune East")
+    tab = ann.open_tab("/")
+    expect tab.texts(css(".try-next li p"))
+      == ["East with Oslo and Web", "Pune with Web and West", "Desktop with Oslo and West"]
+
+    tab.click("Set up a call to test East")
+    tab.click("Bad")
+    tab.click("Record call")
+    expect names_that_are(ann, "cause") == "East"
+    expect tab.texts(css(".try-next strong")) == ["Pune", "Desktop"]
+
+    close_latest(lee)
+    expect latest_board(ann).next_calls.is_empty()
+  })
+}
+
+test "a call is only suggested once there are cleared parts to go with it" with test_tabs {
+  play(() => {
+    ann = team_in_round().ann
+    expect latest_board(ann).next_calls.is_empty()
+    place(ann, :good, "Oslo Web")
+    expect ann.open_tab("/").texts(css(".try-next li p"))
+      == ["East with Oslo and Web", "West with Oslo and Web"]
+  })
+}
