@@ -20,7 +20,7 @@ fieldset[name=code] { display: contents }
 .short-form { max-width: 32rem }
 
 /* Parts */
-.part { display: inline-flex; align-items: center; gap: 0.4em }
+.part { display: inline-flex; vertical-align: middle; align-items: center; gap: 0.4em }
 .part > svg { flex: none; color: var(--muted-foreground) }
 .new-part { display: flex; flex-wrap: wrap; align-items: start; gap: 0.75rem }
 .new-part > div { flex: 1 1 14rem }
@@ -64,7 +64,7 @@ fieldset[name=code] { display: contents }
 .bar > div { height: 100%; border-radius: inherit; background: var(--mark); transition: width 0.3s }
 .unexplained > ul > li { padding-block: 0.6rem; border-block-start: 1px solid var(--border) }
 .unexplained > ul > li:last-child { padding-block-end: 0 }
-.unexplained .alibis { display: flex; flex-wrap: wrap; gap: 0.35rem 1rem; margin-block-start: 0.5rem }
+.board .unexplained .alibis { display: flex; flex-wrap: wrap; gap: 0.35rem 1rem; margin-block-start: 0.5rem }
 .alibis li { display: flex; align-items: center; gap: 0.4rem; margin: 0 }
 .alibis small { color: var(--muted-foreground) }
 .board .coverage .chips + h2 { margin-block-start: 0.5rem }
@@ -116,3 +116,10 @@ fieldset[name=code] { display: contents }
 .call-log .call-number { text-align: start }
 .call-note { margin-block-start: 0.3rem; color: var(--muted-foreground); font-size: 0.8125rem; white-space: pre-wrap; overflow-wrap: anywhere }
 .retracted, .retracted .part-chip { color: var(--muted-foreground); background: none; border-color: transparent; text-decoration: line-through }
+
+/* The grid of parts against calls */
+.calls { display: grid; grid-template-columns: minmax(0, 1fr); gap: 1rem; margin-block-start: 2rem }
+.call-grid th:nth-child(n + 3), .call-grid .mark { text-align: center }
+.call-grid td.mark { background: color-mix(in srgb, var(--fill) 70%, transparent) }
+.dot { display: inline-block; position: relative; width: 0.9rem; height: 0.9rem; border-radius: 50%; background: var(--mark); vertical-align: middle }
+.bad > .dot.is-cleared { background: none; box-shadow: inset 0 0 0 2px var(--input) }

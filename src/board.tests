@@ -1,5 +1,5 @@
 // These read the board back from the page. Each answer was worked out by hand from the calls.
-import test_tabs { BrowserTab, becomes_true, css }
+import test_tabs { BrowserTab, becomes_true, css, wait }
 import server/scenarios
 import ./main { play }
 import ./results
@@ -89,6 +89,25 @@ test "the board shows each figure, rank and list, open or closed" with test_tabs
     expect tab.texts(css(".alibis small")) == ["cleared by call 1", "cleared by call 1"]
     expect tab.texts(css(".coverage .is-untried")) == ["Pune"]
     expect tab.texts(css(".coverage .is-cleared")) == ["Oslo", "Web"]
+  })
+}
+
+test "the grid marks the parts of each call, with the bad calls first" with test_tabs {
+  play(() => {
+    team = team_in_round()
+    tab = team.ann.open_tab("/")
+    tab.click("Side by side")
+    expect tab.is_visible("The grid fills in as calls are recorded.")
+
+    place_mixed_calls(team)
+    wait(15s)
+    expect tab.texts(css(".call-grid th"))
+      == ["Part", "Standing", "#2 bad", "#3 bad", "#4 bad", "#5 bad", "#1 good"]
+    marks =
+      tab.texts(css(".call-grid td.mark")).map(cell => if cell.is_blank() { "." } else { "x" })
+    expect tab.texts(css(".call-grid .part")) == ["Desktop", "East", "West", "Lima", "Oslo", "Web"]
+    expect marks.chunks(5).map(row => row.join(""))
+      == ["xx...", "xx...", "..x..", "x....", ".xxxx", "..xxx"]
   })
 }
 

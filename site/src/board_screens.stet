@@ -1,9 +1,11 @@
 // The board, which shows one round. The first screen has the latest, and each has its own address.
 import icons { Icon }
 import locale
+import widgets/tabs
 import ../../src/account
 import ../../src/board { Board }
 import ./call_form { CallDesk }
+import ./call_grid { CallGrid }
 import ./call_log { CallLog }
 import ./findings { Coverage, Figures, Suspects, Unexplained, VerdictBanner }
 import ./layout { Shell }
@@ -59,7 +61,34 @@ view BoardView(board: Board, is_lead: Bool, is_latest: Bool) {
     </div>
     if board.closed is none { <CallDesk board={board}/> }
   </div>
-  <CallLog board={board}/>
+  <Calls board={board}/>
+}
+
+table CallsTab | label: Str {
+  log          | "Calls"
+  grid         | "Side by side"
+}
+
+view Calls(board: Board) {
+  var selected = CallsTab.log
+
+  <div class="calls">
+    <tabs.Tabs
+      id="calls"
+      aria-label="Ways to see the calls"
+      items={CallsTab.all}
+      selected={@selected}
+      on.select={@selected = value}
+    >
+      view label(tab) { "{tab.label}" }
+    </tabs.Tabs>
+    <tabs.Panel id="calls">
+      match @selected {
+        :log => <CallLog board={board}/>
+        :grid => <CallGrid board={board}/>
+      }
+    </tabs.Panel>
+  </div>
 }
 
 view RoundHeading(board: Board) {
