@@ -60,7 +60,7 @@ fn set_up_users(name: Str) -> Customer {
   Customer {
     people: [engineer],
     staff: [copy admin, copy lead],
-    staff_only: ["/_calls/people/*", "/_calls/rounds/*"],
+    staff_only: ["/_calls/people/*", "/_calls/rounds/*", "/_calls/parts/update"],
     refused: [
       (signed_out, only_for_the_team),
       (leaver, only_for_the_team),

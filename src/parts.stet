@@ -1,18 +1,20 @@
 // The list of parts that calls are made from.
-import calls
-import fields
+import calls { Edit }
 import unicode
-import server/backend { Tx, User }
+import server/backend { Staff, Tx, User }
 import ./access
 import ./records { Kind, Part, PartName }
 import ./state { State }
 
-pub data ListedPart { key id: Text, name: PartName, kind: Kind }
+pub data Details { name: PartName, kind: Kind, is_retired: Bool }
+pub data ListedPart { key id: Text, details: Details }
 
-pub ListedPart is fields.Fields
+fn Details.new(part: Part) -> Details {
+  Details { name: part.name, kind: part.kind, is_retired: part.is_retired }
+}
 
 export query list(user: User, db: State) -> List<ListedPart> {
-  access.parts(db, user).map(part => ListedPart { id: part.id, name: part.name, kind: part.kind })
+  access.parts(db, user).map(part => ListedPart { id: part.id, details: Details(part) })
 }
 
 // Any engineer may add a part, since leaving one out of a call could get another blamed.
@@ -20,6 +22,15 @@ export mutation add(_user: User, edit db: State, edit tx: Tx, name: PartName, ki
   id = tx.new_id()
   db.parts.insert(id, Part { id, name: free_name(db, id, name), kind })
   id
+}
+
+// An open round shows the change at once. Closed rounds keep the part as it was.
+export mutation update(lead: Staff, edit db: State, id: Text, change: Edit<Details>) -> Details {
+  saved = access.part(db, User.of_staff(lead), id)
+  Details { name, kind, is_retired } = change.over(Details(saved))
+  part = Part { id, name: free_name(db, id, name), kind, is_retired }
+  db.parts.put(id, part)
+  Details(part)
 }
 
 // Returns `typed` without its spare spaces, or refuses if a part other than `id` has that name.

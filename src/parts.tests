@@ -1,7 +1,10 @@
 import test_tabs { becomes_true, css, role }
-import server/scenarios { anonymous }
+import server/scenarios { TestClient, anonymous }
 import ./account { joined }
 import ./main { play }
+import ./results { pick }
+import ./rounds { close_latest, latest_board }
+import ./team { Team, names_that_are, place, team_in_round }
 
 with scenarios
 
@@ -42,5 +45,95 @@ test "a visitor can't see or add parts" {
   play(() => {
     expect anonymous().send(Server.parts.list()) fails e and e.kind is :signed_out
     expect anonymous().send(Server.parts.add("Oslo", :office)) fails e and e.kind is :signed_out
+  })
+}
+
+// ## Editing and retiring
+
+fn change_part(client: TestClient, name: Str, new_name: PartName, is_retired: Bool = false) {
+  listed = client.send(Server.parts.list())
+  part = listed.first_where(it => it.details.name == name) else panic("no such part")
+  changed = Details { ..part.details, name: new_name, is_retired }
+  _ = client.send(Server.parts.update(part.id, Edit.of(part.details, changed)))
+}
+
+test "a lead renames and retires a part, and an engineer can't" with test_tabs {
+  play(() => {
+    Team { lee, ann, .. } = team_in_round()
+    expect not ann.open_tab("/parts").is_visible("Edit East")
+    expect change_part(ann, "East", "Mine") fails e and e.kind is :forbidden
+
+    tab = lee.open_tab("/parts")
+    tab.click("Edit East")
+    tab.type("Part's name", "west")
+    tab.click("Save")
+    expect tab.is_visible("There's already a part called West.")
+    tab.type("Part's name", "EAST")
+    tab.click("Retired")
+    tab.click("Save")
+    expect tab.texts(css("tr:has(.retired-part) .part")) == ["EAST"]
+    expect ann.send(Server.parts.add("East", :relay)) fails e
+      and e.message
+        == "There's already a part called EAST. It's retired, and a lead can restore it."
+  })
+}
+
+test "an edit doesn't undo another lead's" with test_tabs {
+  play(() => {
+    lee = team_in_round().lee
+    tab = lee.open_tab("/parts")
+    tab.click("Edit East")
+    tab.type("Part's name", "Eastern")
+    change_part(rounds.lead("max"), "East", "Orient")
+    tab.click("Save")
+    expect tab.has_text(css("dialog"), "This changed to “Orient” while you were editing")
+    expect names_that_are(lee, "untried").contains("Orient")
+  })
+}
+
+test "an open round follows the list of parts, and a closed one doesn't" {
+  play(() => {
+    Team { lee, ann, .. } = team_in_round()
+    place(ann, :bad, "East")
+    change_part(lee, "East", "Eastern")
+    expect names_that_are(ann, "cause") == "Eastern"
+
+    close_latest(lee)
+    closed = latest_board(ann)
+    change_part(lee, "Eastern", "Orient")
+    change_part(lee, "Pune", "Pune", is_retired: true)
+    expect latest_board(ann) == closed
+  })
+}
+
+test "a retired part's calls still count, but nobody is asked to try it" {
+  play(() => {
+    Team { lee, ann, .. } = team_in_round()
+    place(ann, :good, "Oslo Web")
+    place(ann, :bad, "Oslo Web East")
+    change_part(lee, "East", "East", is_retired: true)
+    change_part(lee, "West", "West", is_retired: true)
+    expect names_that_are(ann, "cause") == "East"
+    expect names_that_are(ann, "untried") == "Lima Pune Desktop"
+
+    ann.send(Server.results.retract(1, 2))
+    expect latest_board(ann).calls[1].parts.map(part => part.name) == ["Oslo", "Web", "East"]
+    change_part(lee, "West", "West")
+    place(ann, :good, "West")
+  })
+}
+
+test "a part that's retired while it's in the form isn't quietly left out" with test_tabs {
+  play(() => {
+    Team { lee, ann, .. } = team_in_round()
+    tab = ann.open_tab("/")
+    pick(tab, "Clients", "Web")
+    pick(tab, "Relays", "East")
+    change_part(lee, "East", "East", is_retired: true)
+    expect becomes_true(15s, () => tab.count(css(".coverage .is-untried")) == 6)
+    tab.click("Bad")
+    tab.click("Record call")
+    expect tab.is_visible("East has been retired. A lead can restore it if it's still in use.")
+    expect latest_board(ann).calls.is_empty()
   })
 }

@@ -31,7 +31,7 @@ pub fn team_in_round() -> Team {
 pub fn ids_of(client: TestClient, names: Str) -> PartIds {
   listed = client.send(Server.parts.list())
   ids = names.words().list().map(name => {
-    copy (listed.first_where(part => part.name == name) else panic("no such part")).id
+    copy (listed.first_where(part => part.details.name == name) else panic("no such part")).id
   })
 
   PartIds.of(ids) else panic("no names")

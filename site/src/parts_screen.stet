@@ -1,18 +1,46 @@
-// The list of parts, and the form that adds to it.
-import extra/data_table
-import ../../src/parts
+// The list of parts.
+import fields
+import extra/data_table { Column, FilterOption }
+import ../../src/account
+import ../../src/parts { ListedPart }
 import ../../src/records { Kind }
-import ./layout { Field, Shell }
+import ./layout { Shell }
+import ./part_forms { NewPartForm, PartEditor }
 import ./part_views { PartName }
 
-view PartsScreen() at "/parts" in Shell {
-  live listed = await Server.parts.list()
-  live kinds = Kind.all.map(kind => data_table.FilterOption { value: kind.name, label: kind.label })
-  live columns = [
-    data_table.column("name", "Part"),
-    data_table.column("kind", "Kind", options: @kinds),
+data PartRow { id: Text, name: Text, kind: Kind, is_retired: Bool }
+
+PartRow is fields.Fields
+
+fn PartRow.new(part: ListedPart) -> PartRow {
+  details = part.details
+  PartRow { id: part.id, name: details.name, kind: details.kind, is_retired: details.is_retired }
+}
+
+fn columns_for(is_lead: Bool) -> List<Column> {
+  kinds = Kind.all.map(kind => FilterOption { value: kind.name, label: kind.label })
+  statuses = [
+    FilterOption { value: "false", label: "In use" },
+    FilterOption { value: "true", label: "Retired" },
   ]
-  live table = data_table.table(@listed, row => row.id, @columns, default_sort: "kind,name")
+  var columns: List<Column> = [
+    data_table.column("name", "Part"),
+    data_table.column("kind", "Kind", options: kinds),
+    data_table.column("is_retired", "Status", options: statuses),
+  ]
+  if is_lead { columns.push(data_table.actions_column("Edit", width: 70)) }
+  columns
+}
+
+view PartsScreen() at "/parts" in Shell {
+  live me = await Server.account.me()
+  live listed = await Server.parts.list()
+  live rows = @listed.map(part => PartRow(part))
+  live columns = columns_for(@me.is_lead)
+
+  // The server lists them by kind and name.
+  live table = data_table.table(@rows, row => row.id, @columns, default_sort: "is_retired")
+  var editing_id: Text? = none
 
   <title>"Parts"</title>
   <header>
@@ -26,38 +54,23 @@ view PartsScreen() at "/parts" in Shell {
     view cell(row, field) {
       match field {
         "name" => <PartName name={row.name} kind={row.kind}/>
-        else => "{row.kind.label}"
+        "kind" => "{row.kind.label}"
+        "is_retired" => if row.is_retired {
+          <span class="badge retired-part">"Retired"</span>
+        } else {
+          "In use"
+        }
+        else => <button
+          class="ghost small"
+          aria-label="Edit {row.name}"
+          on.click={@editing_id = row.id}
+        >
+          "Edit"
+        </button>
       }
     }
   </data_table.DataTable>
-}
-
-// The kind stays as it was after each part, since several of one kind are often added together.
-view NewPartForm() {
-  var last_kind = Kind.office
-
-  fn add_part(name: records.PartName, kind: Kind) {
-    _ = await Server.parts.add(name, kind)
-    @last_kind = kind
+  if @listed.first_where(it => it.id == @editing_id) is some(part) {
+    <PartEditor part={part} on.close={@editing_id = none}/>
   }
-
-  // allow(unchecked-edit): the form only adds a part, and suggests its kind.
-  <form
-    class="card new-part"
-    on.submit={
-      await add_part(form)
-      form.reset()
-    }
-  >
-    <Field label="Name" name="name" placeholder="Frankfurt relay" required autocomplete="off"/>
-    <label>
-      "Kind"
-      <select name="kind" value={@last_kind}><KindOptions/></select>
-    </label>
-    <button class="primary">"Add part"</button>
-  </form>
-}
-
-view KindOptions() {
-  for kind in Kind.all { <option value={kind}>{kind.label}</option> }
 }
