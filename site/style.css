@@ -123,3 +123,16 @@ fieldset[name=code] { display: contents }
 .call-grid td.mark { background: color-mix(in srgb, var(--fill) 70%, transparent) }
 .dot { display: inline-block; position: relative; width: 0.9rem; height: 0.9rem; border-radius: 50%; background: var(--mark); vertical-align: middle }
 .bad > .dot.is-cleared { background: none; box-shadow: inset 0 0 0 2px var(--input) }
+
+/* Looking back */
+.round-result { padding-block: 0.3rem }
+.squares { display: inline-flex; gap: 3px; vertical-align: middle }
+.square { position: relative; display: inline-grid; place-items: center; width: 1.15rem; height: 1.15rem; border-radius: 4px; font-size: 0.75rem; font-weight: 700; line-height: 1; text-decoration: none }
+.square.is-cause { color: var(--ink); background: var(--fill) }
+.square.is-cause::before { content: "!" }
+.square.is-suspect { color: var(--ink); background: var(--fill); border: 1px solid var(--mark) }
+.square.is-suspect::before { content: "?" }
+.square.is-untried { border: 1px dashed var(--mark) }
+.square.is-cleared { background: color-mix(in srgb, var(--mark) 60%, transparent) }
+.legend, .legend > span { display: flex; flex-wrap: wrap; align-items: center; gap: 0.35rem 1rem; max-width: none; color: var(--muted-foreground); font-size: 0.8125rem }
+.legend > span { gap: 0.35rem }

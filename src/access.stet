@@ -28,6 +28,8 @@ pub fn parts_in(db: State, user: User, of_round: Round) -> List<Part> {
 
 // ## Rounds
 
+pub fn round_numbers(db: State, _user: User) -> List<Int> { db.rounds.all().keys() }
+
 pub fn latest_round(db: State, _user: User) -> Round? { db.rounds.get(db.rounds.size()) }
 
 pub fn round(db: State, _user: User, number: Int) -> Round {

@@ -4,7 +4,7 @@ import server/two_worlds
 import ./account { joined, signed_in }
 import ./main { play }
 import ./people { invited }
-import ./rounds { close_latest, latest_board }
+import ./rounds
 import ./parts
 import ./results
 
@@ -13,7 +13,7 @@ import ./results
 // below.
 test "each route refuses those who may not use it" with scenarios {
   set_time_limit(5m)
-  access_test.run(play, set_up_users, [:shared("/*")])
+  access_test.run(play_in_round, set_up_users, [:shared("/*")])
 }
 
 // This plays a scene twice, changing only a secret, and fails if any route then sends an outsider
@@ -42,6 +42,13 @@ const only_for_the_team = """
   /_calls/sign_out
   """
 
+fn play_in_round(scene: fn()) {
+  play(() => {
+    signed_in("admin").send(Server.rounds.open("Check"))
+    scene()
+  })
+}
+
 // This is called for each of two users, on one server. If the test can't make an export work, it
 // prints a line to add here.
 fn set_up_users(name: Str) -> Customer {
@@ -51,12 +58,10 @@ fn set_up_users(name: Str) -> Customer {
   admin.send(Server.people.set_disabled(leaver_id, true))
 
   // The other set-up may have one open.
-  lead.send(Server.rounds.open("Check by {name}"))
-  part = engineer.send(Server.parts.add("Office of {name}", :office))
-  round = latest_board(engineer).number
-  number = engineer.send(Server.results.record(round, [part], :bad, "Seen by {name}"))
-  engineer.send(Server.results.retract(round, number))
-  close_latest(lead)
+  office = engineer.send(Server.parts.add("Office of {name}", :office))
+  relay = engineer.send(Server.parts.add("Relay of {name}", :relay))
+  number = engineer.send(Server.results.record(1, [office, relay], :bad, "Seen by {name}"))
+  engineer.send(Server.results.retract(1, number))
   Customer {
     people: [engineer],
     staff: [copy admin, copy lead],

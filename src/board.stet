@@ -88,16 +88,11 @@ fn board_for(db: State, user: User, round: Round, now: Moment) -> Board {
     }),
     is_overdue: round.is_open() and now - round.opening.at >= overdue_after,
     tally: rounds.tally(round.number, calls),
-    parts: diagnosed.findings.filter(belongs_on_board).map(show_part),
+    parts: diagnosed.findings.filter(finding => finding.belongs_on_board()).map(show_part),
     ranking: diagnosed.ranking().map(show_part),
     calls: shown_calls,
     next_calls: suggested.map(show_suggestion),
   }
-}
-
-// Nobody needs to try a part that's been retired.
-fn belongs_on_board(finding: Finding) -> Bool {
-  not (finding.part.is_retired and finding.standing is :untried)
 }
 
 fn show_part(finding: Finding) -> BoardPart {

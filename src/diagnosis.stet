@@ -84,7 +84,10 @@ table standing_from(in_good_call: Bool, in_bad_call: Bool, is_named: Bool) -> St
   false | true  | false => :suspect
 }
 
-pub fn Finding.could_be_at_fault(self) -> Bool { @standing is :cause | :suspect }
+fn Finding.could_be_at_fault(self) -> Bool { @standing is :cause | :suspect }
+
+// Nobody needs to try a part that's been retired.
+pub fn Finding.belongs_on_board(self) -> Bool { not (@part.is_retired and @standing is :untried) }
 
 // The uncleared parts of bad calls, with the one that could explain the most of them first. A cause
 // goes before the suspects that it ties with.

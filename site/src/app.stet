@@ -4,6 +4,7 @@ import site
 import ./layout { Layout, Masthead }
 import ./account_screen
 import ./board_screens
+import ./history_screen
 import ./parts_screen
 import ./people_screen
 import ./reset_screens

@@ -4,6 +4,7 @@ import icons { Icon }
 import router
 import widgets/dialog
 import widgets/toasts
+import widgets/tooltips
 import ../../src/account
 import ./sign_in { SignInAgain }
 
@@ -48,6 +49,9 @@ pub view Shell(children: view()) in Layout {
         <a href="/" aria-current={if @section == "" { "page" }}>
           <Icon name={icons.activity}/>"Board"
         </a>
+        <a href="/rounds" aria-current={if @section == "rounds" { "page" }}>
+          <Icon name={icons.calendar_days}/>"Rounds"
+        </a>
         <a href="/parts" aria-current={if @section == "parts" { "page" }}>
           <Icon name={icons.boxes}/>"Parts"
         </a>
@@ -67,6 +71,7 @@ pub view Shell(children: view()) in Layout {
     <main class="flow">children()</main>
     <dialog.ConfirmDialog/>
     <toasts.ToastList/>
+    <tooltips.Tooltips/>
   </div>
 }
 

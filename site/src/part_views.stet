@@ -27,7 +27,7 @@ pub view StandingBadge(standing: Standing) {
 
 // A part's name, in the color of its standing.
 pub view PartChip(name: Str, kind: Kind, standing: Standing) {
-  <span class="part-chip is-{standing.name}" title="{kind.label}, {standing.name}">
+  <span class="part-chip is-{standing.name}" data-tip="{kind.label}, {standing.name}">
     <KindIcon kind={kind}/>{name}
   </span>
 }

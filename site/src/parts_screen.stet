@@ -2,11 +2,13 @@
 import fields
 import extra/data_table { Column, FilterOption }
 import ../../src/account
+import ../../src/diagnosis { Standing }
+import ../../src/history { RoundStandings }
 import ../../src/parts { ListedPart }
 import ../../src/records { Kind }
 import ./layout { Shell }
 import ./part_forms { NewPartForm, PartEditor }
-import ./part_views { PartName }
+import ./part_views { PartName, standing_label }
 
 data PartRow { id: Text, name: Text, kind: Kind, is_retired: Bool }
 
@@ -27,6 +29,7 @@ fn columns_for(is_lead: Bool) -> List<Column> {
     data_table.column("name", "Part"),
     data_table.column("kind", "Kind", options: kinds),
     data_table.column("is_retired", "Status", options: statuses),
+    data_table.column("recent", "Recent rounds", has_data: false),
   ]
   if is_lead { columns.push(data_table.actions_column("Edit", width: 70)) }
   columns
@@ -35,6 +38,7 @@ fn columns_for(is_lead: Bool) -> List<Column> {
 view PartsScreen() at "/parts" in Shell {
   live me = await Server.account.me()
   live listed = await Server.parts.list()
+  live recent = await Server.history.recent()
   live rows = @listed.map(part => PartRow(part))
   live columns = columns_for(@me.is_lead)
 
@@ -54,6 +58,7 @@ view PartsScreen() at "/parts" in Shell {
     view cell(row, field) {
       match field {
         "name" => <PartName name={row.name} kind={row.kind}/>
+        "recent" => <RecentRounds row={row} rounds={@recent}/>
         "kind" => "{row.kind.label}"
         "is_retired" => if row.is_retired {
           <span class="badge retired-part">"Retired"</span>
@@ -70,7 +75,31 @@ view PartsScreen() at "/parts" in Shell {
       }
     }
   </data_table.DataTable>
+  if not @recent.is_empty() {
+    <p class="legend">
+      "Each square is a round, with the latest on the right."
+      for standing in Standing.all key standing {
+        <span><span class="square is-{standing.name}"></span>{standing_label(standing)}</span>
+      }
+    </p>
+  }
   if @listed.first_where(it => it.id == @editing_id) is some(part) {
     <PartEditor part={part} on.close={@editing_id = none}/>
   }
+}
+
+// A square for each round, in the color of the part's standing, which links to that round.
+view RecentRounds(row: PartRow, rounds: [RoundStandings]) {
+  <div class="squares" role="group" aria-label="{row.name} in recent rounds">
+    for round in rounds {
+      if round.standings.get(row.id) is some(standing) {
+        label = "Round {round.number}: {standing.name}"
+        <a class="square is-{standing.name}" href="/rounds/{round.number}" data-tip={label}>
+          <span class="sr-only">{label}</span>
+        </a>
+      } else {
+        <span class="square"></span>
+      }
+    }
+  </div>
 }

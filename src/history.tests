@@ -1,0 +1,71 @@
+import test_tabs { css, wait }
+import server/scenarios
+import ./main { play }
+import ./results
+import ./rounds { close_latest }
+import ./team { Team, place, team_in_round }
+import ./parts
+
+with scenarios
+
+fn next_round(team: Team, conclusion: records.Note = "") {
+  close_latest(team.lee, conclusion)
+  team.lee.send(Server.rounds.open("Check"))
+}
+
+// Round 1 names East, 2 is all good, 3 names nothing, and 4 is open with no calls.
+fn play_four_rounds(team: Team) {
+  place(team.ann, :good, "Oslo Web")
+  place(team.ann, :bad, "Oslo Web East")
+  place(team.ann, :bad, "Oslo Web")
+  next_round(team, "Restarted the relay.")
+  place(team.ann, :good, "Oslo Web East")
+  place(team.ann, :bad, "Lima")
+  team.ann.send(Server.results.retract(2, 2))
+  next_round(team)
+  place(team.ann, :bad, "Oslo Web East")
+  next_round(team)
+}
+
+test "the history has each round's result and counts, and can be searched" with test_tabs {
+  play(() => {
+    team = team_in_round()
+    play_four_rounds(team)
+    tab = team.bo.open_tab("/rounds")
+    expect tab.texts(css(".round-result .part-chip"))
+      == ["No calls", "No cause named", "All good", "East", "1 unexplained"]
+    expect tab.texts(css("td:nth-child(4)")) == ["0", "0", "1", "1"]
+    expect tab.texts(css("td:nth-child(5)")) == ["0", "1", "0", "2"]
+
+    tab.type("Search", each("east", "restarted relay"))
+    wait(2s)
+    expect tab.texts(css(".row-link")) == ["Round 1: Check"]
+    tab.click("Round 1: Check")
+    expect tab.address() == "/rounds/1" and tab.is_visible("East is the cause")
+  })
+}
+
+test "the list of parts shows how each stood in the latest rounds" with test_tabs {
+  play(() => {
+    team = team_in_round()
+    play_four_rounds(team)
+    _ = team.ann.send(Server.parts.add("North", :relay))
+    tab = team.bo.open_tab("/parts")
+    expect tab.texts(css(`[aria-label="East in recent rounds"] a`))
+      == ["Round 1: cause", "Round 2: cleared", "Round 3: suspect", "Round 4: untried"]
+    expect tab.texts(css(`[aria-label="North in recent rounds"] a`)) == ["Round 4: untried"]
+  })
+}
+
+test "a long history is in pages, and only its last ten rounds are recent" with test_tabs {
+  play(() => {
+    team = team_in_round()
+    for _ in 0..26 { next_round(team) }
+    tab = team.bo.open_tab("/rounds")
+    expect tab.texts(css(".row-link")).last() == "Round 3: Check"
+    tab.click("Next page")
+    expect tab.texts(css(".row-link")) == ["Round 2: Check", "Round 1: Check"]
+    recent = team.bo.send(Server.history.recent())
+    expect recent.size == 10 and recent[0].number == 18
+  })
+}
