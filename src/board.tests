@@ -111,6 +111,27 @@ test "the grid marks the parts of each call, with the bad calls first" with test
   })
 }
 
+test "the summary that's copied says what the board does" with test_tabs {
+  play(() => {
+    team = team_in_round()
+    place_mixed_calls(team)
+    close_latest(team.lee, "Restarted West.")
+    tab = team.ann.open_tab("/")
+    tab.click("Copy summary")
+    expect tab.copied() == """
+      Round 1: Check (closed)
+      West is the cause. It was in 1 of 4 bad calls. Something else spoiled the other 3.
+      - Desktop (suspect): 2 of 4 bad calls
+      - East (suspect): 2 of 4 bad calls
+      - West (cause): 1 of 4 bad calls
+      - Lima (suspect): 1 of 4 bad calls
+      Unexplained: call 5
+      Untried: Pune
+      lee's conclusion: Restarted West.
+      """
+  })
+}
+
 test "a round in which every part worked says so" with test_tabs {
   play(() => {
     ann = team_in_round().ann

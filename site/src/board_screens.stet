@@ -9,6 +9,7 @@ import ./call_grid { CallGrid }
 import ./call_log { CallLog }
 import ./findings { Coverage, Figures, Suspects, Unexplained, VerdictBanner }
 import ./layout { Shell }
+import ./report { CopyReportButton }
 import ./round_dialogs { CloseRoundButton, OpenRoundButton }
 
 view LatestBoard() at "/" in Shell {
@@ -38,6 +39,7 @@ view BoardView(board: Board, is_lead: Bool, is_latest: Bool) {
   <title>"Round {board.number}: {board.title}"</title>
   <header class="round-header">
     <RoundHeading board={board}/>
+    <CopyReportButton board={board}/>
     if is_lead and board.closed is none { <CloseRoundButton board={board}/> }
     if is_lead and board.closed is not none and is_latest { <OpenRoundButton/> }
   </header>
