@@ -1,4 +1,5 @@
 import server/access_test { Customer }
+import server/request_search
 import server/scenarios { anonymous }
 import server/two_worlds
 import ./account { joined, signed_in }
@@ -14,6 +15,12 @@ import ./results
 test "each route refuses those who may not use it" with scenarios {
   set_time_limit(5m)
   access_test.run(play_in_round, set_up_users, [:shared("/*")])
+}
+
+// This sends generated requests, and fails if one breaks a rule or panics instead of being refused.
+test "no request breaks a rule" (seed: request_search.Seed) with scenarios {
+  set_time_limit(5m)
+  request_search.run(play_in_round, seed, set_up_users)
 }
 
 // This plays a scene twice, changing only a secret, and fails if any route then sends an outsider

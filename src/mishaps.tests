@@ -1,0 +1,126 @@
+// What happens between people, and when the network, the disk or the server lets them down.
+import calls { Seen }
+import tasks
+import test_tabs { css }
+import server/scenarios { kill, start, wait }
+import ./main { play }
+import ./results { pick }
+import ./rounds { close_latest, latest_board }
+import ./team { Team, ids_of, place, team_in_round }
+import ./board
+
+with scenarios
+
+test "calls that are recorded at once each get a number of their own" {
+  play(() => {
+    Team { lee, ann, bo } = team_in_round()
+    (callers, parts) = ([lee, copy ann, bo], ids_of(ann, "Oslo Web"))
+    simulate(only: [], () => {
+      numbers =
+        tasks.map_index(3, i => callers[i].send(Server.results.record(1, parts, :bad, "{i}")))
+      expect numbers.sorted() == [1, 2, 3]
+      listed = latest_board(ann).calls
+      for i, name in ["lee", "ann", "bo"] {
+        expect listed[numbers[i] - 1].by == name and listed[numbers[i] - 1].note == "{i}"
+      }
+    })
+  })
+}
+
+test "when a Close races a call and a retraction, it either wins or is refused" {
+  play(() => {
+    Team { lee, ann, bo } = team_in_round()
+    place(ann, :good, "Oslo")
+    (seen, parts) = (latest_board(lee).tally, ids_of(bo, "Oslo Web"))
+    simulate(only: [], () => {
+      statuses = tasks.map_index(3, i => match i {
+        0 => lee.post_call(Server.rounds.close(Seen.of(seen), "")).status()
+        1 => ann.post_call(Server.results.retract(1, 1)).status()
+        else => bo.post_call(Server.results.record(1, parts, :bad, "")).status()
+      })
+
+      after = latest_board(lee)
+      if after.closed is none {
+        expect statuses == [400, 200, 200]
+        expect after.tally.recorded == 2 and after.tally.retracted == 1
+      } else {
+        expect statuses == [200, 400, 400] and after.tally == seen
+      }
+    })
+  })
+}
+
+test "a call is recorded once, whatever the network does" with test_tabs {
+  play(() => {
+    ann = team_in_round().ann
+    tab = ann.open_tab("/")
+    pick(tab, "Relays", "East")
+    tab.click("Bad")
+    tab.set_network(each(:lost_request(1), :lost_reply(1), :repeat(5s)))
+    tab.click("Record call")
+    wait(45s)
+    expect latest_board(ann).calls.size == 1
+    expect tab.count(css(".multi-select .chip")) == 0
+  })
+}
+
+test "a call that can't be sent stays in the form, and can be sent later" with test_tabs {
+  play(() => {
+    ann = team_in_round().ann
+    tab = ann.open_tab("/")
+    pick(tab, "Relays", "East")
+    tab.click("Bad")
+    tab.set_network(:offline)
+    tab.click("Record call")
+    wait(1m)
+    expect tab.count(css(".multi-select .chip")) == 1 and tab.is_checked("Bad")
+    tab.set_network(:ok)
+    tab.click("Record call")
+    wait(15s)
+    expect latest_board(ann).calls.size == 1
+  })
+}
+
+test "a slow call is refused, and doesn't land in the next round" with test_tabs {
+  play(() => {
+    Team { lee, ann, .. } = team_in_round()
+    tab = ann.open_tab("/")
+    pick(tab, "Relays", "East")
+    tab.click("Good")
+    tab.set_network(:late_request(3s))
+    tab.click("Record call")
+    close_latest(lee)
+    lee.send(Server.rounds.open("Again"))
+    wait(10s)
+    expect tab.has_text(css("body"), "lee has closed round 1, so it can't change.")
+    expect latest_board(lee).calls.is_empty()
+      and lee.send(Server.board.numbered(1)).calls.is_empty()
+  })
+}
+
+test "a call is saved once, even if the server crashes or its disk fails" {
+  play(() => {
+    ann = team_in_round().ann
+    recording = Server.results.record(1, ids_of(ann, "Oslo"), :bad, "")
+    same_call = ann.with_header("idempotency-key", "first-call")
+    _ = simulate(() => same_call.post_call(recording))
+    expect same_call.send(recording) == 1
+    expect latest_board(ann).calls.size == 1
+  })
+}
+
+test "every round is as it was after a restart" {
+  play(() => {
+    Team { lee, ann, bo } = team_in_round()
+    place(ann, :bad, "Oslo East", "Echo")
+    place(bo, :good, "Oslo West")
+    close_latest(lee, "It was East.")
+    lee.send(Server.rounds.open("Again"))
+    place(ann, :good, "Lima")
+    ann.send(Server.results.retract(2, 1))
+    before = [1, 2].map(number => ann.send(Server.board.numbered(number)))
+    kill()
+    start([])
+    expect [1, 2].map(number => ann.send(Server.board.numbered(number))) == before
+  })
+}
