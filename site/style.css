@@ -34,8 +34,8 @@ fieldset[name=code] { display: contents }
 .closing-note figcaption { color: var(--muted-foreground); font-size: 0.8125rem }
 .summary, .board { display: grid; grid-template-columns: minmax(0, 1fr) 22rem; gap: 1rem }
 .board { align-items: start }
-.board:not(:has(aside)) { grid-template-columns: minmax(0, 1fr) }
-.findings, .board > aside { display: grid; grid-template-columns: minmax(0, 1fr); gap: 1rem }
+.board:not(:has(.call-form)) { grid-template-columns: minmax(0, 1fr) }
+.findings { display: grid; grid-template-columns: minmax(0, 1fr); gap: 1rem }
 .board .card { max-width: none; margin: 0 }
 .board section { display: grid; gap: 0.75rem }
 .board h2 { font-size: 1rem }
@@ -71,7 +71,6 @@ fieldset[name=code] { display: contents }
 
 @media (max-width: 56rem) {
   .summary, .board { grid-template-columns: minmax(0, 1fr) }
-  .board > aside { display: contents }
   .call-form { order: -1 }
   .suspects li { grid-template-columns: 1.5rem minmax(0, 1fr) }
   .suspects .share { grid-column: 2 }
@@ -91,6 +90,8 @@ fieldset[name=code] { display: contents }
 
 /* Recording a call */
 .call-form { gap: 0.7rem }
+@media (min-width: 56.01rem) and (min-height: 48rem) { .call-form { position: sticky; top: 4.25rem } }
+.call-form .link { font-size: inherit }
 .call-form > button { justify-self: stretch }
 .picker { display: grid; gap: 0.3rem }
 .part-option { display: flex; flex: 1; align-items: center; justify-content: space-between; gap: 1rem }

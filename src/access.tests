@@ -1,3 +1,4 @@
+import calls { Edit }
 import server/access_test { Customer }
 import server/request_search
 import server/scenarios { anonymous }
@@ -67,7 +68,9 @@ fn set_up_users(name: Str) -> Customer {
   // The other set-up may have one open.
   office = engineer.send(Server.parts.add("Office of {name}", :office))
   relay = engineer.send(Server.parts.add("Relay of {name}", :relay))
-  number = engineer.send(Server.results.record(1, [office, relay], :bad, "Seen by {name}"))
+  renamed = parts.Details { ..relay.details, name: "Old relay of {name}" }
+  _ = lead.send(Server.parts.update(relay.id, Edit.of(relay.details, renamed)))
+  number = engineer.send(Server.results.record(1, [office.id, relay.id], :bad, "Seen by {name}"))
   engineer.send(Server.results.retract(1, number))
   Customer {
     people: [engineer],

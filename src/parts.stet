@@ -18,10 +18,17 @@ export query list(user: User, db: State) -> List<ListedPart> {
 }
 
 // Any engineer may add a part, since leaving one out of a call could get another blamed.
-export mutation add(_user: User, edit db: State, edit tx: Tx, name: PartName, kind: Kind) -> Text {
+export mutation add(
+  _user: User,
+  edit db: State,
+  edit tx: Tx,
+  name: PartName,
+  kind: Kind,
+) -> ListedPart {
   id = tx.new_id()
-  db.parts.insert(id, Part { id, name: free_name(db, id, name), kind })
-  id
+  part = Part { id, name: free_name(db, id, name), kind }
+  db.parts.insert(id, part)
+  ListedPart { id, details: Details(part) }
 }
 
 // An open round shows the change at once. Closed rounds keep the part as it was.

@@ -164,6 +164,21 @@ test "the form says what a call would show, and what it has left out" with test_
   })
 }
 
+test "an engineer adds a missing part without losing the call" with test_tabs {
+  play(() => {
+    ann = team_in_round().ann
+    tab = ann.open_tab("/")
+    pick(tab, "Clients", "Web")
+    tab.click("Bad")
+    tab.click("Add it")
+    tab.type("Name", "North")
+    tab.type("Kind", "relay")
+    tab.click("Add part")
+    tab.click("Record call")
+    expect names_that_are(ann, "suspect") == "Web North"
+  })
+}
+
 test "the list says what each call shows, newest first" with test_tabs {
   play(() => {
     Team { ann, bo, .. } = team_in_round()

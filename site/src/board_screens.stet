@@ -4,13 +4,14 @@ import locale
 import widgets/tabs
 import ../../src/account
 import ../../src/board { Board }
-import ./call_form { CallDesk }
+import ./call_form { CallDesk, Pick }
 import ./call_grid { CallGrid }
 import ./call_log { CallLog }
 import ./findings { Coverage, Figures, Suspects, Unexplained, VerdictBanner }
 import ./layout { Shell }
 import ./report { CopyReportButton }
 import ./round_dialogs { CloseRoundButton, OpenRoundButton }
+import ./try_next { TryNext }
 
 view LatestBoard() at "/" in Shell {
   live me = await Server.account.me()
@@ -55,15 +56,29 @@ view BoardView(board: Board, is_lead: Bool, is_latest: Bool) {
       <p class="conclusion">{closed.conclusion}</p>
     </figure>
   }
+  <Workspace board={board}/>
+  <Calls board={board}/>
+}
+
+// The findings, and beside them the form, which a suggested call fills in.
+view Workspace(board: Board) {
+  var picked: List<Pick> = []
+
   <div class="board">
     <div class="findings">
       <Suspects board={board}/>
       <Unexplained board={board}/>
+      <TryNext
+        suggestions={board.next_calls}
+        on.choose={
+          @picked = value.map(part => Pick { id: part.id, name: part.name, kind: part.kind })
+          Window.focus("first-outcome")
+        }
+      />
       <Coverage board={board}/>
     </div>
-    if board.closed is none { <CallDesk board={board}/> }
+    if board.closed is none { <CallDesk board={board} picked={edit @picked}/> }
   </div>
-  <Calls board={board}/>
 }
 
 table CallsTab | label: Str {

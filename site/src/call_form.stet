@@ -9,30 +9,30 @@ import ../../src/board { Board, BoardPart }
 import ../../src/records { Kind, Note, Outcome, PartIds }
 import ../../src/results
 import ./layout { Field }
+import ./part_forms { NewPartDialog }
 import ./part_views { StandingBadge }
-import ./try_next { TryNext }
 
 // A part that's been picked. It has its own name, so that it stays in the form even if it leaves
 // the board, and a call is never sent without a part that its engineer chose.
-data Pick { id: Text, name: Text, kind: Kind }
+pub data Pick { id: Text, name: Text, kind: Kind }
 
-// The form, and the suggested calls that fill it in.
-pub view CallDesk(board: Board) {
-  var picked: List<Pick> = []
+// The dialog for a missing part is beside the form, since one form can't be inside another.
+pub view CallDesk(board: Board, edit picked: List<Pick>) {
+  var is_adding_part = false
 
-  <aside>
-    <CallForm board={board} picked={edit @picked}/>
-    <TryNext
-      suggestions={board.next_calls}
-      on.choose={
-        @picked = value.map(part => Pick { id: part.id, name: part.name, kind: part.kind })
-        Window.focus("first-outcome")
+  <CallForm board={board} picked={edit @picked} on.add_part={@is_adding_part = true}/>
+  if @is_adding_part {
+    <NewPartDialog
+      on.add={
+        @picked.push(Pick { id: value.id, name: value.details.name, kind: value.details.kind })
+        @is_adding_part = false
       }
+      on.close={@is_adding_part = false}
     />
-  </aside>
+  }
 }
 
-view CallForm(board: Board, edit picked: List<Pick>) {
+view CallForm(board: Board, edit picked: List<Pick>, on.add_part) {
   live kinds = Kind.all.filter(kind => {
     board.parts.any(it => it.kind == kind) or @picked.any(it => it.kind == kind)
   })
@@ -58,7 +58,10 @@ view CallForm(board: Board, edit picked: List<Pick>) {
     for kind in @kinds key kind {
       <PartPicker kind={kind} parts={board.parts} picked={edit @picked}/>
     }
-    <small class="muted">"Is a part missing? " <a href="/parts">"Add it to the list"</a> "."</small>
+    <small class="muted">
+      "Is a part missing? "
+      <button type="button" class="link" on.click={on.add_part()}>"Add it"</button>
+    </small>
     if not @picked.is_empty() { <Forecast parts={board.parts} picked={@picked}/> }
     <fieldset name="outcome" class="outcomes">
       <legend>"How did it go?"</legend>

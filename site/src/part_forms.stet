@@ -6,17 +6,18 @@ import ../../src/records { Kind, PartName }
 import ./layout { Field }
 
 // The kind stays as it was after each part, since several of one kind are often added together.
-pub view NewPartForm() {
+pub view NewPartForm(on.add: ListedPart) {
   var last_kind = Kind.office
 
   fn add_part(name: PartName, kind: Kind) {
-    _ = await Server.parts.add(name, kind)
+    added = await Server.parts.add(name, kind)
     @last_kind = kind
+    await on.add(added)
   }
 
   // allow(unchecked-edit): the form only adds a part, and suggests its kind.
   <form
-    class="card new-part"
+    class="new-part"
     on.submit={
       await add_part(form)
       form.reset()
@@ -29,6 +30,17 @@ pub view NewPartForm() {
     </label>
     <button class="primary">"Add part"</button>
   </form>
+}
+
+pub view NewPartDialog(on.add: ListedPart, on.close) {
+  <dialog.Dialog aria-label="Add a part" on.close={on.close()}>
+    <div class="stack">
+      <h2>"Add a part"</h2>
+      <p class="muted">"It goes on the whole team's list, and into this call."</p>
+      <NewPartForm on.add={on.add(value)}/>
+      <button on.click={on.close()}>"Cancel"</button>
+    </div>
+  </dialog.Dialog>
 }
 
 pub view PartEditor(part: ListedPart, on.close) {

@@ -1,6 +1,7 @@
 // The list of parts.
 import fields
 import extra/data_table { Column, FilterOption }
+import widgets/toasts
 import ../../src/account
 import ../../src/diagnosis { Standing }
 import ../../src/history { RoundStandings }
@@ -53,7 +54,7 @@ view PartsScreen() at "/parts" in Shell {
       <p>"Everything that a test call can go through."</p>
     </hgroup>
   </header>
-  <NewPartForm/>
+  <NewPartForm on.add={toasts.show("Added {value.details.name}.", kind: :success)}/>
   <data_table.DataTable table={@table} label="Parts" empty="There are no parts yet.">
     view cell(row, field) {
       match field {
