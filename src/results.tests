@@ -147,6 +147,23 @@ test "a call with no parts or no outcome is refused, and what was entered stays"
   })
 }
 
+test "a part that's typed but not picked stops the call" with test_tabs {
+  play(() => {
+    ann = team_in_round().ann
+    tab = ann.open_tab("/")
+    pick(tab, "Clients", "Web")
+    tab.type("Relays", "East")
+    tab.click("Bad")
+    tab.click("Record call")
+    expect tab.is_visible("Pick “East” from the list, or delete it.")
+    expect latest_board(ann).calls.is_empty()
+
+    pick(tab, "Relays", "East")
+    tab.click("Record call")
+    expect names_that_are(ann, "suspect") == "Web East"
+  })
+}
+
 test "the form says what a call would show, and what it has left out" with test_tabs {
   play(() => {
     ann = team_in_round().ann

@@ -33,11 +33,19 @@ pub view CallDesk(board: Board, edit picked: List<Pick>) {
 }
 
 view CallForm(board: Board, edit picked: List<Pick>, on.add_part) {
+  var searches = Map<Kind, Text>()
   live kinds = Kind.all.filter(kind => {
     board.parts.any(it => it.kind == kind) or @picked.any(it => it.kind == kind)
   })
 
   fn record(outcome: Outcome, note: Note) {
+    // The engineer may take a part that's only been typed to be in the call.
+    for kind in @kinds {
+      if @searches.get(kind) is some(typed) and not typed.is_blank() {
+        fail calls.invalid("Pick “{typed}” from the list, or delete it.")
+      }
+    }
+
     parts = PartIds.of(@picked.map(pick => pick.id))
       else fail calls.invalid("Pick the parts that the call used.")
     number = await Server.results.record(board.number, parts, outcome, note)
@@ -56,7 +64,13 @@ view CallForm(board: Board, edit picked: List<Pick>, on.add_part) {
   >
     <h2>"Record a call"</h2>
     for kind in @kinds key kind {
-      <PartPicker kind={kind} parts={board.parts} picked={edit @picked}/>
+      <PartPicker
+        kind={kind}
+        parts={board.parts}
+        search={@searches.get(kind) else ""}
+        picked={edit @picked}
+        on.search={@searches[kind] = value}
+      />
     }
     <small class="muted">
       "Is a part missing? "
@@ -84,12 +98,17 @@ view CallForm(board: Board, edit picked: List<Pick>, on.add_part) {
   </form>
 }
 
-view PartPicker(kind: Kind, parts: [BoardPart], edit picked: List<Pick>) {
-  var search = ""
+view PartPicker(
+  kind: Kind,
+  parts: [BoardPart],
+  search: Str,
+  edit picked: List<Pick>,
+  on.search: Text,
+) {
   live chosen =
     @picked.filter(it => it.kind == kind).map(it => Option { value: it.id, label: it.name })
   live options = parts
-    .filter(it => it.kind == kind and not it.is_retired and text_search.contains(it.name, @search))
+    .filter(it => it.kind == kind and not it.is_retired and text_search.contains(it.name, search))
     .map(it => Option { value: it.id, label: it.name })
 
   <div class="picker">
@@ -99,7 +118,7 @@ view PartPicker(kind: Kind, parts: [BoardPart], edit picked: List<Pick>) {
       placeholder={if @chosen.is_empty() { "Choose or type" }}
       chosen={@chosen}
       options={@options}
-      on.search={@search = value}
+      on.search={on.search(value)}
       on.change={
         @picked.retain(pick => pick.kind != kind)
         for option in value {
