@@ -187,10 +187,13 @@ test "an engineer adds a missing part without losing the call" with test_tabs {
     tab = ann.open_tab("/")
     pick(tab, "Clients", "Web")
     tab.click("Bad")
+    tab.type("Relays", "Nort")
+    tab.press("escape")
     tab.click("Add it")
     tab.type("Name", "North")
     tab.type("Kind", "relay")
     tab.click("Add part")
+    expect tab.value("Relays") == ""
     tab.click("Record call")
     expect names_that_are(ann, "suspect") == "Web North"
   })

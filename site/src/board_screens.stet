@@ -4,11 +4,12 @@ import locale
 import widgets/tabs
 import ../../src/account
 import ../../src/board { Board }
-import ./call_form { CallDesk, Pick }
+import ./call_form { CallForm }
 import ./call_grid { CallGrid }
 import ./call_log { CallLog }
 import ./findings { Coverage, Figures, Suspects, Unexplained, VerdictBanner }
 import ./layout { Shell }
+import ./part_picker { Pick }
 import ./report { CopyReportButton }
 import ./round_dialogs { CloseRoundButton, OpenRoundButton }
 import ./try_next { TryNext }
@@ -77,7 +78,7 @@ view Workspace(board: Board) {
       />
       <Coverage board={board}/>
     </div>
-    if board.closed is none { <CallDesk board={board} picked={edit @picked}/> }
+    if board.closed is none { <CallForm board={board} picked={edit @picked}/> }
   </div>
 }
 

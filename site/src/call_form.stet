@@ -2,38 +2,19 @@
 import calls
 import icons { Icon }
 import locale
-import text_search
-import widgets/combobox { MultiSelect, Option }
 import widgets/toasts
 import ../../src/board { Board, BoardPart }
+import ../../src/parts { ListedPart }
 import ../../src/records { Kind, Note, Outcome, PartIds }
 import ../../src/results
 import ./layout { Field }
 import ./part_forms { NewPartDialog }
-import ./part_views { StandingBadge }
+import ./part_picker { PartPicker, Pick }
 
-// A part that's been picked. It has its own name, so that it stays in the form even if it leaves
-// the board, and a call is never sent without a part that its engineer chose.
-pub data Pick { id: Text, name: Text, kind: Kind }
-
-// The dialog for a missing part is beside the form, since one form can't be inside another.
-pub view CallDesk(board: Board, edit picked: List<Pick>) {
-  var is_adding_part = false
-
-  <CallForm board={board} picked={edit @picked} on.add_part={@is_adding_part = true}/>
-  if @is_adding_part {
-    <NewPartDialog
-      on.add={
-        @picked.push(Pick { id: value.id, name: value.details.name, kind: value.details.kind })
-        @is_adding_part = false
-      }
-      on.close={@is_adding_part = false}
-    />
-  }
-}
-
-view CallForm(board: Board, edit picked: List<Pick>, on.add_part) {
+pub view CallForm(board: Board, edit picked: List<Pick>) {
   var searches = Map<Kind, Text>()
+  var is_adding_part = false
+  var parts_added = 0
   live kinds = Kind.all.filter(kind => {
     board.parts.any(it => it.kind == kind) or @picked.any(it => it.kind == kind)
   })
@@ -53,6 +34,14 @@ view CallForm(board: Board, edit picked: List<Pick>, on.add_part) {
     toasts.show("Recorded call {number} as {outcome.name}.", kind: :success)
   }
 
+  // The pickers start over, since one of them may still hold the search that failed to find it.
+  fn pick_new_part(part: ListedPart) {
+    @picked.push(Pick { id: part.id, name: part.details.name, kind: part.details.kind })
+    @searches = Map()
+    @parts_added += 1
+    @is_adding_part = false
+  }
+
   // allow(unchecked-edit): the form only adds a call, and shows nothing that's saved.
   <form
     class="card call-form"
@@ -65,6 +54,7 @@ view CallForm(board: Board, edit picked: List<Pick>, on.add_part) {
     <h2>"Record a call"</h2>
     for kind in @kinds key kind {
       <PartPicker
+        key={@parts_added}
         kind={kind}
         parts={board.parts}
         search={@searches.get(kind) else ""}
@@ -74,20 +64,10 @@ view CallForm(board: Board, edit picked: List<Pick>, on.add_part) {
     }
     <small class="muted">
       "Is a part missing? "
-      <button type="button" class="link" on.click={on.add_part()}>"Add it"</button>
+      <button type="button" class="link" on.click={@is_adding_part = true}>"Add it"</button>
     </small>
     if not @picked.is_empty() { <Forecast parts={board.parts} picked={@picked}/> }
-    <fieldset name="outcome" class="outcomes">
-      <legend>"How did it go?"</legend>
-      <label class="good">
-        <input type="radio" name="outcome" value="good" id="first-outcome" required/>
-        <Icon name={icons.check}/>
-        "Good"
-      </label>
-      <label class="bad">
-        <input type="radio" name="outcome" value="bad" required/><Icon name={icons.x}/>"Bad"
-      </label>
-    </fieldset>
+    <OutcomeChoice/>
     <Field
       label="Note (optional)"
       name="note"
@@ -96,46 +76,25 @@ view CallForm(board: Board, edit picked: List<Pick>, on.add_part) {
     />
     <button class="primary">"Record call"</button>
   </form>
+  if @is_adding_part {
+    <NewPartDialog on.add={pick_new_part(value)} on.close={@is_adding_part = false}/>
+  }
 }
 
-view PartPicker(
-  kind: Kind,
-  parts: [BoardPart],
-  search: Str,
-  edit picked: List<Pick>,
-  on.search: Text,
-) {
-  live chosen =
-    @picked.filter(it => it.kind == kind).map(it => Option { value: it.id, label: it.name })
-  live options = parts
-    .filter(it => it.kind == kind and not it.is_retired and text_search.contains(it.name, search))
-    .map(it => Option { value: it.id, label: it.name })
-
-  <div class="picker">
-    <label for="pick-{kind.name}">{kind.plural}</label>
-    <MultiSelect
-      id="pick-{kind.name}"
-      placeholder={if @chosen.is_empty() { "Choose or type" }}
-      chosen={@chosen}
-      options={@options}
-      on.search={on.search(value)}
-      on.change={
-        @picked.retain(pick => pick.kind != kind)
-        for option in value {
-          @picked.push(Pick { id: option.value, name: option.label, kind })
-        }
-      }
-    >
-      view row(option) {
-        <span class="part-option">
-          <span>{option.label}</span>
-          if parts.first_where(it => it.id == option.value) is some(part) {
-            <StandingBadge standing={part.standing}/>
-          }
-        </span>
-      }
-    </MultiSelect>
-  </div>
+view OutcomeChoice() {
+  <fieldset name="outcome" class="outcomes">
+    <legend>"How did it go?"</legend>
+    <label class="good">
+      <input type="radio" name="outcome" value="good" id="first-outcome" required/>
+      <Icon name={icons.check}/>
+      "Good"
+    </label>
+    <label class="bad">
+      <input type="radio" name="outcome" value="bad" required/>
+      <Icon name={icons.x}/>
+      "Bad"
+    </label>
+  </fieldset>
 }
 
 // Says what the call would show, and warns of a kind of part that it has left out.

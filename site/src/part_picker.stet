@@ -1,0 +1,50 @@
+// The field in which an engineer picks a call's parts of one kind.
+import text_search
+import widgets/combobox { MultiSelect, Option }
+import ../../src/board { BoardPart }
+import ../../src/records { Kind }
+import ./part_views { StandingBadge }
+
+// A part that's been picked. It has its own name, so that it stays in the form even if it leaves
+// the board, and a call is never sent without a part that its engineer chose.
+pub data Pick { id: Text, name: Text, kind: Kind }
+
+pub view PartPicker(
+  kind: Kind,
+  parts: [BoardPart],
+  search: Str,
+  edit picked: List<Pick>,
+  on.search: Text,
+) {
+  live chosen =
+    @picked.filter(it => it.kind == kind).map(it => Option { value: it.id, label: it.name })
+  live options = parts
+    .filter(it => it.kind == kind and not it.is_retired and text_search.contains(it.name, search))
+    .map(it => Option { value: it.id, label: it.name })
+
+  <div class="picker">
+    <label for="pick-{kind.name}">{kind.plural}</label>
+    <MultiSelect
+      id="pick-{kind.name}"
+      placeholder={if @chosen.is_empty() { "Choose or type" }}
+      chosen={@chosen}
+      options={@options}
+      on.search={on.search(value)}
+      on.change={
+        @picked.retain(pick => pick.kind != kind)
+        for option in value {
+          @picked.push(Pick { id: option.value, name: option.label, kind })
+        }
+      }
+    >
+      view row(option) {
+        <span class="part-option">
+          <span>{option.label}</span>
+          if parts.first_where(it => it.id == option.value) is some(part) {
+            <StandingBadge standing={part.standing}/>
+          }
+        </span>
+      }
+    </MultiSelect>
+  </div>
+}
