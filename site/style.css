@@ -17,7 +17,14 @@ fieldset[name=code] { display: contents }
 
 /* The frame */
 .account { display: inline-flex; align-items: center; gap: 0.5rem; color: inherit; text-decoration: none }
-.short-form { max-width: 32rem }
+.person { display: flex; align-items: center; gap: 0.75rem }
+.shell dialog form > p { margin-block: 0 }
+
+/* In their usual corner, toasts would cover the button that records a call. */
+@media (min-width: 56.01rem) { .toasts { --toasts-inset: auto auto 1rem 1rem } }
+
+/* On a phone, where a table's rows are cards, this cell gets a line to itself. */
+td.whole-line { flex: 1 0 100%; max-width: none }
 
 /* Parts */
 .part { display: inline-flex; vertical-align: middle; align-items: center; gap: 0.4em }
@@ -67,13 +74,20 @@ fieldset[name=code] { display: contents }
 .board .unexplained .alibis { display: flex; flex-wrap: wrap; gap: 0.35rem 1rem; margin-block-start: 0.5rem }
 .alibis li { display: flex; align-items: center; gap: 0.4rem; margin: 0 }
 .alibis small { color: var(--muted-foreground) }
-.board .coverage .chips + h2 { margin-block-start: 0.5rem }
+.board .coverage h2:not(:first-child) { padding-block-start: 0.75rem; border-block-start: 1px solid var(--border) }
+.by-kind { display: grid; grid-template-columns: 7.5rem minmax(0, 1fr); align-items: baseline; gap: 0.4rem 0.75rem; margin: 0 }
+.by-kind dt { margin: 0; color: var(--muted-foreground); font-size: 0.8125rem; font-weight: 400 }
+.by-kind dd { margin: 0 }
 
 @media (max-width: 56rem) {
   .summary, .board { grid-template-columns: minmax(0, 1fr) }
   .call-form { order: -1 }
   .suspects li { grid-template-columns: 1.5rem minmax(0, 1fr) }
   .suspects .share { grid-column: 2 }
+}
+
+@media (max-width: 30rem) {
+  .by-kind { grid-template-columns: minmax(0, 1fr) }
 }
 
 /* Each standing has its colors, and a shape or a weight for those who can't tell colors apart. */
@@ -114,7 +128,7 @@ fieldset[name=code] { display: contents }
 /* The list of calls */
 .call-parts { padding-block: 0.3rem }
 .call-badge { display: inline-flex; vertical-align: bottom; align-items: center; gap: 0.3em; color: var(--ink); font-weight: 600; white-space: nowrap }
-.call-log .call-number { text-align: start }
+.call-log th:first-child, .call-log .call-number { text-align: start }
 .call-note { margin-block-start: 0.3rem; color: var(--muted-foreground); font-size: 0.8125rem; white-space: pre-wrap; overflow-wrap: anywhere }
 .retracted, .retracted .part-chip { color: var(--muted-foreground); background: none; border-color: transparent; text-decoration: line-through }
 
@@ -126,6 +140,7 @@ fieldset[name=code] { display: contents }
 .bad > .dot.is-cleared { background: none; box-shadow: inset 0 0 0 2px var(--input) }
 
 /* Looking back */
+.row-link + .badge { margin-inline-start: 0.5rem; vertical-align: baseline }
 .round-result { padding-block: 0.3rem }
 .squares { display: inline-flex; gap: 3px; vertical-align: middle }
 .square { position: relative; display: inline-grid; place-items: center; width: 1.15rem; height: 1.15rem; border-radius: 4px; font-size: 0.75rem; font-weight: 700; line-height: 1; text-decoration: none }

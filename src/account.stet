@@ -26,8 +26,6 @@ export query me(user: User, db: State) -> Profile {
   }
 }
 
-export query is_admin(user: User) -> Bool { user.role >= Role.admin.rank() }
-
 // The page calls this twice: the first call mails a code, and the second brings it. Without that, a
 // stranger could take someone's address, and be given their records by staff who go by it. The
 // function that's passed last runs in the transaction that adds the user. It can refuse them or

@@ -39,7 +39,7 @@ test "the verdict follows the calls as they come in" with test_tabs {
     expect_verdict(
       tab,
       "East is the cause",
-      "It was in 2 of 3 bad calls. Something else spoiled the other 1.",
+      "It was in 2 of 3 bad calls. That leaves 1 to explain.",
     )
     place(bo, :good, "Lima Desktop East")
     expect_verdict(
@@ -120,7 +120,7 @@ test "the summary that's copied says what the board does" with test_tabs {
     tab.click("Copy summary")
     expect tab.copied() == """
       Round 1: Check (closed)
-      West is the cause. It was in 1 of 4 bad calls. Something else spoiled the other 3.
+      West is the cause. It was in 1 of 4 bad calls. That leaves 3 to explain.
       - Desktop (suspect): 2 of 4 bad calls
       - East (suspect): 2 of 4 bad calls
       - West (cause): 1 of 4 bad calls

@@ -34,6 +34,7 @@ test "a lead opens a round and closes it, and an engineer watches" with test_tab
     tab.click("Close for good")
     expect becomes_true(15s, () => watcher.is_visible("Closed"))
     expect watcher.is_visible("Nothing to report.") and not watcher.is_visible("New round")
+    expect watcher.has_text(css(".alert"), "No round is open.")
 
     tab.click("New round")
     tab.type("Title", "After the deploy")

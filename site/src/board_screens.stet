@@ -45,6 +45,9 @@ view BoardView(board: Board, is_lead: Bool, is_latest: Bool) {
     if is_lead and board.closed is none { <CloseRoundButton board={board}/> }
     if is_lead and board.closed is not none and is_latest { <OpenRoundButton/> }
   </header>
+  if is_latest and board.closed is not none {
+    <p class="alert">"No round is open. This is the last one, until a lead opens the next."</p>
+  }
   if board.is_overdue {
     <p class="alert warning">
       "This round has been open for over 12 hours, so its good calls may be clearing parts that have broken since. A lead should close it and open a new one."
@@ -69,6 +72,7 @@ view Workspace(board: Board) {
     <div class="findings">
       <Suspects board={board}/>
       <Unexplained board={board}/>
+      <Coverage board={board}/>
       <TryNext
         suggestions={board.next_calls}
         on.choose={
@@ -76,7 +80,6 @@ view Workspace(board: Board) {
           Window.focus("first-outcome")
         }
       />
-      <Coverage board={board}/>
     </div>
     if board.closed is none { <CallForm board={board} picked={edit @picked}/> }
   </div>

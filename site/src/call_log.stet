@@ -24,7 +24,13 @@ pub view CallLog(board: Board) {
 
   live columns = [
     data_table.column("number", "Call", cell_class: "call-number"),
-    data_table.column("parts", "Parts", sortable: false, cell_class: "wrap", also_shows: ["note"]),
+    data_table.column(
+      "parts",
+      "Parts",
+      sortable: false,
+      cell_class: "wrap whole-line",
+      also_shows: ["note"],
+    ),
     data_table.column("shows", "What it shows", cell_class: "wrap"),
     data_table.column("by", "Engineer", filter: true),
     data_table.actions_column("Retract", width: 90),

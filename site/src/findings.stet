@@ -2,6 +2,7 @@
 import icons { Icon }
 import ../../src/board { Board, BoardCall, BoardPart }
 import ../../src/diagnosis { Standing }
+import ../../src/records { Kind }
 import ./call_log { CallBadge }
 import ./part_views { PartChip, PartName, StandingBadge }
 import ./verdict { call_numbers, calls_that_were, parts_that_are }
@@ -121,10 +122,20 @@ pub view Coverage(board: Board) {
 view PartsThatAre(board: Board, standing: Standing, if_none: Str) {
   live parts = parts_that_are(board, standing)
 
-  <div class="chips">
-    if @parts.is_empty() { <p class="muted">{if_none}</p> }
-    for part in @parts {
-      <PartChip name={part.name} kind={part.kind} standing={standing}/>
+  if @parts.is_empty() {
+    <p class="muted">{if_none}</p>
+    return
+  }
+  <dl class="by-kind">
+    for kind in Kind.all key kind {
+      of_kind = @parts.filter(part => part.kind == kind)
+      if of_kind.is_empty() { continue }
+      <dt>{kind.plural}</dt>
+      <dd class="chips">
+        for part in of_kind {
+          <PartChip name={part.name} kind={kind} standing={standing}/>
+        }
+      </dd>
     }
-  </div>
+  </dl>
 }

@@ -15,7 +15,7 @@ view HistoryScreen(
   live columns = [
     data_table.column("title", "Round", sortable: false, cell_class: "wrap"),
     data_table.column("opened_at", "Opened", sortable: false),
-    data_table.column("result", "Result", cell_class: "wrap", has_data: false),
+    data_table.column("result", "Result", cell_class: "wrap whole-line", has_data: false),
     data_table.column("good_calls", "Good", sortable: false),
     data_table.column("bad_calls", "Bad", sortable: false),
   ]
@@ -43,7 +43,7 @@ view HistoryScreen(
           <a class="row-link" href="/rounds/{round.number}">
             "Round {round.number}: {round.title}"
           </a>
-          if round.is_open { " " <span class="badge primary">"Open"</span> }
+          if round.is_open { <span class="badge primary">"Open"</span> }
         }
         "opened_at" => "{locale.moment_date(round.opened_at)}"
         "result" => <RoundResult round={round}/>

@@ -6,7 +6,8 @@ import ../../src/records { Kind, PartName }
 import ./layout { Field }
 
 // The kind stays as it was after each part, since several of one kind are often added together.
-pub view NewPartForm(on.add: ListedPart) {
+// `children` is the form's buttons.
+pub view NewPartForm(on.add: ListedPart, children: view(), ...form) {
   var last_kind = Kind.office
 
   fn add_part(name: PartName, kind: Kind) {
@@ -17,7 +18,7 @@ pub view NewPartForm(on.add: ListedPart) {
 
   // allow(unchecked-edit): the form only adds a part, and suggests its kind.
   <form
-    class="new-part"
+    ...
     on.submit={
       await add_part(form)
       form.reset()
@@ -28,18 +29,20 @@ pub view NewPartForm(on.add: ListedPart) {
       "Kind"
       <select name="kind" value={@last_kind}><KindOptions/></select>
     </label>
-    <button class="primary">"Add part"</button>
+    children()
   </form>
 }
 
 pub view NewPartDialog(on.add: ListedPart, on.close) {
   <dialog.Dialog aria-label="Add a part" on.close={on.close()}>
-    <div class="stack">
-      <h2>"Add a part"</h2>
-      <p class="muted">"It goes on the whole team's list, and into this call."</p>
-      <NewPartForm on.add={on.add(value)}/>
-      <button on.click={on.close()}>"Cancel"</button>
-    </div>
+    <h2>"Add a part to this call"</h2>
+    <NewPartForm on.add={on.add(value)}>
+      <small class="muted">"It goes on the whole team's list too."</small>
+      <footer>
+        <button type="button" on.click={on.close()}>"Cancel"</button>
+        <button class="primary">"Add part"</button>
+      </footer>
+    </NewPartForm>
   </dialog.Dialog>
 }
 

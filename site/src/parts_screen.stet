@@ -30,7 +30,7 @@ fn columns_for(is_lead: Bool) -> List<Column> {
     data_table.column("name", "Part"),
     data_table.column("kind", "Kind", options: kinds),
     data_table.column("is_retired", "Status", options: statuses),
-    data_table.column("recent", "Recent rounds", has_data: false),
+    data_table.column("recent", "Recent rounds", cell_class: "whole-line", has_data: false),
   ]
   if is_lead { columns.push(data_table.actions_column("Edit", width: 70)) }
   columns
@@ -54,7 +54,12 @@ view PartsScreen() at "/parts" in Shell {
       <p>"Everything that a test call can go through."</p>
     </hgroup>
   </header>
-  <NewPartForm on.add={toasts.show("Added {value.details.name}.", kind: :success)}/>
+  <NewPartForm
+    class="card new-part"
+    on.add={toasts.show("Added {value.details.name}.", kind: :success)}
+  >
+    <button class="primary">"Add part"</button>
+  </NewPartForm>
   <data_table.DataTable table={@table} label="Parts" empty="There are no parts yet.">
     view cell(row, field) {
       match field {

@@ -1,4 +1,5 @@
 // The leads' list of accounts. For anyone else the query is refused, and they get the error page.
+import avatar { Avatar }
 import ../../src/account
 import ../../src/people { Person }
 import ../../src/roles { Role }
@@ -6,7 +7,8 @@ import ./layout { Field, Shell }
 
 view PeopleScreen() at "/people" in Shell {
   live everyone = await Server.people.list()
-  live is_admin = await Server.account.is_admin()
+  live me = await Server.account.me()
+  live is_admin = @me.role is :admin
 
   <title>"People"</title>
   <h1>"People"</h1>
@@ -15,7 +17,7 @@ view PeopleScreen() at "/people" in Shell {
   </ul>
   <h2>"Invite someone"</h2>
   <form
-    class="card short-form"
+    class="card"
     on.submit={
       await Server.people.invite(form)
       form.reset()
@@ -40,12 +42,16 @@ view PeopleScreen() at "/people" in Shell {
 
 view PersonRow(person: Person, is_admin: Bool) {
   <li tabindex="-1">
-    <div>
-      "{person.name} ({person.email})"
-      <small>
-        {person.role.name}
-        if person.is_invited { ", invited" }
-      </small>
+    <div class="person">
+      <Avatar name={person.name}/>
+      <div>
+        {person.name}
+        <small>
+          "{person.email}, {person.role.name}"
+          if person.is_invited { ", invited" }
+          if person.is_disabled { ", disabled" }
+        </small>
+      </div>
     </div>
     if person.may_change {
       for role in Role.all.filter(it => is_admin and it != person.role) key role {

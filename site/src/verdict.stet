@@ -51,7 +51,7 @@ fn causes_found(board: Board, causes: [BoardPart]) -> Verdict {
   }
 
   rest = bad_calls.size - covered
-  warning = if rest > 0 { " Something else spoiled the other {rest}." } else { "" }
+  warning = if rest > 0 { " That leaves {rest} to explain." } else { "" }
   detail = "{subject} in {share_of_bad_calls(board, covered)}.{warning}"
   Verdict { tone: :found, headline, detail }
 }
