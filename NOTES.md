@@ -20,7 +20,7 @@ The board:
 2. A part is named as the cause exactly when it's the only uncleared part of a bad call.
 3. A bad call is shown as unexplained exactly when all of its parts are cleared.
 4. The uncleared parts of bad calls are ranked by how many bad calls they were in, most first.
-5. A part is untried exactly when no call of the round used it.
+5. A part is untried exactly when no call of the round used it. (A retired one isn't listed.)
 6. A retracted call counts for nothing.
 
 The record:
@@ -40,6 +40,8 @@ The record:
 - A retracted call stays in the round's list, struck out.
 - A lead's Close is refused if a call was recorded or retracted since they last saw the board.
 - Suspects that were in as many bad calls share a rank. Among those, a named cause is listed first.
+- An open round suggests up to three calls, each with one suspect or untried part, and a cleared part of each other usual kind. Suspects come first.
+- A call isn't sent while a part is typed in the form but not picked.
 - Any engineer can add a part, since leaving one out of a call could get another blamed.
 - No two parts have the same name, whatever their kind, case or spacing.
 - A retired part can't be used in a new call, and isn't listed as untried. Calls that used it still count.

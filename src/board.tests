@@ -108,6 +108,7 @@ test "the grid marks the parts of each call, with the bad calls first" with test
     expect tab.texts(css(".call-grid .part")) == ["Desktop", "East", "West", "Lima", "Oslo", "Web"]
     expect marks.chunks(5).map(row => row.join(""))
       == ["xx...", "xx...", "..x..", "x....", ".xxxx", "..xxx"]
+    expect tab.count(css("td.good .dot")) == 2 and tab.count(css("td.bad .dot.is-cleared")) == 5
   })
 }
 
@@ -129,6 +130,15 @@ test "the summary that's copied says what the board does" with test_tabs {
       Untried: Pune
       lee's conclusion: Restarted West.
       """
+  })
+}
+
+test "the verdict counts the top suspects when there are too many to name" with test_tabs {
+  play(() => {
+    ann = team_in_round().ann
+    place(ann, :bad, "Oslo Lima Web East")
+    place(ann, :bad, "Oslo Lima Web Desktop East")
+    expect verdict(ann.open_tab("/"))[1] == "4 parts could each explain 2 of 2 bad calls."
   })
 }
 

@@ -37,3 +37,16 @@ test "a call is only suggested once there are cleared parts to go with it" with 
       == ["East with Oslo and Web", "West with Oslo and Web"]
   })
 }
+
+test "an untried part goes with the parts that have been in the most good calls" {
+  play(() => {
+    ann = team_in_round().ann
+    for office in ["Lima", "Oslo", "Oslo", "Pune"] {
+      place(ann, :good, "{office} Web Desktop East")
+    }
+
+    suggested = latest_board(ann).next_calls
+    expect suggested.size == 1 and suggested[0].tested.name == "West"
+    expect suggested[0].companions[0].name == "Oslo"
+  })
+}

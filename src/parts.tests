@@ -123,6 +123,17 @@ test "a retired part's calls still count, but nobody is asked to try it" {
   })
 }
 
+test "the form offers the parts that are in use, each with its standing" with test_tabs {
+  play(() => {
+    Team { lee, ann, .. } = team_in_round()
+    place(ann, :good, "Oslo Lima")
+    change_part(lee, "Lima", "Lima", is_retired: true)
+    tab = ann.open_tab("/")
+    tab.click("Office networks")
+    expect tab.texts(css(".part-option > span")) == ["Oslo", "Cleared", "Pune", "Untried"]
+  })
+}
+
 test "a part that's retired while it's in the form isn't quietly left out" with test_tabs {
   play(() => {
     Team { lee, ann, .. } = team_in_round()

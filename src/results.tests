@@ -210,5 +210,7 @@ test "the list says what each call shows, newest first" with test_tabs {
     expect tab.texts(css(".call-log .call-badge")) == ["#4 bad", "#3 bad", "#2 bad", "#1 good"]
     expect tab.texts(css(".shows"))
       == ["Unexplained", "Could be Lima or West", "Names West", "Clears its parts"]
+    expect tab.texts(css(".call-log .is-cause")) == ["West", "West"]
+    expect tab.texts(css(".call-log .is-suspect")) == ["Lima"]
   })
 }
