@@ -18,6 +18,20 @@ pub spec fn bad_call_count(calls: [Call], id: Str) -> Int {
   calls.count(call => is_bad(call) and call.parts.has(id))
 }
 
+// These two give the calls' numbers, in the order that the calls were recorded.
+pub spec fn good_calls_with(calls: [Call], id: Str) -> [Int] {
+  calls.filter(call => is_good(call) and call.parts.has(id)).map(call => call.number)
+}
+
+pub spec fn bad_calls_with(calls: [Call], id: Str) -> [Int] {
+  calls.filter(call => is_bad(call) and call.parts.has(id)).map(call => call.number)
+}
+
+// Whether `call` is bad, and `id` is one of its uncleared parts.
+pub spec fn could_explain(calls: [Call], call: Call, id: Str) -> Bool {
+  is_bad(call) and call.parts.has(id) and not is_cleared(calls, id)
+}
+
 // Whether `call` is bad, and `id` is its sole uncleared part.
 pub spec fn is_sole_suspect(calls: [Call], call: Call, id: Str) -> Bool {
   is_bad(call)

@@ -26,18 +26,26 @@ pub fn diagnose(parts: [Part], calls: [Call]) -> Diagnosis {
   Diagnosis { readings, findings: parts.map(part => examine(part, calls, readings)) }
 }
 
-spec fn is_right_reading(calls: [Call], call: Call, reading: Reading) -> Bool {
-  (reading is :unexplained) == brief.is_unexplained(calls, call) and every id: Text {
-    (reading == :names(id)) == brief.is_sole_suspect(calls, call, id)
-  }
+pub spec fn is_right_reading(calls: [Call], call: Call, reading: Reading) -> Bool {
+  (reading is :retracted) == call.is_retracted
+    and (reading is :good) == brief.is_good(call)
+    and (reading is :unexplained) == brief.is_unexplained(calls, call)
+    and (every id: Text {
+      (reading == :names(id)) == brief.is_sole_suspect(calls, call, id)
+    })
+    and if reading is :narrows(ids) {
+      every id: Text { ids.has(id) == brief.could_explain(calls, call, id) }
+    }
 }
 
-spec fn is_right_finding(calls: [Call], finding: Finding) -> Bool {
+pub spec fn is_right_finding(calls: [Call], finding: Finding) -> Bool {
   id = finding.part.id
   (finding.standing is :cleared) == brief.is_cleared(calls, id)
     and (finding.standing is :cause) == brief.is_cause(calls, id)
     and (finding.standing is :untried) == brief.is_untried(calls, id)
     and finding.bad_calls.size == brief.bad_call_count(calls, id)
+    and finding.good_calls == brief.good_calls_with(calls, id)
+    and finding.bad_calls == brief.bad_calls_with(calls, id)
 }
 
 fn cleared_parts(calls: [Call]) -> Set<Text> {
@@ -71,6 +79,10 @@ fn examine(part: Part, calls: [Call], readings: [Reading]) -> Finding {
 
 fn calls_through(id: Str, outcome: Outcome, calls: [Call]) -> List<Int> {
   claim if outcome is :bad { result.size == brief.bad_call_count(calls, id) }
+  claim result == match outcome {
+    :good => brief.good_calls_with(calls, id)
+    :bad => brief.bad_calls_with(calls, id)
+  }
 
   calls
     .filter(call => not call.is_retracted and call.outcome == outcome and call.parts.has(id))
@@ -94,6 +106,11 @@ pub fn Finding.belongs_on_board(self) -> Bool { not (@part.is_retired and @stand
 pub fn Diagnosis.ranking(self) -> List<Finding> {
   claim is_permutation(result, @findings.filter(it => it.standing is :cause | :suspect))
   claim every i in 1..result.size { result[i - 1].bad_calls.size >= result[i].bad_calls.size }
+  claim every i in 1..result.size {
+    if result[i - 1].standing is :suspect and result[i].standing is :cause {
+      result[i - 1].bad_calls.size > result[i].bad_calls.size
+    }
+  }
 
   @findings
     .filter(finding => finding.could_be_at_fault())

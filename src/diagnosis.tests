@@ -79,3 +79,11 @@ test "neither the calls' order nor a retracted call changes the answer" (drawn: 
   expect standings("abcd", all) == standings("abcd", kept)
   expect ranked("abcd", all) == ranked("abcd", kept)
 }
+
+test "a part's evidence is the calls that count, and a bad call could be any uncleared part" {
+  diagnosed = diagnosis_of("abc", ["+a", "-abc", "~+ab", "~-a", "+a", "-ab"])
+  expect diagnosed.findings.map(it => it.good_calls) == [[1, 5], [], []]
+  expect diagnosed.findings.map(it => it.bad_calls) == [[2, 6], [2, 6], [2]]
+  expect diagnosed.readings
+    == [:good, :narrows(["b", "c"]), :retracted, :retracted, :good, :names("b")]
+}
