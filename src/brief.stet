@@ -47,3 +47,20 @@ pub spec fn is_cause(calls: [Call], id: Str) -> Bool {
 pub spec fn is_unexplained(calls: [Call], call: Call) -> Bool {
   is_bad(call) and every id in call.parts { is_cleared(calls, id) }
 }
+
+// Whether one more call, `placed`, clears `id` if it's good and names it as the cause if it's bad.
+pub spec fn settles(calls: [Call], placed: Call, id: Str) -> Bool {
+  (if is_good(placed) { is_cleared(calls + [placed], id) })
+    and if is_bad(placed) { is_cause(calls + [placed], id) }
+}
+
+// A call whose only uncleared part is `id` settles that part.
+pub proof fn lone_doubt_is_settled(calls: [Call], placed: Call, id: Str) {
+  require placed.parts.has(id) and not is_cleared(calls, id)
+  require every other in placed.parts { other == id or is_cleared(calls, other) }
+
+  claim settles(calls, placed, id)
+
+  prove (calls + [placed])[calls.size] == placed
+  prove if is_bad(placed) { is_sole_suspect(calls + [placed], placed, id) }
+}

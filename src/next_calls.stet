@@ -1,13 +1,21 @@
 // Suggests the calls that would tell the team the most. Each has one part that's in doubt and the
 // rest cleared, so it either clears that part or names it as the cause.
+import ./brief
 import ./diagnosis { Diagnosis, Finding }
-import ./records { Kind }
+import ./records { Call, Kind, Part }
 
 pub data NextCall { tested: Finding, companions: List<Finding> }
 
 // Suspects come first, in their ranking's order, and then the parts that nobody has tried.
 pub fn suggest(diagnosed: Diagnosis, limit: Size) -> List<NextCall> {
   claim every next in result { settles_one_part(next) }
+  claim every next in result {
+    diagnosed.findings.has(next.tested) and has_companions(diagnosed.findings, next)
+  }
+
+  // The list is only short of `limit` if there's nothing else that could be tested.
+  spec testable = in_doubt(diagnosed).filter(it => can_be_tested(diagnosed.findings, it))
+  claim result.map(next => next.tested) == testable[..min(limit, testable.size)]
 
   suspects = diagnosed.ranking().filter(finding => finding.standing is :suspect)
   untried = diagnosed.findings.filter(finding => finding.standing is :untried)
@@ -20,6 +28,38 @@ pub fn suggest(diagnosed: Diagnosis, limit: Size) -> List<NextCall> {
   suggested
 }
 
+pub spec fn in_doubt(diagnosed: Diagnosis) -> [Finding] {
+  diagnosed.ranking().filter(it => it.standing is :suspect)
+    + diagnosed.findings.filter(it => it.standing is :untried)
+}
+
+// Whether a call that tests a part should also have one of this kind.
+spec fn needs_kind(findings: [Finding], tested: Finding, kind: Kind) -> Bool {
+  kind.is_usual
+    and kind != tested.part.kind
+    and any it in findings { it.part.kind == kind and not it.part.is_retired }
+}
+
+pub spec fn can_be_tested(findings: [Finding], tested: Finding) -> Bool {
+  not tested.part.is_retired and every kind: Kind {
+    if needs_kind(findings, tested, kind) {
+      any it in findings {
+        it.part.kind == kind and not it.part.is_retired and it.standing is :cleared
+      }
+    }
+  }
+}
+
+// It has one cleared part of each kind that it needs, and no others.
+spec fn has_companions(findings: [Finding], next: NextCall) -> Bool {
+  opaque
+
+  (every other in next.companions { findings.has(other) }) and every kind: Kind {
+    next.companions.count(it => it.part.kind == kind)
+      == if needs_kind(findings, next.tested, kind) { 1 } else { 0 }
+  }
+}
+
 spec fn settles_one_part(next: NextCall) -> Bool {
   next.tested.standing is :suspect | :untried
     and not next.tested.part.is_retired
@@ -28,6 +68,12 @@ spec fn settles_one_part(next: NextCall) -> Bool {
 
 // There's no such call until a part has been cleared of each other kind that a call needs.
 fn call_to_test(tested: Finding, findings: [Finding]) -> NextCall? {
+  claim (result is not none) == can_be_tested(findings, tested)
+  claim if result is some(next) { next.tested == tested and has_companions(findings, next) }
+  claim if result is some(next) {
+    every other in next.companions { other.standing is :cleared and not other.part.is_retired }
+  }
+
   if tested.part.is_retired { return none }
 
   var companions = List<Finding>()
@@ -46,4 +92,31 @@ fn call_to_test(tested: Finding, findings: [Finding]) -> NextCall? {
 fn fitness(companion: Finding, tested: Finding) -> (Int, Int) {
   shared = companion.bad_calls.count(number => tested.bad_calls.has(number))
   (shared, companion.good_calls.size)
+}
+
+// What the page promises. If the next call to be placed has just the parts that were suggested,
+// then whether it's good or bad, it settles the part that it tests.
+pub proof fn suggested_call_settles_its_part(
+  parts: [Part],
+  calls: [Call],
+  limit: Size,
+  placed: Call,
+) {
+  claim every next in suggest(diagnosis.diagnose(parts, calls), limit) {
+    if has_just_these_parts(placed, next) { brief.settles(calls, placed, next.tested.part.id) }
+  }
+
+  diagnosed = diagnosis.diagnose(parts, calls)
+  prove every next in suggest(diagnosed, limit) {
+    if has_just_these_parts(placed, next) { brief.settles(calls, placed, next.tested.part.id) }
+  } by {
+    prove every other in next.companions { brief.is_cleared(calls, other.part.id) }
+    brief.lone_doubt_is_settled(calls, placed, next.tested.part.id)
+  }
+}
+
+spec fn has_just_these_parts(call: Call, next: NextCall) -> Bool {
+  call.parts.has(next.tested.part.id) and every id in call.parts {
+    id == next.tested.part.id or any other in next.companions { other.part.id == id }
+  }
 }
