@@ -23,7 +23,7 @@ export mutation open(lead: Staff, edit db: State, edit tx: Tx, title: Title) {
   }
 
   number = last_number + 1
-  db.rounds.insert(number, Round { number, title, opening: account.signature(db, lead.id, tx.now) })
+  db.rounds.insert(number, Round { number, title, opening: account.signature(db, tx.user_id, tx.now) })
 }
 
 // Closing can't be undone, so it's refused unless the lead has seen every call.
@@ -41,7 +41,7 @@ export mutation close(
     message: "A call has just been recorded or retracted. Check the result, and close again.",
   )
 
-  signature = account.signature(db, lead.id, tx.now)
+  signature = account.signature(db, tx.user_id, tx.now)
   round.closing = Closing { signature, conclusion, parts: access.parts(db, user) }
   db.rounds.put(number, round)
 }

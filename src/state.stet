@@ -5,7 +5,7 @@ import server/members
 import server/private_rows { Private }
 import server/saved_state
 import server/store
-import ./records { Call, Part, Round }
+import ./records { Call, Part, Round, Signature }
 import ./roles { Role }
 
 // A form shows the message that follows each `where`.
@@ -55,7 +55,11 @@ pub State is saved_state.Stored {
     is_lead = tx.role >= Role.lead.rank()
 
     only_own_name = names.all_changes(before.names, (member_id, _, _) => member_id == tx.user_id)
-    tx.guard_rule("only a lead can set someone else's name", only_own_name or is_lead)
+    kept_names = tx.keeps_rule("only a lead can set someone else's name", only_own_name or is_lead)
+    proved require kept_names
+
+    // The board shows a signature, and never an owner.
+    own_signature = Signature { name: before.names.get(tx.user_id) else "", at: tx.now }
 
     parts_stay = parts.all_changes(before.parts, (_, old_part, new_part) => {
       old_part is none or (is_lead and new_part is not none)
@@ -78,6 +82,15 @@ pub State is saved_state.Stored {
       tx.keeps_rule("a round opens once the last has closed, and isn't erased", one_at_a_time)
     proved require kept_one_at_a_time
 
+    signed_rounds = rounds.all_changes(before.rounds, (_, old_round, new_round) => {
+      round = new_round else return true
+      (old_round is not none or round.opening == own_signature)
+        and (round.closing is none or round.closing?.signature == own_signature)
+    })
+
+    kept_signed_rounds = tx.keeps_rule("a lead opens and closes in their own name", signed_rounds)
+    proved require kept_signed_rounds
+
     closed_rounds_stay = rounds.all_old_rows(before.rounds, round => round.closing is none)
       and calls.all_changes(before.calls, ((round, _), _, _) => before.is_round_open(round))
     kept_closed_rounds = tx.keeps_rule("a closed round never changes", closed_rounds_stay)
@@ -87,6 +100,15 @@ pub State is saved_state.Stored {
       and calls.all_new_values(before.calls, call => call.owner, id => id == tx.user_id)
     kept_own_calls = tx.keeps_rule("people record and retract only their own calls", only_own_calls)
     proved require kept_own_calls
+
+    signed_calls = calls.all_changes(before.calls, (_, old_row, new_row) => {
+      if old_row is not none { return true }
+      added = new_row else return true
+      added.read(private_rows.read_as(added.owner))?.signature == own_signature
+    })
+
+    kept_signed_calls = tx.keeps_rule("a call is signed by whoever recorded it", signed_calls)
+    proved require kept_signed_calls
 
     only_retracted = calls.all_changes(before.calls, (_, old_row, new_row) => {
       was = old_row else return true

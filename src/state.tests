@@ -1,106 +1,154 @@
 // These tests break each rule in `State.rules` on purpose. The mutations never do, so nothing else
-// would notice if a rule were weakened or removed.
-import ./records { Closing, Signature }
+// would notice if a rule were weakened or removed. Each names the rule that has to refuse it, so
+// that one rule can't cover for another.
+import ./records { Closing }
 
 const oslo = Part { id: "oslo", name: "Oslo", kind: :office }
-const signature = Signature { name: "Someone", at: Moment.epoch() }
-const bad_call = Call { number: 1, outcome: :bad, parts: ["oslo"], note: "", signature }
-const retracted_call = Call { ..bad_call, is_retracted: true }
 
-fn open_round(number: Int) -> Round { Round { number, title: "Check", opening: signature } }
+fn signed(name: Str) -> Signature { Signature { name, at: Moment.epoch() } }
 
-fn closed_round(number: Int) -> Round {
-  Round { ..open_round(number), closing: Closing { signature, conclusion: "", parts: [oslo] } }
+fn bad_call(number: Int, by: Str = "Ann") -> Call {
+  Call { number, outcome: :bad, parts: ["oslo"], note: "", signature: signed(by) }
+}
+
+fn retracted_call(number: Int) -> Call { Call { ..bad_call(number), is_retracted: true } }
+
+fn open_round(number: Int, by: Str = "Lee") -> Round {
+  Round { number, title: "Check", opening: signed(by) }
+}
+
+fn closed_round(number: Int, by: Str = "Lee") -> Round {
+  closing = Closing { signature: signed(by), conclusion: "", parts: [oslo] }
+  Round { ..open_round(number), closing }
 }
 
 // Round 1 is closed and round 2 is open. Ann has a call in each, and has retracted a second one.
 fn sample_state() -> State {
   var sample = State {}
+  sample.names.insert("ann", "Ann")
+  sample.names.insert("bo", "Bo")
+  sample.names.insert("lee", "Lee")
   sample.parts.insert("oslo", oslo)
   sample.rounds.insert(1, closed_round(1))
   sample.rounds.insert(2, open_round(2))
-  for round in [1, 2] { sample.calls.insert((round, 1), Private("ann", bad_call)) }
-  sample.calls.insert((2, 2), Private("ann", retracted_call))
+  for round in [1, 2] { sample.calls.insert((round, 1), Private("ann", bad_call(1))) }
+  sample.calls.insert((2, 2), Private("ann", retracted_call(2)))
   sample
 }
 
-// Returns whether the rules let someone make this edit to the sample. Lee is a lead, and everyone
-// else is an engineer.
-fn is_allowed(user_id: Str, make_edit: fn(edit State)) -> Bool {
-  is_allowed_from(sample_state(), user_id, make_edit)
+fn all_closed() -> State {
+  var sample = sample_state()
+  sample.rounds.put(2, closed_round(2))
+  sample
 }
 
-fn is_allowed_from(before: State, user_id: Str, make_edit: fn(edit State)) -> Bool {
+// Returns the first rule that stops someone from making this edit to the sample. Lee is a lead, and
+// everyone else is an engineer.
+fn refusal(user_id: Str, make_edit: fn(edit State)) -> Text? {
+  refusal_from(sample_state(), user_id, make_edit)
+}
+
+fn refusal_from(before: State, user_id: Str, make_edit: fn(edit State)) -> Text? {
   role = if user_id == "lee" { Role.lead } else { Role.engineer }
   var after = copy before, tx = saved_state.fake_tx(user_id, Moment.epoch(), role.rank())
   make_edit(edit after)
   saved_state.run_rules(before, after, edit tx)
-  tx.broken_rule is none
+  tx.broken_rule.map(rule => Text(rule.text()))
 }
 
 test "only a lead can set someone else's name" {
-  expect is_allowed(each("ann", "lee"), db => db.names.put("ann", "Ann"))
-  expect not is_allowed("bo", db => db.names.put("ann", "Ann"))
+  expect refusal(each("ann", "lee"), db => db.names.put("ann", "Annie")) is none
+  expect refusal("bo", db => db.names.put("ann", "Annie"))
+    == "only a lead can set someone else's name"
 }
 
 test "only a lead changes a part, and none is erased" {
-  expect is_allowed("ann", db => db.parts.put("web", Part {
-    id: "web",
-    name: "Web",
-    kind: :client,
-  }))
+  rule = "only a lead changes a part, and none is erased"
+  web = Part { id: "web", name: "Web", kind: :client }
+  expect refusal("ann", db => db.parts.put("web", web)) is none
 
   retired = Part { ..oslo, is_retired: true }
-  expect is_allowed("lee", db => db.parts.put("oslo", retired))
-  expect not is_allowed("ann", db => db.parts.put("oslo", retired))
-  expect not is_allowed("lee", db => db.parts.remove("oslo"))
+  expect refusal("lee", db => db.parts.put("oslo", retired)) is none
+  expect refusal("ann", db => db.parts.put("oslo", retired)) == rule
+  expect refusal("lee", db => db.parts.remove("oslo")) == rule
 }
 
 test "only a lead opens or closes a round" {
-  expect is_allowed_from(State {}, "lee", db => db.rounds.put(1, open_round(1)))
-  expect not is_allowed_from(State {}, "ann", db => db.rounds.put(1, open_round(1)))
-  expect is_allowed("lee", db => db.rounds.put(2, closed_round(2)))
-  expect not is_allowed("ann", db => db.rounds.put(2, closed_round(2)))
+  rule = "only a lead opens or closes a round"
+  expect refusal_from(State {}, "lee", db => db.rounds.put(1, open_round(1, by: ""))) is none
+  expect refusal_from(State {}, "ann", db => db.rounds.put(1, open_round(1, by: ""))) == rule
+  expect refusal("lee", db => db.rounds.put(2, closed_round(2))) is none
+  expect refusal("ann", db => db.rounds.put(2, closed_round(2, by: "Ann"))) == rule
 }
 
 test "a round opens once the last has closed, and isn't erased" {
+  rule = "a round opens once the last has closed, and isn't erased"
   number = each(0, 3, 4)
-  expect not is_allowed("lee", db => db.rounds.put(number, open_round(number)))
-  expect not is_allowed("lee", db => db.rounds.remove(2))
+  expect refusal("lee", db => db.rounds.put(number, open_round(number))) == rule
+  expect refusal("lee", db => db.rounds.remove(2)) == rule
 
-  var all_closed = sample_state()
-  all_closed.rounds.put(2, closed_round(2))
-  is_opened = is_allowed_from(all_closed, "lee", db => db.rounds.put(number, open_round(number)))
-  expect is_opened == (number == 3)
+  found = refusal_from(all_closed(), "lee", db => db.rounds.put(number, open_round(number)))
+  expect if number == 3 { found is none } else { found == rule }
+}
+
+test "a lead opens and closes in their own name" {
+  rule = "a lead opens and closes in their own name"
+  expect refusal("lee", db => db.rounds.put(2, closed_round(2, by: "Ann"))) == rule
+
+  opening = each(signed("Ann"), Signature { name: "Lee", at: Moment.epoch() - 1h })
+  opened = Round { ..open_round(3), opening }
+  expect refusal_from(all_closed(), "lee", db => db.rounds.put(3, opened)) == rule
 }
 
 test "a closed round never changes" {
-  expect not is_allowed("lee", db => db.rounds.put(1, open_round(1)))
-  expect not is_allowed("lee", db => db.rounds.put(1, Round { ..closed_round(1), title: "New" }))
-  expect not is_allowed("lee", db => db.rounds.remove(1))
-  expect not is_allowed("ann", db => db.calls.put((1, 2), Private("ann", bad_call)))
-  expect not is_allowed("ann", db => db.calls.put((1, 1), Private("ann", retracted_call)))
+  rule = "a closed round never changes"
+  expect refusal("lee", db => db.rounds.put(1, open_round(1))) == rule
+  expect refusal("lee", db => db.rounds.put(1, Round { ..closed_round(1), title: "New" })) == rule
+  expect refusal("lee", db => db.rounds.remove(1))
+    == "a round opens once the last has closed, and isn't erased"
+  expect refusal("ann", db => db.calls.put((1, 2), Private("ann", bad_call(2)))) == rule
+  expect refusal("ann", db => db.calls.put((1, 1), Private("ann", retracted_call(1)))) == rule
 }
 
 test "people record and retract only their own calls" {
-  expect is_allowed("ann", db => db.calls.put((2, 3), Private("ann", bad_call)))
-  expect is_allowed("ann", db => db.calls.put((2, 1), Private("ann", retracted_call)))
+  rule = "people record and retract only their own calls"
+  expect refusal("ann", db => db.calls.put((2, 3), Private("ann", bad_call(3)))) is none
+  expect refusal("ann", db => db.calls.put((2, 1), Private("ann", retracted_call(1)))) is none
 
   other = each("bo", "lee")
-  expect not is_allowed(other, db => db.calls.put((2, 3), Private("ann", bad_call)))
-  expect not is_allowed(other, db => db.calls.put((2, 1), Private("ann", retracted_call)))
-  expect not is_allowed(other, db => db.calls.put((2, 1), Private(other, retracted_call)))
+  expect refusal(other, db => db.calls.put((2, 3), Private("ann", bad_call(3)))) == rule
+  expect refusal(other, db => db.calls.put((2, 1), Private("ann", retracted_call(1)))) == rule
+  expect refusal(other, db => db.calls.put((2, 1), Private(other, retracted_call(1)))) == rule
+}
+
+test "a call is signed by whoever recorded it" {
+  rule = "a call is signed by whoever recorded it"
+  expect refusal("bo", db => db.calls.put((2, 3), Private("bo", bad_call(3, by: "Bo")))) is none
+
+  forger = each("bo", "lee")
+  forged = Private(forger, bad_call(3, by: "Ann"))
+  expect refusal(forger, db => db.calls.put((2, 3), forged)) == rule
+  expect refusal(forger, db => {
+    db.names.put(forger, "Ann")
+    db.calls.put((2, 3), forged)
+  }) == rule
+
+  backdated = Call { ..bad_call(3), signature: Signature { name: "Ann", at: Moment.epoch() - 1h } }
+  expect refusal("ann", db => db.calls.put((2, 3), Private("ann", backdated))) == rule
 }
 
 test "a call can be retracted, but not edited or erased" {
-  edited = Call { ..bad_call, outcome: :good, is_retracted: each(false, true) }
-  expect not is_allowed("ann", db => db.calls.put((2, 1), Private("ann", edited)))
-  expect not is_allowed("ann", db => db.calls.put((2, 2), Private("ann", bad_call)))
-  expect not is_allowed("ann", db => db.calls.remove((2, 1)))
+  rule = "a call can be retracted, but not edited or erased"
+  edited = Call { ..bad_call(1), outcome: :good, is_retracted: each(false, true) }
+  expect refusal("ann", db => db.calls.put((2, 1), Private("ann", edited))) == rule
+  expect refusal("ann", db => db.calls.put((2, 2), Private("ann", bad_call(2)))) == rule
+  expect refusal("ann", db => db.calls.remove((2, 1))) == rule
 }
 
 test "a call's round exists, and its parts are on the list" {
-  expect not is_allowed("ann", db => db.calls.put((3, 1), Private("ann", bad_call)))
-  unlisted = Call { ..bad_call, parts: ["oslo", "atlantis"] }
-  expect not is_allowed("ann", db => db.calls.put((2, 3), Private("ann", unlisted)))
+  expect refusal("ann", db => db.calls.put((3, 1), Private("ann", bad_call(1))))
+    == "a closed round never changes"
+  unlisted = Call { ..bad_call(3), parts: ["oslo", "atlantis"] }
+  expect refusal("ann", db => db.calls.put((2, 3), Private("ann", unlisted)))
+    == "a call's parts are on the list"
 }
