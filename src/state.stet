@@ -96,6 +96,24 @@ pub State is saved_state.Stored {
     kept_closed_rounds = tx.keeps_rule("a closed round never changes", closed_rounds_stay)
     proved require kept_closed_rounds
 
+    only_closed = rounds.all_changes(before.rounds, (_, old_round, new_round) => {
+      now = new_round else return true
+      was = old_round else return now.closing is none
+      now == Round { ..was, closing: now.closing }
+    })
+
+    kept_only_closed = tx.keeps_rule("a round starts open, and can only be closed", only_closed)
+    proved require kept_only_closed
+
+    // A closed round is shown from this copy for good.
+    copies_parts = rounds.all_changes(before.rounds, (_, _, new_round) => {
+      closing = new_round?.closing else return true
+      is_same_parts(closing.parts, parts.all().values())
+    })
+
+    kept_copies_parts = tx.keeps_rule("a close copies the list of parts exactly", copies_parts)
+    proved require kept_copies_parts
+
     only_own_calls = calls.all_old_rows(before.calls, call => call.owner == tx.user_id)
       and calls.all_new_values(before.calls, call => call.owner, id => id == tx.user_id)
     kept_own_calls = tx.keeps_rule("people record and retract only their own calls", only_own_calls)
@@ -138,4 +156,12 @@ fn State.is_round_open(self, number: Int) -> Bool {
 
 fn State.is_round_closed(self, number: Int) -> Bool {
   @rounds.get(number) is some(round) and round.closing is not none
+}
+
+// `listed` has no repeats, so this is only true if `copied` has each of them once, in any order.
+fn is_same_parts(copied: [Part], listed: [Part]) -> Bool {
+  claim result == (copied.size == listed.size and every part in listed { copied.has(part) })
+
+  in_copy = Set.of(copied)
+  copied.size == listed.size and listed.all(part => in_copy.has(part))
 }

@@ -110,6 +110,35 @@ test "a closed round never changes" {
   expect refusal("ann", db => db.calls.put((1, 1), Private("ann", retracted_call(1)))) == rule
 }
 
+test "a round starts open, and can only be closed" {
+  rule = "a round starts open, and can only be closed"
+  expect refusal_from(all_closed(), "lee", db => db.rounds.put(3, closed_round(3))) == rule
+
+  round = each(open_round(2), closed_round(2))
+  expect refusal("lee", db => db.rounds.put(2, Round { ..round, title: "New" })) == rule
+  expect refusal("lee", db => db.rounds.put(2, Round { ..round, opening: signed("Bo") })) == rule
+  expect refusal("lee", db => db.rounds.put(2, Round { ..round, number: 3 })) == rule
+}
+
+test "a close copies the list of parts exactly" {
+  rule = "a close copies the list of parts exactly"
+  web = Part { id: "web", name: "Web", kind: :client, is_retired: true }
+  expect refusal_of_copy([oslo, web], [oslo, web]) is none
+  expect refusal_of_copy([web, oslo], [oslo, web]) is none
+  expect refusal_of_copy([web], [oslo, web]) == rule
+  expect refusal_of_copy([oslo], [oslo, web]) == rule
+  expect refusal_of_copy([oslo, oslo], [oslo, web]) == rule
+  expect refusal_of_copy([oslo, web], [oslo]) == rule
+  expect refusal_of_copy([Part { ..oslo, name: "Lima" }], [oslo]) == rule
+}
+
+fn refusal_of_copy(copied: [Part], listed: [Part]) -> Text? {
+  var sample = sample_state()
+  for part in listed { sample.parts.put(part.id, part) }
+  closing = Closing { signature: signed("Lee"), conclusion: "", parts: copied }
+  refusal_from(sample, "lee", db => db.rounds.put(2, Round { ..open_round(2), closing }))
+}
+
 test "people record and retract only their own calls" {
   rule = "people record and retract only their own calls"
   expect refusal("ann", db => db.calls.put((2, 3), Private("ann", bad_call(3)))) is none
