@@ -50,6 +50,8 @@ pub fn open_round(db: State, user: User, number: Int) -> Round {
 
 // The only way to look inside a saved call. Everyone on the team may read every one.
 pub fn read_call(_user: User, stored: Private<Call>) -> Call {
+  claim identical(result, state.call_in(stored))
+
   stored.read(private_rows.read_as(stored.owner)) else panic("its owner can read it")
 }
 
@@ -64,6 +66,10 @@ pub fn is_own_call(db: State, user: User, round_number: Int, number: Int) -> Boo
 
 // The call, for the engineer who recorded it. Rank makes no difference.
 pub fn own_call(db: State, user: User, round_number: Int, number: Int) -> Call {
+  claim if succeeds {
+    db.calls.row((round_number, number)) is some(row) and identical(result, state.call_in(row))
+  }
+
   stored = db.calls.get((round_number, number))
     else fail calls.not_found("Round {round_number} has no call {number}.")
   call = read_call(user, stored)

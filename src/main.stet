@@ -18,7 +18,11 @@ import ./routes
 import ./state { database }
 
 // Outside the rules, looking inside a saved call takes a signed-in user. This doesn't cover a copy.
-claim never uses private_rows.read_as except [access.read_call, state.State.rules]
+claim never uses private_rows.read_as except [
+  access.read_call,
+  state.State.rules,
+  state.State.invariants,
+]
 
 fn main() {
   system.private_file_modes()  // so that this machine's other users can't read what it saves

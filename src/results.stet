@@ -18,6 +18,9 @@ export mutation record(
   outcome: Outcome,
   note: Note,
 ) -> Int {
+  claim if succeeds and (old db).is_valid() { db.has_numbered_calls() }
+  claim if succeeds and (old db).is_valid() { db.has_parts_of_calls() }
+
   _ = access.open_round(db, user, round)
   used = without_repeats(parts)
   for id in used {
@@ -29,14 +32,23 @@ export mutation record(
     }
   }
 
-  number = db.calls.count_under(round) + 1
+  number = next_number(db, round)
   signature = account.signature(db, tx.user_id, tx.now)
   call = Call { number, outcome, parts: used, note, signature }
   db.calls.insert((round, number), Private(tx.user_id, call))
   number
 }
 
+fn next_number(db: State, round: Int) -> Int {
+  claim result == 1 or db.calls.row((round, result - 1)) is not none
+
+  last = db.calls.all().under(round).reversed().limit(1).keys()
+  if last.first() is some((_, number)) { number + 1 } else { 1 }
+}
+
 fn without_repeats(ids: PartIds) -> PartIds {
+  claim every id: Text { result.has(id) == ids.has(id) }
+
   var distinct = List<Text>()
   for id in Set.of(ids) { distinct.push(id) }
   PartIds.of(distinct) else panic("there was at least one")
@@ -44,7 +56,13 @@ fn without_repeats(ids: PartIds) -> PartIds {
 
 // A call is never edited, so its number says all that the engineer saw of it.
 export mutation retract(user: User, edit db: State, edit tx: Tx, round: Int, number: Int) {
+  claim if succeeds and (old db).is_valid() { db.has_numbered_calls() }
+  claim if succeeds and (old db).is_valid() { db.has_parts_of_calls() }
+
   _ = access.open_round(db, user, round)
   call = access.own_call(db, user, round, number)
   db.calls.put((round, number), Private(tx.user_id, Call { ..call, is_retracted: true }))
+  prove db.calls.row((round, number)) is some(now)
+    and (old db).calls.row((round, number)) is some(was)
+    and identical(state.call_in(now).parts, state.call_in(was).parts)
 }

@@ -23,7 +23,11 @@ export mutation open(lead: Staff, edit db: State, edit tx: Tx, title: Title) {
   }
 
   number = last_number + 1
-  db.rounds.insert(number, Round { number, title, opening: account.signature(db, tx.user_id, tx.now) })
+  db.rounds.insert(number, Round {
+    number,
+    title,
+    opening: account.signature(db, tx.user_id, tx.now),
+  })
 }
 
 // Closing can't be undone, so it's refused unless the lead has seen every call.

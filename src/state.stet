@@ -1,5 +1,7 @@
 // What the server saves, and the rules that it follows. Rows are held in memory, and each change is
 // synced to a log on disk before the reply is sent.
+part validity
+
 import unicode
 import server/members
 import server/private_rows { Private }
@@ -147,7 +149,64 @@ pub State is saved_state.Stored {
 
     kept_listed = tx.keeps_rule("a call's parts are on the list", parts_are_listed)
     proved require kept_listed
+
+    // No change can trip the invariants below.
+    if not tx.skips_proof {
+      proved require if before.is_valid() { after.is_valid() }
+    }
   }
+
+  // These also run on all of the saved rows when a new release starts, so `is_valid` is true
+  // whichever release saved them.
+  fn invariants(before: State, after: State, edit checks: saved_state.Checks) {
+    State { parts, rounds, calls, .. } = after
+
+    parts_match = parts.all_changes(before.parts, (id, _, part) => part?.id == id)
+    checks.guard_rule("a part is saved under its own id", parts_match)
+
+    // If no number is above the count of rows, then none has been skipped.
+    rounds_count_up = rounds.all_changes(before.rounds, (number, _, round) => {
+      round?.number == number and 1 <= number <= rounds.size()
+    })
+
+    checks.guard_rule("rounds are numbered from 1, with no gap", rounds_count_up)
+
+    earlier_is_closed = rounds.all_changes(before.rounds, (number, _, _) => {
+      number <= 1 or after.is_round_closed(number - 1)
+    })
+
+    checks.guard_rule("only the last round is open", earlier_is_closed)
+
+    calls_count_up = calls.all_changes(before.calls, ((round, number), _, row) => {
+      saved = row else return false
+      saved.read(private_rows.read_as(saved.owner))?.number == number
+        and (number == 1 or (number > 1 and calls.has((round, number - 1))))
+    })
+
+    checks.guard_rule("a round's calls are numbered from 1, with no gap", calls_count_up)
+
+    parts_are_known = calls.all_changes(before.calls, ((round, _), _, row) => {
+      saved = row else return false
+      saved.read(private_rows.read_as(saved.owner)) is some(call)
+        and after.has_parts_in_round(round, call)
+    })
+
+    checks.guard_rule("a call's round has each of its parts", parts_are_known)
+
+    // The prover only looks inside a guard that the condition names, so this takes two lines.
+    spec all_hold =
+      parts_match and rounds_count_up and earlier_is_closed and calls_count_up and parts_are_known
+    proved require if before.is_valid() and checks.have_passed() { all_hold }
+    proved require if before.is_valid() and checks.have_passed() and all_hold { after.is_valid() }
+  }
+}
+
+fn State.has_parts_in_round(self, number: Int, call: Call) -> Bool {
+  claim result == (@rounds.row(number) is some(round) and @has_parts_of(round, call))
+
+  round = @rounds.get(number) else return false
+  closing = round.closing else return call.parts.all(id => @parts.has(id))
+  call.parts.all(id => closing.parts.any(part => part.id == id))
 }
 
 fn State.is_round_open(self, number: Int) -> Bool {

@@ -181,3 +181,29 @@ test "a call's round exists, and its parts are on the list" {
   expect refusal("ann", db => db.calls.put((2, 3), Private("ann", unlisted)))
     == "a call's parts are on the list"
 }
+
+// ## Invariants
+
+test "a part is saved under its own id" {
+  expect refusal("ann", db => db.parts.put("web", Part { ..oslo, name: "Web" }))
+    == "a part is saved under its own id"
+}
+
+test "a round is saved under its own number" {
+  expect refusal_from(all_closed(), "lee", db => db.rounds.put(3, open_round(2)))
+    == "rounds are numbered from 1, with no gap"
+}
+
+// The rules stop any change from opening a second round, so this starts with one.
+test "only the last round is open" {
+  var both_open = sample_state()
+  both_open.rounds.put(1, open_round(1))
+  expect refusal_from(both_open, "lee", db => db.rounds.put(2, closed_round(2)))
+    == "only the last round is open"
+}
+
+test "a round's calls are numbered from 1, with no gap" {
+  (key, number) = each((3, 1), (3, 4), (4, 4), (0, 0), (-1, -1))
+  expect refusal("ann", db => db.calls.put((2, key), Private("ann", bad_call(number))))
+    == "a round's calls are numbered from 1, with no gap"
+}

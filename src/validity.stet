@@ -1,0 +1,64 @@
+// How the saved rows agree with one another. It's proved of a new server, of every change, and of
+// any rows that a release starts on. The claims about what's sent to the page rest on it.
+part of state
+
+pub spec fn State.is_valid(self) -> Bool {
+  @has_valid_parts() and @has_valid_rounds() and @has_numbered_calls() and @has_parts_of_calls()
+}
+
+pub spec fn State.has_valid_parts(self) -> Bool {
+  every id: Text {
+    if @parts.row(id) is some(part) { part.id == id }
+  }
+}
+
+pub spec fn State.has_valid_rounds(self) -> Bool {
+  every number: Int {
+    if @rounds.row(number) is some(round) {
+      round.number == number
+        and 1 <= number <= @rounds.count_in(:all)
+        and (number == 1 or @rounds.row(number - 1)?.closing is not none)
+    }
+  }
+}
+
+pub spec fn State.has_numbered_calls(self) -> Bool {
+  every key: (Int, Int) {
+    if @calls.row(key) is some(row) {
+      call_in(row).number == key.1
+        and (key.1 == 1 or (key.1 > 1 and @calls.row((key.0, key.1 - 1)) is not none))
+    }
+  }
+}
+
+pub spec fn State.has_parts_of_calls(self) -> Bool {
+  every key: (Int, Int) {
+    if @calls.row(key) is some(row) {
+      @rounds.row(key.0) is some(round) and @has_parts_of(round, call_in(row))
+    }
+  }
+}
+
+spec fn State.has_parts_of(self, round: Round, call: Call) -> Bool {
+  match round.closing {
+    none => every id in call.parts { @parts.row(id) is not none }
+    some(closing) => every id in call.parts {
+      any part in closing.parts { part.id == id }
+    }
+  }
+}
+
+pub spec fn call_in(row: Private<Call>) -> Call {
+  row.read(private_rows.read_as(row.owner)) else never
+}
+
+pub proof fn new_state_is_valid() { claim State {}.is_valid() }
+
+// Every round but the last is closed, so two are never open at once.
+pub proof fn earlier_rounds_are_closed(db: State, earlier: Int, later: Int) {
+  require db.is_valid() and 1 <= earlier < later and db.rounds.row(later) is not none
+
+  claim db.rounds.row(earlier)?.closing is not none
+
+  if earlier + 1 < later { earlier_rounds_are_closed(db, earlier, later - 1) }
+}
