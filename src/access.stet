@@ -57,7 +57,24 @@ pub fn read_call(_user: User, stored: Private<Call>) -> Call {
 
 // A round's calls, in the order that they were recorded.
 pub fn calls_in(db: State, user: User, round_number: Int) -> List<Call> {
-  db.calls.all().under(round_number).map(row => read_call(user, row.value()))
+  claim result == db.calls_of(round_number)
+
+  rows = db.calls.all().under(round_number).to_list()
+  spec in_round = db.calls.entries().filter(entry => entry.0.0 == round_number)
+  prove every (key, row) in rows {
+    key.0 == round_number and identical(db.calls.row(key), some(row))
+  }
+
+  prove every key: (Int, Int) {
+    if key.0 == round_number and db.calls.row(key) is not none {
+      any entry in rows { entry.0 == key }
+    }
+  }
+
+  prove every i in 1..rows.size { rows[i - 1].0 < rows[i].0 }
+  prove every i in 1..in_round.size { in_round[i - 1].0 < in_round[i].0 }
+  proof same_members_sorted(rows, in_round, (a, b) => a.0 < b.0)
+  rows.map(((_, stored)) => read_call(user, stored))
 }
 
 pub fn is_own_call(db: State, user: User, round_number: Int, number: Int) -> Bool {

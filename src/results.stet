@@ -18,6 +18,22 @@ export mutation record(
   outcome: Outcome,
   note: Note,
 ) -> Int {
+  claim succeeds
+    == ((old db).rounds.row(round) is some(its_round)
+      and its_round.closing is none
+      and every id in parts { (old db).parts.row(id)?.is_retired == false })
+
+  // It adds one call, as it was entered.
+  claim if succeeds {
+    (old db).calls.row((round, result)) is none
+      and db.calls.differs_only_at((old db).calls, (round, result))
+  }
+
+  claim if succeeds {
+    db.calls.row((round, result)) is some(row)
+      and is_as_entered(state.call_in(row), parts, outcome, note)
+  }
+
   claim if succeeds and (old db).is_valid() { db.has_numbered_calls() }
   claim if succeeds and (old db).is_valid() { db.has_parts_of_calls() }
 
@@ -39,6 +55,13 @@ export mutation record(
   number
 }
 
+spec fn is_as_entered(call: Call, parts: PartIds, outcome: Outcome, note: Note) -> Bool {
+  call.outcome == outcome
+    and call.note == note
+    and not call.is_retracted
+    and every id: Text { call.parts.has(id) == parts.has(id) }
+}
+
 fn next_number(db: State, round: Int) -> Int {
   claim result == 1 or db.calls.row((round, result - 1)) is not none
 
@@ -56,6 +79,18 @@ fn without_repeats(ids: PartIds) -> PartIds {
 
 // A call is never edited, so its number says all that the engineer saw of it.
 export mutation retract(user: User, edit db: State, edit tx: Tx, round: Int, number: Int) {
+  claim succeeds
+    == ((old db).rounds.row(round) is some(its_round)
+      and its_round.closing is none
+      and (old db).calls.row((round, number))?.owner == user.id)
+
+  // It retracts that call, and no other.
+  claim if succeeds {
+    db.calls.row((round, number)) is some(row)
+      and state.call_in(row).is_retracted
+      and db.calls.differs_only_at((old db).calls, (round, number))
+  }
+
   claim if succeeds and (old db).is_valid() { db.has_numbered_calls() }
   claim if succeeds and (old db).is_valid() { db.has_parts_of_calls() }
 

@@ -14,6 +14,10 @@ pub fn tally(round: Int, round_calls: [Call]) -> Tally {
 }
 
 export mutation open(lead: Staff, edit db: State, edit tx: Tx, title: Title) {
+  spec count = (old db).rounds.size()
+  claim succeeds == (count == 0 or (old db).rounds.row(count)?.closing is not none)
+  claim if succeeds { db.rounds.row(count + 1)?.title == title }
+
   last_number = db.rounds.size()
   if last_number > 0 {
     last = access.round(db, User.of_staff(lead), last_number)
@@ -38,6 +42,16 @@ export mutation close(
   seen: Seen<Tally>,
   conclusion: Note,
 ) {
+  spec round_calls = (old db).calls_of(seen.value.round)
+  claim succeeds
+    == ((old db).rounds.row(seen.value.round) is some(was)
+      and was.closing is none
+      and seen.value.recorded == round_calls.size
+      and seen.value.retracted == round_calls.count(call => call.is_retracted))
+  claim if succeeds {
+    db.rounds.row(seen.value.round)?.closing?.conclusion == conclusion
+  }
+
   (user, number) = (User.of_staff(lead), seen.value.round)
   var round = access.open_round(db, user, number)
   seen.check_unchanged(

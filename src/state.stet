@@ -150,6 +150,16 @@ pub State is saved_state.Stored {
     kept_listed = tx.keeps_rule("a call's parts are on the list", parts_are_listed)
     proved require kept_listed
 
+    parts_are_in_use = calls.all_changes(before.calls, (_, old_row, new_row) => {
+      if old_row is not none { return true }
+      added = new_row else return true
+      added.read(private_rows.read_as(added.owner)) is some(call)
+        and call.parts.all(id => parts.get(id)?.is_retired != true)
+    })
+
+    kept_in_use = tx.keeps_rule("a new call has no retired part", parts_are_in_use)
+    proved require kept_in_use
+
     // No change can trip the invariants below.
     if not tx.skips_proof {
       proved require if before.is_valid() { after.is_valid() }

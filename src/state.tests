@@ -182,6 +182,15 @@ test "a call's round exists, and its parts are on the list" {
     == "a call's parts are on the list"
 }
 
+test "a new call has no retired part" {
+  var sample = sample_state()
+  sample.parts.put("oslo", Part { ..oslo, is_retired: true })
+  expect refusal_from(sample, "ann", db => db.calls.put((2, 3), Private("ann", bad_call(3))))
+    == "a new call has no retired part"
+  retracted = Private("ann", retracted_call(1))
+  expect refusal_from(sample, "ann", db => db.calls.put((2, 1), retracted)) is none
+}
+
 // ## Invariants
 
 test "a part is saved under its own id" {

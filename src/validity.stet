@@ -62,3 +62,8 @@ pub proof fn earlier_rounds_are_closed(db: State, earlier: Int, later: Int) {
 
   if earlier + 1 < later { earlier_rounds_are_closed(db, earlier, later - 1) }
 }
+
+// A round's calls, in the order of their numbers.
+pub spec fn State.calls_of(self, round: Int) -> [Call] {
+  @calls.entries().filter(entry => entry.0.0 == round).map(entry => call_in(entry.1))
+}
