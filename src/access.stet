@@ -23,6 +23,8 @@ pub fn part(db: State, _user: User, id: Str) -> Part {
 
 // An open round follows the list of parts, and a closed one has its own copy.
 pub fn parts_in(db: State, user: User, of_round: Round) -> List<Part> {
+  claim is_permutation(result, db.parts_of(of_round))
+
   if of_round.closing is some(closing) { closing.parts } else { parts(db, user) }
 }
 
@@ -30,7 +32,13 @@ pub fn parts_in(db: State, user: User, of_round: Round) -> List<Part> {
 
 pub fn round_numbers(db: State, _user: User) -> List<Int> { db.rounds.all().keys() }
 
-pub fn latest_round(db: State, _user: User) -> Round? { db.rounds.get(db.rounds.size()) }
+pub fn latest_round(db: State, _user: User) -> Round? {
+  claim identical(result, db.rounds.row(db.rounds.size()))
+  claim if db.is_valid() { (result is none) == (db.rounds.size() == 0) }
+
+  proof state.last_round_is_the_count(db)
+  db.rounds.get(db.rounds.size())
+}
 
 pub fn round(db: State, _user: User, number: Int) -> Round {
   db.rounds.get(number) else fail calls.not_found("There's no round {number}.")

@@ -1,9 +1,12 @@
 // All that the page shows of one round.
+part board_claims
+
 import server/backend { Now, User }
 import ./access
+import ./brief
 import ./diagnosis { Finding, Reading, Standing }
 import ./next_calls { NextCall }
-import ./records { Call, Kind, Outcome, Round }
+import ./records { Call, Kind, Outcome, Part, Round }
 import ./rounds { Tally }
 import ./state { State }
 
@@ -57,25 +60,90 @@ pub data Board {
 }
 
 export query latest(user: User, db: State, now: Now) -> Board? {
+  claim succeeds
+  claim if db.is_valid() and succeeds { (result is none) == (db.rounds.size() == 0) }
+  claim if db.is_valid() and succeeds and result is some(board) {
+    db.rounds.row(board.number) is some(round)
+      and is_board_of(db, user, round, board)
+      and every number: Int { number <= board.number or db.rounds.row(number) is none }
+  }
+
   access.latest_round(db, user).map(round => board_for(db, user, round, now))
 }
 
 export query numbered(user: User, db: State, now: Now, number: Int) -> Board {
+  claim succeeds == (db.rounds.row(number) is not none)
+  claim if db.is_valid() and succeeds {
+    result.number == number
+      and db.rounds.row(number) is some(round)
+      and is_board_of(db, user, round, result)
+  }
+
   board_for(db, user, access.round(db, user, number), now)
 }
 
 fn board_for(db: State, user: User, round: Round, now: Moment) -> Board {
+  claim is_board_of(db, user, round, result)
+
   calls = access.calls_in(db, user, round.number)
-  diagnosed = diagnosis.diagnose(access.parts_in(db, user, round), calls)
-  var shown_calls = List<BoardCall>()
-  for i, call in calls {
-    may_retract = round.is_open()
+  may_retract = calls.map(call => {
+    round.is_open()
       and not call.is_retracted
       and access.is_own_call(db, user, round.number, call.number)
-    shown_calls.push(show_call(call, diagnosed.readings[i], diagnosed.findings, may_retract))
+  })
+
+  is_overdue = round.is_open() and now - round.opening.at >= overdue_after
+  show_round(round, access.parts_in(db, user, round), calls, may_retract, is_overdue)
+}
+
+// This isn't given the store, the user or the time, so none of them can reach a closed round's
+// board.
+fn show_round(
+  round: Round,
+  parts: [Part],
+  calls: [Call],
+  may_retract: [Bool],
+  is_overdue: Bool,
+) -> Board {
+  require may_retract.size == calls.size
+
+  claim has_heading(round, calls, result) and result.is_overdue == is_overdue
+  claim has_right_parts(parts, calls, result.parts)
+  claim has_right_ranking(result.parts, result.ranking)
+  claim has_right_calls(parts, calls, result)
+  claim has_right_suggestions(round, calls, result)
+  claim every i, shown in result.calls { shown.may_retract == may_retract[i] }
+
+  diagnosed = diagnosis.diagnose(parts, calls)
+  var shown_calls = List<BoardCall>()
+  for i, call in calls {
+    invariant shown_calls.size == i
+    invariant every j, shown in shown_calls {
+      shows_call(parts, calls, calls[j], shown) and shown.may_retract == may_retract[j]
+    }
+
+    shown = show_call(call, diagnosed.readings[i], diagnosed.findings, may_retract[i])
+    prove every used in shown.parts { call.parts.has(used.id) and shows_part(parts, calls, used) }
+    prove every k, part in parts {
+      diagnosed.findings[k].part == part
+        and if call.parts.has(part.id) {
+          any used in shown.parts { used.id == part.id }
+        }
+    }
+
+    shown_calls.push(shown)
   }
 
   suggested = next_calls.suggest(diagnosed, if round.is_open() { max_suggestions } else { 0 })
+  prove every next in suggested {
+    every other in next.companions { brief.is_cleared(calls, other.part.id) }
+  }
+
+  shown_parts = diagnosed.findings.filter(finding => finding.belongs_on_board()).map(show_part)
+  ranked = diagnosed.ranking()
+  ranking = ranked.map(show_part)
+  proof parts_are_right(parts, calls, diagnosed.findings, shown_parts)
+  proof ranking_is_right(diagnosed.findings, ranked, shown_parts, ranking)
   Board {
     number: round.number,
     title: round.title,
@@ -86,10 +154,10 @@ fn board_for(db: State, user: User, round: Round, now: Moment) -> Board {
       at: it.signature.at,
       conclusion: it.conclusion,
     }),
-    is_overdue: round.is_open() and now - round.opening.at >= overdue_after,
+    is_overdue,
     tally: rounds.tally(round.number, calls),
-    parts: diagnosed.findings.filter(finding => finding.belongs_on_board()).map(show_part),
-    ranking: diagnosed.ranking().map(show_part),
+    parts: shown_parts,
+    ranking,
     calls: shown_calls,
     next_calls: suggested.map(show_suggestion),
   }

@@ -1,6 +1,6 @@
 // The terms of SPEC.md, written as plainly as they can be. Only claims use them. They share no code
 // with diagnosis.stet, so that one slip can't change both.
-import ./records { Call }
+import ./records { Call, Part }
 
 pub spec fn is_good(call: Call) -> Bool { call.outcome is :good and not call.is_retracted }
 
@@ -12,6 +12,11 @@ pub spec fn is_cleared(calls: [Call], id: Str) -> Bool {
 
 pub spec fn is_untried(calls: [Call], id: Str) -> Bool {
   every call in calls { call.is_retracted or not call.parts.has(id) }
+}
+
+// Nobody needs to try a part that's been retired.
+pub spec fn is_shown(calls: [Call], part: Part) -> Bool {
+  not (part.is_retired and is_untried(calls, part.id))
 }
 
 pub spec fn bad_call_count(calls: [Call], id: Str) -> Int {

@@ -38,11 +38,15 @@ pub spec fn is_right_reading(calls: [Call], call: Call, reading: Reading) -> Boo
     }
 }
 
+pub spec fn is_right_standing(calls: [Call], id: Str, standing: Standing) -> Bool {
+  (standing is :cleared) == brief.is_cleared(calls, id)
+    and (standing is :cause) == brief.is_cause(calls, id)
+    and (standing is :untried) == brief.is_untried(calls, id)
+}
+
 pub spec fn is_right_finding(calls: [Call], finding: Finding) -> Bool {
   id = finding.part.id
-  (finding.standing is :cleared) == brief.is_cleared(calls, id)
-    and (finding.standing is :cause) == brief.is_cause(calls, id)
-    and (finding.standing is :untried) == brief.is_untried(calls, id)
+  is_right_standing(calls, id, finding.standing)
     and finding.bad_calls.size == brief.bad_call_count(calls, id)
     and finding.good_calls == brief.good_calls_with(calls, id)
     and finding.bad_calls == brief.bad_calls_with(calls, id)
@@ -104,17 +108,21 @@ pub fn Finding.belongs_on_board(self) -> Bool { not (@part.is_retired and @stand
 // The uncleared parts of bad calls, with the one that could explain the most of them first. A cause
 // goes before the suspects that it ties with.
 pub fn Diagnosis.ranking(self) -> List<Finding> {
-  claim is_permutation(result, @findings.filter(it => it.standing is :cause | :suspect))
-  claim every i in 1..result.size { result[i - 1].bad_calls.size >= result[i].bad_calls.size }
-  claim every i in 1..result.size {
-    if result[i - 1].standing is :suspect and result[i].standing is :cause {
-      result[i - 1].bad_calls.size > result[i].bad_calls.size
-    }
-  }
+  claim is_ranking_of(@findings, result)
 
   @findings
     .filter(finding => finding.could_be_at_fault())
     .sorted_by(finding => (-finding.bad_calls.size, Int(finding.standing)))
+}
+
+pub spec fn is_ranking_of(findings: [Finding], ranked: [Finding]) -> Bool {
+  is_permutation(ranked, findings.filter(it => it.standing is :cause | :suspect))
+    and (every i in 1..ranked.size { ranked[i - 1].bad_calls.size >= ranked[i].bad_calls.size })
+    and every i in 1..ranked.size {
+      if ranked[i - 1].standing is :suspect and ranked[i].standing is :cause {
+        ranked[i - 1].bad_calls.size > ranked[i].bad_calls.size
+      }
+    }
 }
 
 // If calls go bad just when they use a broken part, the board never sends anyone to mend a part

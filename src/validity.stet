@@ -67,3 +67,21 @@ pub proof fn earlier_rounds_are_closed(db: State, earlier: Int, later: Int) {
 pub spec fn State.calls_of(self, round: Int) -> [Call] {
   @calls.entries().filter(entry => entry.0.0 == round).map(entry => call_in(entry.1))
 }
+
+// The parts that a round is shown with.
+pub spec fn State.parts_of(self, round: Round) -> [Part] {
+  if round.closing is some(closing) {
+    closing.parts
+  } else {
+    @parts.entries().map(entry => entry.1)
+  }
+}
+
+pub proof fn last_round_is_the_count(db: State) {
+  spec count = db.rounds.size()
+  claim if db.is_valid() and count > 0 { db.rounds.row(count) is not none }
+
+  if db.is_valid() and count > 0 and db.rounds.row(count) is none {
+    pigeonhole_in_range(db.rounds.entries(), entry => entry.0, 1, count)
+  }
+}

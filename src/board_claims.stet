@@ -1,0 +1,158 @@
+// What a Board has to say about its round, in terms of the saved rows and the brief.
+part of board
+
+spec fn is_board_of(db: State, user: User, round: Round, board: Board) -> Bool {
+  (parts, calls) = (db.parts_of(round), db.calls_of(round.number))
+  has_heading(round, calls, board)
+    and has_right_parts(parts, calls, board.parts)
+    and has_right_ranking(board.parts, board.ranking)
+    and has_right_calls(parts, calls, board)
+    and has_right_suggestions(round, calls, board)
+    and every i, call in calls {
+      board.calls[i].may_retract
+        == (round.closing is none
+          and not call.is_retracted
+          and db.calls.row((round.number, call.number))?.owner == user.id)
+    }
+}
+
+spec fn has_heading(round: Round, calls: [Call], board: Board) -> Bool {
+  board.number == round.number
+    and board.title == round.title
+    and board.opened_by == round.opening.name
+    and board.opened_at == round.opening.at
+    and board.closed?.by == round.closing?.signature.name
+    and board.closed?.at == round.closing?.signature.at
+    and board.closed?.conclusion == round.closing?.conclusion
+    and board.tally.round == round.number
+    and board.tally.recorded == calls.size
+    and board.tally.retracted == calls.count(call => call.is_retracted)
+}
+
+// It has every part of the round, apart from the retired ones that nobody tried, and no others.
+spec fn has_right_parts(parts: [Part], calls: [Call], shown_parts: [BoardPart]) -> Bool {
+  shown_parts.size == parts.count(part => brief.is_shown(calls, part))
+    and (every part in parts {
+      if brief.is_shown(calls, part) {
+        any shown in shown_parts { shown.id == part.id }
+      }
+    })
+    and every shown in shown_parts {
+      diagnosis.is_right_standing(calls, shown.id, shown.standing)
+        and shown.good_calls == brief.good_calls_with(calls, shown.id)
+        and shown.bad_calls == brief.bad_calls_with(calls, shown.id)
+        and any part in parts {
+          part.id == shown.id
+            and part.name == shown.name
+            and part.kind == shown.kind
+            and part.is_retired == shown.is_retired
+            and brief.is_shown(calls, part)
+        }
+    }
+}
+
+spec fn has_right_ranking(shown_parts: [BoardPart], ranking: [BoardPart]) -> Bool {
+  is_permutation(ranking, shown_parts.filter(part => part.standing is :cause | :suspect))
+    and every i in 1..ranking.size {
+      (above, below) = (ranking[i - 1], ranking[i])
+      above.bad_calls.size > below.bad_calls.size
+        or (above.bad_calls.size == below.bad_calls.size
+          and (above.standing is :cause or below.standing is :suspect))
+    }
+}
+
+spec fn has_right_calls(parts: [Part], calls: [Call], board: Board) -> Bool {
+  board.calls.size == calls.size
+    and every i, call in calls { shows_call(parts, calls, call, board.calls[i]) }
+}
+
+spec fn shows_call(parts: [Part], calls: [Call], call: Call, shown: BoardCall) -> Bool {
+  shown.number == call.number
+    and shown.outcome == call.outcome
+    and shown.note == call.note
+    and shown.by == call.signature.name
+    and shown.at == call.signature.at
+    and diagnosis.is_right_reading(calls, call, shown.reading)
+    and (every used in shown.parts { call.parts.has(used.id) and shows_part(parts, calls, used) })
+    and every part in parts {
+      if call.parts.has(part.id) {
+        any used in shown.parts { used.id == part.id }
+      }
+    }
+}
+
+spec fn shows_part(parts: [Part], calls: [Call], used: UsedPart) -> Bool {
+  diagnosis.is_right_standing(calls, used.id, used.standing) and any part in parts {
+    part.id == used.id and part.name == used.name and part.kind == used.kind
+  }
+}
+
+spec fn has_right_suggestions(round: Round, calls: [Call], board: Board) -> Bool {
+  board.next_calls.size <= (if round.closing is none { 3 } else { 0 })
+    and every next in board.next_calls {
+      not brief.is_cleared(calls, next.tested.id)
+        and not brief.is_cause(calls, next.tested.id)
+        and every other in next.companions { brief.is_cleared(calls, other.id) }
+    }
+}
+
+// ## Lemmas
+
+proof fn parts_are_right(
+  parts: [Part],
+  calls: [Call],
+  findings: [Finding],
+  shown_parts: [BoardPart],
+) {
+  require findings.size == parts.size
+  require every i, finding in findings {
+    finding.part == parts[i] and diagnosis.is_right_finding(calls, finding)
+  }
+
+  require shown_parts == findings.filter(it => it.belongs_on_board()).map(as_shown)
+
+  claim has_right_parts(parts, calls, shown_parts)
+
+  prove parts == findings.map(it => it.part)
+  prove every it in findings { it.belongs_on_board() == brief.is_shown(calls, it.part) }
+
+  count_same(findings, it => it.belongs_on_board(), it => brief.is_shown(calls, it.part))
+  prove shown_parts.size == parts.count(part => brief.is_shown(calls, part))
+}
+
+proof fn ranking_is_right(
+  findings: [Finding],
+  ranked: [Finding],
+  shown_parts: [BoardPart],
+  ranking: [BoardPart],
+) {
+  require shown_parts == findings.filter(it => it.belongs_on_board()).map(as_shown)
+  require diagnosis.is_ranking_of(findings, ranked) and ranking == ranked.map(as_shown)
+
+  claim has_right_ranking(shown_parts, ranking)
+
+  at_fault = findings.filter(it => it.standing is :cause | :suspect)
+  no_suspect_is_hidden(findings)
+  permutation_map(ranked, at_fault, as_shown)
+}
+
+proof fn no_suspect_is_hidden(findings: [Finding]) {
+  spec shown_parts = findings.filter(it => it.belongs_on_board()).map(as_shown)
+  claim shown_parts.filter(part => part.standing is :cause | :suspect)
+    == findings.filter(it => it.standing is :cause | :suspect).map(as_shown)
+
+  if findings.size > 0 { no_suspect_is_hidden(findings[..findings.size - 1]) }
+}
+
+spec fn as_shown(finding: Finding) -> BoardPart {
+  Finding { part, standing, good_calls, bad_calls } = finding
+  BoardPart {
+    id: part.id,
+    name: part.name,
+    kind: part.kind,
+    standing,
+    good_calls,
+    bad_calls,
+    is_retired: part.is_retired,
+  }
+}
