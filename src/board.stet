@@ -144,6 +144,8 @@ fn show_round(
   ranking = ranked.map(show_part)
   proof parts_are_right(parts, calls, diagnosed.findings, shown_parts)
   proof ranking_is_right(diagnosed.findings, ranked, shown_parts, ranking)
+  suggestions = suggested.map(show_suggestion)
+  proof none_is_held_back(diagnosed.findings, suggested, shown_parts, suggestions)
   Board {
     number: round.number,
     title: round.title,
@@ -159,7 +161,7 @@ fn show_round(
     parts: shown_parts,
     ranking,
     calls: shown_calls,
-    next_calls: suggested.map(show_suggestion),
+    next_calls: suggestions,
   }
 }
 

@@ -87,8 +87,13 @@ spec fn shows_part(parts: [Part], calls: [Call], used: UsedPart) -> Bool {
   }
 }
 
+// An open round has three, unless fewer parts can be tested. In each, the one part that's in doubt
+// is the only uncleared one, so `brief.lone_doubt_is_settled` applies to it.
 spec fn has_right_suggestions(round: Round, calls: [Call], board: Board) -> Bool {
   board.next_calls.size <= (if round.closing is none { 3 } else { 0 })
+    and (round.closing is not none
+      or board.next_calls.size == 3
+      or suggests_all(board.parts, board.next_calls))
     and every next in board.next_calls {
       not brief.is_cleared(calls, next.tested.id)
         and not brief.is_cause(calls, next.tested.id)
@@ -96,7 +101,86 @@ spec fn has_right_suggestions(round: Round, calls: [Call], board: Board) -> Bool
     }
 }
 
+spec fn suggests_all(shown_parts: [BoardPart], suggestions: [Suggestion]) -> Bool {
+  every part in shown_parts {
+    if can_be_tested(shown_parts, part) {
+      any next in suggestions { next.tested.id == part.id }
+    }
+  }
+}
+
+spec fn can_be_tested(shown_parts: [BoardPart], tested: BoardPart) -> Bool {
+  tested.standing is :suspect | :untried and not tested.is_retired and every other in shown_parts {
+    if other.kind.is_usual and other.kind != tested.kind and not other.is_retired {
+      any it in shown_parts {
+        it.kind == other.kind and not it.is_retired and it.standing is :cleared
+      }
+    }
+  }
+}
+
+// ## What mustn't happen
+
+// A bad call can't go unnoticed: either it's shown as unexplained, or one of its parts is ranked.
+// Nor can a call lose one of its parts, or show a number other than its place in the round.
+pub proof fn nothing_goes_missing(db: State, user: User, number: Int, round: Round, board: Board) {
+  require db.is_valid() and db.rounds.row(number) == round and is_board_of(db, user, round, board)
+
+  spec calls = db.calls_of(number)
+  claim every i, shown in board.calls { shown.number == i + 1 }
+  claim every i, call in calls {
+    every id in call.parts {
+      any used in board.calls[i].parts { used.id == id }
+    }
+  }
+
+  claim every i, call in calls {
+    if brief.is_bad(call) {
+      board.calls[i].reading is :unexplained
+        or any part in board.ranking { call.parts.has(part.id) }
+    }
+  }
+
+  state.calls_fit_their_round(db, number, round)
+  prove every call in calls {
+    if brief.is_bad(call) and not brief.is_unexplained(calls, call) {
+      any part in board.ranking { call.parts.has(part.id) }
+    }
+  } by {
+    if call.parts.first_where(id => not brief.is_cleared(calls, id)) is some(id) {
+      uncleared_part_is_ranked(db.parts_of(round), calls, board, id)
+    }
+  }
+}
+
+// A closed round's board is the same for everyone and for ever, whatever else has been saved since.
+// `State.rules` keeps the rows that this requires to be the same.
+pub proof fn closed_board_is_fixed(
+  db: State,
+  later_db: State,
+  user: User,
+  other_user: User,
+  round: Round,
+  now: Moment,
+  later: Moment,
+) {
+  require round.closing is not none
+  require identical(db.calls_of(round.number), later_db.calls_of(round.number))
+
+  claim board_for(db, user, round, now) == board_for(later_db, other_user, round, later)
+}
+
 // ## Lemmas
+
+proof fn uncleared_part_is_ranked(parts: [Part], calls: [Call], board: Board, id: Str) {
+  require has_right_parts(parts, calls, board.parts)
+    and has_right_ranking(board.parts, board.ranking)
+  require any part in parts { part.id == id }
+
+  claim if not brief.is_cleared(calls, id) and not brief.is_untried(calls, id) {
+    any part in board.ranking { part.id == id }
+  }
+}
 
 proof fn parts_are_right(
   parts: [Part],
@@ -134,6 +218,29 @@ proof fn ranking_is_right(
   at_fault = findings.filter(it => it.standing is :cause | :suspect)
   no_suspect_is_hidden(findings)
   permutation_map(ranked, at_fault, as_shown)
+}
+
+proof fn none_is_held_back(
+  findings: [Finding],
+  suggested: [NextCall],
+  shown_parts: [BoardPart],
+  suggestions: [Suggestion],
+) {
+  require shown_parts == findings.filter(it => it.belongs_on_board()).map(as_shown)
+  require suggestions.size == suggested.size
+  require every i, next in suggested { suggestions[i].tested.id == next.tested.part.id }
+
+  claim if next_calls.has_all_that_can_be_tested(findings, suggested) {
+    suggests_all(shown_parts, suggestions)
+  }
+
+  prove every it in findings {
+    if not it.part.is_retired { shown_parts.has(as_shown(it)) }
+  }
+
+  prove every it in findings {
+    if can_be_tested(shown_parts, as_shown(it)) { next_calls.can_be_tested(findings, it) }
+  }
 }
 
 proof fn no_suspect_is_hidden(findings: [Finding]) {

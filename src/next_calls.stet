@@ -16,6 +16,7 @@ pub fn suggest(diagnosed: Diagnosis, limit: Size) -> List<NextCall> {
   // The list is only short of `limit` if there's nothing else that could be tested.
   spec testable = in_doubt(diagnosed).filter(it => can_be_tested(diagnosed.findings, it))
   claim result.map(next => next.tested) == testable[..min(limit, testable.size)]
+  claim result.size == limit or has_all_that_can_be_tested(diagnosed.findings, result)
 
   suspects = diagnosed.ranking().filter(finding => finding.standing is :suspect)
   untried = diagnosed.findings.filter(finding => finding.standing is :untried)
@@ -25,7 +26,23 @@ pub fn suggest(diagnosed: Diagnosis, limit: Size) -> List<NextCall> {
     if call_to_test(finding, diagnosed.findings) is some(next) { suggested.push(next) }
   }
 
+  prove if suggested.size != limit { suggested.map(next => next.tested) == testable }
+  prove every it in diagnosed.findings {
+    if it.standing is :suspect | :untried and can_be_tested(diagnosed.findings, it) {
+      testable.has(it)
+    }
+  }
+
+  proof each_is_tested(testable, suggested)
   suggested
+}
+
+pub spec fn has_all_that_can_be_tested(findings: [Finding], suggested: [NextCall]) -> Bool {
+  every it in findings {
+    if it.standing is :suspect | :untried and can_be_tested(findings, it) {
+      any next in suggested { next.tested == it }
+    }
+  }
 }
 
 pub spec fn in_doubt(diagnosed: Diagnosis) -> [Finding] {
@@ -118,5 +135,13 @@ pub proof fn suggested_call_settles_its_part(
 spec fn has_just_these_parts(call: Call, next: NextCall) -> Bool {
   call.parts.has(next.tested.part.id) and every id in call.parts {
     id == next.tested.part.id or any other in next.companions { other.part.id == id }
+  }
+}
+
+proof fn each_is_tested(testable: [Finding], suggested: [NextCall]) {
+  claim if suggested.map(next => next.tested) == testable {
+    every it in testable {
+      any next in suggested { next.tested == it }
+    }
   }
 }

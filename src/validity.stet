@@ -85,3 +85,45 @@ pub proof fn last_round_is_the_count(db: State) {
     pigeonhole_in_range(db.rounds.entries(), entry => entry.0, 1, count)
   }
 }
+
+pub proof fn calls_fit_their_round(db: State, number: Int, round: Round) {
+  require db.is_valid() and db.rounds.row(number) == round
+
+  spec calls = db.calls_of(number)
+  claim every i, call in calls { call.number == i + 1 }
+  claim every call in calls {
+    every id in call.parts {
+      any part in db.parts_of(round) { part.id == id }
+    }
+  }
+
+  prove every call in calls { db.has_parts_of(round, call) }
+  prove every id: Text {
+    if db.parts.row(id) is some(part) { db.parts.entries().has((id, part)) and part.id == id }
+  }
+
+  prove every id: Text {
+    if round.closing is none and db.parts.row(id) is some(part) { db.parts_of(round).has(part) }
+  }
+
+  in_round = db.calls.entries().filter(entry => entry.0.0 == number)
+  prove every i in 1..in_round.size { in_round[i - 1].0.1 < in_round[i].0.1 }
+  prove every entry in in_round {
+    entry.0.1 == 1 or (entry.0.1 > 1 and any other in in_round { other.0.1 == entry.0.1 - 1 })
+  }
+
+  counts_from_one(in_round.map(entry => entry.0.1), in_round.size)
+}
+
+proof fn counts_from_one(numbers: [Int], count: Int) {
+  require 0 <= count <= numbers.size
+  require every i in 0..numbers.size {
+    every j in 0..i { numbers[j] < numbers[i] }
+  }
+
+  require every number in numbers { number == 1 or (number > 1 and numbers.has(number - 1)) }
+
+  claim every i in 0..count { numbers[i] == i + 1 }
+
+  if count > 0 { counts_from_one(numbers, count - 1) }
+}
