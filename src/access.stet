@@ -30,7 +30,15 @@ pub fn parts_in(db: State, user: User, of_round: Round) -> List<Part> {
 
 // ## Rounds
 
-pub fn round_numbers(db: State, _user: User) -> List<Int> { db.rounds.all().keys() }
+pub fn round_numbers(db: State, _user: User) -> List<Int> {
+  claim result.size == db.rounds.size()
+  claim if db.is_valid() {
+    every i, number in result { number == i + 1 }
+  }
+
+  proof state.rounds_count_from_one(db)
+  db.rounds.all().keys()
+}
 
 pub fn latest_round(db: State, _user: User) -> Round? {
   claim identical(result, db.rounds.row(db.rounds.size()))

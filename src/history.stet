@@ -1,11 +1,14 @@
 // Looking back over the rounds.
+part history_claims
+
 import fields
 import text_search
 import extra/data_table { Query, ServerPage }
 import server/backend { User }
 import ./access
-import ./diagnosis { Diagnosis, Standing }
-import ./records { Round }
+import ./brief
+import ./diagnosis { Diagnosis, Reading, Standing }
+import ./records { Call, Part, Round }
 import ./state { State }
 
 // The counts leave out calls that were retracted.
@@ -25,6 +28,10 @@ pub RoundSummary is fields.Fields
 
 // Newest first. A search looks in each round's title, conclusion and causes.
 export query rounds(user: User, db: State, query: Query) -> ServerPage<RoundSummary> {
+  claim if succeeds {
+    every summary in result.rows { is_summary(db, summary) }
+  }
+
   var numbers = access.round_numbers(db, user).reversed()
   words = query.search_words()
   if not words.is_empty() {
@@ -42,22 +49,48 @@ fn RoundSummary.has_all(self, words: [Text]) -> Bool {
 }
 
 fn summarize(db: State, user: User, number: Int) -> RoundSummary {
+  claim if succeeds { result.number == number and is_summary(db, result) }
+
   round = access.round(db, user, number)
   diagnosed = diagnose(db, user, round)
+  proof counts_agree(db.calls_of(round.number), diagnosed.readings, diagnosed.readings.size)
   RoundSummary {
     number,
     title: round.title,
     opened_at: round.opening.at,
     is_open: round.is_open(),
     conclusion: round.closing?.conclusion else "",
-    causes: diagnosed.ranking().filter(it => it.standing is :cause).map(it => Text(it.part.name)),
+    causes: cause_names(diagnosed),
     good_calls: diagnosed.readings.count(reading => reading is :good),
     bad_calls: diagnosed.readings.count(reading => reading is not :good | :retracted),
     unexplained_calls: diagnosed.readings.count(reading => reading is :unexplained),
   }
 }
 
+fn cause_names(diagnosed: Diagnosis) -> List<Text> {
+  claim every it in diagnosed.findings {
+    if it.standing is :cause { result.has(it.part.name) }
+  }
+
+  claim every name in result {
+    any it in diagnosed.findings { it.standing is :cause and it.part.name == name }
+  }
+
+  diagnosed.ranking().filter(it => it.standing is :cause).map(it => Text(it.part.name))
+}
+
 fn diagnose(db: State, user: User, round: Round) -> Diagnosis {
+  spec calls = db.calls_of(round.number)
+  claim result.readings.size == calls.size
+  claim every i, reading in result.readings { diagnosis.is_right_reading(calls, calls[i], reading) }
+  claim every it in result.findings {
+    db.parts_of(round).has(it.part) and diagnosis.is_right_finding(calls, it)
+  }
+
+  claim every part in db.parts_of(round) {
+    any it in result.findings { it.part == part }
+  }
+
   diagnosis.diagnose(access.parts_in(db, user, round), access.calls_in(db, user, round.number))
 }
 
@@ -68,10 +101,27 @@ pub data RoundStandings { key number: Int, standings: Map<Text, Standing> }
 
 // How each part stood in the latest rounds, oldest first.
 export query recent(user: User, db: State) -> List<RoundStandings> {
+  claim succeeds
+  claim if succeeds { result.size == min(10, db.rounds.size()) }
+  claim if succeeds and db.is_valid() {
+    every i, recent_round in result {
+      recent_round.number == db.rounds.size() - result.size + i + 1
+    }
+  }
+
+  claim if succeeds {
+    every recent_round in result { has_right_standings(db, recent_round) }
+  }
+
   numbers = access.round_numbers(db, user)
-  numbers[max(0, numbers.size - recent_rounds)..].map(number => {
-    findings = diagnose(db, user, access.round(db, user, number)).findings
-    in_round = findings.filter(finding => finding.belongs_on_board())
-    RoundStandings { number, standings: Map.of(in_round, it => (it.part.id, it.standing)) }
-  })
+  numbers[max(0, numbers.size - recent_rounds)..].map(number => standings_in(db, user, number))
+}
+
+fn standings_in(db: State, user: User, number: Int) -> RoundStandings {
+  claim succeeds == (db.rounds.row(number) is not none)
+  claim if succeeds { result.number == number and has_right_standings(db, result) }
+
+  findings = diagnose(db, user, access.round(db, user, number)).findings
+  in_round = findings.filter(finding => finding.belongs_on_board())
+  RoundStandings { number, standings: Map.of(in_round, it => (it.part.id, it.standing)) }
 }

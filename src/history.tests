@@ -57,6 +57,18 @@ test "the list of parts shows how each stood in the latest rounds" with test_tab
   })
 }
 
+test "a closed round keeps its cause's name, and a part that's been retired since" {
+  play(() => {
+    team = team_in_round()
+    place(team.ann, :bad, "East")
+    next_round(team)
+    parts.change_part(team.lee, "East", "Orient", is_retired: true)
+    parts.change_part(team.lee, "West", "West", is_retired: true)
+    expect team.bo.send(Server.history.rounds(Query {})).rows.map(it => it.causes) == [[], ["East"]]
+    expect team.bo.send(Server.history.recent()).map(it => it.standings.size) == [7, 5]
+  })
+}
+
 test "a long history is in pages, and only its last ten rounds are recent" with test_tabs {
   play(() => {
     team = team_in_round()

@@ -50,7 +50,7 @@ test "a visitor can't see or add parts" {
 
 // ## Editing and retiring
 
-fn change_part(client: TestClient, name: Str, new_name: PartName, is_retired: Bool = false) {
+pub fn change_part(client: TestClient, name: Str, new_name: PartName, is_retired: Bool = false) {
   listed = client.send(Server.parts.list())
   part = listed.first_where(it => it.details.name == name) else panic("no such part")
   changed = Details { ..part.details, name: new_name, is_retired }

@@ -86,6 +86,17 @@ pub proof fn last_round_is_the_count(db: State) {
   }
 }
 
+pub proof fn rounds_count_from_one(db: State) {
+  claim if db.is_valid() {
+    every i, entry in db.rounds.entries() { entry.0 == i + 1 }
+  }
+
+  if db.is_valid() {
+    numbers = db.rounds.entries().map(entry => entry.0)
+    counts_from_one(numbers, numbers.size)
+  }
+}
+
 pub proof fn calls_fit_their_round(db: State, number: Int, round: Round) {
   require db.is_valid() and db.rounds.row(number) == round
 

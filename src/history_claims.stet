@@ -1,0 +1,52 @@
+// What the history has to say about a round, in terms of the saved rows and the brief.
+part of history
+
+spec fn is_summary(db: State, summary: RoundSummary) -> Bool {
+  round = db.rounds.row(summary.number) else return false
+  calls = db.calls_of(round.number)
+  summary.title == round.title
+    and summary.opened_at == round.opening.at
+    and summary.is_open == (round.closing is none)
+    and summary.conclusion == (round.closing?.conclusion else "")
+    and are_the_causes(db.parts_of(round), calls, summary.causes)
+    and summary.good_calls == calls.count(call => brief.is_good(call))
+    and summary.bad_calls == calls.count(call => brief.is_bad(call))
+    and summary.unexplained_calls == calls.count(call => brief.is_unexplained(calls, call))
+}
+
+spec fn are_the_causes(parts: [Part], calls: [Call], names: [Text]) -> Bool {
+  (every part in parts {
+    if brief.is_cause(calls, part.id) { names.has(part.name) }
+  })
+    and every name in names {
+      any part in parts { part.name == name and brief.is_cause(calls, part.id) }
+    }
+}
+
+// It has every part of the round, apart from the retired ones that nobody tried, and no others.
+spec fn has_right_standings(db: State, recent_round: RoundStandings) -> Bool {
+  round = db.rounds.row(recent_round.number) else return false
+  (parts, calls) = (db.parts_of(round), db.calls_of(round.number))
+  (every part in parts {
+    if brief.is_shown(calls, part) { recent_round.standings.has(part.id) }
+  })
+    and every id, standing in recent_round.standings {
+      diagnosis.is_right_standing(calls, id, standing)
+        and any part in parts { part.id == id and brief.is_shown(calls, part) }
+    }
+}
+
+// Counting the first `done` readings is the same as counting their calls.
+proof fn counts_agree(calls: [Call], readings: [Reading], done: Int) {
+  require 0 <= done <= readings.size and readings.size == calls.size
+  require every i, reading in readings { diagnosis.is_right_reading(calls, calls[i], reading) }
+
+  claim readings[..done].count(it => it is :good)
+    == calls[..done].count(call => brief.is_good(call))
+  claim readings[..done].count(it => it is not :good | :retracted)
+    == calls[..done].count(call => brief.is_bad(call))
+  claim readings[..done].count(it => it is :unexplained)
+    == calls[..done].count(call => brief.is_unexplained(calls, call))
+
+  if done > 0 { counts_agree(calls, readings, done - 1) }
+}
