@@ -1,6 +1,8 @@
 // The page. Each screen is a view with an address, in one of the files that's imported here.
 import calls { CallError }
 import site
+import widgets/dialog
+import ../../src/results
 import ./layout { Layout, Masthead }
 import ./account_screen
 import ./board_screens
@@ -9,6 +11,9 @@ import ./parts_screen
 import ./people_screen
 import ./reset_screens
 import ./sign_in { SignInForm }
+
+// A retraction can't be undone, so no screen makes one without asking.
+claim before Server.results.retract(_, _) { dialog.confirm returned true }
 
 const config = site.Config {}
 

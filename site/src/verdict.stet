@@ -9,6 +9,16 @@ pub type Tone = quiet | well | searching | found
 pub data Verdict { tone: Tone, headline: Text, detail: Text }
 
 pub fn verdict_on(board: Board) -> Verdict {
+  spec is_troubled = not board.ranking.is_empty()
+    or any call in board.calls { call.reading is :unexplained }
+  spec has_good_call = any call in board.calls {
+    call.outcome is :good and call.reading is not :retracted
+  }
+
+  claim (result.tone is :found) == any part in board.ranking { part.standing is :cause }
+  claim (result.tone is :found | :searching) == is_troubled
+  claim (result.tone is :well) == (has_good_call and not is_troubled)
+
   causes = board.ranking.filter(part => part.standing is :cause)
   if not causes.is_empty() { return causes_found(board, causes) }
   if board.ranking.first() is some(top) { return still_searching(board, top) }
