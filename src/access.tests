@@ -5,7 +5,8 @@ import server/scenarios { anonymous }
 import server/two_worlds
 import ./account { joined, signed_in }
 import ./main { play }
-import ./people { invited }
+import ./people { id_of, invited, send_invitation }
+import ./records { Kind }
 import ./rounds
 import ./parts
 import ./results
@@ -65,11 +66,23 @@ fn set_up_users(name: Str) -> Customer {
   ((lead, _), (leaver, leaver_id)) = (invited("lead-{name}", :lead), invited("left-{name}", :lead))
   admin.send(Server.people.set_disabled(leaver_id, true))
 
+  // One invitation is withdrawn, and one is left waiting.
+  for guest in ["gone-{name}", "new-{name}"] { _ = send_invitation(lead, guest) }
+  lead.send(Server.people.withdraw(id_of(lead, "gone-{name}")))
+
   // The other set-up may have one open.
   office = engineer.send(Server.parts.add("Office of {name}", :office))
   relay = engineer.send(Server.parts.add("Relay of {name}", :relay))
   renamed = parts.Details { ..relay.details, name: "Old relay of {name}" }
   _ = lead.send(Server.parts.update(relay.id, Edit.of(relay.details, renamed)))
+  for kind in [Kind.client, :other] {
+    spare = engineer.send(Server.parts.add("Spare {kind.name} of {name}", :relay))
+    _ = lead.send(Server.parts.update(spare.id, Edit.of(spare.details, parts.Details {
+      ..spare.details,
+      kind,
+    })))
+  }
+
   number = engineer.send(Server.results.record(1, [office.id, relay.id], :bad, "Seen by {name}"))
   engineer.send(Server.results.retract(1, number))
   Customer {

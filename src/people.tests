@@ -1,3 +1,4 @@
+import tasks
 import test_tabs { open_tab }
 import server/scenarios { TestClient, anonymous, checkpoint }
 import ./account { mailed_code, signed_in }
@@ -5,16 +6,28 @@ import ./main { play }
 import ./people
 import ./reset
 import ./roles { Role }
+import ./rounds { close_latest, latest_board }
+import ./team { Team, place, team_in_round }
 
 // Returns someone whom the admin has invited, and their account's id.
 pub fn invited(name: Str, role: Role = :engineer) -> (TestClient, Text) {
-  (admin, since) = (signed_in("admin"), checkpoint())
-  admin.send(Server.people.invite(name, "{name}@example.com", role))
-  anonymous().send(Server.reset.set_password(mailed_code(name, since), "a-password"))
+  admin = signed_in("admin")
+  accept(send_invitation(admin, name, role))
   (signed_in(name), id_of(admin, name))
 }
 
-fn id_of(staff: TestClient, name: Str) -> Text {
+// Returns the code that's mailed.
+pub fn send_invitation(staff: TestClient, name: Str, role: Role = :engineer) -> Text {
+  since = checkpoint()
+  staff.send(Server.people.invite(name, "{name}@example.com", role))
+  mailed_code(name, since)
+}
+
+fn accept(code: Str) {
+  anonymous().send(Server.reset.set_password(code, "a-password"))
+}
+
+pub fn id_of(staff: TestClient, name: Str) -> Text {
   everyone = staff.send(Server.people.list())
   copy (everyone.first_where(it => it.email == "{name}@example.com") else panic("not listed")).id
 }
@@ -56,5 +69,92 @@ test "an admin can disable another, even the first, but not themselves" with sce
     ann.send(Server.people.set_disabled(id_of(ann, "admin"), true))
     expect first.send(Server.people.list()) fails e and e.kind is :signed_out
     expect ann.send(Server.people.set_disabled(ann_id, true)) fails e and e.kind is :forbidden
+  })
+}
+
+test "someone who is demoted or disabled loses their rights at once, and their calls stay"
+    with scenarios {
+  play(() => {
+    (Team { lee, ann, bo }, admin) = (team_in_round(), signed_in("admin"))
+    place(ann, :good, "Oslo")
+    before = latest_board(bo)
+    lee.send(Server.people.set_disabled(id_of(lee, "ann"), true))
+    expect latest_board(ann) fails e and e.kind is :signed_out
+    admin.send(Server.people.set_role(id_of(admin, "lee"), :engineer))
+    expect close_latest(lee) fails e and e.kind is :forbidden
+    expect latest_board(bo) == before
+
+    admin.send(Server.people.set_disabled(id_of(admin, "ann"), false))
+    expect latest_board(signed_in("ann")).calls[0].may_retract
+  })
+}
+
+// ## Invitations
+
+fn names_on_list(staff: TestClient) -> List<Text> {
+  staff.send(Server.people.list()).map(it => it.name).sorted()
+}
+
+test "a lead withdraws an invitation, which ends its link and frees its address"
+    with scenarios, test_tabs {
+  play(() => {
+    (lee, _) = invited("lee", :lead)
+    (code, other_code) = (send_invitation(lee, "ann"), send_invitation(lee, "bo"))
+    tab = lee.open_tab("/people")
+    tab.click("Delete ann@example.com")
+    expect not tab.screen().contains("ann@example.com")
+    expect names_on_list(lee) == ["Admin", "bo", "lee"]
+    expect accept(code) fails e and e.kind is :invalid
+
+    new_code = send_invitation(lee, "ann")
+    expect accept(code) fails e and e.kind is :invalid
+    for each_code in [new_code, other_code] { accept(each_code) }
+    expect signed_in("ann").send(Server.account.me()).name == "ann"
+  })
+}
+
+test "an invitation that's been accepted can't be withdrawn, or sent again to rename its owner"
+    with scenarios {
+  play(() => {
+    Team { lee, ann, .. } = team_in_round()
+    expect lee.post_call(Server.people.withdraw(id_of(lee, "ann"))).status() == 409
+    expect lee.post_call(Server.people.invite("bo", "ann@example.com", :engineer)).status() == 409
+    place(ann, :bad, "Oslo")
+    expect latest_board(lee).calls[0].by == "ann"
+  })
+}
+
+test "only an admin can withdraw or replace a lead's invitation" with scenarios {
+  play(() => {
+    (admin, (lee, _), (ann, _)) = (signed_in("admin"), invited("lee", :lead), invited("ann"))
+    _ = (send_invitation(admin, "max", :lead), send_invitation(lee, "bo"))
+    withdrawing = Server.people.withdraw(id_of(admin, "max"))
+    expect lee.send(withdrawing) fails e and e.kind is :forbidden
+    expect send_invitation(lee, "max") fails e and e.kind is :forbidden
+    expect ann.send(Server.people.withdraw(id_of(admin, "bo"))) fails e and e.kind is :forbidden
+    expect names_on_list(admin) == ["Admin", "ann", "bo", "lee", "max"]
+
+    admin.send(withdrawing)
+    expect names_on_list(admin) == ["Admin", "ann", "bo", "lee"]
+  })
+}
+
+test "when a withdrawal races the invitation's link, just one of them wins" with scenarios {
+  play(() => {
+    admin = signed_in("admin")
+    (code, id) = (send_invitation(admin, "ann"), id_of(admin, "ann"))
+    simulate(only: [], () => {
+      statuses = tasks.map_index(2, i => match i {
+        0 => admin.post_call(Server.people.withdraw(id)).status()
+        else => anonymous().post_call(Server.reset.set_password(code, "a-password")).status()
+      })
+
+      if names_on_list(admin) == ["Admin"] {
+        expect statuses == [200, 400]
+      } else {
+        expect statuses == [409, 200]
+        expect signed_in("ann").send(Server.account.me()).name == "ann"
+      }
+    })
   })
 }
