@@ -1,15 +1,16 @@
 import calls { Edit }
 import server/access_test { Customer }
 import server/request_search
-import server/scenarios { anonymous }
+import server/scenarios { Reply, TestClient, anonymous, checkpoint }
 import server/two_worlds
-import ./account { joined, signed_in }
+import ./account { joined, mailed_code, signed_in }
 import ./main { play }
 import ./people { id_of, invited, send_invitation }
 import ./records { Kind }
 import ./rounds
 import ./parts
 import ./results
+import ./reset
 
 // The whole team shares one board, so this tests the roles. It finds each export by itself, and
 // fails if a visitor or someone who has left can use one, or if a role can use more than is listed
@@ -38,6 +39,43 @@ test "only a lead can tell what an engineer's email address is" with scenarios {
       () => admin.post_call(Server.people.invite("Ann", "amy@example.com", :engineer)),
     )
   })
+}
+
+// Here its owner has joined and left their mark on a round, so there's more that could give it
+// away.
+test "nothing that someone has signed gives away their email address" with scenarios {
+  set_time_limit(5m)
+
+  // The outsiders' made-up writes would repeat her own sign-in, whose password is meant to tell.
+  // So the scene tries a wrong one instead.
+  two_worlds.run(play_in_round, except: ["POST /_calls/account/sign_in"], worlds => {
+    (admin, (bo, _)) = (signed_in("admin"), invited("bo"))
+    oslo = bo.send(Server.parts.add("Oslo", :office)).id
+    _ = worlds.secretly_either(
+      owner: admin,
+      outsiders: [bo, anonymous()],
+      () => join_and_run_a_round(admin, "ann", oslo),
+      () => join_and_run_a_round(admin, "amy", oslo),
+    )
+
+    guessing = Server.account.sign_in("ann@example.com", "a-wrong-one")
+    expect anonymous().post_call(guessing).contains("Those details don't match an account.")
+
+    // Each of these refusals names her.
+    expect bo.post_call(Server.results.retract(1, 1)).contains("Ann has closed round 1")
+    expect bo.post_call(Server.results.retract(2, 1)).contains("Only Ann can retract")
+  })
+}
+
+fn join_and_run_a_round(admin: TestClient, mailbox: Str, part_id: Text) -> Reply {
+  since = checkpoint()
+  admin.send(Server.people.invite("Ann", "{mailbox}@example.com", :lead))
+  anonymous().send(Server.reset.set_password(mailed_code(mailbox, since), "a-password"))
+  ann = signed_in(mailbox)
+  _ = ann.send(Server.results.record(1, [copy part_id], :bad, ""))
+  rounds.close_latest(ann)
+  ann.send(Server.rounds.open("Again"))
+  ann.post_call(Server.results.record(2, [part_id], :good, ""))
 }
 
 // List what a lower role may use after `except`, so that a route that's added later is refused too.
