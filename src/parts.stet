@@ -42,8 +42,9 @@ export mutation update(lead: Staff, edit db: State, id: Text, change: Edit<Detai
 
 // Returns `typed` without its spare spaces, or refuses if a part other than `id` has that name.
 fn free_name(db: State, id: Str, typed: PartName) -> PartName {
-  name = PartName.of(unicode.trim(typed).words().list().join(" "))
-    else panic("a name is still valid without its spare spaces")
+  // A pasted name may have a no-break or a zero-width space, and look just like another.
+  name = PartName.of(unicode.words(typed.replace("\u{200b}", "")).join(" "))
+    else fail calls.invalid("Enter a name of up to 60 characters.", field: "name")
   if db.parts.find(it => it.name, unicode.name_key(name)) is some((other_id, other))
       and other_id != id {
     advice = if other.is_retired { " It's retired, and a lead can restore it." } else { "" }

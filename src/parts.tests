@@ -41,6 +41,26 @@ test "a part's name can't be blank, or another's in a different spelling" with t
   })
 }
 
+test "an unusual space doesn't make a name a new one" {
+  play(() => {
+    ann = joined("ann")
+    _ = ann.send(Server.parts.add("Oslo office", :office))
+    lookalikes: List<PartName> = [
+      "Oslo\u{a0}office",
+      "Oslo\u{3000}\u{3000}office",
+      "Os\u{200b}lo \u{200b} office",
+    ]
+    for name in lookalikes {
+      expect ann.send(Server.parts.add(name, :relay)) fails e
+        and e.message == "There's already a part called Oslo office."
+    }
+
+    expect ann.send(Server.parts.add("\u{200b}", :relay)) fails e
+      and e.message == "Enter a name of up to 60 characters."
+    expect ann.send(Server.parts.add("Lima\u{a0}office", :office)).details.name == "Lima office"
+  })
+}
+
 test "a visitor can't see or add parts" {
   play(() => {
     expect anonymous().send(Server.parts.list()) fails e and e.kind is :signed_out
