@@ -1,12 +1,15 @@
 // What happens between people, and when the network, the disk or the server lets them down.
 import calls { Seen }
+import sim
 import tasks
 import test_tabs { css }
 import server/scenarios { kill, start, wait }
 import ./main { play }
+import ./parts
+import ./records { PartName }
 import ./results { pick }
 import ./rounds { close_latest, latest_board }
-import ./team { Team, ids_of, place, team_in_round }
+import ./team { Team, ids_of, names_that_are, place, team_in_round }
 import ./board
 
 with scenarios
@@ -47,6 +50,59 @@ test "when a Close races a call and a retraction, it either wins or is refused" 
         expect statuses == [200, 400, 400] and after.tally == seen
       }
     })
+  })
+}
+
+test "of three people who add the same part at once, only one does" {
+  play(() => {
+    Team { lee, ann, bo } = team_in_round()
+    callers = [lee, copy ann, bo]
+    names: List<PartName> = ["North hub", "NORTH HUB", " north  hub"]
+    simulate(only: [], () => {
+      replies = tasks.map_index(3, i => callers[i].post_call(Server.parts.add(names[i], :relay)))
+      expect replies.count(reply => reply.status() == 200) == 1
+      expect replies.count(reply => reply.contains("There's already a part called")) == 2
+      expect ann.send(Server.parts.list()).size == 8
+    })
+  })
+}
+
+test "when a Close races a call through a new part, just one of them wins" {
+  play(() => {
+    Team { lee, ann, bo } = team_in_round()
+    seen = latest_board(lee).tally
+    simulate(only: [], () => {
+      statuses = tasks.map_index(2, i => match i {
+        0 => {
+          _ = tasks.sleep(Duration.from_ms(Sim.below(20)))  // or it would always beat two requests
+          lee.post_call(Server.rounds.close(Seen.of(seen), "")).status()
+        }
+        else => {
+          north = ann.send(Server.parts.add("North", :relay))
+          ann.post_call(Server.results.record(1, [north.id], :bad, "")).status()
+        }
+      })
+
+      if latest_board(bo).closed is none {
+        expect statuses == [400, 200] and names_that_are(bo, "cause") == "North"
+      } else {
+        expect statuses == [200, 400] and latest_board(bo).calls.is_empty()
+      }
+    })
+  })
+}
+
+test "a Close is saved whole and once, even if the server crashes or its disk fails" {
+  play(() => {
+    Team { lee, ann, .. } = team_in_round()
+    place(ann, :bad, "East")
+    before = latest_board(lee)
+    closing = Server.rounds.close(Seen.of(before.tally), "It was East.")
+    same_call = lee.with_header("idempotency-key", "first-close")
+    _ = simulate(() => same_call.post_call(closing))
+    same_call.send(closing)
+    after = latest_board(ann)
+    expect after.closed?.conclusion == "It was East." and after.parts == before.parts
   })
 }
 
