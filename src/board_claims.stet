@@ -197,11 +197,7 @@ proof fn parts_are_right(
 
   claim has_right_parts(parts, calls, shown_parts)
 
-  prove parts == findings.map(it => it.part)
-  prove every it in findings { it.belongs_on_board() == brief.is_shown(calls, it.part) }
-
   count_same(findings, it => it.belongs_on_board(), it => brief.is_shown(calls, it.part))
-  prove shown_parts.size == parts.count(part => brief.is_shown(calls, part))
 }
 
 proof fn ranking_is_right(

@@ -65,7 +65,4 @@ pub proof fn lone_doubt_is_settled(calls: [Call], placed: Call, id: Str) {
   require every other in placed.parts { other == id or is_cleared(calls, other) }
 
   claim settles(calls, placed, id)
-
-  prove (calls + [placed])[calls.size] == placed
-  prove if is_bad(placed) { is_sole_suspect(calls + [placed], placed, id) }
 }

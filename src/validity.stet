@@ -109,16 +109,8 @@ pub proof fn calls_fit_their_round(db: State, number: Int, round: Round) {
   }
 
   prove every call in calls { db.has_parts_of(round, call) }
-  prove every id: Text {
-    if db.parts.row(id) is some(part) { db.parts.entries().has((id, part)) and part.id == id }
-  }
-
-  prove every id: Text {
-    if round.closing is none and db.parts.row(id) is some(part) { db.parts_of(round).has(part) }
-  }
 
   in_round = db.calls.entries().filter(entry => entry.0.0 == number)
-  prove every i in 1..in_round.size { in_round[i - 1].0.1 < in_round[i].0.1 }
   prove every entry in in_round {
     entry.0.1 == 1 or (entry.0.1 > 1 and any other in in_round { other.0.1 == entry.0.1 - 1 })
   }
