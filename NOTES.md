@@ -3,6 +3,7 @@
 ## Open questions
 - **Can a part work in one call and fail in the next?** The brief clears any part that a good call used, so a fault that comes and goes is never named. Its bad calls show as unexplained, beside the good calls that cleared their parts.
 - **Who may join?** The brief doesn't say. One false good call would clear a broken part, so nobody joins without an invitation.
+- **May two people have the same name?** They can, and the board shows only names, so their calls would look alike. Each can still retract only their own. A lead types the name when inviting someone, and nobody can change it once they've joined.
 - **Should a round close by itself?** It stays open until a lead closes it. Since yesterday's good calls would go on clearing parts, the board warns of a round that has been open for 12 hours.
 
 ## Rules that must always hold
@@ -27,7 +28,7 @@ The record:
 
 7. Only a lead opens or closes a round, and only one round is open at a time.
 8. A closed round never changes. It isn't reopened or removed, no call is added to it or retracted from it, and its parts keep the names that they had.
-9. Nobody records a call in someone else's name.
+9. Nobody records a call, or opens or closes a round, in someone else's name.
 10. Only the engineer who recorded a call can retract it. Not even a lead or an admin can.
 11. A call is never edited or erased, and a retraction isn't undone.
 12. A call has at least one part, and each is on the list of parts.
@@ -43,5 +44,6 @@ The record:
 - An open round suggests up to three calls, each with one suspect or untried part, and a cleared part of each other usual kind. Suspects come first.
 - A call isn't sent while a part is typed in the form but not picked.
 - Any engineer can add a part, since leaving one out of a call could get another blamed.
-- No two parts have the same name, whatever their kind, case or spacing.
+- No two parts have the same name, whatever their kind, case or spacing. That includes no-break and zero-width spaces.
+- An invitation can be withdrawn until it's accepted, which ends its link. Only an admin can withdraw a lead's or an admin's.
 - A retired part can't be used in a new call, and isn't listed as untried. Calls that used it still count.

@@ -10,33 +10,60 @@ It needs Stet, and Node 22.15 or later.
 Sign in at http://127.0.0.1:8081, list your parts, and open a round. Invite the team under People. `stet run` prints each invitation instead of mailing it. The server also starts with no settings, but nobody can sign in until it has an admin. Admins give out roles, and can demote or disable each other.
 
 ## What's proved
-`stet prove` shows these for every input.
+`stet prove` shows these for every input. They're about code that runs to its end, so they don't rule out a panic. They take the word of Stet's libraries for the store, and for who is signed in.
 
-About the calls and parts that src/diagnosis.stet is given:
+About the board that the server sends, given the saved rows:
+- It's the round that was asked for, or the latest, with that round's own calls and parts. Every part is there, apart from retired ones that nobody tried.
 - A part is cleared, named as the cause or untried, and a bad call is unexplained, exactly when NOTES.md says. A retracted call counts for nothing.
-- The ranking has just the uncleared parts of bad calls, in order of how many they were in.
+- A part's evidence is just the good and bad calls that it was in, and a bad call "could be" just its uncleared parts.
+- The ranking has just the uncleared parts of bad calls, in order of how many they were in. A cause goes before a suspect that it ties with.
+- Each call is shown as it was saved, with all of its parts. Retract is offered just to its owner, while it counts and the round is open.
+- No bad call goes unnoticed: it's shown as unexplained, or one of its parts is ranked.
+- A closed round's board is the same for everyone, at any time, whatever has happened to the list of parts.
+- An open round suggests three calls, unless fewer parts can be tested. Each has one part that's in doubt, and the rest are cleared.
+
+About the reasoning behind it:
 - If calls go bad just when they use a broken part, no working part is named and no broken part is cleared.
-- A suggested call has one part that's in doubt, and the rest are cleared. None of them is retired.
+- If a suggested call is the next to be recorded, a good one clears its part and a bad one names it as the cause. Suspects are suggested first, each with one cleared part of every other usual kind that's in use, and never with a retired one.
 
-About every change that the server can save, by the rules in src/state.stet:
-- Only a lead or an admin opens or closes a round, and a round only opens once the one before it has closed.
-- A closed round and its calls never change.
+About the history that the server sends:
+- Each round that's listed has its own title, conclusion, causes and counts.
+- The recent standings are those of the last ten rounds.
+
+About every change that the server can save, by the rules in src/state.stet, which no change may skip:
+- Only a lead or an admin opens or closes a round, and only the last round can be open.
+- A close copies the list of parts exactly, and leaves the round's number, title and opening alone. After that, the round and its calls never change.
+- A call, an opening and a close are signed with the time, and the saved name of whoever made them. Only a lead or an admin can set someone else's name.
 - A call belongs to whoever recorded it, and only they can retract it. It's never edited or erased, and a retraction isn't undone.
-- A new call's parts are on the list. Only a lead or an admin changes a part, and none is erased.
+- A new call's parts are on the list, and none is retired. Only a lead or an admin changes a part, and none is erased.
+- Each part, round and call is saved under its own id or number. Rounds are numbered from 1 with no gap, and so are the calls in each.
 
-The compiler also checks that, outside those rules, looking inside a saved call takes a signed-in user.
+About what's accepted:
+- A call is accepted exactly when its round is open and its parts are in use, and is saved as it was entered. A retraction is accepted exactly when the round is open and the call is the engineer's own.
+- A lead can open a round exactly when the last has closed. They can close it exactly when it has as many calls, and as many retractions, as they saw.
+
+About the page, given the board that it's sent:
+- The kind of verdict is right. It's "a cause was found" just when one is ranked, and "all is well" just when a good call counts and nothing is ranked or unexplained. Its words are only tested.
+- It asks before it retracts a call.
+
+The compiler also checks that, outside the store's rules, looking inside a saved call takes a signed-in user.
+
+## What's checked as it runs
+- The store refuses two parts with the same name, whatever their case. Tidying a name's spaces first is only tested.
+- A call with no parts is refused as it's read, and so is text that's too long.
+- A new release checks the rows that earlier ones saved, and doesn't start if their numbers or parts disagree. It's proved that rows which pass are all that the claims above need. It doesn't check old signatures, or that an old close copied the parts that no call used.
 
 ## What's only tested
-`stet test --scripts` runs the tests, which open the page for several people at once.
-- That the diagnosis is given the right round's calls and parts, and that the page shows its answer: the verdict, figures, ranks, grid, history and copied summary.
-- That what's allowed is accepted and saved as it was entered, under the right name, and that a refusal says why.
-- That a closed round shows its own copy of the parts, and that a Close is refused if the calls have changed.
-- Which calls are suggested, that part names are unique, and that a retired part can't be used.
-- That visitors and people who have left see nothing, and engineers see no email addresses.
+`stet test --scripts` runs the tests, which open the page for several people at once. One plays generated mornings on the server and on a plain model, and compares every round's board.
+- That the page shows what it's sent: the verdict's words, figures, rank numbers, grid, history, forecast and copied summary. That the form sends the parts that were picked.
+- Which rounds a page of the history or a search lists, the order of parts, the warning after 12 hours, and which cleared parts go with a suggestion.
+- Adding, editing, retiring and restoring a part, and that a refusal says why.
+- Signing in, inviting, withdrawing an invitation, roles and disabling.
+- That visitors and people who have left see nothing, and that no reply to an engineer depends on someone else's email address.
 - Races, lost replies, crashes and restarts.
 
 ## The code
-In src/, records.stet has what's saved, state.stet its rules, and access.stet who may see it. diagnosis.stet does the reasoning, and brief.stet defines the terms that it's proved against. The page starts in site/src/app.stet.
+In src/, records.stet has what's saved, state.stet its rules, validity.stet how the rows agree, and access.stet who may see them. diagnosis.stet does the reasoning, and brief.stet defines the terms that it's proved against. board_claims.stet and history_claims.stet say what has to be sent. The page starts in site/src/app.stet.
 
 The page uses Stet's data table, MultiSelect, dialogs, tabs, toasts, tooltips, icons and avatars. The ranking is a plain list and not a data table, since its order is the answer and mustn't be re-sorted. It leaves out relative times, since a round is read again days later, and shortcuts, since there's only one form to reach.
 

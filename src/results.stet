@@ -34,6 +34,7 @@ export mutation record(
       and is_as_entered(state.call_in(row), parts, outcome, note)
   }
 
+  // These two are steps toward the proof of `is_valid` in `State.rules`.
   claim if succeeds and (old db).is_valid() { db.has_numbered_calls() }
   claim if succeeds and (old db).is_valid() { db.has_parts_of_calls() }
 
@@ -91,6 +92,7 @@ export mutation retract(user: User, edit db: State, edit tx: Tx, round: Int, num
       and db.calls.differs_only_at((old db).calls, (round, number))
   }
 
+  // These two are steps toward the proof of `is_valid` in `State.rules`.
   claim if succeeds and (old db).is_valid() { db.has_numbered_calls() }
   claim if succeeds and (old db).is_valid() { db.has_parts_of_calls() }
 
