@@ -56,7 +56,8 @@ The compiler also checks that, outside the store's rules, looking inside a saved
 ## What's only tested
 `stet test --scripts` runs the tests, which open the page for several people at once. One plays generated mornings on the server and on a plain model, and compares every round's board.
 - That the page shows what it's sent: the verdict's words, figures, rank numbers, grid, history, forecast and copied summary. That the form sends the parts that were picked.
-- Which rounds a page of the history or a search lists, the order of parts, the warning after 12 hours, and which cleared parts go with a suggestion.
+- Which rounds a page of the history or a search lists, the order of parts, and the warning after 12 hours.
+- Which cleared part of a kind goes with a suggestion, and that the board passes the suggestions on whole and in order.
 - Adding, editing, retiring and restoring a part, and that a refusal says why.
 - Signing in, inviting, withdrawing an invitation, roles and disabling.
 - That visitors and people who have left see nothing, and that no reply to an engineer depends on someone else's email address.
