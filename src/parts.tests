@@ -61,6 +61,28 @@ test "an unusual space doesn't make a name a new one" {
   })
 }
 
+test "an invisible character doesn't make a name a new one" {
+  play(() => {
+    ann = joined("ann")
+    _ = ann.send(Server.parts.add("Oslo", :office))
+    lookalikes: List<PartName> = ["Os\u{2060}lo", "Os\u{feff}lo", "Os\u{ad}lo", "Oslo\u{200e}"]
+    for name in lookalikes {
+      expect ann.send(Server.parts.add(name, :office)) fails e
+        and e.message == "There's already a part called Oslo."
+    }
+
+    expect ann.send(Server.parts.add("\u{200d}", :relay)) fails e
+      and e.message == "Enter a name of up to 60 characters."
+  })
+}
+
+test "a name that an earlier release saved untidied still can't be copied" {
+  var db = State {}
+  db.parts.insert("old", Part { id: "old", name: "Oslo\u{a0}office", kind: :office })
+  expect free_name(db, "new", "Oslo office") fails e
+    and e.message == "There's already a part called Oslo\u{a0}office."
+}
+
 test "a visitor can't see or add parts" {
   play(() => {
     expect anonymous().send(Server.parts.list()) fails e and e.kind is :signed_out
