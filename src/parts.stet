@@ -45,8 +45,9 @@ fn free_name(db: State, id: Str, typed: PartName) -> PartName {
   // A pasted name may have a no-break or a zero-width space, and look just like another.
   name = PartName.of(unicode.words(typed.replace("\u{200b}", "")).join(" "))
     else fail calls.invalid("Enter a name of up to 60 characters.", field: "name")
-  if db.parts.find(it => it.name, unicode.name_key(name)) is some((other_id, other))
-      and other_id != id {
+  if db.parts.all().values().first_where(it => {
+    it.id != id and unicode.name_key(it.name) == unicode.name_key(name)
+  }) is some(other) {
     advice = if other.is_retired { " It's retired, and a lead can restore it." } else { "" }
     fail calls.invalid("There's already a part called {other.name}.{advice}", field: "name")
   }

@@ -83,6 +83,24 @@ test "a name that an earlier release saved untidied still can't be copied" {
     and e.message == "There's already a part called Oslo\u{a0}office."
 }
 
+test "no character that Unicode calls invisible tells two names apart, wherever it is" {
+  ranges = unicode.property_ranges("Default_Ignorable_Code_Point") else panic("unknown")
+  (plain, at) = ("Oslo 2", each(0, 2, 4, 5, 6))
+  for range in (ranges + [0x00, 0x08, 0x7f, 0x84]).chunks(2) {
+    for code in range[0]..=range[1] {
+      odd = "{plain[..at]}{Char(u32(code))}{plain[at..]}"
+      expect is_refused(odd, beside: plain) and is_refused(plain, beside: odd)
+    }
+  }
+}
+
+fn is_refused(typed: Str, beside: Str) -> Bool {
+  var db = State {}
+  db.parts.insert("old", Part { id: "old", name: PartName(beside), kind: :office })
+  _ = free_name(db, "new", PartName(typed)) catch _ { return true }
+  false
+}
+
 test "a visitor can't see or add parts" {
   play(() => {
     expect anonymous().send(Server.parts.list()) fails e and e.kind is :signed_out

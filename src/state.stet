@@ -2,11 +2,11 @@
 // synced to a log on disk before the reply is sent.
 part validity
 
-import unicode
 import server/members
 import server/private_rows { Private }
 import server/saved_state
 import server/store
+import ./naming
 import ./records { Call, Part, Round, Signature }
 import ./roles { Role }
 
@@ -26,10 +26,11 @@ pub type State {
 
 pub State is store.Tables
 
+// The index isn't unique, since an earlier release may have saved two names that look the same.
 pub data PartIndexes { name: store.Index<Text> }
 
 pub PartIndexes is store.Indexes<Text, Part> {
-  fn add_keys(edit self, _id: Text, part: Part) { @name.add_unique(unicode.name_key(part.name)) }
+  fn add_keys(edit self, _id: Text, part: Part) { @name.add(naming.key(part.name)) }
 }
 
 pub const database = saved_state.Database<State>.new()
@@ -69,6 +70,14 @@ pub State is saved_state.Stored {
 
     kept_parts_stay = tx.keeps_rule("only a lead changes a part, and none is erased", parts_stay)
     proved require kept_parts_stay
+
+    parts_look_different = parts.all_new_values(
+      before.parts,
+      part => naming.key(part.name),
+      key => not key.is_empty() and parts.count_by(it => it.name, key) == 1,
+    )
+
+    tx.guard_rule("a part's new name can be told from the others", parts_look_different)
 
     leads_run_rounds = rounds.all_changes(before.rounds, (_, _, _) => is_lead)
     kept_leads = tx.keeps_rule("only a lead opens or closes a round", leads_run_rounds)

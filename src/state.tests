@@ -73,6 +73,18 @@ test "only a lead changes a part, and none is erased" {
   expect refusal("lee", db => db.parts.remove("oslo")) == rule
 }
 
+test "a part's new name can be told from the others" {
+  rule = "a part's new name can be told from the others"
+  twin = Part { id: "twin", name: each("OSLO", "Os\u{ad}lo", "\u{200e}"), kind: :relay }
+  expect refusal("ann", db => db.parts.put("twin", twin)) == rule
+
+  // One that an earlier release saved can still be retired.
+  var sample = sample_state()
+  sample.parts.put("twin", twin)
+  retired = Part { ..twin, is_retired: true }
+  expect refusal_from(sample, "lee", db => db.parts.put("twin", retired)) is none
+}
+
 test "only a lead opens or closes a round" {
   rule = "only a lead opens or closes a round"
   expect refusal_from(State {}, "lee", db => db.rounds.put(1, open_round(1, by: ""))) is none
