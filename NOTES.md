@@ -44,6 +44,6 @@ The record:
 - An open round suggests up to three calls, each with one suspect or untried part, and a cleared part of each other usual kind. Suspects come first.
 - A call isn't sent while a part is typed in the form but not picked.
 - Any engineer can add a part, since leaving one out of a call could get another blamed.
-- No two parts have the same name, whatever their kind, case or spacing. That includes no-break and zero-width spaces.
+- No two parts have the same name, whatever their kind, case, spacing or invisible characters. If an earlier release saved two such parts, both stay, and a lead can rename or retire either.
 - An invitation can be withdrawn until it's accepted, which ends its link. Only an admin can withdraw a lead's or an admin's.
 - A retired part can't be used in a new call, and isn't listed as untried. Calls that used it still count.

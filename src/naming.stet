@@ -5,6 +5,16 @@ import unicode
 // It's empty if there's nothing to see.
 pub fn key(name: Str) -> Text { unicode.name_key(words_without(name, is_invisible)) }
 
+// Drops the spare spaces and invisible characters that come with a pasted name.
+pub fn tidy(name: Str) -> Text {
+  words_without(name, c => is_invisible(c) and not shapes_its_neighbors(c))
+}
+
+// Persian and emoji are among those that need the joiners and the variation selectors.
+fn shapes_its_neighbors(c: Char) -> Bool {
+  c is '\u{200c}' | '\u{200d}' or unicode.mark_category(c) is not none
+}
+
 fn is_invisible(c: Char) -> Bool {
   unicode.is_default_ignorable(c) or (unicode.category(c) is :control and not c.is_space())
 }
@@ -21,3 +31,9 @@ fn words_without(name: Str, is_dropped: fn(Char) -> Bool) -> Text {
 
 expect key(" Zürich\u{a0} OF\u{ad}FICE\u{200e}") == "zürich office"
 expect key("Zurich") != key("Zürich") and key("Relay 1") != key("Relay1")
+expect tidy("\u{202e}Os\u{ad}lo \u{200b} office\n") == "Oslo office"
+expect tidy("👩\u{200d}💻 ☎\u{fe0f}") == "👩\u{200d}💻 ☎\u{fe0f}"
+
+test "tidying never lengthens a name, or changes its key" (name: Text) {
+  expect tidy(name).char_count() <= name.char_count() and key(tidy(name)) == key(name)
+}

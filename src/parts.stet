@@ -1,8 +1,8 @@
 // The list of parts that calls are made from.
 import calls { Edit }
-import unicode
 import server/backend { Staff, Tx, User }
 import ./access
+import ./naming
 import ./records { Kind, Part, PartName }
 import ./state { State }
 
@@ -35,22 +35,26 @@ export mutation add(
 export mutation update(lead: Staff, edit db: State, id: Text, change: Edit<Details>) -> Details {
   saved = access.part(db, User.of_staff(lead), id)
   Details { name, kind, is_retired } = change.over(Details(saved))
-  part = Part { id, name: free_name(db, id, name), kind, is_retired }
+
+  // A name that's left alone isn't checked, so that one of two old lookalikes can be retired.
+  new_name = if name == saved.name { name } else { free_name(db, id, name) }
+  part = Part { id, name: new_name, kind, is_retired }
   db.parts.put(id, part)
   Details(part)
 }
 
-// Returns `typed` without its spare spaces, or refuses if a part other than `id` has that name.
+// Returns `typed` tidied, or refuses if it looks like the name of a part other than `id`.
 fn free_name(db: State, id: Str, typed: PartName) -> PartName {
-  // A pasted name may have a no-break or a zero-width space, and look just like another.
-  name = PartName.of(unicode.words(typed.replace("\u{200b}", "")).join(" "))
-    else fail calls.invalid("Enter a name of up to 60 characters.", field: "name")
-  if db.parts.all().values().first_where(it => {
-    it.id != id and unicode.name_key(it.name) == unicode.name_key(name)
-  }) is some(other) {
+  key = naming.key(typed)
+  if key.is_empty() {
+    fail calls.invalid("Enter a name of up to 60 characters.", field: "name")
+  }
+
+  alike = db.parts.all_with_key(it => it.name, key).values()
+  if alike.first_where(it => it.id != id) is some(other) {
     advice = if other.is_retired { " It's retired, and a lead can restore it." } else { "" }
     fail calls.invalid("There's already a part called {other.name}.{advice}", field: "name")
   }
 
-  name
+  PartName.of(naming.tidy(typed)) else panic("tidying adds nothing, and keeps what can be seen")
 }

@@ -1,4 +1,5 @@
 import test_tabs { becomes_true, css, role }
+import unicode
 import server/scenarios { TestClient, anonymous }
 import ./account { joined }
 import ./main { play }
