@@ -1,6 +1,6 @@
 import tasks
 import test_tabs { open_tab }
-import server/scenarios { TestClient, anonymous, checkpoint }
+import server/scenarios { TestClient, anonymous, checkpoint, kill, start }
 import ./account { mailed_code, signed_in }
 import ./main { play }
 import ./people
@@ -156,5 +156,34 @@ test "when a withdrawal races the invitation's link, just one of them wins" with
         expect signed_in("ann").send(Server.account.me()).name == "ann"
       }
     })
+  })
+}
+
+// ## Names
+
+test "a lead can't invite a second Ann, and record calls in her name" with scenarios, test_tabs {
+  play(() => {
+    lee = team_in_round().lee
+    (tab, since) = (lee.open_tab("/people"), checkpoint())
+    tab.type("Their name", "Ann")
+    tab.type("Their email", "lee.at.home@example.com")
+    tab.click("Invite")
+    expect tab.is_visible("Someone on the list is already called ann. Add a surname or an initial.")
+    expect since.outgoing_calls("MAIL lee.at.home@example.com").is_empty()
+
+    tab.type("Their name", "Ann B")
+    tab.click("Invite")
+    expect names_on_list(lee) == ["Admin", "Ann B", "ann", "bo", "lee"]
+  })
+}
+
+test "each admin that the settings add has a name of their own" with scenarios {
+  play(() => {
+    for mailbox in ["second", "third"] {
+      kill()
+      start(["ADMIN_EMAIL={mailbox}@example.com"])
+    }
+
+    expect names_on_list(signed_in("third")) == ["Admin", "Admin 2", "Admin 3"]
   })
 }
