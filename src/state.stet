@@ -169,6 +169,15 @@ pub State is saved_state.Stored {
     kept_in_use = tx.keeps_rule("a new call has no retired part", parts_are_in_use)
     proved require kept_in_use
 
+    // Otherwise a signature wouldn't say who it was. Earlier releases let two people share a name.
+    people_look_different = names.all_new_values(
+      before.names,
+      name => naming.key(name),
+      key => not key.is_empty() and names.all().values().count(it => naming.key(it) == key) == 1,
+    )
+
+    tx.guard_rule("a person's new name can be told from the others", people_look_different)
+
     // No change can trip the invariants below.
     if not tx.skips_proof {
       proved require if before.is_valid() { after.is_valid() }

@@ -62,6 +62,18 @@ test "only a lead can set someone else's name" {
     == "only a lead can set someone else's name"
 }
 
+test "a person's new name can be told from the others" {
+  rule = "a person's new name can be told from the others"
+  name: UserName = each("Ann", " ANN", "A\u{ad}nn", "\u{200e}")
+  expect refusal("lee", db => db.names.put("cy", name)) == rule
+  expect refusal("bo", db => db.names.put("bo", name)) == rule
+
+  // One that an earlier release saved stops nothing.
+  var sample = sample_state()
+  sample.names.put("cy", name)
+  expect refusal_from(sample, "lee", db => db.names.put("di", "Di")) is none
+}
+
 test "only a lead changes a part, and none is erased" {
   rule = "only a lead changes a part, and none is erased"
   web = Part { id: "web", name: "Web", kind: :client }
