@@ -3,7 +3,7 @@
 ## Open questions
 - **Can a part work in one call and fail in the next?** The brief clears any part that a good call used, so a fault that comes and goes is never named. Its bad calls show as unexplained, beside the good calls that cleared their parts.
 - **Who may join?** The brief doesn't say. One false good call would clear a broken part, so nobody joins without an invitation.
-- **May two people have the same name?** They can, and the board shows only names, so their calls would look alike. Each can still retract only their own. A lead types the name when inviting someone, and nobody can change it once they've joined.
+- **May two people have the same name?** They can't, since the board shows only names, so a second Ann has to be invited as "Ann B". A name stays taken after its owner leaves, and nobody can change it once they've joined. The alternative is to allow it, and show everyone's email address beside their calls.
 - **Should a round close by itself?** It stays open until a lead closes it. Since yesterday's good calls would go on clearing parts, the board warns of a round that has been open for 12 hours.
 
 ## Rules that must always hold
@@ -45,5 +45,6 @@ The record:
 - A call isn't sent while a part is typed in the form but not picked.
 - Any engineer can add a part, since leaving one out of a call could get another blamed.
 - No two parts have the same name, whatever their kind, case, spacing or invisible characters. If an earlier release saved two such parts, both stay, and a lead can rename or retire either.
+- People's names are compared in the same way, and two that an earlier release saved alike both stay. The settings' admins are called Admin, Admin 2 and so on.
 - An invitation can be withdrawn until it's accepted, which ends its link. Only an admin can withdraw a lead's or an admin's.
 - A retired part can't be used in a new call, and isn't listed as untried. Calls that used it still count.

@@ -1,9 +1,11 @@
 // Joining, signing in, and a user's own account.
 import calls
+import error
 import server/backend { Password, Session, User }
 import ../share/joining { anyone_may_join }
 import ./access
 import ./account_mail
+import ./naming
 import ./records { Signature }
 import ./roles { Role }
 import ./state { database, State }
@@ -11,6 +13,33 @@ import ./state { database, State }
 pub type UserName = state.UserName
 
 pub fn name_of(db: State, user_id: Str) -> Text { db.names.get(user_id) else "" }
+
+// The name of someone other than `user_id` that looks like `name`. People who have left count,
+// since their calls are still shown.
+pub fn namesake(db: State, user_id: Str, name: Str) -> UserName? {
+  key = naming.key(name)
+  for row in db.names.all() {
+    if row.key() != user_id and naming.key(row.value()) == key { return row.value() }
+  }
+
+  none
+}
+
+// Returns `typed` tidied, or refuses if it looks like someone else's name.
+pub fn free_name(db: State, user_id: Str, typed: UserName) -> UserName {
+  if namesake(db, user_id, typed) is some(other) {
+    fail calls.invalid(
+      "Someone on the list is already called {other}. Add a surname or an initial.",
+      field: "name",
+    )
+  }
+
+  if naming.key(typed).is_empty() {
+    fail calls.invalid("Enter a name of up to 100 characters.", field: "name")
+  }
+
+  UserName.of(naming.tidy(typed)) else panic("tidying adds nothing, and keeps what can be seen")
+}
 
 pub fn signature(db: State, user_id: Str, at: Moment) -> Signature {
   Signature { name: name_of(db, user_id), at }
@@ -42,7 +71,11 @@ export mutation join(
   if not anyone_may_join { fail calls.forbidden("You need an invitation to join.") }
   account_mail.check_can_send()
   backend.sign_up_with_code(edit session, email, password, code, database, (draft, user) => {
-    draft.state.names.insert(user.id, name)
+    own_name = free_name(draft.state, user.id, name) catch _ {
+      fail error.bad_request("Enter a name that nobody else has.")
+    }
+
+    draft.state.names.insert(user.id, own_name)
   })
 }
 

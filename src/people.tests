@@ -177,6 +177,37 @@ test "a lead can't invite a second Ann, and record calls in her name" with scena
   })
 }
 
+test "a name stays taken when its owner leaves, and is freed with an invitation" with scenarios {
+  play(() => {
+    lee = team_in_round().lee
+    lee.send(Server.people.set_disabled(id_of(lee, "ann"), true))
+    for _ in 0..2 { _ = send_invitation(lee, "cy") }
+    unusable: List<UserName> = ["A\u{ad}NN ", "Cy", "\u{200e}"]
+    for name in unusable {
+      expect lee.send(Server.people.invite(name, "di@example.com", :engineer)) fails e
+        and e.field == "name"
+    }
+
+    lee.send(Server.people.withdraw(id_of(lee, "cy")))
+    lee.send(Server.people.invite(" C\u{200b}y", "di@example.com", :engineer))
+    expect names_on_list(lee) == ["Admin", "Cy", "ann", "bo", "lee"]
+  })
+}
+
+test "of two leads who invite the same name at once, only one does" with scenarios {
+  play(() => {
+    leads = [invited("lee", :lead).0, invited("max", :lead).0]
+    simulate(only: [], () => {
+      statuses = tasks.map_index(2, i => {
+        leads[i].post_call(Server.people.invite("Ann", "ann{i}@example.com", :engineer)).status()
+      })
+
+      expect statuses.sorted() == [200, 400]
+      expect names_on_list(leads[0]) == ["Admin", "Ann", "lee", "max"]
+    })
+  })
+}
+
 test "each admin that the settings add has a name of their own" with scenarios {
   play(() => {
     for mailbox in ["second", "third"] {
