@@ -164,6 +164,18 @@ test "a part that's typed but not picked stops the call" with test_tabs {
   })
 }
 
+test "typing East picks East, and not Asia East" with test_tabs {
+  play(() => {
+    ann = team_in_round().ann
+    _ = ann.send(Server.parts.add("Asia East", :relay))
+    tab = ann.open_tab("/")
+    pick(tab, "Relays", "East")
+    tab.click("Good")
+    tab.click("Record call")
+    expect names_that_are(ann, "cleared") == "East"
+  })
+}
+
 test "the form says what a call would show, and what it has left out" with test_tabs {
   play(() => {
     ann = team_in_round().ann
