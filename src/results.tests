@@ -3,6 +3,7 @@ import test_tabs { BrowserTab, becomes_true, css }
 import server/scenarios { anonymous }
 import ./account { signed_in }
 import ./main { play }
+import ./records { PartName }
 import ./rounds { close_latest, latest_board }
 import ./team { Team, ids_of, names_that_are, place, team_in_round }
 import ./parts
@@ -174,6 +175,28 @@ test "typing East picks East, and not Asia East" with test_tabs {
     tab.click("Record call")
     expect names_that_are(ann, "cleared") == "East"
   })
+}
+
+const overlapping: List<PartName> = [
+  "Asia Hub", "Hub", "Hub 2", "Hub 20", "Hüb", "Old Hub 2",
+]
+
+// A call has two ends, so an engineer may well enter the same part twice.
+test "entering a part's whole name picks it and nothing else, even the second time" with test_tabs {
+  play(() => {
+    ann = team_in_round().ann
+    for name in overlapping { _ = ann.send(Server.parts.add(name, :relay)) }
+    (tab, name) = (ann.open_tab("/"), overlapping[each(0..6)])
+    typed = each(Text(name), "{name.lower_ascii()} ")
+    for _ in 0..2 {
+      pick(tab, "Relays", typed)
+      expect picked_names(tab) == [name]
+    }
+  })
+}
+
+fn picked_names(tab: BrowserTab) -> List<Text> {
+  tab.texts(css(".multi-select .chip")).map(chip => chip.replace(" ×", ""))
 }
 
 test "the form says what a call would show, and what it has left out" with test_tabs {
