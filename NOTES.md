@@ -42,6 +42,7 @@ The record:
 - A lead's Close is refused if a call was recorded or retracted since they last saw the board.
 - Suspects that were in as many bad calls share a rank. Among those, a named cause is listed first.
 - An open round suggests up to three calls, each with one suspect or untried part, and a cleared part of each other usual kind. Suspects come first.
+- Typing a part's whole name offers that part first, and offers nothing if it's already picked.
 - A call isn't sent while a part is typed in the form but not picked.
 - Any engineer can add a part, since leaving one out of a call could get another blamed.
 - No two parts have the same name, whatever their kind, case, spacing or invisible characters. If an earlier release saved two such parts, both stay, and a lead can rename or retire either.

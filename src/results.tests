@@ -177,20 +177,26 @@ test "typing East picks East, and not Asia East" with test_tabs {
   })
 }
 
-const overlapping: List<PartName> = [
-  "Asia Hub", "Hub", "Hub 2", "Hub 20", "Hüb", "Old Hub 2",
-]
+const overlapping: List<PartName> = ["Asia Hub", "Hub", "Hub 2", "Hub 20", "Hüb", "Old Hub 2"]
 
 // A call has two ends, so an engineer may well enter the same part twice.
 test "entering a part's whole name picks it and nothing else, even the second time" with test_tabs {
+  set_time_limit(2m)
   play(() => {
     ann = team_in_round().ann
     for name in overlapping { _ = ann.send(Server.parts.add(name, :relay)) }
-    (tab, name) = (ann.open_tab("/"), overlapping[each(0..6)])
-    typed = each(Text(name), "{name.lower_ascii()} ")
-    for _ in 0..2 {
-      pick(tab, "Relays", typed)
-      expect picked_names(tab) == [name]
+    (tab, is_sloppy) = (ann.open_tab("/"), each(false, true))
+    for name in overlapping {
+      typed = if is_sloppy { "{name.lower_ascii()} " } else { Text(name) }
+      for _ in 0..2 {
+        pick(tab, "Relays", typed)
+        expect picked_names(tab) == [name]
+      }
+
+      tab.type("Relays", name.upper_ascii())
+      expect tab.has_text(css("body"), "That's already picked.")
+      tab.type("Relays", "")
+      tab.press("backspace")
     }
   })
 }

@@ -18,8 +18,14 @@ pub view PartPicker(
 ) {
   live chosen =
     @picked.filter(it => it.kind == kind).map(it => Option { value: it.id, label: it.name })
+  live typed = Text(search.trim())
+  live is_repeat = @chosen.any(it => text_search.equals_no_case(it.label, @typed))
+
+  // Enter picks the first. So "East" comes before "Asia East", and offers nothing once it's picked.
   live options = parts
-    .filter(it => it.kind == kind and not it.is_retired and text_search.contains(it.name, search))
+    .filter(it => it.kind == kind and not it.is_retired and not @is_repeat)
+    .filter(it => text_search.contains(it.name, @typed))
+    .sorted_by(it => not text_search.equals_no_case(it.name, @typed))
     .map(it => Option { value: it.id, label: it.name })
 
   <div class="picker">
@@ -29,6 +35,7 @@ pub view PartPicker(
       placeholder={if @chosen.is_empty() { "Choose or type" }}
       chosen={@chosen}
       options={@options}
+      no_options={if @is_repeat { "That's already picked." } else { none }}
       on.search={on.search(value)}
       on.change={
         @picked.retain(pick => pick.kind != kind)
