@@ -1,9 +1,9 @@
-import test_tabs { becomes_true, css, role }
+import test_tabs { becomes_true, css, role, wait }
 import unicode
 import server/scenarios { TestClient, anonymous }
 import ./account { joined }
 import ./main { play }
-import ./results { pick }
+import ./results { pick, picked_names }
 import ./rounds { close_latest, latest_board }
 import ./team { Team, names_that_are, place, team_in_round }
 
@@ -207,5 +207,17 @@ test "a part that's retired while it's in the form isn't quietly left out" with 
     tab.click("Record call")
     expect tab.is_visible("East has been retired. A lead can restore it if it's still in use.")
     expect latest_board(ann).calls.is_empty()
+  })
+}
+
+test "a part that's renamed while it's in the form isn't shown by its old name" with test_tabs {
+  play(() => {
+    Team { lee, ann, .. } = team_in_round()
+    tab = ann.open_tab("/")
+    pick(tab, "Relays", "East")
+    change_part(lee, "East", "Old East")
+    _ = lee.send(Server.parts.add("East", :relay))
+    wait(15s)
+    expect picked_names(tab) == ["Old East"]
   })
 }

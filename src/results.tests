@@ -201,7 +201,7 @@ test "entering a part's whole name picks it and nothing else, even the second ti
   })
 }
 
-fn picked_names(tab: BrowserTab) -> List<Text> {
+pub fn picked_names(tab: BrowserTab) -> List<Text> {
   tab.texts(css(".multi-select .chip")).map(chip => chip.replace(" ×", ""))
 }
 
