@@ -221,3 +221,27 @@ test "a part that's renamed while it's in the form isn't shown by its old name" 
     expect picked_names(tab) == ["Old East"]
   })
 }
+
+test "after any edit to a picked part, the form reads as if it had just been picked"
+    with test_tabs {
+  play(() => {
+    Team { lee, ann, bo } = team_in_round()
+    tab = ann.open_tab("/")
+    pick(tab, "Relays", "East")
+
+    east = lee.send(Server.parts.list()).first_where(it => it.details.name == "East")
+      else panic("no such part")
+    (name, kind) = (each(east.details.name, "Orient"), each(Kind.relay, :office, :other))
+    edited = Details { name, kind, is_retired: false }
+    _ = lee.send(Server.parts.update(east.id, Edit.of(east.details, edited)))
+    wait(15s)
+
+    fresh_tab = bo.open_tab("/")
+    pick(fresh_tab, kind.plural, name)
+    shown = css(".picker > label, .multi-select .chip, .forecast")
+    expect tab.texts(shown) == fresh_tab.texts(shown)
+
+    tab.press_in(kind.plural, "backspace")
+    expect picked_names(tab).is_empty()
+  })
+}
