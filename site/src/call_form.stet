@@ -15,8 +15,9 @@ pub view CallForm(board: Board, edit picked: List<Pick>) {
   var searches = Map<Kind, Text>()
   var is_adding_part = false
   var parts_added = 0
+  live shown_picks = @picked.map(pick => pick.as_listed(board.parts))
   live kinds = Kind.all.filter(kind => {
-    board.parts.any(it => it.kind == kind) or @picked.any(it => it.kind == kind)
+    board.parts.any(it => it.kind == kind) or @shown_picks.any(it => it.kind == kind)
   })
 
   fn record(outcome: Outcome, note: Note) {
@@ -58,15 +59,16 @@ pub view CallForm(board: Board, edit picked: List<Pick>) {
         kind={kind}
         parts={board.parts}
         search={@searches.get(kind) else ""}
-        picked={edit @picked}
+        picked={@shown_picks}
         on.search={@searches[kind] = value}
+        on.change={@picked = value}
       />
     }
     <small class="muted">
       "Is a part missing? "
       <button type="button" class="link" on.click={@is_adding_part = true}>"Add it"</button>
     </small>
-    if not @picked.is_empty() { <Forecast parts={board.parts} picked={@picked}/> }
+    if not @picked.is_empty() { <Forecast parts={board.parts} picked={@shown_picks}/> }
     <OutcomeChoice/>
     <Field
       label="Note (optional)"

@@ -9,15 +9,23 @@ import ./part_views { StandingBadge }
 // the board, and a call is never sent without a part that its engineer chose.
 pub data Pick { id: Text, name: Text, kind: Kind }
 
+// A lead may have changed its name or its kind since it was picked.
+pub fn Pick.as_listed(self, parts: [BoardPart]) -> Pick {
+  part = parts.first_where(it => it.id == @id) else return self
+  Pick { id: part.id, name: part.name, kind: part.kind }
+}
+
+// `picked` has the parts of every kind, and so does what `on.change` is given.
 pub view PartPicker(
   kind: Kind,
   parts: [BoardPart],
   search: Str,
-  edit picked: List<Pick>,
+  picked: [Pick],
   on.search: Text,
+  on.change: List<Pick>,
 ) {
   live chosen =
-    @picked.filter(it => it.kind == kind).map(it => Option { value: it.id, label: it.name })
+    picked.filter(it => it.kind == kind).map(it => Option { value: it.id, label: it.name })
   live typed = Text(search.trim())
   live is_repeat = @chosen.any(it => text_search.equals_no_case(it.label, @typed))
 
@@ -38,10 +46,8 @@ pub view PartPicker(
       no_options={if @is_repeat { "That's already picked." } else { none }}
       on.search={on.search(value)}
       on.change={
-        @picked.retain(pick => pick.kind != kind)
-        for option in value {
-          @picked.push(Pick { id: option.value, name: option.label, kind })
-        }
+        of_this_kind = value.map(option => Pick { id: option.value, name: option.label, kind })
+        on.change(picked.filter(pick => pick.kind != kind) + of_this_kind)
       }
     >
       view row(option) {
