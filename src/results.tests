@@ -255,3 +255,21 @@ test "the list says what each call shows, newest first" with test_tabs {
     expect tab.texts(css(".call-log .is-suspect")) == ["Lima"]
   })
 }
+
+// ## Leaving the form
+
+test "a link doesn't throw away the parts that have been picked" with test_tabs {
+  play(() => {
+    ann = team_in_round().ann
+    tab = ann.open_tab("/")
+    pick(tab, "Relays", "East")
+    tab.click("Parts")
+    expect picked_names(tab) == ["East"]
+    expect tab.browser_messages() == ["Leave without recording this call?"]
+
+    tab.click("Bad")
+    tab.click("Record call")
+    tab.click("Parts")
+    expect tab.address() == "/parts"
+  })
+}
