@@ -273,3 +273,27 @@ test "a link doesn't throw away the parts that have been picked" with test_tabs 
     expect tab.address() == "/parts"
   })
 }
+
+test "however parts are picked and the form is left, the engineer is asked first" with test_tabs {
+  play(() => {
+    ann = team_in_round().ann
+    place(ann, :good, "Oslo Web West")
+    tab = ann.open_tab("/rounds")
+    tab.click(each("Board", "Round 1: Check"))
+    if each(true, false) {
+      pick(tab, "Relays", "East")
+    } else {
+      tab.click("Set up a call to test Lima")
+    }
+
+    picked = picked_names(tab)
+    match each("link", "back", "reload", "sign out") {
+      "link" => tab.click("Your account")
+      "back" => tab.back()
+      "reload" => tab.reload()
+      else => tab.click("Sign out")
+    }
+
+    expect not picked.is_empty() and picked_names(tab) == picked
+  })
+}
