@@ -44,6 +44,7 @@ The record:
 - An open round suggests up to three calls, each with one suspect or untried part, and a cleared part of each other usual kind. Suspects come first.
 - Typing a part's whole name offers that part first, and offers nothing if it's already picked.
 - A call isn't sent while a part is typed in the form but not picked.
+- The page asks before someone leaves a call whose parts are picked. They aren't kept if the person goes on, or if the round closes.
 - Any engineer can add a part, since leaving one out of a call could get another blamed.
 - No two parts have the same name, whatever their kind, case, spacing or invisible characters. If an earlier release saved two such parts, both stay, and a lead can rename or retire either.
 - People's names are compared in the same way, and two that an earlier release saved alike both stay. The settings' admins are called Admin, Admin 2 and so on.

@@ -287,13 +287,20 @@ test "however parts are picked and the form is left, the engineer is asked first
     }
 
     picked = picked_names(tab)
-    match each("link", "back", "reload", "sign out") {
+    way = each("link", "back", "reload", "sign out")
+    match way {
       "link" => tab.click("Your account")
       "back" => tab.back()
       "reload" => tab.reload()
       else => tab.click("Sign out")
     }
 
-    expect not picked.is_empty() and picked_names(tab) == picked
+    // A test's tab says no to the page's question, but always yes to the browser's own.
+    if way == "reload" {
+      expect tab.browser_messages() == ["Leave site?"]
+    } else {
+      expect tab.browser_messages() == ["Leave without recording this call?"]
+      expect not picked.is_empty() and picked_names(tab) == picked
+    }
   })
 }

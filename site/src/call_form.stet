@@ -2,6 +2,7 @@
 import calls
 import icons { Icon }
 import locale
+import router
 import widgets/toasts
 import ../../src/board { Board, BoardPart }
 import ../../src/parts { ListedPart }
@@ -19,6 +20,13 @@ pub view CallForm(board: Board, edit picked: List<Pick>) {
   live kinds = Kind.all.filter(kind => {
     board.parts.any(it => it.kind == kind) or @shown_picks.any(it => it.kind == kind)
   })
+
+  // The page keeps what's been typed by itself, but not what's been picked.
+  task guard_picks {
+    run while not @picked.is_empty()
+
+    await router.ask_before_leaving("Leave without recording this call?")
+  }
 
   fn record(outcome: Outcome, note: Note) {
     // The engineer may take a part that's only been typed to be in the call.
