@@ -2,6 +2,7 @@
 import test_tabs { BrowserTab, becomes_true, css, wait }
 import server/scenarios
 import ./main { play }
+import ./records { PartIds, PartName, Signature }
 import ./results
 import ./rounds { close_latest }
 import ./team { Team, place, team_in_round }
@@ -166,4 +167,32 @@ test "a call that comes in while a lead is closing stops them once" with test_ta
     tab.click("Close for good")
     expect tab.is_visible("Closed") and not tab.is_visible("Record call")
   })
+}
+
+// ## Size
+// Any engineer can add parts and calls, and nobody can erase them. A test is stopped after 30 s, so
+// these fail if the work grows much faster than the round does.
+
+fn numbered_parts(count: Int, kind: Kind) -> List<Part> {
+  List.filled_by(count, i => Part { id: "{kind.name} {i}", name: PartName("Part {i}"), kind })
+}
+
+fn add_call(edit calls: List<Call>, outcome: Outcome, used: [Part]) {
+  parts = PartIds(used.map(part => part.id))
+  calls.push(Call { number: calls.size + 1, outcome, parts, note: "", signature: anyone() })
+}
+
+fn anyone() -> Signature { Signature { name: "Ann", at: Moment.epoch() } }
+
+fn open_board(parts: [Part], calls: [Call]) -> Board {
+  round = Round { number: 1, title: "Check", opening: anyone() }
+  show_round(round, parts, calls, calls.map(_ => false), false)
+}
+
+test "calls through thousands of parts don't stall the board" {
+  parts = numbered_parts(10_000, :relay)
+  var calls = List<Call>()
+  for _ in 0..20 { add_call(edit calls, :bad, parts) }
+  board = open_board(parts, calls)
+  expect board.ranking.size == 10_000 and board.calls.all(call => call.parts.size == 10_000)
 }
