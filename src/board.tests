@@ -196,3 +196,24 @@ test "calls through thousands of parts don't stall the board" {
   board = open_board(parts, calls)
   expect board.ranking.size == 10_000 and board.calls.all(call => call.parts.size == 10_000)
 }
+
+// Each part is in a call of its own, or all are in each call, or all calls have the same one.
+type Shape = narrow | wide | repeated
+
+test "no shape of round stalls the board" {
+  (shape, is_relay_cleared) = (each(Shape.narrow, :wide, :repeated), each(false, true))
+  (offices, relay) = (numbered_parts(40_000, :office), numbered_parts(1, :relay))
+  client = numbered_parts(1, :client)
+  var calls = List<Call>()
+  if is_relay_cleared { add_call(edit calls, :good, relay) }
+  match shape {
+    :narrow => for office in offices { add_call(edit calls, :bad, [office] + client + relay) }
+    :wide => for _ in 0..3 { add_call(edit calls, :bad, offices + client + relay) }
+    :repeated => for _ in 0..100_000 { add_call(edit calls, :bad, offices[..2] + client + relay) }
+  }
+
+  add_call(edit calls, :good, client)
+  board = open_board(offices + client + relay, calls)
+  expect board.parts.size == 40_002 and board.calls.size == calls.size
+  expect board.next_calls.size == if is_relay_cleared and shape is not :narrow { 3 } else { 0 }
+}

@@ -1,7 +1,7 @@
 // These tests break each rule in `State.rules` on purpose. The mutations never do, so nothing else
 // would notice if a rule were weakened or removed. Each names the rule that has to refuse it, so
 // that one rule can't cover for another.
-import ./records { Closing }
+import ./records { Closing, PartIds }
 
 const oslo = Part { id: "oslo", name: "Oslo", kind: :office }
 
@@ -239,4 +239,16 @@ test "a round's calls are numbered from 1, with no gap" {
   (key, number) = each((3, 1), (3, 4), (4, 4), (0, 0), (-1, -1))
   expect refusal("ann", db => db.calls.put((2, key), Private("ann", bad_call(number))))
     == "a round's calls are numbered from 1, with no gap"
+}
+
+// A new release does this for every saved call as it starts, and has 30 s for it here.
+test "checking a very wide call of a closed round doesn't stall a start" {
+  parts = List.filled_by(300_000, i => Part { ..oslo, id: "part {i}" })
+  closing = Closing { signature: signed("Lee"), conclusion: "", parts }
+  var sample = State {}
+  sample.rounds.insert(1, Round { ..open_round(1), closing })
+  expect sample.has_parts_in_round(1, Call {
+    ..bad_call(1),
+    parts: PartIds(parts.map(it => it.id)),
+  })
 }
