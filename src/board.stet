@@ -115,6 +115,7 @@ fn show_round(
   claim every i, shown in result.calls { shown.may_retract == may_retract[i] }
 
   diagnosed = diagnosis.diagnose(parts, calls)
+  places = places_of(diagnosed.findings)
   var shown_calls = List<BoardCall>()
   for i, call in calls {
     invariant shown_calls.size == i
@@ -122,7 +123,8 @@ fn show_round(
       shows_call(parts, calls, calls[j], shown) and shown.may_retract == may_retract[j]
     }
 
-    shown = show_call(call, diagnosed.readings[i], diagnosed.findings, may_retract[i])
+    used_parts = parts_used(call, diagnosed.findings, places)
+    shown = show_call(call, diagnosed.readings[i], used_parts, may_retract[i])
     prove every used in shown.parts { call.parts.has(used.id) and shows_part(parts, calls, used) }
     prove every k, part in parts {
       diagnosed.findings[k].part == part
@@ -190,12 +192,42 @@ fn show_suggestion(next: NextCall) -> Suggestion {
   }
 }
 
-fn show_call(call: Call, reading: Reading, findings: [Finding], may_retract: Bool) -> BoardCall {
-  used = findings.filter(finding => call.parts.has(finding.part.id))
+// Where each part is among the findings, by its id.
+fn places_of(findings: [Finding]) -> Map<Text, Int> {
+  claim are_places_of(findings, result)
+
+  var places = Map<Text, Int>()
+  for i, finding in findings { places[finding.part.id] = i }
+  places
+}
+
+// The call's parts, in the board's order.
+fn parts_used(call: Call, findings: [Finding], places: Map<Text, Int>) -> List<UsedPart> {
+  proved require are_places_of(findings, places)
+
+  claim every used in result {
+    call.parts.has(used.id) and any finding in findings { used == show_used_part(finding) }
+  }
+
+  claim every finding in findings {
+    if call.parts.has(finding.part.id) {
+      any used in result { used.id == finding.part.id }
+    }
+  }
+
+  call.parts.filter_map(id => places.get(id)).sorted().map(at => show_used_part(findings[at]))
+}
+
+fn show_call(
+  call: Call,
+  reading: Reading,
+  take used: List<UsedPart>,
+  may_retract: Bool,
+) -> BoardCall {
   BoardCall {
     number: call.number,
     outcome: call.outcome,
-    parts: used.map(show_used_part),
+    parts: used,
     reading,
     note: call.note,
     by: call.signature.name,

@@ -172,6 +172,11 @@ pub proof fn closed_board_is_fixed(
 
 // ## Lemmas
 
+spec fn are_places_of(findings: [Finding], places: Map<Text, Int>) -> Bool {
+  (every finding in findings { places.has(finding.part.id) })
+    and every id, at in places { 0 <= at < findings.size and findings[at].part.id == id }
+}
+
 proof fn uncleared_part_is_ranked(parts: [Part], calls: [Call], board: Board, id: Str) {
   require has_right_parts(parts, calls, board.parts)
     and has_right_ranking(board.parts, board.ranking)

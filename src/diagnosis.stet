@@ -23,7 +23,9 @@ pub fn diagnose(parts: [Part], calls: [Call]) -> Diagnosis {
 
   cleared = cleared_parts(calls)
   readings = calls.map(call => read_call(call, cleared))
-  Diagnosis { readings, findings: parts.map(part => examine(part, calls, readings)) }
+  (good, bad) = (calls_by_part(:good, calls), calls_by_part(:bad, calls))
+  named = named_parts(readings)
+  Diagnosis { readings, findings: parts.map(part => examine(part, good, bad, named)) }
 }
 
 pub spec fn is_right_reading(calls: [Call], call: Call, reading: Reading) -> Bool {
@@ -73,24 +75,44 @@ fn read_call(call: Call, cleared: Set<Text>) -> Reading {
   if uncleared.all(id => id == first) { :names(first) } else { :narrows(uncleared) }
 }
 
-fn examine(part: Part, calls: [Call], readings: [Reading]) -> Finding {
-  good_calls = calls_through(part.id, :good, calls)
-  bad_calls = calls_through(part.id, :bad, calls)
-  is_named = readings.any(reading => reading is :names(id) and id == part.id)
-  standing = standing_from(not good_calls.is_empty(), not bad_calls.is_empty(), is_named)
+// By part id, the numbers of the calls that it was in.
+type Evidence = Map<Text, List<Int>>
+
+fn examine(part: Part, good: Evidence, bad: Evidence, named: Set<Text>) -> Finding {
+  (good_calls, bad_calls) = (calls_through(part.id, good), calls_through(part.id, bad))
+  standing = standing_from(not good_calls.is_empty(), not bad_calls.is_empty(), named.has(part.id))
   Finding { part, standing, good_calls, bad_calls }
 }
 
-fn calls_through(id: Str, outcome: Outcome, calls: [Call]) -> List<Int> {
-  claim if outcome is :bad { result.size == brief.bad_call_count(calls, id) }
-  claim result == match outcome {
-    :good => brief.good_calls_with(calls, id)
-    :bad => brief.bad_calls_with(calls, id)
+fn calls_through(id: Str, evidence: Evidence) -> List<Int> { evidence.get(id) else [] }
+
+// This goes through the calls once, and not once for each part, since anyone can add many of both.
+fn calls_by_part(outcome: Outcome, calls: [Call]) -> Evidence {
+  claim every id: Text {
+    calls_through(id, result) == match outcome {
+      :good => brief.good_calls_with(calls, id)
+      :bad => brief.bad_calls_with(calls, id)
+    }
   }
 
-  calls
-    .filter(call => not call.is_retracted and call.outcome == outcome and call.parts.has(id))
-    .map(call => call.number)
+  var evidence = Evidence()
+  for call in calls {
+    if call.is_retracted or call.outcome != outcome { continue }
+    for id in Set.of(call.parts) { evidence.get_or_insert(id, []).push(call.number) }
+  }
+
+  evidence
+}
+
+fn named_parts(readings: [Reading]) -> Set<Text> {
+  claim every id: Text { result.has(id) == readings.has(:names(id)) }
+
+  var named = Set<Text>()
+  for reading in readings {
+    if reading is :names(id) { named.add(id) }
+  }
+
+  named
 }
 
 table standing_from(in_good_call: Bool, in_bad_call: Bool, is_named: Bool) -> Standing {

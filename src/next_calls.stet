@@ -20,10 +20,11 @@ pub fn suggest(diagnosed: Diagnosis, limit: Size) -> List<NextCall> {
 
   suspects = diagnosed.ranking().filter(finding => finding.standing is :suspect)
   untried = diagnosed.findings.filter(finding => finding.standing is :untried)
+  blocked = blocked_kinds(diagnosed.findings)
   var suggested = List<NextCall>()
   for finding in suspects + untried {
     if suggested.size == limit { break }
-    if call_to_test(finding, diagnosed.findings) is some(next) { suggested.push(next) }
+    if call_to_test(finding, diagnosed.findings, blocked) is some(next) { suggested.push(next) }
   }
 
   prove if suggested.size != limit { suggested.map(next => next.tested) == testable }
@@ -83,32 +84,55 @@ spec fn settles_one_part(next: NextCall) -> Bool {
     and every other in next.companions { other.standing is :cleared and not other.part.is_retired }
 }
 
+// The usual kinds that are in use, and of which nothing has been cleared yet.
+fn blocked_kinds(findings: [Finding]) -> List<Kind> {
+  claim every kind: Kind { result.has(kind) == is_blocked(findings, kind) }
+
+  Kind.all.filter(kind => {
+    in_service = findings.filter(it => it.part.kind == kind and not it.part.is_retired)
+    kind.is_usual
+      and not in_service.is_empty()
+      and in_service.all(it => it.standing is not :cleared)
+  })
+}
+
+spec fn is_blocked(findings: [Finding], kind: Kind) -> Bool {
+  kind.is_usual
+    and (any it in findings { it.part.kind == kind and not it.part.is_retired })
+    and not any it in findings {
+      it.part.kind == kind and not it.part.is_retired and it.standing is :cleared
+    }
+}
+
 // There's no such call until a part has been cleared of each other kind that a call needs.
-fn call_to_test(tested: Finding, findings: [Finding]) -> NextCall? {
+fn call_to_test(tested: Finding, findings: [Finding], blocked: [Kind]) -> NextCall? {
+  proved require every kind: Kind { blocked.has(kind) == is_blocked(findings, kind) }
+
   claim (result is not none) == can_be_tested(findings, tested)
   claim if result is some(next) { next.tested == tested and has_companions(findings, next) }
   claim if result is some(next) {
     every other in next.companions { other.standing is :cleared and not other.part.is_retired }
   }
 
-  if tested.part.is_retired { return none }
+  if tested.part.is_retired or blocked.any(kind => kind != tested.part.kind) { return none }
 
+  its_bad_calls = Set.of(tested.bad_calls)
   var companions = List<Finding>()
   for kind in Kind.all {
     if not kind.is_usual or kind == tested.part.kind { continue }
-    in_service = findings.filter(it => it.part.kind == kind and not it.part.is_retired)
-    if in_service.is_empty() { continue }
-    cleared = in_service.filter(it => it.standing is :cleared)
-    companions.push(try cleared.max_by(it => fitness(it, tested)))
+    cleared = findings.filter(it => {
+      it.part.kind == kind and not it.part.is_retired and it.standing is :cleared
+    })
+
+    if cleared.max_by(it => fitness(it, its_bad_calls)) is some(best) { companions.push(best) }
   }
 
   NextCall { tested, companions }
 }
 
 // It's best to repeat a bad call as closely as possible, and otherwise to use a well-tried part.
-fn fitness(companion: Finding, tested: Finding) -> (Int, Int) {
-  shared = companion.bad_calls.count(number => tested.bad_calls.has(number))
-  (shared, companion.good_calls.size)
+fn fitness(companion: Finding, bad_calls: Set<Int>) -> (Int, Int) {
+  (companion.bad_calls.count(number => bad_calls.has(number)), companion.good_calls.size)
 }
 
 // What the page promises. If the next call to be placed has just the parts that were suggested,

@@ -213,11 +213,16 @@ pub State is saved_state.Stored {
 
     checks.guard_rule("a round's calls are numbered from 1, with no gap", calls_count_up)
 
-    parts_are_known = calls.all_changes(before.calls, ((round, _), _, row) => {
-      saved = row else return false
-      saved.read(private_rows.read_as(saved.owner)) is some(call)
-        and after.has_parts_in_round(round, call)
-    })
+    // A start checks every call, so it looks at each round's parts only once.
+    parts_are_known = if before.rounds.size() == 0 {
+      after.has_parts_of_every_call()
+    } else {
+      calls.all_changes(before.calls, ((round, _), _, row) => {
+        saved = row else return false
+        saved.read(private_rows.read_as(saved.owner)) is some(call)
+          and after.has_parts_in_round(round, call)
+      })
+    }
 
     checks.guard_rule("a call's round has each of its parts", parts_are_known)
 
@@ -235,6 +240,40 @@ fn State.has_parts_in_round(self, number: Int, call: Call) -> Bool {
   round = @rounds.get(number) else return false
   closing = round.closing else return call.parts.all(id => @parts.has(id))
   call.parts.all(id => closing.parts.any(part => part.id == id))
+}
+
+fn State.has_parts_of_every_call(self) -> Bool {
+  claim result == @has_parts_of_calls()
+
+  var known_for: Int? = none, known = Set<Text>()
+  rows = @calls.all().to_list()
+  for i, ((round_number, _), saved) in rows {
+    invariant if known_for is some(last) {
+      @rounds.row(last) is some(round)
+        and every id: Text { known.has(id) == @round_has_part(round, id) }
+    }
+
+    invariant every (key, row) in rows[..i] {
+      @rounds.row(key.0) is some(round) and @has_parts_of(round, call_in(row))
+    }
+
+    if known_for != round_number {
+      round = @rounds.get(round_number) else return false
+      (known_for, known) = (round_number, @part_ids(round))
+    }
+
+    call = saved.read(private_rows.read_as(saved.owner)) else return false
+    if not call.parts.all(id => known.has(id)) { return false }
+  }
+
+  true
+}
+
+fn State.part_ids(self, round: Round) -> Set<Text> {
+  claim every id: Text { result.has(id) == @round_has_part(round, id) }
+
+  closing = round.closing else return Set.of(@parts.all().keys())
+  Set.of(closing.parts.map(part => part.id))
 }
 
 fn State.is_round_open(self, number: Int) -> Bool {

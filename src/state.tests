@@ -241,14 +241,21 @@ test "a round's calls are numbered from 1, with no gap" {
     == "a round's calls are numbered from 1, with no gap"
 }
 
-// A new release does this for every saved call as it starts, and has 30 s for it here.
-test "checking a very wide call of a closed round doesn't stall a start" {
+// A new release does this as it starts. The test fails if that takes over 30 s.
+test "a start checks the parts of a very large round's calls, and doesn't stall" {
   parts = List.filled_by(300_000, i => Part { ..oslo, id: "part {i}" })
   closing = Closing { signature: signed("Lee"), conclusion: "", parts }
   var sample = State {}
   sample.rounds.insert(1, Round { ..open_round(1), closing })
-  expect sample.has_parts_in_round(1, Call {
-    ..bad_call(1),
-    parts: PartIds(parts.map(it => it.id)),
-  })
+  for number in 1..=10_000 {
+    used = if number == 1 { parts.map(it => it.id) } else { ["part {number}"] }
+    sample.calls.insert((1, number), Private("ann", Call {
+      ..bad_call(number),
+      parts: PartIds(used),
+    }))
+  }
+
+  expect sample.has_parts_of_every_call()
+  sample.calls.insert((1, 10_001), Private("ann", bad_call(10_001)))
+  expect not sample.has_parts_of_every_call()
 }

@@ -40,11 +40,13 @@ pub spec fn State.has_parts_of_calls(self) -> Bool {
 }
 
 spec fn State.has_parts_of(self, round: Round, call: Call) -> Bool {
+  every id in call.parts { @round_has_part(round, id) }
+}
+
+spec fn State.round_has_part(self, round: Round, id: Text) -> Bool {
   match round.closing {
-    none => every id in call.parts { @parts.row(id) is not none }
-    some(closing) => every id in call.parts {
-      any part in closing.parts { part.id == id }
-    }
+    none => @parts.row(id) is not none
+    some(closing) => any part in closing.parts { part.id == id }
   }
 }
 
