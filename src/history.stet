@@ -32,6 +32,14 @@ export query rounds(user: User, db: State, query: Query) -> ServerPage<RoundSumm
     every summary in result.rows { is_summary(db, summary) }
   }
 
+  // With no search, every round is counted, and a page has a run of them with none skipped.
+  claim if db.is_valid() and succeeds and query.search_words().is_empty() {
+    result.total == db.rounds.size()
+      and result.rows.is_empty() == (result.total == 0)
+      and (query.page != 1 or result.total == 0 or result.rows[0].number == result.total)
+      and every i in 1..result.rows.size { result.rows[i].number == result.rows[i - 1].number - 1 }
+  }
+
   var numbers = access.round_numbers(db, user).reversed()
   words = query.search_words()
   if not words.is_empty() {

@@ -25,6 +25,16 @@ export mutation add(
   name: PartName,
   kind: Kind,
 ) -> ListedPart {
+  // It adds one part, which is in use and of that kind.
+  claim if succeeds {
+    (old db).parts.row(result.id) is none
+      and db.parts.differs_only_at((old db).parts, result.id)
+      and db.parts.row(result.id) is some(saved)
+      and result.details == Details { name: saved.name, kind, is_retired: false }
+      and saved.kind == kind
+      and not saved.is_retired
+  }
+
   id = tx.new_id()
   part = Part { id, name: free_name(db, id, name), kind }
   db.parts.insert(id, part)
@@ -33,6 +43,13 @@ export mutation add(
 
 // An open round shows the change at once. Closed rounds keep the part as it was.
 export mutation update(lead: Staff, edit db: State, id: Text, change: Edit<Details>) -> Details {
+  // It changes no other part, and returns this one as it was saved.
+  claim if succeeds {
+    db.parts.differs_only_at((old db).parts, id)
+      and db.parts.row(id) is some(now)
+      and result == Details { name: now.name, kind: now.kind, is_retired: now.is_retired }
+  }
+
   saved = access.part(db, User.of_staff(lead), id)
   Details { name, kind, is_retired } = change.over(Details(saved))
 

@@ -72,6 +72,7 @@ fn next_number(db: State, round: Int) -> Int {
 
 fn without_repeats(ids: PartIds) -> PartIds {
   claim every id: Text { result.has(id) == ids.has(id) }
+  claim every i, id in result { not result[..i].has(id) }
 
   var distinct = List<Text>()
   for id in Set.of(ids) { distinct.push(id) }

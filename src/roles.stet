@@ -11,6 +11,10 @@ pub table Role.rank(self) -> Int {
   :admin    => 5
 }
 
+// The rules about leads compare with a lead's rank, so they'd all hold if it were an engineer's.
+// Someone who has been given no role has rank 0.
+claim Role.engineer.rank() == 0 and 0 < Role.lead.rank() < Role.admin.rank()
+
 pub fn with_rank(rank: Int) -> Role {
   Role.all.filter(role => role.rank() <= rank).max_by(role => role.rank()) else :engineer
 }
