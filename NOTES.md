@@ -5,6 +5,11 @@
 - **Who may join?** The brief doesn't say. One false good call would clear a broken part, so nobody joins without an invitation.
 - **May two people have the same name?** They can't, since the board shows only names, so a second Ann has to be invited as "Ann B". A name stays taken after its owner leaves, and nobody can change it once they've joined. The alternative is to allow it, and show everyone's email address beside their calls.
 - **Should a round close by itself?** It stays open until a lead closes it. Since yesterday's good calls would go on clearing parts, the board warns of a round that has been open for 12 hours.
+- **Should an invitation end when its sender is disabled?** It doesn't, so an admin who is removed could come back within the week by one that they had sent to themselves. When you disable someone, look under People for those marked "invited". The alternative is to withdraw their invitations for them, including the honest ones.
+- **May a lead rename a part that the open round's calls have used?** They may, so that a typo can be mended. But by swapping two names they can change what an engineer's call seems to say, and nothing records it. Nor does a change to the parts stop another lead's Close. The alternative is to fix a part's name from its first call until the round closes.
+- **Should there be a limit on parts and calls?** There's none, and neither can be erased. The server keeps up, but one account could make a round too large for a browser to show: 100 calls through 5,000 parts each make a board of 50 MB. A limit would stop that, but might refuse a real call.
+- **Should a closed round outlast a change to the reasoning?** Its calls and parts never change, but its result is worked out from them each time. So if you answer the first question differently, closed rounds would read differently too, unless their results are saved first.
+- **Should letters that only look alike count as the same?** They don't, so "Oslo" or "Ann" with a Cyrillic first letter is a new name. That takes intent. The alternative is to refuse a name that mixes alphabets.
 
 ## Rules that must always hold
 Who may do what. Each role may also do all that the ones above it may.

@@ -28,10 +28,11 @@ About the reasoning behind it:
 
 About the history that the server sends:
 - Each round that's listed has its own title, conclusion, causes and counts.
+- With no search, every round is counted, the first page begins with the newest, and no page skips one.
 - The recent standings are those of the last ten rounds.
 
 About every change that the server can save, by the rules in src/state.stet, which no change may skip:
-- Only a lead or an admin opens or closes a round, and only the last round can be open.
+- Only a lead or an admin opens or closes a round, and only the last round can be open. An engineer's rank is below theirs.
 - A close copies the list of parts exactly, and leaves the round's number, title and opening alone. After that, the round and its calls never change.
 - A call, an opening and a close are signed with the time, and the saved name of whoever made them. Only a lead or an admin can set someone else's name.
 - A call belongs to whoever recorded it, and only they can retract it. It's never edited or erased, and a retraction isn't undone.
@@ -40,6 +41,7 @@ About every change that the server can save, by the rules in src/state.stet, whi
 
 About what's accepted:
 - A call is accepted exactly when its round is open and its parts are in use, and is saved as it was entered. A retraction is accepted exactly when the round is open and the call is the engineer's own.
+- Adding or editing a part changes no other. A new part is in use, and of the kind that was chosen.
 - A lead can open a round exactly when the last has closed. They can close it exactly when it has as many calls, and as many retractions, as they saw.
 
 About the page, given the board that it's sent:
@@ -49,22 +51,23 @@ About the page, given the board that it's sent:
 The compiler also checks that, outside the store's rules, looking inside a saved call takes a signed-in user.
 
 ## What's checked as it runs
-- The store refuses two parts with the same name, whatever their case. Tidying a name's spaces first is only tested.
+- The store refuses a new name for a part or a person if another already has it, apart from case, spacing and invisible characters. How names are compared is only tested. Letters of different alphabets that look alike aren't caught.
 - A call with no parts is refused as it's read, and so is text that's too long.
 - A new release checks the rows that earlier ones saved, and doesn't start if their numbers or parts disagree. It's proved that rows which pass are all that the claims above need. It doesn't check old signatures, or that an old close copied the parts that no call used.
 
 ## What's only tested
 `stet test --scripts` runs the tests, which open the page for several people at once. One plays generated mornings on the server and on a plain model, and compares every round's board.
-- That the page shows what it's sent: the verdict's words, figures, rank numbers, grid, history, forecast and copied summary. That the form sends the parts that were picked.
-- Which rounds a page of the history or a search lists, the order of parts, and the warning after 12 hours.
+- That the page shows what it's sent: the verdict's words, figures, rank numbers, grid, history, forecast and copied summary. That the form picks the part that was typed, sends the parts that were picked, and asks before they're left behind.
+- Which rounds a search finds and where a later page of the history begins, the order of parts, and the warning after 12 hours.
 - Which cleared part of a kind goes with a suggestion, and that the board passes the suggestions on whole and in order.
-- Adding, editing, retiring and restoring a part, and that a refusal says why.
+- That a part gets the name that was typed and the edit that was made, and that a refusal says why.
 - Signing in, inviting, withdrawing an invitation, roles and disabling.
 - That visitors and people who have left see nothing, and that no reply to an engineer depends on someone else's email address.
 - Races, lost replies, crashes and restarts.
+- That the server's work follows the size of a round, up to 40,000 parts or 100,000 calls. The page isn't tested at such sizes.
 
 ## The code
-In src/, records.stet has what's saved, state.stet its rules, validity.stet how the rows agree, and access.stet who may see them. diagnosis.stet does the reasoning, and brief.stet defines the terms that it's proved against. board_claims.stet and history_claims.stet say what has to be sent. The page starts in site/src/app.stet.
+In src/, records.stet has what's saved, state.stet its rules, validity.stet how the rows agree, access.stet who may see them, and naming.stet when two names are the same. diagnosis.stet does the reasoning, and brief.stet defines the terms that it's proved against. board_claims.stet and history_claims.stet say what has to be sent. The page starts in site/src/app.stet.
 
 The page uses Stet's data table, MultiSelect, dialogs, tabs, toasts, tooltips, icons and avatars. The ranking is a plain list and not a data table, since its order is the answer and mustn't be re-sorted. It leaves out relative times, since a round is read again days later, and shortcuts, since there's only one form to reach.
 
