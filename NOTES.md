@@ -9,7 +9,7 @@
 - **May a lead rename a part that the open round's calls have used?** They may, so that a typo can be mended. But by swapping two names they can change what an engineer's call seems to say, and nothing records it. Nor does a change to the parts stop another lead's Close. The alternative is to fix a part's name from its first call until the round closes.
 - **Should there be a limit on parts and calls?** There's none, and neither can be erased. The server keeps up, but one account could make a round too large for a browser to show: 100 calls through 5,000 parts each make a board of 50 MB. A limit would stop that, but might refuse a real call.
 - **Should a closed round outlast a change to the reasoning?** Its calls and parts never change, but its result is worked out from them each time. So if you answer the first question differently, closed rounds would read differently too, unless their results are saved first.
-- **Should letters that only look alike count as the same?** They don't, so "Oslo" or "Ann" with a Cyrillic first letter is a new name. That takes intent. The alternative is to refuse a name that mixes alphabets.
+- **Should letters that only look alike count as the same?** They don't, so "Oslo" or "Ann" with a Cyrillic first letter is a new name. The alternative is to refuse a name that mixes alphabets.
 
 ## Rules that must always hold
 Who may do what. Each role may also do all that the ones above it may.

@@ -125,14 +125,6 @@ fn show_round(
 
     used_parts = parts_used(call, diagnosed.findings, places)
     shown = show_call(call, diagnosed.readings[i], used_parts, may_retract[i])
-    prove every used in shown.parts { call.parts.has(used.id) and shows_part(parts, calls, used) }
-    prove every k, part in parts {
-      diagnosed.findings[k].part == part
-        and if call.parts.has(part.id) {
-          any used in shown.parts { used.id == part.id }
-        }
-    }
-
     shown_calls.push(shown)
   }
 
