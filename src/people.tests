@@ -23,7 +23,7 @@ pub fn send_invitation(staff: TestClient, name: Str, role: Role = :engineer) -> 
   mailed_code(name, since)
 }
 
-fn accept(code: Str) {
+pub fn accept(code: Str) {
   anonymous().send(Server.reset.set_password(code, "a-password"))
 }
 
@@ -91,7 +91,7 @@ test "someone who is demoted or disabled loses their rights at once, and their c
 
 // ## Invitations
 
-fn names_on_list(staff: TestClient) -> List<Text> {
+pub fn names_on_list(staff: TestClient) -> List<Text> {
   staff.send(Server.people.list()).map(it => it.name).sorted()
 }
 
