@@ -5,7 +5,6 @@
 - **Who may join?** The brief doesn't say. One false good call would clear a broken part, so nobody joins without an invitation.
 - **May two people have the same name?** They can't, since the board shows only names, so a second Ann has to be invited as "Ann B". A name stays taken after its owner leaves, and nobody can change it once they've joined. The alternative is to allow it, and show everyone's email address beside their calls.
 - **Should a round close by itself?** It stays open until a lead closes it. Since yesterday's good calls would go on clearing parts, the board warns of a round that has been open for 12 hours.
-- **Should an invitation end when its sender is disabled?** It doesn't, so an admin who is removed could come back within the week by one that they had sent to themselves. When you disable someone, look under People for those marked "invited". The alternative is to withdraw their invitations for them, including the honest ones.
 - **May a lead rename a part that the open round's calls have used?** They may, so that a typo can be mended. But by swapping two names they can change what an engineer's call seems to say, and nothing records it. Nor does a change to the parts stop another lead's Close. The alternative is to fix a part's name from its first call until the round closes.
 - **Should there be a limit on parts and calls?** There's none, and neither can be erased. The server keeps up, but one account could make a round too large for a browser to show: 100 calls through 5,000 parts each make a board of 50 MB. A limit would stop that, but might refuse a real call.
 - **Should a closed round outlast a change to the reasoning?** Its calls and parts never change, but its result is worked out from them each time. So if you answer the first question differently, closed rounds would read differently too, unless their results are saved first.
@@ -39,6 +38,10 @@ The record:
 12. A call has at least one part, and each is on the list of parts.
 13. Only a lead changes a part once it's on the list, and no part is ever erased.
 
+The team:
+
+14. Nobody joins by an invitation whose sender has been disabled, or moved to any lower role, since they sent it. Their waiting invitations are withdrawn in the same step, and enabling or promoting them brings none back.
+
 ## Other rules
 - Each round starts with nothing cleared. Rounds are numbered from 1, and so are the calls in each.
 - A call goes to the round that was on the engineer's screen. If that has closed meanwhile, the call is refused, and never put in the next round.
@@ -53,5 +56,6 @@ The record:
 - Any engineer can add a part, since leaving one out of a call could get another blamed.
 - No two parts have the same name, whatever their kind, case, spacing or invisible characters. If an earlier release saved two such parts, both stay, and a lead can rename or retire either.
 - People's names are compared in the same way, and two that an earlier release saved alike both stay. The settings' admins are called Admin, Admin 2 and so on.
-- An invitation can be withdrawn until it's accepted, which ends its link. Only an admin can withdraw a lead's or an admin's.
+- An invitation can be withdrawn until it's accepted, which ends its link and frees its name and address. Only an admin can withdraw a lead's or an admin's.
+- An invitation's sender is whoever last invited that address. It stays the same if the invitee asks for a new link under "Forgot your password?".
 - A retired part can't be used in a new call, and isn't listed as untried. Calls that used it still count.

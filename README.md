@@ -9,6 +9,8 @@ It needs Stet, and Node 22.15 or later.
 
 Sign in at http://127.0.0.1:8081, list your parts, and open a round. Invite the team under People. `stet run` prints each invitation instead of mailing it. The server also starts with no settings, but nobody can sign in until it has an admin. Admins give out roles, and can demote or disable each other.
 
+Demoting or disabling someone withdraws the invitations that they sent and that are still waiting. One that an earlier release saved has no known sender, so it stays: delete it under People, or send it again to make it yours.
+
 ## What's proved
 `stet prove` shows these for every input. They're about code that runs to its end, so they don't rule out a panic. They take the word of Stet's libraries for the store, and for who is signed in.
 

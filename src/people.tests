@@ -159,6 +159,16 @@ test "when a withdrawal races the invitation's link, just one of them wins" with
   })
 }
 
+test "an invitation whose sender isn't known is nobody's to end" {
+  var db = State {}
+  for (id, name) in [("bo", "Bo"), ("old", "Old"), ("new", "New")] {
+    db.names.insert(id, UserName(name))
+  }
+
+  db.senders.insert("new", "bo")
+  expect invitees_of(db, "bo") == ["new"]
+}
+
 // ## Names
 
 test "a lead can't invite a second Ann, and record calls in her name" with scenarios, test_tabs {

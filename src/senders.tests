@@ -1,8 +1,12 @@
 // What becomes of someone's invitations when they're disabled or given another role.
-import server/scenarios
-import ./account { signed_in }
+import sim
+import tasks
+import server/scenarios { Reply, TestClient, anonymous, checkpoint, kill, start, wait }
+import ./account { mailed_code, signed_in }
 import ./main { play }
 import ./people { accept, invited, names_on_list, send_invitation }
+import ./reset
+import ./roles { Role }
 
 with scenarios
 
@@ -18,5 +22,114 @@ test "an admin who is removed can't come back by their own invitation" {
 
     expect accept(code) fails e and e.kind is :invalid
     expect names_on_list(admin) == ["Admin", "bo"]
+  })
+}
+
+test "a demotion ends invitations for good, and frees their names and addresses" {
+  play(() => {
+    (admin, (bo, bo_id)) = (signed_in("admin"), invited("bo", :admin))
+    codes = [send_invitation(bo, "xi", :admin), send_invitation(bo, "yu")]
+    for role in [Role.lead, :admin] {
+      _ = admin.send(Server.people.set_role(bo_id, role))
+      expect names_on_list(admin) == ["Admin", "bo"]
+      for code in codes { expect accept(code) fails e and e.kind is :invalid }
+    }
+
+    accept(send_invitation(admin, "xi"))
+    expect signed_in("xi").send(Server.account.me()).role is :engineer
+  })
+}
+
+test "a promotion ends no invitation, and its sender is remembered through a restart" {
+  play(() => {
+    (admin, (lee, lee_id)) = (signed_in("admin"), invited("lee", :lead))
+    code = send_invitation(lee, "xi")
+    _ = admin.send(Server.people.set_role(lee_id, :admin))
+    expect names_on_list(admin) == ["Admin", "lee", "xi"]
+    kill()
+    start([])
+
+    // The second is the role that Lee sent it from.
+    if each(true, false) {
+      _ = admin.send(Server.people.set_disabled(lee_id, true))
+    } else {
+      _ = admin.send(Server.people.set_role(lee_id, :lead))
+    }
+
+    expect accept(code) fails e and e.kind is :invalid
+  })
+}
+
+test "an invitee who asks for a new link doesn't shake off its sender" {
+  play(() => {
+    (admin, (bo, bo_id)) = (signed_in("admin"), invited("bo", :admin))
+    _ = send_invitation(bo, "xi", :admin)
+    wait(11m)
+    since = checkpoint()
+    anonymous().send(Server.reset.send_link("xi@example.com"))
+    code = mailed_code("xi", since)
+    _ = admin.send(Server.people.set_disabled(bo_id, true))
+    expect accept(code) fails e and e.kind is :invalid
+  })
+}
+
+// ## Races and crashes
+
+fn remove(admin: TestClient, id: Text, is_by_disabling: Bool) -> Reply {
+  if is_by_disabling { return admin.post_call(Server.people.set_disabled(id, true)) }
+  admin.post_call(Server.people.set_role(id, :engineer))
+}
+
+test "an invitation that races its sender's removal never outlasts it" {
+  play(() => {
+    (admin, (bo, bo_id)) = (signed_in("admin"), invited("bo", :admin))
+    (is_by_disabling, since) = (each(true, false), checkpoint())
+    simulate(only: [], () => {
+      statuses = tasks.map_index(2, i => match i {
+        0 => remove(admin, bo_id, is_by_disabling).status()
+        else => bo.post_call(Server.people.invite("xi", "xi@example.com", :admin)).status()
+      })
+
+      expect statuses[0] == 200 and names_on_list(admin) == ["Admin", "bo"]
+      wait(30s)
+      if not since.outgoing_calls("MAIL xi@example.com").is_empty() {
+        expect accept(mailed_code("xi", since)) fails e and e.kind is :invalid
+      }
+    })
+  })
+}
+
+test "when a link races its sender's removal, the invitee either joins first or is refused" {
+  play(() => {
+    (admin, (bo, bo_id)) = (signed_in("admin"), invited("bo", :admin))
+    (is_by_disabling, code) = (each(true, false), send_invitation(bo, "xi"))
+    simulate(only: [], () => {
+      statuses = tasks.map_index(2, i => match i {
+        0 => {
+          _ = tasks.sleep(Duration.from_ms(Sim.below(20)))  // or it would always come first
+          remove(admin, bo_id, is_by_disabling).status()
+        }
+        else => anonymous().post_call(Server.reset.set_password(code, "a-password")).status()
+      })
+
+      if names_on_list(admin) == ["Admin", "bo"] {
+        expect statuses == [200, 400]
+      } else {
+        expect statuses == [200, 200]
+        expect signed_in("xi").send(Server.account.me()).name == "xi"
+      }
+    })
+  })
+}
+
+test "a removal and its withdrawals are saved together, even if the server or its disk fails" {
+  play(() => {
+    (admin, (bo, bo_id)) = (signed_in("admin"), invited("bo", :admin))
+    for guest in ["xi", "yu"] { _ = send_invitation(bo, guest) }
+    is_by_disabling = each(true, false)
+    _ = simulate(() => remove(admin, bo_id, is_by_disabling))
+    everyone = admin.send(Server.people.list())
+    is_removed = everyone.any(it => it.id == bo_id and (it.is_disabled or it.role is :engineer))
+    expect everyone.count(it => it.is_invited) == if is_removed { 0 } else { 2 }
   })
 }

@@ -17,6 +17,11 @@ pub type UserName = Text
 pub type State {
   // By user id. Show these to others, and not email addresses.
   pub names: store.Table<Text, UserName> = store.Table(),
+
+  // By the id of someone whose invitation is waiting, the id of whoever sent its latest link. One
+  // that an earlier release saved has no row.
+  pub senders: store.Table<Text, Text> = store.Table(),
+
   pub parts: store.Table<Text, Part, store.InMemory, PartIndexes> = store.Table(),  // by id
   pub rounds: store.Table<Int, Round> = store.Table(),  // by number, from 1
 
@@ -54,12 +59,19 @@ pub State is saved_state.Stored {
   // This runs after every change, whichever mutation, job or sign-up made it. If a rule is broken,
   // nothing is saved. state.tests breaks each one on purpose.
   fn rules(before: State, after: State, edit tx: saved_state.Tx) {
-    State { names, parts, rounds, calls } = after
+    State { names, senders, parts, rounds, calls } = after
     is_lead = tx.role >= Role.lead.rank()
 
     only_own_name = names.all_changes(before.names, (member_id, _, _) => member_id == tx.user_id)
     kept_names = tx.keeps_rule("only a lead can set someone else's name", only_own_name or is_lead)
     proved require kept_names
+
+    sent_as_self = senders.all_changes(before.senders, (_, _, sender) => {
+      sender is none or (is_lead and sender == tx.user_id)
+    })
+
+    kept_senders = tx.keeps_rule("a lead invites people in their own name", sent_as_self)
+    proved require kept_senders
 
     // The board shows a signature, and never an owner.
     own_signature = Signature { name: before.names.get(tx.user_id) else "", at: tx.now }

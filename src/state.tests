@@ -62,6 +62,13 @@ test "only a lead can set someone else's name" {
     == "only a lead can set someone else's name"
 }
 
+test "a lead invites people in their own name" {
+  rule = "a lead invites people in their own name"
+  expect refusal("lee", db => db.senders.put("cy", "lee")) is none
+  expect refusal("lee", db => db.senders.put("cy", "ann")) == rule
+  expect refusal("ann", db => db.senders.put("cy", "ann")) == rule
+}
+
 test "a person's new name can be told from the others" {
   rule = "a person's new name can be told from the others"
   name: UserName = each("Ann", " ANN", "A\u{ad}nn", "\u{200e}")
