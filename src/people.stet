@@ -44,6 +44,7 @@ pub data Person {
   email: Text,
   role: Role,
   is_invited: Bool,
+  invited_by: Text?,  // a name, if the invitation is waiting and its sender is known
   is_disabled: Bool,
   may_change: Bool,
 }
@@ -55,10 +56,15 @@ export query list(staff: Staff) -> List<Person> {
     email: member.name,
     role: roles.with_rank(member.role),
     is_invited: member.invited,
+    invited_by: sender_name(database.state(), member.id),
     is_disabled: member.disabled,
     may_change: member.role < staff.role
       or (member.role == staff.role and staff.role >= Role.admin.rank() and member.id != staff.id),
   })
+}
+
+fn sender_name(db: State, invitee: Str) -> Text? {
+  db.senders.get(invitee).map(sender => account.name_of(db, sender))
 }
 
 // Adds a member, and mails them a link. Until they've used it, inviting them again sends a new one.

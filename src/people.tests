@@ -167,6 +167,7 @@ test "an invitation whose sender isn't known is nobody's to end" {
 
   db.senders.insert("new", "bo")
   expect invitees_of(db, "bo") == ["new"]
+  expect sender_name(db, "new") == "Bo" and sender_name(db, "old") is none
 }
 
 // ## Names

@@ -132,12 +132,17 @@ fn Model.take_step(edit self, action: Action) {
   }
 }
 
+fn Model.sender_of(self, person: ModelPerson) -> Text? {
+  if person.status is :waiting(sender) { @people[sender].name } else { none }
+}
+
 fn Model.check_list(self) {
   listed = @admin.send(Server.people.list()).filter(it => it.name != "Admin")
-  shown = listed.map(it => (copy it.name, it.role, it.is_disabled, it.is_invited))
+  shown =
+    listed.map(it => (copy it.name, it.role, it.is_disabled, it.is_invited, copy it.invited_by))
   expected = @people
     .filter(it => it.status is not :absent)
-    .map(it => (copy it.name, it.role, it.is_disabled, it.status is not :joined))
+    .map(it => (copy it.name, it.role, it.is_disabled, it.status is not :joined, @sender_of(it)))
   expect shown.sorted_by(it => it.0[..]) == expected
 }
 

@@ -1,6 +1,7 @@
 // What becomes of someone's invitations when they're disabled or given another role.
 import sim
 import tasks
+import test_tabs { css }
 import server/scenarios { Reply, TestClient, anonymous, checkpoint, kill, start, wait }
 import ./account { mailed_code, signed_in }
 import ./main { play }
@@ -70,6 +71,28 @@ test "an invitee who asks for a new link doesn't shake off its sender" {
     code = mailed_code("xi", since)
     _ = admin.send(Server.people.set_disabled(bo_id, true))
     expect accept(code) fails e and e.kind is :invalid
+  })
+}
+
+// ## The page
+
+test "an invitation is from whoever sent its latest link" with test_tabs {
+  play(() => {
+    (admin, (lee, _)) = (signed_in("admin"), invited("lee", :lead))
+    _ = send_invitation(lee, "xi")
+    tab = admin.open_tab("/people")
+    expect tab.texts(css(".person small")) == [
+      "admin@example.com, admin",
+      "lee@example.com, lead",
+      "xi@example.com, engineer, invited by lee",
+    ]
+
+    code = send_invitation(admin, "xi")
+    tab.reload()
+    expect tab.is_visible("xi@example.com, engineer, invited by Admin")
+    tab.click("Disable lee@example.com")
+    expect tab.count(css("dialog")) == 0 and tab.is_visible("lee@example.com, lead, disabled")
+    accept(code)
   })
 }
 
