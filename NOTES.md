@@ -58,4 +58,5 @@ The team:
 - People's names are compared in the same way, and two that an earlier release saved alike both stay. The settings' admins are called Admin, Admin 2 and so on.
 - An invitation can be withdrawn until it's accepted, which ends its link and frees its name and address. Only an admin can withdraw a lead's or an admin's.
 - An invitation's sender is whoever last invited that address. It stays the same if the invitee asks for a new link under "Forgot your password?".
+- Before it demotes or disables someone, the page names any invitations that will end, and asks. If they send more meanwhile, it asks once more, and names any later ones afterward, so that nobody can put off their own removal.
 - A retired part can't be used in a new call, and isn't listed as untried. Calls that used it still count.

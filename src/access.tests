@@ -81,7 +81,7 @@ fn join_and_run_a_round(admin: TestClient, mailbox: Str, part_id: Text) -> Reply
 // List what a lower role may use after `except`, so that a route that's added later is refused too.
 const only_for_admins = """
   /_calls/people/* except /_calls/people/list /_calls/people/invite /_calls/people/withdraw
-  /_calls/people/set_disabled
+  /_calls/people/set_disabled /_calls/people/would_end
   """
 
 const only_for_the_team = """
@@ -102,7 +102,7 @@ fn set_up_users(name: Str) -> Customer {
   (engineer, signed_out, admin) = (joined(name), joined("old-{name}"), signed_in("admin"))
   expect signed_out.post("/_calls/sign_out", "").status() == 204
   ((lead, _), (leaver, leaver_id)) = (invited("lead-{name}", :lead), invited("left-{name}", :lead))
-  admin.send(Server.people.set_disabled(leaver_id, true))
+  _ = admin.send(Server.people.set_disabled(leaver_id, true))
 
   // One invitation is withdrawn, and one is left waiting.
   for guest in ["gone-{name}", "new-{name}"] { _ = send_invitation(lead, guest) }

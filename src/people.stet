@@ -104,16 +104,47 @@ fn invitees_of(db: State, sender: Str) -> List<Text> {
   db.senders.all().keys().filter(id => db.senders.get(id) == sender)
 }
 
-// Otherwise someone could come back by an invitation to another address of theirs.
-fn end_invitations(staff: Staff, edit db: State, edit tx: Tx, sender: Str) {
-  for id in invitees_of(db, sender) { remove_invitee(staff, edit db, edit tx, id) }
+pub data Invitee { name: Text, email: Text }
+
+// A query reads `db` and then `accounts`, so it leaves out anyone who was withdrawn in between.
+fn describe(db: State, accounts: members.Members, ids: [Text]) -> List<Invitee> {
+  ids.filter_map(id => {
+    accounts.get(id).map(member => Invitee { name: account.name_of(db, id), email: member.name })
+  })
 }
 
-export mutation set_role(staff: Staff, edit db: State, edit tx: Tx, id: Text, role: Role) {
+// Otherwise someone could come back by an invitation to another address of theirs.
+fn end_invitations(staff: Staff, edit db: State, edit tx: Tx, sender: Str) -> List<Invitee> {
+  ids = invitees_of(db, sender)
+  ended = describe(db, tx.members, ids)
+  for id in ids { remove_invitee(staff, edit db, edit tx, id) }
+  ended
+}
+
+fn is_demotion(accounts: members.Members, id: Str, role: Role) -> Bool {
+  accounts.get(id) is some(member) and role.rank() < member.role
+}
+
+// The invitations that would end if someone were given `new_role`, or disabled if that's none.
+export query would_end(_: Staff, id: Text, new_role: Role?) -> List<Invitee> {
+  (db, accounts) = (database.state(), database.members())
+  if new_role is some(role) and not is_demotion(accounts, id, role) { return [] }
+  describe(db, accounts, invitees_of(db, id))
+}
+
+// This and `set_disabled` return the invitations that they ended. Neither is refused for ending one
+// that the admin hasn't seen, or its sender could put off their removal by sending more.
+export mutation set_role(
+  staff: Staff,
+  edit db: State,
+  edit tx: Tx,
+  id: Text,
+  role: Role,
+) -> List<Invitee> {
   roles.check_at_least(staff.role, :admin)
-  is_lower = tx.members.get(id) is some(member) and role.rank() < member.role
+  is_lower = is_demotion(tx.members, id, role)
   members.set_role(edit tx, id, role.rank(), members.as_staff(staff), database)
-  if is_lower { end_invitations(staff, edit db, edit tx, id) }
+  if is_lower { end_invitations(staff, edit db, edit tx, id) } else { [] }
 }
 
 // For someone who has left. They're signed out and can't sign in, and their calls stay.
@@ -123,11 +154,12 @@ export mutation set_disabled(
   edit tx: Tx,
   id: Text,
   is_disabled: Bool,
-) {
+) -> List<Invitee> {
   if is_disabled {
     members.disable(edit tx, id, members.as_staff(staff), database)
     end_invitations(staff, edit db, edit tx, id)
   } else {
     members.enable(edit tx, id, members.as_staff(staff), database)
+    []
   }
 }

@@ -66,7 +66,7 @@ test "a lead can't give a role, or change their equals or an admin" with scenari
 test "an admin can disable another, even the first, but not themselves" with scenarios {
   play(() => {
     ((ann, ann_id), first) = (invited("ann", :admin), signed_in("admin"))
-    ann.send(Server.people.set_disabled(id_of(ann, "admin"), true))
+    _ = ann.send(Server.people.set_disabled(id_of(ann, "admin"), true))
     expect first.send(Server.people.list()) fails e and e.kind is :signed_out
     expect ann.send(Server.people.set_disabled(ann_id, true)) fails e and e.kind is :forbidden
   })
@@ -78,13 +78,13 @@ test "someone who is demoted or disabled loses their rights at once, and their c
     (Team { lee, ann, bo }, admin) = (team_in_round(), signed_in("admin"))
     place(ann, :good, "Oslo")
     before = latest_board(bo)
-    lee.send(Server.people.set_disabled(id_of(lee, "ann"), true))
+    _ = lee.send(Server.people.set_disabled(id_of(lee, "ann"), true))
     expect latest_board(ann) fails e and e.kind is :signed_out
-    admin.send(Server.people.set_role(id_of(admin, "lee"), :engineer))
+    _ = admin.send(Server.people.set_role(id_of(admin, "lee"), :engineer))
     expect close_latest(lee) fails e and e.kind is :forbidden
     expect latest_board(bo) == before
 
-    admin.send(Server.people.set_disabled(id_of(admin, "ann"), false))
+    _ = admin.send(Server.people.set_disabled(id_of(admin, "ann"), false))
     expect latest_board(signed_in("ann")).calls[0].may_retract
   })
 }
@@ -191,7 +191,7 @@ test "a lead can't invite a second Ann, and record calls in her name" with scena
 test "a name stays taken when its owner leaves, and is freed with an invitation" with scenarios {
   play(() => {
     lee = team_in_round().lee
-    lee.send(Server.people.set_disabled(id_of(lee, "ann"), true))
+    _ = lee.send(Server.people.set_disabled(id_of(lee, "ann"), true))
     for _ in 0..2 { _ = send_invitation(lee, "cy") }
     unusable: List<UserName> = ["A\u{ad}NN ", "Cy", "\u{200e}"]
     for name in unusable {

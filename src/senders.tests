@@ -1,7 +1,7 @@
 // What becomes of someone's invitations when they're disabled or given another role.
 import sim
 import tasks
-import test_tabs { css }
+import test_tabs { BrowserTab, css }
 import server/scenarios { Reply, TestClient, anonymous, checkpoint, kill, start, wait }
 import ./account { mailed_code, signed_in }
 import ./main { play }
@@ -93,6 +93,80 @@ test "an invitation is from whoever sent its latest link" with test_tabs {
     tab.click("Disable lee@example.com")
     expect tab.count(css("dialog")) == 0 and tab.is_visible("lee@example.com, lead, disabled")
     accept(code)
+  })
+}
+
+fn question(tab: BrowserTab) -> List<Text> { tab.texts(css("dialog :is(h2, p)")) }
+
+test "Disable names the invitations that will end, asks, and ends only those" with test_tabs {
+  play(() => {
+    (admin, (bo, _), (lee, _)) = (signed_in("admin"), invited("bo", :admin), invited("lee", :lead))
+    (xi_code, zoe_code) = (send_invitation(bo, "xi", :admin), send_invitation(lee, "zoe"))
+    accept(send_invitation(bo, "yu"))
+    (tab, before) = (admin.open_tab("/people"), admin.send(Server.people.list()))
+    tab.click("Disable bo@example.com")
+    expect question(tab) == [
+      "Disable bo?",
+      "This withdraws 1 invitation that they sent, to xi (xi@example.com). You can send any again.",
+    ]
+    tab.click("Cancel")
+    expect admin.send(Server.people.list()) == before
+
+    tab.click("Disable bo@example.com")
+    tab.click("Disable and withdraw")
+    expect tab.is_visible("bo@example.com, admin, disabled")
+    expect not tab.screen().contains("xi@example.com")
+    tab.click("Enable bo@example.com")
+    expect tab.is_visible("bo@example.com, admin")
+    expect accept(xi_code) fails e and e.kind is :invalid
+
+    wait(11m)  // An address gets one mail in ten minutes.
+    since = checkpoint()
+    anonymous().send(Server.reset.send_link("xi@example.com"))
+    wait(1m)
+    expect since.outgoing_calls("MAIL").is_empty()
+    expect signed_in("yu").send(Server.account.me()).name == "yu"
+    accept(zoe_code)
+  })
+}
+
+test "a demotion asks first, and a promotion doesn't" with test_tabs {
+  play(() => {
+    (admin, (lee, _)) = (signed_in("admin"), invited("lee", :lead))
+    for guest in ["xi", "yu"] { _ = send_invitation(lee, guest) }
+    tab = admin.open_tab("/people")
+    tab.click("Make lee@example.com admin")
+    expect question(tab).is_empty() and tab.is_visible("lee@example.com, admin")
+
+    tab.click("Make lee@example.com lead")
+    expect question(tab)[0] == "Change lee's role to lead?"
+    expect question(tab)[1]
+      .contains("2 invitations that they sent, to xi (xi@example.com) and yu (yu@example.com).")
+    tab.click("Cancel")
+    expect tab.is_visible("lee@example.com, admin") and names_on_list(admin).size == 4
+    tab.click("Make lee@example.com lead")
+    tab.click("Change and withdraw")
+    expect tab.texts(css(".person small")) == ["admin@example.com, admin", "lee@example.com, lead"]
+  })
+}
+
+test "every invitation that ends is named, and sending more doesn't hold off a removal"
+    with test_tabs {
+  play(() => {
+    (admin, (bo, _)) = (signed_in("admin"), invited("bo", :admin))
+    tab = admin.open_tab("/people")
+    _ = send_invitation(bo, "xi")
+    tab.click("Disable bo@example.com")
+    expect question(tab)[1].contains("to xi (xi@example.com).")
+    _ = send_invitation(bo, "yu")
+    tab.click("Disable and withdraw")
+    expect question(tab)[1].contains("to xi (xi@example.com) and yu (yu@example.com).")
+    _ = send_invitation(bo, "zoe")
+    tab.click("Disable and withdraw")
+    wait(1m)
+    expect tab.is_visible("bo had just invited zoe (zoe@example.com). That has been withdrawn too.")
+    expect tab.is_visible("bo@example.com, admin, disabled")
+    expect names_on_list(admin) == ["Admin", "bo"]
   })
 }
 

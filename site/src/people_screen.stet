@@ -1,7 +1,10 @@
 // The leads' list of accounts. For anyone else the query is refused, and they get the error page.
 import avatar { Avatar }
+import locale
+import widgets/dialog
+import widgets/toasts
 import ../../src/account
-import ../../src/people { Person }
+import ../../src/people { Invitee, Person }
 import ../../src/roles { Role }
 import ./layout { Field, Shell }
 
@@ -58,7 +61,7 @@ view PersonRow(person: Person, is_admin: Bool) {
       for role in Role.all.filter(it => is_admin and it != person.role) key role {
         <button
           aria-label="Make {person.email} {role.name}"
-          on.click={await Server.people.set_role(person.id, role)}
+          on.click={await change_access(person, role)}
         >
           "Make {role.name}"
         </button>
@@ -66,7 +69,13 @@ view PersonRow(person: Person, is_admin: Bool) {
       verb = if person.is_disabled { "Enable" } else { "Disable" }
       <button
         aria-label="{verb} {person.email}"
-        on.click={await Server.people.set_disabled(person.id, not person.is_disabled)}
+        on.click={
+          if person.is_disabled {
+            _ = await Server.people.set_disabled(person.id, false)
+          } else {
+            await change_access(person, none)
+          }
+        }
       >
         {verb}
       </button>
@@ -80,4 +89,48 @@ view PersonRow(person: Person, is_admin: Bool) {
       }
     }
   </li>
+}
+
+// Gives them `new_role`, or disables them if that's none, after asking about any invitations that
+// this would end.
+fn change_access(person: Person, new_role: Role?) {
+  var named = Set<Invitee>()
+
+  // They may send more while the question is open, but that can't put off the change for ever.
+  for _ in 0..2 {
+    ending = await Server.people.would_end(person.id, new_role)
+    if ending.all(it => named.has(it)) { break }
+    if not await agrees_to_end(ending, person, new_role) { return }
+    named = Set.of(ending)
+  }
+
+  ended = match new_role {
+    some(role) => await Server.people.set_role(person.id, role)
+    none => await Server.people.set_disabled(person.id, true)
+  }
+
+  unnamed = ended.filter(it => not named.has(it))
+  if not unnamed.is_empty() {
+    news = "{person.name} had just invited {list_of(unnamed)}. That has been withdrawn too."
+    toasts.show(news, kind: :warning, duration: 0s)
+  }
+}
+
+fn agrees_to_end(ending: [Invitee], sender: Person, new_role: Role?) -> Bool {
+  title = match new_role {
+    some(role) => "Change {sender.name}'s role to {role.name}?"
+    none => "Disable {sender.name}?"
+  }
+
+  count = ending.size.with_noun("invitation", "invitations")
+  await dialog.confirm(
+    title,
+    detail: "This withdraws {count} that they sent, to {list_of(ending)}. You can send any again.",
+    accept: if new_role is none { "Disable and withdraw" } else { "Change and withdraw" },
+    is_destructive: true,
+  )
+}
+
+fn list_of(invitees: [Invitee]) -> Text {
+  locale.list(invitees.map(it => "{it.name} ({it.email})"), :conjunction)
 }
