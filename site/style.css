@@ -19,6 +19,7 @@ fieldset[name=code] { display: contents }
 .account { display: inline-flex; align-items: center; gap: 0.5rem; color: inherit; text-decoration: none }
 .person { display: flex; align-items: center; gap: 0.75rem }
 .shell dialog form > p { margin-block: 0 }
+.shell dialog p { overflow-wrap: anywhere }
 
 /* In their usual corner, toasts would cover the button that records a call. */
 @media (min-width: 56.01rem) { .toasts { --toasts-inset: auto auto 1rem 1rem } }
