@@ -245,3 +245,27 @@ test "after any edit to a picked part, the form reads as if it had just been pic
     expect picked_names(tab).is_empty()
   })
 }
+
+// ## Names that are held
+
+// Ann's calls name East as the cause.
+fn team_with_a_cause() -> Team {
+  team = team_in_round()
+  place(team.ann, :good, "Oslo Web West")
+  place(team.ann, :bad, "Oslo Web East")
+  team
+}
+
+test "a lead can't swap two relays' names, and have an engineer's call blame the wrong one" {
+  play(() => {
+    Team { lee, ann, .. } = team_with_a_cause()
+    swap: List<(Text, PartName)> = [("East", "Spare"), ("West", "East"), ("Spare", "West")]
+    for (name, new_name) in swap {
+      change_part(lee, name, new_name) catch _ { break }
+    }
+
+    close_latest(lee)
+    expect names_that_are(ann, "cause") == "East"
+    expect latest_board(ann).calls[1].parts.map(part => part.name) == ["Oslo", "Web", "East"]
+  })
+}
