@@ -147,8 +147,10 @@ fn Model.close_or_open(edit self, client: TestClient, by: Person) {
 fn Model.change_part(edit self, client: TestClient, by: Person, slot: Int, changed: ModelPart) {
   change = Edit.of(details_of(@parts[slot]), details_of(changed))
   status = client.post_call(Server.parts.update(changed.id, change)).status()
-  expect status == if by is :lee { 200 } else { 403 }
-  if by is :lee { @parts[slot] = changed }
+  is_held = @is_open(@rounds.size) and @rounds[@rounds.size - 1].standing(slot) != "untried"
+  is_refused = is_held and changed.name != @parts[slot].name
+  expect status == if by is not :lee { 403 } else if is_refused { 400 } else { 200 }
+  if status == 200 { @parts[slot] = changed }
 }
 
 fn details_of(part: ModelPart) -> Details {

@@ -91,6 +91,18 @@ pub State is saved_state.Stored {
 
     tx.guard_rule("a part's new name can be told from the others", parts_look_different)
 
+    // This covers a change that also closes the round, which would keep the new name for good.
+    last_round = before.rounds.size()
+    names_are_held = parts.all_changes(before.parts, (id, old_part, new_part) => {
+      was = old_part else return true
+      new_part?.name == was.name
+        or not (before.is_round_open(last_round) and after.has_call_through(last_round, id))
+    })
+
+    kept_held_names =
+      tx.keeps_rule("a part keeps its name while a call in the open round counts", names_are_held)
+    proved require kept_held_names
+
     leads_run_rounds = rounds.all_changes(before.rounds, (_, _, _) => is_lead)
     kept_leads = tx.keeps_rule("only a lead opens or closes a round", leads_run_rounds)
     proved require kept_leads
@@ -286,6 +298,15 @@ fn State.part_ids(self, round: Round) -> Set<Text> {
 
   closing = round.closing else return Set.of(@parts.all().keys())
   Set.of(closing.parts.map(part => part.id))
+}
+
+// Whether a call that counts in that round uses the part.
+fn State.has_call_through(self, round: Int, part_id: Text) -> Bool {
+  @calls.all().under(round).values().any(saved => {
+    saved.read(private_rows.read_as(saved.owner)) is some(call)
+      and not call.is_retracted
+      and call.parts.has(part_id)
+  })
 }
 
 fn State.is_round_open(self, number: Int) -> Bool {

@@ -104,6 +104,29 @@ test "a part's new name can be told from the others" {
   expect refusal_from(sample, "lee", db => db.parts.put("twin", retired)) is none
 }
 
+test "a part keeps its name while a call in the open round counts" {
+  rule = "a part keeps its name while a call in the open round counts"
+  renamed = Part { ..oslo, name: each("Lima", "OSLO", "Oslo ") }
+  expect refusal("lee", db => db.parts.put("oslo", renamed)) == rule
+  expect refusal("lee", db => db.parts.put("oslo", Part { ..oslo, kind: :other })) is none
+  expect refusal_from(all_closed(), "lee", db => db.parts.put("oslo", renamed)) is none
+
+  closing = Closing { signature: signed("Lee"), conclusion: "", parts: [renamed] }
+  expect refusal("lee", db => {
+    db.parts.put("oslo", renamed)
+    db.rounds.put(2, Round { ..open_round(2), closing })
+  }) == rule
+
+  // That leaves only the closed round's call.
+  var sample = sample_state()
+  sample.calls.put((2, 1), Private("ann", retracted_call(1)))
+  expect refusal_from(sample, "lee", db => db.parts.put("oslo", renamed)) is none
+  expect refusal_from(sample, "lee", db => {
+    db.calls.put((2, 3), Private("lee", bad_call(3, by: "Lee")))
+    db.parts.put("oslo", renamed)
+  }) == rule
+}
+
 test "only a lead opens or closes a round" {
   rule = "only a lead opens or closes a round"
   expect refusal_from(State {}, "lee", db => db.rounds.put(1, open_round(1, by: ""))) is none
