@@ -5,7 +5,6 @@
 - **Who may join?** The brief doesn't say. One false good call would clear a broken part, so nobody joins without an invitation.
 - **May two people have the same name?** They can't, since the board shows only names, so a second Ann has to be invited as "Ann B". A name stays taken after its owner leaves, and nobody can change it once they've joined. The alternative is to allow it, and show everyone's email address beside their calls.
 - **Should a round close by itself?** It stays open until a lead closes it. Since yesterday's good calls would go on clearing parts, the board warns of a round that has been open for 12 hours.
-- **May a lead rename a part that the open round's calls have used?** They may, so that a typo can be mended. But by swapping two names they can change what an engineer's call seems to say, and nothing records it. Nor does a change to the parts stop another lead's Close. The alternative is to fix a part's name from its first call until the round closes.
 - **Should there be a limit on parts and calls?** There's none, and neither can be erased. The server keeps up, but one account could make a round too large for a browser to show: 100 calls through 5,000 parts each make a board of 50 MB. A limit would stop that, but might refuse a real call.
 - **Should a closed round outlast a change to the reasoning?** Its calls and parts never change, but its result is worked out from them each time. So if you answer the first question differently, closed rounds would read differently too, unless their results are saved first.
 - **Should letters that only look alike count as the same?** They don't, so "Oslo" or "Ann" with a Cyrillic first letter is a new name. The alternative is to refuse a name that mixes alphabets.
@@ -37,10 +36,11 @@ The record:
 11. A call is never edited or erased, and a retraction isn't undone.
 12. A call has at least one part, and each is on the list of parts.
 13. Only a lead changes a part once it's on the list, and no part is ever erased.
+14. While a call counts, it shows its parts by the names that they had when it was recorded. So nobody can rename a part, even in case or spacing, while a call that counts in the open round uses it.
 
 The team:
 
-14. Nobody joins by an invitation whose sender has been disabled, or moved to any lower role, since they sent it. Their waiting invitations are withdrawn in the same step, and enabling or promoting them brings none back.
+15. Nobody joins by an invitation whose sender has been disabled, or moved to any lower role, since they sent it. Their waiting invitations are withdrawn in the same step, and enabling or promoting them brings none back.
 
 ## Other rules
 - Each round starts with nothing cleared. Rounds are numbered from 1, and so are the calls in each.
@@ -54,9 +54,10 @@ The team:
 - A call isn't sent while a part is typed in the form but not picked.
 - The page asks before someone leaves a call whose parts are picked. They aren't kept if the person goes on, or if the round closes.
 - Any engineer can add a part, since leaving one out of a call could get another blamed.
-- No two parts have the same name, whatever their kind, case, spacing or invisible characters. If an earlier release saved two such parts, both stay, and a lead can rename or retire either.
+- No two parts have the same name, whatever their kind, case, spacing or invisible characters. If an earlier release saved two such parts, both stay, and a lead can rename or retire either like any other.
 - People's names are compared in the same way, and two that an earlier release saved alike both stay. The settings' admins are called Admin, Admin 2 and so on.
 - An invitation can be withdrawn until it's accepted, which ends its link and frees its name and address. Only an admin can withdraw a lead's or an admin's.
 - An invitation's sender is whoever last invited that address. It stays the same if the invitee asks for a new link under "Forgot your password?".
 - Before it demotes or disables someone, the page names any invitations that will end, and asks. If they send more meanwhile, it asks once more, and names any later ones afterward, so that nobody can put off their own removal.
+- An edit that's refused for its name saves nothing else. A part whose name is held can still be retired, restored or given another kind.
 - A retired part can't be used in a new call, and isn't listed as untried. Calls that used it still count.

@@ -93,6 +93,19 @@ pub fn calls_in(db: State, user: User, round_number: Int) -> List<Call> {
   rows.map(((_, stored)) => read_call(user, stored))
 }
 
+// The ids of the parts that can't be renamed, since a call that counts in the open round uses them.
+pub fn held_parts(db: State, user: User) -> Set<Text> {
+  round = latest_round(db, user) else return Set()
+  if not round.is_open() { return Set() }
+  var held = Set<Text>()
+  for call in calls_in(db, user, round.number) {
+    if call.is_retracted { continue }
+    for id in call.parts { held.add(id) }
+  }
+
+  held
+}
+
 pub fn is_own_call(db: State, user: User, round_number: Int, number: Int) -> Bool {
   db.calls.get((round_number, number))?.owner == user.id
 }

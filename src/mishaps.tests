@@ -1,11 +1,11 @@
 // What happens between people, and when the network, the disk or the server lets them down.
-import calls { Seen }
+import calls { Edit, Seen }
 import sim
 import tasks
 import test_tabs { css }
 import server/scenarios { kill, start, wait }
 import ./main { play }
-import ./parts
+import ./parts { Details }
 import ./records { PartName }
 import ./results { pick }
 import ./rounds { close_latest, latest_board }
@@ -88,6 +88,27 @@ test "when a Close races a call through a new part, just one of them wins" {
       } else {
         expect statuses == [200, 400] and latest_board(bo).calls.is_empty()
       }
+    })
+  })
+}
+
+test "when a renaming races a call through that part, it either comes first or is refused" {
+  play(() => {
+    Team { lee, ann, bo } = team_in_round()
+    east = lee.send(Server.parts.list()).first_where(it => it.details.name == "East")
+      else panic("no such part")
+    renaming = Edit.of(east.details, Details { ..east.details, name: "Spare" })
+    simulate(only: [], () => {
+      outcomes = tasks.map_index(2, i => match i {
+        0 => "{lee.post_call(Server.parts.update(east.id, renaming)).status()}"
+        else => {
+          _ = ann.send(Server.results.record(1, [copy east.id], :bad, ""))
+          names_that_are(ann, "cause")
+        }
+      })
+
+      expect outcomes == ["200", "Spare"] or outcomes == ["400", "East"]
+      expect names_that_are(bo, "cause") == outcomes[1]
     })
   })
 }

@@ -50,8 +50,16 @@ export mutation update(lead: Staff, edit db: State, id: Text, change: Edit<Detai
       and result == Details { name: now.name, kind: now.kind, is_retired: now.is_retired }
   }
 
-  saved = access.part(db, User.of_staff(lead), id)
+  user = User.of_staff(lead)
+  saved = access.part(db, user, id)
   Details { name, kind, is_retired } = change.over(Details(saved))
+
+  if name != saved.name and access.held_parts(db, user).has(id) {
+    fail calls.invalid(
+      "A call in the open round uses {saved.name}. It can be renamed once the round has closed.",
+      field: "name",
+    )
+  }
 
   // A name that's left alone isn't checked, so that one of two old lookalikes can be retired.
   new_name = if name == saved.name { name } else { free_name(db, id, name) }

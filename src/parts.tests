@@ -1,11 +1,13 @@
 import test_tabs { becomes_true, css, role, wait }
 import unicode
 import server/scenarios { TestClient, anonymous }
-import ./account { joined }
+import ./account { joined, signed_in }
 import ./main { play }
+import ./records { Outcome }
 import ./results { pick, picked_names }
 import ./rounds { close_latest, latest_board }
 import ./team { Team, names_that_are, place, team_in_round }
+import ./board
 
 with scenarios
 
@@ -155,8 +157,8 @@ test "an edit doesn't undo another lead's" with test_tabs {
 test "an open round follows the list of parts, and a closed one doesn't" {
   play(() => {
     Team { lee, ann, .. } = team_in_round()
-    place(ann, :bad, "East")
     change_part(lee, "East", "Eastern")
+    place(ann, :bad, "Eastern")
     expect names_that_are(ann, "cause") == "Eastern"
 
     close_latest(lee)
@@ -267,5 +269,93 @@ test "a lead can't swap two relays' names, and have an engineer's call blame the
     close_latest(lee)
     expect names_that_are(ann, "cause") == "East"
     expect latest_board(ann).calls[1].parts.map(part => part.name) == ["Oslo", "Web", "East"]
+  })
+}
+
+fn held_message(name: Str) -> Text {
+  "A call in the open round uses {name}. It can be renamed once the round has closed."
+}
+
+test "nobody renames a part that a call uses, even in case or spacing" {
+  play(() => {
+    Team { lee, ann, .. } = team_with_a_cause()
+    before = ann.send(Server.parts.list())
+    new_names: List<PartName> = ["Spare", "EAST", "Ea st", "East ", "Lima"]
+    for client in [lee, signed_in("admin")] {
+      for name in ["East", "West"] {
+        for new_name in new_names {
+          expect change_part(client, name, new_name) fails e and e.message == held_message(name)
+        }
+      }
+
+      expect change_part(client, "East", "Spare", is_retired: true) fails e and e.field == "name"
+    }
+
+    expect ann.send(Server.parts.list()) == before
+  })
+}
+
+test "a part that a call uses can still be retired, restored or given another kind" {
+  play(() => {
+    Team { lee, ann, .. } = team_with_a_cause()
+    for is_retired in [true, false] {
+      change_part(lee, "East", "East", is_retired)
+      expect latest_board(ann).ranking.map(it => it.is_retired) == [is_retired]
+      expect change_part(lee, "East", "Spare", is_retired) fails e and e.field == "name"
+    }
+
+    west = lee.send(Server.parts.list()).first_where(it => it.details.name == "West")
+      else panic("no such part")
+    moved = Details { ..west.details, kind: :other }
+    _ = lee.send(Server.parts.update(west.id, Edit.of(west.details, moved)))
+    expect latest_board(ann).calls[0].parts.map(it => it.kind) == [Kind.office, :client, :other]
+    expect names_that_are(ann, "cause") == "East"
+  })
+}
+
+test "a typo can be mended once all of its calls are retracted" {
+  play(() => {
+    Team { lee, ann, .. } = team_in_round()
+    change_part(lee, "Oslo", "Olso")
+    for outcome in [Outcome.good, :bad] { place(ann, outcome, "Olso") }
+    ann.send(Server.results.retract(1, 1))
+    expect change_part(lee, "Olso", "Oslo") fails e and e.message == held_message("Olso")
+    change_part(lee, "Lima", "Lima 2")
+    ann.send(Server.results.retract(1, 2))
+    change_part(lee, "Olso", "Oslo")
+    expect names_that_are(ann, "untried") == "Lima 2 Oslo Pune Desktop Web East West"
+  })
+}
+
+test "a close frees the names, and its round keeps the old ones" {
+  play(() => {
+    Team { lee, ann, .. } = team_with_a_cause()
+    close_latest(lee)
+    closed = latest_board(ann)
+    change_part(lee, "East", "East 2")
+    expect names_that_are(ann, "cause") == "East"
+    lee.send(Server.rounds.open("Again"))
+    change_part(lee, "West", "West 2")
+    expect names_that_are(ann, "untried").ends_with("East 2 West 2")
+    expect ann.send(Server.board.numbered(1)) == closed
+  })
+}
+
+test "a call that's recorded while the edit form is open stops the renaming" with test_tabs {
+  play(() => {
+    Team { lee, ann, .. } = team_in_round()
+    tab = lee.open_tab("/parts")
+    tab.click("Edit East")
+    tab.type("Part's name", "East 2")
+    tab.click("Retired")
+    place(ann, :bad, "East")
+    wait(each(0s, 15s))
+    tab.click("Save")
+    expect tab.texts(css(".field-error")) == [held_message("East")]
+    expect latest_board(ann).ranking.map(it => (it.name[..], it.is_retired)) == [("East", false)]
+
+    tab.type("Part's name", "East")
+    tab.click("Save")
+    expect tab.texts(css("tr:has(.retired-part) .part")) == ["East"]
   })
 }
