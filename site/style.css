@@ -17,7 +17,8 @@ fieldset[name=code] { display: contents }
 
 /* The frame */
 .account { display: inline-flex; align-items: center; gap: 0.5rem; color: inherit; text-decoration: none }
-.person { display: flex; align-items: center; gap: 0.75rem }
+.person { display: flex; flex: 1 1 18rem; align-items: center; gap: 0.75rem }
+.person small { white-space: normal; overflow-wrap: anywhere }
 .shell dialog form > p { margin-block: 0 }
 .shell dialog p { overflow-wrap: anywhere }
 
