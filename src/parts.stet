@@ -7,14 +7,19 @@ import ./records { Kind, Part, PartName }
 import ./state { State }
 
 pub data Details { name: PartName, kind: Kind, is_retired: Bool }
-pub data ListedPart { key id: Text, details: Details }
+pub data ListedPart { key id: Text, details: Details, is_name_held: Bool }
 
 fn Details.new(part: Part) -> Details {
   Details { name: part.name, kind: part.kind, is_retired: part.is_retired }
 }
 
 export query list(user: User, db: State) -> List<ListedPart> {
-  access.parts(db, user).map(part => ListedPart { id: part.id, details: Details(part) })
+  held = access.held_parts(db, user)
+  access.parts(db, user).map(part => ListedPart {
+    id: part.id,
+    details: Details(part),
+    is_name_held: held.has(part.id),
+  })
 }
 
 // Any engineer may add a part, since leaving one out of a call could get another blamed.
@@ -38,7 +43,7 @@ export mutation add(
   id = tx.new_id()
   part = Part { id, name: free_name(db, id, name), kind }
   db.parts.insert(id, part)
-  ListedPart { id, details: Details(part) }
+  ListedPart { id, details: Details(part), is_name_held: false }
 }
 
 // An open round shows the change at once. Closed rounds keep the part as it was.

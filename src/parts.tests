@@ -359,3 +359,21 @@ test "a call that's recorded while the edit form is open stops the renaming" wit
     expect tab.texts(css("tr:has(.retired-part) .part")) == ["East"]
   })
 }
+
+test "the edit form says that a name is held before the lead types, and only while it is"
+    with test_tabs {
+  play(() => {
+    lee = team_with_a_cause().lee
+    tab = lee.open_tab("/parts")
+    tab.click("Edit Lima")
+    expect tab.count(css("dialog .alert")) == 0
+    tab.click("Cancel")
+    tab.click(each("Edit East", "Edit West"))
+    expect tab.texts(css("dialog .alert")) == [
+      "A call in the open round uses this part, so its name can't change until the round has closed.",
+    ]
+
+    close_latest(lee)
+    expect becomes_true(15s, () => tab.count(css("dialog .alert")) == 0)
+  })
+}

@@ -60,7 +60,18 @@ pub view PartEditor(part: ListedPart, on.close) {
     >
       <h2>"Edit {part.details.name}"</h2>
       <p class="muted">"Closed rounds keep this part as it was."</p>
-      <Field label="Part's name" value={edit @draft.name} required autofocus/>
+      if part.is_name_held {
+        <p id="name-is-held" class="alert warning" role="status">
+          "A call in the open round uses this part, so its name can't change until the round has closed."
+        </p>
+      }
+      <Field
+        label="Part's name"
+        value={edit @draft.name}
+        aria-describedby={if part.is_name_held { "name-is-held" }}
+        required
+        autofocus
+      />
       <label>"Part's kind" <select value={edit @draft.kind}><KindOptions/></select></label>
       <label><input type="checkbox" checked={edit @draft.is_retired}/>"Retired"</label>
       <small class="muted">
