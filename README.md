@@ -39,18 +39,22 @@ About every change that the server can save, by the rules in src/state.stet, whi
 - A call, an opening and a close are signed with the time, and the saved name of whoever made them. Only a lead or an admin can set someone else's name.
 - A call belongs to whoever recorded it, and only they can retract it. It's never edited or erased, and a retraction isn't undone.
 - A new call's parts are on the list, and none is retired. Only a lead or an admin changes a part, and none is erased.
+- No part is renamed while a call that counts in the open round uses it, even by the change that closes the round. So such a call keeps the names that its parts had when it was recorded. A renaming that an earlier release allowed isn't undone.
+- Only a lead or an admin is saved as an invitation's sender, and only by a change of their own.
 - Each part, round and call is saved under its own id or number. Rounds are numbered from 1 with no gap, and so are the calls in each.
 
 About what's accepted:
 - A call is accepted exactly when its round is open and its parts are in use, and is saved as it was entered. A retraction is accepted exactly when the round is open and the call is the engineer's own.
 - Adding or editing a part changes no other. A new part is in use, and of the kind that was chosen.
+- The list of parts marks a name as held exactly when a call that counts in the open round uses that part.
+- Disabling someone, or lowering their role, frees the name and drops the record of each waiting invitation that's saved as theirs, and of no other. Enabling or promoting them changes none. That its link ends and it leaves People is only tested, and so is keeping the record as invitations are sent and accepted.
 - A lead can open a round exactly when the last has closed. They can close it exactly when it has as many calls, and as many retractions, as they saw.
 
 About the page, given the board that it's sent:
 - The kind of verdict is right. It's "a cause was found" just when one is ranked, and "all is well" just when a good call counts and nothing is ranked or unexplained. Its words are only tested.
 - It asks before it retracts a call.
 
-The compiler also checks that, outside the store's rules, looking inside a saved call takes a signed-in user.
+The compiler also checks that, outside the store's rules, looking inside a saved call takes a signed-in user, and that only src/people.stet's mutations disable someone or change their role.
 
 ## What's checked as it runs
 - The store refuses a new name for a part or a person if another already has it, apart from case, spacing and invisible characters. How names are compared is only tested. Letters of different alphabets that look alike aren't caught.
@@ -58,12 +62,12 @@ The compiler also checks that, outside the store's rules, looking inside a saved
 - A new release checks the rows that earlier ones saved, and doesn't start if their numbers or parts disagree. It's proved that rows which pass are all that the claims above need. It doesn't check old signatures, or that an old close copied the parts that no call used.
 
 ## What's only tested
-`stet test --scripts` runs the tests, which open the page for several people at once. One plays generated mornings on the server and on a plain model, and compares every round's board.
+`stet test --scripts` runs the tests, which open the page for several people at once. One plays generated mornings on the server and on a plain model, and compares every round's board. Another does that for changes to the team, and tries every link that was mailed.
 - That the page shows what it's sent: the verdict's words, figures, rank numbers, grid, history, forecast and copied summary. That the form picks the part that was typed, sends the parts that were picked, and asks before they're left behind.
 - Which rounds a search finds and where a later page of the history begins, the order of parts, and the warning after 12 hours.
 - Which cleared part of a kind goes with a suggestion, and that the board passes the suggestions on whole and in order.
-- That a part gets the name that was typed and the edit that was made, and that a refusal says why.
-- Signing in, inviting, withdrawing an invitation, roles and disabling.
+- That a part gets the name that was typed and the edit that was made, that one whose name isn't held can be renamed, that the form says when it's held, and that a refusal says why.
+- Signing in, inviting, withdrawing an invitation, roles and disabling. That People shows an invitation's sender, and names the ones that a change would end.
 - That visitors and people who have left see nothing, and that no reply to an engineer depends on someone else's email address.
 - Races, lost replies, crashes and restarts.
 - That the server's work follows the size of a round, up to 40,000 parts or 100,000 calls. The page isn't tested at such sizes.

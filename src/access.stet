@@ -95,15 +95,18 @@ pub fn calls_in(db: State, user: User, round_number: Int) -> List<Call> {
 
 // The ids of the parts that can't be renamed, since a call that counts in the open round uses them.
 pub fn held_parts(db: State, user: User) -> Set<Text> {
+  claim every id: Text { result.has(id) == db.is_name_held(id) }
+
   round = latest_round(db, user) else return Set()
   if not round.is_open() { return Set() }
-  var held = Set<Text>()
-  for call in calls_in(db, user, round.number) {
-    if call.is_retracted { continue }
-    for id in call.parts { held.add(id) }
+  round_calls = calls_in(db, user, db.rounds.size())
+  prove every id: Text {
+    db.is_name_held(id) == any call in round_calls { not call.is_retracted and call.parts.has(id) }
+  } by {
+    state.tried_parts_are_in_calls(db, db.rounds.size(), id)
   }
 
-  held
+  Set.of(round_calls.filter(call => not call.is_retracted).flat_map(call => call.parts))
 }
 
 pub fn is_own_call(db: State, user: User, round_number: Int, number: Int) -> Bool {

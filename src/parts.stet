@@ -14,6 +14,8 @@ fn Details.new(part: Part) -> Details {
 }
 
 export query list(user: User, db: State) -> List<ListedPart> {
+  claim succeeds and every part in result { part.is_name_held == db.is_name_held(part.id) }
+
   held = access.held_parts(db, user)
   access.parts(db, user).map(part => ListedPart {
     id: part.id,

@@ -101,6 +101,8 @@ fn remove_invitee(staff: Staff, edit db: State, edit tx: Tx, id: Str) {
 }
 
 fn invitees_of(db: State, sender: Str) -> List<Text> {
+  claim every id: Text { result.has(id) == (db.senders.row(id) == sender) }
+
   db.senders.all().keys().filter(id => db.senders.get(id) == sender)
 }
 
@@ -113,11 +115,37 @@ fn describe(db: State, accounts: members.Members, ids: [Text]) -> List<Invitee> 
   })
 }
 
+// Those whom `sender` had invited are gone, and everyone else is as they were.
+spec fn has_ended_invitations(before: State, after: State, sender: Str) -> Bool {
+  every id: Text {
+    if before.senders.row(id) == sender {
+      after.senders.row(id) is none and after.names.row(id) is none
+    } else {
+      after.senders.row(id) == before.senders.row(id)
+        and after.names.row(id) == before.names.row(id)
+    }
+  }
+}
+
 // Otherwise someone could come back by an invitation to another address of theirs.
 fn end_invitations(staff: Staff, edit db: State, edit tx: Tx, sender: Str) -> List<Invitee> {
+  claim if succeeds { has_ended_invitations(old db, db, sender) }
+
   ids = invitees_of(db, sender)
   ended = describe(db, tx.members, ids)
-  for id in ids { remove_invitee(staff, edit db, edit tx, id) }
+  for done, id in ids {
+    invariant every other: Text {
+      if ids[..done].has(other) {
+        db.senders.row(other) is none and db.names.row(other) is none
+      } else {
+        db.senders.row(other) == (old db).senders.row(other)
+          and db.names.row(other) == (old db).names.row(other)
+      }
+    }
+
+    remove_invitee(staff, edit db, edit tx, id)
+  }
+
   ended
 }
 
@@ -141,6 +169,14 @@ export mutation set_role(
   id: Text,
   role: Role,
 ) -> List<Invitee> {
+  claim if succeeds {
+    if (old tx).members.get(id) is some(was) and role.rank() < was.role {
+      has_ended_invitations(old db, db, id)
+    } else {
+      identical(db, old db)
+    }
+  }
+
   roles.check_at_least(staff.role, :admin)
   is_lower = is_demotion(tx.members, id, role)
   members.set_role(edit tx, id, role.rank(), members.as_staff(staff), database)
@@ -155,6 +191,10 @@ export mutation set_disabled(
   id: Text,
   is_disabled: Bool,
 ) -> List<Invitee> {
+  claim if succeeds {
+    if is_disabled { has_ended_invitations(old db, db, id) } else { identical(db, old db) }
+  }
+
   if is_disabled {
     members.disable(edit tx, id, members.as_staff(staff), database)
     end_invitations(staff, edit db, edit tx, id)

@@ -205,6 +205,10 @@ pub State is saved_state.Stored {
     // No change can trip the invariants below.
     if not tx.skips_proof {
       proved require if before.is_valid() { after.is_valid() }
+
+      // Nor can one make a call that counts seem to have gone through something else.
+      proof only_last_round_is_open(before)
+      proved require if before.is_valid() and names_are_held { after.shows_calls_as(before) }
     }
   }
 
@@ -300,9 +304,12 @@ fn State.part_ids(self, round: Round) -> Set<Text> {
   Set.of(closing.parts.map(part => part.id))
 }
 
-// Whether a call that counts in that round uses the part.
 fn State.has_call_through(self, round: Int, part_id: Text) -> Bool {
-  @calls.all().under(round).values().any(saved => {
+  claim result == @is_tried(round, part_id)
+
+  rows = @calls.all().under(round).to_list()
+  prove every (key, row) in rows { key.0 == round and identical(@calls.row(key), some(row)) }
+  rows.any(((_, saved)) => {
     saved.read(private_rows.read_as(saved.owner)) is some(call)
       and not call.is_retracted
       and call.parts.has(part_id)

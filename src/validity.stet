@@ -65,9 +65,59 @@ pub proof fn earlier_rounds_are_closed(db: State, earlier: Int, later: Int) {
   if earlier + 1 < later { earlier_rounds_are_closed(db, earlier, later - 1) }
 }
 
+proof fn only_last_round_is_open(db: State) {
+  claim every number: Int {
+    if db.is_valid() and db.rounds.row(number) is some(round) and round.closing is none {
+      number == db.rounds.size()
+    }
+  }
+
+  last_round_is_the_count(db)
+  prove every number: Int {
+    if db.is_valid() and 1 <= number < db.rounds.size() {
+      db.rounds.row(number)?.closing is not none
+    }
+  } by {
+    if db.is_valid() and 1 <= number < db.rounds.size() {
+      earlier_rounds_are_closed(db, number, db.rounds.size())
+    }
+  }
+}
+
 // A round's calls, in the order of their numbers.
 pub spec fn State.calls_of(self, round: Int) -> [Call] {
   @calls.entries().filter(entry => entry.0.0 == round).map(entry => call_in(entry.1))
+}
+
+// Whether a call that counts in that round uses the part.
+pub spec fn State.is_tried(self, round: Int, part_id: Text) -> Bool {
+  any key: (Int, Int) {
+    key.0 == round and @calls.row(key) is some(row) and counts_through(call_in(row), part_id)
+  }
+}
+
+spec fn counts_through(call: Call, part_id: Text) -> Bool {
+  not call.is_retracted and call.parts.has(part_id)
+}
+
+pub spec fn State.is_name_held(self, part_id: Text) -> Bool {
+  @rounds.row(@rounds.size()) is some(last)
+    and last.closing is none
+    and @is_tried(@rounds.size(), part_id)
+}
+
+// Each call that still counts has its parts by the names that they had before.
+pub spec fn State.shows_calls_as(self, before: State) -> Bool {
+  every key: (Int, Int) {
+    if @calls.row(key) is some(row)
+        and not call_in(row).is_retracted
+        and before.rounds.row(key.0) is some(round)
+        and round.closing is none {
+      every id in call_in(row).parts {
+        if before.parts.row(id) is some(was) { @parts.row(id)?.name == was.name }
+      }
+    }
+  }
 }
 
 // The parts that a round is shown with.
@@ -76,6 +126,19 @@ pub spec fn State.parts_of(self, round: Round) -> [Part] {
     closing.parts
   } else {
     @parts.entries().map(entry => entry.1)
+  }
+}
+
+pub proof fn tried_parts_are_in_calls(db: State, round: Int, part_id: Text) {
+  claim db.is_tried(round, part_id)
+    == any call in db.calls_of(round) { not call.is_retracted and call.parts.has(part_id) }
+
+  in_round = db.calls.entries().filter(entry => entry.0.0 == round)
+  prove every (key, row) in in_round { key.0 == round and identical(db.calls.row(key), some(row)) }
+  prove every key: (Int, Int) {
+    if key.0 == round and db.calls.row(key) is not none {
+      any entry in in_round { entry.0 == key }
+    }
   }
 }
 
