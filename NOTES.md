@@ -1,13 +1,7 @@
 # Notes
 
 ## Open questions
-- **Can a part work in one call and fail in the next?** The brief clears any part that a good call used, so a fault that comes and goes is never named. Its bad calls show as unexplained, beside the good calls that cleared their parts.
-- **Who may join?** The brief doesn't say. One false good call would clear a broken part, so nobody joins without an invitation.
-- **May two people have the same name?** They can't, since the board shows only names, so a second Ann has to be invited as "Ann B". A name stays taken after its owner leaves, and nobody can change it once they've joined. The alternative is to allow it, and show everyone's email address beside their calls.
-- **Should a round close by itself?** It stays open until a lead closes it. Since yesterday's good calls would go on clearing parts, the board warns of a round that has been open for 12 hours.
-- **Should there be a limit on parts and calls?** There's none, and neither can be erased. The server keeps up, but one account could make a round too large for a browser to show: 100 calls through 5,000 parts each make a board of 50 MB. A limit would stop that, but might refuse a real call.
-- **Should a closed round outlast a change to the reasoning?** Its calls and parts never change, but its result is worked out from them each time. So if you answer the first question differently, closed rounds would read differently too, unless their results are saved first.
-- **Should letters that only look alike count as the same?** They don't, so "Oslo" or "Ann" with a Cyrillic first letter is a new name. The alternative is to refuse a name that mixes alphabets.
+- **Should a call be refused if one of its parts was renamed after it was picked?** It isn't. A name is held from the first call that's recorded, so a lead can still swap two untried parts while an engineer has one in their form. The form shows the new name within seconds, but the engineer may not notice, and can then only retract the call. The alternative is to have them pick that part again.
 
 ## Rules that must always hold
 Who may do what. Each role may also do all that the ones above it may.
@@ -20,7 +14,7 @@ Who may do what. Each role may also do all that the ones above it may.
 | An admin | Give out roles |
 
 The board:
-1. A part is cleared exactly when a good call of the same round used it.
+1. A part is cleared exactly when a good call of the same round used it. So a fault that comes and goes is never named, and its bad calls show as unexplained.
 2. A part is named as the cause exactly when it's the only uncleared part of a bad call.
 3. A bad call is shown as unexplained exactly when all of its parts are cleared.
 4. The uncleared parts of bad calls are ranked by how many bad calls they were in, most first.
@@ -29,8 +23,8 @@ The board:
 
 The record:
 
-7. Only a lead opens or closes a round, and only one round is open at a time.
-8. A closed round never changes. It isn't reopened or removed, no call is added to it or retracted from it, and its parts keep the names that they had.
+7. Only a lead opens or closes a round, and only one round is open at a time. It stays open until a lead closes it.
+8. A closed round never changes. It isn't reopened or removed, no call is added to it or retracted from it, and its parts keep the names that they had. It has to read the same after any later change to the reasoning.
 9. Nobody records a call, or opens or closes a round, in someone else's name.
 10. Only the engineer who recorded a call can retract it. Not even a lead or an admin can.
 11. A call is never edited or erased, and a retraction isn't undone.
@@ -40,10 +34,13 @@ The record:
 
 The team:
 
-15. Nobody joins by an invitation whose sender has been disabled, or moved to any lower role, since they sent it. Their waiting invitations are withdrawn in the same step, and enabling or promoting them brings none back.
+15. Nobody joins without an invitation, apart from an admin whom the server's settings add.
+16. Nobody joins by an invitation whose sender has been disabled, or moved to any lower role, since they sent it. Their waiting invitations are withdrawn in the same step, and enabling or promoting them brings none back.
+17. Nobody is given a name that another person has, since the board shows only names. A name stays taken after its owner leaves, and nobody can change it once they've joined.
 
 ## Other rules
 - Each round starts with nothing cleared. Rounds are numbered from 1, and so are the calls in each.
+- The board warns of a round that has been open for 12 hours, since yesterday's good calls go on clearing parts.
 - A call goes to the round that was on the engineer's screen. If that has closed meanwhile, the call is refused, and never put in the next round.
 - A call may have any number of parts of each kind, since it has two ends and may have no relay. The form warns of a kind that's left out.
 - A retracted call stays in the round's list, struck out.

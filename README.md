@@ -8,8 +8,13 @@ It needs Stet, and Node 22.15 or later.
     ADMIN_EMAIL=you@example.com ADMIN_PASSWORD=… stet run --watch
 
 Sign in at http://127.0.0.1:8081, list your parts, and open a round. Invite the team under People. `stet run` prints each invitation instead of mailing it. The server also starts with no settings, but nobody can sign in until it has an admin. Admins give out roles, and can demote or disable each other.
+ Demoting or disabling someone withdraws the invitations that they sent and that are still waiting.
 
-Demoting or disabling someone withdraws the invitations that they sent and that are still waiting. One that an earlier release saved has no known sender, so it stays: delete it under People, or send it again to make it yours.
+## Limits
+- An invitation that an earlier release saved has no known sender, so it stays when its sender is demoted or disabled. People shows it as "invited", with no name after that. Delete it, or send it again to make it yours.
+- There's no limit on parts or calls, since everyone is invited and can be disabled. Neither can be erased, and 100 calls through 5,000 parts each make a board of 50 MB.
+- Letters of different alphabets are different, however alike they look. So "Oslo" or "Ann" with a Cyrillic first letter is a new name.
+- A closed round's result isn't saved, but is worked out from its saved calls and parts. A release that changes the reasoning has to save those results first, or keep today's reasoning for them.
 
 ## What's proved
 `stet prove` shows these for every input. They're about code that runs to its end, so they don't rule out a panic. They take the word of Stet's libraries for the store, and for who is signed in.
@@ -57,7 +62,7 @@ About the page, given the board that it's sent:
 The compiler also checks that, outside the store's rules, looking inside a saved call takes a signed-in user, and that only src/people.stet's mutations disable someone or change their role.
 
 ## What's checked as it runs
-- The store refuses a new name for a part or a person if another already has it, apart from case, spacing and invisible characters. How names are compared is only tested. Letters of different alphabets that look alike aren't caught.
+- The store refuses a new name for a part or a person if another already has it, apart from case, spacing and invisible characters. How names are compared is only tested.
 - A call with no parts is refused as it's read, and so is text that's too long.
 - A new release checks the rows that earlier ones saved, and doesn't start if their numbers or parts disagree. It's proved that rows which pass are all that the claims above need. It doesn't check old signatures, or that an old close copied the parts that no call used.
 
@@ -86,3 +91,5 @@ For a hosting service, run `stet release --verify --target x86_64-linux-gnu` and
 - DATA is the folder that it saves in, which has to be on a disk that lasts. After the first start, set DATA_THERE=1, so that it won't start empty if that disk is missing. Back it up with `out/backup --from FOLDER --to NEW_FOLDER`, and never with cp.
 - ADMIN_EMAIL and ADMIN_PASSWORD add an admin. Use an address that's yours, since its mail can reset the password. If no admin can sign in, a new address adds another.
 - SMTP is the mail relay's HOST:PORT, and SMTP_LOGIN is user:password@HOST if it needs a login. MAIL_FROM is the sender's address, and SITE_URL is where a mail's links lead.
+
+A release from before senders were saved won't start on data that has a waiting invitation with a sender. To go back to one, delete those invitations first.
