@@ -35,7 +35,7 @@ The record:
 The team:
 
 15. Nobody joins without an invitation, apart from an admin whom the server's settings add.
-16. Nobody joins by an invitation whose sender has been disabled, or moved to any lower role, since they sent it. Their waiting invitations are withdrawn in the same step, and enabling or promoting them brings none back.
+16. Nobody joins by an invitation whose sender has been disabled, or moved to any lower role, since they sent it. Their waiting invitations are withdrawn in the same step, and enabling or promoting them brings none back. (One that an earlier release saved has no known sender, and stays.)
 17. Nobody is given a name that another person has, since the board shows only names. A name stays taken after its owner leaves, and nobody can change it once they've joined.
 
 ## Other rules
