@@ -13,6 +13,7 @@ Sign in at http://127.0.0.1:8081, list your parts, and open a round. Invite the 
 ## Limits
 - An invitation that an earlier release saved has no known sender, so it stays when its sender is demoted or disabled. People shows it as "invited", with no name after that. Delete it, or send it again to make it yours.
 - There's no limit on parts or calls, since everyone is invited and can be disabled. Neither can be erased, and 100 calls through 5,000 parts each make a board of 50 MB.
+- A call is accepted even if one of its parts was renamed after it was picked, since a name is only held from the first call that's recorded. The form shows the new name within seconds, but an engineer who doesn't notice can only retract the call.
 - Letters of different alphabets are different, however alike they look. So "Oslo" or "Ann" with a Cyrillic first letter is a new name.
 - A closed round's result isn't saved, but is worked out from its saved calls and parts. A release that changes the reasoning has to save those results first, or keep today's reasoning for them.
 
