@@ -31,11 +31,7 @@ test "the verdict follows the calls as they come in" with test_tabs {
     place(bo, :good, "Lima Web West")
     expect_verdict(tab, "East is the cause", "It was in 2 of 2 bad calls.")
     place(ann, :bad, "Pune Web West")
-    expect_verdict(
-      tab,
-      "East and Pune are the causes",
-      "One or more of them was in 3 of 3 bad calls.",
-    )
+    expect_verdict(tab, "East and Pune are the causes", "Together they explain 3 of 3 bad calls.")
     place(bo, :good, "Pune Web West")
     expect_verdict(
       tab,
@@ -82,7 +78,7 @@ test "the board shows each figure, rank and list, open or closed" with test_tabs
     expect tab.texts(css(".suspects .share span"))
       == ["2 of 4 bad calls", "2 of 4 bad calls", "1 of 4 bad calls", "1 of 4 bad calls"]
     expect tab.texts(css(".evidence"))[1..]
-      == ["In calls 2 and 3.", "In call 4. The only uncleared part of call 4.", "In call 2."]
+      == ["In calls 2 and 3.", "The only uncleared part of call 4.", "In call 2."]
     expect tab.attribute(css(".suspects .is-cause .bar div"), "style")?.contains("25%") == true
 
     expect tab.texts(css(".unexplained .call-badge")) == ["#5 bad"]
@@ -90,6 +86,50 @@ test "the board shows each figure, rank and list, open or closed" with test_tabs
     expect tab.texts(css(".alibis small")) == ["cleared by call 1", "cleared by call 1"]
     expect tab.texts(css(".coverage .is-untried")) == ["Pune"]
     expect tab.texts(css(".coverage .is-cleared")) == ["Oslo", "Web"]
+  })
+}
+
+test "a cause's evidence has each call once, and says which ones name it" with test_tabs {
+  play(() => {
+    ann = team_in_round().ann
+    place(ann, :good, "Oslo Web West")
+    for office in ["Lima", "Oslo", "Pune", "Oslo"] { place(ann, :bad, "{office} Web East") }
+    expect ann.open_tab("/").texts(css(".evidence")) == [
+      "The only uncleared part of calls 3 and 5. Also in calls 2 and 4.",
+      "In call 2.",
+      "In call 4.",
+    ]
+  })
+}
+
+test "Unexplained has a row for each call, and says once what cleared each part" with test_tabs {
+  play(() => {
+    Team { lee, ann, .. } = team_in_round()
+    for outcome in [Outcome.good, :bad] {
+      for _ in 0..20 { place(ann, outcome, "Oslo Web East") }
+    }
+
+    // West is cleared and in a bad call, but that call is explained.
+    place(ann, :good, "West")
+    place(ann, :bad, "Lima West")
+    if each(false, true) { close_latest(lee) }
+    tab = ann.open_tab("/")
+    expect tab.texts(css(".unexplained .call-badge")) == List.filled_by(20, i => "#{i + 21} bad")
+    expect tab.texts(css(".unexplained .route")) == List.filled(20, "Oslo, Web, East")
+    expect tab.texts(css(".alibis .part-chip")) == ["Oslo", "Web", "East"]
+    good_calls = "{List.filled_by(19, i => "{i + 1}").join(", ")}, and 20"
+    expect tab.texts(css(".unexplained .alibis small"))
+      == List.filled(3, "cleared by calls {good_calls}")
+  })
+}
+
+test "Try next is directly under the ranking" with test_tabs {
+  play(() => {
+    team = team_in_round()
+    place_mixed_calls(team)
+    place(team.ann, :good, "West")
+    expect team.ann.open_tab("/").texts(css(".findings h2"))
+      == ["What the bad calls share", "Try next", "Unexplained", "Nobody has tried", "Cleared"]
   })
 }
 

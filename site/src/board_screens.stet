@@ -71,8 +71,6 @@ view Workspace(board: Board) {
   <div class="board">
     <div class="findings">
       <Suspects board={board}/>
-      <Unexplained board={board}/>
-      <Coverage board={board}/>
       <TryNext
         suggestions={board.next_calls}
         on.choose={
@@ -80,6 +78,8 @@ view Workspace(board: Board) {
           Window.focus("first-outcome")
         }
       />
+      <Unexplained board={board}/>
+      <Coverage board={board}/>
     </div>
     if board.closed is none { <CallForm board={board} picked={edit @picked}/> }
   </div>

@@ -52,7 +52,6 @@ view SuspectRow(board: Board, part: BoardPart) {
   live count = part.bad_calls.size
   live rank = 1 + board.ranking.count(other => other.bad_calls.size > @count)
   live percent = 100 * @count / max(1, calls_that_were(board, :bad).size)
-  live naming = board.calls.filter(call => call.reading == :names(part.id)).map(call => call.number)
 
   <li class="is-{part.standing.name}">
     <span class="rank">"{@rank}"</span>
@@ -60,10 +59,7 @@ view SuspectRow(board: Board, part: BoardPart) {
       <h3>
         <PartName name={part.name} kind={part.kind}/><StandingBadge standing={part.standing}/>
       </h3>
-      <p class="evidence">
-        "In {call_numbers(part.bad_calls)}."
-        if not @naming.is_empty() { " The only uncleared part of {call_numbers(@naming)}." }
-      </p>
+      <p class="evidence">{evidence_against(board, part)}</p>
     </div>
     <div class="share">
       <span>{verdict.share_of_bad_calls(board, @count)}</span>
@@ -72,8 +68,19 @@ view SuspectRow(board: Board, part: BoardPart) {
   </li>
 }
 
+fn evidence_against(board: Board, part: BoardPart) -> Text {
+  naming = Set.of(board.calls.filter(call => call.reading == :names(part.id)).map(it => it.number))
+  alone = part.bad_calls.filter(number => naming.has(number))
+  shared = part.bad_calls.filter(number => not naming.has(number))
+  if alone.is_empty() { return "In {call_numbers(shared)}." }
+
+  rest = if shared.is_empty() { "" } else { " Also in {call_numbers(shared)}." }
+  "The only uncleared part of {call_numbers(alone)}.{rest}"
+}
+
 pub view Unexplained(board: Board) {
   live calls = verdict.unexplained_calls(board)
+  live numbers = Set.of(@calls.map(call => call.number))
 
   if @calls.is_empty() { return }
   <section class="card unexplained">
@@ -83,24 +90,26 @@ pub view Unexplained(board: Board) {
         "These calls were bad, though each part is cleared. The fault may come and go, need two parts together, or be in one that wasn't recorded."
       </p>
     </hgroup>
-    <ul>
-      for call in @calls { <UnexplainedRow board={board} call={call}/> }
+    <ul class="unexplained-calls">
+      for call in @calls { <UnexplainedRow call={call}/> }
     </ul>
-  </section>
-}
-
-view UnexplainedRow(board: Board, call: BoardCall) {
-  <li>
-    <p><CallBadge call={call}/> <span class="muted">" by {call.by}"</span></p>
-    if not call.note.is_blank() { <p class="call-note">{call.note}</p> }
-    <ul class="alibis">
-      for part in board.parts if part.bad_calls.has(call.number) {
+    <ul class="alibis" aria-label="What cleared their parts">
+      for part in board.parts if part.bad_calls.any(number => @numbers.has(number)) {
         <li>
           <PartChip name={part.name} kind={part.kind} standing={part.standing}/>
           <small>" cleared by {call_numbers(part.good_calls)}"</small>
         </li>
       }
     </ul>
+  </section>
+}
+
+view UnexplainedRow(call: BoardCall) {
+  <li>
+    <CallBadge call={call}/>
+    <span class="route">{call.parts.map(part => part.name).join(", ")}</span>
+    <small class="muted">"by {call.by}"</small>
+    if not call.note.is_blank() { <span class="call-note">{call.note}</span> }
   </li>
 }
 

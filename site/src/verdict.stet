@@ -55,14 +55,14 @@ fn causes_found(board: Board, causes: [BoardPart]) -> Verdict {
   covered = bad_calls.count(call => call.parts.any(part => part.standing is :cause))
   names = locale.list(causes.map(part => part.name))
   (headline, subject) = if causes.size == 1 {
-    ("{names} is the cause", "It was")
+    ("{names} is the cause", "It was in")
   } else {
-    ("{names} are the causes", "One or more of them was")
+    ("{names} are the causes", "Together they explain")
   }
 
   rest = bad_calls.size - covered
   warning = if rest > 0 { " That leaves {rest} to explain." } else { "" }
-  detail = "{subject} in {share_of_bad_calls(board, covered)}.{warning}"
+  detail = "{subject} {share_of_bad_calls(board, covered)}.{warning}"
   Verdict { tone: :found, headline, detail }
 }
 
