@@ -50,3 +50,20 @@ pub data Call {
   signature: Signature,
   is_retracted: Bool = false,
 }
+
+// ## Changes
+
+pub type ChangeNote = Text
+  where not unicode.trim(it).is_empty() and it.char_count() <= 1_000,
+    "Say what was done, in up to 1,000 characters."
+
+// A repair or other change to a part. Its place, `after`, is the number of the call that it came
+// after, or 0 for the round's start. Its own number only tells it from the round's other changes.
+pub data Change {
+  number: Int,
+  part: Text,
+  after: Int,
+  note: ChangeNote,
+  signature: Signature,
+  is_retracted: Bool = false,
+}

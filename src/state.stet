@@ -7,7 +7,7 @@ import server/private_rows { Private }
 import server/saved_state
 import server/store
 import ./naming
-import ./records { Call, Part, Round, Signature }
+import ./records { Call, Change, Part, Round, Signature }
 import ./roles { Role }
 
 // A form shows the message that follows each `where`.
@@ -27,6 +27,9 @@ pub type State {
 
   // By the round's number and the call's. A call's owner is the engineer who recorded it.
   pub calls: store.Table<(Int, Int), Private<Call>> = store.Table(),
+
+  // By the round's number and the change's, and owned in the same way.
+  pub changes: store.Table<(Int, Int), Private<Change>> = store.Table(),
 }
 
 pub State is store.Tables
@@ -59,7 +62,7 @@ pub State is saved_state.Stored {
   // This runs after every change, whichever mutation, job or sign-up made it. If a rule is broken,
   // nothing is saved. state.tests breaks each one on purpose.
   fn rules(before: State, after: State, edit tx: saved_state.Tx) {
-    State { names, senders, parts, rounds, calls } = after
+    State { names, senders, parts, rounds, calls, changes } = after
     is_lead = tx.role >= Role.lead.rank()
 
     only_own_name = names.all_changes(before.names, (member_id, _, _) => member_id == tx.user_id)
@@ -128,6 +131,7 @@ pub State is saved_state.Stored {
 
     closed_rounds_stay = rounds.all_old_rows(before.rounds, round => round.closing is none)
       and calls.all_changes(before.calls, ((round, _), _, _) => before.is_round_open(round))
+      and changes.all_changes(before.changes, ((round, _), _, _) => before.is_round_open(round))
     kept_closed_rounds = tx.keeps_rule("a closed round never changes", closed_rounds_stay)
     proved require kept_closed_rounds
 
@@ -193,6 +197,44 @@ pub State is saved_state.Stored {
     kept_in_use = tx.keeps_rule("a new call has no retired part", parts_are_in_use)
     proved require kept_in_use
 
+    only_own_changes = changes.all_old_rows(before.changes, change => change.owner == tx.user_id)
+      and changes.all_new_values(before.changes, change => change.owner, id => id == tx.user_id)
+    kept_own_changes =
+      tx.keeps_rule("people record and retract only their own changes", only_own_changes)
+    proved require kept_own_changes
+
+    signed_changes = changes.all_changes(before.changes, (_, old_row, new_row) => {
+      if old_row is not none { return true }
+      added = new_row else return true
+      added.read(private_rows.read_as(added.owner))?.signature == own_signature
+    })
+
+    kept_signed_changes = tx.keeps_rule("a change is signed by whoever recorded it", signed_changes)
+    proved require kept_signed_changes
+
+    changes_stay = changes.all_changes(before.changes, (_, old_row, new_row) => {
+      was = old_row else return true
+      now = new_row else return false
+      reader = private_rows.read_as(was.owner)
+      was.read(reader) is some(change)
+        and now.read(reader) == Change { ..change, is_retracted: true }
+    })
+
+    kept_changes =
+      tx.keeps_rule("a change can be retracted, but not edited or erased", changes_stay)
+    proved require kept_changes
+
+    changed_part_is_in_use = changes.all_changes(before.changes, (_, old_row, new_row) => {
+      if old_row is not none { return true }
+      added = new_row else return true
+      added.read(private_rows.read_as(added.owner)) is some(change)
+        and parts.get(change.part)?.is_retired == false
+    })
+
+    kept_changed_part =
+      tx.keeps_rule("a new change's part is on the list, and isn't retired", changed_part_is_in_use)
+    proved require kept_changed_part
+
     // Otherwise a signature wouldn't say who it was. Earlier releases let two people share a name.
     people_look_different = names.all_new_values(
       before.names,
@@ -215,7 +257,7 @@ pub State is saved_state.Stored {
   // These also run on all of the saved rows when a new release starts, so `is_valid` is true
   // whichever release saved them.
   fn invariants(before: State, after: State, edit checks: saved_state.Checks) {
-    State { parts, rounds, calls, .. } = after
+    State { parts, rounds, calls, changes, .. } = after
 
     parts_match = parts.all_changes(before.parts, (id, _, part) => part?.id == id)
     checks.guard_rule("a part is saved under its own id", parts_match)
@@ -254,9 +296,43 @@ pub State is saved_state.Stored {
 
     checks.guard_rule("a call's round has each of its parts", parts_are_known)
 
+    changes_count_up = changes.all_changes(before.changes, ((round, number), _, row) => {
+      saved = row else return false
+      saved.read(private_rows.read_as(saved.owner))?.number == number
+        and (number == 1 or (number > 1 and changes.has((round, number - 1))))
+    })
+
+    checks.guard_rule("a round's changes are numbered from 1, with no gap", changes_count_up)
+
+    changes_have_places = changes.all_changes(before.changes, ((round, _), _, row) => {
+      saved = row else return false
+      saved.read(private_rows.read_as(saved.owner)) is some(change)
+        and (change.after == 0 or calls.has((round, change.after)))
+    })
+
+    checks.guard_rule("a change is at its round's start, or after a call", changes_have_places)
+
+    changed_parts_are_known = if before.rounds.size() == 0 {
+      after.has_part_of_every_change()
+    } else {
+      changes.all_changes(before.changes, ((round, _), _, row) => {
+        saved = row else return false
+        saved.read(private_rows.read_as(saved.owner)) is some(change)
+          and after.has_part_in_round(round, change.part)
+      })
+    }
+
+    checks.guard_rule("a change's round has its part", changed_parts_are_known)
+
     // The prover only looks inside a guard that the condition names, so this takes two lines.
-    spec all_hold =
-      parts_match and rounds_count_up and earlier_is_closed and calls_count_up and parts_are_known
+    spec all_hold = parts_match
+      and rounds_count_up
+      and earlier_is_closed
+      and calls_count_up
+      and parts_are_known
+      and changes_count_up
+      and changes_have_places
+      and changed_parts_are_known
     proved require if before.is_valid() and checks.have_passed() { all_hold }
     proved require if before.is_valid() and checks.have_passed() and all_hold { after.is_valid() }
   }
@@ -292,6 +368,41 @@ fn State.has_parts_of_every_call(self) -> Bool {
 
     call = saved.read(private_rows.read_as(saved.owner)) else return false
     if not call.parts.all(id => known.has(id)) { return false }
+  }
+
+  true
+}
+
+fn State.has_part_in_round(self, number: Int, id: Text) -> Bool {
+  claim result == (@rounds.row(number) is some(round) and @round_has_part(round, id))
+
+  round = @rounds.get(number) else return false
+  closing = round.closing else return @parts.has(id)
+  closing.parts.any(part => part.id == id)
+}
+
+fn State.has_part_of_every_change(self) -> Bool {
+  claim result == @has_parts_of_changes()
+
+  var known_for: Int? = none, known = Set<Text>()
+  rows = @changes.all().to_list()
+  for i, ((round_number, _), saved) in rows {
+    invariant if known_for is some(last) {
+      @rounds.row(last) is some(round)
+        and every id: Text { known.has(id) == @round_has_part(round, id) }
+    }
+
+    invariant every (key, row) in rows[..i] {
+      @rounds.row(key.0) is some(round) and @round_has_part(round, change_in(row).part)
+    }
+
+    if known_for != round_number {
+      round = @rounds.get(round_number) else return false
+      (known_for, known) = (round_number, @part_ids(round))
+    }
+
+    change = saved.read(private_rows.read_as(saved.owner)) else return false
+    if not known.has(change.part) { return false }
   }
 
   true

@@ -245,6 +245,75 @@ test "a new call has no retired part" {
   expect refusal_from(sample, "ann", db => db.calls.put((2, 1), retracted)) is none
 }
 
+// ## Changes
+
+fn restart(number: Int, by: Str = "Ann") -> Change {
+  Change { number, part: "oslo", after: 1, note: "Restarted", signature: signed(by) }
+}
+
+fn retracted_restart(number: Int) -> Change { Change { ..restart(number), is_retracted: true } }
+
+// Ann also has a change in each round, and has retracted a second one.
+fn with_changes() -> State {
+  var sample = sample_state()
+  for round in [1, 2] {
+    sample.changes.insert((round, 1), Private("ann", restart(1)))
+  }
+
+  sample.changes.insert((2, 2), Private("ann", retracted_restart(2)))
+  sample
+}
+
+fn refusal_of_change(user_id: Str, key: (Int, Int), change: Change, owner: Str = "ann") -> Text? {
+  refusal_from(with_changes(), user_id, db => db.changes.put(key, Private(owner, change)))
+}
+
+test "a closed round's changes stay as they were" {
+  rule = "a closed round never changes"
+  expect refusal_of_change("ann", (1, 2), restart(2)) == rule
+  expect refusal_of_change("ann", (1, 1), retracted_restart(1)) == rule
+  expect refusal_of_change("ann", (3, 1), restart(1)) == rule
+}
+
+test "people record and retract only their own changes" {
+  rule = "people record and retract only their own changes"
+  expect refusal_of_change("ann", (2, 3), restart(3)) is none
+  expect refusal_of_change("ann", (2, 1), retracted_restart(1)) is none
+
+  other = each("bo", "lee")
+  expect refusal_of_change(other, (2, 3), restart(3)) == rule
+  expect refusal_of_change(other, (2, 1), retracted_restart(1)) == rule
+  expect refusal_of_change(other, (2, 1), retracted_restart(1), owner: other) == rule
+}
+
+test "a change is signed by whoever recorded it" {
+  rule = "a change is signed by whoever recorded it"
+  expect refusal_of_change("bo", (2, 3), restart(3, by: "Bo"), owner: "bo") is none
+  expect refusal_of_change("bo", (2, 3), restart(3, by: "Ann"), owner: "bo") == rule
+  backdated = Change { ..restart(3), signature: Signature { name: "Ann", at: Moment.epoch() - 1h } }
+  expect refusal_of_change("ann", (2, 3), backdated) == rule
+}
+
+test "a change can be retracted, but not edited or erased" {
+  rule = "a change can be retracted, but not edited or erased"
+  moved = Change { ..restart(1), after: 0, is_retracted: each(false, true) }
+  expect refusal_of_change("ann", (2, 1), moved) == rule
+  expect refusal_of_change("ann", (2, 2), restart(2)) == rule
+  expect refusal_from(with_changes(), "ann", db => db.changes.remove((2, 2))) == rule
+}
+
+test "a new change's part is on the list, and isn't retired" {
+  rule = "a new change's part is on the list, and isn't retired"
+  expect refusal_of_change("ann", (2, 3), Change { ..restart(3), part: "atlantis" }) == rule
+
+  var sample = with_changes()
+  sample.parts.put("oslo", Part { ..oslo, is_retired: true })
+  expect refusal_from(sample, "ann", db => db.changes.put((2, 3), Private("ann", restart(3))))
+    == rule
+  retracted = Private("ann", retracted_restart(1))
+  expect refusal_from(sample, "ann", db => db.changes.put((2, 1), retracted)) is none
+}
+
 // ## Invariants
 
 test "a part is saved under its own id" {
@@ -271,8 +340,20 @@ test "a round's calls are numbered from 1, with no gap" {
     == "a round's calls are numbered from 1, with no gap"
 }
 
+test "a round's changes are numbered from 1, with no gap" {
+  (key, number) = each((3, 1), (3, 4), (4, 4), (0, 0), (-1, -1))
+  expect refusal_of_change("ann", (2, key), restart(number))
+    == "a round's changes are numbered from 1, with no gap"
+}
+
+test "a change is at its round's start, or after a call" {
+  expect refusal_of_change("ann", (2, 3), Change { ..restart(3), after: each(0, 2) }) is none
+  expect refusal_of_change("ann", (2, 3), Change { ..restart(3), after: each(-1, 3) })
+    == "a change is at its round's start, or after a call"
+}
+
 // A new release does this as it starts. The test fails if that takes over 30 s.
-test "a start checks the parts of a very large round's calls, and doesn't stall" {
+test "a start checks the parts of a very large round's calls and changes, and doesn't stall" {
   parts = List.filled_by(300_000, i => Part { ..oslo, id: "part {i}" })
   closing = Closing { signature: signed("Lee"), conclusion: "", parts }
   var sample = State {}
@@ -288,4 +369,13 @@ test "a start checks the parts of a very large round's calls, and doesn't stall"
   expect sample.has_parts_of_every_call()
   sample.calls.insert((1, 10_001), Private("ann", bad_call(10_001)))
   expect not sample.has_parts_of_every_call()
+
+  for number in 1..=10_000 {
+    change = Change { ..restart(number), part: "part {300_000 - number}" }
+    sample.changes.insert((1, number), Private("ann", change))
+  }
+
+  expect sample.has_part_of_every_change()
+  sample.changes.insert((1, 10_001), Private("ann", restart(10_001)))
+  expect not sample.has_part_of_every_change()
 }

@@ -3,7 +3,13 @@
 part of state
 
 pub spec fn State.is_valid(self) -> Bool {
-  @has_valid_parts() and @has_valid_rounds() and @has_numbered_calls() and @has_parts_of_calls()
+  @has_valid_parts()
+    and @has_valid_rounds()
+    and @has_numbered_calls()
+    and @has_parts_of_calls()
+    and @has_numbered_changes()
+    and @has_places_of_changes()
+    and @has_parts_of_changes()
 }
 
 pub spec fn State.has_valid_parts(self) -> Bool {
@@ -39,6 +45,31 @@ pub spec fn State.has_parts_of_calls(self) -> Bool {
   }
 }
 
+pub spec fn State.has_numbered_changes(self) -> Bool {
+  every key: (Int, Int) {
+    if @changes.row(key) is some(row) {
+      change_in(row).number == key.1
+        and (key.1 == 1 or (key.1 > 1 and @changes.row((key.0, key.1 - 1)) is not none))
+    }
+  }
+}
+
+pub spec fn State.has_places_of_changes(self) -> Bool {
+  every key: (Int, Int) {
+    if @changes.row(key) is some(row) {
+      change_in(row).after == 0 or @calls.row((key.0, change_in(row).after)) is not none
+    }
+  }
+}
+
+pub spec fn State.has_parts_of_changes(self) -> Bool {
+  every key: (Int, Int) {
+    if @changes.row(key) is some(row) {
+      @rounds.row(key.0) is some(round) and @round_has_part(round, change_in(row).part)
+    }
+  }
+}
+
 spec fn State.has_parts_of(self, round: Round, call: Call) -> Bool {
   every id in call.parts { @round_has_part(round, id) }
 }
@@ -51,6 +82,10 @@ spec fn State.round_has_part(self, round: Round, id: Text) -> Bool {
 }
 
 pub spec fn call_in(row: Private<Call>) -> Call {
+  row.read(private_rows.read_as(row.owner)) else never
+}
+
+pub spec fn change_in(row: Private<Change>) -> Change {
   row.read(private_rows.read_as(row.owner)) else never
 }
 
