@@ -4,7 +4,7 @@ import calls
 import unicode
 import server/backend { User }
 import server/private_rows { Private }
-import ./records { Call, Part, Round }
+import ./records { Call, Change, Part, Round }
 import ./roles { Role }
 import ./state { State }
 
@@ -19,6 +19,14 @@ pub fn parts(db: State, _user: User) -> List<Part> {
 
 pub fn part(db: State, _user: User, id: Str) -> Part {
   db.parts.get(id) else fail calls.not_found("That part isn't on the list.")
+}
+
+// Refuses a part that a new call or change can't have.
+pub fn check_in_use(db: State, user: User, id: Str) {
+  found = part(db, user, id)
+  if found.is_retired {
+    fail calls.invalid("{found.name} has been retired. A lead can restore it if it's still in use.")
+  }
 }
 
 // An open round follows the list of parts, and a closed one has its own copy.
@@ -52,7 +60,7 @@ pub fn round(db: State, _user: User, number: Int) -> Round {
   db.rounds.get(number) else fail calls.not_found("There's no round {number}.")
 }
 
-// The round, for a mutation that would change it or its calls.
+// The round, for a mutation that would change it or what's recorded in it.
 pub fn open_round(db: State, user: User, number: Int) -> Round {
   found = round(db, user, number)
   if found.closing is some(closing) {
@@ -127,4 +135,40 @@ pub fn own_call(db: State, user: User, round_number: Int, number: Int) -> Call {
   }
 
   call
+}
+
+// ## Changes
+
+// The only way to look inside a saved change. Everyone on the team may read every one.
+pub fn read_change(_user: User, stored: Private<Change>) -> Change {
+  claim identical(result, state.change_in(stored))
+
+  stored.read(private_rows.read_as(stored.owner)) else panic("its owner can read it")
+}
+
+// A round's changes, in the order that they were recorded.
+pub fn changes_in(db: State, user: User, round_number: Int) -> List<Change> {
+  claim result == db.changes_of(round_number)
+
+  db.changes.all().under(round_number).to_list().map(((_, stored)) => read_change(user, stored))
+}
+
+pub fn is_own_change(db: State, user: User, round_number: Int, number: Int) -> Bool {
+  db.changes.get((round_number, number))?.owner == user.id
+}
+
+// The change, for the engineer who recorded it. Rank makes no difference.
+pub fn own_change(db: State, user: User, round_number: Int, number: Int) -> Change {
+  claim if succeeds {
+    db.changes.row((round_number, number)) is some(row) and identical(result, state.change_in(row))
+  }
+
+  stored = db.changes.get((round_number, number))
+    else fail calls.not_found("Round {round_number} has no such change.")
+  change = read_change(user, stored)
+  if stored.owner != user.id {
+    fail calls.forbidden("Only {change.signature.name} can retract that change.")
+  }
+
+  change
 }

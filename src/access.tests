@@ -4,6 +4,7 @@ import server/request_search
 import server/scenarios { Reply, TestClient, anonymous, checkpoint }
 import server/two_worlds
 import ./account { joined, mailed_code, signed_in }
+import ./changes
 import ./main { play }
 import ./people { id_of, invited, send_invitation }
 import ./records { Kind }
@@ -64,6 +65,7 @@ test "nothing that someone has signed gives away their email address" with scena
     // Each of these refusals names her.
     expect bo.post_call(Server.results.retract(1, 1)).contains("Ann has closed round 1")
     expect bo.post_call(Server.results.retract(2, 1)).contains("Only Ann can retract")
+    expect bo.post_call(Server.changes.retract(2, 1)).contains("Only Ann can retract")
   })
 }
 
@@ -75,6 +77,7 @@ fn join_and_run_a_round(admin: TestClient, mailbox: Str, part_id: Text) -> Reply
   _ = ann.send(Server.results.record(1, [copy part_id], :bad, ""))
   rounds.close_latest(ann)
   ann.send(Server.rounds.open("Again"))
+  _ = ann.send(Server.changes.record(2, part_id, 0, "Restarted"))
   ann.post_call(Server.results.record(2, [part_id], :good, ""))
 }
 
@@ -123,6 +126,8 @@ fn set_up_users(name: Str) -> Customer {
 
   number = engineer.send(Server.results.record(1, [office.id, relay.id], :bad, "Seen by {name}"))
   engineer.send(Server.results.retract(1, number))
+  change = engineer.send(Server.changes.record(1, relay.id, number, "Restarted by {name}"))
+  engineer.send(Server.changes.retract(1, change))
   Customer {
     people: [engineer],
     staff: [copy admin, copy lead],

@@ -6,7 +6,7 @@ import ./access
 import ./brief
 import ./diagnosis { Finding, Reading, Standing }
 import ./next_calls { NextCall }
-import ./records { Call, Kind, Outcome, Part, Round }
+import ./records { Call, Change, Kind, Outcome, Part, Round }
 import ./rounds { Tally }
 import ./state { State }
 
@@ -42,6 +42,19 @@ pub data BoardCall {
   may_retract: Bool,
 }
 
+// `name` and `kind` are its part's. `after` is a call's number, or 0 for the round's start.
+pub data BoardChange {
+  key number: Int,
+  name: Text,
+  kind: Kind,
+  after: Int,
+  note: Text,
+  by: Text,
+  at: Moment,
+  is_retracted: Bool,
+  may_retract: Bool,
+}
+
 pub data Suggestion { tested: UsedPart, companions: List<UsedPart> }
 
 // `parts` is by kind and name, and `ranking` has those of them that could be at fault.
@@ -56,6 +69,7 @@ pub data Board {
   parts: List<BoardPart>,
   ranking: List<BoardPart>,
   calls: List<BoardCall>,
+  changes: List<BoardChange>,
   next_calls: List<Suggestion>,
 }
 
@@ -92,8 +106,16 @@ fn board_for(db: State, user: User, round: Round, now: Moment) -> Board {
       and access.is_own_call(db, user, round.number, call.number)
   })
 
+  changes = access.changes_in(db, user, round.number)
+  may_retract_change = changes.map(change => {
+    round.is_open()
+      and not change.is_retracted
+      and access.is_own_change(db, user, round.number, change.number)
+  })
+
   is_overdue = round.is_open() and now - round.opening.at >= overdue_after
-  show_round(round, access.parts_in(db, user, round), calls, may_retract, is_overdue)
+  parts = access.parts_in(db, user, round)
+  show_round(round, parts, calls, changes, may_retract, may_retract_change, is_overdue)
 }
 
 // This isn't given the store, the user or the time, so none of them can reach a closed round's
@@ -102,10 +124,12 @@ fn show_round(
   round: Round,
   parts: [Part],
   calls: [Call],
+  changes: [Change],
   may_retract: [Bool],
+  may_retract_change: [Bool],
   is_overdue: Bool,
 ) -> Board {
-  require may_retract.size == calls.size
+  require may_retract.size == calls.size and may_retract_change.size == changes.size
 
   claim has_heading(round, calls, result) and result.is_overdue == is_overdue
   claim has_right_parts(parts, calls, result.parts)
@@ -113,6 +137,8 @@ fn show_round(
   claim has_right_calls(parts, calls, result)
   claim has_right_suggestions(round, calls, result)
   claim every i, shown in result.calls { shown.may_retract == may_retract[i] }
+  claim has_right_changes(parts, changes, result.changes)
+  claim every i, shown in result.changes { shown.may_retract == may_retract_change[i] }
 
   diagnosed = diagnosis.diagnose(parts, calls)
   places = places_of(diagnosed.findings)
@@ -155,6 +181,7 @@ fn show_round(
     parts: shown_parts,
     ranking,
     calls: shown_calls,
+    changes: show_changes(parts, changes, may_retract_change),
     next_calls: suggestions,
   }
 }
@@ -226,4 +253,31 @@ fn show_call(
     at: call.signature.at,
     may_retract,
   }
+}
+
+fn show_changes(parts: [Part], changes: [Change], may_retract: [Bool]) -> List<BoardChange> {
+  require may_retract.size == changes.size
+
+  claim has_right_changes(parts, changes, result)
+  claim every i, shown in result { shown.may_retract == may_retract[i] }
+
+  changed = Set.of(changes.map(change => change.part))
+  by_id = Map.of(parts.filter(part => changed.has(part.id)), part => (part.id, part))
+  var shown_changes = List<BoardChange>()
+  for i, change in changes {
+    part = by_id.get(change.part) else panic("a change's round has its part")
+    shown_changes.push(BoardChange {
+      number: change.number,
+      name: part.name,
+      kind: part.kind,
+      after: change.after,
+      note: change.note,
+      by: change.signature.name,
+      at: change.signature.at,
+      is_retracted: change.is_retracted,
+      may_retract: may_retract[i],
+    })
+  }
+
+  shown_changes
 }

@@ -226,7 +226,7 @@ fn anyone() -> Signature { Signature { name: "Ann", at: Moment.epoch() } }
 
 fn open_board(parts: [Part], calls: [Call]) -> Board {
   round = Round { number: 1, title: "Check", opening: anyone() }
-  show_round(round, parts, calls, calls.map(_ => false), false)
+  show_round(round, parts, calls, [], calls.map(_ => false), [], false)
 }
 
 test "calls through thousands of parts don't stall the board" {

@@ -3,11 +3,19 @@ part of board
 
 spec fn is_board_of(db: State, user: User, round: Round, board: Board) -> Bool {
   (parts, calls) = (db.parts_of(round), db.calls_of(round.number))
+  changes = db.changes_of(round.number)
   has_heading(round, calls, board)
     and has_right_parts(parts, calls, board.parts)
     and has_right_ranking(board.parts, board.ranking)
     and has_right_calls(parts, calls, board)
     and has_right_suggestions(round, calls, board)
+    and has_right_changes(parts, changes, board.changes)
+    and (every i, change in changes {
+      board.changes[i].may_retract
+        == (round.closing is none
+          and not change.is_retracted
+          and db.changes.row((round.number, change.number))?.owner == user.id)
+    })
     and every i, call in calls {
       board.calls[i].may_retract
         == (round.closing is none
@@ -85,6 +93,23 @@ spec fn shows_part(parts: [Part], calls: [Call], used: UsedPart) -> Bool {
   diagnosis.is_right_standing(calls, used.id, used.standing) and any part in parts {
     part.id == used.id and part.name == used.name and part.kind == used.kind
   }
+}
+
+spec fn has_right_changes(parts: [Part], changes: [Change], shown_changes: [BoardChange]) -> Bool {
+  shown_changes.size == changes.size
+    and every i, change in changes { shows_change(parts, change, shown_changes[i]) }
+}
+
+spec fn shows_change(parts: [Part], change: Change, shown: BoardChange) -> Bool {
+  shown.number == change.number
+    and shown.after == change.after
+    and shown.note == change.note
+    and shown.by == change.signature.name
+    and shown.at == change.signature.at
+    and shown.is_retracted == change.is_retracted
+    and any part in parts {
+      part.id == change.part and part.name == shown.name and part.kind == shown.kind
+    }
 }
 
 // An open round has three, unless fewer parts can be tested. In each, the one part that's in doubt
@@ -166,6 +191,7 @@ pub proof fn closed_board_is_fixed(
 ) {
   require round.closing is not none
   require identical(db.calls_of(round.number), later_db.calls_of(round.number))
+  require identical(db.changes_of(round.number), later_db.changes_of(round.number))
 
   claim board_for(db, user, round, now) == board_for(later_db, other_user, round, later)
 }

@@ -18,9 +18,11 @@ import ./people
 import ./routes
 import ./state { database }
 
-// Outside the rules, looking inside a saved call takes a signed-in user. This doesn't cover a copy.
+// Outside the rules, looking inside a saved call or change takes a signed-in user. This doesn't
+// cover a copy.
 claim never uses private_rows.read_as except [
   access.read_call,
+  access.read_change,
   state.State.rules,
   state.State.invariants,
 ]

@@ -40,14 +40,7 @@ export mutation record(
 
   _ = access.open_round(db, user, round)
   used = without_repeats(parts)
-  for id in used {
-    part = access.part(db, user, id)
-    if part.is_retired {
-      fail calls.invalid(
-        "{part.name} has been retired. A lead can restore it if it's still in use."
-      )
-    }
-  }
+  for id in used { access.check_in_use(db, user, id) }
 
   number = next_number(db, round)
   signature = account.signature(db, tx.user_id, tx.now)

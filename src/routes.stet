@@ -4,6 +4,7 @@ import server/http
 import ./account
 import ./account_mail
 import ./board
+import ./changes
 import ./history
 import ./parts
 import ./people
@@ -23,6 +24,7 @@ pub fn config() -> http.Config {
 pub fn add(edit router: backend.Router) {
   account.add_routes(edit router)
   board.add_routes(edit router)
+  changes.add_routes(edit router)
   history.add_routes(edit router)
   parts.add_routes(edit router)
   people.add_routes(edit router)

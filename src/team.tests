@@ -1,7 +1,8 @@
 // A small team in the middle of a round, for other files' scenes to start from.
 import server/scenarios { TestClient }
 import ./account { joined }
-import ./records { Kind, Note, Outcome, PartIds, PartName }
+import ./records { ChangeNote, Kind, Note, Outcome, PartIds, PartName }
+import ./changes
 import ./parts
 import ./results
 import ./rounds { latest_board, lead }
@@ -41,6 +42,17 @@ pub fn ids_of(client: TestClient, names: Str) -> PartIds {
 pub fn place(client: TestClient, outcome: Outcome, names: Str, note: Note = "") {
   round = latest_board(client).number
   _ = client.send(Server.results.record(round, ids_of(client, names), outcome, note))
+}
+
+// Records a change in the latest round, after its latest call unless `after` says otherwise.
+pub fn record_change(
+  client: TestClient,
+  name: Str,
+  note: ChangeNote = "Restarted",
+  after: Int? = none,
+) {
+  (shown, ids) = (latest_board(client), ids_of(client, name))
+  _ = client.send(Server.changes.record(shown.number, ids[0], after else shown.calls.size, note))
 }
 
 // The names of the parts that have a standing in the latest round.

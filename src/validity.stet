@@ -124,6 +124,11 @@ pub spec fn State.calls_of(self, round: Int) -> [Call] {
   @calls.entries().filter(entry => entry.0.0 == round).map(entry => call_in(entry.1))
 }
 
+// A round's changes, in the order of their numbers.
+pub spec fn State.changes_of(self, round: Int) -> [Change] {
+  @changes.entries().filter(entry => entry.0.0 == round).map(entry => change_in(entry.1))
+}
+
 // Whether a call that counts in that round uses the part.
 pub spec fn State.is_tried(self, round: Int, part_id: Text) -> Bool {
   any key: (Int, Int) {

@@ -1,0 +1,91 @@
+import server/scenarios { anonymous }
+import ./account { signed_in }
+import ./board
+import ./main { play }
+import ./parts { change_part }
+import ./rounds { close_latest, latest_board }
+import ./team { Team, ids_of, place, record_change, team_in_round }
+
+with scenarios
+
+test "a change is saved as it was entered, and takes no call's number" {
+  play(() => {
+    Team { ann, bo, .. } = team_in_round()
+    place(ann, :good, "Oslo Web East")
+    record_change(bo, "East", "Restarted")
+    record_change(ann, "West", "Upgraded", after: 0)
+    place(ann, :bad, "Oslo Web West")
+    shown = latest_board(ann)
+    expect shown.changes.map(it => "{it.number} {it.name} {it.after} {it.note} {it.by}")
+      == ["1 East 1 Restarted bo", "2 West 0 Upgraded ann"]
+    expect shown.calls.map(call => call.number) == [1, 2]
+  })
+}
+
+test "a change needs a note, a place in its round, and a part that's in use" {
+  play(() => {
+    Team { lee, ann, .. } = team_in_round()
+    place(ann, :good, "Oslo Web East")
+    west = copy ids_of(ann, "West")[0]
+    for note in ["", " \n\u{3000}", "x".repeat(1_001)] { expect ChangeNote.of(note) is none }
+    expect ChangeNote.of("é".repeat(1_000)) is not none
+    for after in [2, -1] {
+      expect record_change(ann, "West", after: after) fails e
+        and e.message == "Round 1 has no call {after}."
+    }
+
+    expect ann.send(Server.changes.record(2, west, 0, "Restarted")) fails e
+      and e.message == "There's no round 2."
+    expect ann.send(Server.changes.record(1, "atlantis", 0, "Restarted")) fails e
+      and e.message == "That part isn't on the list."
+    expect anonymous().send(Server.changes.record(1, west, 1, "Restarted")) fails e
+      and e.kind is :signed_out
+    change_part(lee, "West", "West", is_retired: true)
+    expect record_change(ann, "West") fails e
+      and e.message == "West has been retired. A lead can restore it if it's still in use."
+    expect latest_board(ann).changes.is_empty()
+  })
+}
+
+test "only its engineer can retract a change, or is offered that" {
+  play(() => {
+    Team { lee, ann, bo } = team_in_round()
+    place(ann, :bad, "East")
+    record_change(bo, "East")
+    for other in [ann, lee, signed_in("admin")] {
+      expect not latest_board(other).changes[0].may_retract
+      expect other.send(Server.changes.retract(1, 1)) fails e
+        and e.message == "Only bo can retract that change."
+    }
+
+    expect anonymous().send(Server.changes.retract(1, 1)) fails e and e.kind is :signed_out
+    expect bo.send(Server.changes.retract(1, 2)) fails e
+      and e.message == "Round 1 has no such change."
+    expect latest_board(bo).changes[0].may_retract
+
+    // The second is from another of Bo's screens, which is behind.
+    for _ in 0..2 { bo.send(Server.changes.retract(1, 1)) }
+    change = copy latest_board(bo).changes[0]
+    expect change.is_retracted and not change.may_retract
+  })
+}
+
+test "a closed round takes no change or retraction, and the next starts with none" {
+  play(() => {
+    Team { lee, ann, .. } = team_in_round()
+    record_change(ann, "East")
+    close_latest(lee)
+    closed = latest_board(ann)
+    expect not closed.changes[0].may_retract
+
+    refusal = "lee has closed round 1, so it can't change."
+    expect ann.send(Server.changes.retract(1, 1)) fails e and e.message == refusal
+    lee.send(Server.rounds.open("Again"))
+    expect ann.send(Server.changes.record(1, ids_of(ann, "West")[0], 0, "Late")) fails e
+      and e.message == refusal
+    expect latest_board(ann).changes.is_empty()
+
+    change_part(lee, "East", "Orient", is_retired: true)
+    expect ann.send(Server.board.numbered(1)) == closed
+  })
+}
