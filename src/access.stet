@@ -101,7 +101,8 @@ pub fn calls_in(db: State, user: User, round_number: Int) -> List<Call> {
   rows.map(((_, stored)) => read_call(user, stored))
 }
 
-// The ids of the parts that can't be renamed, since a call that counts in the open round uses them.
+// The ids of the parts that can't be renamed, since a call or a change that counts in the open
+// round uses them.
 pub fn held_parts(db: State, user: User) -> Set<Text> {
   claim every id: Text { result.has(id) == db.is_name_held(id) }
 
@@ -109,12 +110,15 @@ pub fn held_parts(db: State, user: User) -> Set<Text> {
   if not round.is_open() { return Set() }
   round_calls = calls_in(db, user, db.rounds.size())
   prove every id: Text {
-    db.is_name_held(id) == any call in round_calls { not call.is_retracted and call.parts.has(id) }
+    db.is_tried(db.rounds.size(), id) == any call in round_calls { not call.is_retracted and call.parts.has(id) }
   } by {
     state.tried_parts_are_in_calls(db, db.rounds.size(), id)
   }
 
-  Set.of(round_calls.filter(call => not call.is_retracted).flat_map(call => call.parts))
+  round_changes = changes_in(db, user, db.rounds.size())
+  tried = round_calls.filter(call => not call.is_retracted).flat_map(call => call.parts)
+  changed = round_changes.filter(change => not change.is_retracted).map(change => change.part)
+  Set.of(tried + changed)
 }
 
 pub fn is_own_call(db: State, user: User, round_number: Int, number: Int) -> Bool {

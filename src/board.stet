@@ -131,7 +131,7 @@ fn show_round(
 ) -> Board {
   require may_retract.size == calls.size and may_retract_change.size == changes.size
 
-  claim has_heading(round, calls, result) and result.is_overdue == is_overdue
+  claim has_heading(round, calls, changes, result) and result.is_overdue == is_overdue
   claim has_right_parts(parts, calls, result.parts)
   claim has_right_ranking(result.parts, result.ranking)
   claim has_right_calls(parts, calls, result)
@@ -177,7 +177,7 @@ fn show_round(
       conclusion: it.conclusion,
     }),
     is_overdue,
-    tally: rounds.tally(round.number, calls),
+    tally: rounds.tally(round.number, calls, changes),
     parts: shown_parts,
     ranking,
     calls: shown_calls,

@@ -4,7 +4,7 @@ part of board
 spec fn is_board_of(db: State, user: User, round: Round, board: Board) -> Bool {
   (parts, calls) = (db.parts_of(round), db.calls_of(round.number))
   changes = db.changes_of(round.number)
-  has_heading(round, calls, board)
+  has_heading(round, calls, changes, board)
     and has_right_parts(parts, calls, board.parts)
     and has_right_ranking(board.parts, board.ranking)
     and has_right_calls(parts, calls, board)
@@ -24,7 +24,7 @@ spec fn is_board_of(db: State, user: User, round: Round, board: Board) -> Bool {
     }
 }
 
-spec fn has_heading(round: Round, calls: [Call], board: Board) -> Bool {
+spec fn has_heading(round: Round, calls: [Call], changes: [Change], board: Board) -> Bool {
   board.number == round.number
     and board.title == round.title
     and board.opened_by == round.opening.name
@@ -35,6 +35,8 @@ spec fn has_heading(round: Round, calls: [Call], board: Board) -> Bool {
     and board.tally.round == round.number
     and board.tally.recorded == calls.size
     and board.tally.retracted == calls.count(call => call.is_retracted)
+    and board.tally.changes == changes.size
+    and board.tally.retracted_changes == changes.count(change => change.is_retracted)
 }
 
 // It has every part of the round, apart from the retired ones that nobody tried, and no others.

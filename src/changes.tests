@@ -1,3 +1,4 @@
+import calls { Seen }
 import server/scenarios { anonymous }
 import ./account { signed_in }
 import ./board
@@ -87,5 +88,36 @@ test "a closed round takes no change or retraction, and the next starts with non
 
     change_part(lee, "East", "Orient", is_retired: true)
     expect ann.send(Server.board.numbered(1)) == closed
+  })
+}
+
+test "a change holds its part's name until it's retracted, or the round closes" {
+  play(() => {
+    Team { lee, ann, .. } = team_in_round()
+    record_change(ann, "West", after: 0)
+    expect change_part(lee, "West", "Spare") fails e
+      and e.message.starts_with("A call or change in the open round uses West.")
+    held = ann.send(Server.parts.list()).filter(part => part.is_name_held)
+    expect held.map(part => part.details.name) == ["West"]
+
+    if each(true, false) { ann.send(Server.changes.retract(1, 1)) } else { close_latest(lee) }
+    change_part(lee, "West", "Spare")
+  })
+}
+
+test "a lead can't close a round whose changes they haven't seen" {
+  play(() => {
+    Team { lee, ann, .. } = team_in_round()
+    record_change(ann, "East")
+    seen = Seen.of(latest_board(lee).tally)
+    if each(true, false) {
+      record_change(ann, "East")
+    } else {
+      ann.send(Server.changes.retract(1, 1))
+    }
+
+    expect lee.send(Server.rounds.close(seen, "")) fails e
+      and e.message.starts_with("A call or change has just been recorded or retracted.")
+    close_latest(lee)
   })
 }

@@ -4,12 +4,13 @@ import sim
 import tasks
 import test_tabs { css }
 import server/scenarios { kill, start, wait }
+import ./changes
 import ./main { play }
 import ./parts { Details }
 import ./records { PartName }
 import ./results { pick }
 import ./rounds { close_latest, latest_board }
-import ./team { Team, ids_of, names_that_are, place, team_in_round }
+import ./team { Team, ids_of, names_that_are, place, record_change, team_in_round }
 import ./board
 
 with scenarios
@@ -46,6 +47,47 @@ test "when a Close races a call and a retraction, it either wins or is refused" 
       if after.closed is none {
         expect statuses == [400, 200, 200]
         expect after.tally.recorded == 2 and after.tally.retracted == 1
+      } else {
+        expect statuses == [200, 400, 400] and after.tally == seen
+      }
+    })
+  })
+}
+
+test "changes and a call that are recorded at once each stay where they were put" {
+  play(() => {
+    Team { lee, ann, bo } = team_in_round()
+    place(ann, :bad, "East")
+    (callers, east) = ([copy ann, bo], ids_of(ann, "East"))
+    simulate(only: [], () => {
+      numbers = tasks.map_index(3, i => match i {
+        2 => lee.send(Server.results.record(1, east, :good, ""))
+        else => callers[i].send(Server.changes.record(1, east[0], 1, "Restarted"))
+      })
+
+      expect numbers == [1, 2, 2] or numbers == [2, 1, 2]
+      listed = latest_board(ann).changes
+      expect listed.map(change => change.after) == [1, 1] and listed[numbers[0] - 1].by == "ann"
+    })
+  })
+}
+
+test "when a Close races a change and a retraction, it either wins or is refused" {
+  play(() => {
+    Team { lee, ann, bo } = team_in_round()
+    record_change(ann, "East")
+    (seen, west) = (latest_board(lee).tally, ids_of(bo, "West"))
+    simulate(only: [], () => {
+      statuses = tasks.map_index(3, i => match i {
+        0 => lee.post_call(Server.rounds.close(Seen.of(seen), "")).status()
+        1 => ann.post_call(Server.changes.retract(1, 1)).status()
+        else => bo.post_call(Server.changes.record(1, west[0], 0, "Restarted")).status()
+      })
+
+      after = latest_board(lee)
+      if after.closed is none {
+        expect statuses == [400, 200, 200]
+        expect after.tally.changes == 2 and after.tally.retracted_changes == 1
       } else {
         expect statuses == [200, 400, 400] and after.tally == seen
       }
@@ -183,6 +225,17 @@ test "a call is saved once, even if the server crashes or its disk fails" {
     _ = simulate(() => same_call.post_call(recording))
     expect same_call.send(recording) == 1
     expect latest_board(ann).calls.size == 1
+  })
+}
+
+test "a change is saved once, even if the server crashes or its disk fails" {
+  play(() => {
+    ann = team_in_round().ann
+    recording = Server.changes.record(1, ids_of(ann, "East")[0], 0, "Restarted")
+    same_call = ann.with_header("idempotency-key", "first-change")
+    _ = simulate(() => same_call.post_call(recording))
+    expect same_call.send(recording) == 1
+    expect latest_board(ann).changes.size == 1
   })
 }
 

@@ -63,7 +63,7 @@ export mutation update(lead: Staff, edit db: State, id: Text, change: Edit<Detai
 
   if name != saved.name and access.held_parts(db, user).has(id) {
     fail calls.invalid(
-      "A call in the open round uses {saved.name}. It can be renamed once the round has closed.",
+      "A call or change in the open round uses {saved.name}. It can be renamed once the round has closed.",
       field: "name",
     )
   }

@@ -273,7 +273,7 @@ test "a lead can't swap two relays' names, and have an engineer's call blame the
 }
 
 fn held_message(name: Str) -> Text {
-  "A call in the open round uses {name}. It can be renamed once the round has closed."
+  "A call or change in the open round uses {name}. It can be renamed once the round has closed."
 }
 
 test "nobody renames a part that a call uses, even in case or spacing" {
@@ -370,7 +370,7 @@ test "the edit form says that a name is held before the lead types, and only whi
     tab.click("Cancel")
     tab.click(each("Edit East", "Edit West"))
     expect tab.texts(css("dialog .alert")) == [
-      "A call in the open round uses this part, so its name can't change until the round has closed.",
+      "A call or change in the open round uses this part, so its name can't change until the round has closed.",
     ]
 
     close_latest(lee)

@@ -81,7 +81,7 @@ test "a lead can't close a round on a result that has changed since they saw it"
     }
 
     expect lee.send(Server.rounds.close(seen, "All well")) fails e
-      and e.message.starts_with("A call has just been recorded or retracted.")
+      and e.message.starts_with("A call or change has just been recorded or retracted.")
     expect latest_board(lee).closed is none
   })
 }

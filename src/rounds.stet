@@ -3,14 +3,21 @@ import calls { Seen }
 import server/backend { Staff, Tx, User }
 import ./access
 import ./account
-import ./records { Call, Closing, Note, Round, Title }
+import ./records { Call, Change, Closing, Note, Round, Title }
 import ./state { State }
 
-// How far a round has got. Neither count ever falls, so equal tallies mean the very same calls.
-pub data Tally { round: Int, recorded: Int, retracted: Int }
+// How far a round has got. No count ever falls, so equal tallies mean the very same calls and
+// changes.
+pub data Tally { round: Int, recorded: Int, retracted: Int, changes: Int, retracted_changes: Int }
 
-pub fn tally(round: Int, round_calls: [Call]) -> Tally {
-  Tally { round, recorded: round_calls.size, retracted: round_calls.count(it => it.is_retracted) }
+pub fn tally(round: Int, round_calls: [Call], changes: [Change]) -> Tally {
+  Tally {
+    round,
+    recorded: round_calls.size,
+    retracted: round_calls.count(it => it.is_retracted),
+    changes: changes.size,
+    retracted_changes: changes.count(it => it.is_retracted),
+  }
 }
 
 export mutation open(lead: Staff, edit db: State, edit tx: Tx, title: Title) {
@@ -34,7 +41,7 @@ export mutation open(lead: Staff, edit db: State, edit tx: Tx, title: Title) {
   })
 }
 
-// Closing can't be undone, so it's refused unless the lead has seen every call.
+// Closing can't be undone, so it's refused unless the lead has seen every call and change.
 export mutation close(
   lead: Staff,
   edit db: State,
@@ -43,11 +50,14 @@ export mutation close(
   conclusion: Note,
 ) {
   spec round_calls = (old db).calls_of(seen.value.round)
+  spec changes = (old db).changes_of(seen.value.round)
   claim succeeds
     == ((old db).rounds.row(seen.value.round) is some(was)
       and was.closing is none
       and seen.value.recorded == round_calls.size
-      and seen.value.retracted == round_calls.count(call => call.is_retracted))
+      and seen.value.retracted == round_calls.count(call => call.is_retracted)
+      and seen.value.changes == changes.size
+      and seen.value.retracted_changes == changes.count(change => change.is_retracted))
   claim if succeeds {
     db.rounds.row(seen.value.round)?.closing?.conclusion == conclusion
   }
@@ -55,8 +65,8 @@ export mutation close(
   (user, number) = (User.of_staff(lead), seen.value.round)
   var round = access.open_round(db, user, number)
   seen.check_unchanged(
-    tally(number, access.calls_in(db, user, number)),
-    message: "A call has just been recorded or retracted. Check the result, and close again.",
+    tally(number, access.calls_in(db, user, number), access.changes_in(db, user, number)),
+    message: "A call or change has just been recorded or retracted. Check the board, and close again.",
   )
 
   signature = account.signature(db, tx.user_id, tx.now)

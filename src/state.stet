@@ -99,11 +99,12 @@ pub State is saved_state.Stored {
     names_are_held = parts.all_changes(before.parts, (id, old_part, new_part) => {
       was = old_part else return true
       new_part?.name == was.name
-        or not (before.is_round_open(last_round) and after.has_call_through(last_round, id))
+        or not before.is_round_open(last_round)
+        or not (after.has_call_through(last_round, id) or after.has_change_to(last_round, id))
     })
 
     kept_held_names =
-      tx.keeps_rule("a part keeps its name while a call in the open round counts", names_are_held)
+      tx.keeps_rule("a part keeps its name while the open round uses it", names_are_held)
     proved require kept_held_names
 
     leads_run_rounds = rounds.all_changes(before.rounds, (_, _, _) => is_lead)
@@ -248,9 +249,10 @@ pub State is saved_state.Stored {
     if not tx.skips_proof {
       proved require if before.is_valid() { after.is_valid() }
 
-      // Nor can one make a call that counts seem to have gone through something else.
+      // Nor can one make a call or a change that counts seem to be about another part.
       proof only_last_round_is_open(before)
       proved require if before.is_valid() and names_are_held { after.shows_calls_as(before) }
+      proved require if before.is_valid() and names_are_held { after.shows_changes_as(before) }
     }
   }
 
@@ -424,6 +426,17 @@ fn State.has_call_through(self, round: Int, part_id: Text) -> Bool {
     saved.read(private_rows.read_as(saved.owner)) is some(call)
       and not call.is_retracted
       and call.parts.has(part_id)
+  })
+}
+
+fn State.has_change_to(self, round: Int, part_id: Text) -> Bool {
+  claim result == @is_changed(round, part_id)
+
+  rows = @changes.all().under(round).to_list()
+  rows.any(((_, saved)) => {
+    saved.read(private_rows.read_as(saved.owner)) is some(change)
+      and not change.is_retracted
+      and change.part == part_id
   })
 }
 

@@ -105,7 +105,7 @@ test "a part's new name can be told from the others" {
 }
 
 test "a part keeps its name while a call in the open round counts" {
-  rule = "a part keeps its name while a call in the open round counts"
+  rule = "a part keeps its name while the open round uses it"
   renamed = Part { ..oslo, name: each("Lima", "OSLO", "Oslo ") }
   expect refusal("lee", db => db.parts.put("oslo", renamed)) == rule
   expect refusal("lee", db => db.parts.put("oslo", Part { ..oslo, kind: :other })) is none
@@ -312,6 +312,18 @@ test "a new change's part is on the list, and isn't retired" {
     == rule
   retracted = Private("ann", retracted_restart(1))
   expect refusal_from(sample, "ann", db => db.changes.put((2, 1), retracted)) is none
+}
+
+test "a part keeps its name while a change in the open round counts" {
+  var sample = with_changes()
+  sample.calls.put((2, 1), Private("ann", retracted_call(1)))
+  renamed = Part { ..oslo, name: "OSLO" }
+  expect refusal_from(sample, "lee", db => db.parts.put("oslo", renamed))
+    == "a part keeps its name while the open round uses it"
+
+  // That leaves only the closed round's change.
+  sample.changes.put((2, 1), Private("ann", retracted_restart(1)))
+  expect refusal_from(sample, "lee", db => db.parts.put("oslo", renamed)) is none
 }
 
 // ## Invariants

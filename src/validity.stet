@@ -140,10 +140,20 @@ spec fn counts_through(call: Call, part_id: Text) -> Bool {
   not call.is_retracted and call.parts.has(part_id)
 }
 
+// Whether a change that counts in that round is to the part.
+pub spec fn State.is_changed(self, round: Int, part_id: Text) -> Bool {
+  any key: (Int, Int) {
+    key.0 == round
+      and @changes.row(key) is some(row)
+      and not change_in(row).is_retracted
+      and change_in(row).part == part_id
+  }
+}
+
 pub spec fn State.is_name_held(self, part_id: Text) -> Bool {
   @rounds.row(@rounds.size()) is some(last)
     and last.closing is none
-    and @is_tried(@rounds.size(), part_id)
+    and (@is_tried(@rounds.size(), part_id) or @is_changed(@rounds.size(), part_id))
 }
 
 // Each call that still counts has its parts by the names that they had before.
@@ -156,6 +166,19 @@ pub spec fn State.shows_calls_as(self, before: State) -> Bool {
       every id in call_in(row).parts {
         if before.parts.row(id) is some(was) { @parts.row(id)?.name == was.name }
       }
+    }
+  }
+}
+
+// The same goes for each change that still counts.
+pub spec fn State.shows_changes_as(self, before: State) -> Bool {
+  every key: (Int, Int) {
+    if @changes.row(key) is some(row)
+        and not change_in(row).is_retracted
+        and before.rounds.row(key.0) is some(round)
+        and round.closing is none
+        and before.parts.row(change_in(row).part) is some(was) {
+      @parts.row(change_in(row).part)?.name == was.name
     }
   }
 }

@@ -62,7 +62,7 @@ pub view PartEditor(part: ListedPart, on.close) {
       <p class="muted">"Closed rounds keep this part as it was."</p>
       if part.is_name_held {
         <p id="name-is-held" class="alert warning" role="status">
-          "A call in the open round uses this part, so its name can't change until the round has closed."
+          "A call or change in the open round uses this part, so its name can't change until the round has closed."
         </p>
       }
       <Field
@@ -75,7 +75,7 @@ pub view PartEditor(part: ListedPart, on.close) {
       <label>"Part's kind" <select value={edit @draft.kind}><KindOptions/></select></label>
       <label><input type="checkbox" checked={edit @draft.is_retired}/>"Retired"</label>
       <small class="muted">
-        "A retired part can't be picked for a call, and isn't listed as untried."
+        "A retired part can't be picked for a call or a change, and isn't listed as untried."
       </small>
       <footer>
         <button type="button" on.click={on.close()}>"Cancel"</button>

@@ -51,8 +51,8 @@ pub view CloseRoundButton(board: Board) {
   }
 }
 
-// The dialog shows the result as it stands, so only a call that comes after it opens stops the
-// lead.
+// The dialog shows the result as it stands, so only a call or a change that comes after it opens
+// stops the lead.
 view CloseRoundDialog(board: Board, on.close) {
   live decision = calls.deciding_on(board.tally)
 
@@ -65,7 +65,7 @@ view CloseRoundDialog(board: Board, on.close) {
     >
       <h2>"Close round {board.number}?"</h2>
       <VerdictBanner board={board}/>
-      <p class="muted">"Nobody can add or retract a call afterward, and it can't be reopened."</p>
+      <p class="muted">"Nobody can add or retract a call or a change afterward, and it can't be reopened."</p>
       <label>
         "Conclusion (optional)"
         <textarea name="conclusion" placeholder="What was done, or who is following up"></textarea>
