@@ -130,10 +130,11 @@ td.whole-line { flex: 1 0 100%; max-width: none }
 
 /* The list of calls */
 .call-parts { padding-block: 0.3rem }
-.call-badge { display: inline-flex; vertical-align: bottom; align-items: center; gap: 0.3em; color: var(--ink); font-weight: 600; white-space: nowrap }
+.change-badge { --ink: var(--primary-text) }
+.call-badge, .change-badge { display: inline-flex; vertical-align: bottom; align-items: center; gap: 0.3em; color: var(--ink); font-weight: 600; white-space: nowrap }
 .call-log th:first-child, .call-log .call-number { text-align: start }
 .call-note { margin-block-start: 0.3rem; color: var(--muted-foreground); font-size: 0.8125rem; white-space: pre-wrap; overflow-wrap: anywhere }
-.retracted, .retracted .part-chip { color: var(--muted-foreground); background: none; border-color: transparent; text-decoration: line-through }
+.retracted, .retracted :is(.part, .part-chip) { color: var(--muted-foreground); background: none; border-color: transparent; text-decoration: line-through }
 
 /* The grid of parts against calls */
 .calls { display: grid; grid-template-columns: minmax(0, 1fr); gap: 1rem; margin-block-start: 2rem }

@@ -1,4 +1,5 @@
 import calls { Seen }
+import test_tabs { BrowserTab, css, wait }
 import server/scenarios { anonymous }
 import ./account { signed_in }
 import ./board
@@ -119,5 +120,116 @@ test "a lead can't close a round whose changes they haven't seen" {
     expect lee.send(Server.rounds.close(seen, "")) fails e
       and e.message.starts_with("A call or change has just been recorded or retracted.")
     close_latest(lee)
+  })
+}
+
+// ## Through the page
+
+// Opens the dialog and fills it in, leaving the place as it's offered.
+pub fn describe_change(tab: BrowserTab, name: Str, note: Str) {
+  tab.click("Record a change")
+  tab.type("Part that was changed", name)
+  tab.type("What was done", note)
+}
+
+pub fn log_entries(tab: BrowserTab) -> List<Text> {
+  tab.texts(css(".call-log :is(.call-badge, .change-badge)"))
+}
+
+test "a change is listed at its place, whenever it was recorded" with test_tabs {
+  play(() => {
+    Team { ann, bo, .. } = team_in_round()
+    for _ in 0..3 { place(ann, :good, "Oslo Web East") }
+    tab = bo.open_tab("/")
+    for (name, when) in [("East", "3"), ("West", "0"), ("Web", "1"), ("Lima", "1")] {
+      describe_change(tab, name, "Restarted {name}")
+      expect tab.value("When") == "3"
+      tab.type("When", when)
+      tab.click("Record change")
+    }
+
+    expect log_entries(tab)
+      == ["Change", "#3 good", "#2 good", "Change", "Change", "#1 good", "Change"]
+    expect tab.texts(css(".call-log .part")) == ["East", "Lima", "Web", "West"]
+    expect tab.texts(css(".call-log .call-note"))[0] == "Restarted East"
+    expect tab.texts(css("tr:has(.change-badge) .shows")) == [
+      "Changed after call 3",
+      "Changed after call 1",
+      "Changed after call 1",
+      "Changed at the round's start",
+    ]
+
+    expect tab.texts(css(".figures dd"))[..2] == ["3", "0"]
+    for (search, found) in [("2", "#2 good"), ("restarted west", "Change")] {
+      tab.type("Search", search)
+      wait(2s)
+      expect log_entries(tab) == [found]
+    }
+  })
+}
+
+test "a call that comes in while the dialog is open doesn't move the change" with test_tabs {
+  play(() => {
+    Team { ann, bo, .. } = team_in_round()
+    place(ann, :bad, "East")
+    tab = ann.open_tab("/")
+    describe_change(tab, "East", "Restarted")
+    place(bo, :good, "East")
+    wait(each(0s, 15s))
+    tab.click("Record change")
+    expect latest_board(ann).changes.map(change => change.after) == [1]
+
+    describe_change(tab, "East", "Upgraded")
+    expect tab.count(css("dialog .alert")) == 0
+    place(bo, :good, "East")
+    wait(15s)
+    expect tab.has_text(css("dialog .alert"), "Call 3 was recorded after you opened this.")
+    tab.type("When", "3")
+    tab.click("Record change")
+    expect latest_board(ann).changes.map(change => change.after) == [1, 3]
+  })
+}
+
+test "the dialog says why a change is refused, and keeps what was entered" with test_tabs {
+  play(() => {
+    Team { lee, ann, .. } = team_in_round()
+    tab = ann.open_tab("/")
+    describe_change(tab, "East", each("  ", "x".repeat(1_001)))
+    tab.click("Record change")
+    expect tab.is_visible("Say what was done, in up to 1,000 characters.")
+
+    tab.type("What was done", "Restarted")
+    change_part(lee, "East", "East", is_retired: true)
+    wait(each(0s, 15s))
+    tab.click("Record change")
+    expect tab.is_visible("East has been retired. A lead can restore it if it's still in use.")
+    expect tab.value("What was done") == "Restarted" and latest_board(ann).changes.is_empty()
+  })
+}
+
+test "a change is recorded once, whatever the network does" with test_tabs {
+  play(() => {
+    ann = team_in_round().ann
+    tab = ann.open_tab("/")
+    describe_change(tab, "East", "Restarted")
+    tab.set_network(each(:lost_request(1), :lost_reply(1), :repeat(5s)))
+    tab.click("Record change")
+    wait(45s)
+    expect latest_board(ann).changes.size == 1 and tab.count(css("dialog")) == 0
+  })
+}
+
+test "a retracted change stays in the list, struck out" with test_tabs {
+  play(() => {
+    Team { ann, bo, .. } = team_in_round()
+    record_change(bo, "East")
+    button = "Retract the change to East at the round's start"
+    expect not ann.open_tab("/").is_visible(button)
+    tab = bo.open_tab("/")
+    tab.click(button)
+    expect not latest_board(bo).changes[0].is_retracted
+    tab.click("Retract it")
+    expect tab.texts(css(".retracted .part")) == ["East"] and not tab.is_visible(button)
+    expect tab.texts(css(".shows")) == ["Retracted"]
   })
 }

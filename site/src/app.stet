@@ -2,6 +2,7 @@
 import calls { CallError }
 import site
 import widgets/dialog
+import ../../src/changes
 import ../../src/results
 import ./layout { Layout, Masthead }
 import ./account_screen
@@ -14,6 +15,7 @@ import ./sign_in { SignInForm }
 
 // A retraction can't be undone, so no screen makes one without asking.
 claim before Server.results.retract(_, _) { dialog.confirm returned true }
+claim before Server.changes.retract(_, _) { dialog.confirm returned true }
 
 const config = site.Config {}
 

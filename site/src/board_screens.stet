@@ -7,6 +7,7 @@ import ../../src/board { Board }
 import ./call_form { CallForm }
 import ./call_grid { CallGrid }
 import ./call_log { CallLog }
+import ./change_form { RecordChangeButton }
 import ./findings { Coverage, Figures, Suspects, Unexplained, VerdictBanner }
 import ./layout { Shell }
 import ./part_picker { Pick }
@@ -42,6 +43,7 @@ view BoardView(board: Board, is_lead: Bool, is_latest: Bool) {
   <header class="round-header">
     <RoundHeading board={board}/>
     <CopyReportButton board={board}/>
+    if board.closed is none { <RecordChangeButton board={board}/> }
     if is_lead and board.closed is none { <CloseRoundButton board={board}/> }
     if is_lead and board.closed is not none and is_latest { <OpenRoundButton/> }
   </header>

@@ -1,29 +1,65 @@
-// The table of a round's calls, where an engineer can retract their own.
+// The table of a round's calls and changes, where an engineer can retract their own.
 import fields
 import icons { Icon }
 import locale
 import extra/data_table
 import widgets/dialog
-import ../../src/board { Board, BoardCall }
+import ../../src/board { Board, BoardCall, BoardChange }
+import ../../src/changes
 import ../../src/results
-import ./part_views { PartChip }
+import ./part_views { PartChip, PartName }
 
-// What the table sorts and searches. Its cells draw the rest from the call.
-data CallRow { number: Int, parts: Text, note: Text, shows: Text, by: Text }
+// What the table sorts and searches. Its cells draw the rest from the call or the change. `call` is
+// a call's number, `change` is a change's, and `order` is the row's place among both.
+data LogRow {
+  order: Int = 0,
+  call: Int? = none,
+  change: Int? = none,
+  parts: Text,
+  note: Text,
+  shows: Text,
+  by: Text,
+}
 
-CallRow is fields.Fields
+LogRow is fields.Fields
 
-pub view CallLog(board: Board) {
-  live rows = board.calls.map(call => CallRow {
-    number: call.number,
+fn rows_of(board: Board) -> List<LogRow> {
+  call_rows = board.calls.map(call => (call.number, LogRow {
+    call: call.number,
     parts: call.parts.map(part => part.name).join(" "),
     note: call.note,
     shows: what_it_shows(call),
     by: call.by,
-  })
+  }))
 
+  change_rows = board.changes.map(change => (change.after, LogRow {
+    change: change.number,
+    parts: change.name,
+    note: change.note,
+    shows: if change.is_retracted { "Retracted" } else { "Changed {place_of(change)}" },
+    by: change.by,
+  }))
+
+  // The sort is stable, so a change goes after its call, and after those that were there first.
+  var rows = (call_rows + change_rows).sorted_by(placed => placed.0).map(placed => placed.1)
+  for i in 0..rows.size { rows[i].order = i }
+  rows
+}
+
+fn LogRow.id(self) -> Text {
+  if @change is some(number) { "change {number}" } else { "{@call else 0}" }
+}
+
+pub view CallLog(board: Board) {
+  live rows = rows_of(board)
   live columns = [
-    data_table.column("number", "Call", cell_class: "call-number"),
+    data_table.column(
+      "order",
+      "Call",
+      cell_class: "call-number",
+      searchable: false,
+      also_shows: ["call"],
+    ),
     data_table.column(
       "parts",
       "Parts",
@@ -35,24 +71,50 @@ pub view CallLog(board: Board) {
     data_table.column("by", "Engineer", filter: true),
     data_table.actions_column("Retract", width: 90),
   ]
-  live table = data_table.table(@rows, row => "{row.number}", @columns, default_sort: "-number")
+  live table = data_table.table(@rows, row => row.id(), @columns, default_sort: "-order")
 
   <data_table.DataTable table={@table} label="Calls" class="call-log" empty="No calls yet.">
     view cell(row, field) {
-      call = board.calls.first_where(it => it.number == row.number) else return
-      match field {
-        "number" => <CallBadge call={call}/>
-        "parts" => <CallParts call={call}/>
-        "shows" => <span class="shows">{row.shows}</span>
-        "by" => <span>
-          {call.by} " " <small class="muted">{locale.moment_time(call.at)}</small>
-        </span>
-        else => if call.may_retract {
-          <RetractButton round={board.number} number={call.number}/>
-        }
+      if field == "shows" {
+        <span class="shows">{row.shows}</span>
+      } else if board.calls.first_where(it => it.number == row.call) is some(call) {
+        <CallCell round={board.number} call={call} field={field}/>
+      } else if board.changes.first_where(it => it.number == row.change) is some(change) {
+        <ChangeCell round={board.number} change={change} field={field}/>
       }
     }
   </data_table.DataTable>
+}
+
+view CallCell(round: Int, call: BoardCall, field: Str) {
+  match field {
+    "order" => <CallBadge call={call}/>
+    "parts" => <CallParts call={call}/>
+    "by" => <Signed by={call.by} at={call.at}/>
+    else => if call.may_retract { <RetractButton round={round} number={call.number}/> }
+  }
+}
+
+view ChangeCell(round: Int, change: BoardChange, field: Str) {
+  match field {
+    "order" => <span class="change-badge" class.retracted={change.is_retracted}>
+      <Icon name={icons.wrench}/>"Change"
+    </span>
+    "parts" => <div class="call-parts" class.retracted={change.is_retracted}>
+      <PartName name={change.name} kind={change.kind}/>
+      <p class="call-note">{change.note}</p>
+    </div>
+    "by" => <Signed by={change.by} at={change.at}/>
+    else => if change.may_retract { <RetractChangeButton round={round} change={change}/> }
+  }
+}
+
+view Signed(by: Str, at: Moment) {
+  <span>{by} " " <small class="muted">{locale.moment_time(at)}</small></span>
+}
+
+pub fn place_of(change: BoardChange) -> Text {
+  if change.after == 0 { "at the round's start" } else { "after call {change.after}" }
 }
 
 fn what_it_shows(call: BoardCall) -> Text {
@@ -87,11 +149,14 @@ view CallParts(call: BoardCall) {
   </div>
 }
 
+const what_retracting_does =
+  "It will stay in the list, struck out, and count for nothing. You can't undo this."
+
 view RetractButton(round: Int, number: Int) {
   fn retract() {
     is_sure = await dialog.confirm(
       "Retract call {number}?",
-      detail: "It will stay in the list, struck out, and count for nothing. You can't undo this.",
+      detail: what_retracting_does,
       accept: "Retract it",
       is_destructive: true,
     )
@@ -101,4 +166,20 @@ view RetractButton(round: Int, number: Int) {
   <button class="ghost small" aria-label="Retract call {number}" on.click={await retract()}>
     "Retract"
   </button>
+}
+
+view RetractChangeButton(round: Int, change: BoardChange) {
+  live label = "Retract the change to {change.name} {place_of(change)}"
+
+  fn retract() {
+    is_sure = await dialog.confirm(
+      "{@label}?",
+      detail: what_retracting_does,
+      accept: "Retract it",
+      is_destructive: true,
+    )
+    if is_sure { await Server.changes.retract(round, change.number) }
+  }
+
+  <button class="ghost small" aria-label={@label} on.click={await retract()}>"Retract"</button>
 }
