@@ -110,7 +110,8 @@ pub fn held_parts(db: State, user: User) -> Set<Text> {
   if not round.is_open() { return Set() }
   round_calls = calls_in(db, user, db.rounds.size())
   prove every id: Text {
-    db.is_tried(db.rounds.size(), id) == any call in round_calls { not call.is_retracted and call.parts.has(id) }
+    db.is_tried(db.rounds.size(), id)
+      == any call in round_calls { not call.is_retracted and call.parts.has(id) }
   } by {
     state.tried_parts_are_in_calls(db, db.rounds.size(), id)
   }

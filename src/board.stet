@@ -9,6 +9,7 @@ import ./next_calls { NextCall }
 import ./records { Call, Change, Kind, Outcome, Part, Round }
 import ./rounds { Tally }
 import ./state { State }
+import ./stretches { Cuts, Period, Stretch }
 
 // A round that has been open for this long is no longer about this morning.
 const overdue_after = 12h
@@ -17,9 +18,12 @@ const max_suggestions = 3
 
 pub data Closed { by: Text, at: Moment, conclusion: Text }
 
-// The lists have the numbers of the calls that the part was in.
+// One stretch of a part. The lists have the numbers of the calls that it was in.
 pub data BoardPart {
-  key id: Text,
+  id: Text,
+  since: Int?,
+  period: Period,
+  is_latest: Bool,
   name: Text,
   kind: Kind,
   standing: Standing,
@@ -28,8 +32,8 @@ pub data BoardPart {
   is_retired: Bool,
 }
 
-// A part as a call lists it.
-pub data UsedPart { key id: Text, name: Text, kind: Kind, standing: Standing }
+// A part as a call lists it, in the stretch that the call uses.
+pub data UsedPart { key id: Text, period: Period, name: Text, kind: Kind, standing: Standing }
 
 pub data BoardCall {
   key number: Int,
@@ -57,7 +61,7 @@ pub data BoardChange {
 
 pub data Suggestion { tested: UsedPart, companions: List<UsedPart> }
 
-// `parts` is by kind and name, and `ranking` has those of them that could be at fault.
+// `stretches` is by kind, name and time, and `ranking` has those of them that could be at fault.
 pub data Board {
   number: Int,
   title: Text,
@@ -66,7 +70,7 @@ pub data Board {
   closed: Closed?,
   is_overdue: Bool,
   tally: Tally,
-  parts: List<BoardPart>,
+  stretches: List<BoardPart>,
   ranking: List<BoardPart>,
   calls: List<BoardCall>,
   changes: List<BoardChange>,
@@ -132,37 +136,38 @@ fn show_round(
   require may_retract.size == calls.size and may_retract_change.size == changes.size
 
   claim has_heading(round, calls, changes, result) and result.is_overdue == is_overdue
-  claim has_right_parts(parts, calls, result.parts)
-  claim has_right_ranking(result.parts, result.ranking)
-  claim has_right_calls(parts, calls, result)
-  claim has_right_suggestions(round, calls, result)
+  claim has_right_parts(parts, calls, changes, result.stretches)
+  claim has_right_ranking(result.stretches, result.ranking)
+  claim has_right_calls(parts, calls, changes, result)
+  claim has_right_suggestions(round, calls, changes, result)
   claim every i, shown in result.calls { shown.may_retract == may_retract[i] }
   claim has_right_changes(parts, changes, result.changes)
   claim every i, shown in result.changes { shown.may_retract == may_retract_change[i] }
 
-  diagnosed = diagnosis.diagnose(parts, calls)
-  places = places_of(diagnosed.findings)
+  diagnosed = diagnosis.diagnose(parts, calls, changes)
+  (cuts, places) = (stretches.cuts_of(changes), places_of(diagnosed.findings))
   var shown_calls = List<BoardCall>()
   for i, call in calls {
     invariant shown_calls.size == i
     invariant every j, shown in shown_calls {
-      shows_call(parts, calls, calls[j], shown) and shown.may_retract == may_retract[j]
+      shows_call(parts, calls, changes, calls[j], shown) and shown.may_retract == may_retract[j]
     }
 
-    used_parts = parts_used(call, diagnosed.findings, places)
+    used_parts = parts_used(call, cuts, diagnosed.findings, places)
     shown = show_call(call, diagnosed.readings[i], used_parts, may_retract[i])
     shown_calls.push(shown)
   }
 
-  suggested = next_calls.suggest(diagnosed, if round.is_open() { max_suggestions } else { 0 })
+  latest = diagnosed.latest()
+  suggested = next_calls.suggest(latest, if round.is_open() { max_suggestions } else { 0 })
   prove every next in suggested {
-    every other in next.companions { brief.is_cleared(calls, other.part.id) }
+    every other in next.companions { brief.is_cleared(calls, changes, other.stretch()) }
   }
 
   shown_parts = diagnosed.findings.filter(finding => finding.belongs_on_board()).map(show_part)
-  ranked = diagnosed.ranking()
+  ranked = diagnosis.ranking(diagnosed.findings)
   ranking = ranked.map(show_part)
-  proof parts_are_right(parts, calls, diagnosed.findings, shown_parts)
+  proof parts_are_right(parts, calls, changes, diagnosed.findings, shown_parts)
   proof ranking_is_right(diagnosed.findings, ranked, shown_parts, ranking)
   suggestions = suggested.map(show_suggestion)
   proof none_is_held_back(diagnosed.findings, suggested, shown_parts, suggestions)
@@ -178,7 +183,7 @@ fn show_round(
     }),
     is_overdue,
     tally: rounds.tally(round.number, calls, changes),
-    parts: shown_parts,
+    stretches: shown_parts,
     ranking,
     calls: shown_calls,
     changes: show_changes(parts, changes, may_retract_change),
@@ -187,9 +192,12 @@ fn show_round(
 }
 
 fn show_part(finding: Finding) -> BoardPart {
-  Finding { part, standing, good_calls, bad_calls } = finding
+  Finding { part, since, period, standing, good_calls, bad_calls } = finding
   BoardPart {
     id: part.id,
+    since,
+    period,
+    is_latest: finding.is_latest(),
     name: part.name,
     kind: part.kind,
     standing,
@@ -200,8 +208,8 @@ fn show_part(finding: Finding) -> BoardPart {
 }
 
 fn show_used_part(finding: Finding) -> UsedPart {
-  Finding { part, standing, .. } = finding
-  UsedPart { id: part.id, name: part.name, kind: part.kind, standing }
+  Finding { part, period, standing, .. } = finding
+  UsedPart { id: part.id, period, name: part.name, kind: part.kind, standing }
 }
 
 fn show_suggestion(next: NextCall) -> Suggestion {
@@ -211,30 +219,42 @@ fn show_suggestion(next: NextCall) -> Suggestion {
   }
 }
 
-// Where each part is among the findings, by its id.
-fn places_of(findings: [Finding]) -> Map<Text, Int> {
+// Where each stretch is among the findings.
+fn places_of(findings: [Finding]) -> Map<Stretch, Int> {
   claim are_places_of(findings, result)
 
-  var places = Map<Text, Int>()
-  for i, finding in findings { places[finding.part.id] = i }
+  var places = Map<Stretch, Int>()
+  for i, finding in findings { places[finding.stretch()] = i }
   places
 }
 
 // The call's parts, in the board's order.
-fn parts_used(call: Call, findings: [Finding], places: Map<Text, Int>) -> List<UsedPart> {
+fn parts_used(
+  call: Call,
+  cuts: Cuts,
+  findings: [Finding],
+  places: Map<Stretch, Int>,
+) -> List<UsedPart> {
   proved require are_places_of(findings, places)
 
   claim every used in result {
-    call.parts.has(used.id) and any finding in findings { used == show_used_part(finding) }
+    call.parts.has(used.id) and any finding in findings {
+      used == show_used_part(finding)
+        and finding.stretch() == stretches.stretch_at(cuts, used.id, call.number)
+    }
   }
 
   claim every finding in findings {
-    if call.parts.has(finding.part.id) {
+    if call.parts.has(finding.part.id)
+        and finding.stretch() == stretches.stretch_at(cuts, finding.part.id, call.number) {
       any used in result { used.id == finding.part.id }
     }
   }
 
-  call.parts.filter_map(id => places.get(id)).sorted().map(at => show_used_part(findings[at]))
+  call.parts
+    .filter_map(id => places.get(stretches.stretch_at(cuts, id, call.number)))
+    .sorted()
+    .map(at => show_used_part(findings[at]))
 }
 
 fn show_call(

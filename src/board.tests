@@ -224,9 +224,9 @@ fn add_call(edit calls: List<Call>, outcome: Outcome, used: [Part]) {
 
 fn anyone() -> Signature { Signature { name: "Ann", at: Moment.epoch() } }
 
-fn open_board(parts: [Part], calls: [Call]) -> Board {
+fn open_board(parts: [Part], calls: [Call], changes: [Change] = []) -> Board {
   round = Round { number: 1, title: "Check", opening: anyone() }
-  show_round(round, parts, calls, [], calls.map(_ => false), [], false)
+  show_round(round, parts, calls, changes, calls.map(_ => false), changes.map(_ => false), false)
 }
 
 test "calls through thousands of parts don't stall the board" {
@@ -254,6 +254,29 @@ test "no shape of round stalls the board" {
 
   add_call(edit calls, :good, client)
   board = open_board(offices + client + relay, calls)
-  expect board.parts.size == 40_002 and board.calls.size == calls.size
+  expect board.stretches.size == 40_002 and board.calls.size == calls.size
   expect board.next_calls.size == if is_relay_cleared and shape is not :narrow { 3 } else { 0 }
+}
+
+test "a change after every call doesn't stall the board, whether to one part or to many" {
+  (offices, is_one_part) = (numbered_parts(40_000, :office), each(true, false))
+  var calls = List<Call>(), changes = List<Change>()
+  for i, office in offices {
+    part = if is_one_part { offices[0] } else { office }
+    add_call(edit calls, :bad, [part])
+
+    // They're recorded last first.
+    after = offices.size - i
+    changed = if is_one_part { part.id } else { offices[after - 1].id }
+    changes.push(Change {
+      number: i + 1,
+      part: changed,
+      after,
+      note: "Restarted",
+      signature: anyone(),
+    })
+  }
+
+  board = open_board(offices, calls, changes)
+  expect board.ranking.size == 40_000 and board.stretches.size == 80_000
 }

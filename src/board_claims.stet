@@ -5,10 +5,10 @@ spec fn is_board_of(db: State, user: User, round: Round, board: Board) -> Bool {
   (parts, calls) = (db.parts_of(round), db.calls_of(round.number))
   changes = db.changes_of(round.number)
   has_heading(round, calls, changes, board)
-    and has_right_parts(parts, calls, board.parts)
-    and has_right_ranking(board.parts, board.ranking)
-    and has_right_calls(parts, calls, board)
-    and has_right_suggestions(round, calls, board)
+    and has_right_parts(parts, calls, changes, board.stretches)
+    and has_right_ranking(board.stretches, board.ranking)
+    and has_right_calls(parts, calls, changes, board)
+    and has_right_suggestions(round, calls, changes, board)
     and has_right_changes(parts, changes, board.changes)
     and (every i, change in changes {
       board.changes[i].may_retract
@@ -39,25 +39,40 @@ spec fn has_heading(round: Round, calls: [Call], changes: [Change], board: Board
     and board.tally.retracted_changes == changes.count(change => change.is_retracted)
 }
 
-// It has every part of the round, apart from the retired ones that nobody tried, and no others.
-spec fn has_right_parts(parts: [Part], calls: [Call], shown_parts: [BoardPart]) -> Bool {
-  shown_parts.size == parts.count(part => brief.is_shown(calls, part))
+// It has every stretch that was tried, the latest of each part that's in use, and no others.
+spec fn has_right_parts(
+  parts: [Part],
+  calls: [Call],
+  changes: [Change],
+  shown_parts: [BoardPart],
+) -> Bool {
+  shown_parts.count(shown => shown.is_latest) == parts.count(
+    part => brief.is_shown(calls, changes, part, brief.latest_stretch(changes, part.id))
+  )
     and (every part in parts {
-      if brief.is_shown(calls, part) {
-        any shown in shown_parts { shown.id == part.id }
+      every since: Int? {
+        stretch = Stretch { part: part.id, since }
+        if brief.is_stretch(changes, stretch) and brief.is_shown(calls, changes, part, stretch) {
+          any shown in shown_parts { shown.id == part.id and shown.since == since }
+        }
       }
     })
-    and every shown in shown_parts {
-      diagnosis.is_right_standing(calls, shown.id, shown.standing)
-        and shown.good_calls == brief.good_calls_with(calls, shown.id)
-        and shown.bad_calls == brief.bad_calls_with(calls, shown.id)
-        and any part in parts {
-          part.id == shown.id
-            and part.name == shown.name
-            and part.kind == shown.kind
-            and part.is_retired == shown.is_retired
-            and brief.is_shown(calls, part)
-        }
+    and every shown in shown_parts { shows_stretch(parts, calls, changes, shown) }
+}
+
+spec fn shows_stretch(parts: [Part], calls: [Call], changes: [Change], shown: BoardPart) -> Bool {
+  stretch = Stretch { part: shown.id, since: shown.since }
+  brief.is_stretch(changes, stretch)
+    and shown.is_latest == (stretch == brief.latest_stretch(changes, shown.id))
+    and diagnosis.is_right_standing(calls, changes, stretch, shown.standing)
+    and shown.good_calls == brief.good_calls_with(calls, changes, stretch)
+    and shown.bad_calls == brief.bad_calls_with(calls, changes, stretch)
+    and any part in parts {
+      part.id == shown.id
+        and part.name == shown.name
+        and part.kind == shown.kind
+        and part.is_retired == shown.is_retired
+        and brief.is_shown(calls, changes, part, stretch)
     }
 }
 
@@ -71,19 +86,27 @@ spec fn has_right_ranking(shown_parts: [BoardPart], ranking: [BoardPart]) -> Boo
     }
 }
 
-spec fn has_right_calls(parts: [Part], calls: [Call], board: Board) -> Bool {
+spec fn has_right_calls(parts: [Part], calls: [Call], changes: [Change], board: Board) -> Bool {
   board.calls.size == calls.size
-    and every i, call in calls { shows_call(parts, calls, call, board.calls[i]) }
+    and every i, call in calls { shows_call(parts, calls, changes, call, board.calls[i]) }
 }
 
-spec fn shows_call(parts: [Part], calls: [Call], call: Call, shown: BoardCall) -> Bool {
+spec fn shows_call(
+  parts: [Part],
+  calls: [Call],
+  changes: [Change],
+  call: Call,
+  shown: BoardCall,
+) -> Bool {
   shown.number == call.number
     and shown.outcome == call.outcome
     and shown.note == call.note
     and shown.by == call.signature.name
     and shown.at == call.signature.at
-    and diagnosis.is_right_reading(calls, call, shown.reading)
-    and (every used in shown.parts { call.parts.has(used.id) and shows_part(parts, calls, used) })
+    and diagnosis.is_right_reading(calls, changes, call, shown.reading)
+    and (every used in shown.parts {
+      call.parts.has(used.id) and shows_part(parts, calls, changes, call, used)
+    })
     and every part in parts {
       if call.parts.has(part.id) {
         any used in shown.parts { used.id == part.id }
@@ -91,8 +114,15 @@ spec fn shows_call(parts: [Part], calls: [Call], call: Call, shown: BoardCall) -
     }
 }
 
-spec fn shows_part(parts: [Part], calls: [Call], used: UsedPart) -> Bool {
-  diagnosis.is_right_standing(calls, used.id, used.standing) and any part in parts {
+spec fn shows_part(
+  parts: [Part],
+  calls: [Call],
+  changes: [Change],
+  call: Call,
+  used: UsedPart,
+) -> Bool {
+  stretch = brief.stretch_at(changes, used.id, call.number)
+  diagnosis.is_right_standing(calls, changes, stretch, used.standing) and any part in parts {
     part.id == used.id and part.name == used.name and part.kind == used.kind
   }
 }
@@ -116,15 +146,23 @@ spec fn shows_change(parts: [Part], change: Change, shown: BoardChange) -> Bool 
 
 // An open round has three, unless fewer parts can be tested. In each, the one part that's in doubt
 // is the only uncleared one, so `brief.lone_doubt_is_settled` applies to it.
-spec fn has_right_suggestions(round: Round, calls: [Call], board: Board) -> Bool {
+spec fn has_right_suggestions(
+  round: Round,
+  calls: [Call],
+  changes: [Change],
+  board: Board,
+) -> Bool {
   board.next_calls.size <= (if round.closing is none { 3 } else { 0 })
     and (round.closing is not none
       or board.next_calls.size == 3
-      or suggests_all(board.parts, board.next_calls))
+      or suggests_all(board.stretches.filter(it => it.is_latest), board.next_calls))
     and every next in board.next_calls {
-      not brief.is_cleared(calls, next.tested.id)
-        and not brief.is_cause(calls, next.tested.id)
-        and every other in next.companions { brief.is_cleared(calls, other.id) }
+      tested = brief.latest_stretch(changes, next.tested.id)
+      not brief.is_cleared(calls, changes, tested)
+        and not brief.is_cause(calls, changes, tested)
+        and every other in next.companions {
+          brief.is_cleared(calls, changes, brief.latest_stretch(changes, other.id))
+        }
     }
 }
 
@@ -154,6 +192,7 @@ pub proof fn nothing_goes_missing(db: State, user: User, number: Int, round: Rou
   require db.is_valid() and db.rounds.row(number) == round and is_board_of(db, user, round, board)
 
   spec calls = db.calls_of(number)
+  spec changes = db.changes_of(number)
   claim every i, shown in board.calls { shown.number == i + 1 }
   claim every i, call in calls {
     every id in call.parts {
@@ -170,12 +209,14 @@ pub proof fn nothing_goes_missing(db: State, user: User, number: Int, round: Rou
 
   state.calls_fit_their_round(db, number, round)
   prove every call in calls {
-    if brief.is_bad(call) and not brief.is_unexplained(calls, call) {
+    if brief.is_bad(call) and not brief.is_unexplained(calls, changes, call) {
       any part in board.ranking { call.parts.has(part.id) }
     }
   } by {
-    if call.parts.first_where(id => not brief.is_cleared(calls, id)) is some(id) {
-      uncleared_part_is_ranked(db.parts_of(round), calls, board, id)
+    if call.parts.first_where(id => not brief.is_cleared_for(calls, changes, call, id))
+        is some(id) {
+      stretch = brief.stretch_at(changes, id, call.number)
+      uncleared_part_is_ranked(db.parts_of(round), calls, changes, board, stretch)
     }
   }
 }
@@ -200,37 +241,40 @@ pub proof fn closed_board_is_fixed(
 
 // ## Lemmas
 
-spec fn are_places_of(findings: [Finding], places: Map<Text, Int>) -> Bool {
-  (every finding in findings { places.has(finding.part.id) })
-    and every id, at in places { 0 <= at < findings.size and findings[at].part.id == id }
+spec fn are_places_of(findings: [Finding], places: Map<Stretch, Int>) -> Bool {
+  (every finding in findings { places.has(finding.stretch()) }) and every stretch, at in places {
+    0 <= at < findings.size and findings[at].stretch() == stretch
+  }
 }
 
-proof fn uncleared_part_is_ranked(parts: [Part], calls: [Call], board: Board, id: Str) {
-  require has_right_parts(parts, calls, board.parts)
-    and has_right_ranking(board.parts, board.ranking)
-  require any part in parts { part.id == id }
+proof fn uncleared_part_is_ranked(
+  parts: [Part],
+  calls: [Call],
+  changes: [Change],
+  board: Board,
+  stretch: Stretch,
+) {
+  require has_right_parts(parts, calls, changes, board.stretches)
+    and has_right_ranking(board.stretches, board.ranking)
+  require brief.is_stretch(changes, stretch) and any part in parts { part.id == stretch.part }
 
-  claim if not brief.is_cleared(calls, id) and not brief.is_untried(calls, id) {
-    any part in board.ranking { part.id == id }
+  claim if not brief.is_cleared(calls, changes, stretch)
+      and not brief.is_untried(calls, changes, stretch) {
+    any part in board.ranking { part.id == stretch.part }
   }
 }
 
 proof fn parts_are_right(
   parts: [Part],
   calls: [Call],
+  changes: [Change],
   findings: [Finding],
   shown_parts: [BoardPart],
 ) {
-  require findings.size == parts.size
-  require every i, finding in findings {
-    finding.part == parts[i] and diagnosis.is_right_finding(calls, finding)
-  }
-
+  require diagnosis.are_right_findings(parts, calls, changes, findings)
   require shown_parts == findings.filter(it => it.belongs_on_board()).map(as_shown)
 
-  claim has_right_parts(parts, calls, shown_parts)
-
-  count_same(findings, it => it.belongs_on_board(), it => brief.is_shown(calls, it.part))
+  claim has_right_parts(parts, calls, changes, shown_parts)
 }
 
 proof fn ranking_is_right(
@@ -281,9 +325,12 @@ proof fn no_suspect_is_hidden(findings: [Finding]) {
 }
 
 spec fn as_shown(finding: Finding) -> BoardPart {
-  Finding { part, standing, good_calls, bad_calls } = finding
+  Finding { part, since, period, standing, good_calls, bad_calls } = finding
   BoardPart {
     id: part.id,
+    since,
+    period,
+    is_latest: finding.is_latest(),
     name: part.name,
     kind: part.kind,
     standing,

@@ -1,115 +1,182 @@
-// Works out what a round's calls say about its parts. The claims use the brief's own terms, which
-// brief.stet defines apart from this code.
+// Works out what a round's calls say about its parts, taking each stretch of a part on its own. The
+// claims use the brief's own terms, which brief.stet defines apart from this code.
 import ./brief
-import ./records { Call, Outcome, Part }
+import ./records { Call, Change, Outcome, Part }
+import ./stretches { Cuts, Period, Stretch, stretch_at }
 
 pub type Standing = cause | suspect | untried | cleared
 
-// What one call shows. The texts are the ids of its uncleared parts.
+// What one call shows. The texts are the ids of the parts whose stretches in it are uncleared.
 pub type Reading = retracted | good | names(Text) | narrows(List<Text>) | unexplained
 
-// What's known of one part. The lists have the numbers of the calls that it was in.
-pub data Finding { part: Part, standing: Standing, good_calls: List<Int>, bad_calls: List<Int> }
-
-// `readings` has an item for each call and `findings` one for each part, in the order given.
-pub data Diagnosis { readings: List<Reading>, findings: List<Finding> }
-
-pub fn diagnose(parts: [Part], calls: [Call]) -> Diagnosis {
-  claim result.readings.size == calls.size and result.findings.size == parts.size
-  claim every i, reading in result.readings { is_right_reading(calls, calls[i], reading) }
-  claim every i, finding in result.findings {
-    finding.part == parts[i] and is_right_finding(calls, finding)
-  }
-
-  cleared = cleared_parts(calls)
-  readings = calls.map(call => read_call(call, cleared))
-  (good, bad) = (calls_by_part(:good, calls), calls_by_part(:bad, calls))
-  named = named_parts(readings)
-  Diagnosis { readings, findings: parts.map(part => examine(part, good, bad, named)) }
+// What's known of one stretch of a part. The lists have the numbers of the calls that it was in.
+pub data Finding {
+  part: Part,
+  since: Int?,
+  period: Period,
+  standing: Standing,
+  good_calls: List<Int>,
+  bad_calls: List<Int>,
 }
 
-pub spec fn is_right_reading(calls: [Call], call: Call, reading: Reading) -> Bool {
+pub fn Finding.stretch(self) -> Stretch { Stretch { part: @part.id, since: @since } }
+
+pub fn Finding.is_latest(self) -> Bool { @period.is_latest() }
+
+// `readings` has an item for each call, and `findings` one for each stretch of each part, in the
+// order given.
+pub data Diagnosis { readings: List<Reading>, findings: List<Finding> }
+
+// Each part's latest stretch.
+pub fn Diagnosis.latest(self) -> List<Finding> { @findings.filter(finding => finding.is_latest()) }
+
+pub fn diagnose(parts: [Part], calls: [Call], changes: [Change]) -> Diagnosis {
+  claim are_right_readings(calls, changes, result.readings)
+  claim are_right_findings(parts, calls, changes, result.findings)
+
+  cuts = stretches.cuts_of(changes)
+  cleared = cleared_stretches(calls, cuts)
+  readings = calls.map(call => read_call(call, cuts, cleared))
+  (good, bad) = (calls_by_stretch(:good, calls, cuts), calls_by_stretch(:bad, calls, cuts))
+  named = named_stretches(calls, cuts, readings)
+  var findings = List<Finding>()
+  for part in parts {
+    for (stretch, period) in stretches.stretches_of(cuts, part.id) {
+      findings.push(examine(part, stretch, period, good, bad, named))
+    }
+  }
+
+  Diagnosis { readings, findings }
+}
+
+pub spec fn are_right_readings(calls: [Call], changes: [Change], readings: [Reading]) -> Bool {
+  readings.size == calls.size
+    and every i, reading in readings { is_right_reading(calls, changes, calls[i], reading) }
+}
+
+pub spec fn is_right_reading(
+  calls: [Call],
+  changes: [Change],
+  call: Call,
+  reading: Reading,
+) -> Bool {
   (reading is :retracted) == call.is_retracted
     and (reading is :good) == brief.is_good(call)
-    and (reading is :unexplained) == brief.is_unexplained(calls, call)
+    and (reading is :unexplained) == brief.is_unexplained(calls, changes, call)
     and (every id: Text {
-      (reading == :names(id)) == brief.is_sole_suspect(calls, call, id)
+      (reading == :names(id)) == brief.is_sole_suspect(calls, changes, call, id)
     })
     and if reading is :narrows(ids) {
-      every id: Text { ids.has(id) == brief.could_explain(calls, call, id) }
+      every id: Text { ids.has(id) == brief.could_explain(calls, changes, call, id) }
     }
 }
 
-pub spec fn is_right_standing(calls: [Call], id: Str, standing: Standing) -> Bool {
-  (standing is :cleared) == brief.is_cleared(calls, id)
-    and (standing is :cause) == brief.is_cause(calls, id)
-    and (standing is :untried) == brief.is_untried(calls, id)
+pub spec fn is_right_standing(
+  calls: [Call],
+  changes: [Change],
+  stretch: Stretch,
+  standing: Standing,
+) -> Bool {
+  (standing is :cleared) == brief.is_cleared(calls, changes, stretch)
+    and (standing is :cause) == brief.is_cause(calls, changes, stretch)
+    and (standing is :untried) == brief.is_untried(calls, changes, stretch)
 }
 
-pub spec fn is_right_finding(calls: [Call], finding: Finding) -> Bool {
-  id = finding.part.id
-  is_right_standing(calls, id, finding.standing)
-    and finding.bad_calls.size == brief.bad_call_count(calls, id)
-    and finding.good_calls == brief.good_calls_with(calls, id)
-    and finding.bad_calls == brief.bad_calls_with(calls, id)
+pub spec fn is_right_finding(calls: [Call], changes: [Change], finding: Finding) -> Bool {
+  stretch = finding.stretch()
+  brief.is_stretch(changes, stretch)
+    and finding.is_latest() == (stretch == brief.latest_stretch(changes, finding.part.id))
+    and is_right_standing(calls, changes, stretch, finding.standing)
+    and finding.bad_calls.size == brief.bad_call_count(calls, changes, stretch)
+    and finding.good_calls == brief.good_calls_with(calls, changes, stretch)
+    and finding.bad_calls == brief.bad_calls_with(calls, changes, stretch)
 }
 
-fn cleared_parts(calls: [Call]) -> Set<Text> {
-  claim every id: Text { result.has(id) == brief.is_cleared(calls, id) }
+pub spec fn are_right_findings(
+  parts: [Part],
+  calls: [Call],
+  changes: [Change],
+  findings: [Finding],
+) -> Bool {
+  findings.filter(it => it.is_latest()).map(it => it.part) == parts
+    and has_each_stretch(parts, calls, changes, findings)
+}
 
-  var cleared = Set<Text>()
+// Every stretch of every part is there, and nothing else is.
+pub spec fn has_each_stretch(
+  parts: [Part],
+  calls: [Call],
+  changes: [Change],
+  findings: [Finding],
+) -> Bool {
+  (every it in findings { parts.has(it.part) and is_right_finding(calls, changes, it) })
+    and every part in parts {
+      every since: Int? {
+        if brief.is_stretch(changes, Stretch { part: part.id, since }) {
+          any it in findings { it.part == part and it.since == since }
+        }
+      }
+    }
+}
+
+fn cleared_stretches(calls: [Call], cuts: Cuts) -> Set<Stretch> {
+  var cleared = Set<Stretch>()
   for call in calls {
     if call.is_retracted or call.outcome is :bad { continue }
-    for id in call.parts { cleared.add(id) }
+    for id in call.parts { cleared.add(stretch_at(cuts, id, call.number)) }
   }
 
   cleared
 }
 
-fn read_call(call: Call, cleared: Set<Text>) -> Reading {
+fn read_call(call: Call, cuts: Cuts, cleared: Set<Stretch>) -> Reading {
   if call.is_retracted { return :retracted }
   if call.outcome is :good { return :good }
 
-  uncleared = call.parts.filter(id => not cleared.has(id))
+  uncleared = call.parts.filter(id => not cleared.has(stretch_at(cuts, id, call.number)))
   first = uncleared.first() else return :unexplained
   if uncleared.all(id => id == first) { :names(first) } else { :narrows(uncleared) }
 }
 
-// By part id, the numbers of the calls that it was in.
-type Evidence = Map<Text, List<Int>>
+// By stretch, the numbers of the calls that it was in.
+type Evidence = Map<Stretch, List<Int>>
 
-fn examine(part: Part, good: Evidence, bad: Evidence, named: Set<Text>) -> Finding {
-  (good_calls, bad_calls) = (calls_through(part.id, good), calls_through(part.id, bad))
-  standing = standing_from(not good_calls.is_empty(), not bad_calls.is_empty(), named.has(part.id))
-  Finding { part, standing, good_calls, bad_calls }
+fn examine(
+  part: Part,
+  stretch: Stretch,
+  period: Period,
+  good: Evidence,
+  bad: Evidence,
+  named: Set<Stretch>,
+) -> Finding {
+  (good_calls, bad_calls) = (calls_through(stretch, good), calls_through(stretch, bad))
+  standing = standing_from(not good_calls.is_empty(), not bad_calls.is_empty(), named.has(stretch))
+  Finding { part, since: stretch.since, period, standing, good_calls, bad_calls }
 }
 
-fn calls_through(id: Str, evidence: Evidence) -> List<Int> { evidence.get(id) else [] }
+fn calls_through(stretch: Stretch, evidence: Evidence) -> List<Int> {
+  evidence.get(stretch) else []
+}
 
 // This goes through the calls once, and not once for each part, since anyone can add many of both.
-fn calls_by_part(outcome: Outcome, calls: [Call]) -> Evidence {
-  claim every id: Text {
-    calls_through(id, result) == match outcome {
-      :good => brief.good_calls_with(calls, id)
-      :bad => brief.bad_calls_with(calls, id)
-    }
-  }
-
+fn calls_by_stretch(outcome: Outcome, calls: [Call], cuts: Cuts) -> Evidence {
   var evidence = Evidence()
   for call in calls {
     if call.is_retracted or call.outcome != outcome { continue }
-    for id in Set.of(call.parts) { evidence.get_or_insert(id, []).push(call.number) }
+    for id in Set.of(call.parts) {
+      evidence.get_or_insert(stretch_at(cuts, id, call.number), []).push(call.number)
+    }
   }
 
   evidence
 }
 
-fn named_parts(readings: [Reading]) -> Set<Text> {
-  claim every id: Text { result.has(id) == readings.has(:names(id)) }
+fn named_stretches(calls: [Call], cuts: Cuts, readings: [Reading]) -> Set<Stretch> {
+  require readings.size == calls.size
 
-  var named = Set<Text>()
-  for reading in readings {
-    if reading is :names(id) { named.add(id) }
+  var named = Set<Stretch>()
+  for i, call in calls {
+    if readings[i] is :names(id) { named.add(stretch_at(cuts, id, call.number)) }
   }
 
   named
@@ -124,15 +191,17 @@ table standing_from(in_good_call: Bool, in_bad_call: Bool, is_named: Bool) -> St
 
 fn Finding.could_be_at_fault(self) -> Bool { @standing is :cause | :suspect }
 
-// Nobody needs to try a part that's been retired.
-pub fn Finding.belongs_on_board(self) -> Bool { not (@part.is_retired and @standing is :untried) }
+// Nobody needs to try a part that's been retired, and nobody can try a stretch that's over.
+pub fn Finding.belongs_on_board(self) -> Bool {
+  @standing is not :untried or (@is_latest() and not @part.is_retired)
+}
 
-// The uncleared parts of bad calls, with the one that could explain the most of them first. A cause
-// goes before the suspects that it ties with.
-pub fn Diagnosis.ranking(self) -> List<Finding> {
-  claim is_ranking_of(@findings, result)
+// The uncleared stretches of bad calls, with the one that could explain the most of them first. A
+// cause goes before the suspects that it ties with.
+pub fn ranking(findings: [Finding]) -> List<Finding> {
+  claim is_ranking_of(findings, result)
 
-  @findings
+  findings
     .filter(finding => finding.could_be_at_fault())
     .sorted_by(finding => (-finding.bad_calls.size, Int(finding.standing)))
 }
@@ -147,18 +216,36 @@ pub spec fn is_ranking_of(findings: [Finding], ranked: [Finding]) -> Bool {
     }
 }
 
-// If calls go bad just when they use a broken part, the board never sends anyone to mend a part
-// that works, and never clears one that's broken.
-pub proof fn blames_only_broken_parts(parts: [Part], calls: [Call], broken: Set<Text>) {
+// If calls go bad just when they use a part that's broken at the time, and each break and repair is
+// recorded at its place, the board never blames a stretch in which a part worked, and never clears
+// one in which it was broken. `broken` has a part's id with each call number that it was broken at.
+pub proof fn blames_only_broken_parts(
+  parts: [Part],
+  calls: [Call],
+  changes: [Change],
+  broken: Set<(Text, Int)>,
+  number: Int,
+) {
   require every call in calls {
-    call.is_retracted or (call.outcome is :bad) == (any id in call.parts { broken.has(id) })
+    call.is_retracted
+      or (call.outcome is :bad) == (any id in call.parts { broken.has((id, call.number)) })
   }
 
-  claim every finding in diagnose(parts, calls).findings {
-    if finding.standing is :cause { broken.has(finding.part.id) }
+  require every id: Text {
+    every place: Int {
+      if broken.has((id, place)) != broken.has((id, place + 1)) { brief.is_cut(changes, id, place) }
+    }
   }
 
-  claim every finding in diagnose(parts, calls).findings {
-    if finding.standing is :cleared { not broken.has(finding.part.id) }
+  claim every it in diagnose(parts, calls, changes).findings {
+    if it.standing is :cause and brief.stretch_at(changes, it.part.id, number) == it.stretch() {
+      broken.has((it.part.id, number))
+    }
+  }
+
+  claim every it in diagnose(parts, calls, changes).findings {
+    if it.standing is :cleared and brief.stretch_at(changes, it.part.id, number) == it.stretch() {
+      not broken.has((it.part.id, number))
+    }
   }
 }

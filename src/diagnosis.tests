@@ -1,11 +1,26 @@
 import ./records { PartIds, PartName, Signature }
 
 // Each part is a letter. A call is written as its parts, after + if it was good and - if it was
-// bad, with a ~ in front if it has been retracted.
+// bad, and a change as its part after !. Either has a ~ in front if it has been retracted.
 pub fn diagnosis_of(letters: Str, written: [Str]) -> Diagnosis {
-  var calls = List<Call>()
-  for i, text in written { calls.push(parse_call(i + 1, text)) }
-  diagnose(letters.bytes.map(letter => part_named("{Char(letter)}")), calls)
+  var calls = List<Call>(), changes = List<Change>()
+  for text in written {
+    call = parse_call(calls.size + 1, text)
+    if text.has('!') {
+      changes.push(Change {
+        number: changes.size + 1,
+        part: call.parts[0],
+        after: calls.size,
+        note: "Restarted",
+        signature: call.signature,
+        is_retracted: call.is_retracted,
+      })
+    } else {
+      calls.push(call)
+    }
+  }
+
+  diagnose(letters.bytes.map(letter => part_named("{Char(letter)}")), calls, changes)
 }
 
 fn part_named(id: Text) -> Part {
@@ -29,7 +44,9 @@ fn standings(letters: Str, written: [Str]) -> Text {
 }
 
 fn ranked(letters: Str, written: [Str]) -> Text {
-  diagnosis_of(letters, written).ranking().map(it => "{it.part.id}{it.bad_calls.size}").join(" ")
+  ranking(diagnosis_of(letters, written).findings)
+    .map(it => "{it.part.id}{it.bad_calls.size}")
+    .join(" ")
 }
 
 test "with no calls, every part is untried" {
@@ -86,4 +103,28 @@ test "a part's evidence is the calls that count, and a bad call could be any unc
   expect diagnosed.findings.map(it => it.bad_calls) == [[2, 6], [2, 6], [2]]
   expect diagnosed.readings
     == [:good, :narrows(["b", "c"]), :retracted, :retracted, :good, :names("b")]
+}
+
+// ## Changes
+
+test "a good call doesn't clear a part across a change to it, in either direction" {
+  expect standings("ab", ["+b", "-ab", "!a", "+ab"]) == "cause cleared cleared"
+  expect standings("ab", ["+ab", "!a", "-ab"]) == "cleared cause cleared"
+  expect standings("ab", ["+ab", "~!a", "-ab"]) == "cleared cleared"
+}
+
+test "each stretch is ranked on its own, and those that tie keep the order of their parts" {
+  expect ranked("ab", ["-ab", "-b", "!b", "-ab"]) == "b2 a2 b1"
+  expect ranked("ab", ["-ab", "!b"]) == "a1 b1"
+}
+
+fn periods(written: [Str]) -> List<Period> {
+  diagnosis_of("a", written).findings.map(it => it.period)
+}
+
+test "changes at one place make one cut, and each stretch says which it is" {
+  expect periods(["-a", "~!a"]) == [:whole_round]
+  expect periods(["-a", "!a", "!a"]) == [:before_the_change, :after_the_change]
+  expect periods(["!a", "-a", "-a", "!a", "-a", "!a"])
+    == [:before_first_change, :between(1, 2), :between(3, 3), :after_last_change]
 }

@@ -8,8 +8,9 @@ import server/backend { User }
 import ./access
 import ./brief
 import ./diagnosis { Diagnosis, Reading, Standing }
-import ./records { Call, Part, Round }
+import ./records { Call, Change, Part, Round }
 import ./state { State }
+import ./stretches { Stretch }
 
 // The counts leave out calls that were retracted.
 pub data RoundSummary {
@@ -61,7 +62,12 @@ fn summarize(db: State, user: User, number: Int) -> RoundSummary {
 
   round = access.round(db, user, number)
   diagnosed = diagnose(db, user, round)
-  proof counts_agree(db.calls_of(round.number), diagnosed.readings, diagnosed.readings.size)
+  proof counts_agree(
+    db.calls_of(round.number),
+    db.changes_of(round.number),
+    diagnosed.readings,
+    diagnosed.readings.size,
+  )
   RoundSummary {
     number,
     title: round.title,
@@ -84,22 +90,22 @@ fn cause_names(diagnosed: Diagnosis) -> List<Text> {
     any it in diagnosed.findings { it.standing is :cause and it.part.name == name }
   }
 
-  diagnosed.ranking().filter(it => it.standing is :cause).map(it => Text(it.part.name))
+  diagnosis.ranking(diagnosed.findings)
+    .filter(it => it.standing is :cause)
+    .map(it => Text(it.part.name))
 }
 
 fn diagnose(db: State, user: User, round: Round) -> Diagnosis {
   spec calls = db.calls_of(round.number)
-  claim result.readings.size == calls.size
-  claim every i, reading in result.readings { diagnosis.is_right_reading(calls, calls[i], reading) }
-  claim every it in result.findings {
-    db.parts_of(round).has(it.part) and diagnosis.is_right_finding(calls, it)
-  }
+  spec changes = db.changes_of(round.number)
+  claim diagnosis.are_right_readings(calls, changes, result.readings)
+  claim diagnosis.has_each_stretch(db.parts_of(round), calls, changes, result.findings)
 
-  claim every part in db.parts_of(round) {
-    any it in result.findings { it.part == part }
-  }
-
-  diagnosis.diagnose(access.parts_in(db, user, round), access.calls_in(db, user, round.number))
+  diagnosis.diagnose(
+    access.parts_in(db, user, round),
+    access.calls_in(db, user, round.number),
+    access.changes_in(db, user, round.number),
+  )
 }
 
 const recent_rounds = 10

@@ -3,23 +3,25 @@ part of history
 
 spec fn is_summary(db: State, summary: RoundSummary) -> Bool {
   round = db.rounds.row(summary.number) else return false
-  calls = db.calls_of(round.number)
+  (calls, changes) = (db.calls_of(round.number), db.changes_of(round.number))
   summary.title == round.title
     and summary.opened_at == round.opening.at
     and summary.is_open == (round.closing is none)
     and summary.conclusion == (round.closing?.conclusion else "")
-    and are_the_causes(db.parts_of(round), calls, summary.causes)
+    and are_the_causes(db.parts_of(round), calls, changes, summary.causes)
     and summary.good_calls == calls.count(call => brief.is_good(call))
     and summary.bad_calls == calls.count(call => brief.is_bad(call))
-    and summary.unexplained_calls == calls.count(call => brief.is_unexplained(calls, call))
+    and summary.unexplained_calls == calls.count(call => brief.is_unexplained(calls, changes, call))
 }
 
-spec fn are_the_causes(parts: [Part], calls: [Call], names: [Text]) -> Bool {
+spec fn are_the_causes(parts: [Part], calls: [Call], changes: [Change], names: [Text]) -> Bool {
   (every part in parts {
-    if brief.is_cause(calls, part.id) { names.has(part.name) }
+    if brief.has_cause(calls, changes, part.id) { names.has(part.name) }
   })
     and every name in names {
-      any part in parts { part.name == name and brief.is_cause(calls, part.id) }
+      any part in parts {
+        part.name == name and brief.has_cause(calls, changes, part.id)
+      }
     }
 }
 
@@ -27,26 +29,36 @@ spec fn are_the_causes(parts: [Part], calls: [Call], names: [Text]) -> Bool {
 spec fn has_right_standings(db: State, recent_round: RoundStandings) -> Bool {
   round = db.rounds.row(recent_round.number) else return false
   (parts, calls) = (db.parts_of(round), db.calls_of(round.number))
+  changes = db.changes_of(round.number)
   (every part in parts {
-    if brief.is_shown(calls, part) { recent_round.standings.has(part.id) }
+    if brief.is_shown(calls, changes, part, brief.latest_stretch(changes, part.id)) {
+      recent_round.standings.has(part.id)
+    }
   })
     and every id, standing in recent_round.standings {
-      diagnosis.is_right_standing(calls, id, standing)
-        and any part in parts { part.id == id and brief.is_shown(calls, part) }
+      any stretch: Stretch {
+        diagnosis.is_right_standing(calls, changes, stretch, standing)
+          and stretch.part == id
+          and any part in parts {
+            part.id == id and brief.is_shown(calls, changes, part, stretch)
+          }
+      }
     }
 }
 
 // Counting the first `done` readings is the same as counting their calls.
-proof fn counts_agree(calls: [Call], readings: [Reading], done: Int) {
+proof fn counts_agree(calls: [Call], changes: [Change], readings: [Reading], done: Int) {
   require 0 <= done <= readings.size and readings.size == calls.size
-  require every i, reading in readings { diagnosis.is_right_reading(calls, calls[i], reading) }
+  require every i, reading in readings {
+    diagnosis.is_right_reading(calls, changes, calls[i], reading)
+  }
 
   claim readings[..done].count(it => it is :good)
     == calls[..done].count(call => brief.is_good(call))
   claim readings[..done].count(it => it is not :good | :retracted)
     == calls[..done].count(call => brief.is_bad(call))
   claim readings[..done].count(it => it is :unexplained)
-    == calls[..done].count(call => brief.is_unexplained(calls, call))
+    == calls[..done].count(call => brief.is_unexplained(calls, changes, call))
 
-  if done > 0 { counts_agree(calls, readings, done - 1) }
+  if done > 0 { counts_agree(calls, changes, readings, done - 1) }
 }

@@ -165,7 +165,7 @@ test "a Close is saved whole and once, even if the server crashes or its disk fa
     _ = simulate(() => same_call.post_call(closing))
     same_call.send(closing)
     after = latest_board(ann)
-    expect after.closed?.conclusion == "It was East." and after.parts == before.parts
+    expect after.closed?.conclusion == "It was East." and after.stretches == before.stretches
   })
 }
 

@@ -4,7 +4,8 @@
 import calls { Edit, Seen }
 import server/scenarios { TestClient, kill, start }
 import ./account { joined }
-import ./board { Board }
+import ./board { Board, BoardPart }
+import ./changes
 import ./main { play }
 import ./parts { Details }
 import ./records { Outcome, PartIds, PartName }
@@ -13,6 +14,7 @@ import ./rounds { latest_board, lead }
 
 type Person = lee | ann | bo  // Lee is the lead.
 type Slot = Int where 0 <= it < 4
+type CallsAgo = Int where -1 <= it <= 2  // -1 is a call that hasn't been recorded.
 type CallNumber = Int where 1 <= it <= 3
 
 type Action =
@@ -20,6 +22,8 @@ type Action =
   | bad(Person, Slot, Slot, Slot)
   | late_call(Person, Slot)
   | retract(Person, CallNumber)
+  | change(Person, Slot, CallsAgo)
+  | retract_change(Person, CallNumber)
   | close_or_open(Person)
   | rename(Person, Slot)
   | retire_or_restore(Person, Slot)
@@ -31,46 +35,98 @@ type Actions = List<Action> where it.size <= 24
 
 data ModelPart { id: Text, name: PartName, is_retired: Bool = false }
 data ModelCall { by: Person, is_good: Bool, slots: List<Int>, is_retracted: Bool = false }
-data ModelRound { calls: List<ModelCall> = [], parts_at_close: List<ModelPart>? = none }
+data ModelChange { by: Person, slot: Int, after: Int, is_retracted: Bool = false }
+
+data ModelRound {
+  calls: List<ModelCall> = [],
+  changes: List<ModelChange> = [],
+  parts_at_close: List<ModelPart>? = none,
+}
+
 data Model { parts: List<ModelPart>, rounds: List<ModelRound> }
 
-fn ModelRound.calls_with(self, slot: Int, is_good: Bool) -> Int {
-  @calls.count(it => not it.is_retracted and it.is_good == is_good and it.slots.has(slot))
+// A part, when it had been changed this many times.
+data Version { slot: Int, changes: Int }
+
+fn ModelRound.version_at(self, slot: Int, number: Int) -> Version {
+  changes = @changes.count(it => not it.is_retracted and it.slot == slot and it.after < number)
+  Version { slot, changes }
 }
 
-fn ModelRound.uncleared(self, call: ModelCall) -> List<Int> {
-  [0, 1, 2, 3].filter(slot => call.slots.has(slot) and @calls_with(slot, true) == 0)
+fn ModelRound.latest(self, slot: Int) -> Version { @version_at(slot, @calls.size + 1) }
+
+fn ModelRound.versions(self, slot: Int) -> List<Version> {
+  List.filled_by(@latest(slot).changes + 1, changes => Version { slot, changes })
 }
 
-fn ModelRound.standing(self, slot: Int) -> Str {
-  if @calls_with(slot, true) > 0 { return "cleared" }
-  if @calls_with(slot, false) == 0 { return "untried" }
-  is_named = @calls.any(it => not it.is_retracted and not it.is_good and @uncleared(it) == [slot])
-  if is_named { "cause" } else { "suspect" }
+fn ModelRound.used_by(self, number: Int) -> List<Version> {
+  slots = [0, 1, 2, 3].filter(slot => @calls[number - 1].slots.has(slot))
+  slots.map(slot => @version_at(slot, number))
 }
 
-fn ModelRound.reading(self, call: ModelCall) -> Str {
-  if call.is_retracted { return "retracted" }
-  if call.is_good { return "good" }
-  if @uncleared(call).is_empty() { "unexplained" } else { "explained" }
+fn ModelRound.calls_with(self, version: Version, is_good: Bool) -> List<Int> {
+  List.filled_by(@calls.size, i => i + 1).filter(number => {
+    call = @calls[number - 1]
+    not call.is_retracted and call.is_good == is_good and @used_by(number).has(version)
+  })
 }
 
-// A line for the round, for each part, for the ranking and for each call.
+fn ModelRound.uncleared(self, number: Int) -> List<Version> {
+  @used_by(number).filter(version => @calls_with(version, true).is_empty())
+}
+
+fn ModelRound.standing(self, version: Version) -> Str {
+  if not @calls_with(version, true).is_empty() { return "cleared" }
+  bad_calls = @calls_with(version, false)
+  if bad_calls.is_empty() { return "untried" }
+  if bad_calls.any(number => @uncleared(number) == [version]) { "cause" } else { "suspect" }
+}
+
+fn ModelRound.reading(self, number: Int) -> Str {
+  if @calls[number - 1].is_retracted { return "retracted" }
+  if @calls[number - 1].is_good { return "good" }
+  if @uncleared(number).is_empty() { "unexplained" } else { "explained" }
+}
+
+fn ModelRound.ranked(self) -> List<Version> {
+  [0, 1, 2, 3]
+    .flat_map(slot => @versions(slot))
+    .filter(it => @standing(it) is "cause" | "suspect")
+    .sorted_by(it => (-@calls_with(it, false).size, @standing(it) == "suspect"))
+}
+
+fn ModelRound.describe_version(self, name: Str, version: Version) -> Text {
+  (good, bad) = (@calls_with(version, true), @calls_with(version, false))
+  "{name} {version == @latest(version.slot)} {@standing(version)} {numbers(good)} {numbers(bad)}"
+}
+
+fn describe_stretch(part: BoardPart) -> Text {
+  (good, bad) = (numbers(part.good_calls), numbers(part.bad_calls))
+  "{part.name} {part.is_latest} {part.standing.name} {good} {bad}"
+}
+
+fn numbers(listed: [Int]) -> Text { "({listed.map(number => "{number}").join(" ")})" }
+
+// A line for the round, for each stretch, for the ranking, for each change and for each call.
 fn Model.describe(self, round: ModelRound) -> List<Text> {
   listed = round.parts_at_close else @parts
   var lines: List<Text> = ["closed: {round.parts_at_close is not none}"]
   for slot, part in listed {
-    if part.is_retired and round.standing(slot) == "untried" { continue }
-    lines.push("{part.name} {round.standing(slot)}")
+    for version in round.versions(slot) {
+      can_be_tried = not part.is_retired and version == round.latest(slot)
+      if round.standing(version) == "untried" and not can_be_tried { continue }
+      lines.push(round.describe_version(part.name, version))
+    }
   }
 
-  ranked = [0, 1, 2, 3]
-    .filter(slot => round.standing(slot) is "cause" | "suspect")
-    .sorted_by(slot => (-round.calls_with(slot, false), round.standing(slot) == "suspect"))
-  lines.push(ranked.map(slot => "{listed[slot].name} {round.calls_with(slot, false)}").join(", "))
+  lines.push(round.ranked().map(it => round.describe_version(listed[it.slot].name, it)).join(", "))
+  for change in round.changes {
+    lines.push("{listed[change.slot].name} {change.after} {change.by.name} {change.is_retracted}")
+  }
+
   for i, call in round.calls {
-    names = [0, 1, 2, 3].filter(slot => call.slots.has(slot)).map(slot => Text(listed[slot].name))
-    lines.push("{i + 1} {call.by.name} {round.reading(call)} {names.join(" ")}")
+    used = round.used_by(i + 1).map(it => "{listed[it.slot].name} {round.standing(it)}")
+    lines.push("{i + 1} {call.by.name} {round.reading(i + 1)} {used.join(" ")}")
   }
 
   lines
@@ -78,8 +134,12 @@ fn Model.describe(self, round: ModelRound) -> List<Text> {
 
 fn describe(board: Board) -> List<Text> {
   var lines: List<Text> = ["closed: {board.closed is not none}"]
-  for part in board.parts { lines.push("{part.name} {part.standing.name}") }
-  lines.push(board.ranking.map(part => "{part.name} {part.bad_calls.size}").join(", "))
+  for part in board.stretches { lines.push(describe_stretch(part)) }
+  lines.push(board.ranking.map(describe_stretch).join(", "))
+  for change in board.changes {
+    lines.push("{change.name} {change.after} {change.by} {change.is_retracted}")
+  }
+
   for call in board.calls {
     reading = match call.reading {
       :retracted => "retracted"
@@ -88,7 +148,8 @@ fn describe(board: Board) -> List<Text> {
       :names(_) | :narrows(_) => "explained"
     }
 
-    lines.push("{call.number} {call.by} {reading} {call.parts.map(it => it.name).join(" ")}")
+    used = call.parts.map(it => "{it.name} {it.standing.name}")
+    lines.push("{call.number} {call.by} {reading} {used.join(" ")}")
   }
 
   lines
@@ -113,18 +174,31 @@ fn Model.retract(edit self, client: TestClient, by: Person, number: Int) {
   last = @rounds.size
   owner = @rounds[last - 1].calls.get(number - 1)?.by
   status = client.post_call(Server.results.retract(last, number)).status()
-  expect status
-    == if not @is_open(last) {
-      400
-    } else if owner is none {
-      404
-    } else if owner == by {
-      200
-    } else {
-      403
-    }
-
+  expect status == @retraction_status(by, owner)
   if status == 200 { @rounds[last - 1].calls[number - 1].is_retracted = true }
+}
+
+fn Model.retraction_status(self, by: Person, owner: Person?) -> Int {
+  if not @is_open(@rounds.size) { return 400 }
+  if owner is none { return 404 }
+  if owner == by { 200 } else { 403 }
+}
+
+fn Model.record_change(edit self, client: TestClient, change: ModelChange) {
+  (last, part) = (@rounds.size, copy @parts[change.slot])
+  is_allowed =
+    @is_open(last) and not part.is_retired and 0 <= change.after <= @rounds[last - 1].calls.size
+  status = client.post_call(Server.changes.record(last, part.id, change.after, "Done")).status()
+  expect status == if is_allowed { 200 } else { 400 }
+  if is_allowed { @rounds[last - 1].changes.push(change) }
+}
+
+fn Model.retract_change(edit self, client: TestClient, by: Person, number: Int) {
+  last = @rounds.size
+  owner = @rounds[last - 1].changes.get(number - 1)?.by
+  status = client.post_call(Server.changes.retract(last, number)).status()
+  expect status == @retraction_status(by, owner)
+  if status == 200 { @rounds[last - 1].changes[number - 1].is_retracted = true }
 }
 
 fn Model.close_or_open(edit self, client: TestClient, by: Person) {
@@ -147,7 +221,9 @@ fn Model.close_or_open(edit self, client: TestClient, by: Person) {
 fn Model.change_part(edit self, client: TestClient, by: Person, slot: Int, changed: ModelPart) {
   change = Edit.of(details_of(@parts[slot]), details_of(changed))
   status = client.post_call(Server.parts.update(changed.id, change)).status()
-  is_held = @is_open(@rounds.size) and @rounds[@rounds.size - 1].standing(slot) != "untried"
+  round = @rounds[@rounds.size - 1]
+  is_used = round.latest(slot).changes > 0 or round.standing(round.latest(slot)) != "untried"
+  is_held = @is_open(@rounds.size) and is_used
   is_refused = is_held and changed.name != @parts[slot].name
   expect status == if by is not :lee { 403 } else if is_refused { 400 } else { 200 }
   if status == 200 { @parts[slot] = changed }
@@ -166,6 +242,11 @@ fn Model.take_step(edit self, clients: [TestClient], action: Action) {
       @record(clients[Int(by)], last, ModelCall { by, is_good: false, slots: [a, b, c] })
     :late_call(by, a) => @record(clients[Int(by)], 1, ModelCall { by, is_good: false, slots: [a] })
     :retract(by, number) => @retract(clients[Int(by)], by, number)
+    :change(by, slot, calls_ago) => {
+      after = @rounds[last - 1].calls.size - calls_ago
+      @record_change(clients[Int(by)], ModelChange { by, slot, after })
+    }
+    :retract_change(by, number) => @retract_change(clients[Int(by)], by, number)
     :close_or_open(by) => @close_or_open(clients[Int(by)], by)
     :rename(by, slot) => {
       // Its first letter stays, and with it its place in the list.

@@ -1,37 +1,34 @@
 // Suggests the calls that would tell the team the most. Each has one part that's in doubt and the
 // rest cleared, so it either clears that part or names it as the cause.
 import ./brief
-import ./diagnosis { Diagnosis, Finding }
-import ./records { Call, Kind, Part }
+import ./diagnosis { Finding }
+import ./records { Call, Change, Kind, Part }
 
 pub data NextCall { tested: Finding, companions: List<Finding> }
 
 // Suspects come first, in their ranking's order, and then the parts that nobody has tried.
-pub fn suggest(diagnosed: Diagnosis, limit: Size) -> List<NextCall> {
+// `findings` has just each part's latest stretch, since a new call can't use any other.
+pub fn suggest(findings: [Finding], limit: Size) -> List<NextCall> {
   claim every next in result { settles_one_part(next) }
-  claim every next in result {
-    diagnosed.findings.has(next.tested) and has_companions(diagnosed.findings, next)
-  }
+  claim every next in result { findings.has(next.tested) and has_companions(findings, next) }
 
   // The list is only short of `limit` if there's nothing else that could be tested.
-  spec testable = in_doubt(diagnosed).filter(it => can_be_tested(diagnosed.findings, it))
+  spec testable = in_doubt(findings).filter(it => can_be_tested(findings, it))
   claim result.map(next => next.tested) == testable[..min(limit, testable.size)]
-  claim result.size == limit or has_all_that_can_be_tested(diagnosed.findings, result)
+  claim result.size == limit or has_all_that_can_be_tested(findings, result)
 
-  suspects = diagnosed.ranking().filter(finding => finding.standing is :suspect)
-  untried = diagnosed.findings.filter(finding => finding.standing is :untried)
-  blocked = blocked_kinds(diagnosed.findings)
+  suspects = diagnosis.ranking(findings).filter(finding => finding.standing is :suspect)
+  untried = findings.filter(finding => finding.standing is :untried)
+  blocked = blocked_kinds(findings)
   var suggested = List<NextCall>()
   for finding in suspects + untried {
     if suggested.size == limit { break }
-    if call_to_test(finding, diagnosed.findings, blocked) is some(next) { suggested.push(next) }
+    if call_to_test(finding, findings, blocked) is some(next) { suggested.push(next) }
   }
 
   prove if suggested.size != limit { suggested.map(next => next.tested) == testable }
-  prove every it in diagnosed.findings {
-    if it.standing is :suspect | :untried and can_be_tested(diagnosed.findings, it) {
-      testable.has(it)
-    }
+  prove every it in findings {
+    if it.standing is :suspect | :untried and can_be_tested(findings, it) { testable.has(it) }
   }
 
   proof each_is_tested(testable, suggested)
@@ -46,9 +43,9 @@ pub spec fn has_all_that_can_be_tested(findings: [Finding], suggested: [NextCall
   }
 }
 
-pub spec fn in_doubt(diagnosed: Diagnosis) -> [Finding] {
-  diagnosed.ranking().filter(it => it.standing is :suspect)
-    + diagnosed.findings.filter(it => it.standing is :untried)
+pub spec fn in_doubt(findings: [Finding]) -> [Finding] {
+  diagnosis.ranking(findings).filter(it => it.standing is :suspect)
+    + findings.filter(it => it.standing is :untried)
 }
 
 // Whether a call that tests a part should also have one of this kind.
@@ -136,23 +133,20 @@ fn fitness(companion: Finding, bad_calls: Set<Int>) -> (Int, Int) {
 }
 
 // What the page promises. If the next call to be placed has just the parts that were suggested,
-// then whether it's good or bad, it settles the part that it tests.
+// then whether it's good or bad, it settles the stretch that it tests.
 pub proof fn suggested_call_settles_its_part(
   parts: [Part],
   calls: [Call],
+  changes: [Change],
   limit: Size,
   placed: Call,
 ) {
-  claim every next in suggest(diagnosis.diagnose(parts, calls), limit) {
-    if has_just_these_parts(placed, next) { brief.settles(calls, placed, next.tested.part.id) }
-  }
+  require every change in changes { change.after < placed.number }
 
-  diagnosed = diagnosis.diagnose(parts, calls)
-  prove every next in suggest(diagnosed, limit) {
-    if has_just_these_parts(placed, next) { brief.settles(calls, placed, next.tested.part.id) }
-  } by {
-    prove every other in next.companions { brief.is_cleared(calls, other.part.id) }
-    brief.lone_doubt_is_settled(calls, placed, next.tested.part.id)
+  claim every next in suggest(diagnosis.diagnose(parts, calls, changes).latest(), limit) {
+    if has_just_these_parts(placed, next) {
+      brief.settles(calls, changes, placed, next.tested.stretch())
+    }
   }
 }
 

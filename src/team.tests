@@ -55,8 +55,8 @@ pub fn record_change(
   _ = client.send(Server.changes.record(shown.number, ids[0], after else shown.calls.size, note))
 }
 
-// The names of the parts that have a standing in the latest round.
+// The names of the parts whose latest stretch has a standing in the latest round.
 pub fn names_that_are(client: TestClient, standing: Str) -> Text {
-  found = latest_board(client).parts.filter(part => part.standing.name == standing)
+  found = latest_board(client).stretches.filter(it => it.is_latest and it.standing.name == standing)
   found.map(part => part.name).join(" ")
 }

@@ -11,14 +11,16 @@ import ../../src/results
 import ./layout { Field }
 import ./part_forms { NewPartDialog }
 import ./part_picker { PartPicker, Pick }
+import ./verdict { latest_parts }
 
 pub view CallForm(board: Board, edit picked: List<Pick>) {
   var searches = Map<Kind, Text>()
   var is_adding_part = false
   var parts_added = 0
-  live shown_picks = @picked.map(pick => pick.as_listed(board.parts))
+  live listed = latest_parts(board)
+  live shown_picks = @picked.map(pick => pick.as_listed(@listed))
   live kinds = Kind.all.filter(kind => {
-    board.parts.any(it => it.kind == kind) or @shown_picks.any(it => it.kind == kind)
+    @listed.any(it => it.kind == kind) or @shown_picks.any(it => it.kind == kind)
   })
 
   // The page keeps what's been typed by itself, but not what's been picked.
@@ -65,7 +67,7 @@ pub view CallForm(board: Board, edit picked: List<Pick>) {
       <PartPicker
         key={@parts_added}
         kind={kind}
-        parts={board.parts}
+        parts={@listed}
         search={@searches.get(kind) else ""}
         picked={@shown_picks}
         on.search={@searches[kind] = value}
@@ -76,7 +78,7 @@ pub view CallForm(board: Board, edit picked: List<Pick>) {
       "Is a part missing? "
       <button type="button" class="link" on.click={@is_adding_part = true}>"Add it"</button>
     </small>
-    if not @picked.is_empty() { <Forecast parts={board.parts} picked={@shown_picks}/> }
+    if not @picked.is_empty() { <Forecast parts={@listed} picked={@shown_picks}/> }
     <OutcomeChoice/>
     <Field
       label="Note (optional)"

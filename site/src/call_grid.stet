@@ -5,7 +5,7 @@ import ../../src/board { Board, BoardPart }
 import ../../src/diagnosis { Standing }
 import ../../src/records { Kind }
 import ./part_views { PartName, StandingBadge }
-import ./verdict { calls_that_were, parts_that_are }
+import ./verdict { calls_that_were }
 
 // `calls` has the fields of the columns that the part has a mark in.
 data GridRow { id: Text, name: Text, kind: Kind, standing: Standing, calls: List<Text> }
@@ -14,7 +14,8 @@ GridRow is fields.Fields
 
 fn GridRow.new(part: BoardPart) -> GridRow {
   calls = (part.bad_calls + part.good_calls).map(field_for)
-  GridRow { id: part.id, name: part.name, kind: part.kind, standing: part.standing, calls }
+  id = "{part.id} {part.since else -1}"
+  GridRow { id, name: part.name, kind: part.kind, standing: part.standing, calls }
 }
 
 fn field_for(number: Int) -> Text { "call-{number}" }
@@ -39,7 +40,9 @@ fn columns_for(board: Board) -> List<Column> {
 }
 
 pub view CallGrid(board: Board) {
-  live rows = (board.ranking + parts_that_are(board, :cleared)).map(part => GridRow(part))
+  live rows = (board.ranking + board.stretches.filter(it => it.standing is :cleared)).map(
+    part => GridRow(part)
+  )
   live columns = columns_for(board)
   live table = data_table.table(@rows, row => row.id, @columns)
 

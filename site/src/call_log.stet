@@ -24,21 +24,31 @@ data LogRow {
 LogRow is fields.Fields
 
 fn rows_of(board: Board) -> List<LogRow> {
-  call_rows = board.calls.map(call => (call.number, LogRow {
-    call: call.number,
-    parts: call.parts.map(part => part.name).join(" "),
-    note: call.note,
-    shows: what_it_shows(call),
-    by: call.by,
-  }))
+  call_rows = board.calls.map(
+    call => (
+      call.number,
+      LogRow {
+        call: call.number,
+        parts: call.parts.map(part => part.name).join(" "),
+        note: call.note,
+        shows: what_it_shows(call),
+        by: call.by,
+      },
+    )
+  )
 
-  change_rows = board.changes.map(change => (change.after, LogRow {
-    change: change.number,
-    parts: change.name,
-    note: change.note,
-    shows: if change.is_retracted { "Retracted" } else { "Changed {place_of(change)}" },
-    by: change.by,
-  }))
+  change_rows = board.changes.map(
+    change => (
+      change.after,
+      LogRow {
+        change: change.number,
+        parts: change.name,
+        note: change.note,
+        shows: if change.is_retracted { "Retracted" } else { "Changed {place_of(change)}" },
+        by: change.by,
+      },
+    )
+  )
 
   // The sort is stable, so a change goes after its call, and after those that were there first.
   var rows = (call_rows + change_rows).sorted_by(placed => placed.0).map(placed => placed.1)
@@ -53,13 +63,9 @@ fn LogRow.id(self) -> Text {
 pub view CallLog(board: Board) {
   live rows = rows_of(board)
   live columns = [
-    data_table.column(
-      "order",
-      "Call",
-      cell_class: "call-number",
-      searchable: false,
-      also_shows: ["call"],
-    ),
+    data_table.column("order", "Call", cell_class: "call-number", searchable: false, also_shows: [
+      "call",
+    ]),
     data_table.column(
       "parts",
       "Parts",

@@ -5,12 +5,15 @@ import widgets/toasts
 import ../../src/board { Board, BoardCall, BoardPart }
 import ../../src/changes
 import ../../src/records { ChangeNote, Kind }
+import ./verdict { latest_parts }
 
 pub view RecordChangeButton(board: Board) {
   var is_asking = false
 
   <button on.click={@is_asking = true}><Icon name={icons.wrench}/>"Record a change"</button>
-  if @is_asking { <ChangeDialog board={board} on.close={@is_asking = false}/> }
+  if @is_asking {
+    <ChangeDialog board={board} on.close={@is_asking = false}/>
+  }
 }
 
 view ChangeDialog(board: Board, on.close) {
@@ -31,7 +34,7 @@ view ChangeDialog(board: Board, on.close) {
       <p class="muted">
         "If a part was repaired, restarted or altered, the board judges it separately before and after."
       </p>
-      <div><label>"Part that was changed" <PartSelect parts={board.parts}/></label></div>
+      <div><label>"Part that was changed" <PartSelect parts={latest_parts(board)}/></label></div>
       <div>
         <label>
           "What was done" <textarea name="note" placeholder="Restarted it" required></textarea>
@@ -86,7 +89,7 @@ view PartSelect(parts: [BoardPart]) {
       of_kind = @offered.filter(part => part.kind == kind)
       if of_kind.is_empty() { continue }
       <optgroup label={kind.plural}>
-        for part in of_kind { <option value={part.id}>{part.name}</option> }
+        for part in of_kind key part.id { <option value={part.id}>{part.name}</option> }
       </optgroup>
     }
   </select>

@@ -5,7 +5,7 @@ import ../../src/diagnosis { Standing }
 import ../../src/records { Kind }
 import ./call_log { CallBadge }
 import ./part_views { PartChip, PartName, StandingBadge }
-import ./verdict { call_numbers, calls_that_were, parts_that_are }
+import ./verdict { call_numbers, calls_that_were, latest_parts, parts_that_are }
 
 pub view VerdictBanner(board: Board) {
   live found = verdict.verdict_on(board)
@@ -30,7 +30,9 @@ pub view Figures(board: Board) {
     <div><dt>"Bad calls"</dt><dd>"{calls_that_were(board, :bad).size}"</dd></div>
     <div>
       <dt>"Parts cleared"</dt>
-      <dd>"{parts_that_are(board, :cleared).size}" <small>" of {board.parts.size}"</small></dd>
+      <dd>
+        "{parts_that_are(board, :cleared).size}" <small>" of {latest_parts(board).size}"</small>
+      </dd>
     </div>
   </dl>
 }
@@ -43,7 +45,9 @@ pub view Suspects(board: Board) {
       <p>"The parts that no good call has cleared, by how many bad calls each could explain."</p>
     </hgroup>
     <ol>
-      for part in board.ranking { <SuspectRow board={board} part={part}/> }
+      for part in board.ranking key (part.id, part.since) {
+        <SuspectRow board={board} part={part}/>
+      }
     </ol>
   </section>
 }
@@ -81,6 +85,7 @@ fn evidence_against(board: Board, part: BoardPart) -> Text {
 pub view Unexplained(board: Board) {
   live calls = verdict.unexplained_calls(board)
   live numbers = Set.of(@calls.map(call => call.number))
+  live alibis = board.stretches.filter(it => it.bad_calls.any(number => @numbers.has(number)))
 
   if @calls.is_empty() { return }
   <section class="card unexplained">
@@ -94,7 +99,7 @@ pub view Unexplained(board: Board) {
       for call in @calls { <UnexplainedRow call={call}/> }
     </ul>
     <ul class="alibis" aria-label="What cleared their parts">
-      for part in board.parts if part.bad_calls.any(number => @numbers.has(number)) {
+      for part in @alibis key (part.id, part.since) {
         <li>
           <PartChip name={part.name} kind={part.kind} standing={part.standing}/>
           <small>" cleared by {call_numbers(part.good_calls)}"</small>
@@ -118,7 +123,7 @@ pub view Coverage(board: Board) {
     <h2>
       if board.closed is none { "Nobody has tried" } else { "Nobody tried" }
     </h2>
-    if board.parts.is_empty() {
+    if latest_parts(board).is_empty() {
       <p class="muted">"There are no parts on " <a href="/parts">"the list"</a> "."</p>
     } else {
       <PartsThatAre board={board} standing={:untried} if_none="Every part has been in a call."/>
@@ -141,7 +146,7 @@ view PartsThatAre(board: Board, standing: Standing, if_none: Str) {
       if of_kind.is_empty() { continue }
       <dt>{kind.plural}</dt>
       <dd class="chips">
-        for part in of_kind {
+        for part in of_kind key part.id {
           <PartChip name={part.name} kind={kind} standing={standing}/>
         }
       </dd>

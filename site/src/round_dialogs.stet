@@ -65,7 +65,9 @@ view CloseRoundDialog(board: Board, on.close) {
     >
       <h2>"Close round {board.number}?"</h2>
       <VerdictBanner board={board}/>
-      <p class="muted">"Nobody can add or retract a call or a change afterward, and it can't be reopened."</p>
+      <p class="muted">
+        "Nobody can add or retract a call or a change afterward, and it can't be reopened."
+      </p>
       <label>
         "Conclusion (optional)"
         <textarea name="conclusion" placeholder="What was done, or who is following up"></textarea>

@@ -44,7 +44,7 @@ pub fn verdict_on(board: Board) -> Verdict {
   detail = if untried == 0 {
     "Every part is cleared."
   } else {
-    "But nobody has tried {untried} of the {board.parts.size} parts."
+    "But nobody has tried {untried} of the {latest_parts(board).size} parts."
   }
 
   Verdict { tone: :well, headline: "Every call was good", detail }
@@ -100,6 +100,9 @@ pub fn unexplained_calls(board: Board) -> List<BoardCall> {
   board.calls.filter(call => call.reading is :unexplained)
 }
 
+// These go by each part's latest stretch alone.
+pub fn latest_parts(board: Board) -> List<BoardPart> { board.stretches.filter(it => it.is_latest) }
+
 pub fn parts_that_are(board: Board, standing: Standing) -> List<BoardPart> {
-  board.parts.filter(part => part.standing == standing)
+  board.stretches.filter(part => part.is_latest and part.standing == standing)
 }
