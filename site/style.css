@@ -31,6 +31,7 @@ td.whole-line { flex: 1 0 100%; max-width: none }
 /* Parts */
 .part { display: inline-flex; vertical-align: middle; align-items: center; gap: 0.4em }
 .part > svg { flex: none; color: var(--muted-foreground) }
+.period { font-weight: 400; font-style: italic }
 .new-part { display: flex; flex-wrap: wrap; align-items: start; gap: 0.75rem }
 .new-part > div { flex: 1 1 14rem }
 .new-part > button { margin-block-start: 1.65rem }

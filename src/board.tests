@@ -1,11 +1,12 @@
 // These read the board back from the page. Each answer was worked out by hand from the calls.
 import test_tabs { BrowserTab, becomes_true, css, wait }
 import server/scenarios
+import ./changes
 import ./main { play }
 import ./records { PartIds, PartName, Signature }
 import ./results
 import ./rounds { close_latest }
-import ./team { Team, place, team_in_round }
+import ./team { Team, place, record_change, team_in_round }
 
 with scenarios
 
@@ -206,6 +207,71 @@ test "a call that comes in while a lead is closing stops them once" with test_ta
     expect tab.is_visible("Open") and tab.has_text(css("dialog"), "has changed since")
     tab.click("Close for good")
     expect tab.is_visible("Closed") and not tab.is_visible("Record call")
+  })
+}
+
+// ## Stretches
+
+test "the ranking, the calls, the grid and Unexplained each say which stretch is meant"
+    with test_tabs {
+  play(() => {
+    ann = team_in_round().ann
+    place(ann, :bad, "Lima East")
+    for outcome in [Outcome.good, :bad, :bad, :good] { place(ann, outcome, "East") }
+    for after in [4, 1, 3] { record_change(ann, "East", after: after) }
+    tab = ann.open_tab("/")
+    (first, second) = ("East before the first change", "East between changes, at calls 2 to 3")
+    (third, last) = ("East between changes, at call 4", "East after the last change")
+    expect tab.texts(css(".suspects .part")) == [third, "Lima", first]
+    expect tab.texts(css(".evidence"))
+      == ["The only uncleared part of call 4.", "In call 1.", "In call 1."]
+    expect tab.texts(css(".call-log .part-chip")) == [last, third, second, second, "Lima", first]
+    expect tab.texts(css(".shows")).last() == "Could be Lima or {first}"
+    expect tab.texts(css(".unexplained .route")) == [second]
+    expect tab.texts(css(".alibis .part-chip")) == [second]
+    expect tab.texts(css(".alibis small")) == ["cleared by call 2"]
+    expect tab.texts(css(".coverage .is-cleared")) == [last]
+
+    tab.click("Side by side")
+    expect tab.texts(css(".call-grid .part")) == [third, "Lima", first, second, last]
+    marks =
+      tab.texts(css(".call-grid td.mark")).map(cell => if cell.is_blank() { "." } else { "x" })
+    expect marks.chunks(5).map(row => row.join("")) == ["..x..", "x....", "x....", ".x.x.", "....x"]
+  })
+}
+
+test "the forms offer a changed part once, as its latest stretch stands" with test_tabs {
+  play(() => {
+    ann = team_in_round().ann
+    place(ann, :good, "East")
+    record_change(ann, "East")
+    tab = ann.open_tab("/")
+    expect tab.is_visible("Each part that was cleared has been changed since.")
+    tab.click("Relays")
+    expect tab.texts(css(".part-option > span")) == ["East", "Untried", "West", "Untried"]
+    results.pick(tab, "Relays", "East")
+    expect tab.has_text(css(".forecast"), "A good call clears East.")
+    tab.click("Record a change")
+    expect tab.texts(css(`optgroup[label="Relays"] option`)) == ["East", "West"]
+  })
+}
+
+test "the summary lists the changes that count, by their places" with test_tabs {
+  play(() => {
+    Team { ann, bo, .. } = team_in_round()
+    place(ann, :bad, "Lima Oslo Pune Web Desktop East")
+    record_change(ann, "East")
+    record_change(ann, "Web", "Recorded in error")
+    record_change(bo, "West", "Upgraded", after: 0)
+    ann.send(Server.changes.retract(1, 2))
+    tab = ann.open_tab("/")
+    tab.click("Copy summary")
+    expect (tab.copied() else "").lines()[7..] == [
+      "- East before the change (suspect): 1 of 1 bad call",
+      "Untried: East after the change, West after the change",
+      "West was changed at the round's start, recorded by bo: Upgraded",
+      "East was changed after call 1, recorded by ann: Restarted",
+    ]
   })
 }
 

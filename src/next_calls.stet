@@ -6,8 +6,9 @@ import ./records { Call, Change, Kind, Part }
 
 pub data NextCall { tested: Finding, companions: List<Finding> }
 
-// Suspects come first, in their ranking's order, and then the parts that nobody has tried.
-// `findings` has just each part's latest stretch, since a new call can't use any other.
+// Parts that are untried since a change come first, then suspects in their ranking's order, and
+// then the other parts that nobody has tried. `findings` has just each part's latest stretch, since
+// a new call can't use any other.
 pub fn suggest(findings: [Finding], limit: Size) -> List<NextCall> {
   claim every next in result { settles_one_part(next) }
   claim every next in result { findings.has(next.tested) and has_companions(findings, next) }
@@ -18,10 +19,11 @@ pub fn suggest(findings: [Finding], limit: Size) -> List<NextCall> {
   claim result.size == limit or has_all_that_can_be_tested(findings, result)
 
   suspects = diagnosis.ranking(findings).filter(finding => finding.standing is :suspect)
-  untried = findings.filter(finding => finding.standing is :untried)
+  changed = findings.filter(it => it.standing is :untried and it.since is not none)
+  untried = findings.filter(it => it.standing is :untried and it.since is none)
   blocked = blocked_kinds(findings)
   var suggested = List<NextCall>()
-  for finding in suspects + untried {
+  for finding in changed + suspects + untried {
     if suggested.size == limit { break }
     if call_to_test(finding, findings, blocked) is some(next) { suggested.push(next) }
   }
@@ -44,8 +46,9 @@ pub spec fn has_all_that_can_be_tested(findings: [Finding], suggested: [NextCall
 }
 
 pub spec fn in_doubt(findings: [Finding]) -> [Finding] {
-  diagnosis.ranking(findings).filter(it => it.standing is :suspect)
-    + findings.filter(it => it.standing is :untried)
+  findings.filter(it => it.standing is :untried and it.since is not none)
+    + diagnosis.ranking(findings).filter(it => it.standing is :suspect)
+    + findings.filter(it => it.standing is :untried and it.since is none)
 }
 
 // Whether a call that tests a part should also have one of this kind.

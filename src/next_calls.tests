@@ -2,7 +2,7 @@ import test_tabs { css }
 import server/scenarios
 import ./main { play }
 import ./rounds { close_latest, latest_board }
-import ./team { Team, names_that_are, place, team_in_round }
+import ./team { Team, names_that_are, place, record_change, team_in_round }
 
 with scenarios
 
@@ -48,5 +48,19 @@ test "an untried part goes with the parts that have been in the most good calls"
     suggested = latest_board(ann).next_calls
     expect suggested.size == 1 and suggested[0].tested.name == "West"
     expect suggested[0].companions[0].name == "Oslo"
+  })
+}
+
+test "a changed part is tried before a suspect, and goes with nothing until it's cleared again"
+    with test_tabs {
+  play(() => {
+    ann = team_in_round().ann
+    place(ann, :good, "Oslo Web East")
+    place(ann, :good, "Oslo Web East West")
+    place(ann, :bad, "Lima Desktop West")
+    record_change(ann, "East")
+    record_change(ann, "Desktop")
+    expect ann.open_tab("/").texts(css(".try-next li p"))
+      == ["Desktop with Oslo and West", "East with Oslo and Web", "Lima with Web and West"]
   })
 }

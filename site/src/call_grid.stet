@@ -4,18 +4,19 @@ import extra/data_table { Column }
 import ../../src/board { Board, BoardPart }
 import ../../src/diagnosis { Standing }
 import ../../src/records { Kind }
+import ../../src/stretches { Period }
 import ./part_views { PartName, StandingBadge }
 import ./verdict { calls_that_were }
 
 // `calls` has the fields of the columns that the part has a mark in.
-data GridRow { id: Text, name: Text, kind: Kind, standing: Standing, calls: List<Text> }
+data GridRow { id: Text, name: Text, kind: Kind, period: Period, standing: Standing, calls: List<Text> }
 
 GridRow is fields.Fields
 
 fn GridRow.new(part: BoardPart) -> GridRow {
   calls = (part.bad_calls + part.good_calls).map(field_for)
   id = "{part.id} {part.since else -1}"
-  GridRow { id, name: part.name, kind: part.kind, standing: part.standing, calls }
+  GridRow { id, name: part.name, kind: part.kind, period: part.period, standing: part.standing, calls }
 }
 
 fn field_for(number: Int) -> Text { "call-{number}" }
@@ -58,7 +59,7 @@ pub view CallGrid(board: Board) {
   >
     view cell(row, field) {
       match field {
-        "name" => <PartName name={row.name} kind={row.kind}/>
+        "name" => <PartName name={row.name} kind={row.kind} period={row.period}/>
         "standing" => <StandingBadge standing={row.standing}/>
         else => if row.calls.has(field) {
           <span class="dot is-{row.standing.name}"><span class="sr-only">"used"</span></span>

@@ -7,7 +7,7 @@ import widgets/dialog
 import ../../src/board { Board, BoardCall, BoardChange }
 import ../../src/changes
 import ../../src/results
-import ./part_views { PartChip, PartName }
+import ./part_views { PartChip, PartName, stretch_name }
 
 // What the table sorts and searches. Its cells draw the rest from the call or the change. `call` is
 // a call's number, `change` is a change's, and `order` is the row's place among both.
@@ -29,7 +29,7 @@ fn rows_of(board: Board) -> List<LogRow> {
       call.number,
       LogRow {
         call: call.number,
-        parts: call.parts.map(part => part.name).join(" "),
+        parts: call.parts.map(part => stretch_name(part.name, part.period)).join(" "),
         note: call.note,
         shows: what_it_shows(call),
         by: call.by,
@@ -134,7 +134,7 @@ fn what_it_shows(call: BoardCall) -> Text {
 }
 
 fn names_of(call: BoardCall, ids: [Text]) -> List<Text> {
-  call.parts.filter(part => ids.has(part.id)).map(part => part.name)
+  call.parts.filter(part => ids.has(part.id)).map(part => stretch_name(part.name, part.period))
 }
 
 pub view CallBadge(call: BoardCall) {
@@ -148,7 +148,7 @@ view CallParts(call: BoardCall) {
   <div class="call-parts" class.retracted={call.reading is :retracted}>
     <div class="chips">
       for part in call.parts {
-        <PartChip name={part.name} kind={part.kind} standing={part.standing}/>
+        <PartChip name={part.name} kind={part.kind} period={part.period} standing={part.standing}/>
       }
     </div>
     if not call.note.is_blank() { <p class="call-note">{call.note}</p> }

@@ -4,7 +4,7 @@ import ../../src/board { Board, BoardCall, BoardPart }
 import ../../src/diagnosis { Standing }
 import ../../src/records { Kind }
 import ./call_log { CallBadge }
-import ./part_views { PartChip, PartName, StandingBadge }
+import ./part_views { PartChip, PartName, StandingBadge, stretch_name }
 import ./verdict { call_numbers, calls_that_were, latest_parts, parts_that_are }
 
 pub view VerdictBanner(board: Board) {
@@ -61,7 +61,8 @@ view SuspectRow(board: Board, part: BoardPart) {
     <span class="rank">"{@rank}"</span>
     <div>
       <h3>
-        <PartName name={part.name} kind={part.kind}/><StandingBadge standing={part.standing}/>
+        <PartName name={part.name} kind={part.kind} period={part.period}/>
+        <StandingBadge standing={part.standing}/>
       </h3>
       <p class="evidence">{evidence_against(board, part)}</p>
     </div>
@@ -101,7 +102,7 @@ pub view Unexplained(board: Board) {
     <ul class="alibis" aria-label="What cleared their parts">
       for part in @alibis key (part.id, part.since) {
         <li>
-          <PartChip name={part.name} kind={part.kind} standing={part.standing}/>
+          <PartChip name={part.name} kind={part.kind} period={part.period} standing={part.standing}/>
           <small>" cleared by {call_numbers(part.good_calls)}"</small>
         </li>
       }
@@ -112,13 +113,19 @@ pub view Unexplained(board: Board) {
 view UnexplainedRow(call: BoardCall) {
   <li>
     <CallBadge call={call}/>
-    <span class="route">{call.parts.map(part => part.name).join(", ")}</span>
+    <span class="route">{call.parts.map(part => stretch_name(part.name, part.period)).join(", ")}</span>
     <small class="muted">"by {call.by}"</small>
     if not call.note.is_blank() { <span class="call-note">{call.note}</span> }
   </li>
 }
 
 pub view Coverage(board: Board) {
+  live if_none_cleared = if board.stretches.any(it => it.standing is :cleared) {
+    "Each part that was cleared has been changed since."
+  } else {
+    "No good call has cleared a part."
+  }
+
   <section class="card coverage">
     <h2>
       if board.closed is none { "Nobody has tried" } else { "Nobody tried" }
@@ -129,7 +136,7 @@ pub view Coverage(board: Board) {
       <PartsThatAre board={board} standing={:untried} if_none="Every part has been in a call."/>
     }
     <h2>"Cleared"</h2>
-    <PartsThatAre board={board} standing={:cleared} if_none="No good call has cleared a part."/>
+    <PartsThatAre board={board} standing={:cleared} if_none={@if_none_cleared}/>
   </section>
 }
 
@@ -147,7 +154,7 @@ view PartsThatAre(board: Board, standing: Standing, if_none: Str) {
       <dt>{kind.plural}</dt>
       <dd class="chips">
         for part in of_kind key part.id {
-          <PartChip name={part.name} kind={kind} standing={standing}/>
+          <PartChip name={part.name} kind={kind} period={part.period} standing={standing}/>
         }
       </dd>
     }

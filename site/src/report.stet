@@ -2,7 +2,8 @@
 import icons { Icon }
 import widgets/toasts
 import ../../src/board { Board }
-import ./verdict { call_numbers, parts_that_are, share_of_bad_calls, unexplained_calls }
+import ./call_log { place_of }
+import ./verdict { call_numbers, full_name, parts_that_are, share_of_bad_calls, unexplained_calls }
 
 pub view CopyReportButton(board: Board) {
   fn copy_report() {
@@ -27,13 +28,17 @@ fn report_on(board: Board) -> Text {
   ]
   for part in board.ranking {
     share = share_of_bad_calls(board, part.bad_calls.size)
-    lines.push("- {part.name} ({part.standing.name}): {share}")
+    lines.push("- {full_name(part)} ({part.standing.name}): {share}")
   }
 
   unexplained = unexplained_calls(board).map(call => call.number)
   if not unexplained.is_empty() { lines.push("Unexplained: {call_numbers(unexplained)}") }
-  untried = parts_that_are(board, :untried).map(part => part.name)
+  untried = parts_that_are(board, :untried).map(full_name)
   if not untried.is_empty() { lines.push("Untried: {untried.join(", ")}") }
+  for change in board.changes.filter(it => not it.is_retracted).sorted_by(it => it.after) {
+    lines.push("{change.name} was changed {place_of(change)}, recorded by {change.by}: {change.note}")
+  }
+
   if board.closed is some(closed) and not closed.conclusion.is_blank() {
     lines.push("{closed.by}'s conclusion: {closed.conclusion}")
   }

@@ -3,6 +3,7 @@ import locale
 import ../../src/board { Board, BoardCall, BoardPart }
 import ../../src/diagnosis { Standing }
 import ../../src/records { Outcome }
+import ./part_views { stretch_name }
 
 pub type Tone = quiet | well | searching | found
 
@@ -69,8 +70,8 @@ fn causes_found(board: Board, causes: [BoardPart]) -> Verdict {
 fn still_searching(board: Board, top: BoardPart) -> Verdict {
   leaders = board.ranking.filter(part => part.bad_calls.size == top.bad_calls.size)
   subject = match leaders.size {
-    1 => "{top.name} could"
-    2..=3 => "{locale.list(leaders.map(part => part.name))} could each"
+    1 => "{full_name(top)} could"
+    2..=3 => "{locale.list(leaders.map(full_name))} could each"
     else => "{leaders.size} parts could each"
   }
 
@@ -80,6 +81,8 @@ fn still_searching(board: Board, top: BoardPart) -> Verdict {
     detail: "{subject} explain {share_of_bad_calls(board, top.bad_calls.size)}.",
   }
 }
+
+pub fn full_name(part: BoardPart) -> Text { stretch_name(part.name, part.period) }
 
 pub fn share_of_bad_calls(board: Board, count: Int) -> Text {
   "{count} of {calls_that_were(board, :bad).size.with_noun("bad call", "bad calls")}"
