@@ -57,7 +57,7 @@ td.whole-line { flex: 1 0 100%; max-width: none }
 .verdict > svg { flex: none; width: 2.25rem; height: 2.25rem; color: var(--ink) }
 .verdict h2 { margin: 0; color: var(--ink); font-size: 1.35rem }
 .verdict.quiet { --ink: var(--foreground); --fill: var(--secondary) }
-.verdict.well { --ink: var(--success); --fill: var(--success-soft) }
+.verdict:is(.well, .fixed) { --ink: var(--success); --fill: var(--success-soft) }
 .verdict.searching { --ink: var(--warning); --fill: var(--warning-soft) }
 .verdict.found { --ink: var(--destructive); --fill: var(--destructive-soft) }
 .figures { display: flex; align-items: center; justify-content: space-between; gap: 1rem; margin: 0; padding: 0.75rem 1.25rem; border: 1px solid var(--border); border-radius: var(--radius); background: var(--card) }

@@ -4,6 +4,7 @@ part board_claims
 import server/backend { Now, User }
 import ./access
 import ./brief
+import ./causes { Cause }
 import ./diagnosis { Finding, Reading, Standing }
 import ./next_calls { NextCall }
 import ./records { Call, Change, Kind, Outcome, Part, Round }
@@ -72,6 +73,7 @@ pub data Board {
   tally: Tally,
   stretches: List<BoardPart>,
   ranking: List<BoardPart>,
+  causes: List<Cause>,
   calls: List<BoardCall>,
   changes: List<BoardChange>,
   next_calls: List<Suggestion>,
@@ -138,6 +140,7 @@ fn show_round(
   claim has_heading(round, calls, changes, result) and result.is_overdue == is_overdue
   claim has_right_parts(parts, calls, changes, result.stretches)
   claim has_right_ranking(result.stretches, result.ranking)
+  claim causes.are_the_causes(parts, calls, changes, result.causes)
   claim has_right_calls(parts, calls, changes, result)
   claim has_right_suggestions(round, calls, changes, result)
   claim every i, shown in result.calls { shown.may_retract == may_retract[i] }
@@ -185,6 +188,7 @@ fn show_round(
     tally: rounds.tally(round.number, calls, changes),
     stretches: shown_parts,
     ranking,
+    causes: causes.causes_in(diagnosed),
     calls: shown_calls,
     changes: show_changes(parts, changes, may_retract_change),
     next_calls: suggestions,

@@ -240,6 +240,41 @@ test "the ranking, the calls, the grid and Unexplained each say which stretch is
   })
 }
 
+test "the verdict names several causes, and is green only when nothing is left" with test_tabs {
+  play(() => {
+    ann = team_in_round().ann
+    for name in ["East", "Web"] { place(ann, :bad, name) }
+    record_change(ann, "East")
+    place(ann, :good, "East")
+    tab = ann.open_tab("/")
+    detail = "Together they explain 2 of 2 bad calls."
+    expect_verdict(tab, "Web is the cause. East was the cause (fixed)", detail)
+    expect tab.count(css(".verdict.found")) == 1
+
+    record_change(ann, "Web")
+    expect_verdict(tab, "Web (not tried since) and East (fixed) were the causes", detail)
+    expect tab.count(css(".verdict.found")) == 1
+    place(ann, :good, "Web")
+    expect_verdict(tab, "Web (fixed) and East (fixed) were the causes", detail)
+    expect tab.count(css(".verdict.fixed")) == 1
+
+    // They're both in this call, but it's explained by others.
+    place(ann, :bad, "Oslo Lima Web East")
+    detail_now = "Together they explain 2 of 3 bad calls. That leaves 1 to explain."
+    expect_verdict(tab, "Web (fixed) and East (fixed) were the causes", detail_now)
+    expect tab.count(css(".verdict.searching")) == 1
+
+    record_change(ann, "East")
+    place(ann, :bad, "Lima East")
+    expect_verdict(
+      tab,
+      "Web (fixed) and East (in doubt) were the causes",
+      "Together they explain 2 of 4 bad calls. That leaves 2 to explain.",
+    )
+    expect tab.count(css(".verdict.found")) == 1
+  })
+}
+
 test "the forms offer a changed part once, as its latest stretch stands" with test_tabs {
   play(() => {
     ann = team_in_round().ann

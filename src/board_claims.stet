@@ -7,6 +7,7 @@ spec fn is_board_of(db: State, user: User, round: Round, board: Board) -> Bool {
   has_heading(round, calls, changes, board)
     and has_right_parts(parts, calls, changes, board.stretches)
     and has_right_ranking(board.stretches, board.ranking)
+    and causes.are_the_causes(parts, calls, changes, board.causes)
     and has_right_calls(parts, calls, changes, board)
     and has_right_suggestions(round, calls, changes, board)
     and has_right_changes(parts, changes, board.changes)

@@ -93,8 +93,29 @@ pub spec fn has_cause(calls: [Call], changes: [Change], id: Text) -> Bool {
   any call in calls { is_sole_suspect(calls, changes, call, id) }
 }
 
+// Whether one from before its latest change is.
+pub spec fn has_earlier_cause(calls: [Call], changes: [Change], id: Text) -> Bool {
+  any call in calls {
+    is_sole_suspect(calls, changes, call, id)
+      and stretch_at(changes, id, call.number) != latest_stretch(changes, id)
+  }
+}
+
+// Whether any of them is a cause or a suspect.
+pub spec fn is_ranked(calls: [Call], changes: [Change], id: Text) -> Bool {
+  any call in calls { could_explain(calls, changes, call, id) }
+}
+
 pub spec fn is_unexplained(calls: [Call], changes: [Change], call: Call) -> Bool {
   is_bad(call) and every id in call.parts { is_cleared_for(calls, changes, call, id) }
+}
+
+pub spec fn is_in_unexplained_call(calls: [Call], changes: [Change], stretch: Stretch) -> Bool {
+  any call in calls { is_unexplained(calls, changes, call) and uses(changes, call, stretch) }
+}
+
+pub spec fn is_trusted(calls: [Call], changes: [Change], stretch: Stretch) -> Bool {
+  is_cleared(calls, changes, stretch) and not is_in_unexplained_call(calls, changes, stretch)
 }
 
 // Whether one more call, `placed`, clears the stretch if it's good and names it as the cause if

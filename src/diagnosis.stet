@@ -25,7 +25,7 @@ pub fn Finding.is_latest(self) -> Bool { @period.is_latest() }
 
 // `readings` has an item for each call, and `findings` one for each stretch of each part, in the
 // order given.
-pub data Diagnosis { readings: List<Reading>, findings: List<Finding> }
+pub data Diagnosis { readings: List<Reading>, findings: List<Finding>, in_unexplained_calls: Set<Stretch> }
 
 // Each part's latest stretch.
 pub fn Diagnosis.latest(self) -> List<Finding> { @findings.filter(finding => finding.is_latest()) }
@@ -33,6 +33,9 @@ pub fn Diagnosis.latest(self) -> List<Finding> { @findings.filter(finding => fin
 pub fn diagnose(parts: [Part], calls: [Call], changes: [Change]) -> Diagnosis {
   claim are_right_readings(calls, changes, result.readings)
   claim are_right_findings(parts, calls, changes, result.findings)
+  claim every stretch: Stretch {
+    result.in_unexplained_calls.has(stretch) == brief.is_in_unexplained_call(calls, changes, stretch)
+  }
 
   cuts = stretches.cuts_of(changes)
   cleared = cleared_stretches(calls, cuts)
@@ -46,7 +49,7 @@ pub fn diagnose(parts: [Part], calls: [Call], changes: [Change]) -> Diagnosis {
     }
   }
 
-  Diagnosis { readings, findings }
+  Diagnosis { readings, findings, in_unexplained_calls: unexplained_stretches(calls, cuts, readings) }
 }
 
 pub spec fn are_right_readings(calls: [Call], changes: [Change], readings: [Reading]) -> Bool {
@@ -180,6 +183,18 @@ fn named_stretches(calls: [Call], cuts: Cuts, readings: [Reading]) -> Set<Stretc
   }
 
   named
+}
+
+fn unexplained_stretches(calls: [Call], cuts: Cuts, readings: [Reading]) -> Set<Stretch> {
+  require readings.size == calls.size
+
+  var used = Set<Stretch>()
+  for i, call in calls {
+    if readings[i] is not :unexplained { continue }
+    for id in call.parts { used.add(stretch_at(cuts, id, call.number)) }
+  }
+
+  used
 }
 
 table standing_from(in_good_call: Bool, in_bad_call: Bool, is_named: Bool) -> Standing {

@@ -7,7 +7,8 @@ import extra/data_table { Query, ServerPage }
 import server/backend { User }
 import ./access
 import ./brief
-import ./diagnosis { Diagnosis, Reading, Standing }
+import ./causes { Cause }
+import ./diagnosis { Diagnosis, Finding, Reading, Standing }
 import ./records { Call, Change, Part, Round }
 import ./state { State }
 import ./stretches { Stretch }
@@ -19,7 +20,7 @@ pub data RoundSummary {
   opened_at: Moment,
   is_open: Bool,
   conclusion: Text,
-  causes: List<Text>,
+  causes: List<Cause>,
   good_calls: Int,
   bad_calls: Int,
   unexplained_calls: Int,
@@ -53,7 +54,7 @@ export query rounds(user: User, db: State, query: Query) -> ServerPage<RoundSumm
 }
 
 fn RoundSummary.has_all(self, words: [Text]) -> Bool {
-  text = "{@title} {@conclusion} {@causes.join(" ")}"
+  text = "{@title} {@conclusion} {@causes.map(cause => cause.name).join(" ")}"
   words.all(word => text_search.contains(text, word))
 }
 
@@ -74,25 +75,11 @@ fn summarize(db: State, user: User, number: Int) -> RoundSummary {
     opened_at: round.opening.at,
     is_open: round.is_open(),
     conclusion: round.closing?.conclusion else "",
-    causes: cause_names(diagnosed),
+    causes: causes.causes_in(diagnosed),
     good_calls: diagnosed.readings.count(reading => reading is :good),
     bad_calls: diagnosed.readings.count(reading => reading is not :good | :retracted),
     unexplained_calls: diagnosed.readings.count(reading => reading is :unexplained),
   }
-}
-
-fn cause_names(diagnosed: Diagnosis) -> List<Text> {
-  claim every it in diagnosed.findings {
-    if it.standing is :cause { result.has(it.part.name) }
-  }
-
-  claim every name in result {
-    any it in diagnosed.findings { it.standing is :cause and it.part.name == name }
-  }
-
-  diagnosis.ranking(diagnosed.findings)
-    .filter(it => it.standing is :cause)
-    .map(it => Text(it.part.name))
 }
 
 fn diagnose(db: State, user: User, round: Round) -> Diagnosis {
@@ -135,7 +122,24 @@ fn standings_in(db: State, user: User, number: Int) -> RoundStandings {
   claim succeeds == (db.rounds.row(number) is not none)
   claim if succeeds { result.number == number and has_right_standings(db, result) }
 
-  findings = diagnose(db, user, access.round(db, user, number)).findings
-  in_round = findings.filter(finding => finding.belongs_on_board())
-  RoundStandings { number, standings: Map.of(in_round, it => (it.part.id, it.standing)) }
+  diagnosed = diagnose(db, user, access.round(db, user, number))
+  RoundStandings { number, standings: overall_standings(diagnosed.findings) }
+}
+
+// A part is a cause if any stretch was, else a suspect if any was, and else as its latest stands.
+fn overall_standings(findings: [Finding]) -> Map<Text, Standing> {
+  named = Set.of(findings.filter(it => it.standing is :cause).map(it => it.part.id))
+  suspected = Set.of(findings.filter(it => it.standing is :suspect).map(it => it.part.id))
+  var standings = Map<Text, Standing>()
+  for it in findings {
+    if named.has(it.part.id) {
+      standings[it.part.id] = :cause
+    } else if suspected.has(it.part.id) {
+      standings[it.part.id] = :suspect
+    } else if it.is_latest() and it.belongs_on_board() {
+      standings[it.part.id] = it.standing
+    }
+  }
+
+  standings
 }

@@ -1,9 +1,10 @@
 import test_tabs { css, wait }
 import server/scenarios
 import ./main { play }
+import ./records { PartName }
 import ./results
 import ./rounds { close_latest }
-import ./team { Team, place, team_in_round }
+import ./team { Team, place, record_change, team_in_round }
 import ./parts
 
 with scenarios
@@ -64,7 +65,9 @@ test "a closed round keeps its cause's name, and a part that's been retired sinc
     next_round(team)
     parts.change_part(team.lee, "East", "Orient", is_retired: true)
     parts.change_part(team.lee, "West", "West", is_retired: true)
-    expect team.bo.send(Server.history.rounds(Query {})).rows.map(it => it.causes) == [[], ["East"]]
+    expect team.bo.send(Server.history.rounds(Query {})).rows
+        .map(it => it.causes.map(cause => cause.name))
+      == [[], ["East"]]
     expect team.bo.send(Server.history.recent()).map(it => it.standings.size) == [7, 5]
   })
 }
@@ -79,5 +82,29 @@ test "a long history is in pages, and only its last ten rounds are recent" with 
     expect tab.texts(css(".row-link")) == ["Round 2: Check", "Round 1: Check"]
     recent = team.bo.send(Server.history.recent())
     expect recent.size == 10 and recent[0].number == 18
+  })
+}
+
+test "a square is a cause or a suspect if any stretch was, and otherwise as the latest"
+    with test_tabs {
+  play(() => {
+    Team { lee, ann, .. } = team_in_round()
+    place(ann, :good, "Oslo Desktop West")
+    place(ann, :bad, "Lima East")
+    for name in ["Oslo", "Lima", "Desktop", "East", "West"] { record_change(ann, name) }
+    place(ann, :bad, "East")
+    place(ann, :good, "Lima Desktop")
+    record_change(ann, "East")
+    for name in ["East", "West"] {
+      parts.change_part(lee, name, PartName(name), is_retired: true)
+    }
+
+    tab = ann.open_tab("/parts")
+    squares = ["Oslo", "Lima", "Desktop", "East", "West"].map(name => {
+      tab.texts(css("[aria-label^={name}] a")).join("")
+    })
+
+    expect squares
+      == ["Round 1: untried", "Round 1: suspect", "Round 1: cleared", "Round 1: cause", ""]
   })
 }

@@ -8,42 +8,43 @@ spec fn is_summary(db: State, summary: RoundSummary) -> Bool {
     and summary.opened_at == round.opening.at
     and summary.is_open == (round.closing is none)
     and summary.conclusion == (round.closing?.conclusion else "")
-    and are_the_causes(db.parts_of(round), calls, changes, summary.causes)
+    and causes.are_the_causes(db.parts_of(round), calls, changes, summary.causes)
     and summary.good_calls == calls.count(call => brief.is_good(call))
     and summary.bad_calls == calls.count(call => brief.is_bad(call))
     and summary.unexplained_calls == calls.count(call => brief.is_unexplained(calls, changes, call))
 }
 
-spec fn are_the_causes(parts: [Part], calls: [Call], changes: [Change], names: [Text]) -> Bool {
+spec fn has_right_standings(db: State, recent_round: RoundStandings) -> Bool {
+  round = db.rounds.row(recent_round.number) else return false
+  (calls, changes) = (db.calls_of(round.number), db.changes_of(round.number))
+  are_right_squares(db.parts_of(round), calls, changes, recent_round.standings)
+}
+
+// It has every part of the round, apart from the retired ones that would be untried, and no others.
+spec fn are_right_squares(
+  parts: [Part],
+  calls: [Call],
+  changes: [Change],
+  standings: Map<Text, Standing>,
+) -> Bool {
   (every part in parts {
-    if brief.has_cause(calls, changes, part.id) { names.has(part.name) }
+    if has_square(calls, changes, part) { standings.has(part.id) }
   })
-    and every name in names {
-      any part in parts {
-        part.name == name and brief.has_cause(calls, changes, part.id)
-      }
+    and every id, standing in standings {
+      is_right_square(calls, changes, id, standing)
+        and any part in parts { part.id == id and has_square(calls, changes, part) }
     }
 }
 
-// It has every part of the round, apart from the retired ones that nobody tried, and no others.
-spec fn has_right_standings(db: State, recent_round: RoundStandings) -> Bool {
-  round = db.rounds.row(recent_round.number) else return false
-  (parts, calls) = (db.parts_of(round), db.calls_of(round.number))
-  changes = db.changes_of(round.number)
-  (every part in parts {
-    if brief.is_shown(calls, changes, part, brief.latest_stretch(changes, part.id)) {
-      recent_round.standings.has(part.id)
-    }
-  })
-    and every id, standing in recent_round.standings {
-      any stretch: Stretch {
-        diagnosis.is_right_standing(calls, changes, stretch, standing)
-          and stretch.part == id
-          and any part in parts {
-            part.id == id and brief.is_shown(calls, changes, part, stretch)
-          }
-      }
-    }
+spec fn has_square(calls: [Call], changes: [Change], part: Part) -> Bool {
+  brief.is_ranked(calls, changes, part.id)
+    or brief.is_shown(calls, changes, part, brief.latest_stretch(changes, part.id))
+}
+
+spec fn is_right_square(calls: [Call], changes: [Change], id: Text, standing: Standing) -> Bool {
+  if brief.has_cause(calls, changes, id) { return standing is :cause }
+  if brief.is_ranked(calls, changes, id) { return standing is :suspect }
+  diagnosis.is_right_standing(calls, changes, brief.latest_stretch(changes, id), standing)
 }
 
 // Counting the first `done` readings is the same as counting their calls.

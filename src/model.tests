@@ -6,6 +6,7 @@ import server/scenarios { TestClient, kill, start }
 import ./account { joined }
 import ./board { Board, BoardPart }
 import ./changes
+import ./history
 import ./main { play }
 import ./parts { Details }
 import ./records { Outcome, PartIds, PartName }
@@ -95,6 +96,24 @@ fn ModelRound.ranked(self) -> List<Version> {
     .sorted_by(it => (-@calls_with(it, false).size, @standing(it) == "suspect"))
 }
 
+fn ModelRound.sequel(self, slot: Int) -> Str {
+  latest = @latest(slot)
+  if not @versions(slot).any(it => it != latest and @standing(it) == "cause") { return "" }
+  is_in_unexplained = @calls_with(latest, false).any(number => @reading(number) == "unexplained")
+  match @standing(latest) {
+    "cleared" if not is_in_unexplained => "fixed"
+    "cause" => "still failing"
+    "untried" => "not tried since"
+    else => "in doubt"
+  }
+}
+
+fn ModelRound.square(self, slot: Int) -> Str {
+  if @versions(slot).any(it => @standing(it) == "cause") { return "cause" }
+  if @versions(slot).any(it => @standing(it) == "suspect") { return "suspect" }
+  @standing(@latest(slot))
+}
+
 fn ModelRound.describe_version(self, name: Str, version: Version) -> Text {
   (good, bad) = (@calls_with(version, true), @calls_with(version, false))
   "{name} {version == @latest(version.slot)} {@standing(version)} {numbers(good)} {numbers(bad)}"
@@ -107,7 +126,7 @@ fn describe_stretch(part: BoardPart) -> Text {
 
 fn numbers(listed: [Int]) -> Text { "({listed.map(number => "{number}").join(" ")})" }
 
-// A line for the round, for each stretch, for the ranking, for each change and for each call.
+// A line for the round, for each stretch, for the ranking, and for each cause, change and call.
 fn Model.describe(self, round: ModelRound) -> List<Text> {
   listed = round.parts_at_close else @parts
   var lines: List<Text> = ["closed: {round.parts_at_close is not none}"]
@@ -120,6 +139,12 @@ fn Model.describe(self, round: ModelRound) -> List<Text> {
   }
 
   lines.push(round.ranked().map(it => round.describe_version(listed[it.slot].name, it)).join(", "))
+  for slot in Set.of(
+    round.ranked().filter(it => round.standing(it) == "cause").map(it => it.slot)
+  ) {
+    lines.push("cause: {listed[slot].name} {round.sequel(slot)}")
+  }
+
   for change in round.changes {
     lines.push("{listed[change.slot].name} {change.after} {change.by.name} {change.is_retracted}")
   }
@@ -136,6 +161,10 @@ fn describe(board: Board) -> List<Text> {
   var lines: List<Text> = ["closed: {board.closed is not none}"]
   for part in board.stretches { lines.push(describe_stretch(part)) }
   lines.push(board.ranking.map(describe_stretch).join(", "))
+  for cause in board.causes {
+    lines.push("cause: {cause.name} {cause.sequel?.words else ""}")
+  }
+
   for change in board.changes {
     lines.push("{change.name} {change.after} {change.by} {change.is_retracted}")
   }
@@ -279,6 +308,14 @@ test "every round's board agrees with a plain model" (actions: Actions) with sce
       model.take_step(clients, action)
       for i, round in model.rounds {
         expect describe(clients[2].send(Server.board.numbered(i + 1))) == model.describe(round)
+      }
+
+      round = model.rounds[model.rounds.size - 1]
+      squares = clients[2].send(Server.history.recent()).last()?.standings else panic("no round")
+      for slot, part in round.parts_at_close else model.parts {
+        has_none = part.is_retired and round.square(slot) == "untried"
+        expect (squares.get(part.id)?.name else "")
+          == if has_none { "" } else { round.square(slot) }
       }
     }
   })

@@ -16,6 +16,7 @@ pub view VerdictBanner(board: Board) {
       :well => <Icon name={icons.circle_check}/>
       :searching => <Icon name={icons.search}/>
       :found => <Icon name={icons.crosshair}/>
+      :fixed => <Icon name={icons.wrench}/>
     }
     <div>
       <h2>{@found.headline}</h2>

@@ -3,6 +3,7 @@ import locale
 import extra/data_table { Query }
 import ../../src/history { RoundSummary }
 import ./layout { Shell }
+import ./verdict { sequel_of }
 
 view HistoryScreen(
   edit search: Text = "",
@@ -56,7 +57,11 @@ view HistoryScreen(
 view RoundResult(round: RoundSummary) {
   <div class="round-result">
     <div class="chips">
-      for cause in round.causes { <span class="part-chip is-cause">{cause}</span> }
+      for cause in round.causes {
+        <span class="part-chip {if cause.sequel is some(:fixed) { "is-cleared" } else { "is-cause" }}">
+          "{cause.name}{sequel_of(cause)}"
+        </span>
+      }
       if round.good_calls + round.bad_calls == 0 {
         <span class="part-chip is-untried">"No calls"</span>
       } else if round.bad_calls == 0 {

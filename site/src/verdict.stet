@@ -1,27 +1,37 @@
 // Puts a round's result into words.
 import locale
 import ../../src/board { Board, BoardCall, BoardPart }
+import ../../src/causes { Cause }
 import ../../src/diagnosis { Standing }
 import ../../src/records { Outcome }
 import ./part_views { stretch_name }
 
-pub type Tone = quiet | well | searching | found
+pub type Tone = quiet | well | searching | found | fixed
 
 pub data Verdict { tone: Tone, headline: Text, detail: Text }
 
 pub fn verdict_on(board: Board) -> Verdict {
   spec is_troubled = not board.ranking.is_empty()
+    or not board.causes.is_empty()
     or any call in board.calls { call.reading is :unexplained }
   spec has_good_call = any call in board.calls {
     call.outcome is :good and call.reading is not :retracted
   }
 
-  claim (result.tone is :found) == any part in board.ranking { part.standing is :cause }
-  claim (result.tone is :found | :searching) == is_troubled
+  spec has_unfixed_cause = any cause in board.causes { cause.sequel is not some(:fixed) }
+  spec is_all_explained = every call in board.calls {
+    if call.outcome is :bad and call.reading is not :retracted {
+      any part in call.parts { part.standing is :cause }
+    }
+  }
+
+  claim (result.tone is :found) == has_unfixed_cause
+  claim (result.tone is :fixed)
+    == (not board.causes.is_empty() and not has_unfixed_cause and is_all_explained)
+  claim (result.tone is :found | :fixed | :searching) == is_troubled
   claim (result.tone is :well) == (has_good_call and not is_troubled)
 
-  causes = board.ranking.filter(part => part.standing is :cause)
-  if not causes.is_empty() { return causes_found(board, causes) }
+  if not board.causes.is_empty() { return causes_found(board) }
   if board.ranking.first() is some(top) { return still_searching(board, top) }
 
   unexplained = unexplained_calls(board).size
@@ -51,20 +61,48 @@ pub fn verdict_on(board: Board) -> Verdict {
   Verdict { tone: :well, headline: "Every call was good", detail }
 }
 
-fn causes_found(board: Board, causes: [BoardPart]) -> Verdict {
+fn causes_found(board: Board) -> Verdict {
   bad_calls = calls_that_were(board, :bad)
   covered = bad_calls.count(call => call.parts.any(part => part.standing is :cause))
-  names = locale.list(causes.map(part => part.name))
-  (headline, subject) = if causes.size == 1 {
-    ("{names} is the cause", "It was in")
+
+  // A part that was changed may have been in other bad calls, in a stretch that isn't a cause.
+  is_changed = board.ranking.any(it => it.standing is :cause and it.period is not :whole_round)
+  subject = if board.causes.size > 1 {
+    "Together they explain"
+  } else if is_changed {
+    "It explains"
   } else {
-    ("{names} are the causes", "Together they explain")
+    "It was in"
   }
 
   rest = bad_calls.size - covered
   warning = if rest > 0 { " That leaves {rest} to explain." } else { "" }
-  detail = "{subject} {share_of_bad_calls(board, covered)}.{warning}"
-  Verdict { tone: :found, headline, detail }
+  is_fixed = board.causes.all(cause => cause.sequel is some(:fixed))
+  Verdict {
+    tone: if not is_fixed { :found } else if rest > 0 { :searching } else { :fixed },
+    headline: name_causes(board.causes),
+    detail: "{subject} {share_of_bad_calls(board, covered)}.{warning}",
+  }
+}
+
+fn name_causes(named: [Cause]) -> Text {
+  var sentences = List<Text>()
+  current = named.filter(cause => cause.sequel is none).map(cause => cause.name)
+  if current.size == 1 { sentences.push("{current[0]} is the cause") }
+  if current.size > 1 { sentences.push("{locale.list(current)} are the causes") }
+
+  earlier = named.filter(cause => cause.sequel is not none)
+  if earlier.size == 1 { sentences.push("{earlier[0].name} was the cause{sequel_of(earlier[0])}") }
+  if earlier.size > 1 {
+    sentences.push("{locale.list(earlier.map(it => "{it.name}{sequel_of(it)}"))} were the causes")
+  }
+
+  sentences.join(". ")
+}
+
+// As in " (fixed)". It's empty if only the part's latest stretch is a cause.
+pub fn sequel_of(cause: Cause) -> Text {
+  if cause.sequel is some(sequel) { " ({sequel.words})" } else { "" }
 }
 
 fn still_searching(board: Board, top: BoardPart) -> Verdict {
