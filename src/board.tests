@@ -325,7 +325,7 @@ fn add_call(edit calls: List<Call>, outcome: Outcome, used: [Part]) {
 
 fn anyone() -> Signature { Signature { name: "Ann", at: Moment.epoch() } }
 
-fn open_board(parts: [Part], calls: [Call], changes: [Change] = []) -> Board {
+pub fn open_board(parts: [Part], calls: [Call], changes: [Change] = []) -> Board {
   round = Round { number: 1, title: "Check", opening: anyone() }
   show_round(round, parts, calls, changes, calls.map(_ => false), changes.map(_ => false), false)
 }

@@ -4,12 +4,12 @@
 import calls { Edit, Seen }
 import server/scenarios { TestClient, kill, start }
 import ./account { joined }
-import ./board { Board, BoardPart }
+import ./board { Board, BoardPart, open_board }
 import ./changes
 import ./history
 import ./main { play }
 import ./parts { Details }
-import ./records { Outcome, PartIds, PartName }
+import ./records { Call, Change, Outcome, Part, PartIds, PartName, Signature }
 import ./results
 import ./rounds { latest_board, lead }
 
@@ -319,4 +319,36 @@ test "every round's board agrees with a plain model" (actions: Actions) with sce
       }
     }
   })
+}
+
+// ## The reasoning alone
+// With no server to start, this tries many more rounds.
+
+type Place = Int where 0 <= it <= 8
+data DrawnCall { first: Slot, second: Slot, is_good: Bool, is_retracted: Bool }
+data DrawnChange { slot: Slot, after: Place, is_retracted: Bool }
+type DrawnCalls = List<DrawnCall> where it.size <= 12
+type DrawnChanges = List<DrawnChange> where it.size <= 6
+
+test "any round's findings agree with the model" (calls: DrawnCalls, changes: DrawnChanges) {
+  names: List<PartName> = ["A", "B", "C", "D"]
+  signature = Signature { name: "ann", at: Moment.epoch() }
+  var round = ModelRound {}, saved_calls = List<Call>(), saved_changes = List<Change>()
+  for i, DrawnCall { first, second, is_good, is_retracted } in calls {
+    round.calls.push(ModelCall { by: :ann, is_good, slots: [first, second], is_retracted })
+    parts = PartIds(if first == second { ["{first}"] } else { ["{first}", "{second}"] })
+    outcome: Outcome = if is_good { :good } else { :bad }
+    saved_calls.push(Call { number: i + 1, outcome, parts, note: "", signature, is_retracted })
+  }
+
+  for i, change in changes {
+    (after, is_retracted) = (min(change.after, calls.size), change.is_retracted)
+    round.changes.push(ModelChange { by: :ann, slot: change.slot, after, is_retracted })
+    part = "{change.slot}"
+    saved_changes.push(Change { number: i + 1, part, after, note: "Done", signature, is_retracted })
+  }
+
+  listed = List.filled_by(4, slot => Part { id: "{slot}", name: names[slot], kind: :other })
+  model = Model { parts: listed.map(it => ModelPart { id: it.id, name: it.name }), rounds: [] }
+  expect describe(open_board(listed, saved_calls, saved_changes)) == model.describe(round)
 }

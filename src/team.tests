@@ -21,9 +21,12 @@ const usual_parts: List<(PartName, Kind)> = [
 ]
 
 // Lists the usual parts, and opens round 1.
-pub fn team_in_round() -> Team {
+pub fn team_in_round(without: [Str] = []) -> Team {
   team = Team { lee: lead("lee"), ann: joined("ann"), bo: joined("bo") }
-  for (name, kind) in usual_parts { _ = team.lee.send(Server.parts.add(name, kind)) }
+  for (name, kind) in usual_parts {
+    if not without.has(name) { _ = team.lee.send(Server.parts.add(name, kind)) }
+  }
+
   team.lee.send(Server.rounds.open("Check"))
   team
 }

@@ -1,0 +1,257 @@
+// Whole mornings in which a part is changed, read back from the page. Lee is the lead, and Ann and
+// Bo are engineers.
+import test_tabs { BrowserTab, css, wait }
+import server/scenarios { kill, start }
+import ./account { signed_in }
+import ./board
+import ./changes { describe_change, log_entries }
+import ./main { play }
+import ./parts { change_part }
+import ./rounds { close_latest, latest_board }
+import ./team { Team, place, record_change, team_in_round }
+
+with scenarios
+
+// That leaves Oslo, Lima, Web, East and West.
+fn small_team() -> Team { team_in_round(without: ["Pune", "Desktop"]) }
+
+fn after_the_usual_three() -> Team {
+  team = small_team()
+  place(team.ann, :good, "Oslo Web West")
+  place(team.ann, :bad, "Oslo Web East")
+  place(team.ann, :bad, "Lima Web East")
+  team
+}
+
+// These first wait for the page to catch up.
+fn shown(tab: BrowserTab, selector: Str) -> List<Text> {
+  wait(15s)
+  tab.texts(css(selector))
+}
+
+fn headline(tab: BrowserTab) -> Text { shown(tab, ".verdict h2").join("") }
+
+fn is_red(tab: BrowserTab) -> Bool { not shown(tab, ".verdict.found").is_empty() }
+
+fn ranking(tab: BrowserTab) -> List<Text> {
+  shown(tab, ".suspects :is(.part, .standing, .share span)").chunks(3).map(row => row.join(", "))
+}
+
+const east_then_lima: List<Text> = [
+  "East before the change, Cause, 2 of 2 bad calls",
+  "Lima, Suspect, 1 of 2 bad calls",
+]
+
+fn expect_east_is_fixed(tab: BrowserTab) {
+  expect ranking(tab) == east_then_lima and shown(tab, ".unexplained").is_empty()
+  expect shown(tab, ".figures dd") == ["2", "2", "4 of 5"]
+  expect headline(tab) == "East was the cause (fixed)" and not is_red(tab)
+}
+
+test "a relay is found, restarted and tried again, and stays the cause" with test_tabs {
+  play(() => {
+    Team { lee, ann, .. } = after_the_usual_three()
+    tab = ann.open_tab("/")
+    describe_change(tab, "East", "Restarted")
+    tab.click("Record change")
+    expect ranking(tab) == east_then_lima
+    expect headline(tab) == "East was the cause (not tried since)" and is_red(tab)
+    expect shown(tab, ".coverage .is-untried") == ["East after the change"]
+    expect shown(tab, ".try-next li p") == ["East with Oslo and Web", "Lima with Web and West"]
+
+    tab.click("Set up a call to test East")
+    tab.click("Good")
+    tab.click("Record call")
+    expect tab.is_visible("Recorded call 4 as good.")
+    expect_east_is_fixed(tab)
+    tab.click("Copy summary")
+    expect tab.copied() == """
+      Round 1: Check (still open)
+      East was the cause (fixed). It explains 2 of 2 bad calls.
+      - East before the change (cause): 2 of 2 bad calls
+      - Lima (suspect): 1 of 2 bad calls
+      East was changed after call 3, recorded by ann: Restarted
+      """
+
+    close_latest(lee)
+    kill()
+    start([])
+    tab.visit("/rounds")
+    expect shown(tab, ".round-result .part-chip") == ["East (fixed)"]
+    expect shown(tab, "td:nth-child(n + 4)") == ["2", "2"]
+    tab.visit("/parts")
+    expect shown(tab, `[aria-label="East in recent rounds"] a`) == ["Round 1: cause"]
+
+    lee.send(Server.rounds.open("Again"))
+    tab.visit("/")
+    expect shown(tab, ".change-badge, .period").is_empty()
+    tab.visit("/rounds/1")
+    expect_east_is_fixed(tab)
+    expect not tab.is_visible("Record a change")
+  })
+}
+
+fn expect_lima_is_named(tab: BrowserTab) {
+  expect headline(tab) == "Lima is the cause"
+  expect shown(tab, ".unexplained .call-badge") == ["#2 bad"]
+}
+
+test "a change that's recorded late puts the board right, until it's retracted" with test_tabs {
+  play(() => {
+    Team { lee, ann, bo } = after_the_usual_three()
+    place(ann, :good, "Oslo Web East")
+    tab = bo.open_tab("/")
+    expect_lima_is_named(tab)
+
+    describe_change(tab, "East", "Restarted")
+    tab.type("When", "3")
+    tab.click("Record change")
+    expect log_entries(tab) == ["#4 good", "Change", "#3 bad", "#2 bad", "#1 good"]
+    expect shown(tab, "tr:has(.change-badge) td:nth-child(4)")[0].starts_with("bo ")
+    expect_east_is_fixed(tab)
+
+    for other in [ann, lee, signed_in("admin")] {
+      expect other.send(Server.changes.retract(1, 1)) fails e and e.kind is :forbidden
+    }
+
+    tab.click("Retract the change to East after call 3")
+    expect tab.is_visible("Retract the change to East after call 3?")
+    tab.click("Retract it")
+    expect shown(tab, ".change-badge.retracted") == ["Change"]
+    expect_lima_is_named(tab)
+  })
+}
+
+test "a part is still failing, then fixed, then in doubt" with test_tabs {
+  play(() => {
+    ann = after_the_usual_three().ann
+    (tab, history_tab) = (ann.open_tab("/"), ann.open_tab("/rounds"))
+    record_change(ann, "East")
+    place(ann, :bad, "Oslo Web East")
+    expect ranking(tab) == [
+      "East before the change, Cause, 2 of 3 bad calls",
+      "East after the change, Cause, 1 of 3 bad calls",
+      "Lima, Suspect, 1 of 3 bad calls",
+    ]
+
+    expect shown(tab, ".evidence")[..2] == [
+      "The only uncleared part of call 2. Also in call 3.",
+      "The only uncleared part of call 4.",
+    ]
+    expect headline(tab) == "East was the cause (still failing)" and is_red(tab)
+
+    record_change(ann, "East")
+    place(ann, :good, "Oslo Web East")
+    expect headline(tab) == "East was the cause (fixed)" and not is_red(tab)
+    expect shown(history_tab, ".round-result .part-chip") == ["East (fixed)"]
+
+    place(ann, :bad, "Oslo Web East")
+    expect shown(tab, ".unexplained .call-badge") == ["#6 bad"]
+    expect headline(tab) == "East was the cause (in doubt)" and is_red(tab)
+  })
+}
+
+test "an upgrade that breaks a part is named as the cause" with test_tabs {
+  play(() => {
+    ann = small_team().ann
+    place(ann, :good, "Oslo Web East")
+    place(ann, :good, "Oslo Web West")
+    place(ann, :bad, "Oslo Web East")
+    tab = ann.open_tab("/")
+    expect shown(tab, ".unexplained .call-badge") == ["#3 bad"]
+
+    record_change(ann, "East", "Upgraded", after: 2)
+    expect shown(tab, ".unexplained").is_empty()
+    expect ranking(tab) == ["East after the change, Cause, 1 of 1 bad call"]
+    expect headline(tab) == "East is the cause" and is_red(tab)
+    expect shown(tab, ".coverage .is-cleared") == ["Oslo", "Web", "West"]
+  })
+}
+
+test "a cleared part that's changed has to be tried again" with test_tabs {
+  play(() => {
+    ann = small_team().ann
+    place(ann, :good, "Oslo Web West")
+    record_change(ann, "Web")
+    tab = ann.open_tab("/")
+    expect shown(tab, ".figures dd")[2] == "2 of 5"
+    expect shown(tab, ".coverage .is-untried") == ["Lima", "Web after the change", "East"]
+    expect shown(tab, ".try-next li p") == ["Web with Oslo and West"]
+
+    place(ann, :bad, "Lima Web West")
+    expect headline(tab) == "No cause is named yet"
+    expect ranking(tab)
+      == ["Lima, Suspect, 1 of 1 bad call", "Web after the change, Suspect, 1 of 1 bad call"]
+  })
+}
+
+test "two people record the same change, and a later call names the earlier stretch"
+    with test_tabs {
+  play(() => {
+    Team { ann, bo, .. } = small_team()
+    place(ann, :bad, "Lima Web East")
+    record_change(ann, "East")
+    record_change(bo, "East")
+    place(ann, :good, "Oslo Web East")
+    tab = ann.open_tab("/")
+    expect ranking(tab)
+      == ["Lima, Suspect, 1 of 1 bad call", "East before the change, Suspect, 1 of 1 bad call"]
+    expect shown(tab, ".coverage .is-cleared") == ["Oslo", "Web", "East after the change"]
+    expect shown(ann.open_tab("/parts"), `[aria-label="East in recent rounds"] a`)
+      == ["Round 1: suspect"]
+    expect shown(tab, ".try-next li p") == ["Lima with Web and East", "West with Oslo and Web"]
+
+    findings = shown(tab, ".summary, .findings")
+    bo.send(Server.changes.retract(1, 2))
+    expect shown(tab, ".summary, .findings") == findings
+    place(ann, :good, "Lima Web East")
+    expect headline(tab) == "East was the cause (fixed)"
+  })
+}
+
+// changes.tests has the refusals of a blank note, a later call, a retired part and a visitor.
+test "a change holds a name, stops a Close, and can't follow its round's end" with test_tabs {
+  play(() => {
+    Team { lee, ann, bo } = small_team()
+    place(ann, :good, "Oslo Web East")
+    record_change(ann, "West", after: 0)
+    tab = lee.open_tab("/")
+    expect shown(tab, ".try-next strong") == ["West", "Lima"]
+    expect change_part(lee, "West", "Spare") fails e and e.field == "name"
+    ann.send(Server.changes.retract(1, 1))
+    change_part(lee, "West", "Spare")
+
+    wait(15s)
+    tab.click("Close round")
+    record_change(bo, "East")
+    wait(15s)
+    tab.click("Close for good")
+    expect tab.is_visible("Open") and tab.has_text(css("dialog"), "has changed since")
+
+    late_tab = bo.open_tab("/")
+    describe_change(late_tab, "Web", "Upgraded")
+    late_tab.set_network(:late_request(3s))
+    late_tab.click("Record change")
+    tab.click("Close for good")
+    refusal = "lee has closed round 1, so it can't change."
+    expect bo.send(Server.changes.retract(1, 2)) fails e and e.message == refusal
+    lee.send(Server.rounds.open("Again"))
+    wait(5s)
+    expect late_tab.has_text(css("body"), refusal)
+    expect latest_board(lee).changes.is_empty()
+      and lee.send(Server.board.numbered(1)).changes.size == 2
+  })
+}
+
+// Its rows are just what a release from before changes would have saved.
+test "a closed round with no change keeps its findings, whatever the next one has" with test_tabs {
+  play(() => {
+    Team { lee, ann, .. } = after_the_usual_three()
+    place(ann, :good, "Oslo Web East")
+    close_latest(lee)
+    lee.send(Server.rounds.open("Again"))
+    for _ in 0..3 { place(ann, :bad, "Oslo Web East") }
+    record_change(ann, "East")
+    expect_lima_is_named(ann.open_tab("/rounds/1"))
+  })
+}
