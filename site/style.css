@@ -75,8 +75,7 @@ td.whole-line { flex: 1 0 100%; max-width: none }
 .unexplained-calls > li { display: flex; flex-wrap: wrap; align-items: center; gap: 0.1rem 0.6rem; margin: 0; padding-block: 0.25rem; border-block-start: 1px solid var(--border); overflow-wrap: anywhere }
 .unexplained-calls .call-note { margin: 0 }
 .board .unexplained .alibis { display: flex; flex-wrap: wrap; gap: 0.35rem 1rem }
-.alibis li { display: flex; align-items: baseline; gap: 0.4rem; margin: 0 }
-.alibis .part-chip { flex: none; max-width: 60% }
+.alibis li { display: flex; flex-wrap: wrap; align-items: center; gap: 0.1rem 0.4rem; margin: 0 }
 .alibis small { color: var(--muted-foreground) }
 .board .coverage h2:not(:first-child) { padding-block-start: 0.75rem; border-block-start: 1px solid var(--border) }
 .by-kind { display: grid; grid-template-columns: 7.5rem minmax(0, 1fr); align-items: baseline; gap: 0.4rem 0.75rem; margin: 0 }
