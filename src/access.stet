@@ -117,8 +117,17 @@ pub fn held_parts(db: State, user: User) -> Set<Text> {
   }
 
   round_changes = changes_in(db, user, db.rounds.size())
+  prove every id: Text {
+    db.is_changed(db.rounds.size(), id)
+      == any it in round_changes { not it.is_retracted and it.part == id }
+  } by {
+    state.changed_parts_are_in_changes(db, db.rounds.size(), id)
+  }
+
   tried = round_calls.filter(call => not call.is_retracted).flat_map(call => call.parts)
   changed = round_changes.filter(change => not change.is_retracted).map(change => change.part)
+  prove every id: Text { tried.has(id) == db.is_tried(db.rounds.size(), id) }
+  prove every id: Text { changed.has(id) == db.is_changed(db.rounds.size(), id) }
   Set.of(tried + changed)
 }
 
@@ -155,7 +164,22 @@ pub fn read_change(_user: User, stored: Private<Change>) -> Change {
 pub fn changes_in(db: State, user: User, round_number: Int) -> List<Change> {
   claim result == db.changes_of(round_number)
 
-  db.changes.all().under(round_number).to_list().map(((_, stored)) => read_change(user, stored))
+  rows = db.changes.all().under(round_number).to_list()
+  spec in_round = db.changes.entries().filter(entry => entry.0.0 == round_number)
+  prove every (key, row) in rows {
+    key.0 == round_number and identical(db.changes.row(key), some(row))
+  }
+
+  prove every key: (Int, Int) {
+    if key.0 == round_number and db.changes.row(key) is not none {
+      any entry in rows { entry.0 == key }
+    }
+  }
+
+  prove every i in 1..rows.size { rows[i - 1].0 < rows[i].0 }
+  prove every i in 1..in_round.size { in_round[i - 1].0 < in_round[i].0 }
+  proof same_members_sorted(rows, in_round, (a, b) => a.0 < b.0)
+  rows.map(((_, stored)) => read_change(user, stored))
 }
 
 pub fn is_own_change(db: State, user: User, round_number: Int, number: Int) -> Bool {

@@ -157,11 +157,23 @@ fn show_round(
     }
 
     used_parts = parts_used(call, cuts, diagnosed.findings, places)
+    prove every part in parts {
+      if call.parts.has(part.id) {
+        any used in used_parts { used.id == part.id }
+      }
+    } by {
+      diagnosis.has_stretch_at(parts, calls, changes, diagnosed.findings, part, call.number)
+    }
+
     shown = show_call(call, diagnosed.readings[i], used_parts, may_retract[i])
     shown_calls.push(shown)
   }
 
   latest = diagnosed.latest()
+  prove every it in latest {
+    it.is_latest() and diagnosis.is_right_finding(calls, changes, it)
+  }
+
   suggested = next_calls.suggest(latest, if round.is_open() { max_suggestions } else { 0 })
   prove every next in suggested {
     every other in next.companions { brief.is_cleared(calls, changes, other.stretch()) }
@@ -173,7 +185,10 @@ fn show_round(
   proof parts_are_right(parts, calls, changes, diagnosed.findings, shown_parts)
   proof ranking_is_right(diagnosed.findings, ranked, shown_parts, ranking)
   suggestions = suggested.map(show_suggestion)
-  proof none_is_held_back(diagnosed.findings, suggested, shown_parts, suggestions)
+  proof latest_are_shown(diagnosed.findings)
+  proof none_is_held_back(latest, suggested, shown_parts.filter(it => it.is_latest), suggestions)
+  found = causes.causes_in(diagnosed)
+  proof causes.causes_are_right(parts, calls, changes, diagnosed, found)
   Board {
     number: round.number,
     title: round.title,
@@ -188,7 +203,7 @@ fn show_round(
     tally: rounds.tally(round.number, calls, changes),
     stretches: shown_parts,
     ranking,
-    causes: causes.causes_in(diagnosed),
+    causes: found,
     calls: shown_calls,
     changes: show_changes(parts, changes, may_retract_change),
     next_calls: suggestions,
@@ -244,13 +259,13 @@ fn parts_used(
   claim every used in result {
     call.parts.has(used.id) and any finding in findings {
       used == show_used_part(finding)
-        and finding.stretch() == stretches.stretch_at(cuts, used.id, call.number)
+        and finding.stretch() == brief.stretch_at(cuts.changes, used.id, call.number)
     }
   }
 
   claim every finding in findings {
     if call.parts.has(finding.part.id)
-        and finding.stretch() == stretches.stretch_at(cuts, finding.part.id, call.number) {
+        and finding.stretch() == brief.stretch_at(cuts.changes, finding.part.id, call.number) {
       any used in result { used.id == finding.part.id }
     }
   }

@@ -237,7 +237,10 @@ pub proof fn closed_board_is_fixed(
   require identical(db.calls_of(round.number), later_db.calls_of(round.number))
   require identical(db.changes_of(round.number), later_db.changes_of(round.number))
 
-  claim board_for(db, user, round, now) == board_for(later_db, other_user, round, later)
+  claim if board_for(db, user, round, now) returns first
+      and board_for(later_db, other_user, round, later) returns second {
+    first == second
+  }
 }
 
 // ## Lemmas
@@ -276,6 +279,21 @@ proof fn parts_are_right(
   require shown_parts == findings.filter(it => it.belongs_on_board()).map(as_shown)
 
   claim has_right_parts(parts, calls, changes, shown_parts)
+
+  prove every it in findings {
+    it.belongs_on_board() == brief.is_shown(calls, changes, it.part, it.stretch())
+  }
+
+  prove every it in findings {
+    if it.belongs_on_board() { shown_parts.has(as_shown(it)) }
+  }
+
+  latest_are_shown(findings)
+  count_same(
+    findings.filter(it => it.is_latest()),
+    it => it.belongs_on_board(),
+    it => brief.is_shown(calls, changes, it.part, brief.latest_stretch(changes, it.part.id)),
+  )
 }
 
 proof fn ranking_is_right(
@@ -301,6 +319,7 @@ proof fn none_is_held_back(
   suggestions: [Suggestion],
 ) {
   require shown_parts == findings.filter(it => it.belongs_on_board()).map(as_shown)
+  require every it in findings { it.is_latest() }
   require suggestions.size == suggested.size
   require every i, next in suggested { suggestions[i].tested.id == next.tested.part.id }
 
@@ -315,6 +334,15 @@ proof fn none_is_held_back(
   prove every it in findings {
     if can_be_tested(shown_parts, as_shown(it)) { next_calls.can_be_tested(findings, it) }
   }
+}
+
+proof fn latest_are_shown(findings: [Finding]) {
+  spec shown_parts = findings.filter(it => it.belongs_on_board()).map(as_shown)
+  spec latest = findings.filter(it => it.is_latest())
+  claim shown_parts.filter(part => part.is_latest)
+    == latest.filter(it => it.belongs_on_board()).map(as_shown)
+
+  if findings.size > 0 { latest_are_shown(findings[..findings.size - 1]) }
 }
 
 proof fn no_suspect_is_hidden(findings: [Finding]) {

@@ -20,13 +20,41 @@ pub spec fn cut_places(changes: [Change], id: Text) -> [Int] {
   changes.filter(change => not change.is_retracted and change.part == id).map(it => it.after)
 }
 
+spec fn highest(places: [Int]) -> Int? {
+  claim if result is some(top) {
+    places.has(top) and every place in places { place <= top }
+  } else {
+    places.is_empty()
+  }
+
+  last = places.last() else return none
+  if highest(places[..places.size - 1]) is some(top) and top > last { top } else { last }
+}
+
 // The stretch that a call's number falls in began with the last change before that call.
 pub spec fn stretch_at(changes: [Change], id: Text, number: Int) -> Stretch {
-  Stretch { part: id, since: cut_places(changes, id).filter(place => place < number).max() }
+  opaque
+
+  claim result.part == id and is_stretch(changes, result)
+  claim if result.since is some(since) { since < number }
+  claim every place: Int {
+    if is_cut(changes, id, place) and place < number {
+      result.since is some(since) and place <= since
+    }
+  }
+
+  Stretch { part: id, since: highest(cut_places(changes, id).filter(place => place < number)) }
 }
 
 pub spec fn latest_stretch(changes: [Change], id: Text) -> Stretch {
-  Stretch { part: id, since: cut_places(changes, id).max() }
+  opaque
+
+  claim result.part == id and is_stretch(changes, result)
+  claim every place: Int {
+    if is_cut(changes, id, place) { result.since is some(since) and place <= since }
+  }
+
+  Stretch { part: id, since: highest(cut_places(changes, id)) }
 }
 
 pub spec fn is_stretch(changes: [Change], stretch: Stretch) -> Bool {
@@ -111,7 +139,9 @@ pub spec fn is_unexplained(calls: [Call], changes: [Change], call: Call) -> Bool
 }
 
 pub spec fn is_in_unexplained_call(calls: [Call], changes: [Change], stretch: Stretch) -> Bool {
-  any call in calls { is_unexplained(calls, changes, call) and uses(changes, call, stretch) }
+  any call in calls {
+    is_unexplained(calls, changes, call) and uses(changes, call, stretch)
+  }
 }
 
 pub spec fn is_trusted(calls: [Call], changes: [Change], stretch: Stretch) -> Bool {

@@ -1,5 +1,7 @@
 // Works out what a round's calls say about its parts, taking each stretch of a part on its own. The
 // claims use the brief's own terms, which brief.stet defines apart from this code.
+part diagnosis_claims
+
 import ./brief
 import ./records { Call, Change, Outcome, Part }
 import ./stretches { Cuts, Period, Stretch, stretch_at }
@@ -25,17 +27,24 @@ pub fn Finding.is_latest(self) -> Bool { @period.is_latest() }
 
 // `readings` has an item for each call, and `findings` one for each stretch of each part, in the
 // order given.
-pub data Diagnosis { readings: List<Reading>, findings: List<Finding>, in_unexplained_calls: Set<Stretch> }
+pub data Diagnosis {
+  readings: List<Reading>,
+  findings: List<Finding>,
+  in_unexplained_calls: Set<Stretch>,
+}
 
 // Each part's latest stretch.
-pub fn Diagnosis.latest(self) -> List<Finding> { @findings.filter(finding => finding.is_latest()) }
+pub fn Diagnosis.latest(self) -> List<Finding> {
+  claim result == @findings.filter(it => it.is_latest())
+  claim every it in result { @findings.has(it) and it.is_latest() }
+
+  @findings.filter(finding => finding.is_latest())
+}
 
 pub fn diagnose(parts: [Part], calls: [Call], changes: [Change]) -> Diagnosis {
   claim are_right_readings(calls, changes, result.readings)
   claim are_right_findings(parts, calls, changes, result.findings)
-  claim every stretch: Stretch {
-    result.in_unexplained_calls.has(stretch) == brief.is_in_unexplained_call(calls, changes, stretch)
-  }
+  claim are_the_unexplained(calls, changes, result.in_unexplained_calls)
 
   cuts = stretches.cuts_of(changes)
   cleared = cleared_stretches(calls, cuts)
@@ -43,13 +52,23 @@ pub fn diagnose(parts: [Part], calls: [Call], changes: [Change]) -> Diagnosis {
   (good, bad) = (calls_by_stretch(:good, calls, cuts), calls_by_stretch(:bad, calls, cuts))
   named = named_stretches(calls, cuts, readings)
   var findings = List<Finding>()
-  for part in parts {
-    for (stretch, period) in stretches.stretches_of(cuts, part.id) {
-      findings.push(examine(part, stretch, period, good, bad, named))
+  for done, part in parts {
+    invariant are_right_findings(parts[..done], calls, changes, findings)
+
+    of_part = examine_part(part, cuts, good, bad, named)
+    prove every it in of_part { is_right_finding(calls, changes, it) } by {
+      evidence_gives_standing(calls, changes, it.stretch())
     }
+
+    proof one_more_part(parts[..done], part, calls, changes, findings, of_part)
+    findings.append(of_part)
   }
 
-  Diagnosis { readings, findings, in_unexplained_calls: unexplained_stretches(calls, cuts, readings) }
+  Diagnosis {
+    readings,
+    findings,
+    in_unexplained_calls: unexplained_stretches(calls, cuts, readings),
+  }
 }
 
 pub spec fn are_right_readings(calls: [Call], changes: [Change], readings: [Reading]) -> Bool {
@@ -122,7 +141,17 @@ pub spec fn has_each_stretch(
     }
 }
 
+pub spec fn are_the_unexplained(calls: [Call], changes: [Change], used: Set<Stretch>) -> Bool {
+  every stretch: Stretch {
+    used.has(stretch) == brief.is_in_unexplained_call(calls, changes, stretch)
+  }
+}
+
 fn cleared_stretches(calls: [Call], cuts: Cuts) -> Set<Stretch> {
+  claim every stretch: Stretch {
+    result.has(stretch) == brief.is_cleared(calls, cuts.changes, stretch)
+  }
+
   var cleared = Set<Stretch>()
   for call in calls {
     if call.is_retracted or call.outcome is :bad { continue }
@@ -144,6 +173,25 @@ fn read_call(call: Call, cuts: Cuts, cleared: Set<Stretch>) -> Reading {
 // By stretch, the numbers of the calls that it was in.
 type Evidence = Map<Stretch, List<Int>>
 
+fn examine_part(
+  part: Part,
+  cuts: Cuts,
+  good: Evidence,
+  bad: Evidence,
+  named: Set<Stretch>,
+) -> List<Finding> {
+  claim covers_part(part, cuts.changes, result)
+  claim every it in result {
+    it == examine(part, it.stretch(), it.period, good, bad, named)
+  }
+
+  found = stretches.stretches_of(cuts, part.id)
+    .map(((stretch, period)) => examine(part, stretch, period, good, bad, named))
+  proof filter_none(found[..found.size - 1], it => it.is_latest())
+  prove found == found[..found.size - 1] + [found[found.size - 1]]
+  found
+}
+
 fn examine(
   part: Part,
   stretch: Stretch,
@@ -163,22 +211,64 @@ fn calls_through(stretch: Stretch, evidence: Evidence) -> List<Int> {
 
 // This goes through the calls once, and not once for each part, since anyone can add many of both.
 fn calls_by_stretch(outcome: Outcome, calls: [Call], cuts: Cuts) -> Evidence {
-  var evidence = Evidence()
-  for call in calls {
-    if call.is_retracted or call.outcome != outcome { continue }
-    for id in Set.of(call.parts) {
-      evidence.get_or_insert(stretch_at(cuts, id, call.number), []).push(call.number)
+  claim every stretch: Stretch {
+    calls_through(stretch, result) == match outcome {
+      :good => brief.good_calls_with(calls, cuts.changes, stretch)
+      :bad => brief.bad_calls_with(calls, cuts.changes, stretch)
     }
+  }
+
+  var evidence = Evidence()
+  for done, call in calls {
+    invariant every stretch: Stretch {
+      calls_through(stretch, evidence) == match outcome {
+        :good => brief.good_calls_with(calls[..done], cuts.changes, stretch)
+        :bad => brief.bad_calls_with(calls[..done], cuts.changes, stretch)
+      }
+    }
+
+    if call.is_retracted or call.outcome != outcome { continue }
+    add_evidence(edit evidence, call, cuts)
   }
 
   evidence
 }
 
+fn add_evidence(edit evidence: Evidence, call: Call, cuts: Cuts) {
+  claim every stretch: Stretch {
+    calls_through(stretch, evidence)
+      == calls_through(stretch, old evidence)
+        + if brief.uses(cuts.changes, call, stretch) { [call.number] } else { [] }
+  }
+
+  ids = Set.of(call.parts)
+  for id in ids {
+    invariant every stretch: Stretch {
+      is_added = brief.uses(cuts.changes, call, stretch) and not _rest.has(stretch.part)
+      calls_through(stretch, evidence)
+        == calls_through(stretch, old evidence) + if is_added { [call.number] } else { [] }
+    }
+
+    evidence.get_or_insert(stretch_at(cuts, id, call.number), []).push(call.number)
+  }
+}
+
 fn named_stretches(calls: [Call], cuts: Cuts, readings: [Reading]) -> Set<Stretch> {
-  require readings.size == calls.size
+  proved require are_right_readings(calls, cuts.changes, readings)
+
+  claim every stretch: Stretch {
+    result.has(stretch) == brief.is_cause(calls, cuts.changes, stretch)
+  }
 
   var named = Set<Stretch>()
   for i, call in calls {
+    invariant every stretch: Stretch {
+      named.has(stretch) == any j in 0..i {
+        readings[j] == :names(stretch.part)
+          and brief.stretch_at(cuts.changes, stretch.part, calls[j].number) == stretch
+      }
+    }
+
     if readings[i] is :names(id) { named.add(stretch_at(cuts, id, call.number)) }
   }
 
@@ -186,7 +276,9 @@ fn named_stretches(calls: [Call], cuts: Cuts, readings: [Reading]) -> Set<Stretc
 }
 
 fn unexplained_stretches(calls: [Call], cuts: Cuts, readings: [Reading]) -> Set<Stretch> {
-  require readings.size == calls.size
+  proved require are_right_readings(calls, cuts.changes, readings)
+
+  claim are_the_unexplained(calls, cuts.changes, result)
 
   var used = Set<Stretch>()
   for i, call in calls {
@@ -229,38 +321,4 @@ pub spec fn is_ranking_of(findings: [Finding], ranked: [Finding]) -> Bool {
         ranked[i - 1].bad_calls.size > ranked[i].bad_calls.size
       }
     }
-}
-
-// If calls go bad just when they use a part that's broken at the time, and each break and repair is
-// recorded at its place, the board never blames a stretch in which a part worked, and never clears
-// one in which it was broken. `broken` has a part's id with each call number that it was broken at.
-pub proof fn blames_only_broken_parts(
-  parts: [Part],
-  calls: [Call],
-  changes: [Change],
-  broken: Set<(Text, Int)>,
-  number: Int,
-) {
-  require every call in calls {
-    call.is_retracted
-      or (call.outcome is :bad) == (any id in call.parts { broken.has((id, call.number)) })
-  }
-
-  require every id: Text {
-    every place: Int {
-      if broken.has((id, place)) != broken.has((id, place + 1)) { brief.is_cut(changes, id, place) }
-    }
-  }
-
-  claim every it in diagnose(parts, calls, changes).findings {
-    if it.standing is :cause and brief.stretch_at(changes, it.part.id, number) == it.stretch() {
-      broken.has((it.part.id, number))
-    }
-  }
-
-  claim every it in diagnose(parts, calls, changes).findings {
-    if it.standing is :cleared and brief.stretch_at(changes, it.part.id, number) == it.stretch() {
-      not broken.has((it.part.id, number))
-    }
-  }
 }

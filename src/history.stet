@@ -69,13 +69,21 @@ fn summarize(db: State, user: User, number: Int) -> RoundSummary {
     diagnosed.readings,
     diagnosed.readings.size,
   )
+  found = causes.causes_in(diagnosed)
+  proof causes.causes_are_right(
+    db.parts_of(round),
+    db.calls_of(round.number),
+    db.changes_of(round.number),
+    diagnosed,
+    found,
+  )
   RoundSummary {
     number,
     title: round.title,
     opened_at: round.opening.at,
     is_open: round.is_open(),
     conclusion: round.closing?.conclusion else "",
-    causes: causes.causes_in(diagnosed),
+    causes: found,
     good_calls: diagnosed.readings.count(reading => reading is :good),
     bad_calls: diagnosed.readings.count(reading => reading is not :good | :retracted),
     unexplained_calls: diagnosed.readings.count(reading => reading is :unexplained),
@@ -87,6 +95,7 @@ fn diagnose(db: State, user: User, round: Round) -> Diagnosis {
   spec changes = db.changes_of(round.number)
   claim diagnosis.are_right_readings(calls, changes, result.readings)
   claim diagnosis.has_each_stretch(db.parts_of(round), calls, changes, result.findings)
+  claim diagnosis.are_the_unexplained(calls, changes, result.in_unexplained_calls)
 
   diagnosis.diagnose(
     access.parts_in(db, user, round),
@@ -122,24 +131,51 @@ fn standings_in(db: State, user: User, number: Int) -> RoundStandings {
   claim succeeds == (db.rounds.row(number) is not none)
   claim if succeeds { result.number == number and has_right_standings(db, result) }
 
-  diagnosed = diagnose(db, user, access.round(db, user, number))
-  RoundStandings { number, standings: overall_standings(diagnosed.findings) }
+  round = access.round(db, user, number)
+  findings = diagnose(db, user, round).findings
+  standings = overall_standings(findings)
+  proof squares_are_right(
+    db.parts_of(round),
+    db.calls_of(round.number),
+    db.changes_of(round.number),
+    findings,
+    standings,
+  )
+  RoundStandings { number, standings }
 }
 
 // A part is a cause if any stretch was, else a suspect if any was, and else as its latest stands.
 fn overall_standings(findings: [Finding]) -> Map<Text, Standing> {
-  named = Set.of(findings.filter(it => it.standing is :cause).map(it => it.part.id))
-  suspected = Set.of(findings.filter(it => it.standing is :suspect).map(it => it.part.id))
+  claim sums_up(findings, result)
+
+  (named, suspected) = (parts_that_were(findings, :cause), parts_that_were(findings, :suspect))
   var standings = Map<Text, Standing>()
-  for it in findings {
-    if named.has(it.part.id) {
-      standings[it.part.id] = :cause
-    } else if suspected.has(it.part.id) {
-      standings[it.part.id] = :suspect
-    } else if it.is_latest() and it.belongs_on_board() {
-      standings[it.part.id] = it.standing
+  for done, it in findings {
+    invariant every earlier in findings[..done] {
+      if gives_square(earlier) { standings.has(earlier.part.id) }
+    }
+
+    invariant every id, standing in standings { follows_from(findings, id, standing) }
+
+    if it.standing is :cleared | :untried and not (it.is_latest() and it.belongs_on_board()) {
+      continue
+    }
+
+    id = it.part.id
+    standings[id] = if named.has(id) {
+      :cause
+    } else if suspected.has(id) {
+      :suspect
+    } else {
+      it.standing
     }
   }
 
   standings
+}
+
+fn parts_that_were(findings: [Finding], standing: Standing) -> Set<Text> {
+  claim every id: Text { result.has(id) == was(findings, id, standing) }
+
+  Set.of(findings.filter(it => it.standing == standing).map(it => it.part.id))
 }

@@ -47,6 +47,66 @@ spec fn is_right_square(calls: [Call], changes: [Change], id: Text, standing: St
   diagnosis.is_right_standing(calls, changes, brief.latest_stretch(changes, id), standing)
 }
 
+// ## Lemmas
+
+spec fn was(findings: [Finding], id: Text, standing: Standing) -> Bool {
+  any it in findings { it.part.id == id and it.standing == standing }
+}
+
+spec fn gives_square(finding: Finding) -> Bool {
+  finding.standing is :cause | :suspect or (finding.is_latest() and finding.belongs_on_board())
+}
+
+spec fn sums_up(findings: [Finding], standings: Map<Text, Standing>) -> Bool {
+  (every it in findings {
+    if gives_square(it) { standings.has(it.part.id) }
+  }) and every id, standing in standings { follows_from(findings, id, standing) }
+}
+
+spec fn follows_from(findings: [Finding], id: Text, standing: Standing) -> Bool {
+  if was(findings, id, :cause) { return standing is :cause }
+  if was(findings, id, :suspect) { return standing is :suspect }
+  any it in findings {
+    it.part.id == id and it.standing == standing and gives_square(it)
+  }
+}
+
+proof fn squares_are_right(
+  parts: [Part],
+  calls: [Call],
+  changes: [Change],
+  findings: [Finding],
+  standings: Map<Text, Standing>,
+) {
+  require diagnosis.has_each_stretch(parts, calls, changes, findings)
+    and sums_up(findings, standings)
+
+  claim are_right_squares(parts, calls, changes, standings)
+
+  prove every part in parts { diagnosis.agrees_on_part(calls, changes, findings, part.id) } by {
+    diagnosis.sums_up_part(parts, calls, changes, findings, part)
+  }
+
+  prove every part in parts {
+    any it in findings {
+      it.part == part and it.stretch() == brief.latest_stretch(changes, part.id)
+    }
+  } by {
+    prove brief.is_stretch(changes, Stretch {
+      part: part.id,
+      since: brief.latest_stretch(changes, part.id).since,
+    })
+  }
+
+  prove every it in findings {
+    diagnosis.agrees_on_part(calls, changes, findings, it.part.id)
+  }
+
+  prove every it in findings {
+    if gives_square(it) { has_square(calls, changes, it.part) }
+  }
+}
+
 // Counting the first `done` readings is the same as counting their calls.
 proof fn counts_agree(calls: [Call], changes: [Change], readings: [Reading], done: Int) {
   require 0 <= done <= readings.size and readings.size == calls.size

@@ -13,17 +13,19 @@ pub fn suggest(findings: [Finding], limit: Size) -> List<NextCall> {
   claim every next in result { settles_one_part(next) }
   claim every next in result { findings.has(next.tested) and has_companions(findings, next) }
 
+  claim every next in result {
+    every other in next.companions { findings.has(other) }
+  }
+
   // The list is only short of `limit` if there's nothing else that could be tested.
   spec testable = in_doubt(findings).filter(it => can_be_tested(findings, it))
   claim result.map(next => next.tested) == testable[..min(limit, testable.size)]
   claim result.size == limit or has_all_that_can_be_tested(findings, result)
 
-  suspects = diagnosis.ranking(findings).filter(finding => finding.standing is :suspect)
-  changed = findings.filter(it => it.standing is :untried and it.since is not none)
-  untried = findings.filter(it => it.standing is :untried and it.since is none)
+  candidates = in_order_of_need(findings)
   blocked = blocked_kinds(findings)
   var suggested = List<NextCall>()
-  for finding in changed + suspects + untried {
+  for finding in candidates {
     if suggested.size == limit { break }
     if call_to_test(finding, findings, blocked) is some(next) { suggested.push(next) }
   }
@@ -37,6 +39,19 @@ pub fn suggest(findings: [Finding], limit: Size) -> List<NextCall> {
   suggested
 }
 
+fn in_order_of_need(findings: [Finding]) -> List<Finding> {
+  claim result == in_doubt(findings)
+  claim every it in result { findings.has(it) and it.standing is :suspect | :untried }
+  claim every it in findings {
+    if it.standing is :suspect | :untried { result.has(it) }
+  }
+
+  changed = findings.filter(it => it.standing is :untried and it.since is not none)
+  suspects = diagnosis.ranking(findings).filter(it => it.standing is :suspect)
+  untried = findings.filter(it => it.standing is :untried and it.since is none)
+  changed + suspects + untried
+}
+
 pub spec fn has_all_that_can_be_tested(findings: [Finding], suggested: [NextCall]) -> Bool {
   every it in findings {
     if it.standing is :suspect | :untried and can_be_tested(findings, it) {
@@ -46,6 +61,8 @@ pub spec fn has_all_that_can_be_tested(findings: [Finding], suggested: [NextCall
 }
 
 pub spec fn in_doubt(findings: [Finding]) -> [Finding] {
+  opaque
+
   findings.filter(it => it.standing is :untried and it.since is not none)
     + diagnosis.ranking(findings).filter(it => it.standing is :suspect)
     + findings.filter(it => it.standing is :untried and it.since is none)
@@ -146,11 +163,39 @@ pub proof fn suggested_call_settles_its_part(
 ) {
   require every change in changes { change.after < placed.number }
 
-  claim every next in suggest(diagnosis.diagnose(parts, calls, changes).latest(), limit) {
-    if has_just_these_parts(placed, next) {
-      brief.settles(calls, changes, placed, next.tested.stretch())
+  claim if diagnosis.diagnose(parts, calls, changes) returns diagnosed
+      and diagnosed.latest() returns latest
+      and suggest(latest, limit) returns suggested {
+    every next in suggested {
+      if has_just_these_parts(placed, next) {
+        brief.settles(calls, changes, placed, next.tested.stretch())
+      }
     }
   }
+
+  prove every next: NextCall {
+    if is_sound(calls, changes, next) and has_just_these_parts(placed, next) {
+      brief.settles(calls, changes, placed, next.tested.stretch())
+    }
+  } by {
+    prove every id: Text {
+      brief.latest_stretch(changes, id) == brief.stretch_at(changes, id, placed.number)
+    }
+
+    prove every other in next.companions {
+      brief.is_cleared_for(calls, changes, placed, other.part.id)
+    }
+
+    brief.lone_doubt_is_settled(calls, changes, placed, next.tested.stretch())
+  }
+}
+
+spec fn is_sound(calls: [Call], changes: [Change], next: NextCall) -> Bool {
+  next.tested.stretch() == brief.latest_stretch(changes, next.tested.part.id)
+    and not brief.is_cleared(calls, changes, next.tested.stretch())
+    and every other in next.companions {
+      brief.is_cleared(calls, changes, brief.latest_stretch(changes, other.part.id))
+    }
 }
 
 spec fn has_just_these_parts(call: Call, next: NextCall) -> Bool {

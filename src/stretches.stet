@@ -17,11 +17,10 @@ pub type Period =
   | after_last_change
 
 // By part id, the places of its changes that count, in order and with no repeats.
-pub type Cuts = Map<Text, List<Int>>
+pub type Cuts { places: Places, pub readonly changes: ProofOnly<List<Change>> }
+  claim every id: Text { are_places_of(@changes, id, places_of(@places, id)) }
 
-pub spec fn are_cuts_of(changes: [Change], cuts: Cuts) -> Bool {
-  every id: Text { are_places_of(changes, id, places_of(cuts, id)) }
-}
+type Places = Map<Text, List<Int>>
 
 spec fn are_places_of(changes: [Change], id: Text, places: [Int]) -> Bool {
   (every place: Int { places.has(place) == brief.is_cut(changes, id, place) })
@@ -31,33 +30,53 @@ spec fn are_places_of(changes: [Change], id: Text, places: [Int]) -> Bool {
 }
 
 pub fn cuts_of(changes: [Change]) -> Cuts {
-  claim are_cuts_of(changes, result)
+  claim identical(result.changes, changes)
 
-  var cuts = Cuts()
-  for change in changes.filter(it => not it.is_retracted).sorted_by(it => it.after) {
-    edit places = cuts.get_or_insert(change.part, [])
-    if places.last() != change.after { places.push(change.after) }
+  in_order = changes.filter(it => not it.is_retracted).sorted_by(it => it.after)
+  var by_part = Places()
+  for done, change in in_order {
+    invariant every id: Text { are_places_of(in_order[..done], id, places_of(by_part, id)) }
+
+    if places_of(by_part, change.part).last() != change.after {
+      by_part.get_or_insert(change.part, []).push(change.after)
+    }
   }
 
-  cuts
+  Cuts { places: by_part, changes: proof_only(changes) }
 }
 
-fn places_of(cuts: Cuts, id: Str) -> [Int] {
-  from cuts
+fn places_of(by_part: Places, id: Str) -> [Int] {
+  from by_part
 
-  if cuts.get(id) is some(places) { places[..] } else { [] }
+  if by_part.get(id) is some(places) { places[..] } else { [] }
 }
 
 // The stretch that a call with this number uses, if it goes through that part.
 pub fn stretch_at(cuts: Cuts, id: Text, number: Int) -> Stretch {
-  places = places_of(cuts, id)
+  claim result == brief.stretch_at(cuts.changes, id, number)
+
+  places = places_of(cuts.places, id)
   passed = places.partition_point(place => place < number)
   Stretch { part: id, since: places[..passed].last() }
 }
 
 // Each of the part's stretches, from the first to the latest.
 pub fn stretches_of(cuts: Cuts, id: Text) -> List<(Stretch, Period)> {
-  places = places_of(cuts, id)
+  claim result.size > 0
+  claim every i, (stretch, period) in result {
+    stretch.part == id
+      and brief.is_stretch(cuts.changes, stretch)
+      and period.is_latest() == (i == result.size - 1)
+      and period.is_latest() == (stretch == brief.latest_stretch(cuts.changes, id))
+  }
+
+  claim every since: Int? {
+    if brief.is_stretch(cuts.changes, Stretch { part: id, since }) {
+      any it in result { it.0.since == since }
+    }
+  }
+
+  places = places_of(cuts.places, id)
   List.filled_by(places.size + 1, passed => {
     (Stretch { part: id, since: places[..passed].last() }, period_after(places, passed))
   })

@@ -205,6 +205,22 @@ pub proof fn tried_parts_are_in_calls(db: State, round: Int, part_id: Text) {
   }
 }
 
+pub proof fn changed_parts_are_in_changes(db: State, round: Int, part_id: Text) {
+  claim db.is_changed(round, part_id)
+    == any change in db.changes_of(round) { not change.is_retracted and change.part == part_id }
+
+  in_round = db.changes.entries().filter(entry => entry.0.0 == round)
+  prove every (key, row) in in_round {
+    key.0 == round and identical(db.changes.row(key), some(row))
+  }
+
+  prove every key: (Int, Int) {
+    if key.0 == round and db.changes.row(key) is not none {
+      any entry in in_round { entry.0 == key }
+    }
+  }
+}
+
 pub proof fn last_round_is_the_count(db: State) {
   spec count = db.rounds.size()
   claim if db.is_valid() and count > 0 { db.rounds.row(count) is not none }
@@ -244,6 +260,27 @@ pub proof fn calls_fit_their_round(db: State, number: Int, round: Round) {
   }
 
   counts_from_one(in_round.map(entry => entry.0.1), in_round.size)
+}
+
+// So a round's next call uses each part's latest stretch.
+pub proof fn changes_come_before_the_next_call(db: State, number: Int, round: Round) {
+  require db.is_valid() and db.rounds.row(number) == round
+
+  claim every change in db.changes_of(number) { 0 <= change.after <= db.calls_of(number).size }
+
+  calls_fit_their_round(db, number, round)
+  in_round = db.calls.entries().filter(entry => entry.0.0 == number)
+  prove every key: (Int, Int) {
+    if key.0 == number and db.calls.row(key) is not none {
+      any entry in in_round { entry.0 == key }
+    }
+  }
+
+  prove every key: (Int, Int) {
+    if key.0 == number and db.calls.row(key) is not none { 1 <= key.1 <= in_round.size }
+  }
+
+  prove every entry in db.changes.entries() { identical(db.changes.row(entry.0), some(entry.1)) }
 }
 
 proof fn counts_from_one(numbers: [Int], count: Int) {

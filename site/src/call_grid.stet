@@ -9,14 +9,28 @@ import ./part_views { PartName, StandingBadge }
 import ./verdict { calls_that_were }
 
 // `calls` has the fields of the columns that the part has a mark in.
-data GridRow { id: Text, name: Text, kind: Kind, period: Period, standing: Standing, calls: List<Text> }
+data GridRow {
+  id: Text,
+  name: Text,
+  kind: Kind,
+  period: Period,
+  standing: Standing,
+  calls: List<Text>,
+}
 
 GridRow is fields.Fields
 
 fn GridRow.new(part: BoardPart) -> GridRow {
   calls = (part.bad_calls + part.good_calls).map(field_for)
   id = "{part.id} {part.since else -1}"
-  GridRow { id, name: part.name, kind: part.kind, period: part.period, standing: part.standing, calls }
+  GridRow {
+    id,
+    name: part.name,
+    kind: part.kind,
+    period: part.period,
+    standing: part.standing,
+    calls,
+  }
 }
 
 fn field_for(number: Int) -> Text { "call-{number}" }

@@ -103,7 +103,12 @@ pub view Unexplained(board: Board) {
     <ul class="alibis" aria-label="What cleared their parts">
       for part in @alibis key (part.id, part.since) {
         <li>
-          <PartChip name={part.name} kind={part.kind} period={part.period} standing={part.standing}/>
+          <PartChip
+            name={part.name}
+            kind={part.kind}
+            period={part.period}
+            standing={part.standing}
+          />
           <small>" cleared by {call_numbers(part.good_calls)}"</small>
         </li>
       }
@@ -114,7 +119,9 @@ pub view Unexplained(board: Board) {
 view UnexplainedRow(call: BoardCall) {
   <li>
     <CallBadge call={call}/>
-    <span class="route">{call.parts.map(part => stretch_name(part.name, part.period)).join(", ")}</span>
+    <span class="route">
+      {call.parts.map(part => stretch_name(part.name, part.period)).join(", ")}
+    </span>
     <small class="muted">"by {call.by}"</small>
     if not call.note.is_blank() { <span class="call-note">{call.note}</span> }
   </li>

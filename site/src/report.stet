@@ -36,7 +36,9 @@ fn report_on(board: Board) -> Text {
   untried = parts_that_are(board, :untried).map(full_name)
   if not untried.is_empty() { lines.push("Untried: {untried.join(", ")}") }
   for change in board.changes.filter(it => not it.is_retracted).sorted_by(it => it.after) {
-    lines.push("{change.name} was changed {place_of(change)}, recorded by {change.by}: {change.note}")
+    lines.push(
+      "{change.name} was changed {place_of(change)}, recorded by {change.by}: {change.note}"
+    )
   }
 
   if board.closed is some(closed) and not closed.conclusion.is_blank() {

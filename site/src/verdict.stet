@@ -92,7 +92,10 @@ fn name_causes(named: [Cause]) -> Text {
   if current.size > 1 { sentences.push("{locale.list(current)} are the causes") }
 
   earlier = named.filter(cause => cause.sequel is not none)
-  if earlier.size == 1 { sentences.push("{earlier[0].name} was the cause{sequel_of(earlier[0])}") }
+  if earlier.size == 1 {
+    sentences.push("{earlier[0].name} was the cause{sequel_of(earlier[0])}")
+  }
+
   if earlier.size > 1 {
     sentences.push("{locale.list(earlier.map(it => "{it.name}{sequel_of(it)}"))} were the causes")
   }
