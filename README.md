@@ -1,6 +1,6 @@
 # What the Bad Calls Share
 
-A video team's morning check board. A lead opens a round, and engineers record their test calls, each with the office networks, clients and relays that it went through. Good calls clear their parts, and the board ranks the rest by how many bad calls they could explain. It names a cause once that's the only uncleared part of a bad call, shows what nobody has tried, and suggests calls that would settle the most doubtful parts. Closed rounds are kept as they were, so the team can see which parts keep failing. NOTES.md has the rules.
+A video team's morning check board. A lead opens a round, and engineers record their test calls, each with the office networks, clients and relays that it went through. Good calls clear their parts, and the board ranks the rest by how many bad calls they could explain. It names a cause once that's the only uncleared part of a bad call, shows what nobody has tried, and suggests calls that would settle the most doubtful parts. If someone repairs or alters a part in mid-round, they record that change, and the board judges the part's *stretches* before and after it separately, so it keeps the cause and says whether it's fixed. Closed rounds are kept as they were, so the team can see which parts keep failing. NOTES.md has the rules.
 
 ## Starting it
 It needs Stet, and Node 22.15 or later.
@@ -12,76 +12,82 @@ Sign in at http://127.0.0.1:8081, list your parts, and open a round. Invite the 
 
 ## Limits
 - An invitation that an earlier release saved has no known sender, so it stays when its sender is demoted or disabled. People shows it as "invited", with no name after that. Delete it, or send it again to make it yours.
-- There's no limit on parts or calls, since everyone is invited and can be disabled. Neither can be erased, and 100 calls through 5,000 parts each make a board of 50 MB.
+- A call uses the stretch that its number falls in, whenever it was really placed. So one that was placed before a repair, and recorded after it, counts against the repaired part. Record calls first, or give the change a later place by retracting it and recording it again.
+- There's no limit on parts, calls or changes, since everyone is invited and can be disabled. None can be erased, and 100 calls through 5,000 parts each make a board of 60 MB.
 - A call is accepted even if one of its parts was renamed after it was picked, since a name is only held from the first call that's recorded. The form shows the new name within seconds, but an engineer who doesn't notice can only retract the call.
 - Letters of different alphabets are different, however alike they look. So "Oslo" or "Ann" with a Cyrillic first letter is a new name.
-- A closed round's result isn't saved, but is worked out from its saved calls and parts. A release that changes the reasoning has to save those results first, or keep today's reasoning for them.
+- A closed round's result isn't saved, but is worked out from its saved calls, changes and parts. A release that changes the reasoning has to save those results first, or keep today's reasoning for them.
 
 ## What's proved
 `stet prove` shows these for every input. They're about code that runs to its end, so they don't rule out a panic. They take the word of Stet's libraries for the store, and for who is signed in.
 
 About the board that the server sends, given the saved rows:
-- It's the round that was asked for, or the latest, with that round's own calls and parts. Every part is there, apart from retired ones that nobody tried.
-- A part is cleared, named as the cause or untried, and a bad call is unexplained, exactly when NOTES.md says. A retracted call counts for nothing.
-- A part's evidence is just the good and bad calls that it was in, and a bad call "could be" just its uncleared parts.
-- The ranking has just the uncleared parts of bad calls, in order of how many they were in. A cause goes before a suspect that it ties with.
-- Each call is shown as it was saved, with all of its parts. Retract is offered just to its owner, while it counts and the round is open.
+- It's the round that was asked for, or the latest, with that round's own calls, changes and parts. Every stretch that was tried is there, and so is the latest of each part that isn't retired.
+- A stretch is cleared, named as the cause or untried, and a bad call is unexplained, exactly when NOTES.md says. A retracted call or change counts for nothing.
+- A stretch's evidence is just the good and bad calls that it was in, and a bad call "could be" just its uncleared parts.
+- The ranking has just the uncleared stretches of bad calls, in order of how many they were in. A cause goes before a suspect that it ties with.
+- Each part that's a cause in any stretch is listed once as one. It's "fixed", "still failing", "not tried since" or "in doubt" exactly when NOTES.md says.
+- Each call is shown as it was saved, with all of its parts, and so is each change. Retract is offered just to its owner, while it counts and the round is open.
 - No bad call goes unnoticed: it's shown as unexplained, or one of its parts is ranked.
 - A closed round's board is the same for everyone, at any time, whatever has happened to the list of parts.
-- An open round suggests three calls, unless fewer parts can be tested. Each has one part that's in doubt, and the rest are cleared.
+- An open round suggests three calls, unless fewer parts can be tested. Each has one part whose latest stretch is a suspect or untried, and the rest are cleared in theirs.
 
 About the reasoning behind it:
-- If calls go bad just when they use a broken part, no working part is named and no broken part is cleared.
-- If a suggested call is the next to be recorded, a good one clears its part and a bad one names it as the cause. Suspects are suggested first, each with one cleared part of every other usual kind that's in use, and never with a retired one.
+- A good call never clears a part for a call on the other side of a change to that part, while the change counts.
+- If calls go bad just when they use a part that's broken at the time, and each break and repair is recorded at its place, no stretch in which a part worked is named, and none in which it was broken is cleared.
+- If no change counts, each part's standing and evidence, and what each call shows, are as they were before changes could be recorded.
+- If a suggested call is the next to be recorded, a good one clears its part and a bad one names it as the cause. Parts that are untried since a change are suggested first, and then suspects, each with one cleared part of every other usual kind that's in use, and never with a retired one.
 
 About the history that the server sends:
-- Each round that's listed has its own title, conclusion, causes and counts.
+- Each round that's listed has its own title, conclusion, counts and causes, each once and with how it stands.
 - With no search, every round is counted, the first page begins with the newest, and no page skips one.
-- The recent standings are those of the last ten rounds.
+- The recent standings are those of the last ten rounds. A part is a cause if any stretch was, else a suspect if any was, and else as its latest stands.
 
-About every change that the server can save, by the rules in src/state.stet, which no change may skip:
+About everything that the server can save, by the rules in src/state.stet, which no mutation may skip:
 - Only a lead or an admin opens or closes a round, and only the last round can be open. An engineer's rank is below theirs.
-- A close copies the list of parts exactly, and leaves the round's number, title and opening alone. After that, the round and its calls never change.
-- A call, an opening and a close are signed with the time, and the saved name of whoever made them. Only a lead or an admin can set someone else's name.
-- A call belongs to whoever recorded it, and only they can retract it. It's never edited or erased, and a retraction isn't undone.
-- A new call's parts are on the list, and none is retired. Only a lead or an admin changes a part, and none is erased.
-- No part is renamed while a call that counts in the open round uses it, even by the change that closes the round. So such a call keeps the names that its parts had when it was recorded. A renaming that an earlier release allowed isn't undone.
-- Only a lead or an admin is saved as an invitation's sender, and only by a change of their own.
-- Each part, round and call is saved under its own id or number. Rounds are numbered from 1 with no gap, and so are the calls in each.
+- A close copies the list of parts exactly, and leaves the round's number, title and opening alone. After that, the round, its calls and its changes stay as they are.
+- A call, a change, an opening and a close are signed with the time, and the saved name of whoever made them. Only a lead or an admin can set someone else's name.
+- A call or a change belongs to whoever recorded it, and only they can retract it. It's never edited or erased, and a retraction isn't undone.
+- The parts of a new call or change are on the list, and none is retired. A change is at its round's start, or after one of its calls. Only a lead or an admin edits a part, and none is erased.
+- No part is renamed while a call or a change that counts in the open round uses it, even as the round closes. So each keeps the names that its parts had when it was recorded. A renaming that an earlier release allowed isn't undone.
+- Only a lead or an admin is saved as an invitation's sender, and only by a request of their own.
+- Each part, round, call and change is saved under its own id or number. Rounds are numbered from 1 with no gap, and so are the calls and the changes in each.
 
 About what's accepted:
-- A call is accepted exactly when its round is open and its parts are in use, and is saved as it was entered. A retraction is accepted exactly when the round is open and the call is the engineer's own.
+- A call is accepted exactly when its round is open and its parts are in use, and is saved as it was entered. A retraction is accepted exactly when the round is open and the call or change is the engineer's own.
+- A change is accepted exactly when its round is open, its part is in use, and its place is the start or one of that round's calls. It's saved as it was entered, and leaves the calls alone.
 - Adding or editing a part changes no other. A new part is in use, and of the kind that was chosen.
-- The list of parts marks a name as held exactly when a call that counts in the open round uses that part.
+- The list of parts marks a name as held exactly when a call or a change that counts in the open round uses that part.
 - Disabling someone, or lowering their role, frees the name and drops the record of each waiting invitation that's saved as theirs, and of no other. Enabling or promoting them changes none. That its link ends and it leaves People is only tested, and so is keeping the record as invitations are sent and accepted.
-- A lead can open a round exactly when the last has closed. They can close it exactly when it has as many calls, and as many retractions, as they saw.
+- A lead can open a round exactly when the last has closed. They can close it exactly when it has as many calls and changes, and as many retractions of each, as they saw.
 
 About the page, given the board that it's sent:
-- The kind of verdict is right. It's "a cause was found" just when one is ranked, and "all is well" just when a good call counts and nothing is ranked or unexplained. Its words are only tested.
-- It asks before it retracts a call.
+- The kind of verdict is right. It's red just when a cause isn't fixed, "fixed" just when all are and they explain every bad call, and "all is well" just when a good call counts and nothing is ranked or unexplained. Its words are only tested.
+- It asks before it retracts a call or a change.
 
-The compiler also checks that, outside the store's rules, looking inside a saved call takes a signed-in user, and that only src/people.stet's mutations disable someone or change their role.
+The compiler also checks that, outside the store's rules, looking inside a saved call or change takes a signed-in user, and that only src/people.stet's mutations disable someone or change their role.
 
 ## What's checked as it runs
 - The store refuses a new name for a part or a person if another already has it, apart from case, spacing and invisible characters. How names are compared is only tested.
-- A call with no parts is refused as it's read, and so is text that's too long.
-- A new release checks the rows that earlier ones saved, and doesn't start if their numbers or parts disagree. It's proved that rows which pass are all that the claims above need. It doesn't check old signatures, or that an old close copied the parts that no call used.
+- A call with no parts is refused as it's read, and so is a change with a blank note, or text that's too long.
+- A new release checks the rows that earlier ones saved, and doesn't start if their numbers, places or parts disagree. It's proved that rows which pass are all that the claims above need. It doesn't check old signatures, or that an old close copied the parts that no call used.
 
 ## What's only tested
-`stet test --scripts` runs the tests, which open the page for several people at once. One plays generated mornings on the server and on a plain model, and compares every round's board. Another does that for changes to the team, and tries every link that was mailed.
+`stet test --scripts` runs the tests, which open the page for several people at once. One plays generated mornings on the server and on a plain model, and compares every round's board. Another does that for changes to the team, and tries every link that was mailed. src/mornings.tests plays mornings with repairs through the page.
 - That the page shows what it's sent: the verdict's words, figures, rank numbers, grid, history, forecast and copied summary. That the form picks the part that was typed, sends the parts that were picked, and asks before they're left behind.
+- The words that say which stretch is meant, and that each earlier stretch is listed only once. That the page's lists, count and forms go by the latest stretch. That a change is listed at its place, and that its dialog sends the part and the place that it shows.
 - Which rounds a search finds and where a later page of the history begins, the order of parts, and the warning after 12 hours.
 - Which cleared part of a kind goes with a suggestion, and that the board passes the suggestions on whole and in order.
 - That a part gets the name that was typed and the edit that was made, that one whose name isn't held can be renamed, that the form says when it's held, and that a refusal says why.
 - Signing in, inviting, withdrawing an invitation, roles and disabling. That People shows an invitation's sender, and names the ones that a change would end.
 - That visitors and people who have left see nothing, and that no reply to an engineer depends on someone else's email address.
 - Races, lost replies, crashes and restarts.
-- That the server's work follows the size of a round, up to 40,000 parts or 100,000 calls. The page isn't tested at such sizes.
+- That the server's work follows the size of a round, up to 40,000 parts, 40,000 changes or 100,000 calls. The page isn't tested at such sizes.
 
 ## The code
-In src/, records.stet has what's saved, state.stet its rules, validity.stet how the rows agree, access.stet who may see them, and naming.stet when two names are the same. diagnosis.stet does the reasoning, and brief.stet defines the terms that it's proved against. board_claims.stet and history_claims.stet say what has to be sent. The page starts in site/src/app.stet.
+In src/, records.stet has what's saved, state.stet its rules, validity.stet how the rows agree, access.stet who may see them, and naming.stet when two names are the same. stretches.stet cuts a round at its changes, diagnosis.stet does the reasoning, causes.stet says how each cause stands, and brief.stet defines the terms that they're proved against. diagnosis_claims.stet says what mustn't happen. board_claims.stet and history_claims.stet say what has to be sent. The page starts in site/src/app.stet.
 
-The page uses Stet's data table, MultiSelect, dialogs, tabs, toasts, tooltips, icons and avatars. The ranking is a plain list and not a data table, since its order is the answer and mustn't be re-sorted. It leaves out relative times, since a round is read again days later, and shortcuts, since there's only one form to reach.
+The page uses Stet's data table, MultiSelect, dialogs, tabs, toasts, tooltips, icons and avatars. The ranking is a plain list and not a data table, since its order is the answer and mustn't be re-sorted. It leaves out relative times, since a round is read again days later, and shortcuts, since the board's main form is always there. A change's part is picked from the browser's own select and not a SearchableSelect, since that goes by the name in its field, which a lead may give to another part meanwhile.
 
 ## Putting it online
 Stet's pages are experimental.
@@ -93,4 +99,4 @@ For a hosting service, run `stet release --verify --target x86_64-linux-gnu` and
 - ADMIN_EMAIL and ADMIN_PASSWORD add an admin. Use an address that's yours, since its mail can reset the password. If no admin can sign in, a new address adds another.
 - SMTP is the mail relay's HOST:PORT, and SMTP_LOGIN is user:password@HOST if it needs a login. MAIL_FROM is the sender's address, and SITE_URL is where a mail's links lead.
 
-A release from before senders were saved won't start on data that has a waiting invitation with a sender. To go back to one, delete those invitations first.
+A release from before senders were saved won't start on data that has a waiting invitation with a sender. To go back to one, delete those invitations first. Nor will a release from before changes start once one has been recorded, unless it's told to drop them all, as its log explains. That would alter the findings of closed rounds.
