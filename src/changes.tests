@@ -233,3 +233,43 @@ test "a retracted change stays in the list, struck out" with test_tabs {
     expect tab.texts(css(".shows")) == ["Retracted"]
   })
 }
+
+test "a place that was chosen and left isn't offered in the next round" with test_tabs {
+  play(() => {
+    Team { lee, ann, .. } = team_in_round()
+    for _ in 0..2 { place(ann, :bad, "East") }
+    tab = ann.open_tab("/")
+    describe_change(tab, "East", "Restarted")
+    tab.type("When", "1")
+    wait(5s)
+    if each(true, false) { tab.reload() }
+    close_latest(lee)
+    lee.send(Server.rounds.open("Again"))
+    for _ in 0..3 { place(ann, :bad, "East") }
+    wait(15s)
+    tab.click("Record a change")
+    wait(5s)
+    expect tab.value("When") == "3"
+  })
+}
+
+test "the dialog sends the part that was picked, whatever a lead does to it" with test_tabs {
+  play(() => {
+    Team { lee, ann, .. } = team_in_round()
+    tab = ann.open_tab("/")
+    describe_change(tab, "East", "Restarted")
+    east = lee.send(Server.parts.list()).first_where(it => it.details.name == "East")
+      else panic("no such part")
+    edited = parts.Details {
+      name: "Zone 1",
+      kind: each(records.Kind.relay, :office),
+      is_retired: false,
+    }
+
+    _ = lee.send(Server.parts.update(east.id, calls.Edit.of(east.details, edited)))
+    change_part(lee, "West", "East")
+    wait(15s)
+    tab.click("Record change")
+    expect latest_board(ann).changes.map(change => change.name) == ["Zone 1"]
+  })
+}
