@@ -52,7 +52,7 @@ The team:
 - A retracted call or change stays in the round's list, struck out.
 - A lead's Close is refused if a call or a change was recorded or retracted since they last saw the board.
 - Suspects that were in as many bad calls share a rank. Among those, a named cause is listed first.
-- The lists of untried and cleared parts, the count of parts cleared and the form for a call go by each part's latest stretch alone. Wherever the board shows a stretch of a part that was changed, it says which.
+- The lists of untried and cleared parts, the count of parts cleared and the form for a call go by each part's latest stretch alone. The ranking, the calls, the grid, Unexplained and those lists say which stretch of a changed part is meant.
 - When an earlier stretch is a cause, the verdict says that the part was the cause, and how its latest stretch stands: "fixed" if it's cleared and in no unexplained call, "still failing" if it's a cause, "not tried since" if it's untried, and otherwise "in doubt". The history and the copied summary name each cause once, with those words, and the summary lists the changes that count.
 - If every cause is fixed, the verdict is green, or amber while a bad call is left that no cause explains.
 - A part's square under Recent rounds is a cause if any stretch was, else a suspect if any was, and else as its latest stretch stands. A retired part has no square where that would be untried.

@@ -139,6 +139,7 @@ td.whole-line { flex: 1 0 100%; max-width: none }
 /* The grid of parts against calls */
 .calls { display: grid; grid-template-columns: minmax(0, 1fr); gap: 1rem; margin-block-start: 2rem }
 .call-grid th:nth-child(n + 3), .call-grid .mark { text-align: center }
+@media (max-width: 56rem) { .call-grid .period { display: block; width: 7rem; font-size: 0.75rem; white-space: normal } }
 .call-grid td.mark { background: color-mix(in srgb, var(--fill) 70%, transparent) }
 .dot { display: inline-block; position: relative; width: 0.9rem; height: 0.9rem; border-radius: 50%; background: var(--mark); vertical-align: middle }
 .bad > .dot.is-cleared { background: none; box-shadow: inset 0 0 0 2px var(--input) }
