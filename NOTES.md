@@ -1,7 +1,7 @@
 # Notes
 
 ## Open questions
-None.
+- Should a closed round show a name that someone took after it closed? The ticket on changing names wants the new one on all that they've done, but doesn't mention closed rounds, which the spec says never change (rule 11). So a closed round keeps the names that people had at its close, and someone can be "Admin" in an old round and "Dana Ruiz" in a new one. Nothing on the page links the two.
 
 ## Rules that must always hold
 Who may do what. Each role may also do all that the ones above it may.
@@ -9,7 +9,7 @@ Who may do what. Each role may also do all that the ones above it may.
 | Who | May |
 |-|-|
 | A visitor | Sign in, and see nothing else |
-| An engineer | See every round, call and part. Record calls and changes, retract their own, and add a part |
+| An engineer | See every round, call and part. Record calls and changes, retract their own, add a part, and change their own name |
 | A lead | Open and close rounds. Edit, retire and restore parts. Invite and disable engineers, and see people's email addresses |
 | An admin | Give out roles |
 
@@ -27,7 +27,7 @@ The board. A *change* records that a part was repaired or altered, after a certa
 The record:
 
 10. Only a lead opens or closes a round, and only one round is open at a time. It stays open until a lead closes it.
-11. A closed round never changes. It isn't reopened or removed, no call or change is added to it or retracted from it, and its parts keep the names that they had. Its findings have to be the same after any later change to the reasoning.
+11. A closed round never changes. It isn't reopened or removed, no call or change is added to it or retracted from it, and its parts and people keep the names that they had at its close. Its findings have to be the same after any later change to the reasoning.
 12. Nobody records a call or a change, or opens or closes a round, in someone else's name.
 13. Only the engineer who recorded a call or a change can retract it. Not even a lead or an admin can.
 14. A call or a change is never edited or erased, and a retraction isn't undone.
@@ -39,7 +39,9 @@ The team:
 
 18. Nobody joins without an invitation, apart from an admin whom the server's settings add.
 19. Nobody joins by an invitation whose sender has been disabled, or moved to any lower role, since they sent it. Their waiting invitations are withdrawn in the same step, and enabling or promoting them brings none back. (One that an earlier release saved has no known sender, and stays.)
-20. Nobody is given a name that another person has, since the board shows only names. A name stays taken after its owner leaves, and nobody can change it once they've joined.
+20. Nobody takes, or is given, a name that another person has, or has had since joining, since the board shows only names. A name stays taken after its owner leaves or changes it.
+21. Once someone has joined, only they can change their name. Not even an admin can.
+22. A change of name alters no finding, and doesn't alter who may retract what.
 
 ## Other rules
 - Each round starts with nothing cleared. Rounds are numbered from 1, and so are the calls in each.
@@ -50,20 +52,23 @@ The team:
 - The form offers a change the place after the latest call on the screen when it was opened, even a retracted one. If more calls come in, it says so and offers them too, but doesn't move the change.
 - Changes to one part at the same place make one cut.
 - A retracted call or change stays in the round's list, struck out.
-- A lead's Close is refused if a call or a change was recorded or retracted since they last saw the board.
+- A lead's Close is refused if a call or a change was recorded or retracted since they last saw the board. A change of name doesn't stop it.
 - Suspects that were in as many bad calls share a rank. Among those, a named cause is listed first.
 - The lists of untried and cleared parts, the count of parts cleared and the form for a call go by each part's latest stretch alone. The ranking, the calls, the grid, Unexplained and those lists say which stretch of a changed part is meant.
 - When an earlier stretch is a cause, the verdict says that the part was the cause, and how its latest stretch stands: "fixed" if it's cleared and in no unexplained call, "still failing" if it's a cause, "not tried since" if it's untried, and otherwise "in doubt". The history and the copied summary name each cause once, with those words, and the summary lists the changes that count.
 - If every cause is fixed, the verdict is green, or amber while a bad call is left that no cause explains.
 - A part's square under Recent rounds is a cause if any stretch was, else a suspect if any was, and else as its latest stretch stands. A retired part has no square where that would be untried.
 - An open round suggests up to three calls, directly under the ranking. Each has one suspect or untried part, and a cleared part of each other usual kind, all by their latest stretches. Parts that are untried since a change come first, and then suspects.
-- Unexplained has one row for each call, and says once what cleared each part. A ranked part's evidence gives each call's number once, and says which calls name it.
+- Unexplained has one row for each call, with any note labeled on a line of its own, and says once what cleared each part. A ranked part's evidence gives each call's number once, and says which calls name it.
 - Typing a part's whole name offers that part first, and offers nothing if it's already picked.
 - A call isn't sent while a part is typed in the form but not picked.
 - The page asks before someone leaves a call whose parts are picked. They aren't kept if the person goes on, or if the round closes.
 - Any engineer can add a part, since leaving one out of a call could get another blamed.
 - No two parts have the same name, whatever their kind, case, spacing or invisible characters. If an earlier release saved two such parts, both stay, and a lead can rename or retire either like any other.
-- People's names are compared in the same way, and two that an earlier release saved alike both stay. The settings' admins are called Admin, Admin 2 and so on.
+- People's names are compared in the same way, and two that an earlier release saved alike both stay. The settings' admins are called Admin, Admin 2 and so on, skipping any name that's taken.
+- People change their name under Your account. As in an invitation, it's tidied, has up to 100 characters, and is refused with the reason if it's blank or taken. They stay signed in, and keep their address, password, role and waiting invitations.
+- They can change just its case or spacing, or go back to a name that they've had. Of two whom an earlier release saved alike, each can change case or spacing, but neither can come back to that name after leaving it.
+- The header, People, the open round and refusals use a person's latest name, even for what they had already done, and other people's pages catch up without a reload.
 - An invitation can be withdrawn until it's accepted, which ends its link and frees its name and address. Only an admin can withdraw a lead's or an admin's.
 - An invitation's sender is whoever last invited that address. It stays the same if the invitee asks for a new link under "Forgot your password?".
 - Before it demotes or disables someone, the page names any invitations that will end, and asks. If they send more meanwhile, it asks once more, and names any later ones afterward, so that nobody can put off their own removal.
