@@ -73,7 +73,7 @@ td.whole-line { flex: 1 0 100%; max-width: none }
 .bar { height: 0.5rem; margin-block-start: 0.2rem; border-radius: 1rem; background: var(--secondary) }
 .bar > div { height: 100%; border-radius: inherit; background: var(--mark); transition: width 0.3s }
 .unexplained-calls > li { display: flex; flex-wrap: wrap; align-items: center; gap: 0.1rem 0.6rem; margin: 0; padding-block: 0.25rem; border-block-start: 1px solid var(--border); overflow-wrap: anywhere }
-.unexplained-calls .call-note { margin: 0 }
+.unexplained-calls .call-note { flex: 1 0 100%; max-width: none; margin: 0 }
 .board .unexplained .alibis { display: flex; flex-wrap: wrap; gap: 0.35rem 1rem }
 .alibis li { display: flex; flex-wrap: wrap; align-items: center; gap: 0.1rem 0.4rem; margin: 0 }
 .alibis small { color: var(--muted-foreground) }

@@ -124,6 +124,18 @@ test "Unexplained has a row for each call, and says once what cleared each part"
   })
 }
 
+test "an unexplained call's note is labeled, and apart from its engineer's name" with test_tabs {
+  play(() => {
+    Team { ann, bo, .. } = team_in_round()
+    place(ann, :good, "Oslo Web West")
+    place(bo, :bad, "Oslo Web West", "Echo")
+    place(ann, :bad, "Oslo Web West")
+    tab = ann.open_tab("/")
+    expect tab.texts(css(".unexplained-calls small")) == ["by bo", "by ann"]
+    expect tab.texts(css(".unexplained-calls p")) == ["Note: Echo"]
+  })
+}
+
 test "Try next is directly under the ranking" with test_tabs {
   play(() => {
     team = team_in_round()

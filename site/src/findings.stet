@@ -123,7 +123,7 @@ view UnexplainedRow(call: BoardCall) {
       {call.parts.map(part => stretch_name(part.name, part.period)).join(", ")}
     </span>
     <small class="muted">"by {call.by}"</small>
-    if not call.note.is_blank() { <span class="call-note">{call.note}</span> }
+    if not call.note.is_blank() { <p class="call-note"><b>"Note: "</b>{call.note}</p> }
   </li>
 }
 
