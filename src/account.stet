@@ -14,22 +14,29 @@ pub type UserName = state.UserName
 
 pub fn name_of(db: State, user_id: Str) -> Text { db.names.get(user_id) else "" }
 
-// The name of someone other than `user_id` that looks like `name`. People who have left count,
-// since their calls are still shown.
-pub fn namesake(db: State, user_id: Str, name: Str) -> UserName? {
+pub data Namesake { name: Text, is_former: Bool }
+
+// A name that looks like `name`, and that someone other than `user_id` has, or has had since
+// joining. Former names and people who have left count, since closed rounds still show them.
+pub fn namesake(db: State, user_id: Str, name: Str) -> Namesake? {
   key = naming.key(name)
   for row in db.names.all() {
-    if row.key() != user_id and naming.key(row.value()) == key { return row.value() }
+    if row.key() != user_id and naming.key(row.value()) == key {
+      return Namesake { name: row.value(), is_former: false }
+    }
   }
 
-  none
+  former = db.former_names_like(name)
+  (_, had) = try former.first_where(((owner, _)) => owner != user_id)
+  Namesake { name: had, is_former: true }
 }
 
 // Returns `typed` tidied, or refuses if it looks like someone else's name.
 pub fn free_name(db: State, user_id: Str, typed: UserName) -> UserName {
   if namesake(db, user_id, typed) is some(other) {
+    verb = if other.is_former { "used to be" } else { "is already" }
     fail calls.invalid(
-      "Someone on the list is already called {other}. Add a surname or an initial.",
+      "Someone on the list {verb} called {other.name}. Add a surname or an initial.",
       field: "name",
     )
   }

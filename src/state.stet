@@ -18,6 +18,10 @@ pub type State {
   // By user id. Show these to others, and not email addresses.
   pub names: store.Table<Text, UserName> = store.Table(),
 
+  // By user id and name, each name that someone has changed since joining. It stays theirs.
+  pub former_names: store.Table<(Text, Text), (), store.InMemory, FormerNameIndexes> =
+    store.Table(),
+
   // By the id of someone whose invitation is waiting, the id of whoever sent its latest link. One
   // that an earlier release saved has no row.
   pub senders: store.Table<Text, Text> = store.Table(),
@@ -41,6 +45,12 @@ pub PartIndexes is store.Indexes<Text, Part> {
   fn add_keys(edit self, _id: Text, part: Part) { @name.add(naming.key(part.name)) }
 }
 
+pub data FormerNameIndexes { name: store.Index<Text> }
+
+pub FormerNameIndexes is store.Indexes<(Text, Text), ()> {
+  fn add_keys(edit self, key: (Text, Text), _row: ()) { @name.add(naming.key(key.1)) }
+}
+
 pub const database = saved_state.Database<State>.new()
 
 // Users sign in with an email address that they've shown is theirs. Their session is in a cookie.
@@ -62,12 +72,37 @@ pub State is saved_state.Stored {
   // This runs after every change, whichever mutation, job or sign-up made it. If a rule is broken,
   // nothing is saved. state.tests breaks each one on purpose.
   fn rules(before: State, after: State, edit tx: saved_state.Tx) {
-    State { names, senders, parts, rounds, calls, changes } = after
+    State { names, former_names, senders, parts, rounds, calls, changes } = after
     is_lead = tx.role >= Role.lead.rank()
 
     only_own_name = names.all_changes(before.names, (member_id, _, _) => member_id == tx.user_id)
     kept_names = tx.keeps_rule("only a lead can set someone else's name", only_own_name or is_lead)
     proved require kept_names
+
+    own_name_once_joined = names.all_changes(before.names, (member_id, _, _) => {
+      member_id == tx.user_id or tx.members.get(member_id)?.invited != false
+    })
+
+    tx.guard_rule("once someone has joined, only they change their name", own_name_once_joined)
+
+    old_name_is_kept = names.all_changes(before.names, (member_id, old_name, _) => {
+      was = old_name else return true
+      member_id != tx.user_id or former_names.has((member_id, was))
+    })
+
+    kept_old_name = tx.keeps_rule("a name stays taken after its owner changes it", old_name_is_kept)
+    proved require kept_old_name
+
+    former_names_stay = former_names.all_changes(
+      before.former_names,
+      ((member_id, name), _, row) => {
+        row is not none and member_id == tx.user_id and before.names.get(member_id) == name
+      },
+    )
+
+    kept_former_names =
+      tx.keeps_rule("a former name is one that its owner had, and isn't erased", former_names_stay)
+    proved require kept_former_names
 
     sent_as_self = senders.all_changes(before.senders, (_, _, sender) => {
       sender is none or (is_lead and sender == tx.user_id)
@@ -245,6 +280,14 @@ pub State is saved_state.Stored {
 
     tx.guard_rule("a person's new name can be told from the others", people_look_different)
 
+    nobody_else_had_it = names.all_changes(before.names, (member_id, old_name, new_name) => {
+      name = new_name else return true
+      (old_name is some(was) and naming.key(was) == naming.key(name))
+        or after.former_names_like(name).all(((owner, _)) => owner == member_id)
+    })
+
+    tx.guard_rule("nobody takes a name that another person has had", nobody_else_had_it)
+
     // No change can trip the invariants below.
     if not tx.skips_proof {
       proved require if before.is_valid() { after.is_valid() }
@@ -338,6 +381,11 @@ pub State is saved_state.Stored {
     proved require if before.is_valid() and checks.have_passed() { all_hold }
     proved require if before.is_valid() and checks.have_passed() and all_hold { after.is_valid() }
   }
+}
+
+// Each former name that looks like `name`, after its owner's id.
+pub fn State.former_names_like(self, name: Str) -> List<(Text, Text)> {
+  @former_names.all_with_key(it => it.name, naming.key(name)).keys()
 }
 
 fn State.has_parts_in_round(self, number: Int, call: Call) -> Bool {

@@ -1,6 +1,8 @@
 // These tests break each rule in `State.rules` on purpose. The mutations never do, so nothing else
 // would notice if a rule were weakened or removed. Each names the rule that has to refuse it, so
 // that one rule can't cover for another.
+import system { FakeDisk }
+import server/password_reset
 import ./records { Closing, PartIds }
 
 const oslo = Part { id: "oslo", name: "Oslo", kind: :office }
@@ -50,16 +52,83 @@ fn refusal(user_id: Str, make_edit: fn(edit State)) -> Text? {
 
 fn refusal_from(before: State, user_id: Str, make_edit: fn(edit State)) -> Text? {
   role = if user_id == "lee" { Role.lead } else { Role.engineer }
-  var after = copy before, tx = saved_state.fake_tx(user_id, Moment.epoch(), role.rank())
+  var tx = saved_state.fake_tx(user_id, Moment.epoch(), role.rank())
+  refusal_in(edit tx, before, make_edit)
+}
+
+fn refusal_in(edit tx: saved_state.Tx, before: State, make_edit: fn(edit State)) -> Text? {
+  var after = copy before
   make_edit(edit after)
   saved_state.run_rules(before, after, edit tx)
   tx.broken_rule.map(rule => Text(rule.text()))
 }
 
+fn rename(edit db: State, id: Text, name: UserName) {
+  db.former_names.put((id, db.names.get(id) else panic("no such person")), ())
+  db.names.put(id, name)
+}
+
 test "only a lead can set someone else's name" {
-  expect refusal(each("ann", "lee"), db => db.names.put("ann", "Annie")) is none
+  expect refusal("ann", db => rename(edit db, "ann", "Annie")) is none
+  expect refusal("lee", db => db.names.put("cy", "Cy")) is none
   expect refusal("bo", db => db.names.put("ann", "Annie"))
     == "only a lead can set someone else's name"
+}
+
+// Hashing takes its options from an open store.
+fn a_password() -> members.PasswordHash {
+  with Fs, Disk, FileInfo, FileControl = FakeDisk() {
+    with saved_state.Store = database.open_in("data") {
+      members.hash_password("a-password", database)
+    }
+  }
+}
+
+test "once someone has joined, only they change their name" {
+  (role, has_joined) = (each(Role.lead, :admin), each(false, true))
+  var tx = saved_state.fake_tx("lee", Moment.epoch(), role.rank())
+  id = if has_joined {
+    members.add_account(edit tx, "cy@example.com", a_password(), database).id
+  } else {
+    password_reset.invite(edit tx, "cy@example.com", members.allowed_by_app(), database).id
+  }
+
+  var sample = sample_state()
+  sample.names.put(id, "Cy")
+  is_removed = each(false, true)
+  found = refusal_in(edit tx, sample, db => {
+    if is_removed { db.names.remove(id) } else { db.names.put(id, "Cyrus") }
+  })
+
+  rule = "once someone has joined, only they change their name"
+  expect if has_joined { found == rule } else { found is none }
+}
+
+test "a name stays taken after its owner changes it" {
+  rule = "a name stays taken after its owner changes it"
+  expect refusal("ann", db => db.names.put("ann", "Annie")) == rule
+  expect refusal("ann", db => db.names.remove("ann")) == rule
+}
+
+test "a former name is one that its owner had, and isn't erased" {
+  rule = "a former name is one that its owner had, and isn't erased"
+  expect refusal("ann", db => db.former_names.put(("ann", "Sam"), ())) == rule
+  expect refusal("lee", db => db.former_names.put(("ann", "Ann"), ())) == rule
+
+  var sample = sample_state()
+  rename(edit sample, "ann", "Annie")
+  expect refusal_from(sample, each("ann", "lee"), db => db.former_names.remove(("ann", "Ann")))
+    == rule
+}
+
+test "nobody takes a name that another person has had" {
+  rule = "nobody takes a name that another person has had"
+  var sample = sample_state()
+  rename(edit sample, "ann", "Annie")
+  name: UserName = each("Ann", " ANN", "A\u{ad}nn")
+  expect refusal_from(sample, "bo", db => rename(edit db, "bo", name)) == rule
+  expect refusal_from(sample, "lee", db => db.names.put("cy", name)) == rule
+  expect refusal_from(sample, "ann", db => rename(edit db, "ann", name)) is none
 }
 
 test "a lead invites people in their own name" {
@@ -73,7 +142,7 @@ test "a person's new name can be told from the others" {
   rule = "a person's new name can be told from the others"
   name: UserName = each("Ann", " ANN", "A\u{ad}nn", "\u{200e}")
   expect refusal("lee", db => db.names.put("cy", name)) == rule
-  expect refusal("bo", db => db.names.put("bo", name)) == rule
+  expect refusal("bo", db => rename(edit db, "bo", name)) == rule
 
   // One that an earlier release saved stops nothing.
   var sample = sample_state()
@@ -212,7 +281,7 @@ test "a call is signed by whoever recorded it" {
   forged = Private(forger, bad_call(3, by: "Ann"))
   expect refusal(forger, db => db.calls.put((2, 3), forged)) == rule
   expect refusal(forger, db => {
-    db.names.put(forger, "Ann")
+    rename(edit db, forger, "Ann")
     db.calls.put((2, 3), forged)
   }) == rule
 
