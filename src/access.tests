@@ -3,7 +3,7 @@ import server/access_test { Customer }
 import server/request_search
 import server/scenarios { Reply, TestClient, anonymous, checkpoint }
 import server/two_worlds
-import ./account { joined, mailed_code, signed_in }
+import ./account { UserName, become, joined, mailed_code, signed_in }
 import ./changes
 import ./main { play }
 import ./people { id_of, invited, send_invitation }
@@ -106,6 +106,8 @@ fn set_up_users(name: Str) -> Customer {
   expect signed_out.post("/_calls/sign_out", "").status() == 204
   ((lead, _), (leaver, leaver_id)) = (invited("lead-{name}", :lead), invited("left-{name}", :lead))
   _ = admin.send(Server.people.set_disabled(leaver_id, true))
+
+  become(engineer, UserName("{name} Berg"))
 
   // One invitation is withdrawn, and one is left waiting.
   for guest in ["gone-{name}", "new-{name}"] { _ = send_invitation(lead, guest) }

@@ -1,7 +1,7 @@
 // Joining, signing in, and a user's own account.
-import calls
+import calls { Edit }
 import error
-import server/backend { Password, Session, User }
+import server/backend { Password, Session, Tx, User }
 import ../share/joining { anyone_may_join }
 import ./access
 import ./account_mail
@@ -41,6 +41,10 @@ pub fn free_name(db: State, user_id: Str, typed: UserName) -> UserName {
     )
   }
 
+  tidy_name(typed)
+}
+
+fn tidy_name(typed: UserName) -> UserName {
   if naming.key(typed).is_empty() {
     fail calls.invalid("Enter a name of up to 100 characters.", field: "name")
   }
@@ -62,6 +66,29 @@ export query me(user: User, db: State) -> Profile {
   }
 }
 
+pub data OwnName { name: UserName }
+
+export query own_name(user: User, db: State) -> OwnName { saved_name(db, user.id) }
+
+fn saved_name(db: State, user_id: Str) -> OwnName {
+  OwnName { name: db.names.get(user_id) else panic("everyone is added with a name") }
+}
+
+export mutation rename(_user: User, edit db: State, edit tx: Tx, change: Edit<OwnName>) -> OwnName {
+  was = saved_name(db, tx.user_id)
+  typed = change.over(was).name
+
+  // New case or spacing takes nobody's name, even if an earlier release saved two alike.
+  is_respelled = naming.key(typed) == naming.key(was.name)
+  name = if is_respelled { tidy_name(typed) } else { free_name(db, tx.user_id, typed) }
+  if name != was.name {
+    db.former_names.put((tx.user_id, was.name), ())
+    db.names.put(tx.user_id, name)
+  }
+
+  OwnName { name }
+}
+
 // The page calls this twice: the first call mails a code, and the second brings it. Without that, a
 // stranger could take someone's address, and be given their records by staff who go by it. The
 // function that's passed last runs in the transaction that adds the user. It can refuse them or
@@ -78,11 +105,11 @@ export mutation join(
   if not anyone_may_join { fail calls.forbidden("You need an invitation to join.") }
   account_mail.check_can_send()
   backend.sign_up_with_code(edit session, email, password, code, database, (draft, user) => {
-    own_name = free_name(draft.state, user.id, name) catch _ {
+    new_name = free_name(draft.state, user.id, name) catch _ {
       fail error.bad_request("Enter a name that nobody else has.")
     }
 
-    draft.state.names.insert(user.id, own_name)
+    draft.state.names.insert(user.id, new_name)
   })
 }
 
