@@ -4,7 +4,7 @@ import calls
 import unicode
 import server/backend { User }
 import server/private_rows { Private }
-import ./records { Call, Change, Part, Round }
+import ./records { Call, Change, Names, Part, Round }
 import ./roles { Role }
 import ./state { State }
 
@@ -64,10 +64,18 @@ pub fn round(db: State, _user: User, number: Int) -> Round {
 pub fn open_round(db: State, user: User, number: Int) -> Round {
   found = round(db, user, number)
   if found.closing is some(closing) {
-    fail calls.invalid("{closing.signature.name} has closed round {number}, so it can't change.")
+    closer = db.name_now(closing.signature)
+    fail calls.invalid("{closer} has closed round {number}, so it can't change.")
   }
 
   found
+}
+
+// An open round follows people's names, and a closed one has its own copy. Before there were
+// copies, nobody could change their name, so those rounds go by their signatures.
+pub fn names_in(db: State, _user: User, of_round: Round) -> Names {
+  closing = of_round.closing else return db.names_now(of_round)
+  closing.names else Names { opener: of_round.opening.name, by_id: Map() }
 }
 
 // ## Calls
@@ -131,8 +139,12 @@ pub fn held_parts(db: State, user: User) -> Set<Text> {
   Set.of(tried + changed)
 }
 
+pub fn call_owner(db: State, _user: User, round_number: Int, number: Int) -> Text? {
+  db.calls.read((round_number, number), stored => copy stored.owner)
+}
+
 pub fn is_own_call(db: State, user: User, round_number: Int, number: Int) -> Bool {
-  db.calls.get((round_number, number))?.owner == user.id
+  call_owner(db, user, round_number, number) == user.id
 }
 
 // The call, for the engineer who recorded it. Rank makes no difference.
@@ -145,7 +157,8 @@ pub fn own_call(db: State, user: User, round_number: Int, number: Int) -> Call {
     else fail calls.not_found("Round {round_number} has no call {number}.")
   call = read_call(user, stored)
   if stored.owner != user.id {
-    fail calls.forbidden("Only {call.signature.name} can retract call {number}.")
+    engineer = db.name_now(call.signature, stored.owner)
+    fail calls.forbidden("Only {engineer} can retract call {number}.")
   }
 
   call
@@ -182,8 +195,12 @@ pub fn changes_in(db: State, user: User, round_number: Int) -> List<Change> {
   rows.map(((_, stored)) => read_change(user, stored))
 }
 
+pub fn change_owner(db: State, _user: User, round_number: Int, number: Int) -> Text? {
+  db.changes.read((round_number, number), stored => copy stored.owner)
+}
+
 pub fn is_own_change(db: State, user: User, round_number: Int, number: Int) -> Bool {
-  db.changes.get((round_number, number))?.owner == user.id
+  change_owner(db, user, round_number, number) == user.id
 }
 
 // The change, for the engineer who recorded it. Rank makes no difference.
@@ -196,7 +213,8 @@ pub fn own_change(db: State, user: User, round_number: Int, number: Int) -> Chan
     else fail calls.not_found("Round {round_number} has no such change.")
   change = read_change(user, stored)
   if stored.owner != user.id {
-    fail calls.forbidden("Only {change.signature.name} can retract that change.")
+    engineer = db.name_now(change.signature, stored.owner)
+    fail calls.forbidden("Only {engineer} can retract that change.")
   }
 
   change

@@ -7,7 +7,7 @@ import ./brief
 import ./causes { Cause }
 import ./diagnosis { Finding, Reading, Standing }
 import ./next_calls { NextCall }
-import ./records { Call, Change, Kind, Outcome, Part, Round }
+import ./records { Call, Change, Kind, Names, Outcome, Part, Round, Signature }
 import ./rounds { Tally }
 import ./state { State }
 import ./stretches { Cuts, Period, Stretch }
@@ -121,7 +121,28 @@ fn board_for(db: State, user: User, round: Round, now: Moment) -> Board {
 
   is_overdue = round.is_open() and now - round.opening.at >= overdue_after
   parts = access.parts_in(db, user, round)
-  show_round(round, parts, calls, changes, may_retract, may_retract_change, is_overdue)
+  by = bylines(db, user, round, calls, changes)
+  show_round(round, parts, calls, changes, by, may_retract, may_retract_change, is_overdue)
+}
+
+// The name to show for a round's opening, and for each of its calls and changes.
+data Bylines { opening: Text, calls: List<Text>, changes: List<Text> }
+
+fn bylines(db: State, user: User, round: Round, calls: [Call], changes: [Change]) -> Bylines {
+  names = access.names_in(db, user, round)
+  Bylines {
+    opening: names.opener,
+    calls: calls.map(call => {
+      byline(names, access.call_owner(db, user, round.number, call.number), call.signature)
+    }),
+    changes: changes.map(change => {
+      byline(names, access.change_owner(db, user, round.number, change.number), change.signature)
+    }),
+  }
+}
+
+fn byline(names: Names, owner: Text?, signature: Signature) -> Text {
+  if owner is some(id) and names.by_id.get(id) is some(name) { name } else { signature.name }
 }
 
 // This isn't given the store, the user or the time, so none of them can reach a closed round's
@@ -131,21 +152,29 @@ fn show_round(
   parts: [Part],
   calls: [Call],
   changes: [Change],
+  by: Bylines,
   may_retract: [Bool],
   may_retract_change: [Bool],
   is_overdue: Bool,
 ) -> Board {
   require may_retract.size == calls.size and may_retract_change.size == changes.size
+  require by.calls.size == calls.size and by.changes.size == changes.size
 
   claim has_heading(round, calls, changes, result) and result.is_overdue == is_overdue
+  claim result.opened_by == by.opening
   claim has_right_parts(parts, calls, changes, result.stretches)
   claim has_right_ranking(result.stretches, result.ranking)
   claim causes.are_the_causes(parts, calls, changes, result.causes)
   claim has_right_calls(parts, calls, changes, result)
   claim has_right_suggestions(round, calls, changes, result)
-  claim every i, shown in result.calls { shown.may_retract == may_retract[i] }
+  claim every i, shown in result.calls {
+    shown.by == by.calls[i] and shown.may_retract == may_retract[i]
+  }
+
   claim has_right_changes(parts, changes, result.changes)
-  claim every i, shown in result.changes { shown.may_retract == may_retract_change[i] }
+  claim every i, shown in result.changes {
+    shown.by == by.changes[i] and shown.may_retract == may_retract_change[i]
+  }
 
   diagnosed = diagnosis.diagnose(parts, calls, changes)
   (cuts, places) = (stretches.cuts_of(changes), places_of(diagnosed.findings))
@@ -153,7 +182,9 @@ fn show_round(
   for i, call in calls {
     invariant shown_calls.size == i
     invariant every j, shown in shown_calls {
-      shows_call(parts, calls, changes, calls[j], shown) and shown.may_retract == may_retract[j]
+      shows_call(parts, calls, changes, calls[j], shown)
+        and shown.by == by.calls[j]
+        and shown.may_retract == may_retract[j]
     }
 
     used_parts = parts_used(call, cuts, diagnosed.findings, places)
@@ -165,7 +196,7 @@ fn show_round(
       diagnosis.has_stretch_at(parts, calls, changes, diagnosed.findings, part, call.number)
     }
 
-    shown = show_call(call, diagnosed.readings[i], used_parts, may_retract[i])
+    shown = show_call(call, diagnosed.readings[i], used_parts, by.calls[i], may_retract[i])
     shown_calls.push(shown)
   }
 
@@ -192,7 +223,7 @@ fn show_round(
   Board {
     number: round.number,
     title: round.title,
-    opened_by: round.opening.name,
+    opened_by: by.opening,
     opened_at: round.opening.at,
     closed: round.closing.map(it => Closed {
       by: it.signature.name,
@@ -205,7 +236,7 @@ fn show_round(
     ranking,
     causes: found,
     calls: shown_calls,
-    changes: show_changes(parts, changes, may_retract_change),
+    changes: show_changes(parts, changes, by.changes, may_retract_change),
     next_calls: suggestions,
   }
 }
@@ -280,6 +311,7 @@ fn show_call(
   call: Call,
   reading: Reading,
   take used: List<UsedPart>,
+  by: Str,
   may_retract: Bool,
 ) -> BoardCall {
   BoardCall {
@@ -288,17 +320,22 @@ fn show_call(
     parts: used,
     reading,
     note: call.note,
-    by: call.signature.name,
+    by,
     at: call.signature.at,
     may_retract,
   }
 }
 
-fn show_changes(parts: [Part], changes: [Change], may_retract: [Bool]) -> List<BoardChange> {
-  require may_retract.size == changes.size
+fn show_changes(
+  parts: [Part],
+  changes: [Change],
+  by: [Text],
+  may_retract: [Bool],
+) -> List<BoardChange> {
+  require by.size == changes.size and may_retract.size == changes.size
 
   claim has_right_changes(parts, changes, result)
-  claim every i, shown in result { shown.may_retract == may_retract[i] }
+  claim every i, shown in result { shown.by == by[i] and shown.may_retract == may_retract[i] }
 
   changed = Set.of(changes.map(change => change.part))
   by_id = Map.of(parts.filter(part => changed.has(part.id)), part => (part.id, part))
@@ -311,7 +348,7 @@ fn show_changes(parts: [Part], changes: [Change], may_retract: [Bool]) -> List<B
       kind: part.kind,
       after: change.after,
       note: change.note,
-      by: change.signature.name,
+      by: by[i],
       at: change.signature.at,
       is_retracted: change.is_retracted,
       may_retract: may_retract[i],

@@ -1,9 +1,10 @@
 // These read the board back from the page. Each answer was worked out by hand from the calls.
 import test_tabs { BrowserTab, becomes_true, css, wait }
+import server/private_rows { Private }
 import server/scenarios
 import ./changes
 import ./main { play }
-import ./records { PartIds, PartName, Signature }
+import ./records { Closing, PartIds, PartName }
 import ./results
 import ./rounds { close_latest }
 import ./team { Team, place, record_change, team_in_round }
@@ -322,6 +323,37 @@ test "the summary lists the changes that count, by their places" with test_tabs 
   })
 }
 
+// ## Rounds that an earlier release saved
+
+// Returns the opener, and then each call's engineer. All signed as Ann, and the first is now Ann
+// Berg.
+fn names_shown(round: Round, has_twin: Bool) -> List<Text> {
+  var db = State {}, calls = List<Call>()
+  db.names.insert("first", "Ann Berg")
+  db.former_names.insert(("first", "Ann"), ())
+  if has_twin { db.names.insert("twin", "Ann") }
+  for i, owner in db.names.all().keys() {
+    add_call(edit calls, :good, numbered_parts(1, :relay))
+    db.calls.insert((1, i + 1), Private(owner, calls[i]))
+  }
+
+  board = board_for(db, backend.fake_user("bo"), round, Moment.epoch())
+  [board.opened_by] + board.calls.map(call => call.by)
+}
+
+test "a round that an earlier release opened follows names, and never mixes up two Anns" {
+  round = Round { number: 1, title: "Check", opening: anyone() }
+  expect names_shown(round, false) == ["Ann Berg", "Ann Berg"]
+  expect names_shown(round, true) == ["Ann", "Ann Berg", "Ann"]
+  expect names_shown(Round { ..round, opener_id: "first" }, true) == ["Ann Berg", "Ann Berg", "Ann"]
+}
+
+test "a round that an earlier release closed keeps its signatures" {
+  closing = Closing { signature: anyone(), conclusion: "", parts: numbered_parts(1, :relay) }
+  round = Round { number: 1, title: "Check", opening: anyone(), closing }
+  expect names_shown(round, false) == ["Ann", "Ann"]
+}
+
 // ## Size
 // Any engineer can add parts and calls, and nobody can erase them. A test is stopped after 30 s, so
 // these fail if the work grows much faster than the round does.
@@ -339,7 +371,22 @@ fn anyone() -> Signature { Signature { name: "Ann", at: Moment.epoch() } }
 
 pub fn open_board(parts: [Part], calls: [Call], changes: [Change] = []) -> Board {
   round = Round { number: 1, title: "Check", opening: anyone() }
-  show_round(round, parts, calls, changes, calls.map(_ => false), changes.map(_ => false), false)
+  by = Bylines {
+    opening: "Lee",
+    calls: calls.map(it => it.signature.name),
+    changes: changes.map(it => it.signature.name),
+  }
+
+  show_round(
+    round,
+    parts,
+    calls,
+    changes,
+    by,
+    calls.map(_ => false),
+    changes.map(_ => false),
+    false,
+  )
 }
 
 test "calls through thousands of parts don't stall the board" {

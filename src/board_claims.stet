@@ -11,6 +11,7 @@ spec fn is_board_of(db: State, user: User, round: Round, board: Board) -> Bool {
     and has_right_calls(parts, calls, changes, board)
     and has_right_suggestions(round, calls, changes, board)
     and has_right_changes(parts, changes, board.changes)
+    and has_right_names(db, round, board)
     and (every i, change in changes {
       board.changes[i].may_retract
         == (round.closing is none
@@ -25,10 +26,37 @@ spec fn is_board_of(db: State, user: User, round: Round, board: Board) -> Bool {
     }
 }
 
+spec fn has_right_names(db: State, round: Round, board: Board) -> Bool {
+  is_opened_by(db, round, board.opened_by)
+    and (every i, call in db.calls_of(round.number) {
+      owner = db.calls.row((round.number, call.number))?.owner
+      is_called(db, round, owner, call.signature, board.calls[i].by)
+    })
+    and every i, change in db.changes_of(round.number) {
+      owner = db.changes.row((round.number, change.number))?.owner
+      is_called(db, round, owner, change.signature, board.changes[i].by)
+    }
+}
+
+// An open round has a person's latest name, and a closed one has the name that its close saved.
+spec fn is_called(db: State, round: Round, who: Text?, signature: Signature, shown: Text) -> Bool {
+  id = who else return shown == signature.name
+  closing = round.closing else return shown == (db.names.row(id) else signature.name)
+  names = closing.names else return shown == signature.name
+  shown == (names.by_id.get(id) else signature.name)
+}
+
+// This leaves out a round that an earlier release opened, for as long as it's open.
+spec fn is_opened_by(db: State, round: Round, shown: Text) -> Bool {
+  match round.closing {
+    some(closing) => shown == (closing.names?.opener else round.opening.name)
+    none => round.opener_id is none or is_called(db, round, round.opener_id, round.opening, shown)
+  }
+}
+
 spec fn has_heading(round: Round, calls: [Call], changes: [Change], board: Board) -> Bool {
   board.number == round.number
     and board.title == round.title
-    and board.opened_by == round.opening.name
     and board.opened_at == round.opening.at
     and board.closed?.by == round.closing?.signature.name
     and board.closed?.at == round.closing?.signature.at
@@ -102,7 +130,6 @@ spec fn shows_call(
   shown.number == call.number
     and shown.outcome == call.outcome
     and shown.note == call.note
-    and shown.by == call.signature.name
     and shown.at == call.signature.at
     and diagnosis.is_right_reading(calls, changes, call, shown.reading)
     and (every used in shown.parts {
@@ -137,7 +164,6 @@ spec fn shows_change(parts: [Part], change: Change, shown: BoardChange) -> Bool 
   shown.number == change.number
     and shown.after == change.after
     and shown.note == change.note
-    and shown.by == change.signature.name
     and shown.at == change.signature.at
     and shown.is_retracted == change.is_retracted
     and any part in parts {
@@ -236,6 +262,11 @@ pub proof fn closed_board_is_fixed(
   require round.closing is not none
   require identical(db.calls_of(round.number), later_db.calls_of(round.number))
   require identical(db.changes_of(round.number), later_db.changes_of(round.number))
+  require every number: Int {
+    key = (round.number, number)
+    db.calls.row(key)?.owner == later_db.calls.row(key)?.owner
+      and db.changes.row(key)?.owner == later_db.changes.row(key)?.owner
+  }
 
   claim if board_for(db, user, round, now) returns first
       and board_for(later_db, other_user, round, later) returns second {

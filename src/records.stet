@@ -26,13 +26,23 @@ pub type Title = Text
 
 pub type Note = Text where it.char_count() <= 1_000, "Keep this to 1,000 characters."
 
-// Who did something, and when. It has their name, so that a closed round depends on no other row.
+// Who did something, by the name that they had then, and when.
 pub data Signature { name: Text, at: Moment }
 
-// `parts` is the list of parts as it was at the close, which later edits mustn't reach.
-pub data Closing { signature: Signature, conclusion: Note, parts: List<Part> }
+// What a round calls whoever opened it, and everyone by their user id.
+pub data Names { opener: Text, by_id: Map<Text, Text> }
 
-pub data Round { number: Int, title: Title, opening: Signature, closing: Closing? = none }
+// `parts` and `names` are as they were at the close, which later edits mustn't reach. A close has no
+// `names` if it was saved before people could change theirs.
+pub data Closing { signature: Signature, conclusion: Note, parts: List<Part>, names: Names? = none }
+
+pub data Round {
+  number: Int,
+  title: Title,
+  opening: Signature,
+  closing: Closing? = none,
+  opener_id: Text? = none,  // Earlier releases didn't save this.
+}
 
 pub fn Round.is_open(self) -> Bool { @closing is none }
 

@@ -4,9 +4,13 @@ import tasks
 import test_tabs { BrowserTab, css, open_tab, wait }
 import server/scenarios { TestClient, anonymous, kill, start }
 import ./account { become, renaming, sign_in_by_form, signed_in }
+import ./board
+import ./changes
 import ./main { play }
 import ./people { accept, id_of, names_on_list, send_invitation }
-import ./team { Team, team_in_round }
+import ./results
+import ./rounds { close_latest, latest_board }
+import ./team { Team, place, record_change, team_in_round }
 
 with scenarios
 
@@ -174,5 +178,75 @@ test "a change of name that arrives late doesn't undo a newer one" {
     late = Server.account.rename(renaming(ann, "Ann Breg"))
     become(ann, "Ann Berg")
     expect ann.post_call(late).status() == 400 and name_of(ann) == "Ann Berg"
+  })
+}
+
+// ## The board
+
+// Each box in the open Engineer filter, with its count of rows.
+fn engineers_offered(tab: BrowserTab) -> Text {
+  screen = tab.screen()
+  lines = screen.lines()
+  at = lines.find_where(line => line.contains("[Filter by Engineer")) else panic("no filter")
+  lines[at + 1]
+}
+
+test "an open board catches up, and shows one engineer by one name" with test_tabs {
+  play(() => {
+    Team { lee, ann, bo } = team_in_round(without: ["Lima", "Pune", "Desktop"])
+    place(ann, :good, "Oslo Web West")
+    place(ann, :bad, "Oslo Web East")
+    record_change(ann, "East")
+    tab = bo.open_tab("/")
+    become(ann, "Ann Berg")
+    become(lee, "Lee Park")
+    expect shown(tab, ".call-log td:nth-child(4)") == List.filled(3, "Ann Berg 9:00 AM")
+    expect tab.has_text(css(".round-header"), "Opened by Lee Park on")
+    tab.click("Copy summary")
+    expect (tab.copied() else "").lines().last()
+      == "East was changed after call 2, recorded by Ann Berg: Restarted"
+    expect shown(tab, ".verdict h2") == ["East was the cause (not tried since)"]
+
+    place(ann, :good, "Oslo Web East")
+    wait(15s)
+    tab.click("Filter by Engineer")
+    expect engineers_offered(tab) == "[Ann Berg] Ann Berg4"
+    tab.click("Ann Berg")
+    expect tab.count(css(".call-log .shows")) == 4
+
+    expect bo.send(Server.results.retract(1, 1)) fails e
+      and e.message == "Only Ann Berg can retract call 1."
+    expect bo.send(Server.changes.retract(1, 1)) fails e
+      and e.message == "Only Ann Berg can retract that change."
+    expect lee.send(Server.rounds.open("Again")) fails e
+      and e.message == "Lee Park has already opened round 1."
+    ann.send(Server.results.retract(1, 1))
+  })
+}
+
+test "a change of name doesn't stop a Close, and a later one doesn't reach the closed round"
+    with test_tabs {
+  play(() => {
+    Team { lee, ann, bo } = team_in_round()
+    place(ann, :good, "Oslo Web West")
+    record_change(ann, "East")
+    become(lee, "Lee Park")
+    tab = lee.open_tab("/")
+    tab.click("Close round")
+    become(ann, "Ann Berg")
+    wait(each(0s, 15s))
+    tab.click("Close for good")
+    closed = latest_board(bo)
+    expect closed.calls[0].by == "Ann Berg" and closed.changes[0].by == "Ann Berg"
+    expect closed.opened_by == "Lee Park" and closed.closed?.by == "Lee Park"
+
+    become(ann, "Ann Lund")
+    become(lee, "Lee Kim")
+    kill()
+    start([])
+    expect latest_board(bo) == closed
+    expect shown(tab, ".call-log td:nth-child(4)") == List.filled(2, "Ann Berg 9:00 AM")
+    expect place(ann, :good, "Oslo") fails e
+      and e.message == "Lee Kim has closed round 1, so it can't change."
   })
 }

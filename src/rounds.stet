@@ -29,7 +29,8 @@ export mutation open(lead: Staff, edit db: State, edit tx: Tx, title: Title) {
   if last_number > 0 {
     last = access.round(db, User.of_staff(lead), last_number)
     if last.is_open() {
-      fail calls.invalid("{last.opening.name} has already opened round {last_number}.")
+      opener = db.name_now(last.opening, last.opener_id)
+      fail calls.invalid("{opener} has already opened round {last_number}.")
     }
   }
 
@@ -38,6 +39,7 @@ export mutation open(lead: Staff, edit db: State, edit tx: Tx, title: Title) {
     number,
     title,
     opening: account.signature(db, tx.user_id, tx.now),
+    opener_id: tx.user_id,
   })
 }
 
@@ -70,6 +72,12 @@ export mutation close(
   )
 
   signature = account.signature(db, tx.user_id, tx.now)
-  round.closing = Closing { signature, conclusion, parts: access.parts(db, user) }
+  round.closing = Closing {
+    signature,
+    conclusion,
+    parts: access.parts(db, user),
+    names: db.names_now(round),
+  }
+
   db.rounds.put(number, round)
 }

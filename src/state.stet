@@ -7,7 +7,7 @@ import server/private_rows { Private }
 import server/saved_state
 import server/store
 import ./naming
-import ./records { Call, Change, Part, Round, Signature }
+import ./records { Call, Change, Names, Part, Round, Signature }
 import ./roles { Role }
 
 // A form shows the message that follows each `where`.
@@ -111,7 +111,6 @@ pub State is saved_state.Stored {
     kept_senders = tx.keeps_rule("a lead invites people in their own name", sent_as_self)
     proved require kept_senders
 
-    // The board shows a signature, and never an owner.
     own_signature = Signature { name: before.names.get(tx.user_id) else "", at: tx.now }
 
     parts_stay = parts.all_changes(before.parts, (_, old_part, new_part) => {
@@ -158,7 +157,7 @@ pub State is saved_state.Stored {
 
     signed_rounds = rounds.all_changes(before.rounds, (_, old_round, new_round) => {
       round = new_round else return true
-      (old_round is not none or round.opening == own_signature)
+      (old_round is not none or (round.opening == own_signature and round.opener_id == tx.user_id))
         and (round.closing is none or round.closing?.signature == own_signature)
     })
 
@@ -188,6 +187,15 @@ pub State is saved_state.Stored {
 
     kept_copies_parts = tx.keeps_rule("a close copies the list of parts exactly", copies_parts)
     proved require kept_copies_parts
+
+    copies_names = rounds.all_changes(before.rounds, (_, _, new_round) => {
+      round = new_round else return true
+      closing = round.closing else return true
+      closing.names == after.names_now(round)
+    })
+
+    kept_copies_names = tx.keeps_rule("a close copies people's names exactly", copies_names)
+    proved require kept_copies_names
 
     only_own_calls = calls.all_old_rows(before.calls, call => call.owner == tx.user_id)
       and calls.all_new_values(before.calls, call => call.owner, id => id == tx.user_id)
@@ -381,6 +389,23 @@ pub State is saved_state.Stored {
     proved require if before.is_valid() and checks.have_passed() { all_hold }
     proved require if before.is_valid() and checks.have_passed() and all_hold { after.is_valid() }
   }
+}
+
+pub fn State.names_now(self, round: Round) -> Names {
+  by_id = Map.of(@names.all().to_list(), ((id, name)) => (id, Text(name)))
+  Names { opener: @name_now(round.opening, round.opener_id), by_id }
+}
+
+// The latest name of whoever signed. Without their id, it goes by the name that they signed with.
+pub fn State.name_now(self, signature: Signature, id: Text? = none) -> Text {
+  signer = id else @only_person_called(signature.name) else return signature.name
+  @names.get(signer) else signature.name
+}
+
+// It's none if an earlier release gave that name to two people.
+fn State.only_person_called(self, name: Text) -> Text? {
+  ids = @names.all().keys().filter(id => @names.get(id) == name or @former_names.has((id, name)))
+  if ids.size == 1 { ids[0] } else { none }
 }
 
 // Each former name that looks like `name`, after its owner's id.

@@ -16,11 +16,16 @@ fn bad_call(number: Int, by: Str = "Ann") -> Call {
 fn retracted_call(number: Int) -> Call { Call { ..bad_call(number), is_retracted: true } }
 
 fn open_round(number: Int, by: Str = "Lee") -> Round {
-  Round { number, title: "Check", opening: signed(by) }
+  Round { number, title: "Check", opening: signed(by), opener_id: "lee" }
+}
+
+fn sample_names() -> Names {
+  names: List<Text> = ["Ann", "Bo", "Lee"]
+  Names { opener: "Lee", by_id: Map.of(names, name => (name.lower_ascii(), name)) }
 }
 
 fn closed_round(number: Int, by: Str = "Lee") -> Round {
-  closing = Closing { signature: signed(by), conclusion: "", parts: [oslo] }
+  closing = Closing { signature: signed(by), conclusion: "", parts: [oslo], names: sample_names() }
   Round { ..open_round(number), closing }
 }
 
@@ -221,6 +226,9 @@ test "a lead opens and closes in their own name" {
   opening = each(signed("Ann"), Signature { name: "Lee", at: Moment.epoch() - 1h })
   opened = Round { ..open_round(3), opening }
   expect refusal_from(all_closed(), "lee", db => db.rounds.put(3, opened)) == rule
+
+  disowned = Round { ..open_round(3), opener_id: each(none, "ann") }
+  expect refusal_from(all_closed(), "lee", db => db.rounds.put(3, disowned)) == rule
 }
 
 test "a closed round never changes" {
@@ -258,8 +266,23 @@ test "a close copies the list of parts exactly" {
 fn refusal_of_copy(copied: [Part], listed: [Part]) -> Text? {
   var sample = sample_state()
   for part in listed { sample.parts.put(part.id, part) }
-  closing = Closing { signature: signed("Lee"), conclusion: "", parts: copied }
+  closing = Closing {
+    signature: signed("Lee"),
+    conclusion: "",
+    parts: copied,
+    names: sample_names(),
+  }
+
   refusal_from(sample, "lee", db => db.rounds.put(2, Round { ..open_round(2), closing }))
+}
+
+test "a close copies people's names exactly" {
+  var swapped = sample_names()
+  swapped.by_id["ann"] = "Bo"
+  names: Names? = each(none, swapped, Names { ..sample_names(), opener: "Ann" })
+  closing = Closing { signature: signed("Lee"), conclusion: "", parts: [oslo], names }
+  expect refusal("lee", db => db.rounds.put(2, Round { ..open_round(2), closing }))
+    == "a close copies people's names exactly"
 }
 
 test "people record and retract only their own calls" {
