@@ -32,8 +32,8 @@ pub data Signature { name: Text, at: Moment }
 // What a round calls whoever opened it, and everyone by their user id.
 pub data Names { opener: Text, by_id: Map<Text, Text> }
 
-// `parts` and `names` are as they were at the close, which later edits mustn't reach. A close has no
-// `names` if it was saved before people could change theirs.
+// `parts` and `names` are as they were at the close, which later edits mustn't reach. A close has
+// no `names` if it was saved before people could change theirs.
 pub data Closing { signature: Signature, conclusion: Note, parts: List<Part>, names: Names? = none }
 
 pub data Round {

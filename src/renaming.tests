@@ -4,7 +4,6 @@ import tasks
 import test_tabs { BrowserTab, css, open_tab, wait }
 import server/scenarios { TestClient, anonymous, kill, start }
 import ./account { become, renaming, sign_in_by_form, signed_in }
-import ./board
 import ./changes
 import ./main { play }
 import ./people { accept, id_of, names_on_list, send_invitation }
@@ -221,6 +220,23 @@ test "an open board catches up, and shows one engineer by one name" with test_ta
     expect lee.send(Server.rounds.open("Again")) fails e
       and e.message == "Lee Park has already opened round 1."
     ann.send(Server.results.retract(1, 1))
+  })
+}
+
+test "the Engineer filter follows those who are picked in it, and no others" with test_tabs {
+  play(() => {
+    Team { lee, ann, bo } = team_in_round()
+    for engineer in [ann, bo, lee] { place(engineer, :good, "Oslo") }
+    tab = bo.open_tab("/")
+    for target in ["Filter by Engineer", "ann", "lee"] { tab.click(target) }
+    tab.set_network(each(:ok, :offline))
+    become(ann, "Ann Berg")
+    become(bo, "Bo Lund")
+    become(lee, "Lee Park")
+    tab.set_network(:ok)
+    expect shown(tab, ".call-log .call-badge") == ["#3 good", "#1 good"]
+    expect engineers_offered(tab)
+      == "[Ann Berg, on] Ann Berg1 [Bo Lund] Bo Lund1 [Lee Park, on] Lee Park1"
   })
 }
 

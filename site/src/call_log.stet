@@ -60,6 +60,15 @@ fn LogRow.id(self) -> Text {
   if @change is some(number) { "change {number}" } else { "{@call else 0}" }
 }
 
+fn renamings(before: Map<Text, Text>, after: Map<Text, Text>) -> Set<(Text, Text)> {
+  var found = Set<(Text, Text)>()
+  for row, now in after {
+    if before.get(row) is some(was) and was != now { found.add((was, now)) }
+  }
+
+  found
+}
+
 pub view CallLog(board: Board) {
   live rows = rows_of(board)
   live columns = [
@@ -78,6 +87,21 @@ pub view CallLog(board: Board) {
     data_table.actions_column("Retract", width: 90),
   ]
   live table = data_table.table(@rows, row => row.id(), @columns, default_sort: "-order")
+  var earlier_names = Map<Text, Text>()  // by row
+
+  // The filter goes by name, so it has to follow an engineer who changes theirs.
+  task follow_names {
+    restart on @rows
+
+    names = Map.of(@rows, row => (row.id(), row.by))
+    for (was, now) in renamings(@earlier_names, names) {
+      if @table.shown_query.filter_values("by").has(was) {
+        @table.show(@table.shown_query.with_filter("by", was, false).with_filter("by", now, true))
+      }
+    }
+
+    @earlier_names = names
+  }
 
   <data_table.DataTable table={@table} label="Calls" class="call-log" empty="No calls yet.">
     view cell(row, field) {
