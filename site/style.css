@@ -17,7 +17,9 @@ fieldset[name=code] { display: contents }
 
 /* The frame */
 .account { display: inline-flex; align-items: center; gap: 0.5rem; color: inherit; text-decoration: none }
+.account .wide-only { max-width: min(16rem, 14vw); overflow: hidden; text-overflow: ellipsis; white-space: nowrap }
 .person { display: flex; flex: 1 1 18rem; align-items: center; gap: 0.75rem }
+.person, .round-header p, .closing-note, .field-error { overflow-wrap: anywhere }
 .person small { white-space: normal; overflow-wrap: anywhere }
 .shell dialog form > p { margin-block: 0 }
 .shell dialog p { overflow-wrap: anywhere }
@@ -133,6 +135,7 @@ td.whole-line { flex: 1 0 100%; max-width: none }
 .change-badge { --ink: var(--primary-text) }
 .call-badge, .change-badge { display: inline-flex; vertical-align: bottom; align-items: center; gap: 0.3em; color: var(--ink); font-weight: 600; white-space: nowrap }
 .call-log th:first-child, .call-log .call-number { text-align: start }
+.signed { display: block; min-width: 6rem; max-width: 14rem; white-space: normal; overflow-wrap: anywhere }
 .call-note { margin-block-start: 0.3rem; color: var(--muted-foreground); font-size: 0.8125rem; white-space: pre-wrap; overflow-wrap: anywhere }
 .retracted, .retracted :is(.part, .part-chip) { color: var(--muted-foreground); background: none; border-color: transparent; text-decoration: line-through }
 

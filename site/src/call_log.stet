@@ -140,7 +140,7 @@ view ChangeCell(round: Int, change: BoardChange, field: Str) {
 }
 
 view Signed(by: Str, at: Moment) {
-  <span>{by} " " <small class="muted">{locale.moment_time(at)}</small></span>
+  <span class="signed">{by} " " <small class="muted">{locale.moment_time(at)}</small></span>
 }
 
 pub fn place_of(change: BoardChange) -> Text {
