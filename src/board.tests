@@ -372,7 +372,7 @@ fn anyone() -> Signature { Signature { name: "Ann", at: Moment.epoch() } }
 pub fn open_board(parts: [Part], calls: [Call], changes: [Change] = []) -> Board {
   round = Round { number: 1, title: "Check", opening: anyone() }
   by = Bylines {
-    opening: "Lee",
+    opening: "lee",
     calls: calls.map(it => it.signature.name),
     changes: changes.map(it => it.signature.name),
   }

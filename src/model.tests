@@ -3,7 +3,7 @@
 // wire and the disk.
 import calls { Edit, Seen }
 import server/scenarios { TestClient, kill, start }
-import ./account { joined }
+import ./account { UserName, become, joined }
 import ./board { Board, BoardPart, open_board }
 import ./changes
 import ./history
@@ -28,6 +28,7 @@ type Action =
   | close_or_open(Person)
   | rename(Person, Slot)
   | retire_or_restore(Person, Slot)
+  | change_own_name(Person)
   | crash
 
 type Actions = List<Action> where it.size <= 24
@@ -42,9 +43,14 @@ data ModelRound {
   calls: List<ModelCall> = [],
   changes: List<ModelChange> = [],
   parts_at_close: List<ModelPart>? = none,
+  names_at_close: List<Text>? = none,
 }
 
-data Model { parts: List<ModelPart>, rounds: List<ModelRound> }
+data Model {
+  parts: List<ModelPart>,
+  rounds: List<ModelRound>,
+  names: List<Text> = ["lee", "ann", "bo"],  // by Person
+}
 
 // A part, when it had been changed this many times.
 data Version { slot: Int, changes: Int }
@@ -129,7 +135,9 @@ fn numbers(listed: [Int]) -> Text { "({listed.map(number => "{number}").join(" "
 // A line for the round, for each stretch, for the ranking, and for each cause, change and call.
 fn Model.describe(self, round: ModelRound) -> List<Text> {
   listed = round.parts_at_close else @parts
-  var lines: List<Text> = ["closed: {round.parts_at_close is not none}"]
+  names = round.names_at_close else @names
+  closer = if round.parts_at_close is none { "nobody" } else { names[0] }
+  var lines: List<Text> = ["opened by {names[0]}, closed by {closer}"]
   for slot, part in listed {
     for version in round.versions(slot) {
       can_be_tried = not part.is_retired and version == round.latest(slot)
@@ -146,19 +154,23 @@ fn Model.describe(self, round: ModelRound) -> List<Text> {
   }
 
   for change in round.changes {
-    lines.push("{listed[change.slot].name} {change.after} {change.by.name} {change.is_retracted}")
+    lines.push(
+      "{listed[change.slot].name} {change.after} {names[Int(change.by)]} {change.is_retracted}"
+    )
   }
 
   for i, call in round.calls {
     used = round.used_by(i + 1).map(it => "{listed[it.slot].name} {round.standing(it)}")
-    lines.push("{i + 1} {call.by.name} {round.reading(i + 1)} {used.join(" ")}")
+    lines.push("{i + 1} {names[Int(call.by)]} {round.reading(i + 1)} {used.join(" ")}")
   }
 
   lines
 }
 
 fn describe(board: Board) -> List<Text> {
-  var lines: List<Text> = ["closed: {board.closed is not none}"]
+  var lines: List<Text> = [
+    "opened by {board.opened_by}, closed by {board.closed?.by else "nobody"}",
+  ]
   for part in board.stretches { lines.push(describe_stretch(part)) }
   lines.push(board.ranking.map(describe_stretch).join(", "))
   for cause in board.causes {
@@ -242,6 +254,7 @@ fn Model.close_or_open(edit self, client: TestClient, by: Person) {
   if by is not :lee { return }
   if @is_open(last) {
     @rounds[last - 1].parts_at_close = @parts
+    @rounds[last - 1].names_at_close = @names
   } else {
     @rounds.push(ModelRound {})
   }
@@ -286,6 +299,10 @@ fn Model.take_step(edit self, clients: [TestClient], action: Action) {
     :retire_or_restore(by, slot) => {
       changed = ModelPart { ..@parts[slot], is_retired: not @parts[slot].is_retired }
       @change_part(clients[Int(by)], by, slot, changed)
+    }
+    :change_own_name(by) => {
+      @names[Int(by)] += "+"
+      become(clients[Int(by)], UserName(@names[Int(by)]))
     }
     :crash => {
       kill()

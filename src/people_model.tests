@@ -1,7 +1,8 @@
 // Plays generated changes to the team on the real server and on a plain model, which is written
 // from NOTES.md. It compares People after each, and ends by trying every link that was ever mailed.
+import calls { Edit }
 import server/scenarios { TestClient, anonymous, checkpoint, kill, start }
-import ./account { mailed_code, signed_in }
+import ./account { OwnName, UserName, mailed_code, signed_in }
 import ./main { play }
 import ./people { invited }
 import ./reset
@@ -19,20 +20,25 @@ type Action =
   | set_disabled(Actor, Anyone, Bool)
   | withdraw(Actor, Guest)
   | accept(Guest)
+  | take_name_of(Actor, Anyone)
   | crash
 
 type Actions = List<Action> where it.size <= 12
 
 type Status = absent | waiting(sender: Int) | joined
 
-// `link` is the only one of theirs that should work.
+// `name` is the one that they're invited under, and `later_names` are those that they've taken
+// since. `link` is the only one of theirs that should work.
 data ModelPerson {
   name: Text,
   status: Status = :absent,
   role: Role = :engineer,
   is_disabled: Bool = false,
   link: Text? = none,
+  later_names: List<Text> = [],
 }
+
+fn ModelPerson.latest_name(self) -> Text { @later_names.last() else @name }
 
 // `admin` only looks on.
 data Model {
@@ -53,7 +59,7 @@ fn Model.may_change(self, by: Int, who: Int) -> Bool {
 
 fn Model.id_of(self, who: Int) -> Text {
   everyone = @admin.send(Server.people.list())
-  everyone.first_where(it => it.name == @people[who].name)?.id else "nobody"
+  everyone.first_where(it => it.email == "{@people[who].name}@example.com")?.id else "nobody"
 }
 
 fn Model.forget(edit self, who: Int) { @people[who] = ModelPerson { name: @people[who].name } }
@@ -64,12 +70,33 @@ fn Model.end_invitations_from(edit self, sender: Int) {
   }
 }
 
+fn Model.is_free_for(self, who: Int, name: Str) -> Bool {
+  for other, person in @people {
+    if other == who or person.status is :absent { continue }
+    if ([person.name] + person.later_names).any(it => it.equals_no_case_ascii(name)) {
+      return false
+    }
+  }
+
+  true
+}
+
+fn Model.rename(edit self, by: Int, name: Text) {
+  was = OwnName { name: UserName(@people[by].latest_name()) }
+  renaming = Server.account.rename(Edit.of(was, OwnName { name: UserName(name) }))
+  status = @clients[by].post_call(renaming).status()
+  expect status
+    == if @people[by].is_disabled { 401 } else if @is_free_for(by, name) { 200 } else { 400 }
+  if status == 200 { @people[by].later_names.push(name) }
+}
+
 fn Model.invite(edit self, by: Int, who: Int, role: Role) {
   (was, since) = (copy @people[who], checkpoint())
   is_allowed = @may_change(by, who)
     and (role is :engineer or @is_at_least(by, :admin))
     and was.status is not :joined
     and not was.is_disabled
+    and @is_free_for(who, was.name)
   inviting = Server.people.invite(was.name, "{was.name}@example.com", role)
   expect (@clients[by].post_call(inviting).status() == 200) == is_allowed
   if not is_allowed { return }
@@ -125,6 +152,7 @@ fn Model.take_step(edit self, action: Action) {
     :set_disabled(by, who, is_disabled) => @set_disabled(by, who, is_disabled)
     :withdraw(by, who) => @withdraw(by, who)
     :accept(who) => @try_link(copy @people[who].link else "no-link")
+    :take_name_of(by, who) => @rename(by, @people[who].name.upper_ascii())
     :crash => {
       kill()
       start([])
@@ -133,7 +161,7 @@ fn Model.take_step(edit self, action: Action) {
 }
 
 fn Model.sender_of(self, person: ModelPerson) -> Text? {
-  if person.status is :waiting(sender) { @people[sender].name } else { none }
+  if person.status is :waiting(sender) { @people[sender].latest_name() } else { none }
 }
 
 fn Model.check_list(self) {
@@ -142,8 +170,10 @@ fn Model.check_list(self) {
     listed.map(it => (copy it.name, it.role, it.is_disabled, it.is_invited, copy it.invited_by))
   expected = @people
     .filter(it => it.status is not :absent)
-    .map(it => (copy it.name, it.role, it.is_disabled, it.status is not :joined, @sender_of(it)))
-  expect shown.sorted_by(it => it.0[..]) == expected
+    .map(
+      it => (it.latest_name(), it.role, it.is_disabled, it.status is not :joined, @sender_of(it))
+    )
+  expect shown.sorted_by(it => it.0[..]) == expected.sorted_by(it => it.0[..])
 }
 
 test "who is on the team, and which links work, agree with a plain model" (actions: Actions)
