@@ -14,11 +14,25 @@ pub type UserName = state.UserName
 
 pub fn name_of(db: State, user_id: Str) -> Text { db.names.get(user_id) else "" }
 
+// Nobody else has a name that looks like it, or has one among their former names.
+pub spec fn is_free(db: State, user_id: Str, name: Str) -> Bool {
+  (every id: Text {
+    if id != user_id and db.names.row(id) is some(other) { naming.key(other) != naming.key(name) }
+  })
+    and every key: (Text, Text) {
+      if key.0 != user_id and db.former_names.row(key) is not none {
+        naming.key(key.1) != naming.key(name)
+      }
+    }
+}
+
 pub data Namesake { name: Text, is_former: Bool }
 
 // A name that looks like `name`, and that someone other than `user_id` has, or has had since
 // joining. Former names and people who have left count, since closed rounds still show them.
 pub fn namesake(db: State, user_id: Str, name: Str) -> Namesake? {
+  claim if result is none { is_free(db, user_id, name) }
+
   key = naming.key(name)
   for row in db.names.all() {
     if row.key() != user_id and naming.key(row.value()) == key {
@@ -33,7 +47,10 @@ pub fn namesake(db: State, user_id: Str, name: Str) -> Namesake? {
 
 // Returns `typed` tidied, or refuses if it looks like someone else's name.
 pub fn free_name(db: State, user_id: Str, typed: UserName) -> UserName {
-  if namesake(db, user_id, typed) is some(other) {
+  claim if succeeds { is_free(db, user_id, result) }
+
+  name = tidy_name(typed)
+  if namesake(db, user_id, name) is some(other) {
     verb = if other.is_former { "used to be" } else { "is already" }
     fail calls.invalid(
       "Someone on the list {verb} called {other.name}. Add a surname or an initial.",
@@ -41,7 +58,7 @@ pub fn free_name(db: State, user_id: Str, typed: UserName) -> UserName {
     )
   }
 
-  tidy_name(typed)
+  name
 }
 
 fn tidy_name(typed: UserName) -> UserName {
@@ -75,12 +92,27 @@ fn saved_name(db: State, user_id: Str) -> OwnName {
 }
 
 export mutation rename(_user: User, edit db: State, edit tx: Tx, change: Edit<OwnName>) -> OwnName {
+  // It changes the caller's name and nobody else's, and no call, change, part, round or invitation.
+  claim if succeeds {
+    db.names.row(tx.user_id) == result.name
+      and db.names.differs_only_at((old db).names, tx.user_id)
+      and identical(db, State { ..old db, names: db.names, former_names: db.former_names })
+  }
+
+  // The old name stays theirs, and the new one isn't anyone else's.
+  claim if succeeds {
+    (old db).names.row(tx.user_id) is some(old_name)
+      and (result.name == old_name or db.former_names.row((tx.user_id, old_name)) is not none)
+      and (naming.key(result.name) == naming.key(old_name)
+        or is_free(old db, tx.user_id, result.name))
+  }
+
   was = saved_name(db, tx.user_id)
-  typed = change.over(was).name
+  typed = tidy_name(change.over(was).name)
 
   // New case or spacing takes nobody's name, even if an earlier release saved two alike.
   is_respelled = naming.key(typed) == naming.key(was.name)
-  name = if is_respelled { tidy_name(typed) } else { free_name(db, tx.user_id, typed) }
+  name = if is_respelled { typed } else { free_name(db, tx.user_id, typed) }
   if name != was.name {
     db.former_names.put((tx.user_id, was.name), ())
     db.names.put(tx.user_id, name)

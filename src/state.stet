@@ -90,8 +90,7 @@ pub State is saved_state.Stored {
       member_id != tx.user_id or former_names.has((member_id, was))
     })
 
-    kept_old_name = tx.keeps_rule("a name stays taken after its owner changes it", old_name_is_kept)
-    proved require kept_old_name
+    tx.guard_rule("a name stays taken after its owner changes it", old_name_is_kept)
 
     former_names_stay = former_names.all_changes(
       before.former_names,
@@ -392,6 +391,9 @@ pub State is saved_state.Stored {
 }
 
 pub fn State.names_now(self, round: Round) -> Names {
+  claim every id: Text { result.by_id.get(id) == @names.row(id) }
+  claim if round.opener_id is some(id) { result.opener == (@names.row(id) else round.opening.name) }
+
   by_id = Map.of(@names.all().to_list(), ((id, name)) => (id, Text(name)))
   Names { opener: @name_now(round.opening, round.opener_id), by_id }
 }
@@ -410,6 +412,11 @@ fn State.only_person_called(self, name: Text) -> Text? {
 
 // Each former name that looks like `name`, after its owner's id.
 pub fn State.former_names_like(self, name: Str) -> List<(Text, Text)> {
+  claim every key: (Text, Text) {
+    result.has(key)
+      == (@former_names.row(key) is not none and naming.key(key.1) == naming.key(name))
+  }
+
   @former_names.all_with_key(it => it.name, naming.key(name)).keys()
 }
 
