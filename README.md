@@ -7,13 +7,15 @@ It needs Stet, and Node 22.15 or later.
 
     ADMIN_EMAIL=you@example.com ADMIN_PASSWORD=… stet run --watch
 
-Sign in at http://127.0.0.1:8081, list your parts, and open a round. Invite the team under People. `stet run` prints each invitation instead of mailing it. The server also starts with no settings, but nobody can sign in until it has an admin. Admins give out roles, and can demote or disable each other.
+Sign in at http://127.0.0.1:8081, list your parts, and open a round. Invite the team under People. You start as "Admin", and anyone can change their own name under Your account. `stet run` prints each invitation instead of mailing it. The server also starts with no settings, but nobody can sign in until it has an admin. Admins give out roles, and can demote or disable each other.
  Demoting or disabling someone withdraws the invitations that they sent and that are still waiting.
 
 ## Limits
 - An invitation that an earlier release saved has no known sender, so it stays when its sender is demoted or disabled. People shows it as "invited", with no name after that. Delete it, or send it again to make it yours.
 - A call uses the stretch that its number falls in, whenever it was really placed. So one that was placed before a repair, and recorded after it, counts against the repaired part. Record calls first, or give the change a later place by retracting it and recording it again.
-- There's no limit on parts, calls or changes, since everyone is invited and can be disabled. None can be erased, and 100 calls through 5,000 parts each make a board of 60 MB.
+- A closed round keeps the names that people had at its close, so it doesn't show one that they took later.
+- If an earlier release gave two leads exactly the same name, a round that it left open keeps that name for its opener. So does the refusal that says which of them closed a round.
+- There's no limit on parts, calls, changes or former names, since everyone is invited and can be disabled. None can be erased, and 100 calls through 5,000 parts each make a board of 60 MB.
 - A call is accepted even if one of its parts was renamed after it was picked, since a name is only held from the first call that's recorded. The form shows the new name within seconds, but an engineer who doesn't notice can only retract the call.
 - Letters of different alphabets are different, however alike they look. So "Oslo" or "Ann" with a Cyrillic first letter is a new name.
 - A closed round's result isn't saved, but is worked out from its saved calls, changes and parts. A release that changes the reasoning has to save those results first, or keep today's reasoning for them.
@@ -28,8 +30,9 @@ About the board that the server sends, given the saved rows:
 - The ranking has just the uncleared stretches of bad calls, in order of how many they were in. A cause goes before a suspect that it ties with.
 - Each part that's a cause in any stretch is listed once as one. It's "fixed", "still failing", "not tried since" or "in doubt" exactly when NOTES.md says.
 - Each call is shown as it was saved, with all of its parts, and so is each change. Retract is offered just to its owner, while it counts and the round is open.
+- An open round has the latest name of each call's and change's owner, and of its opener. A closed one has the names that its close saved, or its signatures if an earlier release closed it. Finding who opened a round under an earlier release is only tested.
 - No bad call goes unnoticed: it's shown as unexplained, or one of its parts is ranked.
-- A closed round's board is the same for everyone, at any time, whatever has happened to the list of parts.
+- A closed round's board is the same for everyone, at any time, whatever has happened to the list of parts or to people's names.
 - An open round suggests three calls, unless fewer parts can be tested. Each has one part whose latest stretch is a suspect or untried, and the rest are cleared in theirs.
 
 About the reasoning behind it:
@@ -45,8 +48,9 @@ About the history that the server sends:
 
 About everything that the server can save, by the rules in src/state.stet, which no mutation may skip:
 - Only a lead or an admin opens or closes a round, and only the last round can be open. An engineer's rank is below theirs.
-- A close copies the list of parts exactly, and leaves the round's number, title and opening alone. After that, the round, its calls and its changes stay as they are.
+- A close copies the list of parts and people's names exactly, and leaves the round's number, title and opening alone. After that, the round, its calls and its changes stay as they are.
 - A call, a change, an opening and a close are signed with the time, and the saved name of whoever made them. Only a lead or an admin can set someone else's name.
+- A former name is one that its owner had, is saved only by a request of their own, and is never erased.
 - A call or a change belongs to whoever recorded it, and only they can retract it. It's never edited or erased, and a retraction isn't undone.
 - The parts of a new call or change are on the list, and none is retired. A change is at its round's start, or after one of its calls. Only a lead or an admin edits a part, and none is erased.
 - No part is renamed while a call or a change that counts in the open round uses it, even as the round closes. So each keeps the names that its parts had when it was recorded. A renaming that an earlier release allowed isn't undone.
@@ -58,6 +62,8 @@ About what's accepted:
 - A change is accepted exactly when its round is open, its part is in use, and its place is the start or one of that round's calls. It's saved as it was entered, and leaves the calls alone.
 - Adding or editing a part changes no other. A new part is in use, and of the kind that was chosen.
 - The list of parts marks a name as held exactly when a call or a change that counts in the open round uses that part.
+- A change of name alters the caller's name, and keeps the old one among their former names. It touches nobody else's, and none of the rows that decide the findings and who may retract what.
+- A change of name or an invitation never gives someone a name that looks like another person's present or former one, unless it only respells the name that they have. How names are compared, and that a free one is accepted, is only tested.
 - Disabling someone, or lowering their role, frees the name and drops the record of each waiting invitation that's saved as theirs, and of no other. Enabling or promoting them changes none. That its link ends and it leaves People is only tested, and so is keeping the record as invitations are sent and accepted.
 - A lead can open a round exactly when the last has closed. They can close it exactly when it has as many calls and changes, and as many retractions of each, as they saw.
 
@@ -68,18 +74,20 @@ About the page, given the board that it's sent:
 The compiler also checks that, outside the store's rules, looking inside a saved call or change takes a signed-in user, and that only src/people.stet's mutations disable someone or change their role.
 
 ## What's checked as it runs
-- The store refuses a new name for a part or a person if another already has it, apart from case, spacing and invisible characters. How names are compared is only tested.
+- The store refuses a new name for a part or a person if another already has it, apart from case, spacing and invisible characters. It also refuses a person one of someone else's former names. How names are compared is only tested.
+- The store refuses to let anyone set or remove the name of someone else who has joined, or give up their own without keeping it as a former name.
 - A call with no parts is refused as it's read, and so is a change with a blank note, or text that's too long.
 - A new release checks the rows that earlier ones saved, and doesn't start if their numbers, places or parts disagree. It's proved that rows which pass are all that the claims above need. It doesn't check old signatures, or that an old close copied the parts that no call used.
 
 ## What's only tested
-`stet test --scripts` runs the tests, which open the page for several people at once. One plays generated mornings on the server and on a plain model, and compares every round's board. Another does that for changes to the team, and tries every link that was mailed. src/mornings.tests plays mornings with repairs through the page.
+`stet test --scripts` runs the tests, which open the page for several people at once. One plays generated mornings on the server and on a plain model, and compares every round's board. Another does that for changes to the team, and tries every link that was mailed. src/mornings.tests plays mornings with repairs through the page, and src/renaming.tests plays changes of name.
 - That the page shows what it's sent: the verdict's words, figures, rank numbers, grid, history, forecast and copied summary. That the form picks the part that was typed, sends the parts that were picked, and asks before they're left behind.
 - The words that say which stretch is meant, and that each earlier stretch is listed only once. That the page's lists, count and forms go by the latest stretch. That a change is listed at its place, and that its dialog sends the part and the place that it shows.
 - Which rounds a search finds and where a later page of the history begins, the order of parts, and the warning after 12 hours.
 - Which cleared part of a kind goes with a suggestion, and that the board passes the suggestions on whole and in order.
 - That a part gets the name that was typed and the edit that was made, that one whose name isn't held can be renamed, that the form says when it's held, and that a refusal says why.
 - Signing in, inviting, withdrawing an invitation, roles and disabling. That People shows an invitation's sender, and names the ones that a change would end.
+- That a person gets the name that they typed, tidied, and stays signed in with their role and password. That the header, People, the Engineer filter and refusals follow it without a reload.
 - That visitors and people who have left see nothing, and that no reply to an engineer depends on someone else's email address.
 - Races, lost replies, crashes and restarts.
 - That the server's work follows the size of a round, up to 40,000 parts, 40,000 changes or 100,000 calls. The page isn't tested at such sizes.
@@ -99,4 +107,4 @@ For a hosting service, run `stet release --verify --target x86_64-linux-gnu` and
 - ADMIN_EMAIL and ADMIN_PASSWORD add an admin. Use an address that's yours, since its mail can reset the password. If no admin can sign in, a new address adds another.
 - SMTP is the mail relay's HOST:PORT, and SMTP_LOGIN is user:password@HOST if it needs a login. MAIL_FROM is the sender's address, and SITE_URL is where a mail's links lead.
 
-A release from before senders were saved won't start on data that has a waiting invitation with a sender. To go back to one, delete those invitations first. Nor will a release from before changes start once one has been recorded, unless it's told to drop them all, as its log explains. That would alter the findings of closed rounds.
+A release from before senders were saved won't start on data that has a waiting invitation with a sender. To go back to one, delete those invitations first. Nor will a release from before changes start once one has been recorded, unless it's told to drop them all, as its log explains. That would alter the findings of closed rounds. A release from before names could be changed won't start once anyone has changed theirs, or opened or closed a round. Telling it to drop that data frees the former names, and shows every round with the names that it was signed with.
