@@ -72,12 +72,13 @@ export mutation close(
   )
 
   signature = account.signature(db, tx.user_id, tx.now)
-  round.closing = Closing {
-    signature,
-    conclusion,
-    parts: access.parts(db, user),
-    names: db.names_now(round),
+  parts = access.parts(db, user)
+
+  // So the round's calls and changes still have their parts, as `is_valid` asks.
+  prove every id: Text {
+    if db.parts.row(id) is some(part) { parts.has(part) }
   }
 
+  round.closing = Closing { signature, conclusion, parts, names: db.names_now(round) }
   db.rounds.put(number, round)
 }
