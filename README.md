@@ -21,7 +21,9 @@ Sign in at http://127.0.0.1:8081, list your parts, and open a round. Invite the 
 - A closed round's result isn't saved, but is worked out from its saved calls, changes and parts. A release that changes the reasoning has to save those results first, or keep today's reasoning for them.
 
 ## What's proved
-`stet prove` shows these for every input. They're about code that runs to its end, so they don't rule out a panic. They take the word of Stet's libraries for the store, and for who is signed in.
+`stet prove` shows these for every input. They're about code that runs to its end, so they don't rule out a panic. They take the word of Stet's libraries for the store, and for who is signed in. A call or a change *counts* until it's retracted.
+
+Whether two names are the same is only tested, for both people and parts. The comparison ignores case, extra spaces and most invisible characters, so some names that look alike still pass as different. REVIEWS.md has examples.
 
 About the board that the server sends, given the saved rows:
 - It's the round that was asked for, or the latest, with that round's own calls, changes and parts. Every stretch that was tried is there, and so is the latest of each part that isn't retired.
@@ -30,27 +32,28 @@ About the board that the server sends, given the saved rows:
 - The ranking has just the uncleared stretches of bad calls, in order of how many they were in. A cause goes before a suspect that it ties with.
 - Each part that's a cause in any stretch is listed once as one. It's "fixed", "still failing", "not tried since" or "in doubt" exactly when NOTES.md says.
 - Each call is shown as it was saved, with all of its parts, and so is each change. Retract is offered just to its owner, while it counts and the round is open.
-- An open round has the latest name of each call's and change's owner, and of its opener. A closed one has the names that its close saved, or its signatures if an earlier release closed it. Finding who opened a round under an earlier release is only tested.
+- An open round shows people by their latest names, and a closed one by the names that they had at its close. One that an earlier release closed shows the names that it was signed with. If an earlier release left a round open, its opener's name is only tested.
 - No bad call goes unnoticed: it's shown as unexplained, or one of its parts is ranked.
 - A closed round's board is the same for everyone, at any time, whatever has happened to the list of parts or to people's names.
-- An open round suggests three calls, unless fewer parts can be tested. Each has one part whose latest stretch is a suspect or untried, and the rest are cleared in theirs.
+- An open round suggests three calls, unless there are fewer to suggest. Each has one suspect or untried part, and the rest are cleared, all by their latest stretches.
 
 About the reasoning behind it:
 - A good call never clears a part for a call on the other side of a change to that part, while the change counts.
-- If calls go bad just when they use a part that's broken at the time, and each break and repair is recorded at its place, no stretch in which a part worked is named, and none in which it was broken is cleared.
+- A part isn't named as the cause for a stretch in which it worked, or cleared for one in which it was broken. This assumes that a call goes bad just when one of its recorded parts is broken, that each break and repair in mid-round is recorded as a change, and that calls and changes are listed in the order that they happened.
 - If no change counts, each part's standing and evidence, and what each call shows, are as they were before changes could be recorded.
 - If a suggested call is the next to be recorded, a good one clears its part and a bad one names it as the cause. Parts that are untried since a change are suggested first, and then suspects, each with one cleared part of every other usual kind that's in use, and never with a retired one.
 
 About the history that the server sends:
 - Each round that's listed has its own title, conclusion, counts and causes, each once and with how it stands.
-- With no search, every round is counted, the first page begins with the newest, and no page skips one.
-- The recent standings are those of the last ten rounds. A part is a cause if any stretch was, else a suspect if any was, and else as its latest stands.
+- With no search, every round is counted, the first page begins with the newest, and the rounds on a page follow one another with no gap. That none is skipped between pages is only tested.
+- The squares under Recent rounds are those of the last ten rounds. A part is a cause if any stretch was, else a suspect if any was, and else as its latest stands.
 
 About everything that the server can save, by the rules in src/state.stet, which no mutation may skip:
-- Only a lead or an admin opens or closes a round, and only the last round can be open. An engineer's rank is below theirs.
+- Only a lead or an admin opens or closes a round, and only the last round can be open.
 - A close copies the list of parts and people's names exactly, and leaves the round's number, title and opening alone. After that, the round, its calls and its changes stay as they are.
-- A call, a change, an opening and a close are signed with the time, and the saved name of whoever made them. Only a lead or an admin can set someone else's name.
-- A former name is one that its owner had, is saved only by a request of their own, and is never erased.
+- A call, a change, an opening and a close are signed with the time, and the name of whoever made them.
+- Once someone has joined, only they can change their name. It's proved that no engineer can do it for them. That no lead or admin can is checked on every save.
+- Each of a person's former names is one that they really had, and is never erased.
 - A call or a change belongs to whoever recorded it, and only they can retract it. It's never edited or erased, and a retraction isn't undone.
 - The parts of a new call or change are on the list, and none is retired. A change is at its round's start, or after one of its calls. Only a lead or an admin edits a part, and none is erased.
 - No part is renamed while a call or a change that counts in the open round uses it, even as the round closes. So each keeps the names that its parts had when it was recorded. A renaming that an earlier release allowed isn't undone.
@@ -62,22 +65,22 @@ About what's accepted:
 - A change is accepted exactly when its round is open, its part is in use, and its place is the start or one of that round's calls. It's saved as it was entered, and leaves the calls alone.
 - Adding or editing a part changes no other. A new part is in use, and of the kind that was chosen.
 - The list of parts marks a name as held exactly when a call or a change that counts in the open round uses that part.
-- A change of name alters the caller's name, and keeps the old one among their former names. It touches nobody else's, and none of the rows that decide the findings and who may retract what.
-- A change of name or an invitation never gives someone a name that looks like another person's present or former one, unless it only respells the name that they have. How names are compared, and that a free one is accepted, is only tested.
+- When someone changes their name, the old one is kept among their former names. Nobody else's name changes, and nor does anything that decides the findings or who may retract what.
+- Nobody takes, or is invited under, another person's present or former name. Two people whom an earlier release saved alike can still change their case or spacing. That a free name is accepted is only tested.
 - Disabling someone, or lowering their role, frees the name and drops the record of each waiting invitation that's saved as theirs, and of no other. Enabling or promoting them changes none. That its link ends and it leaves People is only tested, and so is keeping the record as invitations are sent and accepted.
 - A lead can open a round exactly when the last has closed. They can close it exactly when it has as many calls and changes, and as many retractions of each, as they saw.
 
 About the page, given the board that it's sent:
-- The kind of verdict is right. It's red just when a cause isn't fixed, "fixed" just when all are and they explain every bad call, and "all is well" just when a good call counts and nothing is ranked or unexplained. Its words are only tested.
+- The verdict is red exactly when a cause isn't fixed. It's green in just two cases: every cause is fixed and they explain every bad call, or a good call counts and nothing is ranked or unexplained. The proof covers which kind of verdict is chosen, and not how it's drawn. Its words are only tested.
 - It asks before it retracts a call or a change.
 
 The compiler also checks that, outside the store's rules, looking inside a saved call or change takes a signed-in user, and that only src/people.stet's mutations disable someone or change their role.
 
 ## What's checked as it runs
-- The store refuses a new name for a part or a person if another already has it, apart from case, spacing and invisible characters. It also refuses a person one of someone else's former names. How names are compared is only tested.
+- The store refuses a new name for a part or a person if another already has it. It also refuses a person one of someone else's former names.
 - The store refuses to let anyone set or remove the name of someone else who has joined, or give up their own without keeping it as a former name.
 - A call with no parts is refused as it's read, and so is a change with a blank note, or text that's too long.
-- A new release checks the rows that earlier ones saved, and doesn't start if their numbers, places or parts disagree. It's proved that rows which pass are all that the claims above need. It doesn't check old signatures, or that an old close copied the parts that no call used.
+- A new release checks the rows that earlier ones saved, and doesn't start if their numbers, places or parts disagree. The proofs above hold for any rows that pass. It doesn't check old signatures, or that an old close copied the parts that no call used.
 
 ## What's only tested
 `stet test --scripts` runs the tests, which open the page for several people at once. One plays generated mornings on the server and on a plain model, and compares every round's board. Another does that for changes to the team, and tries every link that was mailed. src/mornings.tests plays mornings with repairs through the page, and src/renaming.tests plays changes of name.
