@@ -25,3 +25,34 @@ I saw each of these. The last four are limits that README.md already gives.
 - **Size:** 750 closed rounds of 24 calls, with 500 parts. A restart took 0.1 s, and a search of the history 0.06 s. With 1,000 calls in the open round, Chromium showed the board, and then the grid, in about a second each.
 
 I didn't try data that an earlier release saved, or a real mail relay.
+
+## 2027-01-09, second review, at 851cce7
+The code is as it was for the review above, so its bug is still open. I looked where that one didn't. Neither new bug loses data or alters a finding.
+
+### Bugs
+**1. On a phone, one long part name hides every call in the grid.**
+- **Input.** Add the office `San Francisco headquarters, guest Wi-Fi on the third floor`, which has 58 of the 60 characters allowed. Record a call through it, and open "Side by side" on a screen 390 pixels wide.
+- **Right answer.** The calls' dots can be seen, by scrolling if need be. They're all that the grid is for.
+- **What it did.** In Chromium, the column of names is wider than the screen, and stays in front as the grid scrolls. No dot of any part shows, at any scroll position. Once the round has closed, renaming the part can't help. With a name of 43 characters, only one call shows at a time.
+
+**2. A call is refused for text that's no longer in the form.**
+- **Input.** VPN is the only "Other part", and no call has used it. Ann picks Oslo, and types `VP` under Other parts. A lead retires VPN, and then restores it. Ann chooses Good, and presses Record call.
+- **Right answer.** The call is recorded, since Other parts has come back empty. Or else the field still has `VP`, for her to pick or delete.
+- **What it did.** It said "Pick “VP” from the list, or delete it.", with that field empty. After a Backspace there, it refused again. It took the call once she had typed another letter and deleted that.
+
+### For the owner to decide
+I saw each of these.
+- **The history can show a round as all mended when it wasn't.** East is the cause and is then fixed, and another bad call goes through Lima and Phone, which nobody clears. The board is amber, and says "That leaves 1 to explain." Under Rounds, the result is just a green "East (fixed)".
+- **"Set up" replaces a half-entered call's parts without asking, and keeps its outcome and note.** Ann picks Oslo, Phone and South, chooses Bad, and writes "Froze on Phone". She presses Set up beside Lima. The form now has Lima, Web and West, still Bad and with that note, so one more press would name Lima as the cause.
+- **Typing a retired part's whole name can pick another part.** With North retired, `North` and Enter picks Asia North. Nothing says that North is retired.
+- **People says "invited" even when the link can't work.** That's so if the mail relay refused the address. It's also so after an invitee is disabled and enabled again, which ends their link. Inviting again got a working link in the first case, but the lead isn't told to.
+- **The history's search misses words that it shows.** `Round 2` doesn't find "Round 2: Check", and `fixed` doesn't find "East (fixed)".
+
+### What I tried, and found nothing wrong with
+- **Earlier releases.** I built f2214f2, b43bdd0, 31c2c5e and 57624da, and had each save a closed round, an open one and a waiting invitation. The first also saved two Anns. Today's release gave the same rankings and calls, took the old link, and followed changes of name. Going back was refused until told to drop data, as README.md says, and going forward again worked.
+- **Mail,** by SMTP to a stand-in relay: an outage with a kill and restart, a sender disabled while their mail waited, and odd addresses, one with a header in it.
+- **The server.** 60 races of two admins demoting each other always left one. A restart doesn't restore a demoted or disabled settings' admin. A second server on the same data waits, and one whose journal has lost writes refuses to start.
+- **The page, in Chromium:** plain http on a local network, a German browser in another time zone, and nine tabs at once. Typing before the script has come, or while a call is being sent. A session that ends under the dialog for a change, a lead demoted with People open, and a call pushed to page 2 while Retract is asking. Markup, control characters and emoji in names or notes, and 1,600 random steps.
+- **Size.** With 3,000 parts, 600 of them suspects, the board loaded, and a part was picked, in under 2 s each.
+
+I didn't try out/backup or the Dockerfile, since `stet deploy docker` needs a tool that wasn't installed. Nor did I try a relay with TLS or a login.
