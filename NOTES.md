@@ -1,8 +1,5 @@
 # Notes
 
-## Open questions
-- Should a closed round show a name that someone took after it closed? The ticket on changing names wants the new one on all that they've done, but doesn't mention closed rounds, which the spec says never change (rule 11). So a closed round keeps the names that people had at its close, and someone can be "Admin" in an old round and "Dana Ruiz" in a new one. Nothing on the page links the two.
-
 ## Rules that must always hold
 Who may do what. Each role may also do all that the ones above it may.
 
