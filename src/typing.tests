@@ -1,8 +1,10 @@
 // What becomes of the text that's typed in the call form's pickers.
-import test_tabs { BrowserTab }
-import server/scenarios
+import test_tabs { BrowserTab, css }
+import unicode
+import server/scenarios { TestClient }
 import ./board
 import ./main { play }
+import ./parts
 import ./records { Kind }
 import ./results { pick, picked_names }
 import ./rounds { latest_board }
@@ -56,5 +58,103 @@ test "a typed office outlasts the adding of another office, and of a relay with 
     add_missing(tab, "Paris", :office)
     add_missing(tab, "Lima relay", :relay)
     expect picked_names(tab) == ["Paris", "Lima relay"] and tab.value("Office networks") == "Lima"
+  })
+}
+
+// ## Any steps in the form
+
+table Typed | text: Str {
+  nothing   | ""
+  lima      | "Lima"
+  shouted   | "LIM"
+  spaced    | "pho "
+  accented  | "zür"
+}
+
+table NewName | text: Str {
+  lima        | "Old Lima"
+  phone       | "Phone"
+  plain       | "Zurich"
+  accented    | "ZÜRICH"
+}
+
+table listed_part(kind: Kind) -> Str {
+  :office => "Oslo"
+  :client => "Web"
+  :relay  => "East"
+  :other  => "VPN"
+}
+
+type Step = enter(Kind, Typed) | choose(Kind) | add(Kind, NewName) | record
+type Steps = List<Step> where it.size <= 8
+
+// What the engineer has put in the form, and hasn't taken out.
+data Entered { typed: Map<Kind, Text> = Map(), picked: List<Text> = [], parts_added: Int = 0 }
+
+fn Entered.text_in(self, kind: Kind) -> Text { @typed.get(kind) else "" }
+
+fn Entered.take_step(edit self, tab: BrowserTab, ann: TestClient, step: Step) {
+  match step {
+    :enter(kind, typed) => {
+      type_only(tab, kind.plural, typed.text)
+      @typed[kind] = typed.text
+    }
+    :choose(kind) => {
+      if @picked.has(listed_part(kind)) { return }
+      pick(tab, kind.plural, listed_part(kind))
+      tab.press("escape")
+      @typed[kind] = ""
+      @picked.push(listed_part(kind))
+    }
+    :add(kind, new_name) => {
+      @parts_added += 1
+      name = "{new_name.text}{@parts_added}"
+      add_missing(tab, name, kind)
+      if unicode.lower(name).contains(unicode.lower(@text_in(kind).trim())) { @typed[kind] = "" }
+      @picked.push(name)
+    }
+    :record => @record(tab, ann)
+  }
+}
+
+fn Entered.record(edit self, tab: BrowserTab, ann: TestClient) {
+  calls_before = latest_board(ann).calls.size
+  tab.click("Good")
+  tab.click("Record call")
+  sent = latest_board(ann).calls[calls_before..].flat_map(call => call.parts.map(it => it.name))
+  refusals = tab.texts(css(".call-form [role=alert]"))
+  if Kind.all.map(kind => @text_in(kind)).first_where(it => it != "") is some(typed) {
+    expect refusals == [pick_or_delete(typed)] and sent.is_empty()
+  } else if @picked.is_empty() {
+    expect refusals == ["Pick the parts that the call used."] and sent.is_empty()
+  } else {
+    expect refusals.is_empty() and sent.sorted() == @picked.sorted()
+    @picked = []
+  }
+}
+
+test "the form keeps all that's entered, and refuses a call just for text that it shows" (
+  first_texts: (Typed, Typed, Typed, Typed),
+  steps: Steps,
+) with test_tabs {
+  set_time_limit(5m)
+  play(() => {
+    ann = team_in_round().ann
+    _ = ann.send(Server.parts.add("VPN", :other))
+    tab = ann.open_tab("/")
+    (office, client, relay, other) = first_texts
+    typing: List<Step> = [
+      :enter(:office, office),
+      :enter(:client, client),
+      :enter(:relay, relay),
+      :enter(:other, other),
+    ]
+
+    var entered = Entered {}
+    for step in typing + steps + [Step.record] {
+      entered.take_step(tab, ann, step)
+      expect picked_names(tab).sorted() == entered.picked.sorted()
+      for kind in Kind.all { expect tab.value(kind.plural) == entered.text_in(kind) }
+    }
   })
 }
