@@ -40,6 +40,10 @@ The team:
 21. Once someone has joined, only they can change their name. Not even an admin can.
 22. A change of name alters no finding, and doesn't alter who may retract what.
 
+The page:
+
+23. Adding one part to a call never drops another, whether that's picked or only typed.
+
 ## Other rules
 - Each round starts with nothing cleared. Rounds are numbered from 1, and so are the calls in each.
 - The board warns of a round that has been open for 12 hours, since yesterday's good calls go on clearing parts.
@@ -59,6 +63,7 @@ The team:
 - Unexplained has one row for each call, with any note labeled on a line of its own, and says once what cleared each part. A ranked part's evidence gives each call's number once, and says which calls name it.
 - Typing a part's whole name offers that part first, and offers nothing if it's already picked.
 - A call isn't sent while a part is typed in the form but not picked.
+- A part that's added by "Add it" is picked. That clears only the field of its own kind, and only if the new name contains that field's text. Case and the spaces round the text are ignored, but accents count.
 - The page asks before someone leaves a call whose parts are picked. They aren't kept if the person goes on, or if the round closes.
 - Any engineer can add a part, since leaving one out of a call could get another blamed.
 - No two parts have the same name, whatever their kind, case, spacing or invisible characters. If an earlier release saved two such parts, both stay, and a lead can rename or retire either like any other.

@@ -2,7 +2,6 @@
 import test_tabs { BrowserTab, css }
 import unicode
 import server/scenarios { TestClient }
-import ./board
 import ./main { play }
 import ./parts
 import ./records { Kind }
@@ -58,6 +57,23 @@ test "a typed office outlasts the adding of another office, and of a relay with 
     add_missing(tab, "Paris", :office)
     add_missing(tab, "Lima relay", :relay)
     expect picked_names(tab) == ["Paris", "Lima relay"] and tab.value("Office networks") == "Lima"
+  })
+}
+
+test "a new part clears its own field just if its name has that text, whatever the case"
+    with test_tabs {
+  play(() => {
+    tab = team_in_round().ann.open_tab("/")
+    for (typed, name, left) in [
+      ("ZÜR", "Old Zürich", ""),
+      ("paris ", "Paris", ""),
+      ("Zürich", "Zurich", "Zürich"),
+      ("Lima 2", "Lim", "Lima 2"),
+    ] {
+      type_only(tab, "Office networks", typed)
+      add_missing(tab, name, :office)
+      expect tab.value("Office networks") == left
+    }
   })
 }
 

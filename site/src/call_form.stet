@@ -3,6 +3,7 @@ import calls
 import icons { Icon }
 import locale
 import router
+import unicode
 import widgets/toasts
 import ../../src/board { Board, BoardPart }
 import ../../src/parts { ListedPart }
@@ -15,8 +16,10 @@ import ./verdict { latest_parts }
 
 pub view CallForm(board: Board, edit picked: List<Pick>) {
   var searches = Map<Kind, Text>()
+
+  // A picker keeps its own text, and only loses it by starting over.
+  var restarts = Map<Kind, Int>()
   var is_adding_part = false
-  var parts_added = 0
   live listed = latest_parts(board)
   live shown_picks = @picked.map(pick => pick.as_listed(@listed))
   live kinds = Kind.all.filter(kind => {
@@ -45,11 +48,15 @@ pub view CallForm(board: Board, edit picked: List<Pick>) {
     toasts.show("Recorded call {number} as {outcome.name}.", kind: :success)
   }
 
-  // The pickers start over, since one of them may still hold the search that failed to find it.
+  // The search that failed to find it is cleared. Any other text may be another part of the call.
   fn pick_new_part(part: ListedPart) {
-    @picked.push(Pick { id: part.id, name: part.details.name, kind: part.details.kind })
-    @searches = Map()
-    @parts_added += 1
+    (name, kind) = (part.details.name, part.details.kind)
+    @picked.push(Pick { id: part.id, name, kind })
+    if @searches.get(kind) is some(typed) and contains_no_case(name, typed.trim()) {
+      @searches[kind] = ""
+      @restarts.get_or_insert(kind, 0) += 1
+    }
+
     @is_adding_part = false
   }
 
@@ -65,7 +72,7 @@ pub view CallForm(board: Board, edit picked: List<Pick>) {
     <h2>"Record a call"</h2>
     for kind in @kinds key kind {
       <PartPicker
-        key={@parts_added}
+        key={@restarts.get(kind) else 0}
         kind={kind}
         parts={@listed}
         search={@searches.get(kind) else ""}
@@ -91,6 +98,11 @@ pub view CallForm(board: Board, edit picked: List<Pick>) {
   if @is_adding_part {
     <NewPartDialog on.add={pick_new_part(value)} on.close={@is_adding_part = false}/>
   }
+}
+
+// text_search.contains would ignore accents too, and those tell two parts apart.
+fn contains_no_case(name: Str, typed: Str) -> Bool {
+  unicode.fold_simple(name).contains(unicode.fold_simple(typed))
 }
 
 view OutcomeChoice() {
