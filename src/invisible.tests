@@ -1,14 +1,19 @@
 // Characters that draw nothing, in names and in a change's note. Lee is the lead, and Ann and Bo
 // are engineers.
+import calls
 import test_tabs { css }
+import unicode
+import server/backend
+import server/saved_state
 import server/scenarios
 import ./account { UserName, become }
 import ./changes { describe_change }
 import ./main { play }
 import ./parts
 import ./people { names_on_list }
-import ./records { ChangeNote, PartName }
+import ./records { ChangeNote, Part, PartName, Round, Signature }
 import ./rounds { latest_board }
+import ./state { State }
 import ./team { Team, record_change, team_in_round }
 
 with scenarios
@@ -58,4 +63,68 @@ test "a change's note has to have something to see" with test_tabs {
     tab.click("Record change")
     expect latest_board(ann).changes.map(change => change.note) == ["Restarted\u{200b}"]
   })
+}
+
+// ## Every such character
+
+fn all_unseen() -> List<Text> {
+  // An Egyptian full and half blank, and the Khitan filler, are also defined to draw nothing.
+  var found = unlisted + ["\u{13441}", "\u{13442}", "\u{16fe4}"]
+  for property in ["Cc", "Cf", "Default_Ignorable_Code_Point"] {
+    for range in (unicode.property_ranges(property) else panic("unknown")).chunks(2) {
+      for code in range[0]..=range[1] { found.push("{Char(u32(code))}") }
+    }
+  }
+
+  found
+}
+
+// Round 1 is open, and a person and a part both have this name.
+fn state_with(name: Str) -> State {
+  var db = State {}
+  db.names.insert("ann", UserName(name))
+  db.parts.insert("east", Part { id: "east", name: PartName(name), kind: :relay })
+  opening = Signature { name, at: Moment.epoch() }
+  db.rounds.insert(1, Round { number: 1, title: "Check", opening })
+  db
+}
+
+fn expect_refused_name(typed: Str, beside: Str) {
+  var db = state_with(beside), tx = saved_state.fake_tx("bo", Moment.epoch())
+  expect account.free_name(db, "bo", UserName(typed)) fails _
+  expect parts.add(backend.fake_user("bo"), edit db, edit tx, PartName(typed), :relay) fails _
+}
+
+test "no character that draws nothing tells two names apart, wherever it is" {
+  (plain, at) = ("Ann B", each(0, 2, 3, 4, 5))
+  for unseen in all_unseen() {
+    // In the middle of a word, a tab or a line break is saved and shown as a space.
+    if at == 2 and unseen.chars.all(c => c.is_space()) { continue }
+    odd = "{plain[..at]}{unseen}{plain[at..]}"
+    expect_refused_name(odd, beside: plain)
+    expect_refused_name(plain, beside: odd)
+  }
+}
+
+test "no characters that draw nothing make a name or a change's note, alone or together" {
+  var db = state_with("Ann"), tx = saved_state.fake_tx("ann", Moment.epoch())
+  ann = backend.fake_user("ann")
+  for unseen in all_unseen() {
+    for blank in [copy unseen, " {unseen}\u{a0}\u{200d}\n{unseen}"] {
+      // What's only white space is refused as it's read.
+      if unicode.trim(blank).is_empty() { continue }
+      expect_refused_name(blank, beside: "Ann")
+      expect changes.record(
+        ann,
+        edit db,
+        edit tx,
+        1,
+        "east",
+        0,
+        ChangeNote(blank),
+      ) fails calls.CallError(e) and e.message == blank_note
+    }
+
+    _ = changes.record(ann, edit db, edit tx, 1, "east", 0, ChangeNote("{unseen}."))
+  }
 }

@@ -5,6 +5,8 @@ import unicode
 // It's empty if there's nothing to see.
 pub fn key(name: Str) -> Text { unicode.name_key(words_without(name, is_invisible)) }
 
+pub fn is_blank(text: Str) -> Bool { key(text).is_empty() }
+
 // Drops the spare spaces and invisible characters that come with a pasted name.
 pub fn tidy(name: Str) -> Text {
   words_without(name, c => is_invisible(c) and not shapes_its_neighbors(c))

@@ -278,6 +278,17 @@ pub State is saved_state.Stored {
       tx.keeps_rule("a new change's part is on the list, and isn't retired", changed_part_is_in_use)
     proved require kept_changed_part
 
+    // This can't be a part of ChangeNote's `where`, since earlier releases saved such notes.
+    note_can_be_seen = changes.all_changes(before.changes, (_, old_row, new_row) => {
+      if old_row is not none { return true }
+      added = new_row else return true
+      added.read(private_rows.read_as(added.owner)) is some(change)
+        and not naming.is_blank(change.note)
+    })
+
+    kept_note = tx.keeps_rule("a new change's note has something to see", note_can_be_seen)
+    proved require kept_note
+
     // Otherwise a signature wouldn't say who it was. Earlier releases let two people share a name.
     people_look_different = names.all_new_values(
       before.names,

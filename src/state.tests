@@ -406,6 +406,17 @@ test "a new change's part is on the list, and isn't retired" {
   expect refusal_from(sample, "ann", db => db.changes.put((2, 1), retracted)) is none
 }
 
+test "a new change's note has something to see" {
+  unseen = Change { ..restart(3), note: "\u{200b}" }
+  expect refusal_of_change("ann", (2, 3), unseen) == "a new change's note has something to see"
+
+  // One that an earlier release saved can still be retracted.
+  var sample = with_changes()
+  sample.changes.insert((2, 3), Private("ann", unseen))
+  retracted = Private("ann", Change { ..unseen, is_retracted: true })
+  expect refusal_from(sample, "ann", db => db.changes.put((2, 3), retracted)) is none
+}
+
 test "a part keeps its name while a change in the open round counts" {
   var sample = with_changes()
   sample.calls.put((2, 1), Private("ann", retracted_call(1)))
