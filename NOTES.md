@@ -39,17 +39,18 @@ The team:
 20. Nobody takes, or is given, a name that another person has, or has had since joining, since the board shows only names. A name stays taken after its owner leaves or changes it.
 21. Once someone has joined, only they can change their name. Not even an admin can.
 22. A change of name alters no finding, and doesn't alter who may retract what.
+23. A character that draws nothing never makes a taken name free, or a blank name or change's note acceptable. That goes for parts' names too. Names and notes that are already saved stay as they are.
 
 The page:
 
-23. Adding one part to a call never drops another, whether that's picked or only typed.
+24. Adding one part to a call never drops another, whether that's picked or only typed.
 
 ## Other rules
 - Each round starts with nothing cleared. Rounds are numbered from 1, and so are the calls in each.
 - The board warns of a round that has been open for 12 hours, since yesterday's good calls go on clearing parts.
 - A call or a change goes to the round that was on the engineer's screen. If that has closed meanwhile, it's refused, and never put in the next round.
 - A call may have any number of parts of each kind, since it has two ends and may have no relay. The form warns of a kind that's left out.
-- A change's note isn't blank, and has up to 1,000 characters. The change is listed at its place among the calls, but takes no call's number and isn't counted as one.
+- A change's note isn't blank, and has up to 1,000 characters. It's saved as it was typed. The change is listed at its place among the calls, but takes no call's number and isn't counted as one.
 - The form offers a change the place after the latest call on the screen when it was opened, even a retracted one. If more calls come in, it says so and offers them too, but doesn't move the change.
 - Changes to one part at the same place make one cut.
 - A retracted call or change stays in the round's list, struck out.
@@ -67,6 +68,7 @@ The page:
 - The page asks before someone leaves a call whose parts are picked. They aren't kept if the person goes on, or if the round closes.
 - Any engineer can add a part, since leaving one out of a call could get another blamed.
 - No two parts have the same name, whatever their kind, case, spacing or invisible characters. If an earlier release saved two such parts, both stay, and a lead can rename or retire either like any other.
+- The invisible characters are every control or formatting character, those that Unicode says to ignore, and U+2800, U+FFFC, U+13441, U+13442, U+16FE4 and U+1D159. A new name is saved without them, apart from joiners and marks. A tab or a line break counts as a space.
 - People's names are compared in the same way, and two that an earlier release saved alike both stay. The settings' admins are called Admin, Admin 2 and so on, skipping any name that's taken.
 - People change their name under Your account. As in an invitation, it's tidied, has up to 100 characters, and is refused with the reason if it's blank or taken. They stay signed in, and keep their address, password, role and waiting invitations.
 - They can change just its case or spacing, or go back to a name that they've had. Of two whom an earlier release saved alike, each can change case or spacing, but neither can come back to that name after leaving it.

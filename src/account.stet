@@ -62,7 +62,7 @@ pub fn free_name(db: State, user_id: Str, typed: UserName) -> UserName {
 }
 
 fn tidy_name(typed: UserName) -> UserName {
-  if naming.key(typed).is_empty() {
+  if naming.is_blank(typed) {
     fail calls.invalid("Enter a name of up to 100 characters.", field: "name")
   }
 

@@ -4,6 +4,7 @@ import server/backend { Tx, User }
 import server/private_rows { Private }
 import ./access
 import ./account
+import ./naming
 import ./records { Change, ChangeNote }
 import ./state { State }
 
@@ -22,7 +23,8 @@ export mutation record(
     == ((old db).rounds.row(round) is some(its_round)
       and its_round.closing is none
       and (old db).parts.row(part)?.is_retired == false
-      and (after == 0 or (old db).calls.row((round, after)) is not none))
+      and (after == 0 or (old db).calls.row((round, after)) is not none)
+      and not naming.is_blank(note))
 
   // It adds one change, as it was entered, and leaves the calls alone.
   claim if succeeds {
@@ -34,6 +36,10 @@ export mutation record(
   claim if succeeds {
     db.changes.row((round, result)) is some(row)
       and is_as_entered(state.change_in(row), part, after, note)
+  }
+
+  if naming.is_blank(note) {
+    fail calls.invalid("Say what was done, in up to 1,000 characters.", field: "note")
   }
 
   _ = access.open_round(db, user, round)

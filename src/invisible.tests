@@ -91,7 +91,9 @@ fn state_with(name: Str) -> State {
 
 fn expect_refused_name(typed: Str, beside: Str) {
   var db = state_with(beside), tx = saved_state.fake_tx("bo", Moment.epoch())
-  expect account.free_name(db, "bo", UserName(typed)) fails _
+
+  // A person's name is refused as it's read if it's only zero-width spaces.
+  if UserName.of(typed) is some(name) { expect account.free_name(db, "bo", name) fails _ }
   expect parts.add(backend.fake_user("bo"), edit db, edit tx, PartName(typed), :relay) fails _
 }
 

@@ -1,4 +1,5 @@
-// When two names count as the same. The board shows only names, so what matters is how they look.
+// When two names count as the same, and when a name or a note is blank. The board shows only names,
+// so what matters is how they look.
 import unicode
 
 // Names have the same key if they differ only in case, spacing or characters that can't be seen.
@@ -17,8 +18,21 @@ fn shapes_its_neighbors(c: Char) -> Bool {
   c is '\u{200c}' | '\u{200d}' or unicode.mark_category(c) is not none
 }
 
+// A tab or a line break is a control character too, but counts as a space.
 fn is_invisible(c: Char) -> Bool {
-  unicode.is_default_ignorable(c) or (unicode.category(c) is :control and not c.is_space())
+  unicode.is_default_ignorable(c)
+    or (unicode.category(c) is :control | :format and not c.is_space())
+    or is_empty_glyph(c)
+}
+
+// Unicode counts these as symbols, letters or marks, though they draw nothing.
+table is_empty_glyph(c: Char) -> Bool {
+  '\u{2800}'                => true  // the blank Braille cell
+  '\u{fffc}'                => true  // the stand-in for an object
+  '\u{13441}'..='\u{13442}' => true  // the Egyptian blanks
+  '\u{16fe4}'               => true  // the Khitan filler
+  '\u{1d159}'               => true  // music's null notehead
+  else                      => false
 }
 
 // The words of `name`, with one space between them.
@@ -35,6 +49,8 @@ expect key(" Zürich\u{a0} OF\u{ad}FICE\u{200e}") == "zürich office"
 expect key("Zurich") != key("Zürich") and key("Relay 1") != key("Relay1")
 expect tidy("\u{202e}Os\u{ad}lo \u{200b} office\n") == "Oslo office"
 expect tidy("👩\u{200d}💻 ☎\u{fe0f}") == "👩\u{200d}💻 ☎\u{fe0f}"
+expect tidy("Ann\u{2800}Berg\u{fff9}") == "AnnBerg" and tidy("Ann\tBerg") == "Ann Berg"
+expect key("O'Brien") != key("O’Brien")
 
 test "tidying never lengthens a name, or changes its key" (name: Text) {
   expect tidy(name).char_count() <= name.char_count() and key(tidy(name)) == key(name)
