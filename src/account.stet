@@ -103,15 +103,15 @@ export mutation rename(_user: User, edit db: State, edit tx: Tx, change: Edit<Ow
   claim if succeeds {
     (old db).names.row(tx.user_id) is some(old_name)
       and (result.name == old_name or db.former_names.row((tx.user_id, old_name)) is not none)
-      and (naming.key(result.name) == naming.key(old_name)
-        or is_free(old db, tx.user_id, result.name))
+      and (naming.is_respelling(result.name, old_name) or is_free(old db, tx.user_id, result.name))
   }
 
   was = saved_name(db, tx.user_id)
   typed = tidy_name(change.over(was).name)
 
-  // New case or spacing takes nobody's name, even if an earlier release saved two alike.
-  is_respelled = naming.key(typed) == naming.key(was.name)
+  // New case or spacing takes nobody's name, even if an earlier release saved two alike. But an
+  // invisible character may be all that sets this name apart from another's.
+  is_respelled = naming.is_respelling(typed, was.name)
   name = if is_respelled { typed } else { free_name(db, tx.user_id, typed) }
   if name != was.name {
     db.former_names.put((tx.user_id, was.name), ())

@@ -91,7 +91,7 @@ test "nobody joins without the code that was mailed to their address" with scena
 }
 
 // Returns whether it was accepted. It mustn't be left to the store's rules to refuse it.
-fn try_name(edit db: State, id: Str, name: UserName) -> Bool {
+pub fn try_name(edit db: State, id: Str, name: UserName) -> Bool {
   var tx = saved_state.fake_tx(id, Moment.epoch())
   (before, change) = (copy db, Edit.of(saved_name(db, id), OwnName { name }))
   _ = rename(backend.fake_user(id), edit db, edit tx, change) catch _ { return false }

@@ -4,14 +4,17 @@ import calls
 import test_tabs { css }
 import unicode
 import server/backend
+import server/private_rows { Private }
 import server/saved_state
 import server/scenarios
-import ./account { UserName, become }
+import ./account { UserName, become, try_name }
+import ./board
 import ./changes { describe_change }
 import ./main { play }
 import ./parts
 import ./people { names_on_list }
-import ./records { ChangeNote, Part, PartName, Round, Signature }
+import ./records { Call, Change, ChangeNote, Closing, Part, PartName, Round, Signature }
+import ./roles { Role }
 import ./rounds { latest_board }
 import ./state { State }
 import ./team { Team, record_change, team_in_round }
@@ -129,4 +132,63 @@ test "no characters that draw nothing make a name or a change's note, alone or t
 
     _ = changes.record(ann, edit db, edit tx, 1, "east", 0, ChangeNote("{unseen}."))
   }
+}
+
+// ## Rows that an earlier release saved
+
+// Bo passes for Ann, and has added a second East. Each round has a change of his with nothing to
+// see in its note, and round 1, which is closed, has his good call through that East.
+fn saved_earlier() -> State {
+  var db = State {}
+  for (id, name) in [("lee", "Lee"), ("ann", "Ann"), ("bo", "Ann\u{2800}")] {
+    db.names.insert(id, UserName(name))
+  }
+
+  db.former_names.insert(("bo", "Bo"), ())
+  for (id, name) in [("east", "East"), ("twin", "East\u{2800}"), ("unnamed", "\u{2800}")] {
+    db.parts.insert(id, Part { id, name: PartName(name), kind: :relay })
+  }
+
+  opening = Signature { name: "Lee", at: Moment.epoch() }
+  signature = Signature { name: "Ann\u{2800}", at: Moment.epoch() }
+  first = Round { number: 1, title: "Check", opening, opener_id: "lee" }
+  (listed, names) = (db.parts.all().values(), db.names_now(first))
+  closing = Closing { signature: opening, conclusion: "", parts: listed, names }
+  db.rounds.insert(1, Round { ..first, closing })
+  db.rounds.insert(2, Round { ..first, number: 2 })
+
+  call = Call { number: 1, outcome: :good, parts: ["twin"], note: "", signature }
+  db.calls.insert((1, 1), Private("bo", call))
+  change = Change { number: 1, part: "twin", after: 0, note: "\u{200b}", signature }
+  for round in [1, 2] { db.changes.insert((round, 1), Private("bo", change)) }
+  db
+}
+
+test "saved names and notes stay, and can still be retracted, changed or retired" {
+  var db = saved_earlier(), tx = saved_state.fake_tx("bo", Moment.epoch())
+  changes.retract(backend.fake_user("bo"), edit db, edit tx, 2, 1)
+  saved_state.run_rules(saved_earlier(), db, edit tx)
+  expect tx.broken_rule is none and try_name(edit db, "bo", "Bo")
+
+  (before, id) = (copy db, each("east", "twin", "unnamed"))
+  part = db.parts.get(id) else panic("no such part")
+  db.parts.put(id, Part { ..part, is_retired: true })
+  tx = saved_state.fake_tx("lee", Moment.epoch(), Role.lead.rank())
+  saved_state.run_rules(before, db, edit tx)
+  expect tx.broken_rule is none
+
+  shown = board.numbered(backend.fake_user("ann"), db, Moment.epoch(), 1)
+  expect shown.calls.map(it => "{it.by} {it.parts[0].name}") == ["Ann\u{2800} East\u{2800}"]
+  expect shown.changes.map(it => it.note) == ["\u{200b}"]
+}
+
+test "someone who was saved as passing for Ann can't go on to take her very name" {
+  var db = saved_earlier()
+  names: List<UserName> = ["Ann", "ANN", "Ann\u{2800}", "Ann\u{200d}"]
+  for name in names { expect not try_name(edit db, "bo", name) }
+  expect try_name(edit db, "ann", "ANN")
+
+  // With no Ann, he only loses what can't be seen.
+  db.names.put("bo", "Cy\u{2800}")
+  expect try_name(edit db, "bo", "Cy")
 }

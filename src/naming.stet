@@ -6,6 +6,13 @@ import unicode
 // It's empty if there's nothing to see.
 pub fn key(name: Str) -> Text { unicode.name_key(words_without(name, is_invisible)) }
 
+// Whether they differ in nothing but case or spacing.
+pub fn is_respelling(name: Str, of: Str) -> Bool {
+  key(name) == key(of) and spelling(name) == spelling(of)
+}
+
+fn spelling(name: Str) -> Text { unicode.name_key(unicode.words(name).join(" ")) }
+
 pub fn is_blank(text: Str) -> Bool { key(text).is_empty() }
 
 // Drops the spare spaces and invisible characters that come with a pasted name.
