@@ -1,4 +1,4 @@
-import test_tabs { css, wait }
+import test_tabs { BrowserTab, css, wait }
 import server/scenarios
 import ./main { play }
 import ./records { PartName }
@@ -106,5 +106,45 @@ test "a square is a cause or a suspect if any stretch was, and otherwise as the 
 
     expect squares
       == ["Round 1: untried", "Round 1: suspect", "Round 1: cleared", "Round 1: cause", ""]
+  })
+}
+
+// ## What's left to explain
+
+// This first waits for the page to catch up.
+fn chips(tab: BrowserTab, selector: Str = ".part-chip") -> List<Text> {
+  wait(15s)
+  tab.texts(css(".round-result {selector}"))
+}
+
+test "a fixed cause doesn't hide the bad calls that it leaves to explain" with test_tabs {
+  play(() => {
+    ann = team_in_round(without: ["Pune"]).ann
+    place(ann, :good, "Oslo Web West")
+    place(ann, :bad, "Oslo Web East")
+    record_change(ann, "East")
+    place(ann, :good, "Oslo Web East")
+    place(ann, :bad, "Lima Desktop West")
+    tab = ann.open_tab("/rounds")
+    expect chips(tab) == ["East (fixed)", "1 left to explain"]
+    expect chips(tab, ".is-suspect") == ["1 left to explain"]
+
+    place(ann, :bad, "Oslo Web West")
+    expect chips(tab) == ["East (fixed)", "2 left to explain", "1 unexplained"]
+    ann.send(Server.results.retract(1, 4))
+    expect chips(tab) == ["East (fixed)", "1 unexplained"]
+    ann.send(Server.results.retract(1, 5))
+    expect chips(tab) == ["East (fixed)"]
+  })
+}
+
+test "a closed round says what's left to explain, beside a cause that wasn't fixed" with test_tabs {
+  play(() => {
+    Team { lee, ann, .. } = team_in_round(without: ["Pune"])
+    place(ann, :good, "Oslo Web West")
+    place(ann, :bad, "Oslo Web East")
+    place(ann, :bad, "Lima Desktop West")
+    close_latest(lee)
+    expect chips(lee.open_tab("/rounds")) == ["East", "1 left to explain"]
   })
 }
