@@ -1,9 +1,9 @@
 import test_tabs { BrowserTab, css, wait }
-import server/scenarios
+import server/scenarios { TestClient }
 import ./main { play }
 import ./records { PartName }
 import ./results
-import ./rounds { close_latest }
+import ./rounds { close_latest, latest_board }
 import ./team { Team, place, record_change, team_in_round }
 import ./parts
 
@@ -146,5 +146,55 @@ test "a closed round says what's left to explain, beside a cause that wasn't fix
     place(ann, :bad, "Lima Desktop West")
     close_latest(lee)
     expect chips(lee.open_tab("/rounds")) == ["East", "1 left to explain"]
+  })
+}
+
+type Used = Int where 0 <= it < 4
+type Step = good(Used) | bad(Used, Used) | lone_bad(Used) | change(Used) | mend(Used) | retract_last
+type Steps = List<Step> where it.size <= 10
+
+fn take_step(ann: TestClient, step: Step) {
+  names = ["East", "Oslo", "Lima", "Web"]
+  match step {
+    :good(part) => place(ann, :good, names[part])
+    :bad(first, second) => place(ann, :bad, "{names[first]} {names[second]}")
+    :lone_bad(part) => place(ann, :bad, names[part])
+    :change(part) => record_change(ann, names[part])
+    :mend(part) => {
+      record_change(ann, names[part])
+      place(ann, :good, names[part])
+    }
+    :retract_last => if latest_board(ann).calls.last() is some(call) {
+      ann.send(Server.results.retract(1, call.number))
+    }
+  }
+}
+
+// The two pages work this out apart, the board from its calls and Rounds from the server's counts.
+test "Rounds is all green just when the verdict is, and has all that it leaves to explain" (
+  starts_mended: Bool,
+  steps: Steps,
+  is_closed: Bool,
+) with test_tabs {
+  set_time_limit(2m)
+  play(() => {
+    Team { lee, ann, .. } = team_in_round()
+    start: List<Step> = if starts_mended { [:lone_bad(0), :mend(0)] } else { [] }
+    for step in start + steps { take_step(ann, step) }
+    if is_closed { close_latest(lee) }
+    (board_tab, tab) = (ann.open_tab("/"), ann.open_tab("/rounds"))
+    is_green = board_tab.count(css(".verdict:is(.well, .fixed)")) == 1
+    expect (chips(tab) == chips(tab, ".is-cleared")) == is_green
+
+    detail = board_tab.texts(css(".verdict p")).join("")
+    left = detail.cut_text("That leaves ").1?.strip_suffix(" to explain.")
+    unexplained = board_tab.count(css(".unexplained .call-badge"))
+    added: List<Text> = if left is some(count) and count != "{unexplained}" {
+      ["{count} left to explain"]
+    } else {
+      []
+    }
+
+    expect chips(tab, ".is-suspect").filter(it => it.ends_with("to explain")) == added
   })
 }
