@@ -44,6 +44,7 @@ The team:
 The page:
 
 24. Adding one part to a call never drops another, whether that's picked or only typed.
+25. Rounds never shows a result as all green while the board has a bad call left to explain.
 
 ## Other rules
 - Each round starts with nothing cleared. Rounds are numbered from 1, and so are the calls in each.
@@ -59,6 +60,7 @@ The page:
 - The lists of untried and cleared parts, the count of parts cleared and the form for a call go by each part's latest stretch alone. The ranking, the calls, the grid, Unexplained and those lists say which stretch of a changed part is meant.
 - When an earlier stretch is a cause, the verdict says that the part was the cause, and how its latest stretch stands: "fixed" if it's cleared and in no unexplained call, "still failing" if it's a cause, "not tried since" if it's untried, and otherwise "in doubt". The history and the copied summary name each cause once, with those words, and the summary lists the changes that count.
 - If every cause is fixed, the verdict is green, or amber while a bad call is left that no cause explains.
+- Wherever the verdict says "That leaves N to explain", Rounds adds an amber "N left to explain" after the causes, unless its count of unexplained calls already covers all N.
 - A part's square under Recent rounds is a cause if any stretch was, else a suspect if any was, and else as its latest stretch stands. A retired part has no square where that would be untried.
 - An open round suggests up to three calls, directly under the ranking. Each has one suspect or untried part, and a cleared part of each other usual kind, all by their latest stretches. Parts that are untried since a change come first, and then suspects.
 - Unexplained has one row for each call, with any note labeled on a line of its own, and says once what cleared each part. A ranked part's evidence gives each call's number once, and says which calls name it.

@@ -26,11 +26,12 @@ pub fn Finding.stretch(self) -> Stretch { Stretch { part: @part.id, since: @sinc
 pub fn Finding.is_latest(self) -> Bool { @period.is_latest() }
 
 // `readings` has an item for each call, and `findings` one for each stretch of each part, in the
-// order given.
+// order given. `left_to_explain` counts the bad calls that no cause was in.
 pub data Diagnosis {
   readings: List<Reading>,
   findings: List<Finding>,
   in_unexplained_calls: Set<Stretch>,
+  left_to_explain: Int,
 }
 
 // Each part's latest stretch.
@@ -45,6 +46,7 @@ pub fn diagnose(parts: [Part], calls: [Call], changes: [Change]) -> Diagnosis {
   claim are_right_readings(calls, changes, result.readings)
   claim are_right_findings(parts, calls, changes, result.findings)
   claim are_the_unexplained(calls, changes, result.in_unexplained_calls)
+  claim result.left_to_explain == calls.count(it => brief.is_left_to_explain(calls, changes, it))
 
   cuts = stretches.cuts_of(changes)
   cleared = cleared_stretches(calls, cuts)
@@ -68,6 +70,7 @@ pub fn diagnose(parts: [Part], calls: [Call], changes: [Change]) -> Diagnosis {
     readings,
     findings,
     in_unexplained_calls: unexplained_stretches(calls, cuts, readings),
+    left_to_explain: calls.count(call => is_left_to_explain(call, cuts, named)),
   }
 }
 
@@ -287,6 +290,12 @@ fn unexplained_stretches(calls: [Call], cuts: Cuts, readings: [Reading]) -> Set<
   }
 
   used
+}
+
+fn is_left_to_explain(call: Call, cuts: Cuts, named: Set<Stretch>) -> Bool {
+  call.outcome is :bad
+    and not call.is_retracted
+    and not call.parts.any(id => named.has(stretch_at(cuts, id, call.number)))
 }
 
 table standing_from(in_good_call: Bool, in_bad_call: Bool, is_named: Bool) -> Standing {

@@ -13,7 +13,8 @@ import ./records { Call, Change, Part, Round }
 import ./state { State }
 import ./stretches { Stretch }
 
-// The counts leave out calls that were retracted.
+// The counts leave out calls that were retracted. `left_to_explain` is the bad calls that no cause
+// was in, which include the unexplained ones.
 pub data RoundSummary {
   number: Int,
   title: Text,
@@ -24,6 +25,7 @@ pub data RoundSummary {
   good_calls: Int,
   bad_calls: Int,
   unexplained_calls: Int,
+  left_to_explain: Int,
 }
 
 pub RoundSummary is fields.Fields
@@ -87,6 +89,7 @@ fn summarize(db: State, user: User, number: Int) -> RoundSummary {
     good_calls: diagnosed.readings.count(reading => reading is :good),
     bad_calls: diagnosed.readings.count(reading => reading is not :good | :retracted),
     unexplained_calls: diagnosed.readings.count(reading => reading is :unexplained),
+    left_to_explain: diagnosed.left_to_explain,
   }
 }
 
@@ -96,6 +99,7 @@ fn diagnose(db: State, user: User, round: Round) -> Diagnosis {
   claim diagnosis.are_right_readings(calls, changes, result.readings)
   claim diagnosis.has_each_stretch(db.parts_of(round), calls, changes, result.findings)
   claim diagnosis.are_the_unexplained(calls, changes, result.in_unexplained_calls)
+  claim result.left_to_explain == calls.count(it => brief.is_left_to_explain(calls, changes, it))
 
   diagnosis.diagnose(
     access.parts_in(db, user, round),

@@ -12,6 +12,7 @@ spec fn is_summary(db: State, summary: RoundSummary) -> Bool {
     and summary.good_calls == calls.count(call => brief.is_good(call))
     and summary.bad_calls == calls.count(call => brief.is_bad(call))
     and summary.unexplained_calls == calls.count(call => brief.is_unexplained(calls, changes, call))
+    and summary.left_to_explain == calls.count(it => brief.is_left_to_explain(calls, changes, it))
 }
 
 spec fn has_right_standings(db: State, recent_round: RoundStandings) -> Bool {

@@ -69,6 +69,9 @@ view RoundResult(round: RoundSummary) {
       } else if round.causes.is_empty() and round.unexplained_calls < round.bad_calls {
         <span class="part-chip is-suspect">"No cause named"</span>
       }
+      if not round.causes.is_empty() and round.left_to_explain > round.unexplained_calls {
+        <span class="part-chip is-suspect">"{round.left_to_explain} left to explain"</span>
+      }
       if round.unexplained_calls > 0 {
         <span class="part-chip is-suspect">"{round.unexplained_calls} unexplained"</span>
       }
