@@ -38,6 +38,9 @@ export mutation record(
       and is_as_entered(state.change_in(row), part, after, note)
   }
 
+  // This is a step toward the proof of `is_valid` in `State.rules`.
+  claim if succeeds and (old db).is_valid() { db.has_numbered_changes() }
+
   if naming.is_blank(note) {
     fail calls.invalid("Say what was done, in up to 1,000 characters.", field: "note")
   }
