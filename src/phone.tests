@@ -61,3 +61,22 @@ test "on a phone, long names leave half of the grid for the calls" with test_tab
     expect_readable_grid(tab, 6)
   })
 }
+
+test "whatever a part is called, every call can be reached on any narrow screen" with test_tabs {
+  set_time_limit(2m)
+  play(() => {
+    ann = team_in_round().ann
+    name = PartName(each("A", "Guest Wi-Fi on floor 3", "W".repeat(60), "東京".repeat(30)))
+    (id, calls) = (ann.send(Server.parts.add(name, :office)).id, each(1, 5))
+    for _ in 0..calls { _ = ann.send(Server.results.record(1, [id], :bad, "")) }
+
+    // That gives its name the longest words for a stretch.
+    if calls > 1 {
+      for after in [1, 4] {
+        _ = ann.send(Server.changes.record(1, id, after, "Restarted"))
+      }
+    }
+
+    for width in [320, 390, 768] { expect_readable_grid(open_grid(ann, width), calls) }
+  })
+}
