@@ -142,10 +142,17 @@ td.whole-line { flex: 1 0 100%; max-width: none }
 /* The grid of parts against calls */
 .calls { display: grid; grid-template-columns: minmax(0, 1fr); gap: 1rem; margin-block-start: 2rem }
 .call-grid th:nth-child(n + 3), .call-grid .mark { text-align: center }
-@media (max-width: 56rem) { .call-grid .period { display: block; width: 7rem; font-size: 0.75rem; white-space: normal } }
 .call-grid td.mark { background: color-mix(in srgb, var(--fill) 70%, transparent) }
 .dot { display: inline-block; position: relative; width: 0.9rem; height: 0.9rem; border-radius: 50%; background: var(--mark); vertical-align: middle }
 .bad > .dot.is-cleared { background: none; box-shadow: inset 0 0 0 2px var(--input) }
+
+/* The names stay in front as the grid scrolls, so with their cell's padding they get half of it at most. */
+.call-grid { container-type: inline-size }
+.call-grid .part { width: max-content; max-width: calc(50cqi - 2rem); white-space: normal; overflow-wrap: anywhere }
+@media (max-width: 56rem) {
+  .call-grid th:first-child { width: 0 }
+  .call-grid .period { display: block; max-width: 7rem; font-size: 0.75rem }
+}
 
 /* Looking back */
 .row-link + .badge { margin-inline-start: 0.5rem; vertical-align: baseline }
