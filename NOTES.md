@@ -64,6 +64,7 @@ The page:
 - A part's square under Recent rounds is a cause if any stretch was, else a suspect if any was, and else as its latest stretch stands. A retired part has no square where that would be untried.
 - An open round suggests up to three calls, directly under the ranking. Each has one suspect or untried part, and a cleared part of each other usual kind, all by their latest stretches. Parts that are untried since a change come first, and then suspects.
 - Unexplained has one row for each call, with any note labeled on a line of its own, and says once what cleared each part. A ranked part's evidence gives each call's number once, and says which calls name it.
+- Under Side by side, a long name wraps. On a phone the names take at most half of the grid's visible width, and the calls scroll beside them.
 - Typing a part's whole name offers that part first, and offers nothing if it's already picked.
 - A call isn't sent while a part is typed in the form but not picked.
 - A part that's added by "Add it" is picked. That clears only the field of its own kind, and only if the new name contains that field's text. Case and the spaces round the text are ignored, but accents count.

@@ -108,12 +108,12 @@ td.whole-line { flex: 1 0 100%; max-width: none }
 .part-chip > svg { flex: none; width: 1em; height: 1em }
 
 /* Recording a call */
-.call-form { gap: 0.7rem }
+.call-form { gap: 0.7rem; overflow-wrap: anywhere }
 @media (min-width: 56.01rem) and (min-height: 48rem) { .call-form { position: sticky; top: 4.25rem } }
 .call-form .link { font-size: inherit }
 .call-form > button { justify-self: stretch }
 .picker { display: grid; gap: 0.3rem }
-.part-option { display: flex; flex: 1; align-items: center; justify-content: space-between; gap: 1rem }
+.part-option { display: flex; flex: 1; align-items: center; justify-content: space-between; gap: 1rem; white-space: normal }
 .forecast { padding: 0.6rem 0.75rem; border-radius: var(--radius); background: var(--secondary); font-size: 0.8125rem }
 .forecast > .warning { display: block; margin-block-end: 0.3rem }
 .outcomes { display: grid; grid-template-columns: 1fr 1fr; gap: 0.5rem }

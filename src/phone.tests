@@ -80,3 +80,21 @@ test "whatever a part is called, every call can be reached on any narrow screen"
     for width in [320, 390, 768] { expect_readable_grid(open_grid(ann, width), calls) }
   })
 }
+
+test "a long name in the call's form doesn't push the page sideways" with test_tabs {
+  play(() => {
+    (ann, name) = (team_in_round().ann, PartName("W".repeat(60)))
+    _ = ann.send(Server.parts.add(name, :relay))
+    tab = ann.open_tab("/")
+    tab.resize(390, 800)
+    tab.click("Good")
+    tab.type("Relays", name)
+    expect not tab.overflows_horizontally(css("html, [role=listbox]"))
+    tab.press("escape")
+    tab.click("Record call")
+    expect tab.has_text(css(".call-form [role=alert]"), name)
+    expect not tab.overflows_horizontally(css("html"))
+    results.pick(tab, "Relays", name)
+    expect tab.has_text(css(".forecast"), name) and not tab.overflows_horizontally(css("html"))
+  })
+}
