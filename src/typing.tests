@@ -1,5 +1,5 @@
 // What becomes of the text that's typed in the call form's pickers.
-import test_tabs { BrowserTab, css }
+import test_tabs { BrowserTab, css, wait }
 import unicode
 import server/scenarios { TestClient }
 import ./main { play }
@@ -7,7 +7,7 @@ import ./parts
 import ./records { Kind }
 import ./results { pick, picked_names }
 import ./rounds { latest_board }
-import ./team { names_that_are, place, team_in_round }
+import ./team { Team, names_that_are, place, team_in_round }
 
 with scenarios
 
@@ -74,6 +74,27 @@ test "a new part clears its own field just if its name has that text, whatever t
       add_missing(tab, name, :office)
       expect tab.value("Office networks") == left
     }
+  })
+}
+
+test "text stays in its field while a lead retires the only part of that kind" with test_tabs {
+  play(() => {
+    Team { lee, ann, .. } = team_in_round(without: ["Pune"])
+    _ = lee.send(Server.parts.add("VPN", :other))
+    tab = ann.open_tab("/")
+    pick(tab, "Office networks", "Oslo")
+    type_only(tab, "Other parts", "VP")
+    for is_retired in [true, each(false, true)] {
+      parts.change_part(lee, "VPN", "VPN", is_retired)
+      wait(15s)
+    }
+
+    tab.click("Good")
+    tab.click("Record call")
+    expect tab.is_visible(pick_or_delete("VP")) and tab.value("Other parts") == "VP"
+    type_only(tab, "Other parts", "")
+    tab.click("Record call")
+    expect names_that_are(ann, "cleared") == "Oslo"
   })
 }
 
