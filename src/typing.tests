@@ -1,9 +1,10 @@
 // What becomes of the text that's typed in the call form's pickers.
+import calls { Edit }
 import test_tabs { BrowserTab, css, wait }
 import unicode
 import server/scenarios { TestClient }
 import ./main { play }
-import ./parts
+import ./parts { Details }
 import ./records { Kind }
 import ./results { pick, picked_names }
 import ./rounds { latest_board }
@@ -122,7 +123,14 @@ table listed_part(kind: Kind) -> Str {
   :other  => "VPN"
 }
 
-type Step = enter(Kind, Typed) | choose(Kind) | add(Kind, NewName) | record
+// In `lose_vpn`, a lead retires the only other part or gives it a new kind, and then undoes that.
+type Step =
+  | enter(Kind, Typed)
+  | choose(Kind)
+  | add(Kind, NewName)
+  | lose_vpn(is_retired: Bool)
+  | record
+
 type Steps = List<Step> where it.size <= 8
 
 // What the engineer has put in the form, and hasn't taken out.
@@ -130,7 +138,7 @@ data Entered { typed: Map<Kind, Text> = Map(), picked: List<Text> = [], parts_ad
 
 fn Entered.text_in(self, kind: Kind) -> Text { @typed.get(kind) else "" }
 
-fn Entered.take_step(edit self, tab: BrowserTab, ann: TestClient, step: Step) {
+fn Entered.take_step(edit self, tab: BrowserTab, team: Team, step: Step) {
   match step {
     :enter(kind, typed) => {
       type_only(tab, kind.plural, typed.text)
@@ -150,7 +158,16 @@ fn Entered.take_step(edit self, tab: BrowserTab, ann: TestClient, step: Step) {
       if unicode.lower(name).contains(unicode.lower(@text_in(kind).trim())) { @typed[kind] = "" }
       @picked.push(name)
     }
-    :record => @record(tab, ann)
+    :lose_vpn(is_retired) => {
+      vpn = team.lee.send(Server.parts.list()).first_where(it => it.details.name == "VPN")
+        else panic("no such part")
+      lost = Details { name: "VPN", kind: if is_retired { :other } else { :relay }, is_retired }
+      for change in [Edit.of(vpn.details, lost), Edit.of(lost, vpn.details)] {
+        _ = team.lee.send(Server.parts.update(vpn.id, change))
+        wait(15s)
+      }
+    }
+    :record => @record(tab, team.ann)
   }
 }
 
@@ -176,9 +193,9 @@ test "the form keeps all that's entered, and refuses a call just for text that i
 ) with test_tabs {
   set_time_limit(5m)
   play(() => {
-    ann = team_in_round().ann
-    _ = ann.send(Server.parts.add("VPN", :other))
-    tab = ann.open_tab("/")
+    team = team_in_round()
+    _ = team.lee.send(Server.parts.add("VPN", :other))
+    tab = team.ann.open_tab("/")
     (office, client, relay, other) = first_texts
     typing: List<Step> = [
       :enter(:office, office),
@@ -189,7 +206,7 @@ test "the form keeps all that's entered, and refuses a call just for text that i
 
     var entered = Entered {}
     for step in typing + steps + [Step.record] {
-      entered.take_step(tab, ann, step)
+      entered.take_step(tab, team, step)
       expect picked_names(tab).sorted() == entered.picked.sorted()
       for kind in Kind.all { expect tab.value(kind.plural) == entered.text_in(kind) }
     }
