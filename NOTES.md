@@ -43,7 +43,7 @@ The team:
 
 The page:
 
-24. Adding one part to a call never drops another, whether that's picked or only typed.
+24. A call is refused for a typed part exactly when the form shows that text. Adding one part never drops another, whether that's picked or only typed.
 25. Rounds never shows a result as all green while the board has a bad call left to explain.
 
 ## Other rules
@@ -66,7 +66,7 @@ The page:
 - Unexplained has one row for each call, with any note labeled on a line of its own, and says once what cleared each part. A ranked part's evidence gives each call's number once, and says which calls name it.
 - Under Side by side, a long name wraps. On a phone the names take at most half of the grid's visible width, and the calls scroll beside them.
 - Typing a part's whole name offers that part first, and offers nothing if it's already picked.
-- A call isn't sent while a part is typed in the form but not picked.
+- A call isn't sent while a part is typed in the form but not picked. A field stays while it has text, even if no part of its kind is left.
 - A part that's added by "Add it" is picked. That clears only the field of its own kind, and only if the new name contains that field's text. Case and the spaces round the text are ignored, but accents count.
 - The page asks before someone leaves a call whose parts are picked. They aren't kept if the person goes on, or if the round closes.
 - Any engineer can add a part, since leaving one out of a call could get another blamed.

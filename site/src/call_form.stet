@@ -22,8 +22,12 @@ pub view CallForm(board: Board, edit picked: List<Pick>) {
   var is_adding_part = false
   live listed = latest_parts(board)
   live shown_picks = @picked.map(pick => pick.as_listed(@listed))
+
+  // A picker that has text stays, even if a lead takes away its last part.
   live kinds = Kind.all.filter(kind => {
-    @listed.any(it => it.kind == kind) or @shown_picks.any(it => it.kind == kind)
+    @listed.any(it => it.kind == kind)
+      or @shown_picks.any(it => it.kind == kind)
+      or (@searches.get(kind) is some(typed) and not typed.is_empty())
   })
 
   // The page keeps what's been typed by itself, but not what's been picked.
