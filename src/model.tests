@@ -2,6 +2,7 @@
 // and shares no code with it. The proofs stop at the exports, so this also covers signing in, the
 // wire and the disk.
 import calls { Edit, Seen }
+import extra/data_table { Query }
 import server/scenarios { TestClient, kill, start }
 import ./account { UserName, become, joined }
 import ./board { Board, BoardPart, open_board }
@@ -112,6 +113,13 @@ fn ModelRound.sequel(self, slot: Int) -> Str {
     "untried" => "not tried since"
     else => "in doubt"
   }
+}
+
+fn ModelRound.left_to_explain(self) -> Int {
+  List.filled_by(@calls.size, i => i + 1).count(number => {
+    @reading(number) is "explained" | "unexplained"
+      and not @used_by(number).any(it => @standing(it) == "cause")
+  })
 }
 
 fn ModelRound.square(self, slot: Int) -> Str {
@@ -326,6 +334,9 @@ test "every round's board agrees with a plain model" (actions: Actions) with sce
       for i, round in model.rounds {
         expect describe(clients[2].send(Server.board.numbered(i + 1))) == model.describe(round)
       }
+
+      summaries = clients[2].send(Server.history.rounds(Query {})).rows.reversed()
+      expect summaries.map(it => it.left_to_explain) == model.rounds.map(it => it.left_to_explain())
 
       round = model.rounds[model.rounds.size - 1]
       squares = clients[2].send(Server.history.recent()).last()?.standings else panic("no round")
