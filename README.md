@@ -17,13 +17,14 @@ Sign in at http://127.0.0.1:8081, list your parts, and open a round. Invite the 
 - If an earlier release gave two leads exactly the same name, a round that it left open keeps that name for its opener. So does the refusal that says which of them closed a round.
 - There's no limit on parts, calls, changes or former names, since everyone is invited and can be disabled. None can be erased, and 100 calls through 5,000 parts each make a board of 60 MB.
 - A call is accepted even if one of its parts was renamed after it was picked, since a name is only held from the first call that's recorded. The form shows the new name within seconds, but an engineer who doesn't notice can only retract the call.
-- Letters of different alphabets are different, however alike they look. So "Oslo" or "Ann" with a Cyrillic first letter is a new name.
+- Visible characters are different, however alike they look. So O'Brien and O’Brien, with two kinds of apostrophe, are two names, and "Oslo" or "Ann" with a Cyrillic first letter is a new one.
+- A name or a change's note that an earlier release saved stays as it is, even if it looks blank or like another.
 - A closed round's result isn't saved, but is worked out from its saved calls, changes and parts. A release that changes the reasoning has to save those results first, or keep today's reasoning for them.
 
 ## What's proved
 `stet prove` shows these for every input. They're about code that runs to its end, so they don't rule out a panic. They take the word of Stet's libraries for the store, and for who is signed in. A call or a change *counts* until it's retracted.
 
-Whether two names are the same is only tested, for both people and parts. The comparison ignores case, extra spaces and most invisible characters, so some names that look alike still pass as different. REVIEWS.md has examples.
+Whether two names are the same, and whether a name or a note is blank, is only tested. Both ignore extra spaces and the invisible characters that NOTES.md lists, and the tests try each of those. Names are also compared without case.
 
 About the board that the server sends, given the saved rows:
 - It's the round that was asked for, or the latest, with that round's own calls, changes and parts. Every stretch that was tried is there, and so is the latest of each part that isn't retired.
@@ -44,7 +45,7 @@ About the reasoning behind it:
 - If a suggested call is the next to be recorded, a good one clears its part and a bad one names it as the cause. Parts that are untried since a change are suggested first, and then suspects, each with one cleared part of every other usual kind that's in use, and never with a retired one.
 
 About the history that the server sends:
-- Each round that's listed has its own title, conclusion, counts and causes, each once and with how it stands.
+- Each round that's listed has its own title, conclusion, counts and causes, each once and with how it stands. Its count of calls left to explain is just the bad calls that no cause was in.
 - With no search, every round is counted, the first page begins with the newest, and the rounds on a page follow one another with no gap. That none is skipped between pages is only tested.
 - The squares under Recent rounds are those of the last ten rounds. A part is a cause if any stretch was, else a suspect if any was, and else as its latest stands.
 
@@ -55,14 +56,14 @@ About everything that the server can save, by the rules in src/state.stet, which
 - Once someone has joined, only they can change their name. It's proved that no engineer can do it for them. That no lead or admin can is checked on every save.
 - Each of a person's former names is one that they really had, and is never erased.
 - A call or a change belongs to whoever recorded it, and only they can retract it. It's never edited or erased, and a retraction isn't undone.
-- The parts of a new call or change are on the list, and none is retired. A change is at its round's start, or after one of its calls. Only a lead or an admin edits a part, and none is erased.
+- The parts of a new call or change are on the list, and none is retired. A change is at its round's start, or after one of its calls, and a new one's note isn't blank. Only a lead or an admin edits a part, and none is erased.
 - No part is renamed while a call or a change that counts in the open round uses it, even as the round closes. So each keeps the names that its parts had when it was recorded. A renaming that an earlier release allowed isn't undone.
 - Only a lead or an admin is saved as an invitation's sender, and only by a request of their own.
 - Each part, round, call and change is saved under its own id or number. Rounds are numbered from 1 with no gap, and so are the calls and the changes in each.
 
 About what's accepted:
 - A call is accepted exactly when its round is open and its parts are in use, and is saved as it was entered. A retraction is accepted exactly when the round is open and the call or change is the engineer's own.
-- A change is accepted exactly when its round is open, its part is in use, and its place is the start or one of that round's calls. It's saved as it was entered, and leaves the calls alone.
+- A change is accepted exactly when its round is open, its part is in use, its note isn't blank, and its place is the start or one of that round's calls. It's saved as it was entered, and leaves the calls alone.
 - Adding or editing a part changes no other. A new part is in use, and of the kind that was chosen.
 - The list of parts marks a name as held exactly when a call or a change that counts in the open round uses that part.
 - When someone changes their name, the old one is kept among their former names. Nobody else's name changes, and nor does anything that decides the findings or who may retract what.
@@ -79,12 +80,15 @@ The compiler also checks that, outside the store's rules, looking inside a saved
 ## What's checked as it runs
 - The store refuses a new name for a part or a person if another already has it. It also refuses a person one of someone else's former names.
 - The store refuses to let anyone set or remove the name of someone else who has joined, or give up their own without keeping it as a former name.
-- A call with no parts is refused as it's read, and so is a change with a blank note, or text that's too long.
+- A call with no parts is refused as it's read, and so is text that's too long.
 - A new release checks the rows that earlier ones saved, and doesn't start if their numbers, places or parts disagree. The proofs above hold for any rows that pass. It doesn't check old signatures, or that an old close copied the parts that no call used.
 
 ## What's only tested
-`stet test --scripts` runs the tests, which open the page for several people at once. One plays generated mornings on the server and on a plain model, and compares every round's board. Another does that for changes to the team, and tries every link that was mailed. src/mornings.tests plays mornings with repairs through the page, and src/renaming.tests plays changes of name.
+`stet test --scripts` runs the tests, which open the page for several people at once. One plays generated mornings on the server and on a plain model, and compares every round's board. Another does that for changes to the team, and tries every link that was mailed. src/mornings.tests plays mornings with repairs through the page, and src/renaming.tests plays changes of name. src/typing.tests plays generated steps in the form for a call.
 - That the page shows what it's sent: the verdict's words, figures, rank numbers, grid, history, forecast and copied summary. That the form picks the part that was typed, sends the parts that were picked, and asks before they're left behind.
+- That adding a part leaves the others that are picked or typed, and that a call is refused for a typed part just when the form shows it.
+- That Rounds is all green just when the verdict is, and shows what that leaves to explain.
+- That the grid's names take at most half of a narrow screen's grid, and each call can be scrolled to. That's measured in Chromium.
 - The words that say which stretch is meant, and that each earlier stretch is listed only once. That the page's lists, count and forms go by the latest stretch. That a change is listed at its place, and that its dialog sends the part and the place that it shows.
 - Which rounds a search finds and where a later page of the history begins, the order of parts, and the warning after 12 hours.
 - Which cleared part of a kind goes with a suggestion, and that the board passes the suggestions on whole and in order.
@@ -96,7 +100,7 @@ The compiler also checks that, outside the store's rules, looking inside a saved
 - That the server's work follows the size of a round, up to 40,000 parts, 40,000 changes or 100,000 calls. The page isn't tested at such sizes.
 
 ## The code
-In src/, records.stet has what's saved, state.stet its rules, validity.stet how the rows agree, access.stet who may see them, and naming.stet when two names are the same. stretches.stet cuts a round at its changes, diagnosis.stet does the reasoning, causes.stet says how each cause stands, and brief.stet defines the terms that they're proved against. diagnosis_claims.stet says what mustn't happen. board_claims.stet and history_claims.stet say what has to be sent. The page starts in site/src/app.stet.
+In src/, records.stet has what's saved, state.stet its rules, validity.stet how the rows agree, access.stet who may see them, and naming.stet when two names are the same, or a text is blank. stretches.stet cuts a round at its changes, diagnosis.stet does the reasoning, causes.stet says how each cause stands, and brief.stet defines the terms that they're proved against. diagnosis_claims.stet says what mustn't happen. board_claims.stet and history_claims.stet say what has to be sent. The page starts in site/src/app.stet.
 
 The page uses Stet's data table, MultiSelect, dialogs, tabs, toasts, tooltips, icons and avatars. The ranking is a plain list and not a data table, since its order is the answer and mustn't be re-sorted. It leaves out relative times, since a round is read again days later, and shortcuts, since the board's main form is always there. A change's part is picked from the browser's own select and not a SearchableSelect, since that goes by the name in its field, which a lead may give to another part meanwhile.
 
