@@ -74,7 +74,7 @@ The page:
 - The invisible characters are every control or formatting character, those that Unicode says to ignore, and U+2800, U+FFFC, U+13441, U+13442, U+16FE4 and U+1D159. A new name is saved without them, apart from joiners and marks. A tab or a line break counts as a space.
 - People's names are compared in the same way, and two that an earlier release saved alike both stay. The settings' admins are called Admin, Admin 2 and so on, skipping any name that's taken.
 - People change their name under Your account. As in an invitation, it's tidied, has up to 100 characters, and is refused with the reason if it's blank or taken. They stay signed in, and keep their address, password, role and waiting invitations.
-- They can change just its case or spacing, or go back to a name that they've had. Of two whom an earlier release saved alike, each can change case or spacing, but neither can gain or lose an invisible character, or come back to that name after leaving it. So someone who was saved as "Ann" and a blank Braille cell can't become Ann, in any case, and can only keep that name as it is or take a free one.
+- They can change just its case or spacing, or go back to a name that they've had. Of two whom an earlier release saved alike, each can change case or spacing, but neither can come back to that name after leaving it. Nor can either gain or lose an invisible character, even by tidying. So someone who was saved as "Ann" and a blank Braille cell can't become "Ann" or "ANN", and either stays as they are or takes a free name.
 - The header, People, the open round and refusals use a person's latest name, even for what they had already done, and other people's pages catch up without a reload. Someone who is picked in the Engineer filter stays picked.
 - An invitation can be withdrawn until it's accepted, which ends its link and frees its name and address. Only an admin can withdraw a lead's or an admin's.
 - An invitation's sender is whoever last invited that address. It stays the same if the invitee asks for a new link under "Forgot your password?".

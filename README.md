@@ -67,7 +67,7 @@ About what's accepted:
 - Adding or editing a part changes no other. A new part is in use, and of the kind that was chosen.
 - The list of parts marks a name as held exactly when a call or a change that counts in the open round uses that part.
 - When someone changes their name, the old one is kept among their former names. Nobody else's name changes, and nor does anything that decides the findings or who may retract what.
-- Nobody takes, or is invited under, another person's present or former name. Two people whom an earlier release saved alike can still change their case or spacing. That a free name is accepted is only tested.
+- Nobody takes, or is invited under, another person's present or former name. The one exception is a change of just case or spacing, by one of two people whom an earlier release saved alike. That a free name is accepted is only tested.
 - Disabling someone, or lowering their role, frees the name and drops the record of each waiting invitation that's saved as theirs, and of no other. Enabling or promoting them changes none. That its link ends and it leaves People is only tested, and so is keeping the record as invitations are sent and accepted.
 - A lead can open a round exactly when the last has closed. They can close it exactly when it has as many calls and changes, and as many retractions of each, as they saw.
 
