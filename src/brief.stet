@@ -140,10 +140,9 @@ pub spec fn is_unexplained(calls: [Call], changes: [Change], call: Call) -> Bool
 
 // Whether `call` is bad, and used no stretch that's a cause.
 pub spec fn is_left_to_explain(calls: [Call], changes: [Change], call: Call) -> Bool {
-  is_bad(call)
-    and every id in call.parts {
-      not is_cause(calls, changes, stretch_at(changes, id, call.number))
-    }
+  is_bad(call) and every id in call.parts {
+    not is_cause(calls, changes, stretch_at(changes, id, call.number))
+  }
 }
 
 pub spec fn is_in_unexplained_call(calls: [Call], changes: [Change], stretch: Stretch) -> Bool {
