@@ -1,10 +1,7 @@
-// Joining, signing in, and a user's own account.
+// Signing in, and a user's own account.
 import calls { Edit }
-import error
 import server/backend { Password, Session, Tx, User }
-import ../share/joining { anyone_may_join }
 import ./access
-import ./account_mail
 import ./naming
 import ./records { Signature }
 import ./roles { Role }
@@ -121,12 +118,10 @@ export mutation rename(_user: User, edit db: State, edit tx: Tx, change: Edit<Ow
   OwnName { name }
 }
 
-// The page calls this twice: the first call mails a code, and the second brings it. Without that, a
-// stranger could take someone's address, and be given their records by staff who go by it. The
-// function that's passed last runs in the transaction that adds the user. It can refuse them or
-// save rows.
+// People only join by invitation, so the page never calls this. It's here to say so to whoever
+// does.
 export mutation join(
-  edit session: Session,
+  edit _session: Session,
   name: UserName,
   email: Text,
   password: Password,
@@ -134,15 +129,8 @@ export mutation join(
 ) by anyone {
   safe to repeat
 
-  if not anyone_may_join { fail calls.forbidden("You need an invitation to join.") }
-  account_mail.check_can_send()
-  backend.sign_up_with_code(edit session, email, password, code, database, (draft, user) => {
-    new_name = free_name(draft.state, user.id, name) catch _ {
-      fail error.bad_request("Enter a name that nobody else has.")
-    }
-
-    draft.state.names.insert(user.id, new_name)
-  })
+  _ = (name, email, password, code)  // A request gives these by name, so they keep their names.
+  fail calls.forbidden("You need an invitation to join.")
 }
 
 export mutation sign_in(edit session: Session, email: Text, password: Password) by anyone {
