@@ -3,15 +3,18 @@ import server/access_test { Customer }
 import server/request_search
 import server/scenarios { Reply, TestClient, anonymous, checkpoint }
 import server/two_worlds
-import ./account { UserName, become, joined, mailed_code, signed_in }
+import ./account { UserName }
 import ./changes
 import ./main { play }
-import ./people { id_of, invited, send_invitation }
-import ./records { Kind }
-import ./rounds
 import ./parts
-import ./results
+import ./people
+import ./records { Kind }
 import ./reset
+import ./results
+import ./rounds
+import ./team {
+  become, close_latest, engineer, id_of, invited, mailed_code, send_invitation, signed_in,
+}
 
 // The whole team shares one board, so this tests the roles. It finds each export by itself, and
 // fails if a visitor or someone who has left can use one, or if a role can use more than is listed
@@ -75,7 +78,7 @@ fn join_and_run_a_round(admin: TestClient, mailbox: Str, part_id: Text) -> Reply
   anonymous().send(Server.reset.set_password(mailed_code(mailbox, since), "a-password"))
   ann = signed_in(mailbox)
   _ = ann.send(Server.results.record(1, [copy part_id], :bad, ""))
-  rounds.close_latest(ann)
+  close_latest(ann)
   ann.send(Server.rounds.open("Again"))
   _ = ann.send(Server.changes.record(2, part_id, 0, "Restarted"))
   ann.post_call(Server.results.record(2, [part_id], :good, ""))
@@ -102,36 +105,36 @@ fn play_in_round(scene: fn()) {
 // This is called for each of two users, on one server. If the test can't make an export work, it
 // prints a line to add here.
 fn set_up_users(name: Str) -> Customer {
-  (engineer, signed_out, admin) = (joined(name), joined("old-{name}"), signed_in("admin"))
+  (member, signed_out, admin) = (engineer(name), engineer("old-{name}"), signed_in("admin"))
   expect signed_out.post("/_calls/sign_out", "").status() == 204
   ((lead, _), (leaver, leaver_id)) = (invited("lead-{name}", :lead), invited("left-{name}", :lead))
   _ = admin.send(Server.people.set_disabled(leaver_id, true))
 
-  become(engineer, UserName("{name} Berg"))
+  become(member, UserName("{name} Berg"))
 
   // One invitation is withdrawn, and one is left waiting.
   for guest in ["gone-{name}", "new-{name}"] { _ = send_invitation(lead, guest) }
   lead.send(Server.people.withdraw(id_of(lead, "gone-{name}")))
 
   // The other set-up may have one open.
-  office = engineer.send(Server.parts.add("Office of {name}", :office))
-  relay = engineer.send(Server.parts.add("Relay of {name}", :relay))
+  office = member.send(Server.parts.add("Office of {name}", :office))
+  relay = member.send(Server.parts.add("Relay of {name}", :relay))
   renamed = parts.Details { ..relay.details, name: "Old relay of {name}" }
   _ = lead.send(Server.parts.update(relay.id, Edit.of(relay.details, renamed)))
   for kind in [Kind.client, :other] {
-    spare = engineer.send(Server.parts.add("Spare {kind.name} of {name}", :relay))
+    spare = member.send(Server.parts.add("Spare {kind.name} of {name}", :relay))
     _ = lead.send(Server.parts.update(spare.id, Edit.of(spare.details, parts.Details {
       ..spare.details,
       kind,
     })))
   }
 
-  number = engineer.send(Server.results.record(1, [office.id, relay.id], :bad, "Seen by {name}"))
-  engineer.send(Server.results.retract(1, number))
-  change = engineer.send(Server.changes.record(1, relay.id, number, "Restarted by {name}"))
-  engineer.send(Server.changes.retract(1, change))
+  number = member.send(Server.results.record(1, [office.id, relay.id], :bad, "Seen by {name}"))
+  member.send(Server.results.retract(1, number))
+  change = member.send(Server.changes.record(1, relay.id, number, "Restarted by {name}"))
+  member.send(Server.changes.retract(1, change))
   Customer {
-    people: [engineer],
+    people: [member],
     staff: [copy admin, copy lead],
     staff_only: ["/_calls/people/*", "/_calls/rounds/*", "/_calls/parts/update"],
     refused: [

@@ -6,8 +6,8 @@ import ./changes
 import ./main { play }
 import ./records { Closing, PartIds, PartName }
 import ./results
-import ./rounds { close_latest }
-import ./team { Team, place, record_change, team_in_round }
+import ./screens { pick }
+import ./team { Team, close_latest, place, record_change, team_in_round }
 
 with scenarios
 
@@ -297,7 +297,7 @@ test "the forms offer a changed part once, as its latest stretch stands" with te
     expect tab.is_visible("Each part that was cleared has been changed since.")
     tab.click("Relays")
     expect tab.texts(css(".part-option > span")) == ["East", "Untried", "West", "Untried"]
-    results.pick(tab, "Relays", "East")
+    pick(tab, "Relays", "East")
     expect tab.has_text(css(".forecast"), "A good call clears East.")
     tab.click("Record a change")
     expect tab.texts(css(`optgroup[label="Relays"] option`)) == ["East", "West"]

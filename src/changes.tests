@@ -1,12 +1,15 @@
 import calls { Seen }
 import test_tabs { BrowserTab, css, wait }
 import server/scenarios { anonymous }
-import ./account { signed_in }
 import ./board
 import ./main { play }
-import ./parts { change_part }
-import ./rounds { close_latest, latest_board }
-import ./team { Team, ids_of, place, record_change, team_in_round }
+import ./parts
+import ./rounds
+import ./screens { describe_change, log_entries }
+import ./team {
+  Team, close_latest, edit_part, ids_of, latest_board, listed_part, place, record_change, signed_in,
+  team_in_round,
+}
 
 with scenarios
 
@@ -42,7 +45,7 @@ test "a change needs a note, a place in its round, and a part that's in use" {
       and e.message == "That part isn't on the list."
     expect anonymous().send(Server.changes.record(1, west, 1, "Restarted")) fails e
       and e.kind is :signed_out
-    change_part(lee, "West", "West", is_retired: true)
+    edit_part(lee, "West", "West", is_retired: true)
     expect record_change(ann, "West") fails e
       and e.message == "West has been retired. A lead can restore it if it's still in use."
     expect latest_board(ann).changes.is_empty()
@@ -87,7 +90,7 @@ test "a closed round takes no change or retraction, and the next starts with non
       and e.message == refusal
     expect latest_board(ann).changes.is_empty()
 
-    change_part(lee, "East", "Orient", is_retired: true)
+    edit_part(lee, "East", "Orient", is_retired: true)
     expect ann.send(Server.board.numbered(1)) == closed
   })
 }
@@ -96,13 +99,13 @@ test "a change holds its part's name until it's retracted, or the round closes" 
   play(() => {
     Team { lee, ann, .. } = team_in_round()
     record_change(ann, "West", after: 0)
-    expect change_part(lee, "West", "Spare") fails e
+    expect edit_part(lee, "West", "Spare") fails e
       and e.message.starts_with("A call or change in the open round uses West.")
     held = ann.send(Server.parts.list()).filter(part => part.is_name_held)
     expect held.map(part => part.details.name) == ["West"]
 
     if each(true, false) { ann.send(Server.changes.retract(1, 1)) } else { close_latest(lee) }
-    change_part(lee, "West", "Spare")
+    edit_part(lee, "West", "Spare")
   })
 }
 
@@ -124,17 +127,6 @@ test "a lead can't close a round whose changes they haven't seen" {
 }
 
 // ## Through the page
-
-// Opens the dialog and fills it in, leaving the place as it's offered.
-pub fn describe_change(tab: BrowserTab, name: Str, note: Str) {
-  tab.click("Record a change")
-  tab.type("Part that was changed", name)
-  tab.type("What was done", note)
-}
-
-pub fn log_entries(tab: BrowserTab) -> List<Text> {
-  tab.texts(css(".call-log :is(.call-badge, .change-badge)"))
-}
 
 test "a change is listed at its place, whenever it was recorded" with test_tabs {
   play(() => {
@@ -199,7 +191,7 @@ test "the dialog says why a change is refused, and keeps what was entered" with 
     expect tab.is_visible("Say what was done, in up to 1,000 characters.")
 
     tab.type("What was done", "Restarted")
-    change_part(lee, "East", "East", is_retired: true)
+    edit_part(lee, "East", "East", is_retired: true)
     wait(each(0s, 15s))
     tab.click("Record change")
     expect tab.is_visible("East has been retired. A lead can restore it if it's still in use.")
@@ -258,8 +250,7 @@ test "the dialog sends the part that was picked, whatever a lead does to it" wit
     Team { lee, ann, .. } = team_in_round()
     tab = ann.open_tab("/")
     describe_change(tab, "East", "Restarted")
-    east = lee.send(Server.parts.list()).first_where(it => it.details.name == "East")
-      else panic("no such part")
+    east = listed_part(lee, "East")
     edited = parts.Details {
       name: "Zone 1",
       kind: each(records.Kind.relay, :office),
@@ -267,7 +258,7 @@ test "the dialog sends the part that was picked, whatever a lead does to it" wit
     }
 
     _ = lee.send(Server.parts.update(east.id, calls.Edit.of(east.details, edited)))
-    change_part(lee, "West", "East")
+    edit_part(lee, "West", "East")
     wait(15s)
     tab.click("Record change")
     expect latest_board(ann).changes.map(change => change.name) == ["Zone 1"]

@@ -1,11 +1,11 @@
 import test_tabs { BrowserTab, css, wait }
 import server/scenarios { TestClient }
 import ./main { play }
+import ./parts
 import ./records { PartName }
 import ./results
-import ./rounds { close_latest, latest_board }
-import ./team { Team, place, record_change, team_in_round }
-import ./parts
+import ./rounds
+import ./team { Team, close_latest, edit_part, latest_board, place, record_change, team_in_round }
 
 with scenarios
 
@@ -63,8 +63,8 @@ test "a closed round keeps its cause's name, and a part that's been retired sinc
     team = team_in_round()
     place(team.ann, :bad, "East")
     next_round(team)
-    parts.change_part(team.lee, "East", "Orient", is_retired: true)
-    parts.change_part(team.lee, "West", "West", is_retired: true)
+    edit_part(team.lee, "East", "Orient", is_retired: true)
+    edit_part(team.lee, "West", "West", is_retired: true)
     expect team.bo.send(Server.history.rounds(Query {})).rows
         .map(it => it.causes.map(cause => cause.name))
       == [[], ["East"]]
@@ -95,9 +95,7 @@ test "a square is a cause or a suspect if any stretch was, and otherwise as the 
     place(ann, :bad, "East")
     place(ann, :good, "Lima Desktop")
     record_change(ann, "East")
-    for name in ["East", "West"] {
-      parts.change_part(lee, name, PartName(name), is_retired: true)
-    }
+    for name in ["East", "West"] { edit_part(lee, name, PartName(name), is_retired: true) }
 
     tab = ann.open_tab("/parts")
     squares = ["Oslo", "Lima", "Desktop", "East", "West"].map(name => {

@@ -7,17 +7,19 @@ import server/backend
 import server/private_rows { Private }
 import server/saved_state
 import server/scenarios
-import ./account { UserName, become, try_name }
+import ./account { UserName }
 import ./board
-import ./changes { describe_change }
+import ./changes
 import ./main { play }
 import ./parts
-import ./people { names_on_list }
+import ./people
 import ./records { Call, Change, ChangeNote, Closing, Part, PartName, Round, Signature }
 import ./roles { Role }
-import ./rounds { latest_board }
+import ./screens { describe_change }
 import ./state { State }
-import ./team { Team, record_change, team_in_round }
+import ./team {
+  Team, become, latest_board, names_on_list, record_change, taken_by, team_in_round, try_name,
+}
 
 with scenarios
 
@@ -25,10 +27,6 @@ with scenarios
 const unlisted: List<Text> = ["\u{2800}", "\u{fff9}", "\u{fffc}", "\u{13430}", "\u{1d159}"]
 
 const blank_note = "Say what was done, in up to 1,000 characters."
-
-fn taken_by(name: Str) -> Text {
-  "Someone on the list is already called {name}. Add a surname or an initial."
-}
 
 test "a character that draws nothing makes no name new, and isn't one by itself" {
   play(() => {

@@ -4,14 +4,18 @@ import sim
 import tasks
 import test_tabs { css }
 import server/scenarios { kill, start, wait }
+import ./board
 import ./changes
 import ./main { play }
 import ./parts { Details }
 import ./records { PartName }
-import ./results { pick }
-import ./rounds { close_latest, latest_board }
-import ./team { Team, ids_of, names_that_are, place, record_change, team_in_round }
-import ./board
+import ./results
+import ./rounds
+import ./screens { pick }
+import ./team {
+  Team, close_latest, ids_of, latest_board, listed_part, names_that_are, place, record_change,
+  team_in_round,
+}
 
 with scenarios
 
@@ -137,8 +141,7 @@ test "when a Close races a call through a new part, just one of them wins" {
 test "when a renaming races a call through that part, it either comes first or is refused" {
   play(() => {
     Team { lee, ann, bo } = team_in_round()
-    east = lee.send(Server.parts.list()).first_where(it => it.details.name == "East")
-      else panic("no such part")
+    east = listed_part(lee, "East")
     renaming = Edit.of(east.details, Details { ..east.details, name: "Spare" })
     simulate(only: [], () => {
       outcomes = tasks.map_index(2, i => match i {

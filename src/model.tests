@@ -4,7 +4,7 @@
 import calls { Edit, Seen }
 import extra/data_table { Query }
 import server/scenarios { TestClient, kill, start }
-import ./account { UserName, become, joined }
+import ./account { UserName }
 import ./board { Board, BoardPart, open_board }
 import ./changes
 import ./history
@@ -12,7 +12,8 @@ import ./main { play }
 import ./parts { Details }
 import ./records { Call, Change, Outcome, Part, PartIds, PartName, Signature }
 import ./results
-import ./rounds { latest_board, lead }
+import ./rounds
+import ./team { become, engineer, latest_board, lead }
 
 type Person = lee | ann | bo  // Lee is the lead.
 type Slot = Int where 0 <= it < 4
@@ -322,7 +323,7 @@ fn Model.take_step(edit self, clients: [TestClient], action: Action) {
 test "every round's board agrees with a plain model" (actions: Actions) with scenarios {
   set_time_limit(5m)
   play(() => {
-    clients = [lead("lee"), joined("ann"), joined("bo")]
+    clients = [lead("lee"), engineer("ann"), engineer("bo")]
     names: List<PartName> = ["A", "B", "C", "D"]
     added =
       names.map(name => ModelPart { id: clients[1].send(Server.parts.add(name, :other)).id, name })

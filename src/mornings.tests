@@ -2,13 +2,14 @@
 // Bo are engineers.
 import test_tabs { BrowserTab, css, wait }
 import server/scenarios { kill, start }
-import ./account { signed_in }
 import ./board
-import ./changes { describe_change, log_entries }
+import ./changes
 import ./main { play }
-import ./parts { change_part }
-import ./rounds { close_latest, latest_board }
-import ./team { Team, place, record_change, team_in_round }
+import ./rounds
+import ./screens { describe_change, log_entries, shown }
+import ./team {
+  Team, close_latest, edit_part, latest_board, place, record_change, signed_in, team_in_round,
+}
 
 with scenarios
 
@@ -21,12 +22,6 @@ fn after_the_usual_three() -> Team {
   place(team.ann, :bad, "Oslo Web East")
   place(team.ann, :bad, "Lima Web East")
   team
-}
-
-// These first wait for the page to catch up.
-fn shown(tab: BrowserTab, selector: Str) -> List<Text> {
-  wait(15s)
-  tab.texts(css(selector))
 }
 
 fn headline(tab: BrowserTab) -> Text { shown(tab, ".verdict h2").join("") }
@@ -217,9 +212,9 @@ test "a change holds a name, stops a Close, and can't follow its round's end" wi
     record_change(ann, "West", after: 0)
     tab = lee.open_tab("/")
     expect shown(tab, ".try-next strong") == ["West", "Lima"]
-    expect change_part(lee, "West", "Spare") fails e and e.field == "name"
+    expect edit_part(lee, "West", "Spare") fails e and e.field == "name"
     ann.send(Server.changes.retract(1, 1))
-    change_part(lee, "West", "Spare")
+    edit_part(lee, "West", "Spare")
 
     wait(15s)
     tab.click("Close round")

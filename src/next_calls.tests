@@ -1,8 +1,9 @@
 import test_tabs { css }
 import server/scenarios
 import ./main { play }
-import ./rounds { close_latest, latest_board }
-import ./team { Team, names_that_are, place, record_change, team_in_round }
+import ./team {
+  Team, close_latest, latest_board, names_that_are, place, record_change, team_in_round,
+}
 
 with scenarios
 

@@ -1,19 +1,22 @@
 import test_tabs { becomes_true, css, role, wait }
 import unicode
 import server/scenarios { TestClient, anonymous }
-import ./account { joined, signed_in }
+import ./board
 import ./main { play }
 import ./records { Outcome }
-import ./results { pick, picked_names }
-import ./rounds { close_latest, latest_board }
-import ./team { Team, names_that_are, place, team_in_round }
-import ./board
+import ./results
+import ./rounds
+import ./screens { pick, picked_names }
+import ./team {
+  Team, close_latest, edit_part, engineer, latest_board, lead, listed_part, names_that_are, place,
+  signed_in, team_in_round,
+}
 
 with scenarios
 
 test "an engineer adds parts, and everyone sees them by kind and name" with test_tabs {
   play(() => {
-    (tab, other_tab) = (joined("ann").open_tab("/parts"), joined("bo").open_tab("/parts"))
+    (tab, other_tab) = (engineer("ann").open_tab("/parts"), engineer("bo").open_tab("/parts"))
     expect tab.has_text(css("main"), "There are no parts yet.")
     for (name, kind) in [("Tokyo", "relay"), (" Oslo ", "office"), ("Dublin", "relay")] {
       tab.type("Name", name)
@@ -30,7 +33,7 @@ test "an engineer adds parts, and everyone sees them by kind and name" with test
 
 test "a part's name can't be blank, or another's in a different spelling" with test_tabs {
   play(() => {
-    ann = joined("ann")
+    ann = engineer("ann")
     _ = ann.send(Server.parts.add("Zürich office", :office))
     tab = ann.open_tab("/parts")
     tab.type("Name", each("ZÜRICH OFFICE", " zürich  office"))
@@ -46,7 +49,7 @@ test "a part's name can't be blank, or another's in a different spelling" with t
 
 test "an unusual space doesn't make a name a new one" {
   play(() => {
-    ann = joined("ann")
+    ann = engineer("ann")
     _ = ann.send(Server.parts.add("Oslo office", :office))
     lookalikes: List<PartName> = [
       "Oslo\u{a0}office",
@@ -66,7 +69,7 @@ test "an unusual space doesn't make a name a new one" {
 
 test "an invisible character doesn't make a name a new one" {
   play(() => {
-    ann = joined("ann")
+    ann = engineer("ann")
     _ = ann.send(Server.parts.add("Oslo", :office))
     lookalikes: List<PartName> = ["Os\u{2060}lo", "Os\u{feff}lo", "Os\u{ad}lo", "Oslo\u{200e}"]
     for name in lookalikes {
@@ -113,18 +116,11 @@ test "a visitor can't see or add parts" {
 
 // ## Editing and retiring
 
-pub fn change_part(client: TestClient, name: Str, new_name: PartName, is_retired: Bool = false) {
-  listed = client.send(Server.parts.list())
-  part = listed.first_where(it => it.details.name == name) else panic("no such part")
-  changed = Details { ..part.details, name: new_name, is_retired }
-  _ = client.send(Server.parts.update(part.id, Edit.of(part.details, changed)))
-}
-
 test "a lead renames and retires a part, and an engineer can't" with test_tabs {
   play(() => {
     Team { lee, ann, .. } = team_in_round()
     expect not ann.open_tab("/parts").is_visible("Edit East")
-    expect change_part(ann, "East", "Mine") fails e and e.kind is :forbidden
+    expect edit_part(ann, "East", "Mine") fails e and e.kind is :forbidden
 
     tab = lee.open_tab("/parts")
     tab.click("Edit East")
@@ -147,7 +143,7 @@ test "an edit doesn't undo another lead's" with test_tabs {
     tab = lee.open_tab("/parts")
     tab.click("Edit East")
     tab.type("Part's name", "Eastern")
-    change_part(rounds.lead("max"), "East", "Orient")
+    edit_part(lead("max"), "East", "Orient")
     tab.click("Save")
     expect tab.has_text(css("dialog"), "This changed to “Orient” while you were editing")
     expect names_that_are(lee, "untried").contains("Orient")
@@ -157,14 +153,14 @@ test "an edit doesn't undo another lead's" with test_tabs {
 test "an open round follows the list of parts, and a closed one doesn't" {
   play(() => {
     Team { lee, ann, .. } = team_in_round()
-    change_part(lee, "East", "Eastern")
+    edit_part(lee, "East", "Eastern")
     place(ann, :bad, "Eastern")
     expect names_that_are(ann, "cause") == "Eastern"
 
     close_latest(lee)
     closed = latest_board(ann)
-    change_part(lee, "Eastern", "Orient")
-    change_part(lee, "Pune", "Pune", is_retired: true)
+    edit_part(lee, "Eastern", "Orient")
+    edit_part(lee, "Pune", "Pune", is_retired: true)
     expect latest_board(ann) == closed
   })
 }
@@ -174,14 +170,14 @@ test "a retired part's calls still count, but nobody is asked to try it" {
     Team { lee, ann, .. } = team_in_round()
     place(ann, :good, "Oslo Web")
     place(ann, :bad, "Oslo Web East")
-    change_part(lee, "East", "East", is_retired: true)
-    change_part(lee, "West", "West", is_retired: true)
+    edit_part(lee, "East", "East", is_retired: true)
+    edit_part(lee, "West", "West", is_retired: true)
     expect names_that_are(ann, "cause") == "East"
     expect names_that_are(ann, "untried") == "Lima Pune Desktop"
 
     ann.send(Server.results.retract(1, 2))
     expect latest_board(ann).calls[1].parts.map(part => part.name) == ["Oslo", "Web", "East"]
-    change_part(lee, "West", "West")
+    edit_part(lee, "West", "West")
     place(ann, :good, "West")
   })
 }
@@ -190,7 +186,7 @@ test "the form offers the parts that are in use, each with its standing" with te
   play(() => {
     Team { lee, ann, .. } = team_in_round()
     place(ann, :good, "Oslo Lima")
-    change_part(lee, "Lima", "Lima", is_retired: true)
+    edit_part(lee, "Lima", "Lima", is_retired: true)
     tab = ann.open_tab("/")
     tab.click("Office networks")
     expect tab.texts(css(".part-option > span")) == ["Oslo", "Cleared", "Pune", "Untried"]
@@ -203,7 +199,7 @@ test "a part that's retired while it's in the form isn't quietly left out" with 
     tab = ann.open_tab("/")
     pick(tab, "Clients", "Web")
     pick(tab, "Relays", "East")
-    change_part(lee, "East", "East", is_retired: true)
+    edit_part(lee, "East", "East", is_retired: true)
     expect becomes_true(15s, () => tab.count(css(".coverage .is-untried")) == 6)
     tab.click("Bad")
     tab.click("Record call")
@@ -217,7 +213,7 @@ test "a part that's renamed while it's in the form isn't shown by its old name" 
     Team { lee, ann, .. } = team_in_round()
     tab = ann.open_tab("/")
     pick(tab, "Relays", "East")
-    change_part(lee, "East", "Old East")
+    edit_part(lee, "East", "Old East")
     _ = lee.send(Server.parts.add("East", :relay))
     wait(15s)
     expect picked_names(tab) == ["Old East"]
@@ -231,8 +227,7 @@ test "after any edit to a picked part, the form reads as if it had just been pic
     tab = ann.open_tab("/")
     pick(tab, "Relays", "East")
 
-    east = lee.send(Server.parts.list()).first_where(it => it.details.name == "East")
-      else panic("no such part")
+    east = listed_part(lee, "East")
     (name, kind) = (each(east.details.name, "Orient"), each(Kind.relay, :office, :other))
     edited = Details { name, kind, is_retired: false }
     _ = lee.send(Server.parts.update(east.id, Edit.of(east.details, edited)))
@@ -263,7 +258,7 @@ test "a lead can't swap two relays' names, and have an engineer's call blame the
     Team { lee, ann, .. } = team_with_a_cause()
     swap: List<(Text, PartName)> = [("East", "Spare"), ("West", "East"), ("Spare", "West")]
     for (name, new_name) in swap {
-      change_part(lee, name, new_name) catch _ { break }
+      edit_part(lee, name, new_name) catch _ { break }
     }
 
     close_latest(lee)
@@ -284,11 +279,11 @@ test "nobody renames a part that a call uses, even in case or spacing" {
     for client in [lee, signed_in("admin")] {
       for name in ["East", "West"] {
         for new_name in new_names {
-          expect change_part(client, name, new_name) fails e and e.message == held_message(name)
+          expect edit_part(client, name, new_name) fails e and e.message == held_message(name)
         }
       }
 
-      expect change_part(client, "East", "Spare", is_retired: true) fails e and e.field == "name"
+      expect edit_part(client, "East", "Spare", is_retired: true) fails e and e.field == "name"
     }
 
     expect ann.send(Server.parts.list()) == before
@@ -299,13 +294,12 @@ test "a part that a call uses can still be retired, restored or given another ki
   play(() => {
     Team { lee, ann, .. } = team_with_a_cause()
     for is_retired in [true, false] {
-      change_part(lee, "East", "East", is_retired)
+      edit_part(lee, "East", "East", is_retired)
       expect latest_board(ann).ranking.map(it => it.is_retired) == [is_retired]
-      expect change_part(lee, "East", "Spare", is_retired) fails e and e.field == "name"
+      expect edit_part(lee, "East", "Spare", is_retired) fails e and e.field == "name"
     }
 
-    west = lee.send(Server.parts.list()).first_where(it => it.details.name == "West")
-      else panic("no such part")
+    west = listed_part(lee, "West")
     moved = Details { ..west.details, kind: :other }
     _ = lee.send(Server.parts.update(west.id, Edit.of(west.details, moved)))
     expect latest_board(ann).calls[0].parts.map(it => it.kind) == [Kind.office, :client, :other]
@@ -316,13 +310,13 @@ test "a part that a call uses can still be retired, restored or given another ki
 test "a typo can be mended once all of its calls are retracted" {
   play(() => {
     Team { lee, ann, .. } = team_in_round()
-    change_part(lee, "Oslo", "Olso")
+    edit_part(lee, "Oslo", "Olso")
     for outcome in [Outcome.good, :bad] { place(ann, outcome, "Olso") }
     ann.send(Server.results.retract(1, 1))
-    expect change_part(lee, "Olso", "Oslo") fails e and e.message == held_message("Olso")
-    change_part(lee, "Lima", "Lima 2")
+    expect edit_part(lee, "Olso", "Oslo") fails e and e.message == held_message("Olso")
+    edit_part(lee, "Lima", "Lima 2")
     ann.send(Server.results.retract(1, 2))
-    change_part(lee, "Olso", "Oslo")
+    edit_part(lee, "Olso", "Oslo")
     expect names_that_are(ann, "untried") == "Lima 2 Oslo Pune Desktop Web East West"
   })
 }
@@ -332,10 +326,10 @@ test "a close frees the names, and its round keeps the old ones" {
     Team { lee, ann, .. } = team_with_a_cause()
     close_latest(lee)
     closed = latest_board(ann)
-    change_part(lee, "East", "East 2")
+    edit_part(lee, "East", "East 2")
     expect names_that_are(ann, "cause") == "East"
     lee.send(Server.rounds.open("Again"))
-    change_part(lee, "West", "West 2")
+    edit_part(lee, "West", "West 2")
     expect names_that_are(ann, "untried").ends_with("East 2 West 2")
     expect ann.send(Server.board.numbered(1)) == closed
   })

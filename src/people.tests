@@ -1,35 +1,12 @@
 import tasks
 import test_tabs { open_tab }
 import server/scenarios { TestClient, anonymous, checkpoint, kill, start }
-import ./account { mailed_code, signed_in }
+import ./account
 import ./main { play }
-import ./people
 import ./reset
-import ./roles { Role }
-import ./rounds { close_latest, latest_board }
-import ./team { Team, place, team_in_round }
-
-// Returns someone whom the admin has invited, and their account's id.
-pub fn invited(name: Str, role: Role = :engineer) -> (TestClient, Text) {
-  admin = signed_in("admin")
-  accept(send_invitation(admin, name, role))
-  (signed_in(name), id_of(admin, name))
-}
-
-// Returns the code that's mailed.
-pub fn send_invitation(staff: TestClient, name: Str, role: Role = :engineer) -> Text {
-  since = checkpoint()
-  staff.send(Server.people.invite(name, "{name}@example.com", role))
-  mailed_code(name, since)
-}
-
-pub fn accept(code: Str) {
-  anonymous().send(Server.reset.set_password(code, "a-password"))
-}
-
-pub fn id_of(staff: TestClient, name: Str) -> Text {
-  everyone = staff.send(Server.people.list())
-  copy (everyone.first_where(it => it.email == "{name}@example.com") else panic("not listed")).id
+import ./team {
+  Team, accept, close_latest, id_of, invited, latest_board, mailed_code, names_on_list, place,
+  send_invitation, signed_in, team_in_round,
 }
 
 test "an admin invites someone as a lead, demotes them, and disables them"
@@ -90,10 +67,6 @@ test "someone who is demoted or disabled loses their rights at once, and their c
 }
 
 // ## Invitations
-
-pub fn names_on_list(staff: TestClient) -> List<Text> {
-  staff.send(Server.people.list()).map(it => it.name).sorted()
-}
 
 test "a lead withdraws an invitation, which ends its link and frees its address"
     with scenarios, test_tabs {

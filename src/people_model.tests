@@ -2,11 +2,12 @@
 // from NOTES.md. It compares People after each, and ends by trying every link that was ever mailed.
 import calls { Edit }
 import server/scenarios { TestClient, anonymous, checkpoint, kill, start }
-import ./account { OwnName, UserName, mailed_code, signed_in }
+import ./account { OwnName, UserName }
 import ./main { play }
-import ./people { invited }
+import ./people
 import ./reset
 import ./roles { Role }
+import ./team { invited, mailed_code, signed_in }
 
 // Places in the model's list. The first three have joined, and the rest may be invited.
 type Actor = Int where 0 <= it < 3

@@ -6,6 +6,7 @@ import ./main { play }
 import ./parts
 import ./records { Outcome, PartIds, PartName }
 import ./results
+import ./screens { pick }
 import ./team { ids_of, place, team_in_round }
 
 with scenarios
@@ -94,7 +95,7 @@ test "a long name in the call's form doesn't push the page sideways" with test_t
     tab.click("Record call")
     expect tab.has_text(css(".call-form [role=alert]"), name)
     expect not tab.overflows_horizontally(css("html"))
-    results.pick(tab, "Relays", name)
+    pick(tab, "Relays", name)
     expect tab.has_text(css(".forecast"), name) and not tab.overflows_horizontally(css("html"))
   })
 }

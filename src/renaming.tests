@@ -3,13 +3,17 @@
 import tasks
 import test_tabs { BrowserTab, css, open_tab, wait }
 import server/scenarios { TestClient, anonymous, kill, start }
-import ./account { become, renaming, sign_in_by_form, signed_in }
+import ./account
 import ./changes
 import ./main { play }
-import ./people { accept, id_of, names_on_list, send_invitation }
+import ./people
 import ./results
-import ./rounds { close_latest, latest_board }
-import ./team { Team, place, record_change, team_in_round }
+import ./rounds
+import ./screens { shown, sign_in_by_form }
+import ./team {
+  Team, accept, become, id_of, latest_board, names_on_list, place, record_change, renaming,
+  send_invitation, signed_in, taken_by, team_in_round,
+}
 
 with scenarios
 
@@ -18,12 +22,6 @@ fn name_of(client: TestClient) -> Text { client.send(Server.account.me()).name }
 fn save_name(tab: BrowserTab, name: Str) {
   tab.type("Your name", name)
   tab.click("Change name")
-}
-
-// This first waits for the page to catch up.
-fn shown(tab: BrowserTab, selector: Str) -> List<Text> {
-  wait(15s)
-  tab.texts(css(selector))
 }
 
 fn name_in_header(tab: BrowserTab) -> Text { shown(tab, ".account .wide-only").join("") }
@@ -62,10 +60,6 @@ fn expect_refusal(tab: BrowserTab, name: Str, reason: Str) {
   save_name(tab, name)
   expect tab.is_visible(reason) and not tab.is_visible("Your name has been changed.")
   expect name_in_header(tab) == before
-}
-
-fn taken_by(name: Str) -> Text {
-  "Someone on the list is already called {name}. Add a surname or an initial."
 }
 
 test "a name that's blank, too long or someone else's is refused, with the reason" with test_tabs {

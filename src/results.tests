@@ -1,13 +1,15 @@
 import calls { Seen }
 import test_tabs { BrowserTab, becomes_true, css }
 import server/scenarios { anonymous }
-import ./account { signed_in }
-import ./main { play }
-import ./records { PartName }
-import ./rounds { close_latest, latest_board }
-import ./team { Team, ids_of, names_that_are, place, team_in_round }
-import ./parts
 import ./board
+import ./main { play }
+import ./parts
+import ./records { PartName }
+import ./rounds
+import ./screens { pick, picked_names }
+import ./team {
+  Team, close_latest, ids_of, latest_board, names_that_are, place, signed_in, team_in_round,
+}
 
 with scenarios
 
@@ -103,12 +105,6 @@ test "a call needs a real round and real parts, and lists each part once" {
 
 // ## Through the page
 
-// Picks a part by typing the start of its name.
-pub fn pick(tab: BrowserTab, picker: Str, typed: Str) {
-  tab.type(picker, typed)
-  tab.press("enter")
-}
-
 test "an engineer records a call between two offices, and then retracts it" with test_tabs {
   play(() => {
     Team { ann, bo, .. } = team_in_round()
@@ -199,10 +195,6 @@ test "entering a part's whole name picks it and nothing else, even the second ti
       tab.press("backspace")
     }
   })
-}
-
-pub fn picked_names(tab: BrowserTab) -> List<Text> {
-  tab.texts(css(".multi-select .chip")).map(chip => chip.replace(" ×", ""))
 }
 
 test "the form says what a call would show, and what it has left out" with test_tabs {

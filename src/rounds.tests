@@ -1,26 +1,15 @@
 import tasks
 import test_tabs { becomes_true, css }
 import server/scenarios { TestClient, anonymous, wait }
-import ./account { joined }
 import ./board { Board }
 import ./main { play }
-import ./people { invited }
+import ./team { close_latest, engineer, latest_board, lead }
 
 with scenarios
 
-pub fn lead(name: Str) -> TestClient { invited(name, :lead).0 }
-
-pub fn latest_board(client: TestClient) -> Board {
-  client.send(Server.board.latest()) else panic("no round has been opened")
-}
-
-pub fn close_latest(client: TestClient, conclusion: Note = "") {
-  client.send(Server.rounds.close(Seen.of(latest_board(client).tally), conclusion))
-}
-
 test "a lead opens a round and closes it, and an engineer watches" with test_tabs {
   play(() => {
-    (tab, watcher) = (lead("lee").open_tab("/"), joined("ann").open_tab("/"))
+    (tab, watcher) = (lead("lee").open_tab("/"), engineer("ann").open_tab("/"))
     expect watcher.is_visible("No round has been opened yet")
       and not watcher.is_visible("New round")
     tab.click("New round")
@@ -49,7 +38,7 @@ test "a lead opens a round and closes it, and an engineer watches" with test_tab
 
 test "an engineer can't open or close a round, and a visitor can't see one" {
   play(() => {
-    (lee, ann) = (lead("lee"), joined("ann"))
+    (lee, ann) = (lead("lee"), engineer("ann"))
     expect ann.send(Server.rounds.open("Mine")) fails e and e.kind is :forbidden
     lee.send(Server.rounds.open("Check"))
     expect close_latest(ann) fails e and e.kind is :forbidden

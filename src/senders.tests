@@ -3,11 +3,12 @@ import sim
 import tasks
 import test_tabs { BrowserTab, css }
 import server/scenarios { Reply, TestClient, anonymous, checkpoint, kill, start, wait }
-import ./account { mailed_code, signed_in }
+import ./account
 import ./main { play }
-import ./people { accept, invited, names_on_list, send_invitation }
+import ./people
 import ./reset
 import ./roles { Role }
+import ./team { accept, invited, mailed_code, names_on_list, send_invitation, signed_in }
 
 with scenarios
 

@@ -6,9 +6,8 @@ import server/scenarios { TestClient }
 import ./main { play }
 import ./parts { Details }
 import ./records { Kind }
-import ./results { pick, picked_names }
-import ./rounds { latest_board }
-import ./team { Team, names_that_are, place, team_in_round }
+import ./screens { pick, picked_names }
+import ./team { Team, edit_part, latest_board, listed_part, names_that_are, place, team_in_round }
 
 with scenarios
 
@@ -86,7 +85,7 @@ test "text stays in its field while a lead retires the only part of that kind" w
     pick(tab, "Office networks", "Oslo")
     type_only(tab, "Other parts", "VP")
     for is_retired in [true, each(false, true)] {
-      parts.change_part(lee, "VPN", "VPN", is_retired)
+      edit_part(lee, "VPN", "VPN", is_retired)
       wait(15s)
     }
 
@@ -116,7 +115,7 @@ table NewName | text: Str {
   accented    | "ZÜRICH"
 }
 
-table listed_part(kind: Kind) -> Str {
+table usual_part(kind: Kind) -> Str {
   :office => "Oslo"
   :client => "Web"
   :relay  => "East"
@@ -145,11 +144,11 @@ fn Entered.take_step(edit self, tab: BrowserTab, team: Team, step: Step) {
       @typed[kind] = typed.text
     }
     :choose(kind) => {
-      if @picked.has(listed_part(kind)) { return }
-      pick(tab, kind.plural, listed_part(kind))
+      if @picked.has(usual_part(kind)) { return }
+      pick(tab, kind.plural, usual_part(kind))
       tab.press("escape")
       @typed[kind] = ""
-      @picked.push(listed_part(kind))
+      @picked.push(usual_part(kind))
     }
     :add(kind, new_name) => {
       @parts_added += 1
@@ -159,8 +158,7 @@ fn Entered.take_step(edit self, tab: BrowserTab, team: Team, step: Step) {
       @picked.push(name)
     }
     :lose_vpn(is_retired) => {
-      vpn = team.lee.send(Server.parts.list()).first_where(it => it.details.name == "VPN")
-        else panic("no such part")
+      vpn = listed_part(team.lee, "VPN")
       lost = Details { name: "VPN", kind: if is_retired { :other } else { :relay }, is_retired }
       for change in [Edit.of(vpn.details, lost), Edit.of(lost, vpn.details)] {
         _ = team.lee.send(Server.parts.update(vpn.id, change))
