@@ -6,52 +6,58 @@ import ./changes
 import ./main { play }
 import ./records { Closing, PartIds, PartName }
 import ./results
-import ./screens { pick }
+import ./screens { expect_verdict, pick, verdict }
 import ./team { Team, close_latest, place, record_change, team_in_round }
 
 with scenarios
-
-fn verdict(tab: BrowserTab) -> List<Text> { tab.texts(css(".verdict :is(h2, p)")) }
 
 test "the verdict follows the calls as they come in" with test_tabs {
   play(() => {
     Team { lee, ann, bo } = team_in_round()
     tab = lee.open_tab("/")
-    expect verdict(tab)[0] == "No calls yet"
+    expect verdict(tab).headline == "No calls yet"
     expect tab.count(css(".coverage .is-untried")) == 7 and tab.count(css(".suspects")) == 0
 
     place(ann, :good, "Oslo Web West")
-    expect_verdict(tab, "Every call was good", "But nobody has tried 4 of the 7 parts.")
+    expect_verdict(tab, "well", "Every call was good", "But nobody has tried 4 of the 7 parts.")
     place(bo, :bad, "Lima Web East")
     expect_verdict(
       tab,
+      "searching",
       "No cause is named yet",
       "Lima and East could each explain 1 of 1 bad call.",
     )
     place(ann, :bad, "Oslo Desktop East")
-    expect_verdict(tab, "No cause is named yet", "East could explain 2 of 2 bad calls.")
+    expect_verdict(
+      tab,
+      "searching",
+      "No cause is named yet",
+      "East could explain 2 of 2 bad calls.",
+    )
     place(bo, :good, "Lima Web West")
-    expect_verdict(tab, "East is the cause", "It was in 2 of 2 bad calls.")
+    expect_verdict(tab, "found", "East is the cause", "It was in 2 of 2 bad calls.")
     place(ann, :bad, "Pune Web West")
-    expect_verdict(tab, "East and Pune are the causes", "Together they explain 3 of 3 bad calls.")
+    expect_verdict(
+      tab,
+      "found",
+      "East and Pune are the causes",
+      "Together they explain 3 of 3 bad calls.",
+    )
     place(bo, :good, "Pune Web West")
     expect_verdict(
       tab,
+      "found",
       "East is the cause",
       "It was in 2 of 3 bad calls. That leaves 1 to explain.",
     )
     place(bo, :good, "Lima Desktop East")
     expect_verdict(
       tab,
+      "searching",
       "3 bad calls are unexplained",
       "Every part that was in a bad call has also been in a good one.",
     )
   })
-}
-
-fn expect_verdict(tab: BrowserTab, headline: Text, detail: Text) {
-  _ = becomes_true(15s, () => verdict(tab) == [headline, detail])
-  expect verdict(tab) == [headline, detail]
 }
 
 // Call 6 is retracted. It would have cleared East, and is the only one to use Pune.
@@ -71,7 +77,7 @@ test "the board shows each figure, rank and list, open or closed" with test_tabs
     place_mixed_calls(team)
     if each(false, true) { close_latest(team.lee) }
     tab = team.ann.open_tab("/")
-    expect verdict(tab)[0] == "West is the cause"
+    expect verdict(tab).headline == "West is the cause"
     expect tab.texts(css(".figures dd")) == ["1", "4", "2 of 7"]
 
     expect tab.texts(css(".suspects .part")) == ["Desktop", "East", "West", "Lima"]
@@ -193,7 +199,7 @@ test "the verdict counts the top suspects when there are too many to name" with 
     ann = team_in_round().ann
     place(ann, :bad, "Oslo Lima Web East")
     place(ann, :bad, "Oslo Lima Web Desktop East")
-    expect verdict(ann.open_tab("/"))[1] == "4 parts could each explain 2 of 2 bad calls."
+    expect verdict(ann.open_tab("/")).detail == "4 parts could each explain 2 of 2 bad calls."
   })
 }
 
@@ -203,7 +209,8 @@ test "a round in which every part worked says so" with test_tabs {
     place(ann, :good, "Oslo Lima Web East")
     place(ann, :good, "Pune Desktop West")
     tab = ann.open_tab("/")
-    expect verdict(tab) == ["Every call was good", "Every part is cleared."]
+    expect verdict(tab).headline == "Every call was good"
+    expect verdict(tab).detail == "Every part is cleared."
     expect tab.is_visible("Every part has been in a call.")
   })
 }
@@ -261,30 +268,26 @@ test "the verdict names several causes, and is green only when nothing is left" 
     place(ann, :good, "East")
     tab = ann.open_tab("/")
     detail = "Together they explain 2 of 2 bad calls."
-    expect_verdict(tab, "Web is the cause. East was the cause (fixed)", detail)
-    expect tab.count(css(".verdict.found")) == 1
+    expect_verdict(tab, "found", "Web is the cause. East was the cause (fixed)", detail)
 
     record_change(ann, "Web")
-    expect_verdict(tab, "Web (not tried since) and East (fixed) were the causes", detail)
-    expect tab.count(css(".verdict.found")) == 1
+    expect_verdict(tab, "found", "Web (not tried since) and East (fixed) were the causes", detail)
     place(ann, :good, "Web")
-    expect_verdict(tab, "Web (fixed) and East (fixed) were the causes", detail)
-    expect tab.count(css(".verdict.fixed")) == 1
+    expect_verdict(tab, "fixed", "Web (fixed) and East (fixed) were the causes", detail)
 
     // They're both in this call, but it's explained by others.
     place(ann, :bad, "Oslo Lima Web East")
     detail_now = "Together they explain 2 of 3 bad calls. That leaves 1 to explain."
-    expect_verdict(tab, "Web (fixed) and East (fixed) were the causes", detail_now)
-    expect tab.count(css(".verdict.searching")) == 1
+    expect_verdict(tab, "searching", "Web (fixed) and East (fixed) were the causes", detail_now)
 
     record_change(ann, "East")
     place(ann, :bad, "Lima East")
     expect_verdict(
       tab,
+      "found",
       "Web (fixed) and East (in doubt) were the causes",
       "Together they explain 2 of 4 bad calls. That leaves 2 to explain.",
     )
-    expect tab.count(css(".verdict.found")) == 1
   })
 }
 

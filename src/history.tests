@@ -5,6 +5,7 @@ import ./parts
 import ./records { PartName }
 import ./results
 import ./rounds
+import ./screens { shown, verdict }
 import ./team { Team, close_latest, edit_part, latest_board, place, record_change, team_in_round }
 
 with scenarios
@@ -109,10 +110,8 @@ test "a square is a cause or a suspect if any stretch was, and otherwise as the 
 
 // ## What's left to explain
 
-// This first waits for the page to catch up.
 fn chips(tab: BrowserTab, selector: Str = ".part-chip") -> List<Text> {
-  wait(15s)
-  tab.texts(css(".round-result {selector}"))
+  shown(tab, ".round-result {selector}")
 }
 
 test "a fixed cause doesn't hide the bad calls that it leaves to explain" with test_tabs {
@@ -181,11 +180,11 @@ test "Rounds is all green just when the verdict is, and has all that it leaves t
     for step in start + steps { take_step(ann, step) }
     if is_closed { close_latest(lee) }
     (board_tab, tab) = (ann.open_tab("/"), ann.open_tab("/rounds"))
-    is_green = board_tab.count(css(".verdict:is(.well, .fixed)")) == 1
+    found = verdict(board_tab)
+    is_green = found.tone is "well" | "fixed"
     expect (chips(tab) == chips(tab, ".is-cleared")) == is_green
 
-    detail = board_tab.texts(css(".verdict p")).join("")
-    left = detail.cut_text("That leaves ").1?.strip_suffix(" to explain.")
+    left = found.detail.cut_text("That leaves ").1?.strip_suffix(" to explain.")
     unexplained = board_tab.count(css(".unexplained .call-badge"))
     added: List<Text> = if left is some(count) and count != "{unexplained}" {
       ["{count} left to explain"]

@@ -6,7 +6,7 @@ import ./board
 import ./changes
 import ./main { play }
 import ./rounds
-import ./screens { describe_change, log_entries, shown }
+import ./screens { describe_change, expect_verdict, log_entries, shown }
 import ./team {
   Team, close_latest, edit_part, latest_board, place, record_change, signed_in, team_in_round,
 }
@@ -24,10 +24,6 @@ fn after_the_usual_three() -> Team {
   team
 }
 
-fn headline(tab: BrowserTab) -> Text { shown(tab, ".verdict h2").join("") }
-
-fn is_red(tab: BrowserTab) -> Bool { not shown(tab, ".verdict.found").is_empty() }
-
 fn ranking(tab: BrowserTab) -> List<Text> {
   shown(tab, ".suspects :is(.part, .standing, .share span)").chunks(3).map(row => row.join(", "))
 }
@@ -40,7 +36,7 @@ const east_then_lima: List<Text> = [
 fn expect_east_is_fixed(tab: BrowserTab) {
   expect ranking(tab) == east_then_lima and shown(tab, ".unexplained").is_empty()
   expect shown(tab, ".figures dd") == ["2", "2", "4 of 5"]
-  expect headline(tab) == "East was the cause (fixed)" and not is_red(tab)
+  expect_verdict(tab, "fixed", "East was the cause (fixed)", "It explains 2 of 2 bad calls.")
 }
 
 test "a relay is found, restarted and tried again, and stays the cause" with test_tabs {
@@ -50,7 +46,12 @@ test "a relay is found, restarted and tried again, and stays the cause" with tes
     describe_change(tab, "East", "Restarted")
     tab.click("Record change")
     expect ranking(tab) == east_then_lima
-    expect headline(tab) == "East was the cause (not tried since)" and is_red(tab)
+    expect_verdict(
+      tab,
+      "found",
+      "East was the cause (not tried since)",
+      "It explains 2 of 2 bad calls.",
+    )
     expect shown(tab, ".coverage .is-untried") == ["East after the change"]
     expect shown(tab, ".try-next li p") == ["East with Oslo and Web", "Lima with Web and West"]
 
@@ -87,7 +88,12 @@ test "a relay is found, restarted and tried again, and stays the cause" with tes
 }
 
 fn expect_lima_is_named(tab: BrowserTab) {
-  expect headline(tab) == "Lima is the cause"
+  expect_verdict(
+    tab,
+    "found",
+    "Lima is the cause",
+    "It was in 1 of 2 bad calls. That leaves 1 to explain.",
+  )
   expect shown(tab, ".unexplained .call-badge") == ["#2 bad"]
 }
 
@@ -133,16 +139,26 @@ test "a part is still failing, then fixed, then in doubt" with test_tabs {
       "The only uncleared part of call 2. Also in call 3.",
       "The only uncleared part of call 4.",
     ]
-    expect headline(tab) == "East was the cause (still failing)" and is_red(tab)
+    expect_verdict(
+      tab,
+      "found",
+      "East was the cause (still failing)",
+      "It explains 3 of 3 bad calls.",
+    )
 
     record_change(ann, "East")
     place(ann, :good, "Oslo Web East")
-    expect headline(tab) == "East was the cause (fixed)" and not is_red(tab)
+    expect_verdict(tab, "fixed", "East was the cause (fixed)", "It explains 3 of 3 bad calls.")
     expect shown(history_tab, ".round-result .part-chip") == ["East (fixed)"]
 
     place(ann, :bad, "Oslo Web East")
     expect shown(tab, ".unexplained .call-badge") == ["#6 bad"]
-    expect headline(tab) == "East was the cause (in doubt)" and is_red(tab)
+    expect_verdict(
+      tab,
+      "found",
+      "East was the cause (in doubt)",
+      "It explains 3 of 4 bad calls. That leaves 1 to explain.",
+    )
   })
 }
 
@@ -158,7 +174,7 @@ test "an upgrade that breaks a part is named as the cause" with test_tabs {
     record_change(ann, "East", "Upgraded", after: 2)
     expect shown(tab, ".unexplained").is_empty()
     expect ranking(tab) == ["East after the change, Cause, 1 of 1 bad call"]
-    expect headline(tab) == "East is the cause" and is_red(tab)
+    expect_verdict(tab, "found", "East is the cause", "It explains 1 of 1 bad call.")
     expect shown(tab, ".coverage .is-cleared") == ["Oslo", "Web", "West"]
   })
 }
@@ -174,7 +190,12 @@ test "a cleared part that's changed has to be tried again" with test_tabs {
     expect shown(tab, ".try-next li p") == ["Web with Oslo and West"]
 
     place(ann, :bad, "Lima Web West")
-    expect headline(tab) == "No cause is named yet"
+    expect_verdict(
+      tab,
+      "searching",
+      "No cause is named yet",
+      "Lima and Web after the change could each explain 1 of 1 bad call.",
+    )
     expect ranking(tab)
       == ["Lima, Suspect, 1 of 1 bad call", "Web after the change, Suspect, 1 of 1 bad call"]
   })
@@ -200,7 +221,7 @@ test "two people record the same change, and a later call names the earlier stre
     bo.send(Server.changes.retract(1, 2))
     expect shown(tab, ".summary, .findings") == findings
     place(ann, :good, "Lima Web East")
-    expect headline(tab) == "East was the cause (fixed)"
+    expect_verdict(tab, "fixed", "East was the cause (fixed)", "It explains 1 of 1 bad call.")
   })
 }
 

@@ -9,7 +9,7 @@ import ./main { play }
 import ./people
 import ./results
 import ./rounds
-import ./screens { shown, sign_in_by_form }
+import ./screens { shown, sign_in_by_form, verdict }
 import ./team {
   Team, accept, become, id_of, latest_board, names_on_list, place, record_change, renaming,
   send_invitation, signed_in, taken_by, team_in_round,
@@ -198,7 +198,7 @@ test "an open board catches up, and shows one engineer by one name" with test_ta
     tab.click("Copy summary")
     expect (tab.copied() else "").lines().last()
       == "East was changed after call 2, recorded by Ann Berg: Restarted"
-    expect shown(tab, ".verdict h2") == ["East was the cause (not tried since)"]
+    expect verdict(tab).headline == "East was the cause (not tried since)"
 
     place(ann, :good, "Oslo Web East")
     wait(15s)

@@ -25,12 +25,27 @@ pub fn describe_change(tab: BrowserTab, name: Str, note: Str) {
 // ## Reading back
 
 // Waits until an open page must have heard what others have done.
-pub fn catch_up() { wait(15s) }
+fn catch_up() { wait(15s) }
 
 // The texts that `selector` finds, once the page has caught up.
 pub fn shown(tab: BrowserTab, selector: Str) -> List<Text> {
   catch_up()
   tab.texts(css(selector))
+}
+
+// The tone sets its color: "found" is red, "searching" is amber, and "well" and "fixed" are green.
+pub data ShownVerdict { tone: Text, headline: Text, detail: Text }
+
+pub fn verdict(tab: BrowserTab) -> ShownVerdict {
+  classes = tab.attribute(css(".verdict"), "class") else panic("no verdict")
+  [headline, detail] = tab.texts(css(".verdict :is(h2, p)"))[..] else panic("not one verdict")
+  ShownVerdict { tone: classes.replace("verdict ", ""), headline, detail }
+}
+
+// This first lets the page catch up.
+pub fn expect_verdict(tab: BrowserTab, tone: Str, headline: Str, detail: Str) {
+  catch_up()
+  expect verdict(tab) == ShownVerdict { tone, headline, detail }
 }
 
 pub fn picked_names(tab: BrowserTab) -> List<Text> {
