@@ -13,12 +13,13 @@ import ./changes
 import ./main { play }
 import ./parts
 import ./people
-import ./records { Call, Change, ChangeNote, Closing, Part, PartName, Round, Signature }
+import ./records { Call, Change, ChangeNote, Closing, Kind, Part, PartName, Round, Signature }
 import ./roles { Role }
 import ./screens { describe_change }
 import ./state { State }
 import ./team {
-  Team, become, latest_board, names_on_list, record_change, taken_by, team_in_round, try_name,
+  Team, become, engineer, latest_board, names_on_list, record_change, taken_by, team_in_round,
+  try_name,
 }
 
 with scenarios
@@ -46,6 +47,35 @@ test "a character that draws nothing makes no name new, and isn't one by itself"
 
     become(bo, "⠃⠕")
     expect names_on_list(lee) == ["Admin", "ann", "lee", "⠃⠕"]
+  })
+}
+
+test "an unusual space or an invisible character doesn't make a part's name a new one" {
+  play(() => {
+    ann = engineer("ann")
+    lookalikes: List<(PartName, List<PartName>)> = [
+      ("Oslo", ["Os\u{2060}lo", "Os\u{feff}lo", "Os\u{ad}lo", "Oslo\u{200e}"]),
+      (
+        "Oslo office",
+        ["Oslo\u{a0}office", "Oslo\u{3000}\u{3000}office", "Os\u{200b}lo \u{200b} office"],
+      ),
+    ]
+    for (name, others) in lookalikes {
+      _ = ann.send(Server.parts.add(name, :office))
+      for other in others {
+        for kind in [Kind.office, :relay] {
+          expect ann.send(Server.parts.add(other, kind)) fails e
+            and e.message == "There's already a part called {name}."
+        }
+      }
+    }
+
+    for unseen in ["\u{200b}", "\u{200d}"] {
+      expect ann.send(Server.parts.add(PartName(unseen), :relay)) fails e
+        and e.message == "Enter a name of up to 60 characters."
+    }
+
+    expect ann.send(Server.parts.add("Lima\u{a0}office", :office)).details.name == "Lima office"
   })
 }
 

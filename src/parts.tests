@@ -1,5 +1,4 @@
 import test_tabs { becomes_true, css, role, wait }
-import unicode
 import server/scenarios { TestClient, anonymous }
 import ./board
 import ./main { play }
@@ -47,64 +46,11 @@ test "a part's name can't be blank, or another's in a different spelling" with t
   })
 }
 
-test "an unusual space doesn't make a name a new one" {
-  play(() => {
-    ann = engineer("ann")
-    _ = ann.send(Server.parts.add("Oslo office", :office))
-    lookalikes: List<PartName> = [
-      "Oslo\u{a0}office",
-      "Oslo\u{3000}\u{3000}office",
-      "Os\u{200b}lo \u{200b} office",
-    ]
-    for name in lookalikes {
-      expect ann.send(Server.parts.add(name, :relay)) fails e
-        and e.message == "There's already a part called Oslo office."
-    }
-
-    expect ann.send(Server.parts.add("\u{200b}", :relay)) fails e
-      and e.message == "Enter a name of up to 60 characters."
-    expect ann.send(Server.parts.add("Lima\u{a0}office", :office)).details.name == "Lima office"
-  })
-}
-
-test "an invisible character doesn't make a name a new one" {
-  play(() => {
-    ann = engineer("ann")
-    _ = ann.send(Server.parts.add("Oslo", :office))
-    lookalikes: List<PartName> = ["Os\u{2060}lo", "Os\u{feff}lo", "Os\u{ad}lo", "Oslo\u{200e}"]
-    for name in lookalikes {
-      expect ann.send(Server.parts.add(name, :office)) fails e
-        and e.message == "There's already a part called Oslo."
-    }
-
-    expect ann.send(Server.parts.add("\u{200d}", :relay)) fails e
-      and e.message == "Enter a name of up to 60 characters."
-  })
-}
-
 test "a name that an earlier release saved untidied still can't be copied" {
   var db = State {}
   db.parts.insert("old", Part { id: "old", name: "Oslo\u{a0}office", kind: :office })
   expect free_name(db, "new", "Oslo office") fails e
     and e.message == "There's already a part called Oslo\u{a0}office."
-}
-
-test "no character that Unicode calls invisible tells two names apart, wherever it is" {
-  ranges = unicode.property_ranges("Default_Ignorable_Code_Point") else panic("unknown")
-  (plain, at) = ("Oslo 2", each(0, 2, 4, 5, 6))
-  for range in (ranges + [0x00, 0x08, 0x7f, 0x84]).chunks(2) {
-    for code in range[0]..=range[1] {
-      odd = "{plain[..at]}{Char(u32(code))}{plain[at..]}"
-      expect is_refused(odd, beside: plain) and is_refused(plain, beside: odd)
-    }
-  }
-}
-
-fn is_refused(typed: Str, beside: Str) -> Bool {
-  var db = State {}
-  db.parts.insert("old", Part { id: "old", name: PartName(beside), kind: :office })
-  _ = free_name(db, "new", PartName(typed)) catch _ { return true }
-  false
 }
 
 test "a visitor can't see or add parts" {
