@@ -4,11 +4,12 @@ import server/scenarios { anonymous }
 import ./board
 import ./main { play }
 import ./parts
+import ./results
 import ./rounds
 import ./screens { describe_change, log_entries }
 import ./team {
-  Team, close_latest, edit_part, ids_of, latest_board, listed_part, place, record_change, signed_in,
-  team_in_round,
+  Team, become, close_latest, edit_part, ids_of, latest_board, listed_part, place, record_change,
+  signed_in, team_in_round,
 }
 
 with scenarios
@@ -157,6 +158,24 @@ test "a change is listed at its place, whenever it was recorded" with test_tabs 
       wait(2s)
       expect log_entries(tab) == [found]
     }
+  })
+}
+
+test "the dialog offers each place, latest first, and says whose call it follows" with test_tabs {
+  play(() => {
+    Team { ann, bo, .. } = team_in_round(without: ["Pune"])
+    become(ann, "Ann")
+    place(ann, :good, "Oslo Web West")
+    place(bo, :bad, "Oslo Web East")
+    bo.send(Server.results.retract(1, 2))
+    become(bo, "Bo Berg")
+    tab = ann.open_tab("/")
+    tab.click("Record a change")
+    expect tab.texts(css("dialog select:not([name=part]) option")) == [
+      "After call 2 (retracted, by Bo Berg)",
+      "After call 1 (good, by Ann)",
+      "At the round's start",
+    ]
   })
 }
 

@@ -5,7 +5,7 @@ import ./parts
 import ./records { PartName }
 import ./results
 import ./rounds
-import ./screens { shown, verdict }
+import ./screens { expect_verdict, shown, verdict }
 import ./team { Team, close_latest, edit_part, latest_board, place, record_change, team_in_round }
 
 with scenarios
@@ -44,6 +44,39 @@ test "the history has each round's result and counts, and can be searched" with 
     expect tab.texts(css(".row-link")) == ["Round 1: Check"]
     tab.click("Round 1: Check")
     expect tab.address() == "/rounds/1" and tab.is_visible("East is the cause")
+  })
+}
+
+test "a round that closed with two suspects and an unexplained call names no cause" with test_tabs {
+  play(() => {
+    Team { lee, ann, .. } = team_in_round(without: ["Pune"])
+    place(ann, :good, "Oslo Web West")
+    place(ann, :bad, "Lima Web East")
+    place(ann, :bad, "Oslo Web West")
+    close_latest(lee)
+    detail = "Lima and East could each explain 1 of 2 bad calls."
+    expect_verdict(ann.open_tab("/"), "searching", "No cause was named", detail)
+    expect chips(ann.open_tab("/rounds")) == ["No cause named", "1 unexplained"]
+  })
+}
+
+test "a search finds a round by its causes' names, but not by their sequels or its number"
+    with test_tabs {
+  play(() => {
+    ann = team_in_round(without: ["Pune"]).ann
+    place(ann, :good, "Oslo Web West")
+    place(ann, :bad, "Oslo Web East")
+    place(ann, :bad, "Lima Web West")
+    for name in ["East", "Lima"] { record_change(ann, name) }
+    place(ann, :good, "Oslo Web East")
+    headline = "Lima (not tried since) and East (fixed) were the causes"
+    expect_verdict(ann.open_tab("/"), "found", headline, "Together they explain 2 of 2 bad calls.")
+
+    tab = ann.open_tab("/rounds")
+    for (search, count) in [("fixed", 0), ("lima CHECK", 1), ("Round 1", 0)] {
+      tab.type("Search", search)
+      expect shown(tab, ".row-link") == List.filled(count, "Round 1: Check")
+    }
   })
 }
 

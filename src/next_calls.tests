@@ -1,6 +1,7 @@
 import test_tabs { css }
 import server/scenarios
 import ./main { play }
+import ./screens { pick, picked_names, verdict }
 import ./team {
   Team, close_latest, latest_board, names_that_are, place, record_change, team_in_round,
 }
@@ -26,6 +27,24 @@ test "suspects are suggested first, with the cleared parts of their bad calls" w
 
     close_latest(lee)
     expect latest_board(ann).next_calls.is_empty()
+  })
+}
+
+test "Set up replaces the form's parts, and keeps its outcome and note" with test_tabs {
+  play(() => {
+    ann = team_in_round(without: ["Pune"]).ann
+    place(ann, :good, "Oslo Web West")
+    tab = ann.open_tab("/")
+    pick(tab, "Office networks", "Oslo")
+    pick(tab, "Clients", "Desktop")
+    pick(tab, "Relays", "East")
+    tab.click("Bad")
+    tab.type("Note (optional)", "Froze")
+    tab.click("Set up a call to test Lima")
+    expect picked_names(tab) == ["Lima", "Web", "West"]
+    expect tab.is_checked("Bad") and tab.value("Note (optional)") == "Froze"
+    tab.click("Record call")
+    expect verdict(tab).headline == "Lima is the cause"
   })
 }
 

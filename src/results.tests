@@ -4,11 +4,12 @@ import server/scenarios { anonymous }
 import ./board
 import ./main { play }
 import ./parts
+import ./people
 import ./records { PartName }
 import ./rounds
-import ./screens { pick, picked_names }
+import ./screens { pick, picked_names, sign_in_by_form }
 import ./team {
-  Team, close_latest, ids_of, latest_board, names_that_are, place, signed_in, team_in_round,
+  Team, close_latest, id_of, ids_of, latest_board, names_that_are, place, signed_in, team_in_round,
 }
 
 with scenarios
@@ -294,5 +295,21 @@ test "however parts are picked and the form is left, the engineer is asked first
       expect tab.browser_messages() == ["Leave without recording this call?"]
       expect not picked.is_empty() and picked_names(tab) == picked
     }
+  })
+}
+
+test "a half-entered call outlasts its engineer's session" with test_tabs {
+  play(() => {
+    Team { lee, ann, .. } = team_in_round(without: ["Pune"])
+    (tab, id) = (ann.open_tab("/"), id_of(lee, "ann"))
+    pick(tab, "Office networks", "Oslo")
+    tab.type("Note (optional)", "Froze")
+    _ = lee.send(Server.people.set_disabled(id, true))
+    expect becomes_true(15s, () => tab.is_visible("Your session has ended."))
+
+    _ = lee.send(Server.people.set_disabled(id, false))
+    sign_in_by_form(tab, "ann", "a-password")
+    expect not tab.is_visible("Your session has ended.")
+    expect picked_names(tab) == ["Oslo"] and tab.value("Note (optional)") == "Froze"
   })
 }

@@ -3,7 +3,8 @@ import test_tabs { becomes_true, css }
 import server/scenarios { TestClient, anonymous, wait }
 import ./board { Board }
 import ./main { play }
-import ./team { close_latest, engineer, latest_board, lead }
+import ./screens { shown, verdict }
+import ./team { close_latest, engineer, latest_board, lead, team_in_round }
 
 with scenarios
 
@@ -33,6 +34,32 @@ test "a lead opens a round and closes it, and an engineer watches" with test_tab
     expect tab.is_visible("Nothing to report.") and not tab.is_visible("New round")
     tab.visit("/rounds/3")
     expect tab.is_visible("There's no round 3.")
+  })
+}
+
+test "a team with no parts is told who opens the first round, which starts empty" with test_tabs {
+  play(() => {
+    (tab, watcher) = (lead("lee").open_tab("/"), engineer("ann").open_tab("/"))
+    advice = "A lead will then open the first round."
+    expect watcher.is_visible(advice) and not tab.is_visible(advice)
+    tab.click("New round")
+    tab.click("Open round")
+    expect shown(watcher, ".coverage p")
+      == ["There are no parts on the list.", "No good call has cleared a part."]
+    expect verdict(watcher).headline == "No calls yet"
+  })
+}
+
+test "a round that's closed with no calls says that nobody tried its parts" with test_tabs {
+  play(() => {
+    lee = team_in_round(without: ["Pune"]).lee
+    close_latest(lee)
+    tab = lee.open_tab("/")
+    expect tab.is_visible("No round is open. This is the last one, until a lead opens the next.")
+    expect verdict(tab).headline == "No calls were counted"
+    expect tab.texts(css(".coverage :is(h2, .is-untried)"))
+      == ["Nobody tried", "Lima", "Oslo", "Desktop", "Web", "East", "West", "Cleared"]
+    expect shown(lee.open_tab("/rounds"), ".round-result .part-chip") == ["No calls"]
   })
 }
 
