@@ -6,6 +6,7 @@ import server/backend { User }
 import server/private_rows { Private }
 import ./records { Call, Change, Names, Part, Round }
 import ./roles { Role }
+import ./signers
 import ./state { State }
 
 pub fn is_lead(user: User) -> Bool { user.role >= Role.lead.rank() }
@@ -64,7 +65,7 @@ pub fn round(db: State, _user: User, number: Int) -> Round {
 pub fn open_round(db: State, user: User, number: Int) -> Round {
   found = round(db, user, number)
   if found.closing is some(closing) {
-    closer = db.name_now(closing.signature)
+    closer = signers.name_now(db, closing.signature)
     fail calls.invalid("{closer} has closed round {number}, so it can't change.")
   }
 
@@ -74,7 +75,7 @@ pub fn open_round(db: State, user: User, number: Int) -> Round {
 // An open round follows people's names, and a closed one has its own copy. Before there were
 // copies, nobody could change their name, so those rounds go by their signatures.
 pub fn names_in(db: State, _user: User, of_round: Round) -> Names {
-  closing = of_round.closing else return db.names_now(of_round)
+  closing = of_round.closing else return signers.names_now(db, of_round)
   closing.names else Names { opener: of_round.opening.name, by_id: Map() }
 }
 
@@ -157,7 +158,7 @@ pub fn own_call(db: State, user: User, round_number: Int, number: Int) -> Call {
     else fail calls.not_found("Round {round_number} has no call {number}.")
   call = read_call(user, stored)
   if stored.owner != user.id {
-    engineer = db.name_now(call.signature, stored.owner)
+    engineer = signers.name_now(db, call.signature, stored.owner)
     fail calls.forbidden("Only {engineer} can retract call {number}.")
   }
 
@@ -213,7 +214,7 @@ pub fn own_change(db: State, user: User, round_number: Int, number: Int) -> Chan
     else fail calls.not_found("Round {round_number} has no such change.")
   change = read_change(user, stored)
   if stored.owner != user.id {
-    engineer = db.name_now(change.signature, stored.owner)
+    engineer = signers.name_now(db, change.signature, stored.owner)
     fail calls.forbidden("Only {engineer} can retract that change.")
   }
 

@@ -16,6 +16,7 @@ import ./people
 import ./records { Call, Change, ChangeNote, Closing, Kind, Part, PartName, Round, Signature }
 import ./roles { Role }
 import ./screens { describe_change }
+import ./signers
 import ./state { State }
 import ./team {
   Team, become, engineer, latest_board, names_on_list, record_change, taken_by, team_in_round,
@@ -180,7 +181,7 @@ fn saved_earlier() -> State {
   opening = Signature { name: "Lee", at: Moment.epoch() }
   signature = Signature { name: "Ann\u{2800}", at: Moment.epoch() }
   first = Round { number: 1, title: "Check", opening, opener_id: "lee" }
-  (listed, names) = (db.parts.all().values(), db.names_now(first))
+  (listed, names) = (db.parts.all().values(), signers.names_now(db, first))
   closing = Closing { signature: opening, conclusion: "", parts: listed, names }
   db.rounds.insert(1, Round { ..first, closing })
   db.rounds.insert(2, Round { ..first, number: 2 })

@@ -4,6 +4,7 @@ import server/backend { Staff, Tx, User }
 import ./access
 import ./account
 import ./records { Call, Change, Closing, Note, Round, Title }
+import ./signers
 import ./state { State }
 
 // How far a round has got. No count ever falls, so equal tallies mean the very same calls and
@@ -29,7 +30,7 @@ export mutation open(lead: Staff, edit db: State, edit tx: Tx, title: Title) {
   if last_number > 0 {
     last = access.round(db, User.of_staff(lead), last_number)
     if last.is_open() {
-      opener = db.name_now(last.opening, last.opener_id)
+      opener = signers.name_now(db, last.opening, last.opener_id)
       fail calls.invalid("{opener} has already opened round {last_number}.")
     }
   }
@@ -79,6 +80,6 @@ export mutation close(
     if db.parts.row(id) is some(part) { parts.has(part) }
   }
 
-  round.closing = Closing { signature, conclusion, parts, names: db.names_now(round) }
+  round.closing = Closing { signature, conclusion, parts, names: signers.names_now(db, round) }
   db.rounds.put(number, round)
 }

@@ -9,6 +9,7 @@ import server/store
 import ./naming
 import ./records { Call, Change, Names, Part, Round, Signature }
 import ./roles { Role }
+import ./signers
 
 // A form shows the message that follows each `where`.
 pub type UserName = Text
@@ -189,7 +190,7 @@ pub State is saved_state.Stored {
     copies_names = rounds.all_changes(before.rounds, (_, _, new_round) => {
       round = new_round else return true
       closing = round.closing else return true
-      closing.names == after.names_now(round)
+      closing.names == signers.names_now(after, round)
     })
 
     kept_copies_names = tx.keeps_rule("a close copies people's names exactly", copies_names)
@@ -398,26 +399,6 @@ pub State is saved_state.Stored {
     proved require if before.is_valid() and checks.have_passed() { all_hold }
     proved require if before.is_valid() and checks.have_passed() and all_hold { after.is_valid() }
   }
-}
-
-pub fn State.names_now(self, round: Round) -> Names {
-  claim every id: Text { result.by_id.get(id) == @names.row(id) }
-  claim if round.opener_id is some(id) { result.opener == (@names.row(id) else round.opening.name) }
-
-  by_id = Map.of(@names.all().to_list(), ((id, name)) => (id, Text(name)))
-  Names { opener: @name_now(round.opening, round.opener_id), by_id }
-}
-
-// The latest name of whoever signed. Without their id, it goes by the name that they signed with.
-pub fn State.name_now(self, signature: Signature, id: Text? = none) -> Text {
-  signer = id else @only_person_called(signature.name) else return signature.name
-  @names.get(signer) else signature.name
-}
-
-// It's none if an earlier release gave that name to two people.
-fn State.only_person_called(self, name: Text) -> Text? {
-  ids = @names.all().keys().filter(id => @names.get(id) == name or @former_names.has((id, name)))
-  if ids.size == 1 { ids[0] } else { none }
 }
 
 // Each former name that looks like `name`, after its owner's id.
