@@ -4,7 +4,8 @@ import calls
 import unicode
 import server/backend { User }
 import server/private_rows { Private }
-import ./records { Call, Change, Names, Part, Round }
+import ./entries { Entries, Entry }
+import ./records { Names, Part, Round }
 import ./roles { Role }
 import ./signers
 import ./state { State }
@@ -79,27 +80,27 @@ pub fn names_in(db: State, _user: User, of_round: Round) -> Names {
   closing.names else Names { opener: of_round.opening.name, by_id: Map() }
 }
 
-// ## Calls
+// ## Calls and changes
 
-// The only way to look inside a saved call. Everyone on the team may read every one.
-pub fn read_call(_user: User, stored: Private<Call>) -> Call {
-  claim identical(result, state.call_in(stored))
+// The only way to look inside a saved call or change. Everyone on the team may read every one.
+pub fn read_entry<T: Entry>(_user: User, stored: Private<T>) -> T {
+  claim identical(result, state.entry_in(stored))
 
   stored.read(private_rows.read_as(stored.owner)) else panic("its owner can read it")
 }
 
-// A round's calls, in the order that they were recorded.
-pub fn calls_in(db: State, user: User, round_number: Int) -> List<Call> {
-  claim result == db.calls_of(round_number)
+// A round's calls or changes, in the order that they were recorded.
+pub fn entries_in<T: Entry>(saved: Entries<T>, user: User, round_number: Int) -> List<T> {
+  claim result == state.entries_of(saved, round_number)
 
-  rows = db.calls.all().under(round_number).to_list()
-  spec in_round = db.calls.entries().filter(entry => entry.0.0 == round_number)
+  rows = saved.all().under(round_number).to_list()
+  spec in_round = saved.entries().filter(entry => entry.0.0 == round_number)
   prove every (key, row) in rows {
-    key.0 == round_number and identical(db.calls.row(key), some(row))
+    key.0 == round_number and identical(saved.row(key), some(row))
   }
 
   prove every key: (Int, Int) {
-    if key.0 == round_number and db.calls.row(key) is not none {
+    if key.0 == round_number and saved.row(key) is not none {
       any entry in rows { entry.0 == key }
     }
   }
@@ -107,7 +108,26 @@ pub fn calls_in(db: State, user: User, round_number: Int) -> List<Call> {
   prove every i in 1..rows.size { rows[i - 1].0 < rows[i].0 }
   prove every i in 1..in_round.size { in_round[i - 1].0 < in_round[i].0 }
   proof same_members_sorted(rows, in_round, (a, b) => a.0 < b.0)
-  rows.map(((_, stored)) => read_call(user, stored))
+  rows.map(((_, stored)) => read_entry(user, stored))
+}
+
+pub fn owner_of<T: Entry>(saved: Entries<T>, _user: User, key: (Int, Int)) -> Text? {
+  saved.read(key, stored => copy stored.owner)
+}
+
+// The call or change, for the engineer who recorded it. Rank makes no difference. Anyone else is
+// told who can retract what it's `called`.
+pub fn own_entry<T: Entry>(db: State, user: User, stored: Private<T>, called: Str) -> T {
+  claim succeeds == (stored.owner == user.id)
+  claim if succeeds { identical(result, state.entry_in(stored)) }
+
+  entry = read_entry(user, stored)
+  if stored.owner != user.id {
+    engineer = signers.name_now(db, entry.signature(), stored.owner)
+    fail calls.forbidden("Only {engineer} can retract {called}.")
+  }
+
+  entry
 }
 
 // The ids of the parts that can't be renamed, since a call or a change that counts in the open
@@ -117,7 +137,7 @@ pub fn held_parts(db: State, user: User) -> Set<Text> {
 
   round = latest_round(db, user) else return Set()
   if not round.is_open() { return Set() }
-  round_calls = calls_in(db, user, db.rounds.size())
+  round_calls = entries_in(db.calls, user, db.rounds.size())
   prove every id: Text {
     db.is_tried(db.rounds.size(), id)
       == any call in round_calls { not call.is_retracted and call.parts.has(id) }
@@ -125,7 +145,7 @@ pub fn held_parts(db: State, user: User) -> Set<Text> {
     state.tried_parts_are_in_calls(db, db.rounds.size(), id)
   }
 
-  round_changes = changes_in(db, user, db.rounds.size())
+  round_changes = entries_in(db.changes, user, db.rounds.size())
   prove every id: Text {
     db.is_changed(db.rounds.size(), id)
       == any it in round_changes { not it.is_retracted and it.part == id }
@@ -138,85 +158,4 @@ pub fn held_parts(db: State, user: User) -> Set<Text> {
   prove every id: Text { tried.has(id) == db.is_tried(db.rounds.size(), id) }
   prove every id: Text { changed.has(id) == db.is_changed(db.rounds.size(), id) }
   Set.of(tried + changed)
-}
-
-pub fn call_owner(db: State, _user: User, round_number: Int, number: Int) -> Text? {
-  db.calls.read((round_number, number), stored => copy stored.owner)
-}
-
-pub fn is_own_call(db: State, user: User, round_number: Int, number: Int) -> Bool {
-  call_owner(db, user, round_number, number) == user.id
-}
-
-// The call, for the engineer who recorded it. Rank makes no difference.
-pub fn own_call(db: State, user: User, round_number: Int, number: Int) -> Call {
-  claim if succeeds {
-    db.calls.row((round_number, number)) is some(row) and identical(result, state.call_in(row))
-  }
-
-  stored = db.calls.get((round_number, number))
-    else fail calls.not_found("Round {round_number} has no call {number}.")
-  call = read_call(user, stored)
-  if stored.owner != user.id {
-    engineer = signers.name_now(db, call.signature, stored.owner)
-    fail calls.forbidden("Only {engineer} can retract call {number}.")
-  }
-
-  call
-}
-
-// ## Changes
-
-// The only way to look inside a saved change. Everyone on the team may read every one.
-pub fn read_change(_user: User, stored: Private<Change>) -> Change {
-  claim identical(result, state.change_in(stored))
-
-  stored.read(private_rows.read_as(stored.owner)) else panic("its owner can read it")
-}
-
-// A round's changes, in the order that they were recorded.
-pub fn changes_in(db: State, user: User, round_number: Int) -> List<Change> {
-  claim result == db.changes_of(round_number)
-
-  rows = db.changes.all().under(round_number).to_list()
-  spec in_round = db.changes.entries().filter(entry => entry.0.0 == round_number)
-  prove every (key, row) in rows {
-    key.0 == round_number and identical(db.changes.row(key), some(row))
-  }
-
-  prove every key: (Int, Int) {
-    if key.0 == round_number and db.changes.row(key) is not none {
-      any entry in rows { entry.0 == key }
-    }
-  }
-
-  prove every i in 1..rows.size { rows[i - 1].0 < rows[i].0 }
-  prove every i in 1..in_round.size { in_round[i - 1].0 < in_round[i].0 }
-  proof same_members_sorted(rows, in_round, (a, b) => a.0 < b.0)
-  rows.map(((_, stored)) => read_change(user, stored))
-}
-
-pub fn change_owner(db: State, _user: User, round_number: Int, number: Int) -> Text? {
-  db.changes.read((round_number, number), stored => copy stored.owner)
-}
-
-pub fn is_own_change(db: State, user: User, round_number: Int, number: Int) -> Bool {
-  change_owner(db, user, round_number, number) == user.id
-}
-
-// The change, for the engineer who recorded it. Rank makes no difference.
-pub fn own_change(db: State, user: User, round_number: Int, number: Int) -> Change {
-  claim if succeeds {
-    db.changes.row((round_number, number)) is some(row) and identical(result, state.change_in(row))
-  }
-
-  stored = db.changes.get((round_number, number))
-    else fail calls.not_found("Round {round_number} has no such change.")
-  change = read_change(user, stored)
-  if stored.owner != user.id {
-    engineer = signers.name_now(db, change.signature, stored.owner)
-    fail calls.forbidden("Only {engineer} can retract that change.")
-  }
-
-  change
 }

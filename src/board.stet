@@ -105,18 +105,18 @@ export query numbered(user: User, db: State, now: Now, number: Int) -> Board {
 fn board_for(db: State, user: User, round: Round, now: Moment) -> Board {
   claim is_board_of(db, user, round, result)
 
-  calls = access.calls_in(db, user, round.number)
+  calls = access.entries_in(db.calls, user, round.number)
   may_retract = calls.map(call => {
     round.is_open()
       and not call.is_retracted
-      and access.is_own_call(db, user, round.number, call.number)
+      and access.owner_of(db.calls, user, (round.number, call.number)) == user.id
   })
 
-  changes = access.changes_in(db, user, round.number)
+  changes = access.entries_in(db.changes, user, round.number)
   may_retract_change = changes.map(change => {
     round.is_open()
       and not change.is_retracted
-      and access.is_own_change(db, user, round.number, change.number)
+      and access.owner_of(db.changes, user, (round.number, change.number)) == user.id
   })
 
   is_overdue = round.is_open() and now - round.opening.at >= overdue_after
@@ -133,10 +133,14 @@ fn bylines(db: State, user: User, round: Round, calls: [Call], changes: [Change]
   Bylines {
     opening: names.opener,
     calls: calls.map(call => {
-      byline(names, access.call_owner(db, user, round.number, call.number), call.signature)
+      byline(names, access.owner_of(db.calls, user, (round.number, call.number)), call.signature)
     }),
     changes: changes.map(change => {
-      byline(names, access.change_owner(db, user, round.number, change.number), change.signature)
+      byline(
+        names,
+        access.owner_of(db.changes, user, (round.number, change.number)),
+        change.signature,
+      )
     }),
   }
 }

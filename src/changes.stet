@@ -4,6 +4,7 @@ import server/backend { Tx, User }
 import server/private_rows { Private }
 import ./access
 import ./account
+import ./entries
 import ./naming
 import ./records { Change, ChangeNote }
 import ./state { State }
@@ -35,7 +36,7 @@ export mutation record(
 
   claim if succeeds {
     db.changes.row((round, result)) is some(row)
-      and is_as_entered(state.change_in(row), part, after, note)
+      and is_as_entered(state.entry_in(row), part, after, note)
   }
 
   // This is a step toward the proof of `is_valid` in `State.rules`.
@@ -51,7 +52,7 @@ export mutation record(
     fail calls.invalid("Round {round} has no call {after}.")
   }
 
-  number = next_number(db, round)
+  number = entries.next_number(db.changes, round)
   signature = account.signature(db, tx.user_id, tx.now)
   change = Change { number, part, after, note, signature }
   db.changes.insert((round, number), Private(tx.user_id, change))
@@ -60,13 +61,6 @@ export mutation record(
 
 spec fn is_as_entered(change: Change, part: Text, after: Int, note: ChangeNote) -> Bool {
   change.part == part and change.after == after and change.note == note and not change.is_retracted
-}
-
-fn next_number(db: State, round: Int) -> Int {
-  claim result == 1 or db.changes.row((round, result - 1)) is not none
-
-  last = db.changes.all().under(round).reversed().limit(1).keys()
-  if last.first() is some((_, number)) { number + 1 } else { 1 }
 }
 
 // A change is never edited, so its number says all that the engineer saw of it.
@@ -79,11 +73,13 @@ export mutation retract(user: User, edit db: State, edit tx: Tx, round: Int, num
   // It retracts that change, and no other.
   claim if succeeds {
     db.changes.row((round, number)) is some(row)
-      and state.change_in(row).is_retracted
+      and state.entry_in(row).is_retracted
       and db.changes.differs_only_at((old db).changes, (round, number))
   }
 
   _ = access.open_round(db, user, round)
-  change = access.own_change(db, user, round, number)
+  stored =
+    db.changes.get((round, number)) else fail calls.not_found("Round {round} has no such change.")
+  change = access.own_entry(db, user, stored, called: "that change")
   db.changes.put((round, number), Private(tx.user_id, Change { ..change, is_retracted: true }))
 }

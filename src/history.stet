@@ -103,8 +103,8 @@ fn diagnose(db: State, user: User, round: Round) -> Diagnosis {
 
   diagnosis.diagnose(
     access.parts_in(db, user, round),
-    access.calls_in(db, user, round.number),
-    access.changes_in(db, user, round.number),
+    access.entries_in(db.calls, user, round.number),
+    access.entries_in(db.changes, user, round.number),
   )
 }
 

@@ -21,8 +21,7 @@ import ./state { database }
 // Outside the rules, looking inside a saved call or change takes a signed-in user. This doesn't
 // cover a copy.
 claim never uses private_rows.read_as except [
-  access.read_call,
-  access.read_change,
+  access.read_entry,
   state.State.rules,
   state.State.invariants,
 ]

@@ -1,9 +1,11 @@
-// Recording a test call, and retracting one.
+// Recording a test call, and retracting one. The file is named for the brief's "results", since
+// `calls` is Stet's library for calls to the server. Its name is also in these exports' addresses.
 import calls
 import server/backend { Tx, User }
 import server/private_rows { Private }
 import ./access
 import ./account
+import ./entries
 import ./records { Call, Note, Outcome, PartIds }
 import ./state { State }
 
@@ -31,7 +33,7 @@ export mutation record(
 
   claim if succeeds {
     db.calls.row((round, result)) is some(row)
-      and is_as_entered(state.call_in(row), parts, outcome, note)
+      and is_as_entered(state.entry_in(row), parts, outcome, note)
   }
 
   // These two are steps toward the proof of `is_valid` in `State.rules`.
@@ -42,7 +44,7 @@ export mutation record(
   used = without_repeats(parts)
   for id in used { access.check_in_use(db, user, id) }
 
-  number = next_number(db, round)
+  number = entries.next_number(db.calls, round)
   signature = account.signature(db, tx.user_id, tx.now)
   call = Call { number, outcome, parts: used, note, signature }
   db.calls.insert((round, number), Private(tx.user_id, call))
@@ -54,13 +56,6 @@ spec fn is_as_entered(call: Call, parts: PartIds, outcome: Outcome, note: Note) 
     and call.note == note
     and not call.is_retracted
     and every id: Text { call.parts.has(id) == parts.has(id) }
-}
-
-fn next_number(db: State, round: Int) -> Int {
-  claim result == 1 or db.calls.row((round, result - 1)) is not none
-
-  last = db.calls.all().under(round).reversed().limit(1).keys()
-  if last.first() is some((_, number)) { number + 1 } else { 1 }
 }
 
 fn without_repeats(ids: PartIds) -> PartIds {
@@ -82,7 +77,7 @@ export mutation retract(user: User, edit db: State, edit tx: Tx, round: Int, num
   // It retracts that call, and no other.
   claim if succeeds {
     db.calls.row((round, number)) is some(row)
-      and state.call_in(row).is_retracted
+      and state.entry_in(row).is_retracted
       and db.calls.differs_only_at((old db).calls, (round, number))
   }
 
@@ -91,9 +86,11 @@ export mutation retract(user: User, edit db: State, edit tx: Tx, round: Int, num
   claim if succeeds and (old db).is_valid() { db.has_parts_of_calls() }
 
   _ = access.open_round(db, user, round)
-  call = access.own_call(db, user, round, number)
+  stored =
+    db.calls.get((round, number)) else fail calls.not_found("Round {round} has no call {number}.")
+  call = access.own_entry(db, user, stored, called: "call {number}")
   db.calls.put((round, number), Private(tx.user_id, Call { ..call, is_retracted: true }))
   prove db.calls.row((round, number)) is some(now)
     and (old db).calls.row((round, number)) is some(was)
-    and identical(state.call_in(now).parts, state.call_in(was).parts)
+    and identical(state.entry_in(now).parts, state.entry_in(was).parts)
 }

@@ -68,7 +68,11 @@ export mutation close(
   (user, number) = (User.of_staff(lead), seen.value.round)
   var round = access.open_round(db, user, number)
   seen.check_unchanged(
-    tally(number, access.calls_in(db, user, number), access.changes_in(db, user, number)),
+    tally(
+      number,
+      access.entries_in(db.calls, user, number),
+      access.entries_in(db.changes, user, number),
+    ),
     message: "A call or change has just been recorded or retracted. Check the board, and close again.",
   )
 

@@ -6,6 +6,7 @@ import server/members
 import server/private_rows { Private }
 import server/saved_state
 import server/store
+import ./entries { Entries, Entry }
 import ./naming
 import ./records { Call, Change, Names, Part, Round, Signature }
 import ./roles { Role }
@@ -30,10 +31,8 @@ pub type State {
   pub parts: store.Table<Text, Part, store.InMemory, PartIndexes> = store.Table(),  // by id
   pub rounds: store.Table<Int, Round> = store.Table(),  // by number, from 1
 
-  // By the round's number and the call's. A call's owner is the engineer who recorded it.
+  // By the round's number and the entry's. An entry's owner is the engineer who recorded it.
   pub calls: store.Table<(Int, Int), Private<Call>> = store.Table(),
-
-  // By the round's number and the change's, and owned in the same way.
   pub changes: store.Table<(Int, Int), Private<Change>> = store.Table(),
 }
 
@@ -431,7 +430,7 @@ fn State.has_parts_of_every_call(self) -> Bool {
     }
 
     invariant every (key, row) in rows[..i] {
-      @rounds.row(key.0) is some(round) and @has_parts_of(round, call_in(row))
+      @rounds.row(key.0) is some(round) and @has_parts_of(round, entry_in(row))
     }
 
     if known_for != round_number {
@@ -466,7 +465,7 @@ fn State.has_part_of_every_change(self) -> Bool {
     }
 
     invariant every (key, row) in rows[..i] {
-      @rounds.row(key.0) is some(round) and @round_has_part(round, change_in(row).part)
+      @rounds.row(key.0) is some(round) and @round_has_part(round, entry_in(row).part)
     }
 
     if known_for != round_number {

@@ -31,7 +31,7 @@ pub spec fn State.has_valid_rounds(self) -> Bool {
 pub spec fn State.has_numbered_calls(self) -> Bool {
   every key: (Int, Int) {
     if @calls.row(key) is some(row) {
-      call_in(row).number == key.1
+      entry_in(row).number == key.1
         and (key.1 == 1 or (key.1 > 1 and @calls.row((key.0, key.1 - 1)) is not none))
     }
   }
@@ -40,7 +40,7 @@ pub spec fn State.has_numbered_calls(self) -> Bool {
 pub spec fn State.has_parts_of_calls(self) -> Bool {
   every key: (Int, Int) {
     if @calls.row(key) is some(row) {
-      @rounds.row(key.0) is some(round) and @has_parts_of(round, call_in(row))
+      @rounds.row(key.0) is some(round) and @has_parts_of(round, entry_in(row))
     }
   }
 }
@@ -48,7 +48,7 @@ pub spec fn State.has_parts_of_calls(self) -> Bool {
 pub spec fn State.has_numbered_changes(self) -> Bool {
   every key: (Int, Int) {
     if @changes.row(key) is some(row) {
-      change_in(row).number == key.1
+      entry_in(row).number == key.1
         and (key.1 == 1 or (key.1 > 1 and @changes.row((key.0, key.1 - 1)) is not none))
     }
   }
@@ -57,7 +57,7 @@ pub spec fn State.has_numbered_changes(self) -> Bool {
 pub spec fn State.has_places_of_changes(self) -> Bool {
   every key: (Int, Int) {
     if @changes.row(key) is some(row) {
-      change_in(row).after == 0 or @calls.row((key.0, change_in(row).after)) is not none
+      entry_in(row).after == 0 or @calls.row((key.0, entry_in(row).after)) is not none
     }
   }
 }
@@ -65,7 +65,7 @@ pub spec fn State.has_places_of_changes(self) -> Bool {
 pub spec fn State.has_parts_of_changes(self) -> Bool {
   every key: (Int, Int) {
     if @changes.row(key) is some(row) {
-      @rounds.row(key.0) is some(round) and @round_has_part(round, change_in(row).part)
+      @rounds.row(key.0) is some(round) and @round_has_part(round, entry_in(row).part)
     }
   }
 }
@@ -81,11 +81,7 @@ spec fn State.round_has_part(self, round: Round, id: Text) -> Bool {
   }
 }
 
-pub spec fn call_in(row: Private<Call>) -> Call {
-  row.read(private_rows.read_as(row.owner)) else never
-}
-
-pub spec fn change_in(row: Private<Change>) -> Change {
+pub spec fn entry_in<T: Entry>(row: Private<T>) -> T {
   row.read(private_rows.read_as(row.owner)) else never
 }
 
@@ -119,20 +115,19 @@ proof fn only_last_round_is_open(db: State) {
   }
 }
 
-// A round's calls, in the order of their numbers.
-pub spec fn State.calls_of(self, round: Int) -> [Call] {
-  @calls.entries().filter(entry => entry.0.0 == round).map(entry => call_in(entry.1))
+// A round's calls or changes, in the order of their numbers.
+pub spec fn entries_of<T: Entry>(saved: Entries<T>, round: Int) -> [T] {
+  saved.entries().filter(entry => entry.0.0 == round).map(entry => entry_in(entry.1))
 }
 
-// A round's changes, in the order of their numbers.
-pub spec fn State.changes_of(self, round: Int) -> [Change] {
-  @changes.entries().filter(entry => entry.0.0 == round).map(entry => change_in(entry.1))
-}
+pub spec fn State.calls_of(self, round: Int) -> [Call] { entries_of(@calls, round) }
+
+pub spec fn State.changes_of(self, round: Int) -> [Change] { entries_of(@changes, round) }
 
 // Whether a call that counts in that round uses the part.
 pub spec fn State.is_tried(self, round: Int, part_id: Text) -> Bool {
   any key: (Int, Int) {
-    key.0 == round and @calls.row(key) is some(row) and counts_through(call_in(row), part_id)
+    key.0 == round and @calls.row(key) is some(row) and counts_through(entry_in(row), part_id)
   }
 }
 
@@ -145,8 +140,8 @@ pub spec fn State.is_changed(self, round: Int, part_id: Text) -> Bool {
   any key: (Int, Int) {
     key.0 == round
       and @changes.row(key) is some(row)
-      and not change_in(row).is_retracted
-      and change_in(row).part == part_id
+      and not entry_in(row).is_retracted
+      and entry_in(row).part == part_id
   }
 }
 
@@ -160,10 +155,10 @@ pub spec fn State.is_name_held(self, part_id: Text) -> Bool {
 pub spec fn State.shows_calls_as(self, before: State) -> Bool {
   every key: (Int, Int) {
     if @calls.row(key) is some(row)
-        and not call_in(row).is_retracted
+        and not entry_in(row).is_retracted
         and before.rounds.row(key.0) is some(round)
         and round.closing is none {
-      every id in call_in(row).parts {
+      every id in entry_in(row).parts {
         if before.parts.row(id) is some(was) { @parts.row(id)?.name == was.name }
       }
     }
@@ -174,11 +169,11 @@ pub spec fn State.shows_calls_as(self, before: State) -> Bool {
 pub spec fn State.shows_changes_as(self, before: State) -> Bool {
   every key: (Int, Int) {
     if @changes.row(key) is some(row)
-        and not change_in(row).is_retracted
+        and not entry_in(row).is_retracted
         and before.rounds.row(key.0) is some(round)
         and round.closing is none
-        and before.parts.row(change_in(row).part) is some(was) {
-      @parts.row(change_in(row).part)?.name == was.name
+        and before.parts.row(entry_in(row).part) is some(was) {
+      @parts.row(entry_in(row).part)?.name == was.name
     }
   }
 }
