@@ -121,7 +121,9 @@ view CallCell(round: Int, call: BoardCall, field: Str) {
     "order" => <CallBadge call={call}/>
     "parts" => <CallParts call={call}/>
     "by" => <Signed by={call.by} at={call.at}/>
-    else => if call.may_retract { <RetractButton round={round} number={call.number}/> }
+    else => if call.may_retract {
+      <RetractButton round={round} target={:call(call.number)} called="call {call.number}"/>
+    }
   }
 }
 
@@ -135,7 +137,13 @@ view ChangeCell(round: Int, change: BoardChange, field: Str) {
       <p class="call-note">{change.note}</p>
     </div>
     "by" => <Signed by={change.by} at={change.at}/>
-    else => if change.may_retract { <RetractChangeButton round={round} change={change}/> }
+    else => if change.may_retract {
+      <RetractButton
+        round={round}
+        target={:change(change.number)}
+        called="the change to {change.name} {place_of(change)}"
+      />
+    }
   }
 }
 
@@ -179,37 +187,26 @@ view CallParts(call: BoardCall) {
   </div>
 }
 
-const what_retracting_does =
-  "It will stay in the list, struck out, and count for nothing. You can't undo this."
+type Target = call(number: Int) | change(number: Int)
 
-view RetractButton(round: Int, number: Int) {
+// This sends the retraction itself, and isn't given a handler, so that app.stet can prove that it
+// asks first. `called` is how it names its target.
+view RetractButton(round: Int, target: Target, called: Str) {
   fn retract() {
     is_sure = await dialog.confirm(
-      "Retract call {number}?",
-      detail: what_retracting_does,
+      "Retract {called}?",
+      detail: "It will stay in the list, struck out, and count for nothing. You can't undo this.",
       accept: "Retract it",
       is_destructive: true,
     )
-    if is_sure { await Server.results.retract(round, number) }
+    if not is_sure { return }
+    match target {
+      :call(number) => await Server.results.retract(round, number)
+      :change(number) => await Server.changes.retract(round, number)
+    }
   }
 
-  <button class="ghost small" aria-label="Retract call {number}" on.click={await retract()}>
+  <button class="ghost small" aria-label="Retract {called}" on.click={await retract()}>
     "Retract"
   </button>
-}
-
-view RetractChangeButton(round: Int, change: BoardChange) {
-  live label = "Retract the change to {change.name} {place_of(change)}"
-
-  fn retract() {
-    is_sure = await dialog.confirm(
-      "{@label}?",
-      detail: what_retracting_does,
-      accept: "Retract it",
-      is_destructive: true,
-    )
-    if is_sure { await Server.changes.retract(round, change.number) }
-  }
-
-  <button class="ghost small" aria-label={@label} on.click={await retract()}>"Retract"</button>
 }
