@@ -48,7 +48,7 @@ export mutation add(
   ListedPart { id, details: Details(part), is_name_held: false }
 }
 
-// An open round shows the change at once. Closed rounds keep the part as it was.
+// An open round shows the edit at once. Closed rounds keep the part as it was.
 export mutation update(lead: Staff, edit db: State, id: Text, change: Edit<Details>) -> Details {
   // It changes no other part, and returns this one as it was saved.
   claim if succeeds {

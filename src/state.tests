@@ -155,8 +155,8 @@ test "a person's new name can be told from the others" {
   expect refusal_from(sample, "lee", db => db.names.put("di", "Di")) is none
 }
 
-test "only a lead changes a part, and none is erased" {
-  rule = "only a lead changes a part, and none is erased"
+test "only a lead edits a part, and none is erased" {
+  rule = "only a lead edits a part, and none is erased"
   web = Part { id: "web", name: "Web", kind: :client }
   expect refusal("ann", db => db.parts.put("web", web)) is none
 
@@ -441,7 +441,7 @@ test "a round is saved under its own number" {
     == "rounds are numbered from 1, with no gap"
 }
 
-// The rules stop any change from opening a second round, so this starts with one.
+// The rules stop any write from opening a second round, so this starts with one.
 test "only the last round is open" {
   var both_open = sample_state()
   both_open.rounds.put(1, open_round(1))

@@ -1,4 +1,4 @@
-// How the saved rows agree with one another. It's proved of a new server, of every change, and of
+// How the saved rows agree with one another. It's proved of a new server, of every write, and of
 // any rows that a release starts on. The claims about what's sent to the page rest on it.
 part of state
 
