@@ -481,16 +481,16 @@ test "a start checks the parts of a very large round's calls and changes, and do
     }))
   }
 
-  expect sample.has_parts_of_every_call()
+  expect sample.has_parts_of_every(sample.calls)
   sample.calls.insert((1, 10_001), Private("ann", bad_call(10_001)))
-  expect not sample.has_parts_of_every_call()
+  expect not sample.has_parts_of_every(sample.calls)
 
   for number in 1..=10_000 {
     change = Change { ..restart(number), part: "part {300_000 - number}" }
     sample.changes.insert((1, number), Private("ann", change))
   }
 
-  expect sample.has_part_of_every_change()
+  expect sample.has_parts_of_every(sample.changes)
   sample.changes.insert((1, 10_001), Private("ann", restart(10_001)))
-  expect not sample.has_part_of_every_change()
+  expect not sample.has_parts_of_every(sample.changes)
 }

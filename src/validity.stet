@@ -1,5 +1,9 @@
 // How the saved rows agree with one another. It's proved of a new server, of every write, and of
 // any rows that a release starts on. The claims about what's sent to the page rest on it.
+//
+// Calls and changes each have their own definitions and lemmas here, though they look alike. They
+// go by the saved fields, and not by Entry's methods, so that a slip in one of those can't also
+// change what's proved.
 part of state
 
 pub spec fn State.is_valid(self) -> Bool {

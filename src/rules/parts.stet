@@ -2,7 +2,7 @@
 part of state
 
 fn part_rules(before: State, after: State, edit tx: saved_state.Tx) {
-  State { parts, .. } = after
+  State { parts, calls, changes, .. } = after
   is_lead = is_by_lead(tx)
 
   parts_stay = parts.all_changes(before.parts, (_, old_part, new_part) => {
@@ -26,7 +26,7 @@ fn part_rules(before: State, after: State, edit tx: saved_state.Tx) {
     was = old_part else return true
     new_part?.name == was.name
       or not before.is_round_open(last_round)
-      or not (after.has_call_through(last_round, id) or after.has_change_to(last_round, id))
+      or not (is_used(calls, last_round, id) or is_used(changes, last_round, id))
   })
 
   kept_part_names =
@@ -49,25 +49,13 @@ fn part_invariants(before: State, after: State, edit checks: saved_state.Checks)
   parts_match
 }
 
-fn State.has_call_through(self, round: Int, part_id: Text) -> Bool {
-  claim result == @is_tried(round, part_id)
+// Whether a call or a change that counts in that round uses the part.
+fn is_used<T: Entry>(saved: Entries<T>, round: Int, part_id: Text) -> Bool {
+  claim result == any key: (Int, Int) {
+    key.0 == round and saved.row(key) is some(row) and entry_in(row).counts_for(part_id)
+  }
 
-  rows = @calls.all().under(round).to_list()
-  prove every (key, row) in rows { key.0 == round and identical(@calls.row(key), some(row)) }
-  rows.any(((_, saved)) => {
-    saved.read(private_rows.read_as(saved.owner)) is some(call)
-      and not call.is_retracted
-      and call.parts.has(part_id)
-  })
-}
-
-fn State.has_change_to(self, round: Int, part_id: Text) -> Bool {
-  claim result == @is_changed(round, part_id)
-
-  rows = @changes.all().under(round).to_list()
-  rows.any(((_, saved)) => {
-    saved.read(private_rows.read_as(saved.owner)) is some(change)
-      and not change.is_retracted
-      and change.part == part_id
-  })
+  rows = saved.all().under(round).to_list()
+  prove every (key, row) in rows { key.0 == round and identical(saved.row(key), some(row)) }
+  rows.any(((_, row)) => inside(row) is some(entry) and entry.counts_for(part_id))
 }
