@@ -20,7 +20,7 @@ const max_suggestions = 3
 pub data Closed { by: Text, at: Moment, conclusion: Text }
 
 // One stretch of a part. The lists have the numbers of the calls that it was in.
-pub data BoardPart {
+pub data BoardStretch {
   id: Text,
   since: Int?,
   period: Period,
@@ -71,8 +71,8 @@ pub data Board {
   closed: Closed?,
   is_overdue: Bool,
   tally: Tally,
-  stretches: List<BoardPart>,
-  ranking: List<BoardPart>,
+  stretches: List<BoardStretch>,
+  ranking: List<BoardStretch>,
   causes: List<Cause>,
   calls: List<BoardCall>,
   changes: List<BoardChange>,
@@ -166,7 +166,7 @@ fn show_round(
 
   claim has_heading(round, calls, changes, result) and result.is_overdue == is_overdue
   claim result.opened_by == by.opening
-  claim has_right_parts(parts, calls, changes, result.stretches)
+  claim has_right_stretches(parts, calls, changes, result.stretches)
   claim has_right_ranking(result.stretches, result.ranking)
   claim causes.are_the_causes(parts, calls, changes, result.causes)
   claim has_right_calls(parts, calls, changes, result)
@@ -214,14 +214,20 @@ fn show_round(
     every other in next.companions { brief.is_cleared(calls, changes, other.stretch()) }
   }
 
-  shown_parts = diagnosed.findings.filter(finding => finding.belongs_on_board()).map(show_part)
+  shown_stretches =
+    diagnosed.findings.filter(finding => finding.belongs_on_board()).map(show_stretch)
   ranked = diagnosis.ranking(diagnosed.findings)
-  ranking = ranked.map(show_part)
-  proof parts_are_right(parts, calls, changes, diagnosed.findings, shown_parts)
-  proof ranking_is_right(diagnosed.findings, ranked, shown_parts, ranking)
+  ranking = ranked.map(show_stretch)
+  proof stretches_are_right(parts, calls, changes, diagnosed.findings, shown_stretches)
+  proof ranking_is_right(diagnosed.findings, ranked, shown_stretches, ranking)
   suggestions = suggested.map(show_suggestion)
   proof latest_are_shown(diagnosed.findings)
-  proof none_is_held_back(latest, suggested, shown_parts.filter(it => it.is_latest), suggestions)
+  proof none_is_held_back(
+    latest,
+    suggested,
+    shown_stretches.filter(it => it.is_latest),
+    suggestions,
+  )
   found = causes.causes_in(diagnosed)
   proof causes.causes_are_right(parts, calls, changes, diagnosed, found)
   Board {
@@ -236,7 +242,7 @@ fn show_round(
     }),
     is_overdue,
     tally: rounds.tally(round.number, calls, changes),
-    stretches: shown_parts,
+    stretches: shown_stretches,
     ranking,
     causes: found,
     calls: shown_calls,
@@ -245,9 +251,9 @@ fn show_round(
   }
 }
 
-fn show_part(finding: Finding) -> BoardPart {
+fn show_stretch(finding: Finding) -> BoardStretch {
   Finding { part, since, period, standing, good_calls, bad_calls } = finding
-  BoardPart {
+  BoardStretch {
     id: part.id,
     since,
     period,

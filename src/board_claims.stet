@@ -5,7 +5,7 @@ spec fn is_board_of(db: State, user: User, round: Round, board: Board) -> Bool {
   (parts, calls) = (db.parts_of(round), db.calls_of(round.number))
   changes = db.changes_of(round.number)
   has_heading(round, calls, changes, board)
-    and has_right_parts(parts, calls, changes, board.stretches)
+    and has_right_stretches(parts, calls, changes, board.stretches)
     and has_right_ranking(board.stretches, board.ranking)
     and causes.are_the_causes(parts, calls, changes, board.causes)
     and has_right_calls(parts, calls, changes, board)
@@ -69,27 +69,32 @@ spec fn has_heading(round: Round, calls: [Call], changes: [Change], board: Board
 }
 
 // It has every stretch that was tried, the latest of each part that's in use, and no others.
-spec fn has_right_parts(
+spec fn has_right_stretches(
   parts: [Part],
   calls: [Call],
   changes: [Change],
-  shown_parts: [BoardPart],
+  shown_stretches: [BoardStretch],
 ) -> Bool {
-  shown_parts.count(shown => shown.is_latest) == parts.count(
+  shown_stretches.count(shown => shown.is_latest) == parts.count(
     part => brief.is_shown(calls, changes, part, brief.latest_stretch(changes, part.id))
   )
     and (every part in parts {
       every since: Int? {
         stretch = Stretch { part: part.id, since }
         if brief.is_stretch(changes, stretch) and brief.is_shown(calls, changes, part, stretch) {
-          any shown in shown_parts { shown.id == part.id and shown.since == since }
+          any shown in shown_stretches { shown.id == part.id and shown.since == since }
         }
       }
     })
-    and every shown in shown_parts { shows_stretch(parts, calls, changes, shown) }
+    and every shown in shown_stretches { shows_stretch(parts, calls, changes, shown) }
 }
 
-spec fn shows_stretch(parts: [Part], calls: [Call], changes: [Change], shown: BoardPart) -> Bool {
+spec fn shows_stretch(
+  parts: [Part],
+  calls: [Call],
+  changes: [Change],
+  shown: BoardStretch,
+) -> Bool {
   stretch = Stretch { part: shown.id, since: shown.since }
   brief.is_stretch(changes, stretch)
     and shown.is_latest == (stretch == brief.latest_stretch(changes, shown.id))
@@ -105,8 +110,8 @@ spec fn shows_stretch(parts: [Part], calls: [Call], changes: [Change], shown: Bo
     }
 }
 
-spec fn has_right_ranking(shown_parts: [BoardPart], ranking: [BoardPart]) -> Bool {
-  is_permutation(ranking, shown_parts.filter(part => part.standing is :cause | :suspect))
+spec fn has_right_ranking(shown_stretches: [BoardStretch], ranking: [BoardStretch]) -> Bool {
+  is_permutation(ranking, shown_stretches.filter(part => part.standing is :cause | :suspect))
     and every i in 1..ranking.size {
       (above, below) = (ranking[i - 1], ranking[i])
       above.bad_calls.size > below.bad_calls.size
@@ -193,22 +198,24 @@ spec fn has_right_suggestions(
     }
 }
 
-spec fn suggests_all(shown_parts: [BoardPart], suggestions: [Suggestion]) -> Bool {
-  every part in shown_parts {
-    if can_be_tested(shown_parts, part) {
+spec fn suggests_all(shown_stretches: [BoardStretch], suggestions: [Suggestion]) -> Bool {
+  every part in shown_stretches {
+    if can_be_tested(shown_stretches, part) {
       any next in suggestions { next.tested.id == part.id }
     }
   }
 }
 
-spec fn can_be_tested(shown_parts: [BoardPart], tested: BoardPart) -> Bool {
-  tested.standing is :suspect | :untried and not tested.is_retired and every other in shown_parts {
-    if other.kind.is_usual and other.kind != tested.kind and not other.is_retired {
-      any it in shown_parts {
-        it.kind == other.kind and not it.is_retired and it.standing is :cleared
+spec fn can_be_tested(shown_stretches: [BoardStretch], tested: BoardStretch) -> Bool {
+  tested.standing is :suspect | :untried
+    and not tested.is_retired
+    and every other in shown_stretches {
+      if other.kind.is_usual and other.kind != tested.kind and not other.is_retired {
+        any it in shown_stretches {
+          it.kind == other.kind and not it.is_retired and it.standing is :cleared
+        }
       }
     }
-  }
 }
 
 // ## What mustn't happen
@@ -289,7 +296,7 @@ proof fn uncleared_part_is_ranked(
   board: Board,
   stretch: Stretch,
 ) {
-  require has_right_parts(parts, calls, changes, board.stretches)
+  require has_right_stretches(parts, calls, changes, board.stretches)
     and has_right_ranking(board.stretches, board.ranking)
   require brief.is_stretch(changes, stretch) and any part in parts { part.id == stretch.part }
 
@@ -299,24 +306,24 @@ proof fn uncleared_part_is_ranked(
   }
 }
 
-proof fn parts_are_right(
+proof fn stretches_are_right(
   parts: [Part],
   calls: [Call],
   changes: [Change],
   findings: [Finding],
-  shown_parts: [BoardPart],
+  shown_stretches: [BoardStretch],
 ) {
   require diagnosis.are_right_findings(parts, calls, changes, findings)
-  require shown_parts == findings.filter(it => it.belongs_on_board()).map(as_shown)
+  require shown_stretches == findings.filter(it => it.belongs_on_board()).map(as_shown)
 
-  claim has_right_parts(parts, calls, changes, shown_parts)
+  claim has_right_stretches(parts, calls, changes, shown_stretches)
 
   prove every it in findings {
     it.belongs_on_board() == brief.is_shown(calls, changes, it.part, it.stretch())
   }
 
   prove every it in findings {
-    if it.belongs_on_board() { shown_parts.has(as_shown(it)) }
+    if it.belongs_on_board() { shown_stretches.has(as_shown(it)) }
   }
 
   latest_are_shown(findings)
@@ -330,13 +337,13 @@ proof fn parts_are_right(
 proof fn ranking_is_right(
   findings: [Finding],
   ranked: [Finding],
-  shown_parts: [BoardPart],
-  ranking: [BoardPart],
+  shown_stretches: [BoardStretch],
+  ranking: [BoardStretch],
 ) {
-  require shown_parts == findings.filter(it => it.belongs_on_board()).map(as_shown)
+  require shown_stretches == findings.filter(it => it.belongs_on_board()).map(as_shown)
   require diagnosis.is_ranking_of(findings, ranked) and ranking == ranked.map(as_shown)
 
-  claim has_right_ranking(shown_parts, ranking)
+  claim has_right_ranking(shown_stretches, ranking)
 
   at_fault = findings.filter(it => it.standing is :cause | :suspect)
   no_suspect_is_hidden(findings)
@@ -346,47 +353,47 @@ proof fn ranking_is_right(
 proof fn none_is_held_back(
   findings: [Finding],
   suggested: [NextCall],
-  shown_parts: [BoardPart],
+  shown_stretches: [BoardStretch],
   suggestions: [Suggestion],
 ) {
-  require shown_parts == findings.filter(it => it.belongs_on_board()).map(as_shown)
+  require shown_stretches == findings.filter(it => it.belongs_on_board()).map(as_shown)
   require every it in findings { it.is_latest() }
   require suggestions.size == suggested.size
   require every i, next in suggested { suggestions[i].tested.id == next.tested.part.id }
 
   claim if next_calls.has_all_that_can_be_tested(findings, suggested) {
-    suggests_all(shown_parts, suggestions)
+    suggests_all(shown_stretches, suggestions)
   }
 
   prove every it in findings {
-    if not it.part.is_retired { shown_parts.has(as_shown(it)) }
+    if not it.part.is_retired { shown_stretches.has(as_shown(it)) }
   }
 
   prove every it in findings {
-    if can_be_tested(shown_parts, as_shown(it)) { next_calls.can_be_tested(findings, it) }
+    if can_be_tested(shown_stretches, as_shown(it)) { next_calls.can_be_tested(findings, it) }
   }
 }
 
 proof fn latest_are_shown(findings: [Finding]) {
-  spec shown_parts = findings.filter(it => it.belongs_on_board()).map(as_shown)
+  spec shown_stretches = findings.filter(it => it.belongs_on_board()).map(as_shown)
   spec latest = findings.filter(it => it.is_latest())
-  claim shown_parts.filter(part => part.is_latest)
+  claim shown_stretches.filter(part => part.is_latest)
     == latest.filter(it => it.belongs_on_board()).map(as_shown)
 
   if findings.size > 0 { latest_are_shown(findings[..findings.size - 1]) }
 }
 
 proof fn no_suspect_is_hidden(findings: [Finding]) {
-  spec shown_parts = findings.filter(it => it.belongs_on_board()).map(as_shown)
-  claim shown_parts.filter(part => part.standing is :cause | :suspect)
+  spec shown_stretches = findings.filter(it => it.belongs_on_board()).map(as_shown)
+  claim shown_stretches.filter(part => part.standing is :cause | :suspect)
     == findings.filter(it => it.standing is :cause | :suspect).map(as_shown)
 
   if findings.size > 0 { no_suspect_is_hidden(findings[..findings.size - 1]) }
 }
 
-spec fn as_shown(finding: Finding) -> BoardPart {
+spec fn as_shown(finding: Finding) -> BoardStretch {
   Finding { part, since, period, standing, good_calls, bad_calls } = finding
-  BoardPart {
+  BoardStretch {
     id: part.id,
     since,
     period,

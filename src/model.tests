@@ -5,7 +5,7 @@ import calls { Edit, Seen }
 import extra/data_table { Query }
 import server/scenarios { TestClient, kill, start }
 import ./account { UserName }
-import ./board { Board, BoardPart, open_board }
+import ./board { Board, BoardStretch, open_board }
 import ./changes
 import ./history
 import ./main { play }
@@ -134,7 +134,7 @@ fn ModelRound.describe_version(self, name: Str, version: Version) -> Text {
   "{name} {version == @latest(version.slot)} {@standing(version)} {numbers(good)} {numbers(bad)}"
 }
 
-fn describe_stretch(part: BoardPart) -> Text {
+fn describe_stretch(part: BoardStretch) -> Text {
   (good, bad) = (numbers(part.good_calls), numbers(part.bad_calls))
   "{part.name} {part.is_latest} {part.standing.name} {good} {bad}"
 }

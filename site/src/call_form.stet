@@ -5,7 +5,7 @@ import locale
 import router
 import unicode
 import widgets/toasts
-import ../../src/board { Board, BoardPart }
+import ../../src/board { Board, BoardStretch }
 import ../../src/parts { ListedPart }
 import ../../src/records { Kind, Note, Outcome, PartIds }
 import ../../src/results
@@ -126,7 +126,7 @@ view OutcomeChoice() {
 }
 
 // Says what the call would show, and warns of a kind of part that it has left out.
-view Forecast(parts: [BoardPart], picked: [Pick]) {
+view Forecast(parts: [BoardStretch], picked: [Pick]) {
   live uncleared = picked
     .filter(pick => not parts.any(it => it.id == pick.id and it.standing is :cleared))
     .map(pick => pick.name)

@@ -1,7 +1,7 @@
 // A grid of parts against calls. The bad calls come first, so what they share lines up on the left.
 import fields
 import extra/data_table { Column }
-import ../../src/board { Board, BoardPart }
+import ../../src/board { Board, BoardStretch }
 import ../../src/diagnosis { Standing }
 import ../../src/records { Kind }
 import ../../src/stretches { Period }
@@ -20,7 +20,7 @@ data GridRow {
 
 GridRow is fields.Fields
 
-fn GridRow.new(part: BoardPart) -> GridRow {
+fn GridRow.new(part: BoardStretch) -> GridRow {
   calls = (part.bad_calls + part.good_calls).map(field_for)
   id = "{part.id} {part.since else -1}"
   GridRow {

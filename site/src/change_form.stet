@@ -2,7 +2,7 @@
 import icons { Icon }
 import widgets/dialog
 import widgets/toasts
-import ../../src/board { Board, BoardCall, BoardPart }
+import ../../src/board { Board, BoardCall, BoardStretch }
 import ../../src/changes
 import ../../src/records { ChangeNote, Kind }
 import ./verdict { latest_parts }
@@ -67,8 +67,8 @@ fn place_after(call: BoardCall) -> Text {
   "After call {call.number} ({outcome}, by {call.by})"
 }
 
-view PartSelect(parts: [BoardPart]) {
-  var picked: BoardPart? = none
+view PartSelect(parts: [BoardStretch]) {
+  var picked: BoardStretch? = none
   live in_use = parts.filter(part => not part.is_retired)
 
   // One that's retired after it was picked stays, so that the server can say why it's refused.

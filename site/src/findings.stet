@@ -1,6 +1,6 @@
 // What the board has found: the verdict, the suspects, the unexplained calls and each part.
 import icons { Icon }
-import ../../src/board { Board, BoardCall, BoardPart }
+import ../../src/board { Board, BoardCall, BoardStretch }
 import ../../src/diagnosis { Standing }
 import ../../src/records { Kind }
 import ./call_log { CallBadge }
@@ -53,7 +53,7 @@ pub view Suspects(board: Board) {
   </section>
 }
 
-view SuspectRow(board: Board, part: BoardPart) {
+view SuspectRow(board: Board, part: BoardStretch) {
   live count = part.bad_calls.size
   live rank = 1 + board.ranking.count(other => other.bad_calls.size > @count)
   live percent = 100 * @count / max(1, calls_that_were(board, :bad).size)
@@ -74,7 +74,7 @@ view SuspectRow(board: Board, part: BoardPart) {
   </li>
 }
 
-fn evidence_against(board: Board, part: BoardPart) -> Text {
+fn evidence_against(board: Board, part: BoardStretch) -> Text {
   naming = Set.of(board.calls.filter(call => call.reading == :names(part.id)).map(it => it.number))
   alone = part.bad_calls.filter(number => naming.has(number))
   shared = part.bad_calls.filter(number => not naming.has(number))

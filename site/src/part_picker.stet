@@ -1,7 +1,7 @@
 // The field in which an engineer picks a call's parts of one kind.
 import text_search
 import widgets/combobox { MultiSelect, Option }
-import ../../src/board { BoardPart }
+import ../../src/board { BoardStretch }
 import ../../src/records { Kind }
 import ./part_views { StandingBadge }
 
@@ -10,7 +10,7 @@ import ./part_views { StandingBadge }
 pub data Pick { id: Text, name: Text, kind: Kind }
 
 // A lead may have changed its name or its kind since it was picked.
-pub fn Pick.as_listed(self, parts: [BoardPart]) -> Pick {
+pub fn Pick.as_listed(self, parts: [BoardStretch]) -> Pick {
   part = parts.first_where(it => it.id == @id) else return self
   Pick { id: part.id, name: part.name, kind: part.kind }
 }
@@ -18,7 +18,7 @@ pub fn Pick.as_listed(self, parts: [BoardPart]) -> Pick {
 // `picked` has the parts of every kind, and so does what `on.change` is given.
 pub view PartPicker(
   kind: Kind,
-  parts: [BoardPart],
+  parts: [BoardStretch],
   search: Str,
   picked: [Pick],
   on.search: Text,

@@ -1,6 +1,6 @@
 // Puts a round's result into words.
 import locale
-import ../../src/board { Board, BoardCall, BoardPart }
+import ../../src/board { Board, BoardCall, BoardStretch }
 import ../../src/causes { Cause }
 import ../../src/diagnosis { Standing }
 import ../../src/records { Outcome }
@@ -108,7 +108,7 @@ pub fn sequel_of(cause: Cause) -> Text {
   if cause.sequel is some(sequel) { " ({sequel.words})" } else { "" }
 }
 
-fn still_searching(board: Board, top: BoardPart) -> Verdict {
+fn still_searching(board: Board, top: BoardStretch) -> Verdict {
   leaders = board.ranking.filter(part => part.bad_calls.size == top.bad_calls.size)
   subject = match leaders.size {
     1 => "{full_name(top)} could"
@@ -123,7 +123,7 @@ fn still_searching(board: Board, top: BoardPart) -> Verdict {
   }
 }
 
-pub fn full_name(part: BoardPart) -> Text { stretch_name(part.name, part.period) }
+pub fn full_name(part: BoardStretch) -> Text { stretch_name(part.name, part.period) }
 
 pub fn share_of_bad_calls(board: Board, count: Int) -> Text {
   "{count} of {calls_that_were(board, :bad).size.with_noun("bad call", "bad calls")}"
@@ -145,8 +145,10 @@ pub fn unexplained_calls(board: Board) -> List<BoardCall> {
 }
 
 // These go by each part's latest stretch alone.
-pub fn latest_parts(board: Board) -> List<BoardPart> { board.stretches.filter(it => it.is_latest) }
+pub fn latest_parts(board: Board) -> List<BoardStretch> {
+  board.stretches.filter(it => it.is_latest)
+}
 
-pub fn parts_that_are(board: Board, standing: Standing) -> List<BoardPart> {
+pub fn parts_that_are(board: Board, standing: Standing) -> List<BoardStretch> {
   board.stretches.filter(part => part.is_latest and part.standing == standing)
 }
