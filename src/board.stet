@@ -5,7 +5,8 @@ import server/backend { Now, User }
 import ./access
 import ./brief
 import ./causes { Cause }
-import ./diagnosis { Finding, Reading, Standing }
+import ./diagnosis { Diagnosis, Finding, Reading, Standing }
+import ./entries { Entries, Entry }
 import ./next_calls { NextCall }
 import ./records { Call, Change, Kind, Names, Outcome, Part, Round, Signature }
 import ./rounds { Tally }
@@ -102,107 +103,132 @@ export query numbered(user: User, db: State, now: Now, number: Int) -> Board {
   board_for(db, user, access.round(db, user, number), now)
 }
 
+// ## From the store
+
+// What a round has in it. Each owner is a user id, under the number of their call or change.
+data Contents {
+  parts: List<Part>,
+  calls: List<Call>,
+  changes: List<Change>,
+  names: Names,
+  call_owners: Owners,
+  change_owners: Owners,
+}
+
+type Owners = Map<Int, Text?>
+
+// Who is looking at an open round, and when.
+data Viewer { id: Text, now: Moment }
+
 fn board_for(db: State, user: User, round: Round, now: Moment) -> Board {
   claim is_board_of(db, user, round, result)
 
+  viewer = if round.is_open() { Viewer { id: user.id, now } } else { none }
+  show_round(round, contents_of(db, user, round), viewer)
+}
+
+fn contents_of(db: State, user: User, round: Round) -> Contents {
   calls = access.entries_in(db.calls, user, round.number)
-  may_retract = calls.map(call => {
-    round.is_open()
-      and not call.is_retracted
-      and access.owner_of(db.calls, user, (round.number, call.number)) == user.id
-  })
-
   changes = access.entries_in(db.changes, user, round.number)
-  may_retract_change = changes.map(change => {
-    round.is_open()
-      and not change.is_retracted
-      and access.owner_of(db.changes, user, (round.number, change.number)) == user.id
-  })
-
-  is_overdue = round.is_open() and now - round.opening.at >= overdue_after
-  parts = access.parts_in(db, user, round)
-  by = bylines(db, user, round, calls, changes)
-  show_round(round, parts, calls, changes, by, may_retract, may_retract_change, is_overdue)
-}
-
-// The name to show for a round's opening, and for each of its calls and changes.
-data Bylines { opening: Text, calls: List<Text>, changes: List<Text> }
-
-fn bylines(db: State, user: User, round: Round, calls: [Call], changes: [Change]) -> Bylines {
-  names = access.names_in(db, user, round)
-  Bylines {
-    opening: names.opener,
-    calls: calls.map(call => {
-      byline(names, access.owner_of(db.calls, user, (round.number, call.number)), call.signature)
-    }),
-    changes: changes.map(change => {
-      byline(
-        names,
-        access.owner_of(db.changes, user, (round.number, change.number)),
-        change.signature,
-      )
-    }),
+  call_owners = owners_of(db.calls, user, round.number, calls)
+  change_owners = owners_of(db.changes, user, round.number, changes)
+  Contents {
+    parts: access.parts_in(db, user, round),
+    calls,
+    changes,
+    names: access.names_in(db, user, round),
+    call_owners,
+    change_owners,
   }
 }
 
-fn byline(names: Names, owner: Text?, signature: Signature) -> Text {
-  if owner is some(id) and names.by_id.get(id) is some(name) { name } else { signature.name }
+fn owners_of<T: Entry>(saved: Entries<T>, user: User, round: Int, in_round: [T]) -> Owners {
+  claim every entry in in_round {
+    result.get(Entry.number(entry)) == some(saved.row((round, Entry.number(entry)))?.owner)
+  }
+
+  numbers = in_round.map(entry => Entry.number(entry))
+  by_number(numbers.map(number => (number, access.owner_of(saved, user, (round, number)))))
 }
 
-// This isn't given the store, the user or the time, so none of them can reach a closed round's
-// board.
-fn show_round(
-  round: Round,
-  parts: [Part],
-  calls: [Call],
-  changes: [Change],
-  by: Bylines,
-  may_retract: [Bool],
-  may_retract_change: [Bool],
-  is_overdue: Bool,
-) -> Board {
-  require may_retract.size == calls.size and may_retract_change.size == changes.size
-  require by.calls.size == calls.size and by.changes.size == changes.size
+// This stands apart so that `closed_board_is_fixed` can tell that the same list gives the same map.
+fn by_number(owners: [(Int, Text?)]) -> Owners { Map.of(owners, pair => pair) }
 
-  claim has_heading(round, calls, changes, result) and result.is_overdue == is_overdue
-  claim result.opened_by == by.opening
-  claim has_right_stretches(parts, calls, changes, result.stretches)
-  claim has_right_ranking(result.stretches, result.ranking)
-  claim causes.are_the_causes(parts, calls, changes, result.causes)
-  claim has_right_calls(parts, calls, changes, result)
-  claim has_right_suggestions(round, calls, changes, result)
-  claim every i, shown in result.calls {
-    shown.by == by.calls[i] and shown.may_retract == may_retract[i]
-  }
+// ## The whole board
 
-  claim has_right_changes(parts, changes, result.changes)
-  claim every i, shown in result.changes {
-    shown.by == by.changes[i] and shown.may_retract == may_retract_change[i]
-  }
+// This isn't given the store, and a closed round has no viewer. So neither the user, the time nor
+// anything that's saved later can reach a closed round's board.
+fn show_round(round: Round, contents: Contents, viewer: Viewer?) -> Board {
+  proved require (viewer is none) == (round.closing is not none)
 
+  claim shows_round(round, contents, viewer, result)
+  claim result.is_overdue == (viewer is some(it) and it.now - round.opening.at >= 12h)
+
+  Contents { parts, calls, changes, .. } = contents
   diagnosed = diagnosis.diagnose(parts, calls, changes)
-  (cuts, places) = (stretches.cuts_of(changes), places_of(diagnosed.findings))
-  var shown_calls = List<BoardCall>()
-  for i, call in calls {
-    invariant shown_calls.size == i
-    invariant every j, shown in shown_calls {
-      shows_call(parts, calls, changes, calls[j], shown)
-        and shown.by == by.calls[j]
-        and shown.may_retract == may_retract[j]
-    }
-
-    used_parts = parts_used(call, cuts, diagnosed.findings, places)
-    prove every part in parts {
-      if call.parts.has(part.id) {
-        any used in used_parts { used.id == part.id }
-      }
-    } by {
-      diagnosis.has_stretch_at(parts, calls, changes, diagnosed.findings, part, call.number)
-    }
-
-    shown = show_call(call, diagnosed.readings[i], used_parts, by.calls[i], may_retract[i])
-    shown_calls.push(shown)
+  shown_stretches = show_stretches(contents, diagnosed.findings)
+  Board {
+    number: round.number,
+    title: round.title,
+    opened_by: contents.names.opener,
+    opened_at: round.opening.at,
+    closed: round.closing.map(it => Closed {
+      by: it.signature.name,
+      at: it.signature.at,
+      conclusion: it.conclusion,
+    }),
+    is_overdue: viewer is some(it) and it.now - round.opening.at >= overdue_after,
+    tally: rounds.tally(round.number, calls, changes),
+    stretches: shown_stretches,
+    ranking: show_ranking(diagnosed.findings),
+    causes: show_causes(contents, diagnosed),
+    calls: show_calls(contents, diagnosed, viewer),
+    changes: show_changes(contents, viewer),
+    next_calls: show_suggestions(round, contents, diagnosed),
   }
+}
+
+// ## The findings
+
+fn show_stretches(contents: Contents, findings: [Finding]) -> List<BoardStretch> {
+  proved require diagnosis.are_right_findings(
+    contents.parts, contents.calls, contents.changes, findings,
+  )
+
+  claim result == on_board(findings)
+  claim has_right_stretches(contents.parts, contents.calls, contents.changes, result)
+
+  shown = findings.filter(finding => finding.belongs_on_board()).map(show_stretch)
+  proof stretches_are_right(contents.parts, contents.calls, contents.changes, findings, shown)
+  shown
+}
+
+fn show_ranking(findings: [Finding]) -> List<BoardStretch> {
+  claim has_right_ranking(on_board(findings), result)
+
+  ranked = diagnosis.ranking(findings)
+  ranking = ranked.map(show_stretch)
+  proof ranking_is_right(findings, ranked, on_board(findings), ranking)
+  ranking
+}
+
+fn show_causes(contents: Contents, diagnosed: Diagnosis) -> List<Cause> {
+  proved require is_diagnosis_of(contents, diagnosed)
+
+  claim causes.are_the_causes(contents.parts, contents.calls, contents.changes, result)
+
+  found = causes.causes_in(diagnosed)
+  proof causes.causes_are_right(contents.parts, contents.calls, contents.changes, diagnosed, found)
+  found
+}
+
+fn show_suggestions(round: Round, contents: Contents, diagnosed: Diagnosis) -> List<Suggestion> {
+  proved require is_diagnosis_of(contents, diagnosed)
+
+  spec calls = contents.calls
+  spec changes = contents.changes
+  spec shown = on_board(diagnosed.findings)
+  claim has_right_suggestions(round, calls, changes, shown, result)
 
   latest = diagnosed.latest()
   prove every it in latest {
@@ -214,41 +240,10 @@ fn show_round(
     every other in next.companions { brief.is_cleared(calls, changes, other.stretch()) }
   }
 
-  shown_stretches =
-    diagnosed.findings.filter(finding => finding.belongs_on_board()).map(show_stretch)
-  ranked = diagnosis.ranking(diagnosed.findings)
-  ranking = ranked.map(show_stretch)
-  proof stretches_are_right(parts, calls, changes, diagnosed.findings, shown_stretches)
-  proof ranking_is_right(diagnosed.findings, ranked, shown_stretches, ranking)
   suggestions = suggested.map(show_suggestion)
   proof latest_are_shown(diagnosed.findings)
-  proof none_is_held_back(
-    latest,
-    suggested,
-    shown_stretches.filter(it => it.is_latest),
-    suggestions,
-  )
-  found = causes.causes_in(diagnosed)
-  proof causes.causes_are_right(parts, calls, changes, diagnosed, found)
-  Board {
-    number: round.number,
-    title: round.title,
-    opened_by: by.opening,
-    opened_at: round.opening.at,
-    closed: round.closing.map(it => Closed {
-      by: it.signature.name,
-      at: it.signature.at,
-      conclusion: it.conclusion,
-    }),
-    is_overdue,
-    tally: rounds.tally(round.number, calls, changes),
-    stretches: shown_stretches,
-    ranking,
-    causes: found,
-    calls: shown_calls,
-    changes: show_changes(parts, changes, by.changes, may_retract_change),
-    next_calls: suggestions,
-  }
+  proof none_is_held_back(latest, suggested, shown.filter(it => it.is_latest), suggestions)
+  suggestions
 }
 
 fn show_stretch(finding: Finding) -> BoardStretch {
@@ -277,6 +272,49 @@ fn show_suggestion(next: NextCall) -> Suggestion {
     tested: show_used_part(next.tested),
     companions: next.companions.map(show_used_part),
   }
+}
+
+// ## The calls and changes
+
+fn show_calls(contents: Contents, diagnosed: Diagnosis, viewer: Viewer?) -> List<BoardCall> {
+  proved require is_diagnosis_of(contents, diagnosed)
+
+  claim has_right_calls(contents.parts, contents.calls, contents.changes, result)
+  claim every i, shown in result { credits_call(contents, viewer, contents.calls[i], shown) }
+
+  Contents { parts, calls, changes, .. } = contents
+  (cuts, places) = (stretches.cuts_of(changes), places_of(diagnosed.findings))
+  var shown_calls = List<BoardCall>()
+  for i, call in calls {
+    invariant shown_calls.size == i
+    invariant every j, shown in shown_calls {
+      shows_call(parts, calls, changes, calls[j], shown)
+        and credits_call(contents, viewer, calls[j], shown)
+    }
+
+    used_parts = parts_used(call, cuts, diagnosed.findings, places)
+    prove every part in parts {
+      if call.parts.has(part.id) {
+        any used in used_parts { used.id == part.id }
+      }
+    } by {
+      diagnosis.has_stretch_at(parts, calls, changes, diagnosed.findings, part, call.number)
+    }
+
+    owner = contents.call_owners[call.number]
+    shown_calls.push(BoardCall {
+      number: call.number,
+      outcome: call.outcome,
+      parts: used_parts,
+      reading: diagnosed.readings[i],
+      note: call.note,
+      by: byline(contents.names, owner, call.signature),
+      at: call.signature.at,
+      may_retract: not call.is_retracted and is_owner(viewer, owner),
+    })
+  }
+
+  shown_calls
 }
 
 // Where each stretch is among the findings.
@@ -317,53 +355,35 @@ fn parts_used(
     .map(at => show_used_part(findings[at]))
 }
 
-fn show_call(
-  call: Call,
-  reading: Reading,
-  take used: List<UsedPart>,
-  by: Str,
-  may_retract: Bool,
-) -> BoardCall {
-  BoardCall {
-    number: call.number,
-    outcome: call.outcome,
-    parts: used,
-    reading,
-    note: call.note,
-    by,
-    at: call.signature.at,
-    may_retract,
-  }
-}
+fn show_changes(contents: Contents, viewer: Viewer?) -> List<BoardChange> {
+  claim has_right_changes(contents.parts, contents.changes, result)
+  claim every i, shown in result { credits_change(contents, viewer, contents.changes[i], shown) }
 
-fn show_changes(
-  parts: [Part],
-  changes: [Change],
-  by: [Text],
-  may_retract: [Bool],
-) -> List<BoardChange> {
-  require by.size == changes.size and may_retract.size == changes.size
-
-  claim has_right_changes(parts, changes, result)
-  claim every i, shown in result { shown.by == by[i] and shown.may_retract == may_retract[i] }
-
+  Contents { parts, changes, .. } = contents
   changed = Set.of(changes.map(change => change.part))
   by_id = Map.of(parts.filter(part => changed.has(part.id)), part => (part.id, part))
   var shown_changes = List<BoardChange>()
-  for i, change in changes {
+  for change in changes {
     part = by_id.get(change.part) else panic("a change's round has its part")
+    owner = contents.change_owners[change.number]
     shown_changes.push(BoardChange {
       number: change.number,
       name: part.name,
       kind: part.kind,
       after: change.after,
       note: change.note,
-      by: by[i],
+      by: byline(contents.names, owner, change.signature),
       at: change.signature.at,
       is_retracted: change.is_retracted,
-      may_retract: may_retract[i],
+      may_retract: not change.is_retracted and is_owner(viewer, owner),
     })
   }
 
   shown_changes
 }
+
+fn byline(names: Names, owner: Text?, signature: Signature) -> Text {
+  if owner is some(id) and names.by_id.get(id) is some(name) { name } else { signature.name }
+}
+
+fn is_owner(viewer: Viewer?, owner: Text?) -> Bool { viewer is some(it) and owner == it.id }

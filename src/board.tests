@@ -372,24 +372,19 @@ fn add_call(edit calls: List<Call>, outcome: Outcome, used: [Part]) {
 
 fn anyone() -> Signature { Signature { name: "Ann", at: Moment.epoch() } }
 
+// model.tests uses this too. It's here since it needs board.stet's private `show_round`.
 pub fn open_board(parts: [Part], calls: [Call], changes: [Change] = []) -> Board {
-  round = Round { number: 1, title: "Check", opening: anyone() }
-  by = Bylines {
-    opening: "lee",
-    calls: calls.map(it => it.signature.name),
-    changes: changes.map(it => it.signature.name),
-  }
-
-  show_round(
-    round,
+  contents = Contents {
     parts,
     calls,
     changes,
-    by,
-    calls.map(_ => false),
-    changes.map(_ => false),
-    false,
-  )
+    names: Names { opener: "lee", by_id: Map() },
+    call_owners: Map.of(calls, call => (call.number, some(Text("ann")))),
+    change_owners: Map.of(changes, change => (change.number, some(Text("ann")))),
+  }
+
+  round = Round { number: 1, title: "Check", opening: anyone() }
+  show_round(round, contents, Viewer { id: "bo", now: Moment.epoch() })
 }
 
 test "calls through thousands of parts don't stall the board" {

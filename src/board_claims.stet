@@ -8,8 +8,8 @@ spec fn is_board_of(db: State, user: User, round: Round, board: Board) -> Bool {
     and has_right_stretches(parts, calls, changes, board.stretches)
     and has_right_ranking(board.stretches, board.ranking)
     and causes.are_the_causes(parts, calls, changes, board.causes)
-    and has_right_calls(parts, calls, changes, board)
-    and has_right_suggestions(round, calls, changes, board)
+    and has_right_calls(parts, calls, changes, board.calls)
+    and has_right_suggestions(round, calls, changes, board.stretches, board.next_calls)
     and has_right_changes(parts, changes, board.changes)
     and has_right_names(db, round, board)
     and (every i, change in changes {
@@ -120,9 +120,14 @@ spec fn has_right_ranking(shown_stretches: [BoardStretch], ranking: [BoardStretc
     }
 }
 
-spec fn has_right_calls(parts: [Part], calls: [Call], changes: [Change], board: Board) -> Bool {
-  board.calls.size == calls.size
-    and every i, call in calls { shows_call(parts, calls, changes, call, board.calls[i]) }
+spec fn has_right_calls(
+  parts: [Part],
+  calls: [Call],
+  changes: [Change],
+  shown: [BoardCall],
+) -> Bool {
+  shown.size == calls.size
+    and every i, call in calls { shows_call(parts, calls, changes, call, shown[i]) }
 }
 
 spec fn shows_call(
@@ -182,13 +187,14 @@ spec fn has_right_suggestions(
   round: Round,
   calls: [Call],
   changes: [Change],
-  board: Board,
+  shown_stretches: [BoardStretch],
+  suggestions: [Suggestion],
 ) -> Bool {
-  board.next_calls.size <= (if round.closing is none { 3 } else { 0 })
+  suggestions.size <= (if round.closing is none { 3 } else { 0 })
     and (round.closing is not none
-      or board.next_calls.size == 3
-      or suggests_all(board.stretches.filter(it => it.is_latest), board.next_calls))
-    and every next in board.next_calls {
+      or suggestions.size == 3
+      or suggests_all(shown_stretches.filter(it => it.is_latest), suggestions))
+    and every next in suggestions {
       tested = brief.latest_stretch(changes, next.tested.id)
       not brief.is_cleared(calls, changes, tested)
         and not brief.is_cause(calls, changes, tested)
@@ -279,9 +285,57 @@ pub proof fn closed_board_is_fixed(
       and board_for(later_db, other_user, round, later) returns second {
     first == second
   }
+
+  prove if contents_of(db, user, round) returns first
+      and contents_of(later_db, other_user, round) returns second {
+    identical(first, second)
+  }
 }
 
 // ## Lemmas
+
+// What `is_board_of` asks, in terms of what was read from the store.
+spec fn shows_round(round: Round, contents: Contents, viewer: Viewer?, board: Board) -> Bool {
+  Contents { parts, calls, changes, .. } = contents
+  has_heading(round, calls, changes, board)
+    and board.opened_by == contents.names.opener
+    and has_right_stretches(parts, calls, changes, board.stretches)
+    and has_right_ranking(board.stretches, board.ranking)
+    and causes.are_the_causes(parts, calls, changes, board.causes)
+    and has_right_calls(parts, calls, changes, board.calls)
+    and has_right_suggestions(round, calls, changes, board.stretches, board.next_calls)
+    and has_right_changes(parts, changes, board.changes)
+    and (every i, call in calls { credits_call(contents, viewer, call, board.calls[i]) })
+    and every i, change in changes { credits_change(contents, viewer, change, board.changes[i]) }
+}
+
+spec fn credits_call(contents: Contents, viewer: Viewer?, call: Call, shown: BoardCall) -> Bool {
+  contents.call_owners.get(call.number) is some(owner)
+    and shown.by == byline(contents.names, owner, call.signature)
+    and shown.may_retract == (not call.is_retracted and is_owner(viewer, owner))
+}
+
+spec fn credits_change(
+  contents: Contents,
+  viewer: Viewer?,
+  change: Change,
+  shown: BoardChange,
+) -> Bool {
+  contents.change_owners.get(change.number) is some(owner)
+    and shown.by == byline(contents.names, owner, change.signature)
+    and shown.may_retract == (not change.is_retracted and is_owner(viewer, owner))
+}
+
+spec fn is_diagnosis_of(contents: Contents, diagnosed: Diagnosis) -> Bool {
+  Contents { parts, calls, changes, .. } = contents
+  diagnosis.are_right_readings(calls, changes, diagnosed.readings)
+    and diagnosis.are_right_findings(parts, calls, changes, diagnosed.findings)
+    and diagnosis.are_the_unexplained(calls, changes, diagnosed.in_unexplained_calls)
+}
+
+spec fn on_board(findings: [Finding]) -> [BoardStretch] {
+  findings.filter(it => it.belongs_on_board()).map(as_shown)
+}
 
 spec fn are_places_of(findings: [Finding], places: Map<Stretch, Int>) -> Bool {
   (every finding in findings { places.has(finding.stretch()) }) and every stretch, at in places {
@@ -340,7 +394,7 @@ proof fn ranking_is_right(
   shown_stretches: [BoardStretch],
   ranking: [BoardStretch],
 ) {
-  require shown_stretches == findings.filter(it => it.belongs_on_board()).map(as_shown)
+  require shown_stretches == on_board(findings)
   require diagnosis.is_ranking_of(findings, ranked) and ranking == ranked.map(as_shown)
 
   claim has_right_ranking(shown_stretches, ranking)
@@ -356,7 +410,7 @@ proof fn none_is_held_back(
   shown_stretches: [BoardStretch],
   suggestions: [Suggestion],
 ) {
-  require shown_stretches == findings.filter(it => it.belongs_on_board()).map(as_shown)
+  require shown_stretches == on_board(findings)
   require every it in findings { it.is_latest() }
   require suggestions.size == suggested.size
   require every i, next in suggested { suggestions[i].tested.id == next.tested.part.id }
@@ -375,7 +429,7 @@ proof fn none_is_held_back(
 }
 
 proof fn latest_are_shown(findings: [Finding]) {
-  spec shown_stretches = findings.filter(it => it.belongs_on_board()).map(as_shown)
+  spec shown_stretches = on_board(findings)
   spec latest = findings.filter(it => it.is_latest())
   claim shown_stretches.filter(part => part.is_latest)
     == latest.filter(it => it.belongs_on_board()).map(as_shown)
@@ -384,7 +438,7 @@ proof fn latest_are_shown(findings: [Finding]) {
 }
 
 proof fn no_suspect_is_hidden(findings: [Finding]) {
-  spec shown_stretches = findings.filter(it => it.belongs_on_board()).map(as_shown)
+  spec shown_stretches = on_board(findings)
   claim shown_stretches.filter(part => part.standing is :cause | :suspect)
     == findings.filter(it => it.standing is :cause | :suspect).map(as_shown)
 
