@@ -10,9 +10,9 @@ import ../../src/parts { ListedPart }
 import ../../src/records { Kind, Note, Outcome, PartIds }
 import ../../src/results
 import ./layout { Field }
+import ./lookups { latest_parts }
 import ./part_forms { NewPartDialog }
 import ./part_picker { PartPicker, Pick }
-import ./verdict { latest_parts }
 
 pub view CallForm(board: Board, edit picked: List<Pick>) {
   var searches = Map<Kind, Text>()

@@ -5,8 +5,8 @@ import ../../src/board { Board, BoardStretch }
 import ../../src/diagnosis { Standing }
 import ../../src/records { Kind }
 import ../../src/stretches { Period }
+import ./lookups { calls_that_were }
 import ./part_views { PartName, StandingBadge }
-import ./verdict { calls_that_were }
 
 // `calls` has the fields of the columns that the part has a mark in.
 data GridRow {

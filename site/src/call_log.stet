@@ -7,6 +7,7 @@ import widgets/dialog
 import ../../src/board { Board, BoardCall, BoardChange }
 import ../../src/changes
 import ../../src/results
+import ./call_views { CallBadge, place_of }
 import ./part_views { PartChip, PartName, stretch_name }
 
 // What the table sorts and searches. Its cells draw the rest from the call or the change. `call` is
@@ -151,10 +152,6 @@ view Signed(by: Str, at: Moment) {
   <span class="signed">{by} " " <small class="muted">{locale.moment_time(at)}</small></span>
 }
 
-pub fn place_of(change: BoardChange) -> Text {
-  if change.after == 0 { "at the round's start" } else { "after call {change.after}" }
-}
-
 fn what_it_shows(call: BoardCall) -> Text {
   match call.reading {
     :retracted => "Retracted"
@@ -167,13 +164,6 @@ fn what_it_shows(call: BoardCall) -> Text {
 
 fn names_of(call: BoardCall, ids: [Text]) -> List<Text> {
   call.parts.filter(part => ids.has(part.id)).map(part => stretch_name(part.name, part.period))
-}
-
-pub view CallBadge(call: BoardCall) {
-  <span class="call-badge {call.outcome.name}" class.retracted={call.reading is :retracted}>
-    if call.outcome is :good { <Icon name={icons.check}/> } else { <Icon name={icons.x}/> }
-    "#{call.number} {call.outcome.name}"
-  </span>
 }
 
 view CallParts(call: BoardCall) {

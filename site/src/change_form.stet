@@ -5,7 +5,7 @@ import widgets/toasts
 import ../../src/board { Board, BoardCall, BoardStretch }
 import ../../src/changes
 import ../../src/records { ChangeNote, Kind }
-import ./verdict { latest_parts }
+import ./lookups { latest_parts }
 
 pub view RecordChangeButton(board: Board) {
   var is_asking = false

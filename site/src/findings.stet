@@ -3,9 +3,10 @@ import icons { Icon }
 import ../../src/board { Board, BoardCall, BoardStretch }
 import ../../src/diagnosis { Standing }
 import ../../src/records { Kind }
-import ./call_log { CallBadge }
+import ./call_views { CallBadge, call_numbers }
+import ./lookups { calls_that_were, latest_parts, parts_that_are, unexplained_calls }
 import ./part_views { PartChip, PartName, StandingBadge, stretch_name }
-import ./verdict { call_numbers, calls_that_were, latest_parts, parts_that_are }
+import ./verdict
 
 pub view VerdictBanner(board: Board) {
   live found = verdict.verdict_on(board)
@@ -85,7 +86,7 @@ fn evidence_against(board: Board, part: BoardStretch) -> Text {
 }
 
 pub view Unexplained(board: Board) {
-  live calls = verdict.unexplained_calls(board)
+  live calls = unexplained_calls(board)
   live numbers = Set.of(@calls.map(call => call.number))
   live alibis = board.stretches.filter(it => it.bad_calls.any(number => @numbers.has(number)))
 

@@ -1,5 +1,6 @@
 // How a part is drawn, wherever it appears.
 import icons { Icon }
+import ../../src/board { BoardStretch }
 import ../../src/diagnosis { Standing }
 import ../../src/records { Kind }
 import ../../src/stretches { Period }
@@ -28,6 +29,8 @@ fn period_words(period: Period) -> Text {
 
 // As in "East before the change".
 pub fn stretch_name(name: Str, period: Period) -> Text { "{name}{period_words(period)}" }
+
+pub fn full_name(part: BoardStretch) -> Text { stretch_name(part.name, part.period) }
 
 view StretchName(name: Str, period: Period) {
   <span>

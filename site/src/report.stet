@@ -2,8 +2,10 @@
 import icons { Icon }
 import widgets/toasts
 import ../../src/board { Board }
-import ./call_log { place_of }
-import ./verdict { call_numbers, full_name, parts_that_are, share_of_bad_calls, unexplained_calls }
+import ./call_views { call_numbers, place_of }
+import ./lookups { parts_that_are, unexplained_calls }
+import ./part_views { full_name }
+import ./verdict { share_of_bad_calls }
 
 pub view CopyReportButton(board: Board) {
   fn copy_report() {

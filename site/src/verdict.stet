@@ -1,10 +1,9 @@
 // Puts a round's result into words.
 import locale
-import ../../src/board { Board, BoardCall, BoardStretch }
+import ../../src/board { Board, BoardStretch }
 import ../../src/causes { Cause }
-import ../../src/diagnosis { Standing }
-import ../../src/records { Outcome }
-import ./part_views { stretch_name }
+import ./lookups { calls_that_were, latest_parts, parts_that_are, unexplained_calls }
+import ./part_views { full_name }
 
 pub type Tone = quiet | well | searching | found | fixed
 
@@ -123,32 +122,6 @@ fn still_searching(board: Board, top: BoardStretch) -> Verdict {
   }
 }
 
-pub fn full_name(part: BoardStretch) -> Text { stretch_name(part.name, part.period) }
-
 pub fn share_of_bad_calls(board: Board, count: Int) -> Text {
   "{count} of {calls_that_were(board, :bad).size.with_noun("bad call", "bad calls")}"
-}
-
-// As in "calls 2 and 5".
-pub fn call_numbers(numbers: [Int]) -> Text {
-  noun = if numbers.size == 1 { "call" } else { "calls" }
-  "{noun} {locale.list(numbers.map(number => "{number}"))}"
-}
-
-// These leave out the calls that have been retracted.
-pub fn calls_that_were(board: Board, outcome: Outcome) -> List<BoardCall> {
-  board.calls.filter(call => call.outcome == outcome and call.reading is not :retracted)
-}
-
-pub fn unexplained_calls(board: Board) -> List<BoardCall> {
-  board.calls.filter(call => call.reading is :unexplained)
-}
-
-// These go by each part's latest stretch alone.
-pub fn latest_parts(board: Board) -> List<BoardStretch> {
-  board.stretches.filter(it => it.is_latest)
-}
-
-pub fn parts_that_are(board: Board, standing: Standing) -> List<BoardStretch> {
-  board.stretches.filter(part => part.is_latest and part.standing == standing)
 }
