@@ -59,11 +59,7 @@ pub fn free_name(db: State, user_id: Str, typed: UserName) -> UserName {
 }
 
 fn tidy_name(typed: UserName) -> UserName {
-  if naming.is_blank(typed) {
-    fail calls.invalid("Enter a name of up to 100 characters.", field: "name")
-  }
-
-  UserName.of(naming.tidy(typed)) else panic("tidying adds nothing, and keeps what can be seen")
+  UserName(naming.tidy_or_refuse(typed, "Enter a name of up to 100 characters."))
 }
 
 pub fn signature(db: State, user_id: Str, at: Moment) -> Signature {

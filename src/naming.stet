@@ -1,5 +1,6 @@
 // When two names count as the same, and when a name or a note is blank. The board shows only names,
 // so what matters is how they look.
+import calls
 import unicode
 
 // Names have the same key if they differ only in case, spacing or characters that can't be seen.
@@ -18,6 +19,13 @@ pub fn is_blank(text: Str) -> Bool { key(text).is_empty() }
 // Drops the spare spaces and invisible characters that come with a pasted name.
 pub fn tidy(name: Str) -> Text {
   words_without(name, c => is_invisible(c) and not shapes_its_neighbors(c))
+}
+
+// The same for a form's field `name`, which is refused with `if_blank` if there's nothing to see.
+// What's left fits any limit that `typed` did.
+pub fn tidy_or_refuse(typed: Str, if_blank: Str) -> Text {
+  if is_blank(typed) { fail calls.invalid(if_blank, field: "name") }
+  tidy(typed)
 }
 
 // Persian and emoji are among those that need the joiners and the variation selectors.

@@ -77,16 +77,12 @@ export mutation update(lead: Staff, edit db: State, id: Text, change: Edit<Detai
 
 // Returns `typed` tidied, or refuses if it looks like the name of a part other than `id`.
 fn free_name(db: State, id: Str, typed: PartName) -> PartName {
-  key = naming.key(typed)
-  if key.is_empty() {
-    fail calls.invalid("Enter a name of up to 60 characters.", field: "name")
-  }
-
-  alike = db.parts.all_with_key(it => it.name, key).values()
+  name = PartName(naming.tidy_or_refuse(typed, "Enter a name of up to 60 characters."))
+  alike = db.parts.all_with_key(it => it.name, naming.key(typed)).values()
   if alike.first_where(it => it.id != id) is some(other) {
     advice = if other.is_retired { " It's retired, and a lead can restore it." } else { "" }
     fail calls.invalid("There's already a part called {other.name}.{advice}", field: "name")
   }
 
-  PartName.of(naming.tidy(typed)) else panic("tidying adds nothing, and keeps what can be seen")
+  name
 }
