@@ -12,14 +12,11 @@ import ../../src/results
 import ./layout { Field }
 import ./lookups { latest_parts }
 import ./part_forms { NewPartDialog }
-import ./part_picker { PartPicker, Pick }
+import ./part_picker { PartPicker, Pick, picker_texts }
 
 pub view CallForm(board: Board, edit picked: List<Pick>) {
-  var searches = Map<Kind, Text>()
-
-  // A picker keeps its own text, and only loses it by starting over.
-  var restarts = Map<Kind, Int>()
   var is_adding_part = false
+  live texts = picker_texts()
   live listed = latest_parts(board)
   live shown_picks = @picked.map(pick => pick.as_listed(@listed))
 
@@ -27,7 +24,7 @@ pub view CallForm(board: Board, edit picked: List<Pick>) {
   live kinds = Kind.all.filter(kind => {
     @listed.any(it => it.kind == kind)
       or @shown_picks.any(it => it.kind == kind)
-      or (@searches.get(kind) is some(typed) and not typed.is_empty())
+      or not @texts.text_in(kind).is_empty()
   })
 
   // The page keeps what's been typed by itself, but not what's been picked.
@@ -40,7 +37,8 @@ pub view CallForm(board: Board, edit picked: List<Pick>) {
   fn record(outcome: Outcome, note: Note) {
     // The engineer may take a part that's only been typed to be in the call.
     for kind in @kinds {
-      if @searches.get(kind) is some(typed) and not typed.is_blank() {
+      typed = @texts.text_in(kind)
+      if not typed.is_blank() {
         fail calls.invalid("Pick “{typed}” from the list, or delete it.")
       }
     }
@@ -56,11 +54,8 @@ pub view CallForm(board: Board, edit picked: List<Pick>) {
   fn pick_new_part(part: ListedPart) {
     (name, kind) = (part.details.name, part.details.kind)
     @picked.push(Pick { id: part.id, name, kind })
-    if @searches.get(kind) is some(typed) and contains_no_case(name, typed.trim()) {
-      @searches[kind] = ""
-      @restarts.get_or_insert(kind, 0) += 1
-    }
-
+    typed = @texts.text_in(kind)
+    if not typed.is_empty() and contains_no_case(name, typed.trim()) { @texts.clear(kind) }
     @is_adding_part = false
   }
 
@@ -76,12 +71,10 @@ pub view CallForm(board: Board, edit picked: List<Pick>) {
     <h2>"Record a call"</h2>
     for kind in @kinds key kind {
       <PartPicker
-        key={@restarts.get(kind) else 0}
         kind={kind}
         parts={@listed}
-        search={@searches.get(kind) else ""}
+        texts={@texts}
         picked={@shown_picks}
-        on.search={@searches[kind] = value}
         on.change={@picked = value}
       />
     }

@@ -15,18 +15,37 @@ pub fn Pick.as_listed(self, parts: [BoardStretch]) -> Pick {
   Pick { id: part.id, name: part.name, kind: part.kind }
 }
 
+// A MultiSelect keeps its own text, and only loses it by starting over, so `clearings` is its key.
+data Search { text: Text, clearings: Int }
+
+// What's typed in each of a form's pickers.
+pub helper picker_texts() {
+  var searches = Map<Kind, Search>()
+
+  pub fn text_in(kind: Kind) -> Text { @searches.get(kind)?.text else "" }
+
+  pub fn key_of(kind: Kind) -> Int { @searches.get(kind)?.clearings else 0 }
+
+  pub fn follow(kind: Kind, text: Text) {
+    @searches[kind] = Search { text, clearings: key_of(kind) }
+  }
+
+  pub fn clear(kind: Kind) {
+    @searches[kind] = Search { text: "", clearings: key_of(kind) + 1 }
+  }
+}
+
 // `picked` has the parts of every kind, and so does what `on.change` is given.
 pub view PartPicker(
   kind: Kind,
   parts: [BoardStretch],
-  search: Str,
+  texts: picker_texts,
   picked: [Pick],
-  on.search: Text,
   on.change: List<Pick>,
 ) {
   live chosen =
     picked.filter(it => it.kind == kind).map(it => Option { value: it.id, label: it.name })
-  live typed = Text(search.trim())
+  live typed = Text(texts.text_in(kind).trim())
   live is_repeat = @chosen.any(it => text_search.equals_no_case(it.label, @typed))
 
   // Enter picks the first. So "East" comes before "Asia East", and offers nothing once it's picked.
@@ -39,12 +58,13 @@ pub view PartPicker(
   <div class="picker">
     <label for="pick-{kind.name}">{kind.plural}</label>
     <MultiSelect
+      key={texts.key_of(kind)}
       id="pick-{kind.name}"
       placeholder={if @chosen.is_empty() { "Choose or type" }}
       chosen={@chosen}
       options={@options}
       no_options={if @is_repeat { "That's already picked." } else { none }}
-      on.search={on.search(value)}
+      on.search={texts.follow(kind, value)}
       on.change={
         of_this_kind = value.map(option => Pick { id: option.value, name: option.label, kind })
         on.change(picked.filter(pick => pick.kind != kind) + of_this_kind)
