@@ -1,106 +1,101 @@
 # What the Bad Calls Share
 
-A video team's morning check board. A lead opens a round, and engineers record their test calls, each with the office networks, clients and relays that it went through. Good calls clear their parts, and the board ranks the rest by how many bad calls they could explain. It names a cause once that's the only uncleared part of a bad call, shows what nobody has tried, and suggests calls that would settle the most doubtful parts. If someone repairs or alters a part in mid-round, they record that change, and the board judges the part's *stretches* before and after it separately, so it keeps the cause and says whether it's fixed. Closed rounds are kept as they were, so the team can see which parts keep failing. NOTES.md has the rules.
+This is a video team's board for its morning check. Engineers place test calls and record each as good or bad, with the *parts* that it went through, such as the office network, the client and the relay. The board works out from those calls which part is at fault.
 
-## Starting it
-It needs Stet, and Node 22.15 or later.
+A lead opens a *round* each morning. A good call clears its parts, and the board ranks the rest by how many bad calls they could explain. It names a part as the cause once that's the only uncleared part of a bad call. It also shows what nobody has tried, and suggests which calls to place next.
 
-    ADMIN_EMAIL=you@example.com ADMIN_PASSWORD=… stet run --watch
+If someone repairs or alters a part in mid-round, they record that *change*. The board then judges the part's *stretches* before and after it separately, so it keeps the cause and says whether it's fixed. Closed rounds are kept as they were, so the team can see which parts keep failing. NOTES.md has the exact rules.
 
-Sign in at http://127.0.0.1:8081, list your parts, and open a round. Invite the team under People. You start as "Admin", and anyone can change their own name under Your account. `stet run` prints each invitation instead of mailing it. The server also starts with no settings, but nobody can sign in until it has an admin. Admins give out roles, and can demote or disable each other.
- Demoting or disabling someone withdraws the invitations that they sent and that are still waiting.
+## A first morning
+You need Stet, and Node 22.15 or later. Start the server from this folder:
+
+    ADMIN_EMAIL=you@example.com ADMIN_PASSWORD=morning-check-demo stet run --watch
+
+1. Open http://127.0.0.1:8081, and sign in with that address and password.
+2. Under **Parts**, add the office network Oslo, the client Web, and the relays East and West.
+3. Under **Board**, press **New round**, and then **Open round**.
+4. In **Record a call**, pick Oslo, Web and West, choose **Good**, and press **Record call**. The board says "Every call was good", and **Try next** suggests "East with Oslo and Web".
+5. Press **Set up** beside that suggestion, choose **Bad**, and press **Record call**. The verdict turns red and says "East is the cause", since the first call cleared the other two parts.
+6. Now suppose that you restart East. Press **Record a change**, choose East, write "Restarted", and press **Record change**. Then set up the suggested call again, and record it as **Good**. The verdict turns green and says "East was the cause (fixed)".
+7. Press **Close round**, and then **Close for good**. The result stays under **Rounds**.
+
+The server saves all this in the folder data/. You start as "Admin", and anyone can change their own name under Your account.
+
+Invite the rest of the team under People, since nobody can join by themselves. `stet run` prints each invitation instead of mailing it. Admins give out roles, and can demote or disable each other. Demoting or disabling someone withdraws the invitations that they sent and that are still waiting. The server also starts with no settings, but nobody can sign in until it has an admin.
 
 ## Limits
-- An invitation that an earlier release saved has no known sender, so it stays when its sender is demoted or disabled. People shows it as "invited", with no name after that. Delete it, or send it again to make it yours.
+These concern calls and findings:
+- A fault that comes and goes by itself isn't named once a good call has cleared its part. Its bad calls show as unexplained.
 - A call uses the stretch that its number falls in, whenever it was really placed. So one that was placed before a repair, and recorded after it, counts against the repaired part. Record calls first, or give the change a later place by retracting it and recording it again.
-- A closed round keeps the names that people had at its close, so it doesn't show one that they took later.
-- If an earlier release gave two leads exactly the same name, a round that it left open keeps that name for its opener. So does the refusal that says which of them closed a round.
+- "Set up" replaces a half-entered call's parts without asking, and keeps its outcome and note.
+- Typing a retired part's whole name and pressing Enter can pick another part whose name contains it.
+- A call is accepted even if one of its parts was renamed after it was picked. The form shows the new name within seconds, but an engineer who doesn't notice can only retract the call.
+- The search under Rounds doesn't find "Round 2" or "fixed". It only looks in titles, conclusions and the causes' names.
 - There's no limit on parts, calls, changes or former names, since everyone is invited and can be disabled. None can be erased, and 100 calls through 5,000 parts each make a board of 60 MB.
-- A call is accepted even if one of its parts was renamed after it was picked, since a name is only held from the first call that's recorded. The form shows the new name within seconds, but an engineer who doesn't notice can only retract the call.
+
+These concern names and people:
 - Visible characters are different, however alike they look. So O'Brien and O’Brien, with two kinds of apostrophe, are two names, and "Oslo" or "Ann" with a Cyrillic first letter is a new one.
+- A round's title may be only invisible characters.
+- A closed round keeps the names that people had at its close, so it doesn't show one that they took later.
+- People says "invited" even when the link has ended, as after the invitee is disabled and enabled again.
+
+These concern other releases:
+- An invitation that an earlier release saved has no known sender, so it stays when its sender is demoted or disabled. People shows it as "invited", with no name after that. Delete it, or send it again to make it yours.
 - A name or a change's note that an earlier release saved stays as it is, even if it looks blank or like another.
+- If an earlier release gave two leads exactly the same name, a round that it left open keeps that name for its opener. So does the refusal that says which of them closed a round.
 - A closed round's result isn't saved, but is worked out from its saved calls, changes and parts. A release that changes the reasoning has to save those results first, or keep today's reasoning for them.
 
 ## What's proved
-`stet prove` shows these for every input. They're about code that runs to its end, so they don't rule out a panic. They take the word of Stet's libraries for the store, and for who is signed in. A call or a change *counts* until it's retracted.
+`stet prove` shows the following for every input, and `stet prove --list-claims` prints the claims themselves. The proofs are about code that runs to its end, so they don't rule out a panic. They take the word of Stet's libraries for the store, and for who is signed in.
 
-Whether two names are the same, and whether a name or a note is blank, is only tested. Both ignore extra spaces and the invisible characters that NOTES.md lists, and the tests try each of those. Names are also compared without case.
+**The findings are right.** In the board that the server sends, a part is cleared, untried, ranked or named as the cause, and a bad call is unexplained, exactly when NOTES.md says. So are the words for how a repaired cause stands, such as "fixed". Each call and change is sent as it was saved, and a retracted one counts for nothing. The causes, counts and squares in the history follow the same rules.
 
-About the board that the server sends, given the saved rows:
-- It's the round that was asked for, or the latest, with that round's own calls, changes and parts. Every stretch that was tried is there, and so is the latest of each part that isn't retired.
-- A stretch is cleared, named as the cause or untried, and a bad call is unexplained, exactly when NOTES.md says. A retracted call or change counts for nothing.
-- A stretch's evidence is just the good and bad calls that it was in, and a bad call "could be" just its uncleared parts.
-- The ranking has just the uncleared stretches of bad calls, in order of how many they were in. A cause goes before a suspect that it ties with.
-- Each part that's a cause in any stretch is listed once as one. It's "fixed", "still failing", "not tried since" or "in doubt" exactly when NOTES.md says.
-- Each call is shown as it was saved, with all of its parts, and so is each change. Retract is offered just to its owner, while it counts and the round is open.
-- An open round shows people by their latest names, and a closed one by the names that they had at its close. One that an earlier release closed shows the names that it was signed with. If an earlier release left a round open, its opener's name is only tested.
-- No bad call goes unnoticed: it's shown as unexplained, or one of its parts is ranked.
-- A closed round's board is the same for everyone, at any time, whatever has happened to the list of parts or to people's names.
-- An open round suggests three calls, unless there are fewer to suggest. Each has one suspect or untried part, and the rest are cleared, all by their latest stretches.
+**The reasoning doesn't mislead.** Every bad call is either shown as unexplained or has a part in the ranking. A good call never clears a part across a change to it. A part isn't blamed for a stretch in which it worked, so long as calls go bad just when a recorded part is broken, and each break and repair is recorded at its place. If a suggested call is the next to be recorded, it either clears its part or names it as the cause.
 
-About the reasoning behind it:
-- A good call never clears a part for a call on the other side of a change to that part, while the change counts.
-- A part isn't named as the cause for a stretch in which it worked, or cleared for one in which it was broken. This assumes that a call goes bad just when one of its recorded parts is broken, that each break and repair in mid-round is recorded as a change, and that calls and changes are listed in the order that they happened.
-- If no change counts, each part's standing and evidence, and what each call shows, are as they were before changes could be recorded.
-- If a suggested call is the next to be recorded, a good one clears its part and a bad one names it as the cause. Parts that are untried since a change are suggested first, and then suspects, each with one cleared part of every other usual kind that's in use, and never with a retired one.
+**The record can be trusted.** Only a lead or an admin opens or closes a round or edits a part, and only one round is open at a time. A call or a change is signed by whoever recorded it, and is never edited or erased. Only they can retract it. No part is renamed while a call or a change that counts in the open round uses it. These are rules of the store, so they also cover any mutation that's added later.
 
-About the history that the server sends:
-- Each round that's listed has its own title, conclusion, counts and causes, each once and with how it stands. Its count of calls left to explain is just the bad calls that no cause was in.
-- With no search, every round is counted, the first page begins with the newest, and the rounds on a page follow one another with no gap. That none is skipped between pages is only tested.
-- The squares under Recent rounds are those of the last ten rounds. A part is a cause if any stretch was, else a suspect if any was, and else as its latest stands.
+**A closed round never changes.** Its rows stay as they are, and its board is the same for everyone at any time, whatever happens to the list of parts or to people's names. If no change counts in a round, its findings are as they were before changes could be recorded.
 
-About everything that the server can save, by the rules in src/state.stet, which no mutation may skip:
-- Only a lead or an admin opens or closes a round, and only the last round can be open.
-- A close copies the list of parts and people's names exactly, and leaves the round's number, title and opening alone. After that, the round, its calls and its changes stay as they are.
-- A call, a change, an opening and a close are signed with the time, and the name of whoever made them.
-- Once someone has joined, only they can change their name. It's proved that no engineer can do it for them. That no lead or admin can is checked on every save.
-- Each of a person's former names is one that they really had, and is never erased.
-- A call or a change belongs to whoever recorded it, and only they can retract it. It's never edited or erased, and a retraction isn't undone.
-- The parts of a new call or change are on the list, and none is retired. A change is at its round's start, or after one of its calls, and a new one's note isn't blank. Only a lead or an admin edits a part, and none is erased.
-- No part is renamed while a call or a change that counts in the open round uses it, even as the round closes. So each keeps the names that its parts had when it was recorded. A renaming that an earlier release allowed isn't undone.
-- Only a lead or an admin is saved as an invitation's sender, and only by a request of their own.
-- Each part, round, call and change is saved under its own id or number. Rounds are numbered from 1 with no gap, and so are the calls and the changes in each.
+**Valid calls, changes and closes are accepted.** A call is accepted exactly when its round is open and its parts are in use. A change also needs a note that isn't blank, and a place in that round. Both are saved as they were entered. A lead can open a round exactly when the last has closed, and can close it exactly when they've seen as many calls, changes and retractions as it has.
 
-About what's accepted:
-- A call is accepted exactly when its round is open and its parts are in use, and is saved as it was entered. A retraction is accepted exactly when the round is open and the call or change is the engineer's own.
-- A change is accepted exactly when its round is open, its part is in use, its note isn't blank, and its place is the start or one of that round's calls. It's saved as it was entered, and leaves the calls alone.
-- Adding or editing a part changes no other. A new part is in use, and of the kind that was chosen.
-- The list of parts marks a name as held exactly when a call or a change that counts in the open round uses that part.
-- When someone changes their name, the old one is kept among their former names. Nobody else's name changes, and nor does anything that decides the findings or who may retract what.
-- Nobody takes, or is invited under, another person's present or former name. The one exception is a change of just case or spacing, by one of two people whom an earlier release saved alike. That a free name is accepted is only tested.
-- Disabling someone, or lowering their role, frees the name and drops the record of each waiting invitation that's saved as theirs, and of no other. Enabling or promoting them changes none. That its link ends and it leaves People is only tested, and so is keeping the record as invitations are sent and accepted.
-- A lead can open a round exactly when the last has closed. They can close it exactly when it has as many calls and changes, and as many retractions of each, as they saw.
+**People keep their names.** Nobody takes, or is invited under, another person's present or former name, though two whom an earlier release saved alike may change their case or spacing. An engineer can't change someone else's name, and a change of name alters no finding. An open round shows each engineer's latest name. Disabling or demoting someone drops the record of just the waiting invitations that are saved as theirs.
 
-About the page, given the board that it's sent:
-- The verdict is red exactly when a cause isn't fixed. It's green in just two cases: every cause is fixed and they explain every bad call, or a good call counts and nothing is ranked or unexplained. The proof covers which kind of verdict is chosen, and not how it's drawn. Its words are only tested.
-- It asks before it retracts a call or a change.
+**The page's verdict has the right kind.** It's the red kind exactly when a cause isn't fixed. It's a green kind only when every cause is fixed and they explain every bad call, or when a good call counts and nothing is ranked or unexplained. The page also asks before it retracts anything.
 
-The compiler also checks that, outside the store's rules, looking inside a saved call or change takes a signed-in user, and that only src/people.stet's mutations disable someone or change their role.
+The compiler checks two more things. Outside the store's rules, looking inside a saved call or change takes a signed-in user. And only the mutations in src/people.stet disable someone or change their role.
 
 ## What's checked as it runs
-- The store refuses a new name for a part or a person if another already has it. It also refuses a person one of someone else's former names.
-- The store refuses to let anyone set or remove the name of someone else who has joined, or give up their own without keeping it as a former name.
-- A call with no parts is refused as it's read, and so is text that's too long.
-- A new release checks the rows that earlier ones saved, and doesn't start if their numbers, places or parts disagree. The proofs above hold for any rows that pass. It doesn't check old signatures, or that an old close copied the parts that no call used.
+On every write, the store refuses a new name that another part or person has, or that another person has had. It also stops a lead or an admin from changing the name of someone else who has joined, and anyone from giving up a name without keeping it as a former one. A call with no parts, or text that's too long, is refused as it's read.
+
+A new release checks the rows that earlier ones saved, and doesn't start if their numbers, places or parts disagree. The proofs hold for any rows that pass. It doesn't check old signatures, or that an old close copied the parts that no call used.
 
 ## What's only tested
-`stet test --scripts` runs the tests, which open the page for several people at once. One plays generated mornings on the server and on a plain model, and compares every round's board. Another does that for changes to the team, and tries every link that was mailed. src/mornings.tests plays mornings with repairs through the page, and src/renaming.tests plays changes of name. src/typing.tests plays generated steps in the form for a call.
-- That the page shows what it's sent: the verdict's words, figures, rank numbers, grid, history, forecast and copied summary. That the form picks the part that was typed, sends the parts that were picked, and asks before they're left behind.
-- That adding a part leaves the others that are picked or typed, and that a call is refused for a typed part just when the form shows it.
-- That Rounds is all green just when the verdict is, and shows what that leaves to explain.
-- That the grid's names take at most half of a narrow screen's grid, and each call can be scrolled to. That's measured in Chromium.
-- The words that say which stretch is meant, and that each earlier stretch is listed only once. That the page's lists, count and forms go by the latest stretch. That a change is listed at its place, and that its dialog sends the part and the place that it shows.
-- Which rounds a search finds and where a later page of the history begins, the order of parts, and the warning after 12 hours.
-- Which cleared part of a kind goes with a suggestion, and that the board passes the suggestions on whole and in order.
-- That a part gets the name that was typed and the edit that was made, that one whose name isn't held can be renamed, that the form says when it's held, and that a refusal says why.
-- Signing in, inviting, withdrawing an invitation, roles and disabling. That People shows an invitation's sender, and names the ones that a change would end.
-- That a person gets the name that they typed, tidied, and stays signed in with their role and password. That the header, People, the Engineer filter and refusals follow it without a reload.
-- That visitors and people who have left see nothing, and that no reply to an engineer depends on someone else's email address.
-- Races, lost replies, crashes and restarts.
-- That the server's work follows the size of a round, up to 40,000 parts, 40,000 changes or 100,000 calls. The page isn't tested at such sizes.
+`stet test --scripts` runs the tests. Most open the real page against the real server, often for several people at once. Two play generated mornings and changes to the team, and compare the server with a plain model. One follows the first morning above.
+
+**All that the page draws is only tested.** That includes the verdict's words and colors, the figures, the grid, the history and the copied summary, and that the forms send what was picked. The grid's fit on a phone is measured in Chromium.
+
+**So is whether two names are the same, or a name or a note is blank.** The proofs above rely on that, and the tests try every invisible character that NOTES.md lists. They also check that a free name is accepted and tidied, and that a refusal says why.
+
+**So are accounts.** The tests cover signing in, invitations, roles and disabling. They check that each invitation's sender is recorded, and that a withdrawn invitation's link ends. They also check that visitors and people who have left see nothing, and that no reply to an engineer depends on someone else's email address.
+
+**So are some details of what's sent.** These are which rounds a search finds, where a later page of the history begins, the order of parts, which cleared parts go with a suggestion, the order of the suggestions on the board, and the opener's name in a round that an earlier release left open.
+
+**So are mishaps and size.** The tests try races, lost replies, crashes and restarts. They check that the server's work follows the size of a round, up to 40,000 parts, 40,000 changes or 100,000 calls. The page isn't tested at such sizes.
 
 ## The code
-In src/, records.stet has what's saved, state.stet its rules, validity.stet how the rows agree, access.stet who may see them, and naming.stet when two names are the same, or a text is blank. stretches.stet cuts a round at its changes, diagnosis.stet does the reasoning, causes.stet says how each cause stands, and brief.stet defines the terms that they're proved against. diagnosis_claims.stet says what mustn't happen. board_claims.stet and history_claims.stet say what has to be sent. The page starts in site/src/app.stet.
+The server is in src/. The page is in site/src/, and starts at app.stet.
+
+| For | Read, in src/ |
+|-|-|
+| What's saved | records.stet and state.stet. entries.stet has what calls and changes share |
+| The rules for saving it | rules/, by subject. validity.stet says how the rows agree |
+| Who may see and do what | access.stet and roles.stet |
+| Recording things | results.stet for calls, changes.stet, rounds.stet and parts.stet |
+| The reasoning | stretches.stet, diagnosis.stet, causes.stet and next_calls.stet |
+| What the page is sent | board.stet and history.stet |
+| What those are proved against | brief.stet and the three `_claims` files |
+| People and names | account.stet, people.stet, naming.stet and signers.stet |
+| The tests' helpers | team.tests for the server, and screens.tests for the page |
 
 The page uses Stet's data table, MultiSelect, dialogs, tabs, toasts, tooltips, icons and avatars. The ranking is a plain list and not a data table, since its order is the answer and mustn't be re-sorted. It leaves out relative times, since a round is read again days later, and shortcuts, since the board's main form is always there. A change's part is picked from the browser's own select and not a SearchableSelect, since that goes by the name in its field, which a lead may give to another part meanwhile.
 

@@ -1,12 +1,12 @@
 // Whole mornings in which a part is changed, read back from the page. Lee is the lead, and Ann and
 // Bo are engineers.
-import test_tabs { BrowserTab, css, wait }
+import test_tabs { BrowserTab, css, open_tab, role, wait }
 import server/scenarios { kill, start }
 import ./board
 import ./changes
 import ./main { play }
 import ./rounds
-import ./screens { describe_change, expect_verdict, log_entries, shown }
+import ./screens { describe_change, expect_verdict, log_entries, pick, shown, sign_in_by_form }
 import ./team {
   Team, close_latest, edit_part, latest_board, place, record_change, signed_in, team_in_round,
 }
@@ -37,6 +37,41 @@ fn expect_east_is_fixed(tab: BrowserTab) {
   expect ranking(tab) == east_then_lima and shown(tab, ".unexplained").is_empty()
   expect shown(tab, ".figures dd") == ["2", "2", "4 of 5"]
   expect_verdict(tab, "fixed", "East was the cause (fixed)", "It explains 2 of 2 bad calls.")
+}
+
+test "the first morning in README.md goes as it says" with test_tabs {
+  play(() => {
+    tab = open_tab("/")
+    sign_in_by_form(tab, "admin", "a-password")
+    tab.click("Parts")
+    for (name, kind) in [
+      ("Oslo", "Office network"), ("Web", "Client"), ("East", "Relay"), ("West", "Relay"),
+    ] {
+      tab.type("Name", name)
+      tab.type(role(:field, "Kind"), kind)
+      tab.click("Add part")
+    }
+
+    for target in ["Board", "New round", "Open round"] { tab.click(target) }
+    pick(tab, "Office networks", "Oslo")
+    pick(tab, "Clients", "Web")
+    pick(tab, "Relays", "West")
+    for target in ["Good", "Record call"] { tab.click(target) }
+    expect_verdict(tab, "well", "Every call was good", "But nobody has tried 1 of the 4 parts.")
+    expect shown(tab, ".try-next li p") == ["East with Oslo and Web"]
+
+    for target in ["Set up a call to test East", "Bad", "Record call"] { tab.click(target) }
+    expect_verdict(tab, "found", "East is the cause", "It was in 1 of 1 bad call.")
+
+    describe_change(tab, "East", "Restarted")
+    for target in ["Record change", "Set up a call to test East", "Good", "Record call"] {
+      tab.click(target)
+    }
+
+    expect_verdict(tab, "fixed", "East was the cause (fixed)", "It explains 1 of 1 bad call.")
+    for target in ["Close round", "Close for good", "Rounds"] { tab.click(target) }
+    expect shown(tab, ".round-result .part-chip") == ["East (fixed)"]
+  })
 }
 
 test "a relay is found, restarted and tried again, and stays the cause" with test_tabs {
