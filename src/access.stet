@@ -115,6 +115,8 @@ pub fn owner_of<T: Entry>(saved: Entries<T>, _user: User, key: (Int, Int)) -> Te
   saved.read(key, stored => copy stored.owner)
 }
 
+pub fn is_owner(user_id: Text?, owner: Text?) -> Bool { user_id is not none and user_id == owner }
+
 // The call or change, for the engineer who recorded it. Rank makes no difference. Anyone else is
 // told who can retract what it's `called`.
 pub fn own_entry<T: Entry>(db: State, user: User, stored: Private<T>, called: Str) -> T {

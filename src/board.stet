@@ -310,7 +310,7 @@ fn show_calls(contents: Contents, diagnosed: Diagnosis, viewer: Viewer?) -> List
       note: call.note,
       by: byline(contents.names, owner, call.signature),
       at: call.signature.at,
-      may_retract: not call.is_retracted and is_owner(viewer, owner),
+      may_retract: not call.is_retracted and access.is_owner(viewer?.id, owner),
     })
   }
 
@@ -375,7 +375,7 @@ fn show_changes(contents: Contents, viewer: Viewer?) -> List<BoardChange> {
       by: byline(contents.names, owner, change.signature),
       at: change.signature.at,
       is_retracted: change.is_retracted,
-      may_retract: not change.is_retracted and is_owner(viewer, owner),
+      may_retract: not change.is_retracted and access.is_owner(viewer?.id, owner),
     })
   }
 
@@ -385,5 +385,3 @@ fn show_changes(contents: Contents, viewer: Viewer?) -> List<BoardChange> {
 fn byline(names: Names, owner: Text?, signature: Signature) -> Text {
   if owner is some(id) and names.by_id.get(id) is some(name) { name } else { signature.name }
 }
-
-fn is_owner(viewer: Viewer?, owner: Text?) -> Bool { viewer is some(it) and owner == it.id }

@@ -312,7 +312,7 @@ spec fn shows_round(round: Round, contents: Contents, viewer: Viewer?, board: Bo
 spec fn credits_call(contents: Contents, viewer: Viewer?, call: Call, shown: BoardCall) -> Bool {
   contents.call_owners.get(call.number) is some(owner)
     and shown.by == byline(contents.names, owner, call.signature)
-    and shown.may_retract == (not call.is_retracted and is_owner(viewer, owner))
+    and shown.may_retract == (not call.is_retracted and access.is_owner(viewer?.id, owner))
 }
 
 spec fn credits_change(
@@ -323,7 +323,7 @@ spec fn credits_change(
 ) -> Bool {
   contents.change_owners.get(change.number) is some(owner)
     and shown.by == byline(contents.names, owner, change.signature)
-    and shown.may_retract == (not change.is_retracted and is_owner(viewer, owner))
+    and shown.may_retract == (not change.is_retracted and access.is_owner(viewer?.id, owner))
 }
 
 spec fn is_diagnosis_of(contents: Contents, diagnosed: Diagnosis) -> Bool {

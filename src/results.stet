@@ -1,4 +1,4 @@
-// Recording a test call, and retracting one. The file is named for the brief's "results", since
+// Recording a test call, and retracting one. The file is named for SPEC.md's "results", since
 // `calls` is Stet's library for calls to the server. Its name is also in these exports' addresses.
 import calls
 import server/backend { Tx, User }
