@@ -65,6 +65,10 @@ export mutation close(
     db.rounds.row(seen.value.round)?.closing?.conclusion == conclusion
   }
 
+  // These two are steps toward the proof of `is_valid` in `State.rules`.
+  claim if succeeds and (old db).is_valid() { db.has_parts_of_calls() }
+  claim if succeeds and (old db).is_valid() { db.has_parts_of_changes() }
+
   (user, number) = (User.of_staff(lead), seen.value.round)
   var round = access.open_round(db, user, number)
   seen.check_unchanged(
