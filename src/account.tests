@@ -1,7 +1,5 @@
-import test_tabs { BrowserTab, css, open_tab, wait }
-import server/scenarios {
-  Checkpoint, TestClient, anonymous, as_user, becomes_true, checkpoint, last_as_reply,
-}
+import test_tabs { css, open_tab, wait }
+import server/scenarios { anonymous, checkpoint }
 import ./main { play }
 import ./screens { sign_in_by_form }
 import ./team { engineer, try_name }

@@ -1,5 +1,5 @@
 // These read the board back from the page. Each answer was worked out by hand from the calls.
-import test_tabs { BrowserTab, becomes_true, css, wait }
+import test_tabs { becomes_true, css, wait }
 import server/private_rows { Private }
 import server/scenarios
 import ./changes

@@ -1,5 +1,5 @@
 import calls { Seen }
-import test_tabs { BrowserTab, css, wait }
+import test_tabs { css, wait }
 import server/scenarios { anonymous }
 import ./board
 import ./main { play }

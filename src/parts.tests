@@ -1,5 +1,5 @@
 import test_tabs { becomes_true, css, role, wait }
-import server/scenarios { TestClient, anonymous }
+import server/scenarios { anonymous }
 import ./board
 import ./main { play }
 import ./records { Outcome }

@@ -1,6 +1,6 @@
 import tasks
 import test_tabs { open_tab }
-import server/scenarios { TestClient, anonymous, checkpoint, kill, start }
+import server/scenarios { anonymous, checkpoint, kill, start }
 import ./account
 import ./main { play }
 import ./reset

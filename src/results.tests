@@ -1,5 +1,5 @@
 import calls { Seen }
-import test_tabs { BrowserTab, becomes_true, css }
+import test_tabs { becomes_true, css }
 import server/scenarios { anonymous }
 import ./board
 import ./main { play }

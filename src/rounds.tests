@@ -1,7 +1,7 @@
 import tasks
 import test_tabs { becomes_true, css }
-import server/scenarios { TestClient, anonymous, wait }
-import ./board { Board }
+import server/scenarios { anonymous, wait }
+import ./board
 import ./main { play }
 import ./screens { shown, verdict }
 import ./team { close_latest, engineer, latest_board, lead, team_in_round }
